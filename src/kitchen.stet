@@ -1,0 +1,58 @@
+// What a kitchen tells us about itself. These types are also the format of a kitchen's JSON file.
+// Nothing here has been checked yet: `menu.Menu` is a kitchen that has.
+import json { Json }
+
+pub data Kitchen {
+  allergens: List<Text>,
+  dietary: List<Text> = [],  // Other substances that a label or a diner may rule out, such as meat.
+  labels: Map<Text, Diet> = Map(),
+  equipment: List<Text> = [],
+  ingredients: Map<Text, Ingredient>,
+  recipes: Map<Text, Recipe>,
+  dishes: List<Text>,  // The recipes that are on the menu.
+}
+
+pub Kitchen is Json
+
+// The definition of a label, or one of a diner's needs.
+pub data Diet {
+  free_from: List<Text>,
+  allows_traces: Bool = false,  // Whether it puts up with "may contain" and shared equipment.
+}
+
+// Something that the kitchen buys. Declarations are filed by supplier, so that a new supplier never
+// inherits the old one's.
+pub data Ingredient {
+  supplier: Text,
+  alternates: List<Text> = [],  // Other suppliers whose product can be used for a single order.
+  declarations: Map<Text, Declaration> = Map(),
+}
+
+// What a supplier says of its product. The product is free from whatever isn't listed.
+pub data Declaration {
+  contains: List<Text>,  // This has no default, since saying nothing isn't saying "none".
+  may_contain: List<Text> = [],
+  unknown: List<Text> = [],  // What the supplier hasn't answered for.
+}
+
+// A dish, or a preparation that goes into one. Each part is an ingredient or another recipe.
+pub data Recipe {
+  made: Made,
+  parts: List<Text>,
+  optional: List<Text> = [],
+  substitutes: Map<Text, List<Text>> = Map(),
+  equipment: List<Text> = [],  // The whole recipe touches each of these.
+}
+
+// A batch is mixed before anyone orders, so nothing inside it can be changed for a diner.
+pub type Made = in_batch | to_order
+
+// Returns everything that a declaration, a label or a diner can name.
+pub fn Kitchen.substances(self) -> List<Text> { @allergens + @dietary }
+
+// Returns the part itself, and then its substitutes.
+pub fn Recipe.candidates(self, part: Str) -> List<Text> {
+  var names: List<Text> = [part]
+  if @substitutes.get(part) is some(substitutes) { names.extend(substitutes) }
+  names
+}

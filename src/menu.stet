@@ -1,0 +1,124 @@
+// Checks a kitchen's description. A name that's misspelled is refused, because skipping it could
+// hide an allergen or a shared fryer.
+import graph
+import json
+import ./kitchen { Ingredient, Kitchen, Recipe }
+
+// A kitchen whose names all refer to something, and whose recipes don't contain themselves.
+pub type Menu {
+  pub readonly kitchen: Kitchen,
+  pub readonly recipe_order: List<Text>,  // Each recipe comes after its parts and substitutes.
+}
+
+// `place` says where the mistake is, as in `the parts of "burger"`.
+pub type Mistake =
+  | unknown(name: Text, place: Text, expected: Text)
+  | repeated(name: Text, place: Text)
+  | empty(place: Text)
+  | cycle(recipes: List<Text>)
+
+pub Mistake is Shown {
+  fn text(self) -> Text {
+    match self {
+      :unknown(name, place, expected) => "\"{name}\", in {place}, isn't {expected}"
+      :repeated(name, place) => "\"{name}\" is listed twice in {place}"
+      :empty(place) => "nothing is listed in {place}"
+      :cycle(recipes) => "a recipe contains itself: {recipes.join(" > ")}"
+    }
+  }
+}
+
+// Reads a kitchen's JSON. A field that it doesn't know is refused, like any other misspelling.
+pub fn parse(source: [u8]) -> Menu { Menu.new(json.decode_strict<Kitchen>(source)) }
+
+pub fn Menu.new(take kitchen: Kitchen) -> Menu {
+  substances = kitchen.substances()
+  check_distinct(substances, "the allergens and dietary substances")
+  check_distinct(kitchen.equipment, "the equipment")
+  check_distinct(kitchen.ingredients.keys() + kitchen.recipes.keys(), "the ingredients and recipes")
+  check_names(kitchen.dishes, "the dishes", "a recipe", name => kitchen.recipes.has(name))
+
+  for name, label in kitchen.labels {
+    place = "the label \"{name}\""
+    if label.free_from.is_empty() { fail Mistake.empty(place) }
+    check_substances(label.free_from, place, substances)
+  }
+
+  for name, ingredient in kitchen.ingredients { check_ingredient(name, ingredient, substances) }
+  for name, recipe in kitchen.recipes { check_recipe(name, recipe, kitchen) }
+
+  recipe_order = order_recipes(kitchen.recipes)
+  Menu { kitchen, recipe_order }
+}
+
+fn check_ingredient(name: Str, ingredient: Ingredient, substances: [Text]) {
+  check_distinct([ingredient.supplier] + ingredient.alternates, "the suppliers of \"{name}\"")
+  for supplier, declaration in ingredient.declarations {
+    listed = declaration.contains + declaration.may_contain + declaration.unknown
+    check_substances(listed, "the declaration of \"{name}\" by \"{supplier}\"", substances)
+  }
+}
+
+fn check_recipe(name: Str, recipe: Recipe, kitchen: Kitchen) {
+  // A recipe with no parts would earn every label.
+  if recipe.parts.is_empty() { fail Mistake.empty("the parts of \"{name}\"") }
+
+  check_foods(recipe.parts, "the parts of \"{name}\"", kitchen)
+  check_parts(recipe.optional, "the optional parts of \"{name}\"", recipe)
+  check_parts(recipe.substitutes.keys(), "the substitutes of \"{name}\"", recipe)
+  for part, _ in recipe.substitutes {
+    check_foods(recipe.candidates(part), "the choices for \"{part}\" in \"{name}\"", kitchen)
+  }
+
+  check_names(
+    recipe.equipment,
+    "the equipment of \"{name}\"",
+    "the kitchen's equipment",
+    each => kitchen.equipment.has(each),
+  )
+}
+
+fn check_substances(names: [Text], place: Str, substances: [Text]) {
+  check_names(names, place, "an allergen or a dietary substance", name => substances.has(name))
+}
+
+fn check_foods(names: [Text], place: Str, kitchen: Kitchen) {
+  check_names(
+    names,
+    place,
+    "an ingredient or a recipe",
+    name => kitchen.ingredients.has(name) or kitchen.recipes.has(name),
+  )
+}
+
+fn check_parts(names: [Text], place: Str, recipe: Recipe) {
+  check_names(names, place, "one of its parts", name => recipe.parts.has(name))
+}
+
+fn check_names(names: [Text], place: Str, expected: Str, is_known: fn(Str) -> Bool) {
+  check_distinct(names, place)
+  for name in names {
+    if not is_known(name) { fail Mistake.unknown(name, place, expected) }
+  }
+}
+
+fn check_distinct(names: [Text], place: Str) {
+  var seen = Set<Text>()
+  for name in names {
+    if not seen.add(name) { fail Mistake.repeated(name, place) }
+  }
+}
+
+fn order_recipes(recipes: Map<Text, Recipe>) -> List<Text> {
+  var uses = List<(Text, Text)>()
+  for name, recipe in recipes {
+    for used in recipe.parts.flat_map(part => recipe.candidates(part)) {
+      if recipes.has(used) { uses.push((name, used)) }
+    }
+  }
+
+  match graph.dependency_order(recipes.keys(), uses) {
+    :sorted(order) => order
+    :cycle(names) => fail Mistake.cycle(names + [names[0]])
+  }
+}

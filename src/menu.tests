@@ -1,0 +1,69 @@
+import ./samples { harbor, harbor_json, harbor_with }
+
+fn refusal(piece: Str, replacement: Str) -> Text {
+  kitchen = harbor_with(piece, replacement)
+  _ = Menu.new(kitchen) catch mistake { return "{mistake}" }
+  "accepted"
+}
+
+test "a recipe is ordered after its parts and its substitutes" {
+  order = Menu.new(harbor()).recipe_order
+  expect order.sorted() == harbor().recipes.keys().sorted()
+  expect order.find(each("patty", "salad")) is some(used)
+    and order.find("burger") is some(burger)
+    and used < burger
+}
+
+test "a misspelled name is refused" {
+  expect refusal(`["cod", "batter"]`, `["cod", "bater"]`)
+    == `"bater", in the parts of "fried cod", isn't an ingredient or a recipe`
+  expect refusal(`"fries": ["salad"]`, `"fries": ["slaw"]`)
+    == `"slaw", in the choices for "fries" in "burger", isn't an ingredient or a recipe`
+  expect refusal(`"fries": ["salad"]`, `"rice": ["salad"]`)
+    == `"rice", in the substitutes of "burger", isn't one of its parts`
+  expect refusal(`"optional": ["croutons"]`, `"optional": ["egg"]`)
+    == `"egg", in the optional parts of "salad", isn't one of its parts`
+  expect refusal(`["grill"]`, `["Grill"]`)
+    == `"Grill", in the equipment of "patty", isn't the kitchen's equipment`
+  expect refusal(`"free_from": ["gluten"]`, `"free_from": ["wheat"]`)
+    == `"wheat", in the label "gluten-free", isn't an allergen or a dietary substance`
+  expect refusal(`"dishes": [`, `"dishes": ["rice", `) == `"rice", in the dishes, isn't a recipe`
+}
+
+test "a misspelled substance is refused in each list of a declaration" {
+  lists = each(`["cod"]`, `[], "may_contain": ["cod"]`, `[], "unknown": ["cod"]`)
+  expect refusal(`["fish"]`, lists)
+    == `"cod", in the declaration of "cod" by "Quayside", isn't an allergen or a dietary substance`
+}
+
+test "a name with two meanings is refused" {
+  expect refusal(`"dietary": [`, `"dietary": ["egg", `)
+    == `"egg" is listed twice in the allergens and dietary substances`
+  expect refusal(`"teriyaki": {`, `"rice": {`)
+    == `"rice" is listed twice in the ingredients and recipes`
+  expect refusal(`["Kura"]`, `["Golden Wok"]`)
+    == `"Golden Wok" is listed twice in the suppliers of "soy sauce"`
+  expect refusal(`["beef"]`, `["beef", "beef"]`) == `"beef" is listed twice in the parts of "patty"`
+}
+
+test "a recipe or a label that says nothing is refused" {
+  expect refusal(`["beef"]`, `[]`) == `nothing is listed in the parts of "patty"`
+  expect refusal(`["tree nuts"]`, `[]`) == `nothing is listed in the label "nut-free"`
+}
+
+test "a recipe can't contain itself, even as a substitute" {
+  expect refusal(`["beef"]`, `["patty"]`) == "a recipe contains itself: patty > patty"
+  expect refusal(`["lettuce", "croutons"]`, `["burger", "croutons"]`)
+    == "a recipe contains itself: salad > burger > salad"
+}
+
+test "JSON that could hide something is refused" {
+  (piece, replacement) = each(
+    (`"may_contain"`, `"may_contains"`),
+    (`{"contains": ["fish"]}`, `{}`),
+    (`{"contains": ["fish"]}`, `{"contains": null}`),
+    (`"made": "in_batch", `, ""),
+    (`"teriyaki": {`, `"batter": {`),
+  )
+  expect parse(harbor_json.replace(piece, replacement)) fails json.Error { .. }
+}
