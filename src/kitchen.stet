@@ -47,6 +47,11 @@ pub data Recipe {
 // A batch is mixed before anyone orders, so nothing inside it can be changed for a diner.
 pub type Made = in_batch | to_order
 
+// A recipe or an ingredient. An ingredient is from its usual supplier unless `alternate` names one.
+pub data Food { name: Text, alternate: Text? = none }
+
+pub Food is Json
+
 // Returns everything that a declaration, a label or a diner can name.
 pub fn Kitchen.substances(self) -> List<Text> { @allergens + @dietary }
 
@@ -55,4 +60,18 @@ pub fn Recipe.candidates(self, part: Str) -> List<Text> {
   var names: List<Text> = [part]
   if @substitutes.get(part) is some(substitutes) { names.extend(substitutes) }
   names
+}
+
+// Returns all that may be served as this part of a recipe, beginning with the usual.
+pub fn Kitchen.options(self, recipe: Recipe, part: Str) -> List<Food> {
+  if recipe.made is :in_batch { return [Food { name: part }] }
+
+  var foods = List<Food>()
+  for name in recipe.candidates(part) {
+    foods.push(Food { name })
+    ingredient = @ingredients.get(name) else continue
+    for alternate in ingredient.alternates { foods.push(Food { name, alternate }) }
+  }
+
+  foods
 }
