@@ -28,6 +28,13 @@ pub Mistake is Shown {
   }
 }
 
+// A question named a dish, a label or a substance that this kitchen doesn't have.
+pub data UnknownName { name: Text, expected: Text }
+
+pub UnknownName is Shown {
+  fn text(self) -> Text { "\"{@name}\" isn't {@expected}" }
+}
+
 // Reads a kitchen's JSON. A field that it doesn't know is refused, like any other misspelling.
 pub fn parse(source: [u8]) -> Menu { Menu.new(json.decode_strict<Kitchen>(source)) }
 
@@ -49,6 +56,10 @@ pub fn Menu.new(take kitchen: Kitchen) -> Menu {
 
   recipe_order = order_recipes(kitchen.recipes)
   Menu { kitchen, recipe_order }
+}
+
+pub fn Menu.check_dish(self, name: Str) {
+  if not @kitchen.dishes.has(name) { fail UnknownName { name, expected: "a dish on the menu" } }
 }
 
 fn check_ingredient(name: Str, ingredient: Ingredient, substances: [Text]) {

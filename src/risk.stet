@@ -1,0 +1,51 @@
+// What one step of a trail means for a diner.
+import json { Json }
+import ./kitchen { Declaration, Diet, Food, Kitchen }
+import ./trail { Step }
+
+// The most serious comes first.
+pub table Risk       | is_trace: Bool | is_contact: Bool {
+  contains           | false          | false
+  undeclared         | false          | false
+  may_contain        | true           | false
+  contact            | true           | true
+  undeclared_contact | true           | true
+}
+
+pub Risk is Json
+
+// Returns what the supplier of this very product has declared.
+fn declaration_of(kitchen: Kitchen, food: Food) -> read Declaration? {
+  ingredient = try kitchen.ingredients.get(food.name)
+  ingredient.declarations.get(food.alternate else ingredient.supplier)
+}
+
+fn risk_in_food(kitchen: Kitchen, food: Food, substance: Str) -> Risk? {
+  if kitchen.recipes.has(food.name) { return none }  // Its parts are steps of their own.
+
+  declaration = declaration_of(kitchen, food) else return :undeclared
+  if declaration.contains.has(substance) { return :contains }
+  if declaration.unknown.has(substance) { return :undeclared }
+  if declaration.may_contain.has(substance) { return :may_contain }
+  none
+}
+
+// Returns none if this step itself adds none of the substance.
+pub fn risk_at(kitchen: Kitchen, step: Step, substance: Str) -> Risk? {
+  match step {
+    :part(food) => risk_in_food(kitchen, food, substance)
+    :equipment(_) => none
+    :contact(food) => {
+      risk = try risk_in_food(kitchen, food, substance)
+      if risk is :undeclared { :undeclared_contact } else { :contact }
+    }
+  }
+}
+
+pub fn is_tolerated(risk: Risk, diet: Diet) -> Bool { diet.allows_traces and risk.is_trace }
+
+pub fn breaks(kitchen: Kitchen, step: Step, diet: Diet) -> Bool {
+  diet.free_from.any(substance => {
+    risk_at(kitchen, step, substance) is some(risk) and not is_tolerated(risk, diet)
+  })
+}
