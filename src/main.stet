@@ -4,18 +4,38 @@ import io
 import json
 import system
 import ./menu { Menu }
+import ./profile
+import ./report
 
 // Derives allergen and dietary labels from a kitchen's recipes.
 type Command =
-  | check(kitchen: cli.File)  // look for mistakes in a kitchen's file
+  | check(kitchen: cli.File)                  // look for mistakes in a kitchen's file
+  | labels(kitchen: cli.File, LabelsOptions)  // print each dish's labels and warnings
+
+data LabelsOptions {
+  dishes: List<Text>,  // only this dish
+  json: Bool,          // print JSON
+}
 
 Command is cli.Cli
+LabelsOptions is cli.Cli { dishes as "--dish NAME" }
 
 fn read_menu(file: cli.File) -> Menu { menu.parse(io.read(file.path())) }
+
+fn chosen_dishes(menu: Menu, named: [Text]) -> [Text] {
+  if named.is_empty() { menu.kitchen.dishes } else { named }
+}
+
+fn labels(menu: Menu, options: LabelsOptions) -> Text {
+  profiles = chosen_dishes(menu, options.dishes).map(dish => profile.of(menu, dish))
+  if options.json { return json.encode(profiles) + "\n" }
+  profiles.map(each => report.profile_text(menu.kitchen, each)).join("\n")
+}
 
 fn run(command: Command) -> Text {
   match command {
     :check(file) => "ok: {read_menu(file).kitchen.dishes.size.with_noun("dish", "dishes")}\n"
+    :labels(file, options) => labels(read_menu(file), options)
   }
 }
 
@@ -29,6 +49,7 @@ fn main() -> u8 {
     return match e {
       json.Error(reason) => report_error(1, "{reason}")
       menu.Mistake(mistake) => report_error(1, "{mistake}")
+      menu.UnknownName(unknown) => report_error(2, "{unknown}")
       io.Error(reason) => report_error(2, "{reason}")
     }
   }
