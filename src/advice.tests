@@ -1,0 +1,79 @@
+import ./samples { harbor, harbor_with }
+
+fn verdict(kitchen: Kitchen, dish: Str, needs: Needs) -> Verdict {
+  menu = Menu(kitchen)
+  Adviser(menu, needs).advise(dish).verdict
+}
+
+fn avoiding(substance: Str) -> Needs { Needs { avoid: [substance] } }
+
+test "a dish that already suits isn't changed" {
+  expect verdict(harbor(), "salad", avoiding("milk")) == :as_served
+  expect verdict(harbor(), "tofu bowl", Needs {}) == :as_served
+}
+
+test "every choice is offered: another supplier, a substitute, a nested change or an omission" {
+  other_bun = Food { name: "bun", alternate: "Free Bakery" }
+  expect verdict(harbor(), "burger", avoiding("gluten")) == :with_changes([
+    Change {
+      recipe: "burger",
+      part: "bun",
+      choices: [:serve(other_bun), :serve(Food { name: "lettuce" })],
+    },
+    Change { recipe: "burger", part: "fries", choices: [:alter("salad"), :omit] },
+    Change { recipe: "salad", part: "croutons", choices: [:omit] },
+  ])
+}
+
+test "a substitute that trades one allergen for another isn't offered" {
+  needs = Needs { avoid: ["egg"], labels: ["gluten-free"] }
+  expect verdict(harbor(), "burger", needs) is :with_changes(changes)
+    and changes[0].choices == [:serve(Food { name: "lettuce" })]
+}
+
+test "an undeclared alternate isn't offered" {
+  kitchen = harbor_with(`["Free Bakery"]`, `["Corner Shop"]`)
+  expect verdict(kitchen, "burger", avoiding("gluten")) is :with_changes(changes)
+    and changes[0].choices == [:serve(Food { name: "lettuce" })]
+}
+
+test "an undeclared garnish can be left off" {
+  expect verdict(harbor(), "tofu bowl", Needs { labels: ["vegan"] })
+    == :with_changes([Change { recipe: "tofu bowl", part: "chili crisp", choices: [:omit] }])
+}
+
+test "nothing is taken out of a batch, even if its recipe calls it optional" {
+  kitchen = harbor_with(`["soy sauce", "oil"]`, `["soy sauce", "oil"], "optional": ["soy sauce"]`)
+  expect verdict(kitchen, "tofu bowl", avoiding("gluten")) == :unsuitable
+}
+
+test "a recipe that's made to order can't be changed once it's inside a batch" {
+  kitchen = harbor_with(`["soy sauce", "oil"]`, `["salad", "oil"]`)
+  expect verdict(kitchen, "tofu bowl", avoiding("gluten")) == :unsuitable
+}
+
+test "a whole batch can be left off" {
+  expect verdict(harbor(), "burger", avoiding("egg")) is :with_changes(changes)
+    and changes[0] == Change { recipe: "burger", part: "mayonnaise", choices: [:omit] }
+}
+
+test "leaving a part out doesn't clean the fryer of other orders" {
+  kitchen = harbor_with(`["cod", "batter"]`, `["cod", "batter"], "optional": ["batter"]`)
+  expect verdict(kitchen, "fish and chips", avoiding("gluten")) == :unsuitable
+}
+
+test "a label that allows traces doesn't excuse what the diner avoids" {
+  expect verdict(harbor(), "fries", Needs { labels: ["vegan"] }) == :as_served
+  expect verdict(harbor(), "fries", Needs { labels: ["vegan"], avoid: ["fish"] }) == :unsuitable
+}
+
+test "an empty plate isn't offered" {
+  kitchen = harbor_with(`["lettuce", "croutons"]`, `["croutons"]`)
+  expect verdict(kitchen, "salad", avoiding("gluten")) == :unsuitable
+}
+
+test "a need that the kitchen doesn't know is refused" {
+  needs = each(avoiding("peanut"), avoiding("Gluten"), Needs { labels: ["halal"] })
+  expect verdict(harbor(), "salad", needs) fails UnknownName { .. }
+  expect verdict(harbor(), "pizza", Needs {}) fails UnknownName { .. }
+}
