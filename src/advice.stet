@@ -6,8 +6,8 @@ import graph
 import json { Json }
 import ./kitchen { Diet, Food, Kitchen, Recipe }
 import ./menu { Menu, UnknownName }
-import ./risk { breaks }
-import ./trail { Step, follow }
+import ./risk { Risk, breaks, is_tolerated, risk_at }
+import ./trail { Step, follow, served }
 
 pub data Needs {
   avoid: List<Text> = [],   // Substances that the diner can't have, even as traces.
@@ -19,13 +19,23 @@ pub data Advice { dish: Text, verdict: Verdict }
 pub Advice is Json
 
 // The dish's own changes come first, and then those of each recipe that a choice alters.
-pub type Verdict = as_served | with_changes(List<Change>) | unsuitable
+pub type Verdict = as_served | with_changes(List<Change>) | unsuitable(Obstacle)
 
 // This part can't be served as usual. Any one of the choices will do.
 pub data Change { recipe: Text, part: Text, choices: List<Choice> }
 
 // `alter` serves a recipe with its own changes, which are in the same verdict.
 pub type Choice = serve(Food) | alter(Text) | omit
+
+// One thing that the diner can't have and that no change gets rid of. There may be others.
+pub data Obstacle { substance: Text, risk: Risk, path: List<Step>, reason: Reason }
+
+// Each case names a step on the obstacle's path.
+pub type Reason =
+  | essential(Text)  // This ingredient isn't optional, and nothing suitable can replace it.
+  | in_batch(Text)
+  | shared_equipment(Text)
+  | nothing_left(Text)  // Every part of this recipe would have to be left out.
 
 // What a kitchen can do for one diner. Make it once, and then ask it about any number of dishes.
 pub type Adviser {
@@ -116,7 +126,9 @@ fn Adviser.choices(self, recipe: Recipe, part: Str) -> List<Choice> {
 pub fn Adviser.advise(self, dish: Str) -> Advice {
   @menu.check_dish(dish)
   if @suitable.has(dish) { return Advice { dish, verdict: :as_served } }
-  if not @alterable.has(dish) { return Advice { dish, verdict: :unsuitable } }
+  if not @alterable.has(dish) {
+    return Advice { dish, verdict: :unsuitable(@obstacle(dish)) }
+  }
 
   recipes = graph.reachable<Text>([dish], name => altered_by(@changes_to(name)))
   Advice { dish, verdict: :with_changes(recipes.keys().flat_map(name => @changes_to(name))) }
@@ -142,4 +154,40 @@ fn altered_by(changes: [Change]) -> List<Text> {
   }
 
   names
+}
+
+// Goes down through parts that have no choices, since the nearest warning may be one that a change
+// would have dealt with.
+fn Adviser.obstacle(self, dish: Str) -> Obstacle {
+  var path = List<Step>(), name: Text = dish
+  loop {
+    recipe = @menu.kitchen.recipes.get(name)
+      else return @obstacle_below(path, served(name), :essential(name))
+    if recipe.equipment.first_where(each => not @clean_equipment.has(each)) is some(dirty) {
+      return @obstacle_below(path + [served(name)], :equipment(dirty), :shared_equipment(dirty))
+    }
+
+    if recipe.made is :in_batch { return @obstacle_below(path, served(name), :in_batch(name)) }
+
+    stuck = recipe.parts.first_where(part => @choices(recipe, part).is_empty())
+      else return @obstacle_below(path, served(name), :nothing_left(name))
+    path.push(served(name))
+    name = stuck
+  }
+}
+
+// Finishes a path with the nearest step from `start` that breaks one of the diets.
+fn Adviser.obstacle_below(self, above: List<Step>, start: Step, reason: Reason) -> Obstacle {
+  trail = follow(@menu.kitchen, start)
+  for position in 0..trail.steps.size {
+    for diet in @diets {
+      for substance in diet.free_from {
+        risk = risk_at(@menu.kitchen, trail.steps.key_at(position), substance) else continue
+        if is_tolerated(risk, diet) { continue }
+        return Obstacle { substance, risk, path: above + trail.path_to(position), reason }
+      }
+    }
+  }
+
+  panic("whatever is unsuitable leads to a step that breaks a diet")
 }

@@ -5,6 +5,10 @@ fn verdict(kitchen: Kitchen, dish: Str, needs: Needs) -> Verdict {
   Adviser(menu, needs).advise(dish).verdict
 }
 
+fn Verdict.reason(self) -> Reason? {
+  if self is :unsuitable(obstacle) { obstacle.reason } else { none }
+}
+
 fn avoiding(substance: Str) -> Needs { Needs { avoid: [substance] } }
 
 test "a dish that already suits isn't changed" {
@@ -44,12 +48,12 @@ test "an undeclared garnish can be left off" {
 
 test "nothing is taken out of a batch, even if its recipe calls it optional" {
   kitchen = harbor_with(`["soy sauce", "oil"]`, `["soy sauce", "oil"], "optional": ["soy sauce"]`)
-  expect verdict(kitchen, "tofu bowl", avoiding("gluten")) == :unsuitable
+  expect verdict(kitchen, "tofu bowl", avoiding("gluten")).reason() == :in_batch("teriyaki")
 }
 
 test "a recipe that's made to order can't be changed once it's inside a batch" {
   kitchen = harbor_with(`["soy sauce", "oil"]`, `["salad", "oil"]`)
-  expect verdict(kitchen, "tofu bowl", avoiding("gluten")) == :unsuitable
+  expect verdict(kitchen, "tofu bowl", avoiding("gluten")).reason() == :in_batch("teriyaki")
 }
 
 test "a whole batch can be left off" {
@@ -59,21 +63,32 @@ test "a whole batch can be left off" {
 
 test "leaving a part out doesn't clean the fryer of other orders" {
   kitchen = harbor_with(`["cod", "batter"]`, `["cod", "batter"], "optional": ["batter"]`)
-  expect verdict(kitchen, "fish and chips", avoiding("gluten")) == :unsuitable
+  expect verdict(kitchen, "fish and chips", avoiding("gluten")).reason()
+    == :shared_equipment("fryer")
 }
 
 test "a label that allows traces doesn't excuse what the diner avoids" {
   expect verdict(harbor(), "fries", Needs { labels: ["vegan"] }) == :as_served
-  expect verdict(harbor(), "fries", Needs { labels: ["vegan"], avoid: ["fish"] }) == :unsuitable
+  expect verdict(harbor(), "fries", Needs { labels: ["vegan"], avoid: ["fish"] }).reason()
+    == :shared_equipment("fryer")
 }
 
 test "an empty plate isn't offered" {
   kitchen = harbor_with(`["lettuce", "croutons"]`, `["croutons"]`)
-  expect verdict(kitchen, "salad", avoiding("gluten")) == :unsuitable
+  expect verdict(kitchen, "salad", avoiding("gluten")).reason() == :nothing_left("salad")
 }
 
 test "a need that the kitchen doesn't know is refused" {
   needs = each(avoiding("peanut"), avoiding("Gluten"), Needs { labels: ["halal"] })
   expect verdict(harbor(), "salad", needs) fails UnknownName { .. }
   expect verdict(harbor(), "pizza", Needs {}) fails UnknownName { .. }
+}
+
+test "the obstacle is what can't be changed, and not the nearest warning" {
+  expect verdict(harbor(), "burger", Needs { labels: ["vegan"] }) == :unsuitable(Obstacle {
+    substance: "meat",
+    risk: :contains,
+    path: [served("burger"), served("patty"), served("beef")],
+    reason: :essential("beef"),
+  })
 }
