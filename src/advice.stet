@@ -19,7 +19,7 @@ pub data Advice { dish: Text, verdict: Verdict }
 pub Advice is Json
 
 // The dish's own changes come first, and then those of each recipe that a choice alters.
-pub type Verdict = as_served | with_changes(List<Change>) | unsuitable(Obstacle)
+pub type Verdict = as_served | with_changes(List<Change>) | unsuitable(List<Obstacle>)
 
 // This part can't be served as usual. Any one of the choices will do.
 pub data Change { recipe: Text, part: Text, choices: List<Choice> }
@@ -27,7 +27,7 @@ pub data Change { recipe: Text, part: Text, choices: List<Choice> }
 // `alter` serves a recipe with its own changes, which are in the same verdict.
 pub type Choice = serve(Food) | alter(Text) | omit
 
-// One thing that the diner can't have and that no change gets rid of. There may be others.
+// Something that no change gets rid of, with the most serious risk that it brings the diner.
 pub data Obstacle { substance: Text, risk: Risk, path: List<Step>, reason: Reason }
 
 // Each case names a step on the obstacle's path.
@@ -127,7 +127,7 @@ pub fn Adviser.advise(self, dish: Str) -> Advice {
   @menu.check_dish(dish)
   if @suitable.has(dish) { return Advice { dish, verdict: :as_served } }
   if not @alterable.has(dish) {
-    return Advice { dish, verdict: :unsuitable(@obstacle(dish)) }
+    return Advice { dish, verdict: :unsuitable(@obstacles(dish)) }
   }
 
   recipes = graph.reachable<Text>([dish], name => altered_by(@changes_to(name)))
@@ -156,38 +156,57 @@ fn altered_by(changes: [Change]) -> List<Text> {
   names
 }
 
-// Goes down through parts that have no choices, since the nearest warning may be one that a change
-// would have dealt with.
-fn Adviser.obstacle(self, dish: Str) -> Obstacle {
-  var path = List<Step>(), name: Text = dish
-  loop {
-    recipe = @menu.kitchen.recipes.get(name)
-      else return @obstacle_below(path, served(name), :essential(name))
-    if recipe.equipment.first_where(each => not @clean_equipment.has(each)) is some(dirty) {
-      return @obstacle_below(path + [served(name)], :equipment(dirty), :shared_equipment(dirty))
+// Only goes down through parts that have no choices, since a change would deal with the others.
+fn Adviser.obstacles(self, dish: Str) -> List<Obstacle> {
+  var found = List<Obstacle>(), seen = Set<Step>(), waiting = Deque<(List<Step>, Step)>()
+  waiting.push_back(([], served(dish)))
+  while waiting.pop_front() is some((above, step)) {
+    if not seen.add(step) { continue }
+
+    if @reason_at(step) is some(reason) {
+      found.push(@obstacle_below(above, step, reason))
+    } else if step is :part(food) {
+      for next in @stuck_steps(@recipe(food.name)) { waiting.push_back((above + [step], next)) }
     }
+  }
 
-    if recipe.made is :in_batch { return @obstacle_below(path, served(name), :in_batch(name)) }
+  found
+}
 
-    stuck = recipe.parts.first_where(part => @choices(recipe, part).is_empty())
-      else return @obstacle_below(path, served(name), :nothing_left(name))
-    path.push(served(name))
-    name = stuck
+// Says why an unsuitable step has to stay as it is, or returns none if the reasons are further
+// down.
+fn Adviser.reason_at(self, step: Step) -> Reason? {
+  match step {
+    :equipment(name) => :shared_equipment(name)
+    :part(food) => {
+      recipe = @menu.kitchen.recipes.get(food.name) else return :essential(food.name)
+      if recipe.made is :in_batch { return :in_batch(food.name) }
+      if @stuck_steps(recipe).is_empty() { :nothing_left(food.name) } else { none }
+    }
+    :contact(_) => panic("the search for obstacles stops at equipment")
   }
 }
 
-// Finishes a path with the nearest step from `start` that breaks one of the diets.
+fn Adviser.stuck_steps(self, recipe: Recipe) -> List<Step> {
+  parts = recipe.parts.filter(part => @choices(recipe, part).is_empty())
+  equipment = recipe.equipment.filter(name => not @clean_equipment.has(name))
+  parts.map(served) + equipment.map(name => Step.equipment(name))
+}
+
+// Finishes a path with the most serious risk that `start` leads to.
 fn Adviser.obstacle_below(self, above: List<Step>, start: Step, reason: Reason) -> Obstacle {
   trail = follow(@menu.kitchen, start)
+  var breaches = List<(Risk, Size, Str)>()
   for position in 0..trail.steps.size {
     for diet in @diets {
       for substance in diet.free_from {
         risk = risk_at(@menu.kitchen, trail.steps.key_at(position), substance) else continue
-        if is_tolerated(risk, diet) { continue }
-        return Obstacle { substance, risk, path: above + trail.path_to(position), reason }
+        if not is_tolerated(risk, diet) { breaches.push((risk, position, substance)) }
       }
     }
   }
 
-  panic("whatever is unsuitable leads to a step that breaks a diet")
+  (risk, position, substance) = breaches.min_by(breach => Int(breach.0))
+    else panic("whatever is unsuitable leads to a step that breaks a diet")
+  Obstacle { substance, risk, path: above + trail.path_to(position), reason }
 }

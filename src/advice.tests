@@ -5,8 +5,8 @@ fn verdict(kitchen: Kitchen, dish: Str, needs: Needs) -> Verdict {
   Adviser(menu, needs).advise(dish).verdict
 }
 
-fn Verdict.reason(self) -> Reason? {
-  if self is :unsuitable(obstacle) { obstacle.reason } else { none }
+fn Verdict.reasons(self) -> List<Reason> {
+  if self is :unsuitable(obstacles) { obstacles.map(obstacle => obstacle.reason) } else { [] }
 }
 
 fn avoiding(substance: Str) -> Needs { Needs { avoid: [substance] } }
@@ -48,12 +48,12 @@ test "an undeclared garnish can be left off" {
 
 test "nothing is taken out of a batch, even if its recipe calls it optional" {
   kitchen = harbor_with(`["soy sauce", "oil"]`, `["soy sauce", "oil"], "optional": ["soy sauce"]`)
-  expect verdict(kitchen, "tofu bowl", avoiding("gluten")).reason() == :in_batch("teriyaki")
+  expect verdict(kitchen, "tofu bowl", avoiding("gluten")).reasons() == [:in_batch("teriyaki")]
 }
 
 test "a recipe that's made to order can't be changed once it's inside a batch" {
   kitchen = harbor_with(`["soy sauce", "oil"]`, `["salad", "oil"]`)
-  expect verdict(kitchen, "tofu bowl", avoiding("gluten")).reason() == :in_batch("teriyaki")
+  expect verdict(kitchen, "tofu bowl", avoiding("gluten")).reasons() == [:in_batch("teriyaki")]
 }
 
 test "a whole batch can be left off" {
@@ -63,19 +63,19 @@ test "a whole batch can be left off" {
 
 test "leaving a part out doesn't clean the fryer of other orders" {
   kitchen = harbor_with(`["cod", "batter"]`, `["cod", "batter"], "optional": ["batter"]`)
-  expect verdict(kitchen, "fish and chips", avoiding("gluten")).reason()
-    == :shared_equipment("fryer")
+  expect verdict(kitchen, "fish and chips", avoiding("gluten")).reasons()
+    == [:shared_equipment("fryer")]
 }
 
 test "a label that allows traces doesn't excuse what the diner avoids" {
   expect verdict(harbor(), "fries", Needs { labels: ["vegan"] }) == :as_served
-  expect verdict(harbor(), "fries", Needs { labels: ["vegan"], avoid: ["fish"] }).reason()
-    == :shared_equipment("fryer")
+  expect verdict(harbor(), "fries", Needs { labels: ["vegan"], avoid: ["fish"] }).reasons()
+    == [:shared_equipment("fryer")]
 }
 
 test "an empty plate isn't offered" {
   kitchen = harbor_with(`["lettuce", "croutons"]`, `["croutons"]`)
-  expect verdict(kitchen, "salad", avoiding("gluten")).reason() == :nothing_left("salad")
+  expect verdict(kitchen, "salad", avoiding("gluten")).reasons() == [:nothing_left("salad")]
 }
 
 test "a need that the kitchen doesn't know is refused" {
@@ -85,10 +85,18 @@ test "a need that the kitchen doesn't know is refused" {
 }
 
 test "the obstacle is what can't be changed, and not the nearest warning" {
-  expect verdict(harbor(), "burger", Needs { labels: ["vegan"] }) == :unsuitable(Obstacle {
-    substance: "meat",
-    risk: :contains,
-    path: [served("burger"), served("patty"), served("beef")],
-    reason: :essential("beef"),
-  })
+  expect verdict(harbor(), "burger", Needs { labels: ["vegan"] }) == :unsuitable([
+    Obstacle {
+      substance: "meat",
+      risk: :contains,
+      path: [served("burger"), served("patty"), served("beef")],
+      reason: :essential("beef"),
+    },
+  ])
+}
+
+test "a shared fryer doesn't hide what the dish itself contains" {
+  expect verdict(harbor(), "fish and chips", avoiding("gluten")) is :unsuitable(obstacles)
+    and obstacles.map(obstacle => (obstacle.risk, obstacle.reason))
+      == [(:contains, :in_batch("batter")), (:contact, :shared_equipment("fryer"))]
 }
