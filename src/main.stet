@@ -3,6 +3,7 @@ import cli
 import io
 import json
 import system
+import ./advice { Adviser, Needs }
 import ./menu { Menu }
 import ./profile
 import ./report
@@ -11,13 +12,26 @@ import ./report
 type Command =
   | check(kitchen: cli.File)                  // look for mistakes in a kitchen's file
   | labels(kitchen: cli.File, LabelsOptions)  // print each dish's labels and warnings
+  | advise(kitchen: cli.File, AdviseOptions)  // print what the kitchen could offer a diner
 
 data LabelsOptions {
   dishes: List<Text>,  // only this dish
   json: Bool,          // print JSON
 }
 
+data AdviseOptions {
+  avoid: List<Text>,   // the diner can't have this, even as traces
+  labels: List<Text>,  // the plate has to earn this label
+  dishes: List<Text>,  // only this dish
+  json: Bool,          // print JSON
+} where not (avoid.is_empty() and labels.is_empty()), "give at least one --avoid or --label"
+
 Command is cli.Cli
+
+AdviseOptions is cli.Cli {
+  avoid as "--avoid NAME", labels as "--label NAME", dishes as "--dish NAME"
+}
+
 LabelsOptions is cli.Cli { dishes as "--dish NAME" }
 
 fn read_menu(file: cli.File) -> Menu { menu.parse(io.read(file.path())) }
@@ -32,10 +46,18 @@ fn labels(menu: Menu, options: LabelsOptions) -> Text {
   profiles.map(each => report.profile_text(menu.kitchen, each)).join("\n")
 }
 
+fn advise(menu: Menu, options: AdviseOptions) -> Text {
+  adviser = Adviser(menu, Needs { avoid: options.avoid, labels: options.labels })
+  answers = chosen_dishes(menu, options.dishes).map(dish => adviser.advise(dish))
+  if options.json { return json.encode(answers) + "\n" }
+  answers.map(each => report.advice_text(menu.kitchen, each)).join("")
+}
+
 fn run(command: Command) -> Text {
   match command {
     :check(file) => "ok: {read_menu(file).kitchen.dishes.size.with_noun("dish", "dishes")}\n"
     :labels(file, options) => labels(read_menu(file), options)
+    :advise(file, options) => advise(read_menu(file), options)
   }
 }
 

@@ -63,3 +63,58 @@ test "labels prints JSON" with scenarios {
       == CommandResult { stdout: "{expected}\n" }
   })
 }
+
+test "advise prints each dish's changes, or its obstacles" with scenarios {
+  fryer_flour = "fried cod > batter > flour (Metro)"
+  gluten_free = """
+    burger: suitable with changes
+      bun in burger: use bun (Free Bakery), or use lettuce (Greens)
+      fries in burger: use salad with its changes, or leave it out
+      croutons in salad: leave it out
+    fish and chips: not suitable
+      batter is already mixed in a batch
+        contains gluten: fish and chips > fried cod > batter > flour (Metro)
+      the fryer is shared with other orders
+        possible contact with gluten: fish and chips > fried cod > [fryer] > {fryer_flour}
+    fries: not suitable
+      the fryer is shared with other orders
+        possible contact with gluten: fries > [fryer] > {fryer_flour}
+    salad: suitable with changes
+      croutons in salad: leave it out
+    tofu bowl: not suitable
+      teriyaki is already mixed in a batch
+        contains gluten: tofu bowl > teriyaki > soy sauce (Golden Wok)
+
+    """
+  with_tool(() => {
+    expect run_command("advise harbor.json --label gluten-free")
+      == CommandResult { stdout: gluten_free }
+    expect run_command("advise harbor.json --avoid meat --dish salad --dish burger").stdout == """
+      salad: suitable as served
+      burger: not suitable
+        beef can't be left out, and nothing suitable can replace it
+          contains meat: burger > patty > beef (Hill Farm)
+        the grill is shared with other orders
+          possible contact with meat: burger > patty > [grill] > patty > beef (Hill Farm)
+
+      """
+  })
+}
+
+test "advise prints JSON" with scenarios {
+  expected = `[{"dish":"salad","verdict":`
+    + `{"with_changes":[{"recipe":"salad","part":"croutons","choices":["omit"]}]}}]`
+  with_tool(() => {
+    expect run_command("advise harbor.json --avoid gluten --dish salad --json")
+      == CommandResult { stdout: "{expected}\n" }
+  })
+}
+
+test "advise refuses needs that are missing or unknown" with scenarios {
+  with_tool(() => {
+    expect run_command("advise harbor.json")
+      == refused(2, "give at least one --avoid or --label (see --help)")
+    expect run_command("advise harbor.json --avoid peanut")
+      == refused(2, `"peanut" isn't a substance that this kitchen tracks`)
+  })
+}

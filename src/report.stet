@@ -1,5 +1,6 @@
 // Writes the library's answers for people to read.
 import printf
+import ./advice { Advice, Change, Obstacle }
 import ./kitchen { Food, Kitchen }
 import ./profile { Profile, Warning }
 import ./risk { Risk }
@@ -25,6 +26,38 @@ fn warnings_text(kitchen: Kitchen, warnings: Map<Text, Warning>) -> Text {
   }
 
   text
+}
+
+pub fn advice_text(kitchen: Kitchen, advice: Advice) -> Text {
+  match advice.verdict {
+    :as_served => line(0, "{advice.dish}: suitable as served")
+    :with_changes(changes) => line(0, "{advice.dish}: suitable with changes")
+      + changes.map(change => change_text(kitchen, change)).join("")
+    :unsuitable(obstacles) => line(0, "{advice.dish}: not suitable")
+      + obstacles.map(obstacle => obstacle_text(kitchen, obstacle)).join("")
+  }
+}
+
+fn change_text(kitchen: Kitchen, change: Change) -> Text {
+  choices = change.choices.map(choice => match choice {
+    :serve(food) => "use {food_text(kitchen, food)}"
+    :alter(recipe) => "use {recipe} with its changes"
+    :omit => "leave it out"
+  })
+
+  line(1, "{change.part} in {change.recipe}: {choices.join(", or ")}")
+}
+
+fn obstacle_text(kitchen: Kitchen, obstacle: Obstacle) -> Text {
+  reason = match obstacle.reason {
+    :essential(name) => "{name} can't be left out, and nothing suitable can replace it"
+    :in_batch(name) => "{name} is already mixed in a batch"
+    :shared_equipment(name) => "the {name} is shared with other orders"
+    :nothing_left(name) => "nothing would be left of {name}"
+  }
+
+  line(1, reason)
+    + line(2, "{wording(obstacle.risk)} {obstacle.substance}: {path_text(kitchen, obstacle.path)}")
 }
 
 table wording(risk: Risk) -> Str {
