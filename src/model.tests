@@ -1,0 +1,170 @@
+// Compares the library with a slow, plain model on small random kitchens. The model cooks every
+// plate that could be ordered, and looks at what's on it. It calls none of the library's logic.
+import random
+import ./kitchen { Declaration, Diet, Food, Ingredient, Kitchen, Recipe }
+import ./menu { Menu }
+import ./profile
+import ./risk { Risk }
+
+const substances: List<Text> = ["egg", "soy", "meat"]
+const kitchens_per_seed = 10
+
+// Keeps each name with a chance of one in `odds`.
+fn some_of(edit rng: random.Rng, names: [Text], odds: Size) -> List<Text> {
+  names.filter(_ => rng.below(odds) == 0)
+}
+
+fn random_ingredient(edit rng: random.Rng) -> Ingredient {
+  var declarations = Map<Text, Declaration>()
+  for supplier in ["usual", "other"] {
+    if rng.below(10) == 0 { continue }
+    contains = some_of(edit rng, substances, 5)
+    may_contain = some_of(edit rng, substances, 8).filter(each => not contains.has(each))
+    unknown =
+      some_of(edit rng, substances, 15).filter(each => not (contains + may_contain).has(each))
+    declarations[supplier] = Declaration { contains, may_contain, unknown }
+  }
+
+  Ingredient { supplier: "usual", alternates: some_of(edit rng, ["other"], 3), declarations }
+}
+
+fn random_recipe(edit rng: random.Rng, foods: [Text]) -> Recipe {
+  var parts = copy foods
+  rng.shuffle(edit parts)
+  parts.truncate(1 + rng.below(3))
+  var substitutes = Map<Text, List<Text>>()
+  for part in parts {
+    substitutes[part] = some_of(edit rng, foods.filter(each => each != part), 8)
+  }
+
+  Recipe {
+    made: if rng.below(4) == 0 { :in_batch } else { :to_order },
+    parts,
+    optional: some_of(edit rng, parts, 2),
+    substitutes,
+    equipment: some_of(edit rng, ["fryer", "grill"], 7),
+  }
+}
+
+fn random_kitchen(edit rng: random.Rng) -> Kitchen {
+  ingredients = Map.of(["a", "b", "c", "d"], name => (Text(name), random_ingredient(edit rng)))
+  var foods = ingredients.keys(), recipes = List<(Text, Recipe)>()
+  for name in ["P", "Q", "R", "S", "T"] {
+    recipes.push((name, random_recipe(edit rng, foods)))
+    foods.push(name)
+  }
+
+  rng.shuffle(edit recipes)  // A kitchen needn't list a sauce before its dish.
+  Kitchen {
+    allergens: ["egg", "soy"],
+    dietary: ["meat"],
+    labels: Map.of_pairs([
+      ("egg-free", Diet { free_from: ["egg"] }),
+      ("vegan", Diet { free_from: ["egg", "meat"], allows_traces: true }),
+    ]),
+    equipment: ["fryer", "grill"],
+    ingredients,
+    recipes: Map.of_pairs(recipes),
+    dishes: recipes.map(entry => entry.0),
+  }
+}
+
+// A product is an ingredient and its supplier.
+data Plate { products: Set<(Text, Text)> = Set(), equipment: Set<Text> = Set() }
+
+fn mix(a: Plate, b: Plate) -> Plate {
+  Plate { products: a.products.union(b.products), equipment: a.equipment.union(b.equipment) }
+}
+
+fn cook(kitchen: Kitchen, food: Food) -> Plate {
+  recipe = kitchen.recipes.get(food.name)
+    else return Plate { products: Set.of([(food.name, food.alternate else "usual")]) }
+  var plate = Plate { equipment: Set.of(recipe.equipment) }
+  for part in recipe.parts { plate = mix(plate, cook(kitchen, Food { name: part })) }
+  plate
+}
+
+fn swaps(kitchen: Kitchen, recipe: Recipe, part: Text) -> List<Food> {
+  if recipe.made is :in_batch { return [Food { name: part }] }
+  var foods = List<Food>()
+  for name in [part] + (recipe.substitutes.get(part) else []) {
+    foods.push(Food { name })
+    if kitchen.ingredients.get(name) is some(ingredient) and ingredient.alternates == ["other"] {
+      foods.push(Food { name, alternate: "other" })
+    }
+  }
+
+  foods
+}
+
+// Returns all that any order of this food could bring to the equipment.
+fn cook_everything(kitchen: Kitchen, food: Food) -> Plate {
+  recipe = kitchen.recipes.get(food.name) else return cook(kitchen, food)
+  var plate = Plate { equipment: Set.of(recipe.equipment) }
+  for swap in recipe.parts.flat_map(part => swaps(kitchen, recipe, part)) {
+    plate = mix(plate, cook_everything(kitchen, swap))
+  }
+
+  plate
+}
+
+// Returns the products that the plate's equipment may have picked up.
+fn residue(kitchen: Kitchen, plate: Plate) -> Set<(Text, Text)> {
+  var touched = Plate { equipment: plate.equipment }
+  for _ in kitchen.equipment {
+    for name, recipe in kitchen.recipes {
+      if recipe.equipment.any(each => touched.equipment.has(each)) {
+        touched = mix(touched, cook_everything(kitchen, Food { name }))
+      }
+    }
+  }
+
+  touched.products
+}
+
+fn declared(kitchen: Kitchen, product: (Text, Text), substance: Text) -> Risk? {
+  ingredient = kitchen.ingredients.get(product.0) else panic("a product is an ingredient")
+  match ingredient.declarations.get(product.1) {
+    none => :undeclared
+    some(each) if each.contains.has(substance) => :contains
+    some(each) if each.unknown.has(substance) => :undeclared
+    some(each) if each.may_contain.has(substance) => :may_contain
+    some(_) => none
+  }
+}
+
+fn worst_risk(kitchen: Kitchen, plate: Plate, substance: Text) -> Risk? {
+  own = plate.products.filter_map(product => declared(kitchen, product, substance))
+  others = residue(kitchen, plate).filter_map(product => declared(kitchen, product, substance))
+  if own.has(:contains) { return :contains }
+  if own.has(:undeclared) { return :undeclared }
+  if own.has(:may_contain) { return :may_contain }
+  if others.has(:contains) or others.has(:may_contain) { return :contact }
+  if others.has(:undeclared) { :undeclared_contact } else { none }
+}
+
+fn earns(kitchen: Kitchen, plate: Plate, label: Text) -> Bool {
+  if label == "egg-free" { return worst_risk(kitchen, plate, "egg") is none }
+  ["egg", "meat"].all(each => worst_risk(kitchen, plate, each) is not some(:contains | :undeclared))
+}
+
+test "labels and warnings match the model" (seed: u64) {
+  var rng = random.new(seed)
+  for _ in 0..kitchens_per_seed {
+    kitchen = random_kitchen(edit rng)
+    menu = Menu(kitchen)
+    for dish in kitchen.dishes {
+      plate = cook(kitchen, Food { name: dish })
+      found = profile.of(menu, dish)
+      expect found.labels == kitchen.labels.keys().filter(label => earns(kitchen, plate, label))
+      for substance in substances {
+        warning = (if substance == "meat" { found.dietary } else { found.allergens }).get(substance)
+        expect warning?.risk == worst_risk(kitchen, plate, substance)
+
+        // Each ingredient that contains it is named once.
+        sources = plate.products.count(each => declared(kitchen, each, substance) == :contains)
+        if sources > 0 { expect warning?.causes.size == sources }
+      }
+    }
+  }
+}
