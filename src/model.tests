@@ -1,6 +1,7 @@
 // Compares the library with a slow, plain model on small random kitchens. The model cooks every
 // plate that could be ordered, and looks at what's on it. It calls none of the library's logic.
 import random
+import ./advice { Adviser, Change, Choice, Needs }
 import ./kitchen { Declaration, Diet, Food, Ingredient, Kitchen, Recipe }
 import ./menu { Menu }
 import ./profile
@@ -164,6 +165,107 @@ test "labels and warnings match the model" (seed: u64) {
         // Each ingredient that contains it is named once.
         sources = plate.products.count(each => declared(kitchen, each, substance) == :contains)
         if sources > 0 { expect warning?.causes.size == sources }
+      }
+    }
+  }
+}
+
+fn meets(kitchen: Kitchen, plate: Plate, needs: Needs) -> Bool {
+  needs.avoid.all(substance => worst_risk(kitchen, plate, substance) is none)
+    and needs.labels.all(label => earns(kitchen, plate, label))
+}
+
+// Returns the plates that come from adding one of `additions` to one of `plates`.
+fn combine(plates: [Plate], additions: [Plate]) -> List<Plate> {
+  var combined = List<Plate>()
+  for plate in plates {
+    for addition in additions { combined.push_unique(mix(plate, addition)) }
+  }
+
+  combined
+}
+
+// Returns every plate that the kitchen would make of this food, for any order.
+fn orderable_plates(kitchen: Kitchen, food: Food) -> List<Plate> {
+  recipe = kitchen.recipes.get(food.name) else return [cook(kitchen, food)]
+  if recipe.made is :in_batch { return [cook(kitchen, food)] }
+
+  var plates: List<Plate> = [Plate { equipment: Set.of(recipe.equipment) }]
+  for part in recipe.parts {
+    var additions = swaps(kitchen, recipe, part).flat_map(swap => orderable_plates(kitchen, swap))
+    if recipe.optional.has(part) { additions.push(Plate {}) }
+    plates = combine(plates, additions)
+  }
+
+  plates.filter(plate => not plate.products.is_empty())
+}
+
+// Returns every plate that a cook could make by following the changes.
+fn offered_plates(kitchen: Kitchen, name: Text, changes: [Change]) -> List<Plate> {
+  recipe = kitchen.recipes.get(name) else panic("only a recipe is altered")
+  expect recipe.made == :to_order
+  var plates: List<Plate> = [Plate { equipment: Set.of(recipe.equipment) }]
+  for part in recipe.parts {
+    change = changes.first_where(each => each.recipe == name and each.part == part)
+    choices = change?.choices else [:serve(Food { name: part })]
+    expect not choices.is_empty()
+    plates = combine(plates, choices.flat_map(choice => match choice {
+      :serve(food) => [cook(kitchen, food)]
+      :alter(inner) => offered_plates(kitchen, inner, changes)
+      :omit => [Plate {}]
+    }))
+  }
+
+  plates
+}
+
+fn can_meet(kitchen: Kitchen, food: Food, needs: Needs) -> Bool {
+  orderable_plates(kitchen, food).any(plate => meets(kitchen, plate, needs))
+}
+
+fn expected_choices(kitchen: Kitchen, change: Change, needs: Needs) -> List<Choice> {
+  recipe = kitchen.recipes.get(change.recipe) else panic("only a recipe is altered")
+  var choices = swaps(kitchen, recipe, change.part)
+    .filter(food => can_meet(kitchen, food, needs))
+    .map(food => if meets(kitchen, cook(kitchen, food), needs) {
+      Choice.serve(food)
+    } else {
+      Choice.alter(food.name)
+    })
+
+  if recipe.optional.has(change.part) { choices.push(:omit) }
+  choices
+}
+
+fn check_changes(kitchen: Kitchen, dish: Text, changes: [Change], needs: Needs) {
+  expect offered_plates(kitchen, dish, changes).all(plate => meets(kitchen, plate, needs))
+  for change in changes {
+    expect not meets(kitchen, cook(kitchen, Food { name: change.part }), needs)
+    expect change.choices == expected_choices(kitchen, change, needs)
+    expect changes.count(each => each == change) == 1
+    expect change.recipe == dish or changes.any(each => each.choices.has(:alter(change.recipe)))
+  }
+}
+
+test "advice matches the model, and misses no plate that would suit" (seed: u64) {
+  var rng = random.new(seed)
+  for _ in 0..kitchens_per_seed {
+    kitchen = random_kitchen(edit rng)
+    menu = Menu(kitchen)
+    needs = Needs {
+      avoid: some_of(edit rng, substances, 4),
+      labels: some_of(edit rng, kitchen.labels.keys(), 2),
+    }
+
+    adviser = Adviser(menu, needs)
+    for dish in kitchen.dishes {
+      verdict = adviser.advise(dish).verdict
+      expect (verdict is :as_served) == meets(kitchen, cook(kitchen, Food { name: dish }), needs)
+      expect (verdict is :unsuitable(_)) == not can_meet(kitchen, Food { name: dish }, needs)
+      match verdict {
+        :as_served => {}
+        :with_changes(changes) => check_changes(kitchen, dish, changes, needs)
+        :unsuitable(obstacles) => expect not obstacles.is_empty()
       }
     }
   }
