@@ -1,0 +1,80 @@
+#!/usr/bin/env python3
+"""Runs the built program, $PROGRAM, on kitchens far wider and deeper than a restaurant's."""
+import json
+import os
+import random
+import subprocess
+
+ALLERGENS = [f"allergen {n}" for n in range(14)]
+
+
+def ingredient(contains):
+    return {"supplier": "Metro", "declarations": {"Metro": {"contains": contains}}}
+
+
+def ask(kitchen, command, *options):
+    with open("kitchen.json", "w") as file:
+        json.dump({"allergens": ALLERGENS, **kitchen}, file)
+    arguments = [os.environ["PROGRAM"], command, "kitchen.json", "--json", *options]
+    return json.loads(subprocess.run(arguments, check=True, stdout=subprocess.PIPE).stdout)
+
+
+def wide_kitchen(dish_count):
+    """Shared equipment connects each dish to most of the others."""
+    rng = random.Random(1)
+    equipment = [f"fryer {n}" for n in range(20)]
+    ingredients = {
+        f"ingredient {n}": ingredient([name for name in ALLERGENS if rng.random() < 0.02])
+        for n in range(3 * dish_count)
+    }
+    bought, recipes = list(ingredients), {}
+    sauces = [f"sauce {n}" for n in range(dish_count)]
+    dishes = [f"dish {n}" for n in range(dish_count)]
+    for name in sauces:
+        recipes[name] = {"made": "in_batch", "parts": rng.sample(bought, 8)}
+    for name in dishes:
+        parts = rng.sample(bought, 5) + rng.sample(sauces, 3)
+        recipes[name] = {
+            "made": "to_order",
+            "parts": parts,
+            "optional": parts[4:],
+            "equipment": rng.sample(equipment, rng.randrange(3)),
+        }
+    labels = {f"no {name}": {"free_from": [name]} for name in ALLERGENS}
+    return dict(
+        labels=labels, equipment=equipment, ingredients=ingredients, recipes=recipes, dishes=dishes
+    )
+
+
+def deep_kitchen(depth):
+    """Both recipes of each level use both of the level below, so there are 2^depth paths."""
+    recipes, below = {}, ["rice", "peanut"]
+    for level in range(depth):
+        names = [f"left {level}", f"right {level}"]
+        for name in names:
+            optional = ["peanut"] if level == 0 else []
+            recipes[name] = {"made": "to_order", "parts": below, "optional": optional}
+        below = names
+    ingredients = {"rice": ingredient([]), "peanut": ingredient(ALLERGENS[:1])}
+    return dict(ingredients=ingredients, recipes=recipes, dishes=below[:1])
+
+
+wide = wide_kitchen(1000)
+profiles = ask(wide, "labels")
+answers = ask(wide, "advise", "--avoid", ALLERGENS[0])
+assert len(profiles) == len(answers) == 1000
+for profile, answer in zip(profiles, answers):
+    assert (answer["verdict"] == "as_served") == (ALLERGENS[0] not in profile["allergens"])
+
+depth = 10_000
+deep = deep_kitchen(depth)
+[profile] = ask(deep, "labels")
+[cause] = profile["allergens"][ALLERGENS[0]]["causes"]
+assert len(cause["path"]) == depth + 1
+[answer] = ask(deep, "advise", "--avoid", ALLERGENS[0])
+assert len(answer["verdict"]["with_changes"]) == 4 * depth - 4
+
+deep["recipes"]["left 0"]["made"] = "in_batch"
+[answer] = ask(deep, "advise", "--avoid", ALLERGENS[0])
+[obstacle] = answer["verdict"]["unsuitable"]
+assert obstacle["reason"] == {"in_batch": "left 0"} and len(obstacle["path"]) == depth + 1
