@@ -55,8 +55,27 @@ pub Food is Json
 // Returns everything that a declaration, a label or a diner can name.
 pub fn Kitchen.substances(self) -> List<Text> { @allergens + @dietary }
 
+spec fn Recipe.accepts(self, part: Str, name: Str) -> Bool {
+  name == part or (@substitutes.get(part) is some(names) and names.has(name))
+}
+
+spec fn Kitchen.stocks(self, food: Food) -> Bool {
+  supplier = food.alternate else return true
+  @ingredients.get(food.name) is some(ingredient) and ingredient.alternates.has(supplier)
+}
+
+// Whether the kitchen lets this food be served as that part of the recipe.
+pub spec fn Kitchen.allows(self, recipe: Recipe, part: Str, food: Food) -> Bool {
+  match recipe.made {
+    :in_batch => food.name == part and food.alternate is none
+    :to_order => recipe.accepts(part, food.name) and @stocks(food)
+  }
+}
+
 // Returns the part itself, and then its substitutes.
 pub fn Recipe.candidates(self, part: Str) -> List<Text> {
+  claim every name: Text { result.has(name) == @accepts(part, name) }
+
   var names: List<Text> = [part]
   if @substitutes.get(part) is some(substitutes) { names.extend(substitutes) }
   names
@@ -64,14 +83,15 @@ pub fn Recipe.candidates(self, part: Str) -> List<Text> {
 
 // Returns all that may be served as this part of a recipe, beginning with the usual.
 pub fn Kitchen.options(self, recipe: Recipe, part: Str) -> List<Food> {
+  claim every food: Food { result.has(food) == @allows(recipe, part, food) }
+
   if recipe.made is :in_batch { return [Food { name: part }] }
+  recipe.candidates(part).flat_map(name => @from_each_supplier(name))
+}
 
-  var foods = List<Food>()
-  for name in recipe.candidates(part) {
-    foods.push(Food { name })
-    ingredient = @ingredients.get(name) else continue
-    for alternate in ingredient.alternates { foods.push(Food { name, alternate }) }
-  }
+fn Kitchen.from_each_supplier(self, name: Str) -> List<Food> {
+  claim every food: Food { result.has(food) == (food.name == name and @stocks(food)) }
 
-  foods
+  ingredient = @ingredients.get(name) else return [Food { name }]
+  [Food { name }] + ingredient.alternates.map(alternate => Food { name, alternate })
 }

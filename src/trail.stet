@@ -1,4 +1,6 @@
 // Follows a dish back to everything that can get into it, through its recipes and their equipment.
+part proofs/trail
+
 import json { Json }
 import ./kitchen { Food, Kitchen }
 
@@ -7,10 +9,64 @@ pub type Step = part(Food) | equipment(Text) | contact(Food)
 
 pub Step is Json
 
+// Whether what's in `next` can get straight into `step`.
+pub spec fn leads_to(kitchen: Kitchen, step: Step, next: Step) -> Bool {
+  match (step, next) {
+    (:part(whole), :part(food)) => kitchen.recipes.get(whole.name) is some(recipe)
+      and recipe.parts.has(food.name)
+      and food.alternate is none
+    (:part(food) | :contact(food), :equipment(name)) => goes_in(kitchen, food.name, name)
+    (:equipment(name), :contact(food)) =>
+      goes_in(kitchen, food.name, name) and food.alternate is none
+    (:contact(whole), :contact(food)) => kitchen.recipes.get(whole.name) is some(recipe)
+      and any part in recipe.parts { kitchen.allows(recipe, part, food) }
+    else => false
+  }
+}
+
+pub spec fn goes_in(kitchen: Kitchen, name: Str, equipment: Str) -> Bool {
+  kitchen.recipes.get(name) is some(recipe) and recipe.equipment.has(equipment)
+}
+
+pub spec fn is_path(kitchen: Kitchen, path: [Step], start: Step, end: Step) -> Bool {
+  path.size > 0
+    and path[0] == start
+    and path[path.size - 1] == end
+    and every i in 1..path.size { leads_to(kitchen, path[i - 1], path[i]) }
+}
+
+// A path in a proof, where it can have any length.
+spec data Route { path: List<Step> }
+
+pub spec fn reaches(kitchen: Kitchen, start: Step, end: Step) -> Bool {
+  any route: Route { is_path(kitchen, route.path, start, end) }
+}
+
 // Every step that can be reached from the first one, nearest first.
 pub type Trail {
+  pub readonly kitchen: read Kitchen,
+  pub readonly start: Step,
   pub readonly steps: Set<Step>,
   parents: List<Size>,  // For each step, the position of the one that it was reached from.
+}
+  claim is_tree(@kitchen, @start, @steps, @parents)
+  claim every step: Step { @steps.has(step) == reaches(@kitchen, @start, step) }
+
+spec fn is_tree(kitchen: Kitchen, start: Step, steps: Set<Step>, parents: [Size]) -> Bool {
+  parents.size == steps.size
+    and steps.size > 0
+    and steps.key_at(0) == start
+    and every i in 1..steps.size {
+      parents[i] < i and leads_to(kitchen, steps.key_at(parents[i]), steps.key_at(i))
+    }
+}
+
+spec fn is_followed(kitchen: Kitchen, steps: Set<Step>, count: Int) -> Bool {
+  count <= steps.size and every i in 0..count {
+    every next: Step {
+      if leads_to(kitchen, steps.key_at(i), next) { steps.has(next) }
+    }
+  }
 }
 
 // Returns the step for a food as it's usually served.
@@ -18,6 +74,8 @@ pub fn served(name: Str) -> Step { :part(Food { name }) }
 
 // Returns what can get straight into this step.
 fn next_steps(kitchen: Kitchen, step: Step) -> List<Step> {
+  claim every next: Step { result.has(next) == leads_to(kitchen, step, next) }
+
   match step {
     :part(food) => {
       recipe = kitchen.recipes.get(food.name) else return []
@@ -40,24 +98,40 @@ fn next_steps(kitchen: Kitchen, step: Step) -> List<Step> {
 
 // Searches breadth first, so that each step is reached by a shortest path.
 pub fn follow(kitchen: Kitchen, start: Step) -> Trail {
+  claim identical(result.kitchen, kitchen) and result.start == start
+
   var steps = Set.of([start]), parents: List<Size> = [0], at = 0
   while at < steps.size {
-    for next in next_steps(kitchen, steps.key_at(at)) {
+    invariant is_tree(kitchen, start, steps, parents), is_followed(kitchen, steps, at)
+
+    nexts = next_steps(kitchen, steps.key_at(at))
+    spec current = steps.key_at(at)
+    for done, next in nexts {
+      invariant is_tree(kitchen, start, steps, parents), is_followed(kitchen, steps, at)
+      invariant at < steps.size and steps.key_at(at) == current
+      invariant every each in nexts[..done] { steps.has(each) }
+
       if steps.add(next) { parents.push(at) }
     }
 
     at += 1
   }
 
-  Trail { steps, parents }
+  proof holds_what_is_reached(kitchen, start, steps, parents)
+  Trail { kitchen, start, steps, parents }
 }
 
 // Returns the steps from the trail's first to the one at `position`.
 pub fn Trail.path_to(self, position: Size) -> List<Step> {
   require position < @steps.size
+  claim is_path(@kitchen, result, @start, @steps.key_at(position))
 
   var path: List<Step> = [@steps.key_at(position)], at = position
   while at > 0 {
+    invariant at < @steps.size and path.size > 0
+    invariant path[0] == @steps.key_at(position) and path[path.size - 1] == @steps.key_at(at)
+    invariant every i in 1..path.size { leads_to(@kitchen, path[i], path[i - 1]) }
+
     at = @parents[at]
     path.push(@steps.key_at(at))
   }

@@ -1,0 +1,72 @@
+// Why a finished search holds exactly the steps that some path leads to.
+part of trail
+
+proof fn holds_what_is_reached(kitchen: Kitchen, start: Step, steps: Set<Step>, parents: [Size]) {
+  require is_tree(kitchen, start, steps, parents), is_followed(kitchen, steps, steps.size)
+  claim every step: Step { steps.has(step) == reaches(kitchen, start, step) }
+
+  prove every i in 0..steps.size { reaches(kitchen, start, steps.key_at(i)) } by {
+    tree_is_reached(kitchen, start, steps, parents, i)
+  }
+
+  prove every end: Step {
+    every route: Route {
+      if is_path(kitchen, route.path, start, end) { steps.has(end) }
+    }
+  } by {
+    if is_path(kitchen, route.path, start, end) {
+      path_stays_inside(kitchen, steps, route.path, start, end, route.path.size - 1)
+    }
+  }
+}
+
+proof fn tree_is_reached(kitchen: Kitchen, start: Step, steps: Set<Step>, parents: [Size], i: Int) {
+  require is_tree(kitchen, start, steps, parents), 0 <= i < steps.size
+  claim reaches(kitchen, start, steps.key_at(i))
+  decreases i
+
+  if i == 0 {
+    reaches_itself(kitchen, start)
+  } else {
+    tree_is_reached(kitchen, start, steps, parents, parents[i])
+    reaches_next(kitchen, start, steps.key_at(parents[i]), steps.key_at(i))
+  }
+}
+
+proof fn path_stays_inside(
+  kitchen: Kitchen,
+  steps: Set<Step>,
+  path: [Step],
+  start: Step,
+  end: Step,
+  i: Int,
+) {
+  require is_followed(kitchen, steps, steps.size), steps.has(start)
+  require is_path(kitchen, path, start, end), 0 <= i < path.size
+  claim steps.has(path[i])
+  decreases i
+
+  if i > 0 { path_stays_inside(kitchen, steps, path, start, end, i - 1) }
+}
+
+proof fn route_reaches(kitchen: Kitchen, route: Route, start: Step, end: Step) {
+  require is_path(kitchen, route.path, start, end)
+  claim reaches(kitchen, start, end)
+}
+
+pub proof fn reaches_itself(kitchen: Kitchen, step: Step) {
+  claim reaches(kitchen, step, step)
+
+  route_reaches(kitchen, Route { path: [step] }, step, step)
+}
+
+pub proof fn reaches_next(kitchen: Kitchen, start: Step, step: Step, next: Step) {
+  require reaches(kitchen, start, step), leads_to(kitchen, step, next)
+  claim reaches(kitchen, start, next)
+
+  prove every route: Route {
+    if is_path(kitchen, route.path, start, step) { reaches(kitchen, start, next) }
+  } by {
+    route_reaches(kitchen, Route { path: route.path + [next] }, start, next)
+  }
+}
