@@ -2,8 +2,8 @@
 import json { Json }
 import ./kitchen { Kitchen }
 import ./menu { Menu }
-import ./risk { Risk, breaks, risk_at }
-import ./trail { Step, Trail, follow, served }
+import ./risk { Risk, breaks, meets, risk_at }
+import ./trail { Step, Trail, follow, is_path, reaches, served }
 
 pub data Profile {
   dish: Text,
@@ -23,48 +23,127 @@ pub data Cause { risk: Risk, path: List<Step> }
 // A cause whose path hasn't been written out, since most contacts are never shown.
 data Finding { risk: Risk, position: Size }
 
-// Fails if the dish isn't on the menu.
+// Whether there's a warning at least as serious as each risk of the substance.
+pub spec fn misses_nothing(
+  kitchen: Kitchen,
+  dish: Step,
+  substance: Str,
+  warning: Warning?,
+) -> Bool {
+  every step: Step {
+    if reaches(kitchen, dish, step) and risk_at(kitchen, step, substance) is some(risk) {
+      warning is some(given) and Int(given.risk) <= Int(risk)
+    }
+  }
+}
+
+// Whether the warning has a cause, and each cause's path leads from the dish to that risk.
+pub spec fn is_justified(kitchen: Kitchen, dish: Step, substance: Str, warning: Warning) -> Bool {
+  warning.causes.any(cause => cause.risk == warning.risk) and every cause in warning.causes {
+    cause.path.last() is some(end)
+      and is_path(kitchen, cause.path, dish, end)
+      and risk_at(kitchen, end, substance) == cause.risk
+  }
+}
+
+pub spec fn are_right(
+  kitchen: Kitchen,
+  dish: Step,
+  substances: [Text],
+  warnings: Map<Text, Warning>,
+) -> Bool {
+  every substance in substances {
+    misses_nothing(kitchen, dish, substance, warnings.get(substance))
+  } and every substance, warning in warnings { is_justified(kitchen, dish, substance, warning) }
+}
+
+pub spec fn earns(kitchen: Kitchen, dish: Step, label: Str) -> Bool {
+  kitchen.labels.get(label) is some(diet) and meets(kitchen, dish, diet)
+}
+
 pub fn of(menu: Menu, dish: Str) -> Profile {
+  claim succeeds == menu.kitchen.dishes.has(dish)
+  claim if succeeds {
+    result.dish == dish
+      and every label: Text {
+        result.labels.has(label) == earns(menu.kitchen, served(dish), label)
+      }
+      and are_right(menu.kitchen, served(dish), menu.kitchen.allergens, result.allergens)
+      and are_right(menu.kitchen, served(dish), menu.kitchen.dietary, result.dietary)
+  }
+
   menu.check_dish(dish)
   kitchen = menu.kitchen
   trail = follow(kitchen, served(dish))
   Profile {
     dish,
-    labels: supported_labels(kitchen, trail),
-    allergens: warnings(kitchen, trail, kitchen.allergens),
-    dietary: warnings(kitchen, trail, kitchen.dietary),
+    labels: supported_labels(trail),
+    allergens: warnings(trail, kitchen.allergens),
+    dietary: warnings(trail, kitchen.dietary),
   }
 }
 
-fn supported_labels(kitchen: Kitchen, trail: Trail) -> List<Text> {
+fn supported_labels(trail: Trail) -> List<Text> {
+  claim every label: Text {
+    result.has(label) == earns(trail.kitchen, trail.start, label)
+  }
+
   var labels = List<Text>()
-  for label, diet in kitchen.labels {
-    if not trail.steps.any(step => breaks(kitchen, step, diet)) { labels.push(label) }
+  for label, diet in trail.kitchen.labels {
+    if not trail.steps.any(step => breaks(trail.kitchen, step, diet)) { labels.push(label) }
   }
 
   labels
 }
 
-fn warnings(kitchen: Kitchen, trail: Trail, substances: [Text]) -> Map<Text, Warning> {
+fn warnings(trail: Trail, substances: [Text]) -> Map<Text, Warning> {
+  claim are_right(trail.kitchen, trail.start, substances, result)
+
   var found = Map<Text, Warning>()
-  for substance in substances {
-    if warning_about(kitchen, trail, substance) is some(warning) { found[substance] = warning }
+  for done, substance in substances {
+    invariant are_right(trail.kitchen, trail.start, substances[..done], found)
+
+    if warning_about(trail, substance) is some(warning) { found[substance] = warning }
   }
 
   found
 }
 
-fn warning_about(kitchen: Kitchen, trail: Trail, substance: Str) -> Warning? {
-  var findings = List<Finding>()
-  for position in 0..trail.steps.size {
-    risk = risk_at(kitchen, trail.steps.key_at(position), substance) else continue
-    findings.push(Finding { risk, position })
-  }
+fn warning_about(trail: Trail, substance: Str) -> Warning? {
+  claim misses_nothing(trail.kitchen, trail.start, substance, result)
+  claim if result is some(warning) { is_justified(trail.kitchen, trail.start, substance, warning) }
 
+  findings = find_risks(trail, substance)
   worst = try findings.min_by(seriousness)
   causes = worth_showing(findings, worst.risk)
     .map(finding => Cause { risk: finding.risk, path: trail.path_to(finding.position) })
   Warning { risk: worst.risk, causes }
+}
+
+spec fn is_real(trail: Trail, substance: Str, finding: Finding) -> Bool {
+  finding.position < trail.steps.size
+    and risk_at(trail.kitchen, trail.steps.key_at(finding.position), substance) == finding.risk
+}
+
+spec fn is_found(trail: Trail, substance: Str, position: Int, findings: [Finding]) -> Bool {
+  risk = risk_at(trail.kitchen, trail.steps.key_at(position), substance) else return true
+  findings.any(finding => finding.risk == risk)
+}
+
+fn find_risks(trail: Trail, substance: Str) -> List<Finding> {
+  claim every finding in result { is_real(trail, substance, finding) }
+  claim every position in 0..trail.steps.size { is_found(trail, substance, position, result) }
+
+  var findings = List<Finding>()
+  for position in 0..trail.steps.size {
+    invariant every finding in findings { is_real(trail, substance, finding) }
+    invariant every earlier in 0..position { is_found(trail, substance, earlier, findings) }
+
+    risk = risk_at(trail.kitchen, trail.steps.key_at(position), substance) else continue
+    findings.push(Finding { risk, position })
+  }
+
+  findings
 }
 
 // The most serious has the lowest number.
@@ -73,6 +152,12 @@ fn seriousness(finding: Finding) -> Int { Int(finding.risk) }
 // Doubts add nothing to a certainty. A fryer leads to much of the kitchen, so one contact stands
 // for them all.
 fn worth_showing(findings: [Finding], worst: Risk) -> List<Finding> {
+  claim every finding in result { findings.has(finding) }
+  claim if findings.any(each => each.risk == worst)
+      and findings.all(each => Int(worst) <= Int(each.risk)) {
+    result.any(each => each.risk == worst)
+  }
+
   if worst is :contains { return findings.filter(finding => finding.risk is :contains) }
 
   var shown = findings.filter(finding => not finding.risk.is_contact).sorted_by(seriousness)

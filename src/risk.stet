@@ -1,7 +1,7 @@
 // What one step of a trail means for a diner.
 import json { Json }
 import ./kitchen { Declaration, Diet, Food, Kitchen }
-import ./trail { Step }
+import ./trail { Step, reaches }
 
 // The most serious comes first.
 pub table Risk       | is_trace: Bool | is_contact: Bool {
@@ -48,4 +48,11 @@ pub fn breaks(kitchen: Kitchen, step: Step, diet: Diet) -> Bool {
   diet.free_from.any(substance => {
     risk_at(kitchen, step, substance) is some(risk) and not is_tolerated(risk, diet)
   })
+}
+
+// Whether nothing that can get into `start` breaks the diet.
+pub spec fn meets(kitchen: Kitchen, start: Step, diet: Diet) -> Bool {
+  every step: Step {
+    if reaches(kitchen, start, step) { not breaks(kitchen, step, diet) }
+  }
 }
