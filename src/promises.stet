@@ -1,0 +1,132 @@
+// What a diner is promised about a dish's profile. The claims elsewhere speak of steps and risks,
+// and would share a mistake in those. These speak only of what the kitchen wrote.
+part proofs/promises
+
+import ./kitchen { Declaration, Food, Kitchen }
+import ./menu { Menu }
+import ./profile
+import ./risk { risk_at }
+import ./trail { Step, reaches, reaches_itself, reaches_next, served }
+
+// Whether `inner` is `whole`, or is nested in it at most `depth` recipes down.
+pub spec fn is_made_with(kitchen: Kitchen, whole: Str, inner: Str, depth: Int) -> Bool {
+  decreases max(depth, 0)
+
+  if whole == inner { return true }
+  recipe = kitchen.recipes.get(whole) else return false
+  depth > 0 and any part in recipe.parts { is_made_with(kitchen, part, inner, depth - 1) }
+}
+
+// The same, if any substitute or alternate supplier may be used on the way down.
+pub spec fn may_be_made_with(kitchen: Kitchen, whole: Food, inner: Food, depth: Int) -> Bool {
+  decreases max(depth, 0)
+
+  if whole == inner { return true }
+  recipe = kitchen.recipes.get(whole.name) else return false
+  depth > 0 and any part in recipe.parts {
+    any food: Food {
+      kitchen.allows(recipe, part, food) and may_be_made_with(kitchen, food, inner, depth - 1)
+    }
+  }
+}
+
+pub spec fn is_declared_to_contain(kitchen: Kitchen, food: Food, substance: Str) -> Bool {
+  not kitchen.recipes.has(food.name)
+    and kitchen.ingredients.get(food.name) is some(ingredient)
+    and ingredient.declarations.get(food.alternate else ingredient.supplier) is some(declaration)
+    and declaration.contains.has(substance)
+}
+
+// Whether its present supplier has declared nothing, or hasn't answered for this substance.
+pub spec fn is_undeclared(kitchen: Kitchen, name: Str, substance: Str) -> Bool {
+  if kitchen.recipes.has(name) { return false }
+  ingredient = kitchen.ingredients.get(name) else return true
+  declaration = ingredient.declarations.get(ingredient.supplier) else return true
+  declaration.unknown.has(substance)
+}
+
+pub spec fn rules_out(kitchen: Kitchen, label: Str, substance: Str) -> Bool {
+  kitchen.labels.get(label) is some(diet) and diet.free_from.has(substance)
+}
+
+pub spec fn is_cooked_in(kitchen: Kitchen, name: Str, equipment: Str) -> Bool {
+  kitchen.recipes.get(name) is some(recipe) and recipe.equipment.has(equipment)
+}
+
+// The allergens are a Map's keys, so none can be listed twice.
+pub proof fn nested_allergen_appears(
+  menu: Menu,
+  dish: Text,
+  ingredient: Text,
+  allergen: Text,
+  depth: Int,
+) {
+  require menu.kitchen.dishes.has(dish), menu.kitchen.allergens.has(allergen)
+  require is_made_with(menu.kitchen, dish, ingredient, depth)
+  require is_declared_to_contain(menu.kitchen, Food { name: ingredient }, allergen)
+  claim profile.of(menu, dish).allergens.get(allergen) is some(warning)
+    and warning.risk is :contains
+
+  parts_are_reached(menu.kitchen, dish, ingredient, depth)
+}
+
+pub proof fn no_label_denies_an_ingredient(
+  menu: Menu,
+  dish: Text,
+  ingredient: Text,
+  label: Text,
+  substance: Text,
+  depth: Int,
+) {
+  require menu.kitchen.dishes.has(dish), rules_out(menu.kitchen, label, substance)
+  require is_made_with(menu.kitchen, dish, ingredient, depth)
+  require is_undeclared(menu.kitchen, ingredient, substance)
+    or is_declared_to_contain(menu.kitchen, Food { name: ingredient }, substance)
+  claim not profile.of(menu, dish).labels.has(label)
+
+  parts_are_reached(menu.kitchen, dish, ingredient, depth)
+}
+
+pub proof fn undeclared_ingredient_is_warned_of(
+  menu: Menu,
+  dish: Text,
+  ingredient: Text,
+  allergen: Text,
+  depth: Int,
+) {
+  require menu.kitchen.dishes.has(dish), menu.kitchen.allergens.has(allergen)
+  require is_made_with(menu.kitchen, dish, ingredient, depth)
+  require is_undeclared(menu.kitchen, ingredient, allergen)
+  claim profile.of(menu, dish).allergens.get(allergen) is some(warning)
+    and warning.risk is :contains | :undeclared
+
+  parts_are_reached(menu.kitchen, dish, ingredient, depth)
+}
+
+// `mine` is something in my dish, and `theirs` is any recipe that goes in the same equipment.
+pub proof fn shared_equipment_is_warned_of(
+  menu: Menu,
+  dish: Text,
+  mine: Text,
+  equipment: Text,
+  theirs: Text,
+  food: Food,
+  allergen: Text,
+  depth: Int,
+) {
+  require menu.kitchen.dishes.has(dish), menu.kitchen.allergens.has(allergen)
+  require is_made_with(menu.kitchen, dish, mine, depth)
+  require is_cooked_in(menu.kitchen, mine, equipment), is_cooked_in(menu.kitchen, theirs, equipment)
+  require may_be_made_with(menu.kitchen, Food { name: theirs }, food, depth)
+  require is_declared_to_contain(menu.kitchen, food, allergen)
+  claim profile.of(menu, dish).allergens.has(allergen)
+  claim every label in profile.of(menu, dish).labels {
+    menu.kitchen.labels.get(label) is some(diet)
+      and (diet.allows_traces or not diet.free_from.has(allergen))
+  }
+
+  parts_are_reached(menu.kitchen, dish, mine, depth)
+  reaches_next(menu.kitchen, served(dish), served(mine), :equipment(equipment))
+  reaches_next(menu.kitchen, served(dish), :equipment(equipment), :contact(Food { name: theirs }))
+  contacts_are_reached(menu.kitchen, served(dish), Food { name: theirs }, food, depth)
+}

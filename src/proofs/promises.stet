@@ -1,0 +1,51 @@
+// Why whatever is nested in a recipe is also at the end of a path.
+part of promises
+
+proof fn parts_are_reached(kitchen: Kitchen, dish: Text, inner: Text, depth: Int) {
+  require is_made_with(kitchen, dish, inner, depth)
+  claim reaches(kitchen, served(dish), served(inner))
+
+  reaches_itself(kitchen, served(dish))
+  deeper_parts_are_reached(kitchen, served(dish), dish, inner, depth)
+}
+
+proof fn deeper_parts_are_reached(
+  kitchen: Kitchen,
+  start: Step,
+  whole: Text,
+  inner: Text,
+  depth: Int,
+) {
+  require reaches(kitchen, start, served(whole)), is_made_with(kitchen, whole, inner, depth)
+  claim reaches(kitchen, start, served(inner))
+  decreases max(depth, 0)
+
+  if whole != inner and kitchen.recipes.get(whole) is some(recipe) {
+    prove every part in recipe.parts {
+      if is_made_with(kitchen, part, inner, depth - 1) { reaches(kitchen, start, served(inner)) }
+    } by {
+      reaches_next(kitchen, start, served(whole), served(part))
+      deeper_parts_are_reached(kitchen, start, part, inner, depth - 1)
+    }
+  }
+}
+
+proof fn contacts_are_reached(kitchen: Kitchen, start: Step, whole: Food, inner: Food, depth: Int) {
+  require reaches(kitchen, start, :contact(whole)), may_be_made_with(kitchen, whole, inner, depth)
+  claim reaches(kitchen, start, :contact(inner))
+  decreases max(depth, 0)
+
+  if whole != inner and kitchen.recipes.get(whole.name) is some(recipe) {
+    prove every part in recipe.parts {
+      every food: Food {
+        if kitchen.allows(recipe, part, food)
+            and may_be_made_with(kitchen, food, inner, depth - 1) {
+          reaches(kitchen, start, :contact(inner))
+        }
+      }
+    } by {
+      reaches_next(kitchen, start, :contact(whole), :contact(food))
+      contacts_are_reached(kitchen, start, food, inner, depth - 1)
+    }
+  }
+}
