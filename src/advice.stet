@@ -2,14 +2,13 @@
 //
 // One order can't clean the equipment, so a change to one part never affects another. Each part is
 // therefore judged by itself, and no combinations have to be tried.
-part obstacles
+part obstacles, proofs/advice
 
-import graph
 import json { Json }
 import ./kitchen { Diet, Food, Kitchen, Recipe }
 import ./menu { Menu, UnknownName }
-import ./risk { Risk, breaks, is_tolerated, risk_at }
-import ./trail { Step, follow, served }
+import ./risk { Risk, breaks, is_tolerated, meets, risk_at }
+import ./trail { Step, follow, leads_to, reaches, reaches_through_next, served }
 
 pub data Needs {
   avoid: List<Text> = [],   // Substances that the diner can't have, even as traces.
@@ -41,27 +40,92 @@ pub type Reason =
 
 // What a kitchen can do for one diner. Make it once, and then ask it about any number of dishes.
 pub type Adviser {
-  menu: read Menu,
-  diets: List<Diet>,
+  pub readonly menu: read Menu,
+  pub readonly diets: List<Diet>,
   clean_equipment: Set<Text>,
   suitable: Set<Text>,   // The recipes that are fine as they're usually served.
   alterable: Set<Text>,  // The other recipes that changes would make fine.
 }
+  claim every name in @clean_equipment { is_safe(@menu.kitchen, @diets, :equipment(name)) }
+  claim every food: Food {
+    if @suitable.has(food.name) { is_safe(@menu.kitchen, @diets, :part(food)) }
+  }
+  claim every name in @alterable { may_be_altered(@menu.kitchen, @diets, name) }
+
+// Whether nothing that can get into `start` breaks any of the diets.
+pub spec fn is_safe(kitchen: Kitchen, diets: [Diet], start: Step) -> Bool {
+  every diet in diets { meets(kitchen, start, diet) }
+}
+
+pub spec fn may_be_altered(kitchen: Kitchen, diets: [Diet], name: Str) -> Bool {
+  kitchen.recipes.get(name) is some(recipe)
+    and recipe.made is :to_order
+    and every each in recipe.equipment { is_safe(kitchen, diets, :equipment(each)) }
+}
+
+// Whether the changes deal with every part of this recipe that isn't safe as it is.
+pub spec fn is_dealt_with(kitchen: Kitchen, diets: [Diet], changes: [Change], name: Str) -> Bool {
+  may_be_altered(kitchen, diets, name)
+    and kitchen.recipes.get(name) is some(recipe)
+    and every part in recipe.parts {
+      is_safe(kitchen, diets, served(part))
+        or any change in changes { change.recipe == name and change.part == part }
+    }
+}
+
+// Whether the kitchen allows the choice, and what it serves unaltered is safe.
+pub spec fn is_fair(
+  kitchen: Kitchen,
+  diets: [Diet],
+  recipe: Recipe,
+  part: Str,
+  choice: Choice,
+) -> Bool {
+  match choice {
+    :serve(food) => kitchen.allows(recipe, part, food) and is_safe(kitchen, diets, :part(food))
+    :alter(name) => any food: Food { food.name == name and kitchen.allows(recipe, part, food) }
+      and may_be_altered(kitchen, diets, name)
+    :omit => recipe.optional.has(part)
+  }
+}
+
+pub spec fn can_be_made(kitchen: Kitchen, diets: [Diet], change: Change) -> Bool {
+  kitchen.recipes.get(change.recipe) is some(recipe)
+    and recipe.made is :to_order
+    and recipe.parts.has(change.part)
+    and every choice in change.choices { is_fair(kitchen, diets, recipe, change.part, choice) }
+}
+
+pub spec fn is_altered(changes: [Change], name: Str) -> Bool {
+  any change in changes { change.choices.has(:alter(name)) }
+}
 
 // Fails if the needs name something that the kitchen doesn't track, since every dish would pass.
 pub fn Adviser.new(menu: Menu, needs: Needs) -> Adviser {
+  claim if succeeds {
+    identical(result.menu, menu) and covers(menu.kitchen, result.diets, needs)
+  }
+
   kitchen = menu.kitchen
   diets = diets_for(kitchen, needs)
-  clean_equipment = Set.of(kitchen.equipment.filter(name => {
-    not follow(kitchen, :equipment(name)).steps.any(step => breaks_any(kitchen, step, diets))
-  }))
+  clean_equipment = Set.of(kitchen.equipment.filter(name => is_clean(kitchen, diets, name)))
 
   var adviser = Adviser { menu, diets, clean_equipment, suitable: Set(), alterable: Set() }
   for name in menu.recipe_order { adviser.judge(name) }
   adviser
 }
 
+pub spec fn covers(kitchen: Kitchen, diets: [Diet], needs: Needs) -> Bool {
+  diets.has(Diet { free_from: needs.avoid, allows_traces: false })
+    and every name in needs.labels { kitchen.labels.get(name) is some(label) and diets.has(label) }
+}
+
 fn diets_for(kitchen: Kitchen, needs: Needs) -> List<Diet> {
+  claim if succeeds { covers(kitchen, result, needs) }
+  claim succeeds
+    == (needs.avoid.all(name => kitchen.allergens.has(name) or kitchen.dietary.has(name))
+      and needs.labels.all(name => kitchen.labels.has(name)))
+
   for name in needs.avoid {
     if not kitchen.substances().has(name) {
       fail UnknownName { name, expected: "a substance that this kitchen tracks" }
@@ -81,12 +145,26 @@ fn breaks_any(kitchen: Kitchen, step: Step, diets: [Diet]) -> Bool {
   diets.any(diet => breaks(kitchen, step, diet))
 }
 
+fn is_clean(kitchen: Kitchen, diets: [Diet], equipment: Str) -> Bool {
+  claim result == is_safe(kitchen, diets, :equipment(equipment))
+
+  not follow(kitchen, :equipment(equipment)).steps.any(step => breaks_any(kitchen, step, diets))
+}
+
 // The recipe's parts and substitutes have to be judged first.
 fn Adviser.judge(edit self, name: Str) {
+  claim identical(@menu, old @menu) and @diets == old @diets
+
   recipe = @recipe(name)
   if not recipe.equipment.all(each => @clean_equipment.has(each)) { return }
 
   if recipe.parts.all(part => @suits(Food { name: part })) {
+    prove every food: Food {
+      if food.name == name { is_safe(@menu.kitchen, @diets, :part(food)) }
+    } by {
+      safe_if_next_steps_are(@menu.kitchen, @diets, :part(food))
+    }
+
     @suitable.add(name)
   } else if @can_alter(recipe) {
     @alterable.add(name)
@@ -98,6 +176,12 @@ fn Adviser.recipe(self, name: Str) -> read Recipe {
 }
 
 fn Adviser.suits(self, food: Food) -> Bool {
+  claim if result { is_safe(@menu.kitchen, @diets, :part(food)) } by {
+    if not @menu.kitchen.recipes.has(food.name) {
+      safe_if_next_steps_are(@menu.kitchen, @diets, :part(food))
+    }
+  }
+
   if @menu.kitchen.recipes.has(food.name) { return @suitable.has(food.name) }
   not breaks_any(@menu.kitchen, :part(food), @diets)
 }
@@ -111,6 +195,8 @@ fn Adviser.can_alter(self, recipe: Recipe) -> Bool {
 
 // Returns each way to deal with a part, beginning with the closest to the usual dish.
 fn Adviser.choices(self, recipe: Recipe, part: Str) -> List<Choice> {
+  claim every choice in result { is_fair(@menu.kitchen, @diets, recipe, part, choice) }
+
   var choices = List<Choice>()
   for food in @menu.kitchen.options(recipe, part) {
     if @suits(food) {
@@ -124,19 +210,77 @@ fn Adviser.choices(self, recipe: Recipe, part: Str) -> List<Choice> {
   choices
 }
 
-// Fails if the dish isn't on the menu.
+// Whether changes can be made as they're written, and leave nothing unsafe on the plate. They only
+// reach a recipe by way of others that are made to order, so they never reach into a batch.
+pub spec fn is_sound(kitchen: Kitchen, diets: [Diet], dish: Str, changes: [Change]) -> Bool {
+  is_dealt_with(kitchen, diets, changes, dish)
+    and every change in changes {
+      can_be_made(kitchen, diets, change)
+        and (change.recipe == dish or is_altered(changes, change.recipe))
+    }
+    and every name: Text {
+      if is_altered(changes, name) { is_dealt_with(kitchen, diets, changes, name) }
+    }
+}
+
 pub fn Adviser.advise(self, dish: Str) -> Advice {
+  claim succeeds == @menu.kitchen.dishes.has(dish)
+  claim if succeeds and result.verdict is :as_served {
+    is_safe(@menu.kitchen, @diets, served(dish))
+  }
+
+  claim if succeeds and result.verdict is :with_changes(changes) {
+    is_sound(@menu.kitchen, @diets, dish, changes)
+  }
+
   @menu.check_dish(dish)
   if @suitable.has(dish) { return Advice { dish, verdict: :as_served } }
   if not @alterable.has(dish) {
     return Advice { dish, verdict: :unsuitable(@obstacles(dish)) }
   }
 
-  recipes = graph.reachable<Text>([dish], name => altered_by(@changes_to(name)))
-  Advice { dish, verdict: :with_changes(recipes.keys().flat_map(name => @changes_to(name))) }
+  Advice { dish, verdict: :with_changes(@all_changes(dish)) }
+}
+
+// Returns the changes to the dish, and to each recipe that one of their choices alters.
+fn Adviser.all_changes(self, dish: Str) -> List<Change> {
+  proved require may_be_altered(@menu.kitchen, @diets, dish)
+  claim is_sound(@menu.kitchen, @diets, dish, result)
+
+  var recipes = Set<Text>(), changes = List<Change>(), at = 0
+  recipes.add(dish)
+  while at < recipes.size {
+    invariant at <= recipes.size
+    invariant every name: Text {
+      recipes.has(name) == (name == dish or is_altered(changes, name))
+    }
+
+    invariant every name in recipes { may_be_altered(@menu.kitchen, @diets, name) }
+    invariant every i in 0..at {
+      is_dealt_with(@menu.kitchen, @diets, changes, recipes.key_at(i))
+    }
+
+    invariant every change in changes {
+      can_be_made(@menu.kitchen, @diets, change) and recipes.has(change.recipe)
+    }
+
+    more = @changes_to(recipes.key_at(at))
+    proof more_changes_keep(@menu.kitchen, @diets, changes, more)
+    recipes.extend(altered_by(more))
+    changes.extend(more)
+    at += 1
+  }
+
+  changes
 }
 
 fn Adviser.changes_to(self, name: Str) -> List<Change> {
+  claim if may_be_altered(@menu.kitchen, @diets, name) {
+    is_dealt_with(@menu.kitchen, @diets, result, name) and every change in result {
+      change.recipe == name and can_be_made(@menu.kitchen, @diets, change)
+    }
+  }
+
   recipe = @recipe(name)
   var changes = List<Change>()
   for part in recipe.parts {
@@ -148,6 +292,8 @@ fn Adviser.changes_to(self, name: Str) -> List<Change> {
 }
 
 fn altered_by(changes: [Change]) -> List<Text> {
+  claim every name: Text { result.has(name) == is_altered(changes, name) }
+
   var names = List<Text>()
   for change in changes {
     for choice in change.choices {

@@ -70,3 +70,18 @@ pub proof fn reaches_next(kitchen: Kitchen, start: Step, step: Step, next: Step)
     route_reaches(kitchen, Route { path: route.path + [next] }, start, next)
   }
 }
+
+pub proof fn reaches_through_next(kitchen: Kitchen, start: Step, end: Step) {
+  require reaches(kitchen, start, end), end != start
+  claim any next: Step {
+    leads_to(kitchen, start, next) and reaches(kitchen, next, end)
+  }
+
+  prove every route: Route {
+    if is_path(kitchen, route.path, start, end) {
+      leads_to(kitchen, start, route.path[1]) and reaches(kitchen, route.path[1], end)
+    }
+  } by {
+    route_reaches(kitchen, Route { path: route.path[1..] }, route.path[1], end)
+  }
+}
