@@ -1,8 +1,9 @@
-// What a diner is promised about a dish's profile. The claims elsewhere speak of steps and risks,
+// What a diner is promised. The claims elsewhere speak of steps and risks,
 // and would share a mistake in those. These speak only of what the kitchen wrote.
 part proofs/promises
 
-import ./kitchen { Declaration, Food, Kitchen }
+import ./advice { Adviser, Change, Choice, Needs, covers, is_altered, is_safe, is_sound }
+import ./kitchen { Diet, Declaration, Food, Kitchen }
 import ./menu { Menu }
 import ./profile
 import ./risk { risk_at }
@@ -129,4 +130,78 @@ pub proof fn shared_equipment_is_warned_of(
   reaches_next(menu.kitchen, served(dish), served(mine), :equipment(equipment))
   reaches_next(menu.kitchen, served(dish), :equipment(equipment), :contact(Food { name: theirs }))
   contacts_are_reached(menu.kitchen, served(dish), Food { name: theirs }, food, depth)
+}
+
+// Whether a cook who follows the changes to `whole` may put this food on the plate, unaltered. A
+// cook can't unmix a batch, so it's served whatever the changes say.
+pub spec fn may_be_plated(
+  kitchen: Kitchen,
+  changes: [Change],
+  whole: Str,
+  food: Food,
+  depth: Int,
+) -> Bool {
+  decreases max(depth, 0)
+
+  recipe = kitchen.recipes.get(whole) else return food == Food { name: whole }
+  if recipe.made is :in_batch { return food == Food { name: whole } }
+
+  is_kept = food.alternate is none
+    and recipe.parts.has(food.name)
+    and not changes.any(change => change.recipe == whole and change.part == food.name)
+  is_kept
+    or is_chosen(changes, whole, :serve(food))
+    or (depth > 0 and any inner: Text {
+      is_chosen(changes, whole, :alter(inner))
+        and may_be_plated(kitchen, changes, inner, food, depth - 1)
+    })
+}
+
+pub spec fn is_chosen(changes: [Change], recipe: Str, choice: Choice) -> Bool {
+  any change in changes { change.recipe == recipe and change.choices.has(choice) }
+}
+
+// `food` is anything on the plate, and `ingredient` is anything that's nested in it.
+pub proof fn offer_leaves_nothing_avoided(
+  menu: Menu,
+  needs: Needs,
+  dish: Text,
+  food: Food,
+  ingredient: Text,
+  substance: Text,
+  depth: Int,
+) {
+  require needs.avoid.has(substance)
+  claim if Adviser.new(menu, needs) returns adviser {
+    if adviser.advise(dish) returns advice {
+      if advice.verdict is :with_changes(changes)
+          and may_be_plated(menu.kitchen, changes, dish, food, depth) {
+        is_free_from(menu.kitchen, food, ingredient, substance, depth)
+      }
+    }
+  }
+
+  if Adviser.new(menu, needs) returns adviser {
+    if adviser.advise(dish) returns advice {
+      if advice.verdict is :with_changes(changes)
+          and may_be_plated(menu.kitchen, changes, dish, food, depth) {
+        plated_food_is_safe(menu.kitchen, adviser.diets, changes, dish, dish, food, depth)
+        safe_food_is_free(menu.kitchen, adviser.diets, needs, food, ingredient, substance, depth)
+      }
+    }
+  }
+}
+
+pub spec fn is_free_from(
+  kitchen: Kitchen,
+  food: Food,
+  ingredient: Str,
+  substance: Str,
+  depth: Int,
+) -> Bool {
+  not is_declared_to_contain(kitchen, food, substance)
+    and if food.alternate is none and is_made_with(kitchen, food.name, ingredient, depth) {
+      not is_declared_to_contain(kitchen, Food { name: ingredient }, substance)
+        and not is_undeclared(kitchen, ingredient, substance)
+    }
 }

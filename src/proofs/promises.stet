@@ -49,3 +49,48 @@ proof fn contacts_are_reached(kitchen: Kitchen, start: Step, whole: Food, inner:
     }
   }
 }
+
+proof fn plated_food_is_safe(
+  kitchen: Kitchen,
+  diets: [Diet],
+  changes: [Change],
+  dish: Text,
+  whole: Text,
+  food: Food,
+  depth: Int,
+) {
+  require is_sound(kitchen, diets, dish, changes), whole == dish or is_altered(changes, whole)
+  require may_be_plated(kitchen, changes, whole, food, depth)
+  claim is_safe(kitchen, diets, :part(food))
+  decreases max(depth, 0)
+
+  prove every inner: Text {
+    if depth > 0
+        and is_chosen(changes, whole, :alter(inner))
+        and may_be_plated(kitchen, changes, inner, food, depth - 1) {
+      is_safe(kitchen, diets, :part(food))
+    }
+  } by {
+    plated_food_is_safe(kitchen, diets, changes, dish, inner, food, depth - 1)
+  }
+}
+
+proof fn safe_food_is_free(
+  kitchen: Kitchen,
+  diets: [Diet],
+  needs: Needs,
+  food: Food,
+  ingredient: Text,
+  substance: Text,
+  depth: Int,
+) {
+  require is_safe(kitchen, diets, :part(food)),
+    covers(kitchen, diets, needs),
+    needs.avoid.has(substance)
+  claim is_free_from(kitchen, food, ingredient, substance, depth)
+
+  reaches_itself(kitchen, :part(food))
+  if food.alternate is none and is_made_with(kitchen, food.name, ingredient, depth) {
+    parts_are_reached(kitchen, food.name, ingredient, depth)
+  }
+}
