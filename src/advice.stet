@@ -102,6 +102,7 @@ pub spec fn is_altered(changes: [Change], name: Str) -> Bool {
 
 // Fails if the needs name something that the kitchen doesn't track, since every dish would pass.
 pub fn Adviser.new(menu: Menu, needs: Needs) -> Adviser {
+  claim succeeds == are_known(menu.kitchen, needs)
   claim if succeeds {
     identical(result.menu, menu) and covers(menu.kitchen, result.diets, needs)
   }
@@ -115,6 +116,12 @@ pub fn Adviser.new(menu: Menu, needs: Needs) -> Adviser {
   adviser
 }
 
+pub spec fn are_known(kitchen: Kitchen, needs: Needs) -> Bool {
+  needs.avoid.all(name => kitchen.allergens.has(name) or kitchen.dietary.has(name))
+    and needs.labels.all(name => kitchen.labels.has(name))
+}
+
+// Whether the diets hold each of the diner's needs.
 pub spec fn covers(kitchen: Kitchen, diets: [Diet], needs: Needs) -> Bool {
   diets.has(Diet { free_from: needs.avoid, allows_traces: false })
     and every name in needs.labels { kitchen.labels.get(name) is some(label) and diets.has(label) }
@@ -122,9 +129,7 @@ pub spec fn covers(kitchen: Kitchen, diets: [Diet], needs: Needs) -> Bool {
 
 fn diets_for(kitchen: Kitchen, needs: Needs) -> List<Diet> {
   claim if succeeds { covers(kitchen, result, needs) }
-  claim succeeds
-    == (needs.avoid.all(name => kitchen.allergens.has(name) or kitchen.dietary.has(name))
-      and needs.labels.all(name => kitchen.labels.has(name)))
+  claim succeeds == are_known(kitchen, needs)
 
   for name in needs.avoid {
     if not kitchen.substances().has(name) {
