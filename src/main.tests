@@ -118,3 +118,15 @@ test "advise refuses needs that are missing or unknown" with scenarios {
       == refused(2, `"peanut" isn't a substance that this kitchen tracks`)
   })
 }
+
+// Changes one byte of the example kitchen, or cuts it off there.
+test "a damaged kitchen is answered or refused, and never panics" (position: u16, new_byte: u8?) {
+  var source = copy harbor_json
+  index = Int(position) % source.size
+  if new_byte is some(byte) { source[index] = byte } else { source.truncate(index) }
+  damaged = menu.parse(source) catch _ { return }
+
+  _ = labels(damaged, LabelsOptions { dishes: [], json: false })
+  avoid = damaged.kitchen.allergens
+  _ = advise(damaged, AdviseOptions { avoid, labels: [], dishes: [], json: false })
+}

@@ -1,11 +1,12 @@
 // Compares the library with a slow, plain model on small random kitchens. The model cooks every
 // plate that could be ordered, and looks at what's on it. It calls none of the library's logic.
 import random
-import ./advice { Adviser, Change, Choice, Needs }
+import ./advice { Adviser, Change, Choice, Needs, Obstacle }
 import ./kitchen { Declaration, Diet, Food, Ingredient, Kitchen, Recipe }
 import ./menu { Menu }
 import ./profile
 import ./risk { Risk }
+import ./trail { Step }
 
 const substances: List<Text> = ["egg", "soy", "meat"]
 const kitchens_per_seed = 10
@@ -247,6 +248,35 @@ fn check_changes(kitchen: Kitchen, dish: Text, changes: [Change], needs: Needs) 
   }
 }
 
+fn is_link(kitchen: Kitchen, from: Step, to: Step) -> Bool {
+  match (from, to) {
+    (:part(whole), :part(food)) => kitchen.recipes[whole.name].parts.has(food.name)
+    (:part(food) | :contact(food), :equipment(name)) =>
+      kitchen.recipes[food.name].equipment.has(name)
+    (:equipment(name), :contact(food)) => kitchen.recipes[food.name].equipment.has(name)
+    (:contact(whole), :contact(food)) => {
+      recipe = kitchen.recipes[whole.name]
+      recipe.parts.any(part => swaps(kitchen, recipe, part).has(food))
+    }
+    else => false
+  }
+}
+
+fn check_obstacle(kitchen: Kitchen, dish: Text, obstacle: Obstacle, needs: Needs) {
+  path = obstacle.path
+  expect path[0] == :part(Food { name: dish })
+  for i in 1..path.size { expect is_link(kitchen, path[i - 1], path[i]) }
+
+  expect path[path.size - 1] is :part(food) | :contact(food)
+    and declared(kitchen, (food.name, food.alternate else "usual"), obstacle.substance) is not none
+  match obstacle.reason {
+    :shared_equipment(name) => expect path.has(:equipment(name))
+      and not meets(kitchen, Plate { equipment: Set.of([name]) }, needs)
+    :essential(name) | :in_batch(name) | :nothing_left(name) =>
+      expect path.has(:part(Food { name })) and not can_meet(kitchen, Food { name }, needs)
+  }
+}
+
 test "advice matches the model, and misses no plate that would suit" (seed: u64) {
   var rng = random.new(seed)
   for _ in 0..kitchens_per_seed {
@@ -265,7 +295,10 @@ test "advice matches the model, and misses no plate that would suit" (seed: u64)
       match verdict {
         :as_served => {}
         :with_changes(changes) => check_changes(kitchen, dish, changes, needs)
-        :unsuitable(obstacles) => expect not obstacles.is_empty()
+        :unsuitable(obstacles) => {
+          expect not obstacles.is_empty()
+          for obstacle in obstacles { check_obstacle(kitchen, dish, obstacle, needs) }
+        }
       }
     }
   }
