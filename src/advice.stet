@@ -181,11 +181,7 @@ fn Adviser.recipe(self, name: Str) -> read Recipe {
 }
 
 fn Adviser.suits(self, food: Food) -> Bool {
-  claim if result { is_safe(@menu.kitchen, @diets, :part(food)) } by {
-    if not @menu.kitchen.recipes.has(food.name) {
-      safe_if_next_steps_are(@menu.kitchen, @diets, :part(food))
-    }
-  }
+  claim if result { is_safe(@menu.kitchen, @diets, :part(food)) }
 
   if @menu.kitchen.recipes.has(food.name) { return @suitable.has(food.name) }
   not breaks_any(@menu.kitchen, :part(food), @diets)

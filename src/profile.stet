@@ -100,9 +100,7 @@ fn warnings(trail: Trail, substances: [Text]) -> Map<Text, Warning> {
   claim are_right(trail.kitchen, trail.start, substances, result)
 
   var found = Map<Text, Warning>()
-  for done, substance in substances {
-    invariant are_right(trail.kitchen, trail.start, substances[..done], found)
-
+  for substance in substances {
     if warning_about(trail, substance) is some(warning) { found[substance] = warning }
   }
 
@@ -136,9 +134,6 @@ fn find_risks(trail: Trail, substance: Str) -> List<Finding> {
 
   var findings = List<Finding>()
   for position in 0..trail.steps.size {
-    invariant every finding in findings { is_real(trail, substance, finding) }
-    invariant every earlier in 0..position { is_found(trail, substance, earlier, findings) }
-
     risk = risk_at(trail.kitchen, trail.steps.key_at(position), substance) else continue
     findings.push(Finding { risk, position })
   }

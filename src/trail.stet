@@ -128,8 +128,9 @@ pub fn Trail.path_to(self, position: Size) -> List<Step> {
 
   var path: List<Step> = [@steps.key_at(position)], at = position
   while at > 0 {
-    invariant at < @steps.size and path.size > 0
     invariant path[0] == @steps.key_at(position) and path[path.size - 1] == @steps.key_at(at)
+
+    // The path is built backward.
     invariant every i in 1..path.size { leads_to(@kitchen, path[i], path[i - 1]) }
 
     at = @parents[at]

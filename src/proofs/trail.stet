@@ -5,10 +5,12 @@ proof fn holds_what_is_reached(kitchen: Kitchen, start: Step, steps: Set<Step>, 
   require is_tree(kitchen, start, steps, parents), is_followed(kitchen, steps, steps.size)
   claim every step: Step { steps.has(step) == reaches(kitchen, start, step) }
 
+  // Nothing is made up: each step was found from an earlier one.
   prove every i in 0..steps.size { reaches(kitchen, start, steps.key_at(i)) } by {
     tree_is_reached(kitchen, start, steps, parents, i)
   }
 
+  // Nothing is missed: every step has been followed, so no path can leave the set.
   prove every end: Step {
     every route: Route {
       if is_path(kitchen, route.path, start, end) { steps.has(end) }
