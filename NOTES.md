@@ -18,3 +18,31 @@
 5. If I take what the kitchen offers me, whichever choices I make, my plate meets my needs.
 6. Every warning comes with a path that really leads from my dish to the cause.
 7. A misspelled name is refused, and never makes a dish look safe.
+
+## Other rules
+- Labels and warnings describe a dish as it's usually served, with its optional parts and its usual
+  suppliers.
+- A warning's risk is the most serious that applies. In order, they're `contains`, `undeclared`,
+  `may_contain`, `contact` and `undeclared_contact`. The last three are traces.
+- If a dish contains a substance, the warning names each ingredient that does, and nothing less
+  serious. Otherwise it names each doubtful ingredient of the dish, and one contact: the nearest
+  that's declared, or else the nearest that isn't. Each gets one shortest path.
+- Equipment carries every recipe that uses it, on the menu or not, with all that any order could
+  substitute. That includes other orders of the same dish, so no change cleans it.
+- Parts that only share a plate don't pass anything to each other's equipment.
+- A batch's `optional` and `substitutes` are accepted and have no effect, and it's always made from
+  the usual suppliers. A whole batch can be left off or replaced by the recipe that serves it.
+- A recipe that's made to order can't be changed where it's inside a batch. Its substitutes still
+  count toward that batch's equipment, which errs on the safe side.
+- A substitute brings its own alternate suppliers, but not the substitutes that other recipes have
+  for it.
+- Only the parts that have to change are listed. Choices come in the kitchen's order, with the
+  omission last.
+- A recipe isn't offered if every one of its parts would have to be left out.
+- An unsuitable dish lists each batch, piece of equipment or essential ingredient in the way once,
+  with the most serious risk that it brings.
+- Names are compared exactly, including case, and substances don't imply each other. A product with
+  wheat has to list gluten too.
+- A kitchen is refused, at its first mistake, for an unknown field or name, a name that's repeated
+  (even across one declaration's lists), an empty recipe or label, or a recipe that contains itself,
+  even as a substitute. A supplier with no declaration isn't a mistake.

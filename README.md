@@ -1,3 +1,104 @@
 # Menu Allergen Labels
 
-Derives allergen and dietary labels for restaurant dishes. examples/harbor.json is a sample kitchen.
+A library that derives allergen and dietary labels for a restaurant's dishes, and a small command
+that drives it. It follows ingredients through nested recipes and shared equipment, gives the path
+behind every warning, and finds the omissions and substitutions that would meet a diner's needs.
+
+## The command
+
+Build it with `stet build`, which writes tmp/main.
+
+    $ tmp/main check examples/harbor.json
+    ok: 5 dishes
+
+    $ tmp/main labels examples/harbor.json --dish fries
+    fries
+      labels: nut-free, vegan
+      possible contact with gluten
+        fries > [fryer] > fried cod > batter > flour (Metro)
+      possible contact with egg
+        fries > [fryer] > fried cod > batter > egg (Hill Farm)
+      possible contact with fish
+        fries > [fryer] > fried cod > cod (Quayside)
+
+    $ tmp/main advise examples/harbor.json --avoid gluten --dish burger --dish 'tofu bowl'
+    burger: suitable with changes
+      bun in burger: use bun (Free Bakery), or use lettuce (Greens)
+      fries in burger: use salad with its changes, or leave it out
+      croutons in salad: leave it out
+    tofu bowl: not suitable
+      teriyaki is already mixed in a batch
+        contains gluten: tofu bowl > teriyaki > soy sauce (Golden Wok)
+
+`advise` takes any number of `--avoid SUBSTANCE` and `--label LABEL`. Both `labels` and `advise`
+cover the whole menu if there's no `--dish`, and take `--json`. The exit code is 0 for any answer,
+1 for a mistake in the kitchen's file, 2 for a wrong command line or a file that can't be read, and
+3 if output was lost.
+
+## A kitchen's file
+
+[examples/harbor.json](examples/harbor.json) is a whole one. A field marked `?` can be left out.
+
+| Field | What it holds |
+|-|-|
+| `allergens`, `dietary`? | The substances that the kitchen tracks, such as gluten, or meat. |
+| `labels`? | For each label, what it's `free_from`, and whether it `allows_traces`?. Traces are a supplier's "may contain", and contact through equipment. |
+| `equipment`? | The names of the shared fryers, grills and so on. |
+| `ingredients` | For each, its `supplier`, the `alternates`? that can be used for one order, and the `declarations`? by supplier. |
+| a declaration | What the product `contains`, what it `may_contain`?, and what's `unknown`?. It's free from the rest. A product with no declaration is undeclared for everything. |
+| `recipes` | For each, whether it's `made` `"in_batch"` or `"to_order"`, its `parts` (ingredients or recipes), which of them are `optional`?, the `substitutes`? for each, and its `equipment`?. |
+| `dishes` | The recipes that are on the menu. |
+
+When a supplier changes, change `supplier`. The ingredient is then undeclared until the new
+supplier's declaration is added. A recipe's equipment touches all of that recipe, so if only the
+patty is grilled, make the patty a recipe of its own.
+
+## The library
+
+It's the modules in src/, apart from main.stet, and it reads and prints nothing. This can be saved
+beside them.
+
+```stet
+import io
+import ./advice { Adviser, Needs }
+import ./menu
+import ./profile
+
+fn main() {
+  harbor = menu.parse(io.read("examples/harbor.json"))  // Or build a Kitchen, for `Menu.new`.
+  Console.print(profile.of(harbor, "salad").labels.join(", "))
+
+  adviser = Adviser.new(harbor, Needs { avoid: ["sesame"], labels: ["vegan"] })
+  Console.print("{adviser.advise("tofu bowl").verdict}")
+}
+```
+
+## What's proved
+
+These hold of the library's answers for every kitchen. src/promises.stet states the main ones in
+terms of the kitchen's own records.
+
+- An allergen in any nested ingredient appears on the dish, listed once.
+- An ingredient that's undeclared for a substance costs the dish every label that rules it out, and
+  the dish is warned of it if it's an allergen.
+- An allergen in anything that shares equipment with the dish is warned of, and costs it the labels
+  that allow no traces of it. That includes other orders' substitutes and alternate suppliers.
+- A dish gets a label exactly when nothing that can reach it breaks that label's definition.
+- Each of a dish's warnings has a path that leads from the dish to an ingredient with that risk.
+- A dish that's called suitable meets the diner's needs, as served or with any of the choices that
+  are offered. The kitchen allows each of those choices.
+- Only recipes that are made to order are changed, and every batch on an offered plate is suitable
+  just as it was mixed. So no omission removes anything from a batch.
+- A question is refused exactly when it names a dish, a label or a substance that the kitchen lacks.
+
+## What's only tested
+
+- That an offer is found whenever there is one, lists every choice and is never an empty plate, and
+  that the obstacles given for an unsuitable dish are real. These are compared with a model that
+  cooks every possible order in small random kitchens.
+- That a warning names every ingredient that contains the substance.
+- Reading a kitchen's file, refusing its mistakes, and the command's text and JSON.
+- That every call ends without a panic. The tests include a menu of 1,000 dishes, which takes a
+  couple of seconds, and recipes nested 10,000 deep.
+
+Nothing can check that a kitchen's records are true.
