@@ -6,6 +6,7 @@ import ./advice { Adviser, Change, Choice, Needs, covers, is_altered, is_safe, i
 import ./kitchen { Diet, Declaration, Food, Kitchen }
 import ./menu { Menu }
 import ./profile
+import ./risk { breaks, risk_at }
 import ./risk { risk_at }
 import ./trail { Step, reaches, reaches_itself, reaches_next, served }
 
@@ -204,4 +205,52 @@ pub spec fn is_free_from(
       not is_declared_to_contain(kitchen, Food { name: ingredient }, substance)
         and not is_undeclared(kitchen, ingredient, substance)
     }
+}
+
+spec fn filed_for(kitchen: Kitchen, food: Food) -> Declaration? {
+  ingredient = try kitchen.ingredients.get(food.name)
+  ingredient.declarations.get(food.alternate else ingredient.supplier)
+}
+
+// The claims about labels, warnings and advice all rest on `risk_at` and `breaks`.
+pub proof fn risks_follow_declarations(
+  kitchen: Kitchen,
+  food: Food,
+  substance: Text,
+  allows_traces: Bool,
+) {
+  spec is_bought = not kitchen.recipes.has(food.name)
+  spec filed = filed_for(kitchen, food)
+  spec is_in = is_bought and filed is some(a) and a.contains.has(substance)
+  spec is_unknown = is_bought and (filed is none or (filed is some(b) and b.unknown.has(substance)))
+  spec is_trace = is_bought and filed is some(c) and c.may_contain.has(substance)
+  spec is_possible = is_in or is_unknown or is_trace
+  spec diet = Diet { free_from: [substance], allows_traces }
+
+  claim match risk_at(kitchen, :part(food), substance) {
+    none => not is_possible
+    some(:contains) => is_in
+    some(:undeclared) => is_unknown
+    some(:may_contain) => is_trace
+    some(_) => false
+  }
+
+  claim match risk_at(kitchen, :contact(food), substance) {
+    none => not is_possible
+    some(:contact) => is_in or is_trace
+    some(:undeclared_contact) => is_unknown
+    some(_) => false
+  }
+
+  claim breaks(kitchen, :part(food), diet)
+    == (is_in or is_unknown or (is_trace and not allows_traces))
+  claim breaks(kitchen, :contact(food), diet) == (is_possible and not allows_traces)
+}
+
+pub proof fn diet_is_broken_by_any_substance(kitchen: Kitchen, step: Step, diet: Diet) {
+  claim breaks(kitchen, step, diet) == any substance in diet.free_from {
+    breaks(kitchen, step, Diet { free_from: [substance], allows_traces: diet.allows_traces })
+  }
+
+  claim if step is :equipment(_) { not breaks(kitchen, step, diet) }
 }
