@@ -17,6 +17,7 @@ proof fn holds_what_is_reached(kitchen: Kitchen, start: Step, steps: Set<Step>, 
     }
   } by {
     if is_path(kitchen, route.path, start, end) {
+      // This is an induction along the path.
       path_stays_inside(kitchen, steps, route.path, start, end, route.path.size - 1)
     }
   }
