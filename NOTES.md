@@ -8,6 +8,9 @@
   passes on, from a fryer to a grill, by way of any recipe that uses both.
 - **Does a declaration cover an allergen that the kitchen began to track later?** It's taken to.
   Whoever adds an allergen has to go through the declarations, and can list it under `unknown`.
+- **Which part stays, if every part of a recipe has to change and could be left out?** Each choice
+  in an offer can be taken with any of the others, so one part has to lose its omission. It's the
+  first that can be replaced. A plate that lacks that part and keeps another isn't offered.
 
 ## Rules that must always hold
 1. An allergen in any nested ingredient always appears on the finished dish, listed once.
@@ -15,7 +18,8 @@
 3. A suggested omission never removes something that is already mixed into a prepared batch.
 4. Whatever could reach my dish through shared equipment is warned of, even if it only gets there
    in somebody else's special order.
-5. If I take what the kitchen offers me, whichever choices I make, my plate meets my needs.
+5. If I take what the kitchen offers me, whichever choices I make, my plate meets my needs and
+   isn't empty.
 6. Every warning comes with a path that really leads from my dish to the cause.
 7. A misspelled name is refused, and never makes a dish look safe.
 

@@ -93,9 +93,9 @@ terms of the kitchen's own records.
 
 ## What's only tested
 
-- That an offer is found whenever there is one, lists every choice and is never an empty plate, and
-  that the obstacles given for an unsuitable dish are real. These are compared with a model that
-  cooks every possible order in small random kitchens.
+- That an offer is found whenever there is one, is never an empty plate, and lists every choice but
+  one omission that could empty it, and that the obstacles given for an unsuitable dish are real.
+  These are compared with a model that cooks every possible order in small random kitchens.
 - That a warning names every ingredient that contains the substance.
 - Reading a kitchen's file, refusing its mistakes, and the command's text and JSON.
 - That every call ends without a panic. The tests include a menu of 1,000 dishes, which takes a

@@ -1,7 +1,7 @@
 // Finds the omissions and substitutions that would make a dish meet a diner's needs.
 //
-// One order can't clean the equipment, so a change to one part never affects another. Each part is
-// therefore judged by itself, and no combinations have to be tried.
+// One order can't clean the equipment, so a change to one part never makes another unsafe. Each
+// part is therefore judged by itself, and no combinations have to be tried.
 part obstacles, proofs/advice
 
 import json { Json }
@@ -43,14 +43,16 @@ pub type Adviser {
   pub readonly menu: read Menu,
   pub readonly diets: List<Diet>,
   clean_equipment: Set<Text>,
-  suitable: Set<Text>,   // The recipes that are fine as they're usually served.
-  alterable: Set<Text>,  // The other recipes that changes would make fine.
+  suitable: Set<Text>,  // The recipes that are fine as they're usually served.
+
+  // The other recipes that changes would make fine, each with a part that's never left out.
+  alterable: Map<Text, Text>,
 }
   claim every name in @clean_equipment { is_safe(@menu.kitchen, @diets, :equipment(name)) }
   claim every food: Food {
     if @suitable.has(food.name) { is_safe(@menu.kitchen, @diets, :part(food)) }
   }
-  claim every name in @alterable { may_be_altered(@menu.kitchen, @diets, name) }
+  claim every name, _ in @alterable { may_be_altered(@menu.kitchen, @diets, name) }
 
 // Whether nothing that can get into `start` breaks any of the diets.
 pub spec fn is_safe(kitchen: Kitchen, diets: [Diet], start: Step) -> Bool {
@@ -111,7 +113,7 @@ pub fn Adviser.new(menu: Menu, needs: Needs) -> Adviser {
   diets = diets_for(kitchen, needs)
   clean_equipment = Set.of(kitchen.equipment.filter(name => is_clean(kitchen, diets, name)))
 
-  var adviser = Adviser { menu, diets, clean_equipment, suitable: Set(), alterable: Set() }
+  var adviser = Adviser { menu, diets, clean_equipment, suitable: Set(), alterable: Map() }
   for name in menu.recipe_order { adviser.judge(name) }
   adviser
 }
@@ -171,8 +173,8 @@ fn Adviser.judge(edit self, name: Str) {
     }
 
     @suitable.add(name)
-  } else if @can_alter(recipe) {
-    @alterable.add(name)
+  } else if @can_alter(recipe) and @part_to_keep(recipe) is some(part) {
+    @alterable[name] = part
   }
 }
 
@@ -187,15 +189,24 @@ fn Adviser.suits(self, food: Food) -> Bool {
   not breaks_any(@menu.kitchen, :part(food), @diets)
 }
 
-// An empty plate would meet any need, so some part has to be left to serve.
 fn Adviser.can_alter(self, recipe: Recipe) -> Bool {
-  recipe.made is :to_order
-    and recipe.parts.all(part => not @choices(recipe, part).is_empty())
-    and recipe.parts.any(part => @choices(recipe, part).any(choice => choice is not :omit))
+  recipe.made is :to_order and not recipe.parts.any(part => @is_stuck(recipe, part))
 }
 
-// Returns each way to deal with a part, beginning with the closest to the usual dish.
-fn Adviser.choices(self, recipe: Recipe, part: Str) -> List<Choice> {
+fn Adviser.is_stuck(self, recipe: Recipe, part: Str) -> Bool {
+  not recipe.optional.has(part) and @servings(recipe, part).is_empty()
+}
+
+// An empty plate would meet any need, and a diner chooses for each part separately, so one part has
+// to stay. If none would stay anyway, it's the first that can be replaced.
+fn Adviser.part_to_keep(self, recipe: Recipe) -> Text? {
+  servable = recipe.parts.filter(part => not @servings(recipe, part).is_empty())
+  servable.first_where(part => not recipe.optional.has(part) or @suits(Food { name: part }))
+    else servable.first()
+}
+
+// Returns each way to put this part on the plate, beginning with the closest to the usual dish.
+fn Adviser.servings(self, recipe: Recipe, part: Str) -> List<Choice> {
   claim every choice in result { is_fair(@menu.kitchen, @diets, recipe, part, choice) }
 
   var choices = List<Choice>()
@@ -207,7 +218,6 @@ fn Adviser.choices(self, recipe: Recipe, part: Str) -> List<Choice> {
     }
   }
 
-  if recipe.optional.has(part) { choices.push(:omit) }
   choices
 }
 
@@ -286,7 +296,10 @@ fn Adviser.changes_to(self, name: Str) -> List<Change> {
   var changes = List<Change>()
   for part in recipe.parts {
     if @suits(Food { name: part }) { continue }
-    changes.push(Change { recipe: name, part, choices: @choices(recipe, part) })
+
+    var choices = @servings(recipe, part)
+    if recipe.optional.has(part) and @alterable.get(name) != part { choices.push(:omit) }
+    changes.push(Change { recipe: name, part, choices })
   }
 
   changes

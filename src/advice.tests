@@ -78,6 +78,44 @@ test "an empty plate isn't offered" {
   expect verdict(kitchen, "salad", avoiding("gluten")).reasons() == [:nothing_left("salad")]
 }
 
+// The salad's own parts are all optional, and all contain gluten.
+fn bread_salad(substitutes: Str) -> Kitchen {
+  harbor_with(
+    `["lettuce", "croutons"], "optional": ["croutons"]`,
+    `["bun", "flour", "croutons"], "optional": ["bun", "flour", "croutons"], "substitutes": `
+      + substitutes,
+  )
+}
+
+fn Verdict.choices(self) -> List<List<Choice>> {
+  if self is :with_changes(changes) { changes.map(change => change.choices) } else { [] }
+}
+
+test "the only part that can be replaced isn't also offered as an omission" {
+  needs = Needs { avoid: ["gluten", "egg"] }
+  expect verdict(bread_salad(`{"flour": ["rice"]}`), "salad", needs).choices()
+    == [[:omit], [:serve(Food { name: "rice" })], [:omit]]
+}
+
+test "if every part could be left out, the first that can be replaced has to stay" {
+  other_bun = Food { name: "bun", alternate: "Free Bakery" }
+  expect verdict(bread_salad(`{"flour": ["rice"]}`), "salad", avoiding("gluten")).choices()
+    == [[:serve(other_bun)], [:serve(Food { name: "rice" }), :omit], [:omit]]
+}
+
+test "a recipe inside the dish isn't emptied either" {
+  kitchen = bread_salad(`{"flour": ["rice"]}`)
+  expect verdict(kitchen, "burger", Needs { avoid: ["gluten", "egg"] }) is :with_changes(changes)
+    and changes.filter(change => change.recipe == "salad").map(change => change.choices)
+      == [[:omit], [:serve(Food { name: "rice" })], [:omit]]
+}
+
+test "a replaceable part can be left out if another part stays anyway" {
+  expect verdict(bread_salad(`{"bun": ["rice"]}`), "salad", avoiding("milk"))
+    .choices()[0]
+    .has(:omit)
+}
+
 test "a need that the kitchen doesn't know is refused" {
   needs = each(avoiding("peanut"), avoiding("Gluten"), Needs { labels: ["halal"] })
   expect verdict(harbor(), "salad", needs) fails UnknownName { .. }

@@ -217,6 +217,7 @@ fn offered_plates(kitchen: Kitchen, name: Text, changes: [Change]) -> List<Plate
     }))
   }
 
+  expect plates.all(plate => not plate.products.is_empty())
   plates
 }
 
@@ -234,8 +235,21 @@ fn expected_choices(kitchen: Kitchen, change: Change, needs: Needs) -> List<Choi
       Choice.alter(food.name)
     })
 
-  if recipe.optional.has(change.part) { choices.push(:omit) }
+  if recipe.optional.has(change.part) and not has_to_stay(kitchen, recipe, change.part, needs) {
+    choices.push(:omit)
+  }
+
   choices
+}
+
+// If every part is unsuitable and optional, the first that can be replaced has to stay.
+fn has_to_stay(kitchen: Kitchen, recipe: Recipe, part: Text, needs: Needs) -> Bool {
+  recipe.parts.all(each => {
+    recipe.optional.has(each) and not meets(kitchen, cook(kitchen, Food { name: each }), needs)
+  })
+    and part == recipe.parts.first_where(each => {
+      swaps(kitchen, recipe, each).any(food => can_meet(kitchen, food, needs))
+    })
 }
 
 fn check_changes(kitchen: Kitchen, dish: Text, changes: [Change], needs: Needs) {

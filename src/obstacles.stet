@@ -33,7 +33,7 @@ fn Adviser.reason_at(self, step: Step) -> Reason? {
 }
 
 fn Adviser.stuck_steps(self, recipe: Recipe) -> List<Step> {
-  parts = recipe.parts.filter(part => @choices(recipe, part).is_empty())
+  parts = recipe.parts.filter(part => @is_stuck(recipe, part))
   equipment = recipe.equipment.filter(name => not @clean_equipment.has(name))
   parts.map(served) + equipment.map(name => Step.equipment(name))
 }
