@@ -1,75 +1,15 @@
 // Compares the library with a slow, plain model on small random kitchens. The model cooks every
 // plate that could be ordered, and looks at what's on it. It calls none of the library's logic.
 import random
-import ./advice { Adviser, Change, Choice, Needs, Obstacle }
-import ./kitchen { Declaration, Diet, Food, Ingredient, Kitchen, Recipe }
+import ./advice { Adviser, Change, Choice, Needs, Obstacle, Verdict }
+import ./kitchen { Diet, Food, Kitchen, Recipe }
 import ./menu { Menu }
 import ./profile
+import ./random_kitchens { random_kitchen, random_needs }
 import ./risk { Risk }
 import ./trail { Step }
 
-const substances: List<Text> = ["egg", "soy", "meat"]
 const kitchens_per_seed = 10
-
-// Keeps each name with a chance of one in `odds`.
-fn some_of(edit rng: random.Rng, names: [Text], odds: Size) -> List<Text> {
-  names.filter(_ => rng.below(odds) == 0)
-}
-
-fn random_ingredient(edit rng: random.Rng) -> Ingredient {
-  var declarations = Map<Text, Declaration>()
-  for supplier in ["usual", "other"] {
-    if rng.below(10) == 0 { continue }
-    contains = some_of(edit rng, substances, 5)
-    may_contain = some_of(edit rng, substances, 8).filter(each => not contains.has(each))
-    unknown =
-      some_of(edit rng, substances, 15).filter(each => not (contains + may_contain).has(each))
-    declarations[supplier] = Declaration { contains, may_contain, unknown }
-  }
-
-  Ingredient { supplier: "usual", alternates: some_of(edit rng, ["other"], 3), declarations }
-}
-
-fn random_recipe(edit rng: random.Rng, foods: [Text]) -> Recipe {
-  var parts = copy foods
-  rng.shuffle(edit parts)
-  parts.truncate(1 + rng.below(3))
-  var substitutes = Map<Text, List<Text>>()
-  for part in parts {
-    substitutes[part] = some_of(edit rng, foods.filter(each => each != part), 8)
-  }
-
-  Recipe {
-    made: if rng.below(4) == 0 { :in_batch } else { :to_order },
-    parts,
-    optional: some_of(edit rng, parts, 2),
-    substitutes,
-    equipment: some_of(edit rng, ["fryer", "grill"], 7),
-  }
-}
-
-fn random_kitchen(edit rng: random.Rng) -> Kitchen {
-  ingredients = Map.of(["a", "b", "c", "d"], name => (Text(name), random_ingredient(edit rng)))
-  var foods = ingredients.keys(), recipes = List<(Text, Recipe)>()
-  for name in ["P", "Q", "R", "S", "T"] {
-    recipes.push((name, random_recipe(edit rng, foods)))
-    foods.push(name)
-  }
-
-  rng.shuffle(edit recipes)  // A kitchen needn't list a sauce before its dish.
-  Kitchen {
-    allergens: ["egg", "soy"],
-    dietary: ["meat"],
-    labels: Map.of_pairs([
-      ("egg-free", Diet { free_from: ["egg"] }),
-      ("vegan", Diet { free_from: ["egg", "meat"], allows_traces: true }),
-    ]),
-    equipment: ["fryer", "grill"],
-    ingredients,
-    recipes: Map.of_pairs(recipes),
-    dishes: recipes.map(entry => entry.0),
-  }
-}
 
 // A product is an ingredient and its supplier.
 data Plate { products: Set<(Text, Text)> = Set(), equipment: Set<Text> = Set() }
@@ -78,9 +18,13 @@ fn mix(a: Plate, b: Plate) -> Plate {
   Plate { products: a.products.union(b.products), equipment: a.equipment.union(b.equipment) }
 }
 
+fn product_of(kitchen: Kitchen, food: Food) -> (Text, Text) {
+  (food.name, food.alternate else kitchen.ingredients[food.name].supplier)
+}
+
 fn cook(kitchen: Kitchen, food: Food) -> Plate {
   recipe = kitchen.recipes.get(food.name)
-    else return Plate { products: Set.of([(food.name, food.alternate else "usual")]) }
+    else return Plate { products: Set.of([product_of(kitchen, food)]) }
   var plate = Plate { equipment: Set.of(recipe.equipment) }
   for part in recipe.parts { plate = mix(plate, cook(kitchen, Food { name: part })) }
   plate
@@ -91,9 +35,8 @@ fn swaps(kitchen: Kitchen, recipe: Recipe, part: Text) -> List<Food> {
   var foods = List<Food>()
   for name in [part] + (recipe.substitutes.get(part) else []) {
     foods.push(Food { name })
-    if kitchen.ingredients.get(name) is some(ingredient) and ingredient.alternates == ["other"] {
-      foods.push(Food { name, alternate: "other" })
-    }
+    ingredient = kitchen.ingredients.get(name) else continue
+    for alternate in ingredient.alternates { foods.push(Food { name, alternate }) }
   }
 
   foods
@@ -145,9 +88,13 @@ fn worst_risk(kitchen: Kitchen, plate: Plate, substance: Text) -> Risk? {
   if others.has(:undeclared) { :undeclared_contact } else { none }
 }
 
+fn is_too_much(risk: Risk?, diet: Diet) -> Bool {
+  if diet.allows_traces { risk is some(:contains | :undeclared) } else { risk is not none }
+}
+
 fn earns(kitchen: Kitchen, plate: Plate, label: Text) -> Bool {
-  if label == "egg-free" { return worst_risk(kitchen, plate, "egg") is none }
-  ["egg", "meat"].all(each => worst_risk(kitchen, plate, each) is not some(:contains | :undeclared))
+  diet = kitchen.labels[label]
+  diet.free_from.all(each => not is_too_much(worst_risk(kitchen, plate, each), diet))
 }
 
 test "labels and warnings match the model" (seed: u64) {
@@ -159,7 +106,7 @@ test "labels and warnings match the model" (seed: u64) {
       plate = cook(kitchen, Food { name: dish })
       found = profile.of(menu, dish)
       expect found.labels == kitchen.labels.keys().filter(label => earns(kitchen, plate, label))
-      for substance in substances {
+      for substance in kitchen.allergens + kitchen.dietary {
         warning = (if substance == "meat" { found.dietary } else { found.allergens }).get(substance)
         expect warning?.risk == worst_risk(kitchen, plate, substance)
 
@@ -282,7 +229,7 @@ fn check_obstacle(kitchen: Kitchen, dish: Text, obstacle: Obstacle, needs: Needs
   for i in 1..path.size { expect is_link(kitchen, path[i - 1], path[i]) }
 
   expect path[path.size - 1] is :part(food) | :contact(food)
-    and declared(kitchen, (food.name, food.alternate else "usual"), obstacle.substance) is not none
+    and declared(kitchen, product_of(kitchen, food), obstacle.substance) is not none
   match obstacle.reason {
     :shared_equipment(name) => expect path.has(:equipment(name))
       and not meets(kitchen, Plate { equipment: Set.of([name]) }, needs)
@@ -296,11 +243,7 @@ test "advice matches the model, and misses no plate that would suit" (seed: u64)
   for _ in 0..kitchens_per_seed {
     kitchen = random_kitchen(edit rng)
     menu = Menu(kitchen)
-    needs = Needs {
-      avoid: some_of(edit rng, substances, 4),
-      labels: some_of(edit rng, kitchen.labels.keys(), 2),
-    }
-
+    needs = random_needs(edit rng, kitchen)
     adviser = Adviser(menu, needs)
     for dish in kitchen.dishes {
       verdict = adviser.advise(dish).verdict
@@ -316,4 +259,67 @@ test "advice matches the model, and misses no plate that would suit" (seed: u64)
       }
     }
   }
+}
+
+// A case that the random kitchens have to reach, or the tests above would say nothing about it.
+type RareCase =
+  | contact_with_a_recipe_off_the_menu
+  | contact_through_two_pieces_of_equipment
+  | contact_with_a_second_alternate
+  | offer_of_a_second_alternate
+  | offer_of_a_nested_change
+  | offer_that_withholds_an_omission
+  | nothing_left
+
+fn is_second_alternate(kitchen: Kitchen, food: Food) -> Bool {
+  food.alternate is some(supplier) and supplier != kitchen.ingredients[food.name].alternates[0]
+}
+
+// Whether no dish on the menu could have this recipe in it, however it's ordered.
+fn is_off_the_menu(kitchen: Kitchen, name: Text) -> Bool {
+  kitchen.recipes.has(name)
+    and not kitchen.dishes.has(name)
+    and kitchen.recipes.all((_, recipe) => {
+      not recipe.parts.any(part => swaps(kitchen, recipe, part).has(Food { name }))
+    })
+}
+
+fn is_reached(rare: RareCase, kitchen: Kitchen, paths: [List<Step>], verdict: Verdict) -> Bool {
+  contacts = paths.flat_map(path => path).filter_map(step => {
+    if step is :contact(food) { food } else { none }
+  })
+
+  changes = if verdict is :with_changes(offered) { offered } else { [] }
+  choices = changes.flat_map(change => change.choices)
+  match rare {
+    :contact_with_a_recipe_off_the_menu => contacts.any(food => is_off_the_menu(kitchen, food.name))
+    :contact_through_two_pieces_of_equipment =>
+      paths.any(path => path.count(step => step is :equipment(_)) >= 2)
+    :contact_with_a_second_alternate => contacts.any(food => is_second_alternate(kitchen, food))
+    :offer_of_a_second_alternate =>
+      choices.any(choice => choice is :serve(food) and is_second_alternate(kitchen, food))
+    :offer_of_a_nested_change => choices.any(choice => choice is :alter(_))
+    :offer_that_withholds_an_omission => changes.any(change => {
+      kitchen.recipes[change.recipe].optional.has(change.part) and not change.choices.has(:omit)
+    })
+    :nothing_left => verdict is :unsuitable(obstacles)
+      and obstacles.any(obstacle => obstacle.reason is :nothing_left(_))
+  }
+}
+
+test "the random kitchens reach each rare case" {
+  var rng = random.new(1), missing = RareCase.all.map(rare => rare)
+  for _ in 0..20 * kitchens_per_seed {
+    kitchen = random_kitchen(edit rng)
+    menu = Menu(kitchen)
+    adviser = Adviser(menu, random_needs(edit rng, kitchen))
+    for dish in kitchen.dishes {
+      warnings = profile.of(menu, dish).allergens.values()
+      paths = warnings.flat_map(warning => warning.causes).map(cause => cause.path)
+      verdict = adviser.advise(dish).verdict
+      missing.retain(rare => not is_reached(rare, kitchen, paths, verdict))
+    }
+  }
+
+  expect missing == []
 }

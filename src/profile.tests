@@ -1,3 +1,4 @@
+import ./kitchen { Food }
 import ./menu { UnknownName }
 import ./samples { harbor, harbor_with }
 
@@ -60,6 +61,11 @@ test "an undeclared ingredient doesn't hide a known contact" {
   kitchen = harbor_with(`["potato", "oil"]`, `["potato", "chili crisp"]`)
   expect of(Menu(kitchen), "fries").causes("gluten").map(cause => cause.0)
     == [:undeclared, :contact]
+}
+
+test "a recipe that's off the menu still gets into the fryer" {
+  kitchen = harbor_with(`"fish and chips", "fries"`, `"fries"`)
+  expect of(Menu(kitchen), "fries").causes("fish") == [(:contact, :contact(Food { name: "cod" }))]
 }
 
 test "a dish has to be on the menu" {

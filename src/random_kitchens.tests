@@ -1,0 +1,95 @@
+// Small random kitchens and diners, for the tests of every module.
+import random
+import ./advice { Needs }
+import ./kitchen { Declaration, Diet, Ingredient, Kitchen, Recipe }
+
+const substances: List<Text> = ["egg", "soy", "meat"]
+const equipment: List<Text> = ["fryer", "grill", "wok"]
+
+// Keeps each name with a chance of one in `odds`.
+fn some_of(edit rng: random.Rng, names: [Text], odds: Size) -> List<Text> {
+  names.filter(_ => rng.below(odds) == 0)
+}
+
+fn shuffled(edit rng: random.Rng, take names: List<Text>) -> List<Text> {
+  rng.shuffle(edit names)
+  names
+}
+
+// A supplier that's neither the usual one nor an alternate may still have a declaration on file.
+fn random_ingredient(edit rng: random.Rng) -> Ingredient {
+  suppliers = shuffled(edit rng, ["North", "South", "East", "West"])
+  var declarations = Map<Text, Declaration>()
+  for supplier in suppliers.sorted() {
+    if rng.below(10) == 0 { continue }
+    contains = some_of(edit rng, substances, 5)
+    may_contain = some_of(edit rng, substances, 8).filter(each => not contains.has(each))
+    unknown =
+      some_of(edit rng, substances, 15).filter(each => not (contains + may_contain).has(each))
+    declarations[supplier] = Declaration { contains, may_contain, unknown }
+  }
+
+  alternates = some_of(edit rng, suppliers[1..], 5)
+  Ingredient { supplier: suppliers[0], alternates, declarations }
+}
+
+fn random_recipe(edit rng: random.Rng, foods: [Text], is_flat: Bool) -> Recipe {
+  var parts = shuffled(edit rng, foods)
+  parts.truncate(if is_flat { 1 } else { 1 + rng.below(3) })
+  var substitutes = Map<Text, List<Text>>()
+  for part in parts {
+    others = shuffled(edit rng, foods.filter(each => each != part))
+    substitutes[part] = some_of(edit rng, others, 8)
+  }
+
+  Recipe {
+    made: if rng.below(4) == 0 { :in_batch } else { :to_order },
+    parts,
+    optional: some_of(edit rng, parts, 2),
+    substitutes,
+    equipment: some_of(edit rng, equipment, if is_flat { 3 } else { 10 }),
+  }
+}
+
+fn random_label(edit rng: random.Rng) -> Diet {
+  var free_from = shuffled(edit rng, substances)
+  free_from.truncate(1 + rng.below(2))
+  Diet { free_from, allows_traces: rng.below(2) == 0 }
+}
+
+pub fn random_kitchen(edit rng: random.Rng) -> Kitchen {
+  ingredients = Map.of(["a", "b", "c", "d"], name => (Text(name), random_ingredient(edit rng)))
+
+  // Offers need nested recipes that share little equipment. Contact is only shown through a chain
+  // of equipment if the recipes share a lot of it, and have few ingredients in common.
+  is_flat = rng.below(4) == 0
+  var foods = ingredients.keys(), recipes = List<(Text, Recipe)>()
+  for name in ["P", "Q", "R", "S", "T", "U"] {
+    recipes.push((name, random_recipe(edit rng, foods, is_flat)))
+    if not is_flat { foods.push(name) }
+  }
+
+  rng.shuffle(edit recipes)  // A kitchen needn't list a sauce before its dish.
+  var dishes = shuffled(edit rng, recipes.map(entry => entry.0))
+  dishes.truncate(dishes.size - rng.below(3))
+  Kitchen {
+    allergens: ["egg", "soy"],
+    dietary: ["meat"],
+    labels: Map.of_pairs([
+      ("egg-free", Diet { free_from: ["egg"] }),
+      ("vegan", Diet { free_from: ["egg", "meat"], allows_traces: true }),
+      ("house", random_label(edit rng)),
+    ]),
+    equipment,
+    ingredients,
+    recipes: Map.of_pairs(recipes),
+    dishes,
+  }
+}
+
+pub fn random_needs(edit rng: random.Rng, kitchen: Kitchen) -> Needs {
+  Needs {
+    avoid: some_of(edit rng, substances, 4),
+    labels: some_of(edit rng, kitchen.labels.keys(), 3),
+  }
+}
