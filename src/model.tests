@@ -1,15 +1,23 @@
 // Compares the library with a slow, plain model on small random kitchens. The model cooks every
 // plate that could be ordered, and looks at what's on it. It calls none of the library's logic.
 import random
-import ./advice { Adviser, Change, Choice, Needs, Obstacle, Verdict }
+import ./advice { Adviser, Change, Choice, Needs, Obstacle, Reason, Verdict }
 import ./kitchen { Diet, Food, Kitchen, Recipe }
 import ./menu { Menu }
-import ./profile
+import ./profile { Cause }
 import ./random_kitchens { random_kitchen, random_needs }
 import ./risk { Risk }
 import ./trail { Step }
 
 const kitchens_per_seed = 10
+
+const by_seriousness: List<Risk> = [
+  :contains,
+  :undeclared,
+  :may_contain,
+  :contact,
+  :undeclared_contact,
+]
 
 // A product is an ingredient and its supplier.
 data Plate { products: Set<(Text, Text)> = Set(), equipment: Set<Text> = Set() }
@@ -97,6 +105,84 @@ fn earns(kitchen: Kitchen, plate: Plate, label: Text) -> Bool {
   diet.free_from.all(each => not is_too_much(worst_risk(kitchen, plate, each), diet))
 }
 
+// Returns the steps that can come straight after this one on a path.
+fn links(kitchen: Kitchen, from: Step) -> List<Step> {
+  match from {
+    :equipment(equipment) => kitchen.recipes.keys()
+      .filter(name => kitchen.recipes[name].equipment.has(equipment))
+      .map(name => Step.contact(Food { name }))
+    :part(whole) | :contact(whole) => {
+      recipe = kitchen.recipes.get(whole.name) else return []
+      var steps = recipe.equipment.map(name => Step.equipment(name))
+      for part in recipe.parts {
+        if from is :part(_) {
+          steps.push(:part(Food { name: part }))
+        } else {
+          for food in swaps(kitchen, recipe, part) { steps.push(:contact(food)) }
+        }
+      }
+
+      steps
+    }
+  }
+}
+
+// Returns how long the shortest path to each step is. It goes down every path, depth first, for as
+// long as that's the shortest so far.
+fn shortest_sizes(kitchen: Kitchen, dish: Text) -> Map<Step, Int> {
+  var sizes = Map<Step, Int>(), waiting: List<(Step, Int)> = [(:part(Food { name: dish }), 1)]
+  while waiting.pop() is some((step, size)) {
+    if sizes.get(step) is some(best) and best <= size { continue }
+    sizes[step] = size
+    for next in links(kitchen, step) { waiting.push((next, size + 1)) }
+  }
+
+  sizes
+}
+
+fn end_of(path: [Step]) -> Step { path[path.size - 1] }
+
+fn check_path(kitchen: Kitchen, dish: Text, path: [Step]) {
+  expect path[0] == :part(Food { name: dish })
+  for i in 1..path.size { expect links(kitchen, path[i - 1]).has(path[i]) }
+}
+
+fn risk_of_step(kitchen: Kitchen, step: Step, substance: Text) -> Risk? {
+  :part(food) | :contact(food) = step else return none
+  if kitchen.recipes.has(food.name) { return none }
+
+  risk = try declared(kitchen, product_of(kitchen, food), substance)
+  if step is :part(_) { risk } else if risk is :undeclared { :undeclared_contact } else { :contact }
+}
+
+fn check_causes(kitchen: Kitchen, dish: Text, substance: Text, causes: [Cause]) {
+  sizes = shortest_sizes(kitchen, dish)
+  for cause in causes {
+    check_path(kitchen, dish, cause.path)
+    expect risk_of_step(kitchen, end_of(cause.path), substance) == cause.risk
+    expect cause.path.size == sizes[end_of(cause.path)]
+  }
+
+  var expected_risks = List<Risk>()
+  for risk in by_seriousness {
+    sources = sizes.keys().filter(step => risk_of_step(kitchen, step, substance) == risk)
+    if sources.is_empty() { continue }
+
+    shown = causes.filter(cause => cause.risk == risk).map(cause => end_of(cause.path))
+    if risk is :contact | :undeclared_contact {
+      expect shown.map(step => sizes[step]) == [sources.map(step => sizes[step]).sorted()[0]]
+      expected_risks.push(risk)
+      break
+    }
+
+    expect Set.of(shown) == Set.of(sources)
+    expected_risks.grow_by(sources.size, risk)
+    if risk is :contains { break }
+  }
+
+  expect causes.map(cause => cause.risk) == expected_risks
+}
+
 test "labels and warnings match the model" (seed: u64) {
   var rng = random.new(seed)
   for _ in 0..kitchens_per_seed {
@@ -113,6 +199,7 @@ test "labels and warnings match the model" (seed: u64) {
         // Each ingredient that contains it is named once.
         sources = plate.products.count(each => declared(kitchen, each, substance) == :contains)
         if sources > 0 { expect warning?.causes.size == sources }
+        check_causes(kitchen, dish, substance, warning?.causes else [])
       }
     }
   }
@@ -209,33 +296,63 @@ fn check_changes(kitchen: Kitchen, dish: Text, changes: [Change], needs: Needs) 
   }
 }
 
-fn is_link(kitchen: Kitchen, from: Step, to: Step) -> Bool {
-  match (from, to) {
-    (:part(whole), :part(food)) => kitchen.recipes[whole.name].parts.has(food.name)
-    (:part(food) | :contact(food), :equipment(name)) =>
-      kitchen.recipes[food.name].equipment.has(name)
-    (:equipment(name), :contact(food)) => kitchen.recipes[food.name].equipment.has(name)
-    (:contact(whole), :contact(food)) => {
-      recipe = kitchen.recipes[whole.name]
-      recipe.parts.any(part => swaps(kitchen, recipe, part).has(food))
-    }
-    else => false
-  }
+fn diets_of(kitchen: Kitchen, needs: Needs) -> List<Diet> {
+  [Diet { free_from: needs.avoid }] + needs.labels.map(label => kitchen.labels[label])
 }
 
-fn check_obstacle(kitchen: Kitchen, dish: Text, obstacle: Obstacle, needs: Needs) {
-  path = obstacle.path
-  expect path[0] == :part(Food { name: dish })
-  for i in 1..path.size { expect is_link(kitchen, path[i - 1], path[i]) }
+// Returns each substance on the plate that the diner can't have, with its risk.
+fn breaches(kitchen: Kitchen, plate: Plate, needs: Needs) -> List<(Text, Risk)> {
+  diets_of(kitchen, needs).flat_map(diet => diet.free_from.filter_map(substance => {
+    risk = try worst_risk(kitchen, plate, substance)
+    if is_too_much(risk, diet) { (substance, risk) } else { none }
+  }))
+}
 
-  expect path[path.size - 1] is :part(food) | :contact(food)
-    and declared(kitchen, product_of(kitchen, food), obstacle.substance) is not none
-  match obstacle.reason {
-    :shared_equipment(name) => expect path.has(:equipment(name))
-      and not meets(kitchen, Plate { equipment: Set.of([name]) }, needs)
-    :essential(name) | :in_batch(name) | :nothing_left(name) =>
-      expect path.has(:part(Food { name })) and not can_meet(kitchen, Food { name }, needs)
+// Returns what's in the way of a food that no order could make suitable. There may be repeats.
+fn expected_reasons(kitchen: Kitchen, name: Text, needs: Needs) -> List<Reason> {
+  recipe = kitchen.recipes.get(name) else return [:essential(name)]
+  if recipe.made is :in_batch { return [:in_batch(name)] }
+
+  var reasons = List<Reason>()
+  for part in recipe.parts {
+    if recipe.optional.has(part) { continue }
+    if swaps(kitchen, recipe, part).any(food => can_meet(kitchen, food, needs)) { continue }
+    reasons.extend(expected_reasons(kitchen, part, needs))
   }
+
+  for each in recipe.equipment {
+    if not meets(kitchen, bare(each), needs) { reasons.push(:shared_equipment(each)) }
+  }
+
+  if reasons.is_empty() { [:nothing_left(name)] } else { reasons }
+}
+
+// Returns a plate that has only touched this equipment.
+fn bare(equipment: Text) -> Plate { Plate { equipment: Set.of([equipment]) } }
+
+fn check_obstacle(kitchen: Kitchen, dish: Text, obstacle: Obstacle, needs: Needs) {
+  (culprit, plate) = match obstacle.reason {
+    :shared_equipment(name) => (Step.equipment(name), bare(name))
+    :essential(name) | :in_batch(name) | :nothing_left(name) => {
+      expect not can_meet(kitchen, Food { name }, needs)
+      (Step.part(Food { name }), cook(kitchen, Food { name }))
+    }
+  }
+
+  check_path(kitchen, dish, obstacle.path)
+  expect obstacle.path.has(culprit)
+  expect risk_of_step(kitchen, end_of(obstacle.path), obstacle.substance) == obstacle.risk
+
+  found = breaches(kitchen, plate, needs)
+  expect found.has((obstacle.substance, obstacle.risk))
+  expect obstacle.risk == by_seriousness.first_where(risk => found.any(each => each.1 == risk))
+}
+
+fn check_obstacles(kitchen: Kitchen, dish: Text, obstacles: [Obstacle], needs: Needs) {
+  reasons = obstacles.map(obstacle => obstacle.reason)
+  expected = Set.of(expected_reasons(kitchen, dish, needs))
+  expect Set.of(reasons) == expected and reasons.size == expected.size
+  for obstacle in obstacles { check_obstacle(kitchen, dish, obstacle, needs) }
 }
 
 test "advice matches the model, and misses no plate that would suit" (seed: u64) {
@@ -252,10 +369,7 @@ test "advice matches the model, and misses no plate that would suit" (seed: u64)
       match verdict {
         :as_served => {}
         :with_changes(changes) => check_changes(kitchen, dish, changes, needs)
-        :unsuitable(obstacles) => {
-          expect not obstacles.is_empty()
-          for obstacle in obstacles { check_obstacle(kitchen, dish, obstacle, needs) }
-        }
+        :unsuitable(obstacles) => check_obstacles(kitchen, dish, obstacles, needs)
       }
     }
   }
