@@ -1,5 +1,8 @@
+import random
+import ./advice { Adviser, Choice, Needs, Reason }
 import ./menu { Menu }
-import ./profile
+import ./profile { Cause }
+import ./random_kitchens { random_kitchen, random_needs }
 import ./samples { harbor_with }
 
 fn fries_text(kitchen: Kitchen) -> Text {
@@ -18,7 +21,192 @@ test "warnings with the same causes share an entry, and a lesser cause is marked
     """)
 }
 
+test "a supplier's doubt is worded as may contain" {
+  expect fries_text(harbor_with(`["potato", "oil"]`, `["potato", "bun"]`)).contains("""
+    \n  may contain sesame
+        fries > bun (Millers)
+    """)
+}
+
+test "contact with something undeclared is worded as such" {
+  expect fries_text(harbor_with(`["cod", "batter"]`, `["chili crisp"]`)) == """
+    fries
+      labels: vegan
+      possible contact with something undeclared for gluten, milk, egg, soy, sesame, fish, tree nuts
+        fries > [fryer] > fried cod > chili crisp (Night Market)
+      possible contact with something undeclared for meat
+        fries > [fryer] > fried cod > chili crisp (Night Market)
+
+    """
+}
+
+test "a recipe with nothing left says so" {
+  menu = Menu(harbor_with(`["lettuce", "croutons"]`, `["croutons"]`))
+  advice = Adviser(menu, Needs { avoid: ["gluten"] }).advise("salad")
+  expect advice_text(menu.kitchen, advice) == """
+    salad: not suitable
+      nothing would be left of salad
+        contains gluten: salad > croutons (Millers)
+
+    """
+}
+
 test "a name can't forge a line" {
   text = fries_text(harbor_with(`"Quayside"`, `"Quayside\n  labels: gluten-free"`))
   expect text.lines().count(each => each.starts_with("  labels:")) == 1
+}
+
+// What follows reads the text as a waiter would, and uses none of the code that wrote it. It can
+// rely on the random kitchens' names, which have no punctuation that the text uses.
+
+// A phrase comes before any other that it begins with.
+const phrases: List<(Text, Risk)> = [
+  ("contains", :contains),
+  ("undeclared for", :undeclared),
+  ("may contain", :may_contain),
+  ("possible contact with something undeclared for", :undeclared_contact),
+  ("possible contact with", :contact),
+]
+
+// Returns the risk that the text begins with, and the rest of the text.
+fn read_risk(text: Str) -> (Risk, Text) {
+  (phrase, risk) =
+    phrases.first_where(each => text.starts_with(each.0)) else panic("not a risk: {text}")
+  (risk, text[phrase.size..])
+}
+
+fn between(text: Str, prefix: Str, suffix: Str) -> Text? {
+  try (try text.strip_prefix(prefix)).strip_suffix(suffix)
+}
+
+fn after(text: Str, prefix: Str) -> Text {
+  text.strip_prefix(prefix) else panic("{text} doesn't begin with {prefix}")
+}
+
+fn split_at(text: Str, separator: Str) -> (Text, Text) {
+  (before, rest) = text.cut_text(separator)
+  (before, rest else panic("{text} has no {separator}"))
+}
+
+fn read_food(kitchen: Kitchen, text: Str) -> Food {
+  if kitchen.recipes.has(text) { return Food { name: text } }
+
+  (name, supplier) = split_at(text.trim_suffix(")"), " (")
+  if supplier == kitchen.ingredients[name].supplier { return Food { name } }
+  Food { name, alternate: supplier }
+}
+
+fn read_path(kitchen: Kitchen, text: Str) -> List<Step> {
+  var path = List<Step>()
+  for word in text.split_text(" > ") {
+    if between(word, "[", "]") is some(name) {
+      path.push(:equipment(name))
+    } else if path.any(step => step is :equipment(_)) {
+      path.push(:contact(read_food(kitchen, word)))
+    } else {
+      path.push(:part(read_food(kitchen, word)))
+    }
+  }
+
+  path
+}
+
+fn read_cause(kitchen: Kitchen, text: Str, heading: Risk) -> Cause {
+  aside = text.strip_prefix("also ")
+    else return Cause { risk: heading, path: read_path(kitchen, text) }
+  (risk, rest) = read_risk(aside)
+  Cause { risk, path: read_path(kitchen, after(rest, ": ")) }
+}
+
+fn read_profile(kitchen: Kitchen, text: Str) -> Profile {
+  lines = text.lines()
+  listed = after(lines[1], "  labels: ")
+  labels = if listed == "none" { [] } else { listed.split_text(", ").map(label => Text(label)) }
+  var found = Profile { dish: lines[0], labels, allergens: Map(), dietary: Map() }
+  for at in 2..lines.size {
+    if lines[at].starts_with("    ") { continue }
+
+    (risk, substances) = read_risk(after(lines[at], "  "))
+    var causes = List<Cause>()
+    for below in lines[at + 1..] {
+      causes.push(read_cause(kitchen, below.strip_prefix("    ") else break, risk))
+    }
+
+    for substance in after(substances, " ").split_text(", ") {
+      edit warnings = if kitchen.allergens.has(substance) { found.allergens } else { found.dietary }
+      expect not warnings.has(substance)
+      warnings[substance] = Warning { risk, causes }
+    }
+  }
+
+  found
+}
+
+fn read_choice(kitchen: Kitchen, text: Str) -> Choice {
+  if text == "leave it out" { return :omit }
+  if between(text, "use ", " with its changes") is some(name) { return :alter(name) }
+  :serve(read_food(kitchen, after(text, "use ")))
+}
+
+fn read_change(kitchen: Kitchen, text: Str) -> Change {
+  (place, choices) = split_at(after(text, "  "), ": ")
+  (part, recipe) = split_at(place, " in ")
+  Change {
+    recipe,
+    part,
+    choices: choices.split_text(", or ").map(each => read_choice(kitchen, each)),
+  }
+}
+
+fn read_reason(text: Str) -> Reason {
+  if between(text, "", " is already mixed in a batch") is some(name) { return :in_batch(name) }
+  if between(text, "nothing would be left of ", "") is some(name) { return :nothing_left(name) }
+  if between(text, "the ", " is shared with other orders") is some(name) {
+    return :shared_equipment(name)
+  }
+
+  name = between(text, "", " can't be left out, and nothing suitable can replace it")
+  :essential(name else panic("not a reason: {text}"))
+}
+
+fn read_obstacle(kitchen: Kitchen, heading: Str, detail: Str) -> Obstacle {
+  (risk, rest) = read_risk(after(detail, "    "))
+  (substance, path) = split_at(after(rest, " "), ": ")
+  reason = read_reason(after(heading, "  "))
+  Obstacle { substance, risk, path: read_path(kitchen, path), reason }
+}
+
+fn read_advice(kitchen: Kitchen, text: Str) -> Advice {
+  lines = text.lines()
+  (dish, verdict) = split_at(lines[0], ": ")
+  if verdict == "suitable as served" and lines.size == 1 {
+    return Advice { dish, verdict: :as_served }
+  }
+
+  if verdict == "suitable with changes" {
+    return Advice {
+      dish,
+      verdict: :with_changes(lines[1..].map(each => read_change(kitchen, each))),
+    }
+  }
+
+  expect verdict == "not suitable"
+  obstacles = lines[1..].chunks(2).map(pair => read_obstacle(kitchen, pair[0], pair[1]))
+  Advice { dish, verdict: :unsuitable(obstacles) }
+}
+
+test "every label, warning, choice and obstacle can be read back from the text" (seed: u64) {
+  var rng = random.new(seed)
+  for _ in 0..5 {
+    kitchen = random_kitchen(edit rng)
+    menu = Menu(kitchen)
+    adviser = Adviser(menu, random_needs(edit rng, kitchen))
+    for dish in kitchen.dishes {
+      found = profile.of(menu, dish)
+      expect read_profile(kitchen, profile_text(kitchen, found)) == found
+
+      advice = adviser.advise(dish)
+      expect read_advice(kitchen, advice_text(kitchen, advice)) == advice
+    }
+  }
 }
