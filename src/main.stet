@@ -76,9 +76,7 @@ fn main() -> u8 {
     }
   }
 
-  io.with_stdout(print => print(output)) catch e {
-    return report_error(3, "the output is incomplete: {e}")
-  }
+  io.write_stdout(output) catch e { return report_error(3, "the output is incomplete: {e}") }
 
   0
 }
