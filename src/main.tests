@@ -1,5 +1,9 @@
 // These tests run the real main on a simulated machine.
+import random
 import server/scenarios { CommandResult, run_command, write_file }
+import ./advice { Advice }
+import ./profile { Profile }
+import ./random_kitchens { random_kitchen, random_needs }
 import ./samples { harbor_json }
 
 fn with_tool(scene: fn()) {
@@ -116,6 +120,31 @@ test "advise refuses needs that are missing or unknown" with scenarios {
       == refused(2, "give at least one --avoid or --label (see --help)")
     expect run_command("advise harbor.json --avoid peanut")
       == refused(2, `"peanut" isn't a substance that this kitchen tracks`)
+  })
+}
+
+test "the command prints the library's answer for every dish" (seed: u64) with scenarios {
+  var rng = random.new(seed)
+  kitchen = random_kitchen(edit rng)
+  needs = random_needs(edit rng, kitchen)
+  flags = needs.avoid.map(name => " --avoid {name}") + needs.labels.map(name => " --label {name}")
+  advise_line = "advise kitchen.json{flags.join("")}"
+
+  checked = Menu(kitchen)
+  adviser = Adviser(checked, needs)
+  profiles = kitchen.dishes.map(dish => profile.of(checked, dish))
+  answers = kitchen.dishes.map(dish => adviser.advise(dish))
+  with_tool(() => {
+    write_file("kitchen.json", json.encode(kitchen))
+    expect json.decode<List<Profile>>(run_command("labels kitchen.json --json").stdout) == profiles
+    expect run_command("labels kitchen.json").stdout
+      == profiles.map(each => report.profile_text(kitchen, each)).join("\n")
+
+    if not flags.is_empty() {
+      expect json.decode<List<Advice>>(run_command("{advise_line} --json").stdout) == answers
+      expect run_command(advise_line).stdout
+        == answers.map(each => report.advice_text(kitchen, each)).join("")
+    }
   })
 }
 
