@@ -9,6 +9,42 @@ pub type Menu {
   pub readonly kitchen: Kitchen,
   pub readonly recipe_order: List<Text>,  // Each recipe comes after its parts and substitutes.
 }
+  claim every dish in @kitchen.dishes { @kitchen.recipes.has(dish) }
+  claim every _, label in @kitchen.labels { are_tracked(@kitchen, label.free_from) }
+  claim every _, ingredient in @kitchen.ingredients {
+    declares_what_is_tracked(@kitchen, ingredient)
+  }
+  claim every _, recipe in @kitchen.recipes { names_what_exists(@kitchen, recipe) }
+  claim has_no_empty_recipe(@kitchen)
+
+pub spec fn are_tracked(kitchen: Kitchen, names: [Text]) -> Bool {
+  every name in names { kitchen.allergens.has(name) or kitchen.dietary.has(name) }
+}
+
+pub spec fn declares_what_is_tracked(kitchen: Kitchen, ingredient: Ingredient) -> Bool {
+  every _, declaration in ingredient.declarations {
+    are_tracked(kitchen, declaration.contains)
+      and are_tracked(kitchen, declaration.may_contain)
+      and are_tracked(kitchen, declaration.unknown)
+  }
+}
+
+pub spec fn are_foods(kitchen: Kitchen, names: [Text]) -> Bool {
+  every name in names { kitchen.ingredients.has(name) or kitchen.recipes.has(name) }
+}
+
+pub spec fn names_what_exists(kitchen: Kitchen, recipe: Recipe) -> Bool {
+  are_foods(kitchen, recipe.parts)
+    and every part in recipe.optional { recipe.parts.has(part) }
+    and every part, names in recipe.substitutes {
+      recipe.parts.has(part) and are_foods(kitchen, names)
+    }
+    and every name in recipe.equipment { kitchen.equipment.has(name) }
+}
+
+pub spec fn has_no_empty_recipe(kitchen: Kitchen) -> Bool {
+  every _, recipe in kitchen.recipes { not recipe.parts.is_empty() }
+}
 
 // `place` says where the mistake is, as in `the parts of "burger"`.
 pub type Mistake =
@@ -39,8 +75,7 @@ pub UnknownName is Shown {
 pub fn parse(source: [u8]) -> Menu { Menu.new(json.decode_strict<Kitchen>(source)) }
 
 pub fn Menu.new(take kitchen: Kitchen) -> Menu {
-  substances = kitchen.substances()
-  check_distinct(substances, "the allergens and dietary substances")
+  check_distinct(kitchen.substances(), "the allergens and dietary substances")
   check_distinct(kitchen.equipment, "the equipment")
   check_distinct(kitchen.ingredients.keys() + kitchen.recipes.keys(), "the ingredients and recipes")
   check_names(kitchen.dishes, "the dishes", "a recipe", name => kitchen.recipes.has(name))
@@ -48,10 +83,10 @@ pub fn Menu.new(take kitchen: Kitchen) -> Menu {
   for name, label in kitchen.labels {
     place = "the label \"{name}\""
     if label.free_from.is_empty() { fail Mistake.empty(place) }
-    check_substances(label.free_from, place, substances)
+    check_substances(label.free_from, place, kitchen)
   }
 
-  for name, ingredient in kitchen.ingredients { check_ingredient(name, ingredient, substances) }
+  for name, ingredient in kitchen.ingredients { check_ingredient(name, ingredient, kitchen) }
   for name, recipe in kitchen.recipes { check_recipe(name, recipe, kitchen) }
 
   recipe_order = order_recipes(kitchen.recipes)
@@ -62,15 +97,21 @@ pub fn Menu.check_dish(self, name: Str) {
   if not @kitchen.dishes.has(name) { fail UnknownName { name, expected: "a dish on the menu" } }
 }
 
-fn check_ingredient(name: Str, ingredient: Ingredient, substances: [Text]) {
+fn check_ingredient(name: Str, ingredient: Ingredient, kitchen: Kitchen) {
+  claim if succeeds { declares_what_is_tracked(kitchen, ingredient) }
+
   check_distinct([ingredient.supplier] + ingredient.alternates, "the suppliers of \"{name}\"")
   for supplier, declaration in ingredient.declarations {
     listed = declaration.contains + declaration.may_contain + declaration.unknown
-    check_substances(listed, "the declaration of \"{name}\" by \"{supplier}\"", substances)
+    check_substances(listed, "the declaration of \"{name}\" by \"{supplier}\"", kitchen)
   }
 }
 
 fn check_recipe(name: Str, recipe: Recipe, kitchen: Kitchen) {
+  claim if succeeds {
+    not recipe.parts.is_empty() and names_what_exists(kitchen, recipe)
+  }
+
   // A recipe with no parts would earn every label.
   if recipe.parts.is_empty() { fail Mistake.empty("the parts of \"{name}\"") }
 
@@ -89,7 +130,10 @@ fn check_recipe(name: Str, recipe: Recipe, kitchen: Kitchen) {
   )
 }
 
-fn check_substances(names: [Text], place: Str, substances: [Text]) {
+fn check_substances(names: [Text], place: Str, kitchen: Kitchen) {
+  claim if succeeds { are_tracked(kitchen, names) }
+
+  substances = kitchen.substances()
   check_names(names, place, "an allergen or a dietary substance", name => substances.has(name))
 }
 
@@ -106,7 +150,11 @@ fn check_parts(names: [Text], place: Str, recipe: Recipe) {
   check_names(names, place, "one of its parts", name => recipe.parts.has(name))
 }
 
-fn check_names(names: [Text], place: Str, expected: Str, is_known: fn(Str) -> Bool) {
+fn check_names(names: [Text], place: Str, expected: Str, is_known: pure fn(Str) -> Bool) {
+  claim if succeeds {
+    every name in names { is_known(name) }
+  }
+
   check_distinct(names, place)
   for name in names {
     if not is_known(name) { fail Mistake.unknown(name, place, expected) }

@@ -1,3 +1,6 @@
+import random
+import ./profile
+import ./random_kitchens { random_kitchen }
 import ./samples { harbor, harbor_json, harbor_with }
 
 fn refusal(piece: Str, replacement: Str) -> Text {
@@ -66,4 +69,29 @@ test "JSON that could hide something is refused" {
     (`"teriyaki": {`, `"batter": {`),
   )
   expect parse(harbor_json.replace(piece, replacement)) fails json.Error { .. }
+}
+
+// Adds a letter to one name or field. That's accepted for a supplier, whose product is then
+// undeclared, and for a name that nothing else refers to.
+test "no misspelling makes a dish look safer" (seed: u64) {
+  var rng = random.new(seed)
+  meant = Menu(random_kitchen(edit rng))
+  pieces = json.encode(meant.kitchen).split('"').map(piece => Text(piece))
+  for _ in 0..20 {
+    var typed = copy pieces
+    typed[1 + 2 * rng.below(pieces.size / 2)] += "x"  // Every second piece was in quotes.
+    misspelled = parse(typed.join(`"`)) catch _ { continue }
+
+    for dish in meant.kitchen.dishes {
+      before = profile.of(meant, dish)
+      after = profile.of(misspelled, dish)
+      expect before.allergens.all(
+        (name, _) => after.allergens.has(name) or after.allergens.has("{name}x")
+      )
+      expect before.dietary.all(
+        (name, _) => after.dietary.has(name) or after.dietary.has("{name}x")
+      )
+      expect after.labels.all(label => before.labels.has(label.trim_suffix("x")))
+    }
+  }
 }
