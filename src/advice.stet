@@ -53,6 +53,34 @@ pub type Adviser {
     if @suitable.has(food.name) { is_safe(@menu.kitchen, @diets, :part(food)) }
   }
   claim every name, _ in @alterable { may_be_altered(@menu.kitchen, @diets, name) }
+  claim every name, kept in @alterable {
+    @menu.kitchen.recipes.get(name) is some(recipe)
+      and recipe.parts.has(kept)
+      and every part in recipe.parts {
+        (recipe.optional.has(part) and part != kept)
+          or has_serving(@menu.kitchen, @diets, @suitable, @alterable, recipe, part)
+      }
+  }
+
+// Whether something that the kitchen allows as this part has been judged fine, or alterable.
+spec fn has_serving(
+  kitchen: Kitchen,
+  diets: [Diet],
+  suitable: Set<Text>,
+  alterable: Map<Text, Text>,
+  recipe: Recipe,
+  part: Str,
+) -> Bool {
+  any food: Food {
+    kitchen.allows(recipe, part, food)
+      and (alterable.has(food.name) or is_judged_fine(kitchen, diets, suitable, food))
+  }
+}
+
+spec fn is_judged_fine(kitchen: Kitchen, diets: [Diet], suitable: Set<Text>, food: Food) -> Bool {
+  if kitchen.recipes.has(food.name) { return suitable.has(food.name) }
+  every diet in diets { not breaks(kitchen, :part(food), diet) }
+}
 
 // Whether nothing that can get into `start` breaks any of the diets.
 pub spec fn is_safe(kitchen: Kitchen, diets: [Diet], start: Step) -> Bool {
@@ -95,7 +123,19 @@ pub spec fn can_be_made(kitchen: Kitchen, diets: [Diet], change: Change) -> Bool
   kitchen.recipes.get(change.recipe) is some(recipe)
     and recipe.made is :to_order
     and recipe.parts.has(change.part)
+    and not change.choices.is_empty()
     and every choice in change.choices { is_fair(kitchen, diets, recipe, change.part, choice) }
+}
+
+pub spec fn may_be_left_out(changes: [Change], recipe: Str, part: Str) -> Bool {
+  any change in changes {
+    change.recipe == recipe and change.part == part and change.choices.has(:omit)
+  }
+}
+
+pub spec fn keeps_a_part(kitchen: Kitchen, changes: [Change], name: Str) -> Bool {
+  kitchen.recipes.get(name) is some(recipe)
+    and any part in recipe.parts { not may_be_left_out(changes, name, part) }
 }
 
 pub spec fn is_altered(changes: [Change], name: Str) -> Bool {
@@ -184,6 +224,7 @@ fn Adviser.recipe(self, name: Str) -> read Recipe {
 
 fn Adviser.suits(self, food: Food) -> Bool {
   claim if result { is_safe(@menu.kitchen, @diets, :part(food)) }
+  claim result == is_judged_fine(@menu.kitchen, @diets, @suitable, food)
 
   if @menu.kitchen.recipes.has(food.name) { return @suitable.has(food.name) }
   not breaks_any(@menu.kitchen, :part(food), @diets)
@@ -200,6 +241,11 @@ fn Adviser.is_stuck(self, recipe: Recipe, part: Str) -> Bool {
 // An empty plate would meet any need, and a diner chooses for each part separately, so one part has
 // to stay. If none would stay anyway, it's the first that can be replaced.
 fn Adviser.part_to_keep(self, recipe: Recipe) -> Text? {
+  claim if result is some(part) {
+    recipe.parts.has(part)
+      and has_serving(@menu.kitchen, @diets, @suitable, @alterable, recipe, part)
+  }
+
   servable = recipe.parts.filter(part => not @servings(recipe, part).is_empty())
   servable.first_where(part => not recipe.optional.has(part) or @suits(Food { name: part }))
     else servable.first()
@@ -208,9 +254,19 @@ fn Adviser.part_to_keep(self, recipe: Recipe) -> Text? {
 // Returns each way to put this part on the plate, beginning with the closest to the usual dish.
 fn Adviser.servings(self, recipe: Recipe, part: Str) -> List<Choice> {
   claim every choice in result { is_fair(@menu.kitchen, @diets, recipe, part, choice) }
+  claim not result.has(:omit) and every name: Text {
+    if result.has(:alter(name)) { @alterable.has(name) }
+  }
+
+  claim result.is_empty() != has_serving(@menu.kitchen, @diets, @suitable, @alterable, recipe, part)
 
   var choices = List<Choice>()
-  for food in @menu.kitchen.options(recipe, part) {
+  foods = @menu.kitchen.options(recipe, part)
+  for done, food in foods {
+    invariant choices.is_empty() == every each in foods[..done] {
+      not @alterable.has(each.name) and not is_judged_fine(@menu.kitchen, @diets, @suitable, each)
+    }
+
     if @suits(food) {
       choices.push(:serve(food))
     } else if @alterable.has(food.name) {
@@ -231,6 +287,9 @@ pub spec fn is_sound(kitchen: Kitchen, diets: [Diet], dish: Str, changes: [Chang
     }
     and every name: Text {
       if is_altered(changes, name) { is_dealt_with(kitchen, diets, changes, name) }
+    }
+    and every name: Text {
+      if name == dish or is_altered(changes, name) { keeps_a_part(kitchen, changes, name) }
     }
 }
 
@@ -255,7 +314,7 @@ pub fn Adviser.advise(self, dish: Str) -> Advice {
 
 // Returns the changes to the dish, and to each recipe that one of their choices alters.
 fn Adviser.all_changes(self, dish: Str) -> List<Change> {
-  proved require may_be_altered(@menu.kitchen, @diets, dish)
+  proved require @alterable.has(dish)
   claim is_sound(@menu.kitchen, @diets, dish, result)
 
   var recipes = Set<Text>(), changes = List<Change>(), at = 0
@@ -266,7 +325,8 @@ fn Adviser.all_changes(self, dish: Str) -> List<Change> {
       recipes.has(name) == (name == dish or is_altered(changes, name))
     }
 
-    invariant every name in recipes { may_be_altered(@menu.kitchen, @diets, name) }
+    invariant every name in recipes { @alterable.has(name) }
+    invariant every change in changes { @spares_kept_part(change) }
     invariant every i in 0..at {
       is_dealt_with(@menu.kitchen, @diets, changes, recipes.key_at(i))
     }
@@ -282,14 +342,28 @@ fn Adviser.all_changes(self, dish: Str) -> List<Change> {
     at += 1
   }
 
+  prove every name in recipes { keeps_a_part(@menu.kitchen, changes, name) } by {
+    prove not may_be_left_out(changes, name, @alterable[name])
+  }
+
   changes
 }
 
+spec fn Adviser.spares_kept_part(self, change: Change) -> Bool {
+  if change.choices.has(:omit) { @alterable.get(change.recipe) != change.part } else { true }
+}
+
 fn Adviser.changes_to(self, name: Str) -> List<Change> {
-  claim if may_be_altered(@menu.kitchen, @diets, name) {
-    is_dealt_with(@menu.kitchen, @diets, result, name) and every change in result {
-      change.recipe == name and can_be_made(@menu.kitchen, @diets, change)
-    }
+  proved require @alterable.has(name)
+  claim is_dealt_with(@menu.kitchen, @diets, result, name)
+  claim every change in result {
+    change.recipe == name
+      and can_be_made(@menu.kitchen, @diets, change)
+      and @spares_kept_part(change)
+  }
+
+  claim every inner: Text {
+    if is_altered(result, inner) { @alterable.has(inner) }
   }
 
   recipe = @recipe(name)

@@ -4,10 +4,9 @@ part proofs/promises
 
 import ./advice { Adviser, Change, Choice, Needs, covers, is_altered, is_safe, is_sound }
 import ./kitchen { Diet, Declaration, Food, Kitchen }
-import ./menu { Menu }
+import ./menu { Menu, has_no_empty_recipe }
 import ./profile
 import ./risk { breaks, risk_at }
-import ./risk { risk_at }
 import ./trail { Step, reaches, reaches_itself, reaches_next, served }
 
 // Whether `inner` is `whole`, or is nested in it at most `depth` recipes down.
@@ -205,6 +204,51 @@ pub spec fn is_free_from(
       not is_declared_to_contain(kitchen, Food { name: ingredient }, substance)
         and not is_undeclared(kitchen, ingredient, substance)
     }
+}
+
+// Whether there's no ingredient in `whole` as it's usually served.
+pub spec fn is_hollow(kitchen: Kitchen, whole: Str, depth: Int) -> Bool {
+  decreases max(depth, 0)
+
+  recipe = kitchen.recipes.get(whole) else return false
+  depth > 0 and every part in recipe.parts { is_hollow(kitchen, part, depth - 1) }
+}
+
+// Whether a cook who follows the changes to `whole` could end up with no ingredient on the plate.
+pub spec fn may_be_empty(kitchen: Kitchen, changes: [Change], whole: Str, depth: Int) -> Bool {
+  decreases max(depth, 0)
+
+  recipe = kitchen.recipes.get(whole) else return false
+  depth > 0 and every part in recipe.parts {
+    is_hollow(kitchen, part, depth) or any change in changes {
+      change.recipe == whole and change.part == part and any choice in change.choices {
+        match choice {
+          :serve(food) => is_hollow(kitchen, food.name, depth)
+          :alter(inner) => may_be_empty(kitchen, changes, inner, depth - 1)
+          :omit => true
+        }
+      }
+    }
+  }
+}
+
+pub proof fn offer_is_never_empty(menu: Menu, needs: Needs, dish: Text, depth: Int) {
+  claim if Adviser.new(menu, needs) returns adviser {
+    if adviser.advise(dish) returns advice {
+      if advice.verdict is :with_changes(changes) {
+        not may_be_empty(menu.kitchen, changes, dish, depth)
+          and every change in changes { not change.choices.is_empty() }
+      }
+    }
+  }
+
+  if Adviser.new(menu, needs) returns adviser {
+    if adviser.advise(dish) returns advice {
+      if advice.verdict is :with_changes(changes) {
+        something_is_plated(menu.kitchen, adviser.diets, changes, dish, dish, depth)
+      }
+    }
+  }
 }
 
 spec fn filed_for(kitchen: Kitchen, food: Food) -> Declaration? {

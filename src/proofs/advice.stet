@@ -20,7 +20,6 @@ proof fn safe_if_next_steps_are(kitchen: Kitchen, diets: [Diet], start: Step) {
 }
 
 proof fn more_changes_keep(kitchen: Kitchen, diets: [Diet], changes: [Change], more: [Change]) {
-  require every change in more { can_be_made(kitchen, diets, change) }
   claim every name: Text {
     is_altered(changes + more, name) == (is_altered(changes, name) or is_altered(more, name))
   }
@@ -29,9 +28,5 @@ proof fn more_changes_keep(kitchen: Kitchen, diets: [Diet], changes: [Change], m
     if is_dealt_with(kitchen, diets, changes, name) or is_dealt_with(kitchen, diets, more, name) {
       is_dealt_with(kitchen, diets, changes + more, name)
     }
-  }
-
-  claim every name: Text {
-    if is_altered(more, name) { may_be_altered(kitchen, diets, name) }
   }
 }

@@ -94,3 +94,39 @@ proof fn safe_food_is_free(
     parts_are_reached(kitchen, food.name, ingredient, depth)
   }
 }
+
+proof fn nothing_is_hollow(kitchen: Kitchen, whole: Text, depth: Int) {
+  require has_no_empty_recipe(kitchen)
+  claim not is_hollow(kitchen, whole, depth)
+  decreases max(depth, 0)
+
+  if depth > 0 and kitchen.recipes.get(whole) is some(recipe) {
+    nothing_is_hollow(kitchen, recipe.parts[0], depth - 1)
+  }
+}
+
+proof fn something_is_plated(
+  kitchen: Kitchen,
+  diets: [Diet],
+  changes: [Change],
+  dish: Text,
+  whole: Text,
+  depth: Int,
+) {
+  require is_sound(kitchen, diets, dish, changes), whole == dish or is_altered(changes, whole)
+  require has_no_empty_recipe(kitchen)
+  claim not may_be_empty(kitchen, changes, whole, depth)
+  decreases max(depth, 0)
+
+  prove every name: Text { not is_hollow(kitchen, name, depth) } by {
+    nothing_is_hollow(kitchen, name, depth)
+  }
+
+  prove every inner: Text {
+    if depth > 0 and is_altered(changes, inner) {
+      not may_be_empty(kitchen, changes, inner, depth - 1)
+    }
+  } by {
+    something_is_plated(kitchen, diets, changes, dish, inner, depth - 1)
+  }
+}
