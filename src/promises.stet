@@ -5,7 +5,7 @@ part proofs/promises
 import ./advice { Adviser, Change, Choice, Needs, covers, is_altered, is_safe, is_sound }
 import ./kitchen { Diet, Declaration, Food, Kitchen }
 import ./menu { Menu, has_no_empty_recipe }
-import ./profile
+import ./profile { Profile }
 import ./risk { breaks, risk_at }
 import ./trail { Step, reaches, reaches_itself, reaches_next, served }
 
@@ -46,12 +46,59 @@ pub spec fn is_undeclared(kitchen: Kitchen, name: Str, substance: Str) -> Bool {
   declaration.unknown.has(substance)
 }
 
+pub spec fn filed_for(kitchen: Kitchen, food: Food) -> Declaration? {
+  ingredient = try kitchen.ingredients.get(food.name)
+  ingredient.declarations.get(food.alternate else ingredient.supplier)
+}
+
+// Whether this very product is declared to contain the substance, or is undeclared for it.
+pub spec fn may_have(kitchen: Kitchen, food: Food, substance: Str) -> Bool {
+  if kitchen.recipes.has(food.name) { return false }
+  declaration = filed_for(kitchen, food) else return true
+  declaration.contains.has(substance) or declaration.unknown.has(substance)
+}
+
+// The same, if the supplier's "may contain" counts too.
+pub spec fn may_have_traces(kitchen: Kitchen, food: Food, substance: Str) -> Bool {
+  if kitchen.recipes.has(food.name) { return false }
+  may_have(kitchen, food, substance)
+    or (filed_for(kitchen, food) is some(declaration) and declaration.may_contain.has(substance))
+}
+
 pub spec fn rules_out(kitchen: Kitchen, label: Str, substance: Str) -> Bool {
   kitchen.labels.get(label) is some(diet) and diet.free_from.has(substance)
 }
 
+pub spec fn rules_out_traces(kitchen: Kitchen, label: Str, substance: Str) -> Bool {
+  kitchen.labels.get(label) is some(diet)
+    and diet.free_from.has(substance)
+    and not diet.allows_traces
+}
+
 pub spec fn is_cooked_in(kitchen: Kitchen, name: Str, equipment: Str) -> Bool {
   kitchen.recipes.get(name) is some(recipe) and recipe.equipment.has(equipment)
+}
+
+// Whether some order of a recipe that's cooked in the equipment has this food in it.
+pub spec fn may_be_cooked_in(kitchen: Kitchen, food: Food, equipment: Str, depth: Int) -> Bool {
+  any theirs: Text {
+    is_cooked_in(kitchen, theirs, equipment)
+      and may_be_made_with(kitchen, Food { name: theirs }, food, depth)
+  }
+}
+
+// The same, or the food is brought over from other equipment by something that goes in both.
+pub spec fn may_carry(kitchen: Kitchen, equipment: Str, food: Food, depth: Int) -> Bool {
+  decreases max(depth, 0)
+
+  may_be_cooked_in(kitchen, food, equipment, depth)
+    or (depth > 0 and any carrier: Food {
+      any other: Text {
+        may_be_cooked_in(kitchen, carrier, equipment, depth)
+          and is_cooked_in(kitchen, carrier.name, other)
+          and may_carry(kitchen, other, food, depth - 1)
+      }
+    })
 }
 
 // The allergens are a Map's keys, so none can be listed twice.
@@ -104,32 +151,48 @@ pub proof fn undeclared_ingredient_is_warned_of(
   parts_are_reached(menu.kitchen, dish, ingredient, depth)
 }
 
-// `mine` is something in my dish, and `theirs` is any recipe that goes in the same equipment.
+// Whether the dish is warned of the substance, and has no label that rules out its traces.
+pub spec fn owns_up_to(kitchen: Kitchen, given: Profile, substance: Str) -> Bool {
+  (not kitchen.allergens.has(substance) or given.allergens.has(substance))
+    and (not kitchen.dietary.has(substance) or given.dietary.has(substance))
+    and every label in given.labels { not rules_out_traces(kitchen, label, substance) }
+}
+
+pub proof fn doubtful_ingredient_is_warned_of(
+  menu: Menu,
+  dish: Text,
+  ingredient: Text,
+  substance: Text,
+  depth: Int,
+) {
+  require menu.kitchen.dishes.has(dish), is_made_with(menu.kitchen, dish, ingredient, depth)
+  require may_have_traces(menu.kitchen, Food { name: ingredient }, substance)
+  claim owns_up_to(menu.kitchen, profile.of(menu, dish), substance)
+
+  parts_are_reached(menu.kitchen, dish, ingredient, depth)
+  reached_trace_is_owned_up_to(menu, dish, served(ingredient), Food { name: ingredient }, substance)
+}
+
+// `mine` is something in my dish.
 pub proof fn shared_equipment_is_warned_of(
   menu: Menu,
   dish: Text,
   mine: Text,
   equipment: Text,
-  theirs: Text,
   food: Food,
-  allergen: Text,
+  substance: Text,
   depth: Int,
 ) {
-  require menu.kitchen.dishes.has(dish), menu.kitchen.allergens.has(allergen)
-  require is_made_with(menu.kitchen, dish, mine, depth)
-  require is_cooked_in(menu.kitchen, mine, equipment), is_cooked_in(menu.kitchen, theirs, equipment)
-  require may_be_made_with(menu.kitchen, Food { name: theirs }, food, depth)
-  require is_declared_to_contain(menu.kitchen, food, allergen)
-  claim profile.of(menu, dish).allergens.has(allergen)
-  claim every label in profile.of(menu, dish).labels {
-    menu.kitchen.labels.get(label) is some(diet)
-      and (diet.allows_traces or not diet.free_from.has(allergen))
-  }
+  require menu.kitchen.dishes.has(dish), is_made_with(menu.kitchen, dish, mine, depth)
+  require is_cooked_in(menu.kitchen, mine, equipment)
+  require may_carry(menu.kitchen, equipment, food, depth)
+  require may_have_traces(menu.kitchen, food, substance)
+  claim owns_up_to(menu.kitchen, profile.of(menu, dish), substance)
 
   parts_are_reached(menu.kitchen, dish, mine, depth)
   reaches_next(menu.kitchen, served(dish), served(mine), :equipment(equipment))
-  reaches_next(menu.kitchen, served(dish), :equipment(equipment), :contact(Food { name: theirs }))
-  contacts_are_reached(menu.kitchen, served(dish), Food { name: theirs }, food, depth)
+  carried_food_is_reached(menu.kitchen, served(dish), equipment, food, depth)
+  reached_trace_is_owned_up_to(menu, dish, :contact(food), food, substance)
 }
 
 // Whether a cook who follows the changes to `whole` may put this food on the plate, unaltered. A
@@ -249,11 +312,6 @@ pub proof fn offer_is_never_empty(menu: Menu, needs: Needs, dish: Text, depth: I
       }
     }
   }
-}
-
-spec fn filed_for(kitchen: Kitchen, food: Food) -> Declaration? {
-  ingredient = try kitchen.ingredients.get(food.name)
-  ingredient.declarations.get(food.alternate else ingredient.supplier)
 }
 
 // The claims about labels, warnings and advice all rest on `risk_at` and `breaks`.

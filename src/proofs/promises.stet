@@ -50,6 +50,81 @@ proof fn contacts_are_reached(kitchen: Kitchen, start: Step, whole: Food, inner:
   }
 }
 
+proof fn cooked_food_is_reached(
+  kitchen: Kitchen,
+  start: Step,
+  equipment: Text,
+  food: Food,
+  depth: Int,
+) {
+  require reaches(kitchen, start, :equipment(equipment))
+  require may_be_cooked_in(kitchen, food, equipment, depth)
+  claim reaches(kitchen, start, :contact(food))
+
+  prove every theirs: Text {
+    if is_cooked_in(kitchen, theirs, equipment)
+        and may_be_made_with(kitchen, Food { name: theirs }, food, depth) {
+      reaches(kitchen, start, :contact(food))
+    }
+  } by {
+    reaches_next(kitchen, start, :equipment(equipment), :contact(Food { name: theirs }))
+    contacts_are_reached(kitchen, start, Food { name: theirs }, food, depth)
+  }
+}
+
+proof fn carried_food_is_reached(
+  kitchen: Kitchen,
+  start: Step,
+  equipment: Text,
+  food: Food,
+  depth: Int,
+) {
+  require reaches(kitchen, start, :equipment(equipment)), may_carry(kitchen, equipment, food, depth)
+  claim reaches(kitchen, start, :contact(food))
+  decreases max(depth, 0)
+
+  if may_be_cooked_in(kitchen, food, equipment, depth) {
+    cooked_food_is_reached(kitchen, start, equipment, food, depth)
+  } else {
+    prove every carrier: Food {
+      every other: Text {
+        if may_be_cooked_in(kitchen, carrier, equipment, depth)
+            and is_cooked_in(kitchen, carrier.name, other)
+            and may_carry(kitchen, other, food, depth - 1) {
+          reaches(kitchen, start, :contact(food))
+        }
+      }
+    } by {
+      cooked_food_is_reached(kitchen, start, equipment, carrier, depth)
+      reaches_next(kitchen, start, :contact(carrier), :equipment(other))
+      carried_food_is_reached(kitchen, start, other, food, depth - 1)
+    }
+  }
+}
+
+proof fn trace_breaks_strict_diets(kitchen: Kitchen, step: Step, food: Food, substance: Text) {
+  require step == :part(food) or step == :contact(food), may_have_traces(kitchen, food, substance)
+  claim risk_at(kitchen, step, substance) is not none
+  claim every diet: Diet {
+    if diet.free_from.has(substance) and not diet.allows_traces { breaks(kitchen, step, diet) }
+  }
+}
+
+proof fn reached_trace_is_owned_up_to(
+  menu: Menu,
+  dish: Text,
+  step: Step,
+  food: Food,
+  substance: Text,
+) {
+  require menu.kitchen.dishes.has(dish), reaches(menu.kitchen, served(dish), step)
+  require step == :part(food) or step == :contact(food)
+  require may_have_traces(menu.kitchen, food, substance)
+  claim owns_up_to(menu.kitchen, profile.of(menu, dish), substance)
+
+  trace_breaks_strict_diets(menu.kitchen, step, food, substance)
+}
+
 proof fn plated_food_is_safe(
   kitchen: Kitchen,
   diets: [Diet],
