@@ -2,12 +2,12 @@
 // and would share a mistake in those. These speak only of what the kitchen wrote.
 part proofs/promises
 
-import ./advice { Adviser, Change, Choice, Needs, covers, is_altered, is_safe, is_sound }
+import ./advice { Adviser, Change, Choice, Needs, Verdict, covers, is_altered, is_safe, is_sound }
 import ./kitchen { Diet, Declaration, Food, Kitchen }
 import ./menu { Menu, has_no_empty_recipe }
 import ./profile { Profile }
 import ./risk { breaks, risk_at }
-import ./trail { Step, reaches, reaches_itself, reaches_next, served }
+import ./trail { Step, reaches, reaches_itself, reaches_next, reaches_onward, served }
 
 // Whether `inner` is `whole`, or is nested in it at most `depth` recipes down.
 pub spec fn is_made_with(kitchen: Kitchen, whole: Str, inner: Str, depth: Int) -> Bool {
@@ -224,49 +224,133 @@ pub spec fn is_chosen(changes: [Change], recipe: Str, choice: Choice) -> Bool {
   any change in changes { change.recipe == recipe and change.choices.has(choice) }
 }
 
-// `food` is anything on the plate, and `ingredient` is anything that's nested in it.
-pub proof fn offer_leaves_nothing_avoided(
+// Whether `inner` is this very food, or is nested in it.
+pub spec fn is_in(kitchen: Kitchen, food: Food, inner: Food, depth: Int) -> Bool {
+  inner == food
+    or (food.alternate is none
+      and inner.alternate is none
+      and is_made_with(kitchen, food.name, inner.name, depth))
+}
+
+// Whether a diner who's given this advice may be served the food, or something that it's nested in.
+pub spec fn may_be_served(
+  kitchen: Kitchen,
+  verdict: Verdict,
+  dish: Str,
+  inner: Food,
+  depth: Int,
+) -> Bool {
+  match verdict {
+    :as_served => is_in(kitchen, Food { name: dish }, inner, depth)
+    :with_changes(changes) => any food: Food {
+      may_be_plated(kitchen, changes, dish, food, depth) and is_in(kitchen, food, inner, depth)
+    }
+    :unsuitable(_) => false
+  }
+}
+
+// Whether that diner's plate may have anything on it that has been in the equipment.
+pub spec fn may_touch(
+  kitchen: Kitchen,
+  verdict: Verdict,
+  dish: Str,
+  equipment: Str,
+  depth: Int,
+) -> Bool {
+  any mine: Food {
+    is_cooked_in(kitchen, mine.name, equipment)
+      and (may_be_served(kitchen, verdict, dish, mine, depth)
+        or (verdict is :with_changes(changes)
+          and (mine.name == dish or is_altered(changes, mine.name))))
+  }
+}
+
+pub spec fn cannot_have(kitchen: Kitchen, needs: Needs, substance: Str) -> Bool {
+  needs.avoid.has(substance) or any label in needs.labels { rules_out(kitchen, label, substance) }
+}
+
+pub spec fn cannot_have_traces(kitchen: Kitchen, needs: Needs, substance: Str) -> Bool {
+  needs.avoid.has(substance)
+    or any label in needs.labels { rules_out_traces(kitchen, label, substance) }
+}
+
+pub proof fn suitable_plate_holds_nothing_ruled_out(
   menu: Menu,
   needs: Needs,
   dish: Text,
   food: Food,
-  ingredient: Text,
   substance: Text,
   depth: Int,
 ) {
-  require needs.avoid.has(substance)
+  spec kitchen = menu.kitchen
+  spec is_ruled_out = (cannot_have(kitchen, needs, substance)
+      and may_have(kitchen, food, substance))
+    or (cannot_have_traces(kitchen, needs, substance) and may_have_traces(kitchen, food, substance))
+
   claim if Adviser.new(menu, needs) returns adviser {
     if adviser.advise(dish) returns advice {
-      if advice.verdict is :with_changes(changes)
-          and may_be_plated(menu.kitchen, changes, dish, food, depth) {
-        is_free_from(menu.kitchen, food, ingredient, substance, depth)
-      }
+      if may_be_served(kitchen, advice.verdict, dish, food, depth) { not is_ruled_out }
     }
   }
 
   if Adviser.new(menu, needs) returns adviser {
     if adviser.advise(dish) returns advice {
-      if advice.verdict is :with_changes(changes)
-          and may_be_plated(menu.kitchen, changes, dish, food, depth) {
-        plated_food_is_safe(menu.kitchen, adviser.diets, changes, dish, dish, food, depth)
-        safe_food_is_free(menu.kitchen, adviser.diets, needs, food, ingredient, substance, depth)
+      if may_be_served(kitchen, advice.verdict, dish, food, depth) {
+        served_food_is_safe(kitchen, adviser.diets, advice.verdict, dish, food, depth)
+        reaches_itself(kitchen, :part(food))
+        reached_food_is_allowed(
+          kitchen,
+          adviser.diets,
+          needs,
+          :part(food),
+          :part(food),
+          food,
+          substance,
+        )
       }
     }
   }
 }
 
-pub spec fn is_free_from(
-  kitchen: Kitchen,
+pub proof fn suitable_plate_touches_nothing_ruled_out(
+  menu: Menu,
+  needs: Needs,
+  dish: Text,
+  equipment: Text,
   food: Food,
-  ingredient: Str,
-  substance: Str,
+  substance: Text,
   depth: Int,
-) -> Bool {
-  not is_declared_to_contain(kitchen, food, substance)
-    and if food.alternate is none and is_made_with(kitchen, food.name, ingredient, depth) {
-      not is_declared_to_contain(kitchen, Food { name: ingredient }, substance)
-        and not is_undeclared(kitchen, ingredient, substance)
+) {
+  spec kitchen = menu.kitchen
+
+  require cannot_have_traces(menu.kitchen, needs, substance),
+    may_have_traces(menu.kitchen, food, substance)
+  require may_carry(menu.kitchen, equipment, food, depth)
+
+  claim if Adviser.new(menu, needs) returns adviser {
+    if adviser.advise(dish) returns advice {
+      not may_touch(kitchen, advice.verdict, dish, equipment, depth)
     }
+  }
+
+  if Adviser.new(menu, needs) returns adviser {
+    if adviser.advise(dish) returns advice {
+      if may_touch(kitchen, advice.verdict, dish, equipment, depth) {
+        touched_equipment_is_safe(kitchen, adviser.diets, advice.verdict, dish, equipment, depth)
+        reaches_itself(kitchen, :equipment(equipment))
+        carried_food_is_reached(kitchen, :equipment(equipment), equipment, food, depth)
+        reached_food_is_allowed(
+          kitchen,
+          adviser.diets,
+          needs,
+          :equipment(equipment),
+          :contact(food),
+          food,
+          substance,
+        )
+      }
+    }
+  }
 }
 
 // Whether there's no ingredient in `whole` as it's usually served.

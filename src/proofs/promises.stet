@@ -150,23 +150,112 @@ proof fn plated_food_is_safe(
   }
 }
 
-proof fn safe_food_is_free(
+// What `Adviser.advise` claims of its verdict.
+spec fn is_safe_advice(kitchen: Kitchen, diets: [Diet], verdict: Verdict, dish: Str) -> Bool {
+  match verdict {
+    :as_served => is_safe(kitchen, diets, served(dish))
+    :with_changes(changes) => is_sound(kitchen, diets, dish, changes)
+    :unsuitable(_) => true
+  }
+}
+
+proof fn reached_step_is_safe(kitchen: Kitchen, diets: [Diet], start: Step, step: Step) {
+  require is_safe(kitchen, diets, start), reaches(kitchen, start, step)
+  claim is_safe(kitchen, diets, step)
+
+  prove every end: Step {
+    if reaches(kitchen, step, end) { reaches(kitchen, start, end) }
+  } by {
+    reaches_onward(kitchen, start, step, end)
+  }
+}
+
+proof fn nested_food_is_safe(kitchen: Kitchen, diets: [Diet], food: Food, inner: Food, depth: Int) {
+  require is_safe(kitchen, diets, :part(food)), is_in(kitchen, food, inner, depth)
+  claim is_safe(kitchen, diets, :part(inner))
+
+  if inner != food {
+    parts_are_reached(kitchen, food.name, inner.name, depth)
+    reached_step_is_safe(kitchen, diets, :part(food), :part(inner))
+  }
+}
+
+proof fn served_food_is_safe(
+  kitchen: Kitchen,
+  diets: [Diet],
+  verdict: Verdict,
+  dish: Text,
+  inner: Food,
+  depth: Int,
+) {
+  require is_safe_advice(kitchen, diets, verdict, dish)
+  require may_be_served(kitchen, verdict, dish, inner, depth)
+  claim is_safe(kitchen, diets, :part(inner))
+
+  if verdict is :with_changes(changes) {
+    prove every food: Food {
+      if may_be_plated(kitchen, changes, dish, food, depth) and is_in(kitchen, food, inner, depth) {
+        is_safe(kitchen, diets, :part(inner))
+      }
+    } by {
+      plated_food_is_safe(kitchen, diets, changes, dish, dish, food, depth)
+      nested_food_is_safe(kitchen, diets, food, inner, depth)
+    }
+  } else {
+    nested_food_is_safe(kitchen, diets, Food { name: dish }, inner, depth)
+  }
+}
+
+proof fn touched_equipment_is_safe(
+  kitchen: Kitchen,
+  diets: [Diet],
+  verdict: Verdict,
+  dish: Text,
+  equipment: Text,
+  depth: Int,
+) {
+  require is_safe_advice(kitchen, diets, verdict, dish)
+  require may_touch(kitchen, verdict, dish, equipment, depth)
+  claim is_safe(kitchen, diets, :equipment(equipment))
+
+  prove every mine: Food {
+    if is_cooked_in(kitchen, mine.name, equipment)
+        and may_be_served(kitchen, verdict, dish, mine, depth) {
+      is_safe(kitchen, diets, :equipment(equipment))
+    }
+  } by {
+    served_food_is_safe(kitchen, diets, verdict, dish, mine, depth)
+    reaches_itself(kitchen, :part(mine))
+    reaches_next(kitchen, :part(mine), :part(mine), :equipment(equipment))
+    reached_step_is_safe(kitchen, diets, :part(mine), :equipment(equipment))
+  }
+}
+
+proof fn reached_food_is_allowed(
   kitchen: Kitchen,
   diets: [Diet],
   needs: Needs,
+  start: Step,
+  step: Step,
   food: Food,
-  ingredient: Text,
   substance: Text,
-  depth: Int,
 ) {
-  require is_safe(kitchen, diets, :part(food)),
-    covers(kitchen, diets, needs),
-    needs.avoid.has(substance)
-  claim is_free_from(kitchen, food, ingredient, substance, depth)
+  require covers(kitchen, diets, needs),
+    is_safe(kitchen, diets, start),
+    reaches(kitchen, start, step)
+  require step == :part(food) or step == :contact(food)
+  claim if cannot_have_traces(kitchen, needs, substance) {
+    not may_have_traces(kitchen, food, substance)
+  }
 
-  reaches_itself(kitchen, :part(food))
-  if food.alternate is none and is_made_with(kitchen, food.name, ingredient, depth) {
-    parts_are_reached(kitchen, food.name, ingredient, depth)
+  claim if step is :part(_) and cannot_have(kitchen, needs, substance) {
+    not may_have(kitchen, food, substance)
+  }
+
+  prove every diet in diets { not breaks(kitchen, step, diet) }
+
+  if may_have_traces(kitchen, food, substance) {
+    trace_breaks_strict_diets(kitchen, step, food, substance)
   }
 }
 

@@ -88,3 +88,32 @@ pub proof fn reaches_through_next(kitchen: Kitchen, start: Step, end: Step) {
     route_reaches(kitchen, Route { path: route.path[1..] }, route.path[1], end)
   }
 }
+
+pub proof fn reaches_onward(kitchen: Kitchen, start: Step, step: Step, end: Step) {
+  require reaches(kitchen, start, step), reaches(kitchen, step, end)
+  claim reaches(kitchen, start, end)
+
+  prove every route: Route {
+    if is_path(kitchen, route.path, step, end) { reaches(kitchen, start, end) }
+  } by {
+    path_is_reached(kitchen, start, route.path, step, end, route.path.size - 1)
+  }
+}
+
+proof fn path_is_reached(
+  kitchen: Kitchen,
+  start: Step,
+  path: [Step],
+  step: Step,
+  end: Step,
+  i: Int,
+) {
+  require reaches(kitchen, start, step), is_path(kitchen, path, step, end), 0 <= i < path.size
+  claim reaches(kitchen, start, path[i])
+  decreases i
+
+  if i > 0 {
+    path_is_reached(kitchen, start, path, step, end, i - 1)
+    reaches_next(kitchen, start, path[i - 1], path[i])
+  }
+}
