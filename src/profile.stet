@@ -3,7 +3,7 @@ import json { Json }
 import ./kitchen { Kitchen }
 import ./menu { Menu }
 import ./risk { Risk, breaks, meets, risk_at }
-import ./trail { Step, Trail, follow, is_path, reaches, served }
+import ./trail { Step, Trail, follow, has_no_shorter_path, is_path, reaches, served }
 
 pub data Profile {
   dish: Text,
@@ -37,11 +37,13 @@ pub spec fn misses_nothing(
   }
 }
 
-// Whether the warning has a cause, and each cause's path leads from the dish to that risk.
+// Whether the warning has a cause, and each cause's path is a shortest one from the dish to that
+// risk.
 pub spec fn is_justified(kitchen: Kitchen, dish: Step, substance: Str, warning: Warning) -> Bool {
   warning.causes.any(cause => cause.risk == warning.risk) and every cause in warning.causes {
     cause.path.last() is some(end)
       and is_path(kitchen, cause.path, dish, end)
+      and has_no_shorter_path(kitchen, dish, end, cause.path.size)
       and risk_at(kitchen, end, substance) == cause.risk
   }
 }

@@ -42,6 +42,12 @@ pub spec fn reaches(kitchen: Kitchen, start: Step, end: Step) -> Bool {
   any route: Route { is_path(kitchen, route.path, start, end) }
 }
 
+pub spec fn has_no_shorter_path(kitchen: Kitchen, start: Step, end: Step, size: Int) -> Bool {
+  every route: Route {
+    if is_path(kitchen, route.path, start, end) { size <= route.path.size }
+  }
+}
+
 // Every step that can be reached from the first one, nearest first.
 pub type Trail {
   pub readonly kitchen: read Kitchen,
@@ -50,6 +56,7 @@ pub type Trail {
   parents: List<Size>,  // For each step, the position of the one that it was reached from.
 }
   claim is_tree(@kitchen, @start, @steps, @parents)
+  claim is_breadth_first(@kitchen, @steps, @parents)
   claim every step: Step { @steps.has(step) == reaches(@kitchen, @start, step) }
 
 spec fn is_tree(kitchen: Kitchen, start: Step, steps: Set<Step>, parents: [Size]) -> Bool {
@@ -59,6 +66,28 @@ spec fn is_tree(kitchen: Kitchen, start: Step, steps: Set<Step>, parents: [Size]
     and every i in 1..steps.size {
       parents[i] < i and leads_to(kitchen, steps.key_at(parents[i]), steps.key_at(i))
     }
+}
+
+// Whether the steps are in their parents' order, and each parent is the first that leads there.
+spec fn is_breadth_first(kitchen: Kitchen, steps: Set<Step>, parents: [Size]) -> Bool {
+  parents.size == steps.size and every i in 0..steps.size {
+    every j in 0..steps.size {
+      (i > j or parents[i] <= parents[j])
+        and (parents[j] <= i or not leads_to(kitchen, steps.key_at(i), steps.key_at(j)))
+    }
+  }
+}
+
+// Returns how many parents lie between a position and the start.
+spec fn distance(parents: [Size], position: Int) -> Int {
+  claim result >= 0
+  decreases max(position, 0)
+
+  if 0 < position < parents.size and parents[position] < position {
+    1 + distance(parents, parents[position])
+  } else {
+    0
+  }
 }
 
 spec fn is_followed(kitchen: Kitchen, steps: Set<Step>, count: Int) -> Bool {
@@ -103,11 +132,13 @@ pub fn follow(kitchen: Kitchen, start: Step) -> Trail {
   var steps = Set.of([start]), parents: List<Size> = [0], at = 0
   while at < steps.size {
     invariant is_tree(kitchen, start, steps, parents), is_followed(kitchen, steps, at)
+    invariant is_breadth_first(kitchen, steps, parents), every parent in parents { parent <= at }
 
     nexts = next_steps(kitchen, steps.key_at(at))
     spec current = steps.key_at(at)
     for done, next in nexts {
       invariant is_tree(kitchen, start, steps, parents), is_followed(kitchen, steps, at)
+      invariant is_breadth_first(kitchen, steps, parents), every parent in parents { parent <= at }
       invariant at < steps.size and steps.key_at(at) == current
       invariant every each in nexts[..done] { steps.has(each) }
 
@@ -126,9 +157,15 @@ pub fn Trail.path_to(self, position: Size) -> List<Step> {
   require position < @steps.size
   claim is_path(@kitchen, result, @start, @steps.key_at(position))
 
+  // No path to this step is shorter, and nor is any path to a later one.
+  claim every later in position..@steps.size {
+    has_no_shorter_path(@kitchen, @start, @steps.key_at(later), result.size)
+  }
+
   var path: List<Step> = [@steps.key_at(position)], at = position
   while at > 0 {
     invariant path[0] == @steps.key_at(position) and path[path.size - 1] == @steps.key_at(at)
+    invariant path.size + distance(@parents, at) == 1 + distance(@parents, position)
 
     // The path is built backward.
     invariant every i in 1..path.size { leads_to(@kitchen, path[i], path[i - 1]) }
@@ -137,6 +174,7 @@ pub fn Trail.path_to(self, position: Size) -> List<Step> {
     path.push(@steps.key_at(at))
   }
 
+  proof later_steps_are_no_nearer(self, position)
   path.reverse()
   path
 }

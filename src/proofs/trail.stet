@@ -117,3 +117,49 @@ proof fn path_is_reached(
     reaches_next(kitchen, start, path[i - 1], path[i])
   }
 }
+
+proof fn later_steps_are_no_nearer(trail: Trail, position: Int) {
+  require 0 <= position < trail.steps.size
+
+  spec size = 1 + distance(trail.parents, position)
+  claim every later in position..trail.steps.size {
+    has_no_shorter_path(trail.kitchen, trail.start, trail.steps.key_at(later), size)
+  }
+
+  prove every later in position..trail.steps.size {
+    every route: Route {
+      if is_path(trail.kitchen, route.path, trail.start, trail.steps.key_at(later)) {
+        size <= route.path.size
+      }
+    }
+  } by {
+    distances_rise(trail, position, later)
+    path_is_no_shorter(trail, route.path, trail.steps.key_at(later), route.path.size - 1, later)
+  }
+}
+
+proof fn distances_rise(trail: Trail, i: Int, j: Int) {
+  require 0 <= i <= j < trail.steps.size
+  claim distance(trail.parents, i) <= distance(trail.parents, j)
+  decreases j
+
+  if i > 0 { distances_rise(trail, trail.parents[i], trail.parents[j]) }
+}
+
+// Along any path, the distance grows by one at most with each step.
+proof fn path_is_no_shorter(trail: Trail, path: [Step], end: Step, i: Int, position: Int) {
+  require is_path(trail.kitchen, path, trail.start, end), 0 <= i < path.size
+  require 0 <= position < trail.steps.size, trail.steps.key_at(position) == path[i]
+  claim distance(trail.parents, position) <= i
+  decreases i
+
+  if i > 0 and position > 0 {
+    reaches_itself(trail.kitchen, trail.start)
+    path_is_reached(trail.kitchen, trail.start, path, trail.start, end, i - 1)
+    prove trail.steps.has(path[i - 1])
+    if trail.steps.position(path[i - 1]) is some(before) {
+      path_is_no_shorter(trail, path, end, i - 1, before)
+      distances_rise(trail, trail.parents[position], before)
+    }
+  }
+}
