@@ -1,4 +1,6 @@
 // A dish's labels and warnings, as it's usually served.
+part proofs/profile
+
 import json { Json }
 import ./kitchen { Kitchen }
 import ./menu { Menu }
@@ -48,6 +50,46 @@ pub spec fn is_justified(kitchen: Kitchen, dish: Step, substance: Str, warning: 
   }
 }
 
+// Whether each ingredient that contains the substance is named, or else each that's in doubt.
+pub spec fn names_each_ingredient(
+  kitchen: Kitchen,
+  dish: Step,
+  substance: Str,
+  warning: Warning,
+) -> Bool {
+  every step: Step {
+    if reaches(kitchen, dish, step)
+        and risk_at(kitchen, step, substance) is some(risk)
+        and is_always_named(risk, warning.risk) {
+      any cause in warning.causes { cause.path.last() == step }
+    }
+  }
+}
+
+pub spec fn is_always_named(risk: Risk, worst: Risk) -> Bool {
+  risk is :contains or (worst is not :contains and risk is :undeclared | :may_contain)
+}
+
+// Whether no contact is more serious than the cause, or else as serious and nearer.
+pub spec fn is_nearest_contact(kitchen: Kitchen, dish: Step, substance: Str, cause: Cause) -> Bool {
+  every step: Step {
+    if reaches(kitchen, dish, step)
+        and risk_at(kitchen, step, substance) is some(risk)
+        and risk.is_contact {
+      Int(cause.risk) < Int(risk)
+        or (cause.risk == risk and has_no_shorter_path(kitchen, dish, step, cause.path.size))
+    }
+  }
+}
+
+pub spec fn is_explained(kitchen: Kitchen, dish: Step, substance: Str, warning: Warning) -> Bool {
+  is_justified(kitchen, dish, substance, warning)
+    and names_each_ingredient(kitchen, dish, substance, warning)
+    and every cause in warning.causes {
+      if cause.risk.is_contact { is_nearest_contact(kitchen, dish, substance, cause) }
+    }
+}
+
 pub spec fn are_right(
   kitchen: Kitchen,
   dish: Step,
@@ -56,7 +98,7 @@ pub spec fn are_right(
 ) -> Bool {
   every substance in substances {
     misses_nothing(kitchen, dish, substance, warnings.get(substance))
-  } and every substance, warning in warnings { is_justified(kitchen, dish, substance, warning) }
+  } and every substance, warning in warnings { is_explained(kitchen, dish, substance, warning) }
 }
 
 pub spec fn earns(kitchen: Kitchen, dish: Step, label: Str) -> Bool {
@@ -111,13 +153,24 @@ fn warnings(trail: Trail, substances: [Text]) -> Map<Text, Warning> {
 
 fn warning_about(trail: Trail, substance: Str) -> Warning? {
   claim misses_nothing(trail.kitchen, trail.start, substance, result)
-  claim if result is some(warning) { is_justified(trail.kitchen, trail.start, substance, warning) }
+  claim if result is some(given) { is_explained(trail.kitchen, trail.start, substance, given) }
 
   findings = find_risks(trail, substance)
   worst = try findings.min_by(seriousness)
-  causes = worth_showing(findings, worst.risk)
-    .map(finding => Cause { risk: finding.risk, path: trail.path_to(finding.position) })
-  Warning { risk: worst.risk, causes }
+  shown = worth_showing(findings, worst.risk)
+  causes = shown.map(finding => Cause { risk: finding.risk, path: trail.path_to(finding.position) })
+
+  prove every i in 0..shown.size {
+    if shown[i].risk.is_contact {
+      is_nearest_contact(trail.kitchen, trail.start, substance, causes[i])
+    }
+  } by {
+    first_contact_is_nearest(trail, substance, findings, shown[i], causes[i])
+  }
+
+  warning = Warning { risk: worst.risk, causes }
+  proof shown_ingredients_are_named(trail, substance, findings, shown, warning)
+  warning
 }
 
 spec fn is_real(trail: Trail, substance: Str, finding: Finding) -> Bool {
@@ -127,7 +180,7 @@ spec fn is_real(trail: Trail, substance: Str, finding: Finding) -> Bool {
 
 spec fn is_found(trail: Trail, substance: Str, position: Int, findings: [Finding]) -> Bool {
   risk = risk_at(trail.kitchen, trail.steps.key_at(position), substance) else return true
-  findings.any(finding => finding.risk == risk)
+  findings.any(finding => finding.risk == risk and finding.position == position)
 }
 
 fn find_risks(trail: Trail, substance: Str) -> List<Finding> {
@@ -146,6 +199,15 @@ fn find_risks(trail: Trail, substance: Str) -> List<Finding> {
 // The most serious has the lowest number.
 fn seriousness(finding: Finding) -> Int { Int(finding.risk) }
 
+spec fn is_first_contact(findings: [Finding], first: Finding) -> Bool {
+  every other in findings {
+    if other.risk.is_contact {
+      Int(first.risk) < Int(other.risk)
+        or (first.risk == other.risk and first.position <= other.position)
+    }
+  }
+}
+
 // Doubts add nothing to a certainty. A fryer leads to much of the kitchen, so one contact stands
 // for them all.
 fn worth_showing(findings: [Finding], worst: Risk) -> List<Finding> {
@@ -155,10 +217,23 @@ fn worth_showing(findings: [Finding], worst: Risk) -> List<Finding> {
     result.any(each => each.risk == worst)
   }
 
+  claim if findings.all(each => Int(worst) <= Int(each.risk)) {
+    every finding in findings {
+      if is_always_named(finding.risk, worst) { result.has(finding) }
+    }
+  }
+
+  claim every kept in result {
+    if kept.risk.is_contact { is_first_contact(findings, kept) }
+  }
+
   if worst is :contains { return findings.filter(finding => finding.risk is :contains) }
 
   var shown = findings.filter(finding => not finding.risk.is_contact).sorted_by(seriousness)
   contacts = findings.filter(finding => finding.risk.is_contact)
-  if contacts.min_by(seriousness) is some(nearest) { shown.push(nearest) }
+  if contacts.min_by(each => (seriousness(each), each.position)) is some(nearest) {
+    shown.push(nearest)
+  }
+
   shown
 }

@@ -1,0 +1,46 @@
+// Why what holds of the findings in a trail also holds of every step that can be reached.
+part of profile
+
+proof fn first_contact_is_nearest(
+  trail: Trail,
+  substance: Str,
+  findings: [Finding],
+  first: Finding,
+  cause: Cause,
+) {
+  require every position in 0..trail.steps.size { is_found(trail, substance, position, findings) }
+  require is_first_contact(findings, first), cause.risk == first.risk
+  require every later in first.position..trail.steps.size {
+    has_no_shorter_path(trail.kitchen, trail.start, trail.steps.key_at(later), cause.path.size)
+  }
+
+  claim is_nearest_contact(trail.kitchen, trail.start, substance, cause)
+}
+
+proof fn shown_ingredients_are_named(
+  trail: Trail,
+  substance: Str,
+  findings: [Finding],
+  shown: [Finding],
+  warning: Warning,
+) {
+  require every position in 0..trail.steps.size { is_found(trail, substance, position, findings) }
+  require every finding in findings {
+    if is_always_named(finding.risk, warning.risk) { shown.has(finding) }
+  }
+
+  require warning.causes.size == shown.size,
+    every i in 0..shown.size {
+      shown[i].position < trail.steps.size
+        and warning.causes[i].path.last() == trail.steps.key_at(shown[i].position)
+    }
+
+  claim names_each_ingredient(trail.kitchen, trail.start, substance, warning)
+
+  prove every position in 0..trail.steps.size {
+    if risk_at(trail.kitchen, trail.steps.key_at(position), substance) is some(risk)
+        and is_always_named(risk, warning.risk) {
+      any cause in warning.causes { cause.path.last() == trail.steps.key_at(position) }
+    }
+  }
+}
