@@ -8,7 +8,7 @@ import json { Json }
 import ./kitchen { Diet, Food, Kitchen, Recipe }
 import ./menu { Menu, UnknownName }
 import ./risk { Risk, breaks, is_tolerated, meets, risk_at }
-import ./trail { Step, follow, leads_to, reaches, reaches_through_next, served }
+import ./trail { Step, Trail, follow, leads_to, reaches, reaches_through_next, served }
 
 pub data Needs {
   avoid: List<Text> = [],   // Substances that the diner can't have, even as traces.
@@ -301,6 +301,12 @@ pub fn Adviser.advise(self, dish: Str) -> Advice {
 
   claim if succeeds and result.verdict is :with_changes(changes) {
     is_sound(@menu.kitchen, @diets, dish, changes)
+  }
+
+  claim if succeeds and result.verdict is :unsuitable(obstacles) {
+    every obstacle in obstacles {
+      has_worst_risk(@menu.kitchen, @diets, culprit(obstacle.reason), obstacle)
+    }
   }
 
   @menu.check_dish(dish)

@@ -1,11 +1,57 @@
 // Explains why no change would make a dish suitable.
 part of advice
 
+pub spec fn culprit(reason: Reason) -> Step {
+  match reason {
+    :essential(name) | :in_batch(name) | :nothing_left(name) => :part(Food { name })
+    :shared_equipment(name) => :equipment(name)
+  }
+}
+
+pub spec fn is_forbidden(diets: [Diet], substance: Str, risk: Risk) -> Bool {
+  any diet in diets {
+    diet.free_from.has(substance) and not is_tolerated(risk, diet)
+  }
+}
+
+// Whether the obstacle's path ends at a risk that the diner can't take, and nothing that can get
+// into `start` brings them a more serious one.
+pub spec fn has_worst_risk(
+  kitchen: Kitchen,
+  diets: [Diet],
+  start: Step,
+  obstacle: Obstacle,
+) -> Bool {
+  obstacle.path.last() is some(end)
+    and reaches(kitchen, start, end)
+    and risk_at(kitchen, end, obstacle.substance) == obstacle.risk
+    and is_forbidden(diets, obstacle.substance, obstacle.risk)
+    and every step: Step {
+      every substance: Text {
+        if reaches(kitchen, start, step)
+            and risk_at(kitchen, step, substance) is some(risk)
+            and is_forbidden(diets, substance, risk) {
+          Int(obstacle.risk) <= Int(risk)
+        }
+      }
+    }
+}
+
 // Only goes down through parts that have no choices, since a change would deal with the others.
 fn Adviser.obstacles(self, dish: Str) -> List<Obstacle> {
+  claim every obstacle in result {
+    has_worst_risk(@menu.kitchen, @diets, culprit(obstacle.reason), obstacle)
+  }
+
   var found = List<Obstacle>(), seen = Set<Step>(), waiting = Deque<(List<Step>, Step)>()
   waiting.push_back(([], served(dish)))
   while waiting.pop_front() is some((above, step)) {
+    invariant every obstacle in found {
+      has_worst_risk(@menu.kitchen, @diets, culprit(obstacle.reason), obstacle)
+    }
+
+    invariant every entry in waiting { entry.1 is not :part(Food { alternate: some(_), .. }) }
+
     if not seen.add(step) { continue }
 
     if @reason_at(step) is some(reason) {
@@ -40,18 +86,58 @@ fn Adviser.stuck_steps(self, recipe: Recipe) -> List<Step> {
 
 // Finishes a path with the most serious risk that `start` leads to.
 fn Adviser.obstacle_below(self, above: List<Step>, start: Step, reason: Reason) -> Obstacle {
+  claim result.reason == reason and has_worst_risk(@menu.kitchen, @diets, start, result)
+
   trail = follow(@menu.kitchen, start)
-  var breaches = List<(Risk, Size, Str)>()
-  for position in 0..trail.steps.size {
-    for diet in @diets {
-      for substance in diet.free_from {
-        risk = risk_at(@menu.kitchen, trail.steps.key_at(position), substance) else continue
-        if not is_tolerated(risk, diet) { breaches.push((risk, position, substance)) }
-      }
+  breaches = find_breaches(trail, @diets)
+  worst = breaches.min_by(breach => Int(breach.risk))
+    else panic("whatever is unsuitable leads to a step that breaks a diet")
+  path = above + trail.path_to(worst.position)
+  Obstacle { substance: worst.substance, risk: worst.risk, path, reason }
+}
+
+// A risk that the diner can't take, at a position in a trail.
+data Breach { substance: Text, risk: Risk, position: Size }
+
+spec fn is_real(trail: Trail, diets: [Diet], breach: Breach) -> Bool {
+  breach.position < trail.steps.size
+    and risk_at(trail.kitchen, trail.steps.key_at(breach.position), breach.substance) == breach.risk
+    and is_forbidden(diets, breach.substance, breach.risk)
+}
+
+spec fn is_found(trail: Trail, diet: Diet, position: Int, breaches: [Breach]) -> Bool {
+  every substance in diet.free_from {
+    if risk_at(trail.kitchen, trail.steps.key_at(position), substance) is some(risk)
+        and not is_tolerated(risk, diet) {
+      any breach in breaches { breach.risk == risk }
     }
   }
+}
 
-  (risk, position, substance) = breaches.min_by(breach => Int(breach.0))
-    else panic("whatever is unsuitable leads to a step that breaks a diet")
-  Obstacle { substance, risk, path: above + trail.path_to(position), reason }
+fn find_breaches(trail: Trail, diets: [Diet]) -> List<Breach> {
+  claim every breach in result { is_real(trail, diets, breach) }
+  claim every position in 0..trail.steps.size {
+    every diet in diets { is_found(trail, diet, position, result) }
+  }
+
+  var breaches = List<Breach>()
+  for position in 0..trail.steps.size {
+    breaches.extend(diets.flat_map(diet => breaches_at(trail, diet, position)))
+  }
+
+  breaches
+}
+
+fn breaches_at(trail: Trail, diet: Diet, position: Size) -> List<Breach> {
+  require position < trail.steps.size
+  claim is_found(trail, diet, position, result)
+  claim every breach in result { is_real(trail, [diet], breach) }
+
+  var breaches = List<Breach>()
+  for substance in diet.free_from {
+    risk = risk_at(trail.kitchen, trail.steps.key_at(position), substance) else continue
+    if not is_tolerated(risk, diet) { breaches.push(Breach { substance, risk, position }) }
+  }
+
+  breaches
 }
