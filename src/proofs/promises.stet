@@ -95,6 +95,7 @@ proof fn carried_food_is_reached(
         }
       }
     } by {
+      // The carrier is reached, and leads on to the other equipment.
       cooked_food_is_reached(kitchen, start, equipment, carrier, depth)
       reaches_next(kitchen, start, :contact(carrier), :equipment(other))
       carried_food_is_reached(kitchen, start, other, food, depth - 1)
@@ -202,6 +203,7 @@ proof fn served_food_is_safe(
       nested_food_is_safe(kitchen, diets, food, inner, depth)
     }
   } else {
+    // As it's served, the dish itself is the one food on the plate.
     nested_food_is_safe(kitchen, diets, Food { name: dish }, inner, depth)
   }
 }
@@ -251,8 +253,6 @@ proof fn reached_food_is_allowed(
   claim if step is :part(_) and cannot_have(kitchen, needs, substance) {
     not may_have(kitchen, food, substance)
   }
-
-  prove every diet in diets { not breaks(kitchen, step, diet) }
 
   if may_have_traces(kitchen, food, substance) {
     trace_breaks_strict_diets(kitchen, step, food, substance)

@@ -154,9 +154,7 @@ proof fn path_is_no_shorter(trail: Trail, path: [Step], end: Step, i: Int, posit
   decreases i
 
   if i > 0 and position > 0 {
-    reaches_itself(trail.kitchen, trail.start)
     path_is_reached(trail.kitchen, trail.start, path, trail.start, end, i - 1)
-    prove trail.steps.has(path[i - 1])
     if trail.steps.position(path[i - 1]) is some(before) {
       path_is_no_shorter(trail, path, end, i - 1, before)
       distances_rise(trail, trail.parents[position], before)
