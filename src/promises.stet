@@ -6,7 +6,7 @@ import ./advice { Adviser, Change, Choice, Needs, Verdict, covers, is_altered, i
 import ./kitchen { Diet, Declaration, Food, Kitchen }
 import ./menu { Menu, has_no_empty_recipe }
 import ./profile { Profile }
-import ./risk { breaks, risk_at }
+import ./risk { Risk, breaks, risk_at }
 import ./trail { Step, reaches, reaches_itself, reaches_next, reaches_onward, served }
 
 // Whether `inner` is `whole`, or is nested in it at most `depth` recipes down.
@@ -439,4 +439,14 @@ pub proof fn diet_is_broken_by_any_substance(kitchen: Kitchen, step: Step, diet:
   }
 
   claim if step is :equipment(_) { not breaks(kitchen, step, diet) }
+}
+
+// The claims about the most serious risk and the nearest contact read the same table as the code.
+pub proof fn risks_are_ranked(risk: Risk) {
+  claim Int(Risk.contains)
+    < Int(Risk.undeclared)
+    < Int(Risk.may_contain)
+    < Int(Risk.contact)
+    < Int(Risk.undeclared_contact)
+  claim risk.is_contact == (risk is :contact | :undeclared_contact)
 }
