@@ -78,27 +78,66 @@ fn main() {
 These hold of the library's answers for every kitchen. src/promises.stet states the main ones in
 terms of the kitchen's own records.
 
+**Labels and warnings**
+
 - An allergen in any nested ingredient appears on the dish, listed once.
 - An ingredient that's undeclared for a substance costs the dish every label that rules it out, and
-  the dish is warned of it if it's an allergen.
-- An allergen in anything that shares equipment with the dish is warned of, and costs it the labels
-  that allow no traces of it. That includes other orders' substitutes and alternate suppliers.
+  the dish is warned of it.
+- Traces are warned of too, and cost the dish the labels that allow none. That covers a
+  supplier's "may contain", and whatever may be in anything that shares equipment with the dish. It
+  includes other orders' substitutes and alternate suppliers, recipes that are off the menu, and
+  contact that passes through several pieces of equipment.
 - A dish gets a label exactly when nothing that can reach it breaks that label's definition.
-- Each of a dish's warnings has a path that leads from the dish to an ingredient with that risk.
+- A warning has the most serious risk that applies. It names every ingredient of the dish that
+  contains the substance, or if none does, every one that's in doubt.
+- Each of a warning's paths leads from the dish to an ingredient with that risk, and no path to that
+  ingredient is shorter. A contact that's shown is the nearest that's declared, or else the nearest
+  that isn't.
+
+**Advice**
+
 - A dish that's called suitable meets the diner's needs, as served or with any of the choices that
-  are offered. The kitchen allows each of those choices.
+  are offered. Nothing on the plate contains, or is undeclared for, what the diner avoids or what
+  one of their labels rules out. Unless only labels that allow traces rule it out, nothing on the
+  plate may contain it, or goes in equipment that could carry it.
+- Every change has a choice, the kitchen allows each choice, and no way of choosing leaves the plate
+  empty.
 - Only recipes that are made to order are changed, and every batch on an offered plate is suitable
   just as it was mixed. So no omission removes anything from a batch.
+- Each obstacle has the most serious risk that the batch, equipment, ingredient or recipe it names
+  brings the diner.
+
+**Names**
+
+- No kitchen is accepted that has an empty recipe, or that refers to a dish, a part, a substitute, a
+  substance or a piece of equipment that it lacks.
 - A question is refused exactly when it names a dish, a label or a substance that the kitchen lacks.
+
+The proofs begin at a `Kitchen` value and end at the library's answer, and they're about calls that
+return. They'd still hold if every kitchen were refused, or if a dish that could be served were
+called unsuitable. Only the tests rule those out.
 
 ## What's only tested
 
-- That an offer is found whenever there is one, is never an empty plate, and lists every choice but
-  one omission that could empty it, and that the obstacles given for an unsuitable dish are real.
-  These are compared with a model that cooks every possible order in small random kitchens.
-- That a warning names every ingredient that contains the substance.
-- Reading a kitchen's file, refusing its mistakes, and the command's text and JSON.
-- That every call ends without a panic. The tests include a menu of 1,000 dishes, which takes a
-  couple of seconds, and recipes nested 10,000 deep.
+These are compared with a model that cooks every possible order in small random kitchens:
+
+- That a dish is called suitable as served whenever it is, and that an offer is found whenever there
+  is one.
+- That an offer changes only the parts that have to change, and lists every choice. The exception is
+  one omission, where leaving out every part would empty a recipe (see NOTES.md).
+- That an unsuitable dish lists exactly the obstacles that are in the way, each by a real path.
+- That a warning shows a contact when it should, and has no causes but those it should.
+
+These are tested in other ways:
+
+- That the text shows every label, warning, path, choice and obstacle. The text and the JSON for
+  random kitchens are read back, and compared with the library's answers. Those kitchens have plain
+  names, and a name with a comma or a `>` in it can make the text ambiguous.
+- Reading a kitchen's file, accepting a correct one, and refusing its other mistakes, such as a
+  repeated name or a recipe that contains itself.
+- That a misspelling which is accepted, such as a supplier's, adds no label and removes no warning.
+- The command's exit codes, including 3 for a full disk or a closed pipe.
+- That every call ends without a panic. The tests include a menu of 1,000 dishes, which takes a few
+  seconds, and recipes nested 10,000 deep.
 
 Nothing can check that a kitchen's records are true.
