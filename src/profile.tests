@@ -63,6 +63,13 @@ test "an undeclared ingredient doesn't hide a known contact" {
     == [:undeclared, :contact]
 }
 
+test "a dish's own ingredient doesn't hide what another dish leaves in the fryer" {
+  var kitchen = harbor()
+  kitchen.ingredients["oil"].declarations["Metro"].may_contain = ["egg"]
+  expect of(Menu(kitchen), "fries").causes("egg")
+    == [(:may_contain, served("oil")), (:contact, :contact(Food { name: "egg" }))]
+}
+
 test "a recipe that's off the menu still gets into the fryer" {
   kitchen = harbor_with(`"fish and chips", "fries"`, `"fries"`)
   expect of(Menu(kitchen), "fries").causes("fish") == [(:contact, :contact(Food { name: "cod" }))]
