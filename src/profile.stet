@@ -70,6 +70,29 @@ pub spec fn is_always_named(risk: Risk, worst: Risk) -> Bool {
   risk is :contains or (worst is not :contains and risk is :undeclared | :may_contain)
 }
 
+// Whether equipment brings the dish this food, and it isn't in the dish already.
+pub spec fn is_foreign(kitchen: Kitchen, dish: Step, step: Step) -> Bool {
+  step is :contact(food)
+    and reaches(kitchen, dish, step)
+    and not reaches(kitchen, dish, :part(food))
+}
+
+// Whether a contact is shown if one could bring the substance, unless the dish contains it anyway.
+pub spec fn hides_no_contact(
+  kitchen: Kitchen,
+  dish: Step,
+  substance: Str,
+  warning: Warning,
+) -> Bool {
+  warning.risk is :contains or every step: Step {
+    if is_foreign(kitchen, dish, step) and risk_at(kitchen, step, substance) is not none {
+      any cause in warning.causes {
+        cause.path.last() is some(end) and is_foreign(kitchen, dish, end)
+      }
+    }
+  }
+}
+
 // Whether no contact is more serious than the cause, or else as serious and nearer.
 pub spec fn is_nearest_contact(kitchen: Kitchen, dish: Step, substance: Str, cause: Cause) -> Bool {
   every step: Step {
@@ -85,6 +108,7 @@ pub spec fn is_nearest_contact(kitchen: Kitchen, dish: Step, substance: Str, cau
 pub spec fn is_explained(kitchen: Kitchen, dish: Step, substance: Str, warning: Warning) -> Bool {
   is_justified(kitchen, dish, substance, warning)
     and names_each_ingredient(kitchen, dish, substance, warning)
+    and hides_no_contact(kitchen, dish, substance, warning)
     and every cause in warning.causes {
       if cause.risk.is_contact { is_nearest_contact(kitchen, dish, substance, cause) }
     }
