@@ -30,7 +30,8 @@
   `may_contain`, `contact` and `undeclared_contact`. The last three are traces.
 - If a dish contains a substance, the warning names each ingredient that does, and nothing less
   serious. Otherwise it names each doubtful ingredient of the dish, and one contact: the nearest
-  that's declared, or else the nearest that isn't. Each gets one shortest path.
+  that's declared, or else the nearest that isn't. A product that's in the dish already doesn't
+  count as a contact. Each gets one shortest path.
 - Equipment carries every recipe that uses it, on the menu or not, with all that any order could
   substitute. That includes other orders of the same dish, so no change cleans it.
 - Parts that only share a plate don't pass anything to each other's equipment.

@@ -91,8 +91,10 @@ terms of the kitchen's own records.
 - A warning has the most serious risk that applies. It names every ingredient of the dish that
   contains the substance, or if none does, every one that's in doubt.
 - Each of a warning's paths leads from the dish to an ingredient with that risk, and no path to that
-  ingredient is shorter. A contact that's shown is the nearest that's declared, or else the nearest
-  that isn't.
+  ingredient is shorter.
+- If equipment could bring the substance from an ingredient that isn't in the dish, the warning
+  shows such a contact, unless the dish contains the substance anyway. It's the nearest that's
+  declared, or else the nearest that isn't.
 
 **Advice**
 
@@ -126,7 +128,7 @@ These are compared with a model that cooks every possible order in small random 
 - That an offer changes only the parts that have to change, and lists every choice. The exception is
   one omission, where leaving out every part would empty a recipe (see NOTES.md).
 - That an unsuitable dish lists exactly the obstacles that are in the way, each by a real path.
-- That a warning shows a contact when it should, and has no causes but those it should.
+- That a warning has no causes but those it should.
 
 These are tested in other ways:
 

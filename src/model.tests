@@ -163,13 +163,18 @@ fn check_causes(kitchen: Kitchen, dish: Text, substance: Text, causes: [Cause]) 
     expect cause.path.size == sizes[end_of(cause.path)]
   }
 
+  // A product that's on the plate anyway doesn't count as a contact.
+  own = cook(kitchen, Food { name: dish }).products
   var expected_risks = List<Risk>()
   for risk in by_seriousness {
-    sources = sizes.keys().filter(step => risk_of_step(kitchen, step, substance) == risk)
+    sources = sizes.keys()
+      .filter(step => risk_of_step(kitchen, step, substance) == risk)
+      .filter(step => not (step is :contact(food) and own.has(product_of(kitchen, food))))
     if sources.is_empty() { continue }
 
     shown = causes.filter(cause => cause.risk == risk).map(cause => end_of(cause.path))
     if risk is :contact | :undeclared_contact {
+      expect sources.has(shown[0])
       expect shown.map(step => sizes[step]) == [sources.map(step => sizes[step]).sorted()[0]]
       expected_risks.push(risk)
       break

@@ -2,7 +2,7 @@
 part proofs/profile
 
 import json { Json }
-import ./kitchen { Kitchen }
+import ./kitchen { Food, Kitchen }
 import ./menu { Menu }
 import ./risk { Risk, breaks, meets, risk_at }
 import ./trail { Step, Trail, follow, has_no_shorter_path, is_path, reaches, served }
@@ -93,12 +93,10 @@ pub spec fn hides_no_contact(
   }
 }
 
-// Whether no contact is more serious than the cause, or else as serious and nearer.
+// Whether no foreign contact is more serious than the cause, or else as serious and nearer.
 pub spec fn is_nearest_contact(kitchen: Kitchen, dish: Step, substance: Str, cause: Cause) -> Bool {
   every step: Step {
-    if reaches(kitchen, dish, step)
-        and risk_at(kitchen, step, substance) is some(risk)
-        and risk.is_contact {
+    if is_foreign(kitchen, dish, step) and risk_at(kitchen, step, substance) is some(risk) {
       Int(cause.risk) < Int(risk)
         or (cause.risk == risk and has_no_shorter_path(kitchen, dish, step, cause.path.size))
     }
@@ -110,7 +108,11 @@ pub spec fn is_explained(kitchen: Kitchen, dish: Step, substance: Str, warning: 
     and names_each_ingredient(kitchen, dish, substance, warning)
     and hides_no_contact(kitchen, dish, substance, warning)
     and every cause in warning.causes {
-      if cause.risk.is_contact { is_nearest_contact(kitchen, dish, substance, cause) }
+      if cause.risk.is_contact {
+        cause.path.last() is some(end)
+          and is_foreign(kitchen, dish, end)
+          and is_nearest_contact(kitchen, dish, substance, cause)
+      }
     }
 }
 
@@ -180,13 +182,17 @@ fn warning_about(trail: Trail, substance: Str) -> Warning? {
   claim if result is some(given) { is_explained(trail.kitchen, trail.start, substance, given) }
 
   findings = find_risks(trail, substance)
+  proof no_risk_is_missed(trail, substance, findings)
+  proof foreign_contacts_are_found(trail, substance, findings)
   worst = try findings.min_by(seriousness)
   shown = worth_showing(findings, worst.risk)
   causes = shown.map(finding => Cause { risk: finding.risk, path: trail.path_to(finding.position) })
 
   prove every i in 0..shown.size {
     if shown[i].risk.is_contact {
-      is_nearest_contact(trail.kitchen, trail.start, substance, causes[i])
+      causes[i].path.last() is some(end)
+        and is_foreign(trail.kitchen, trail.start, end)
+        and is_nearest_contact(trail.kitchen, trail.start, substance, causes[i])
     }
   } by {
     first_contact_is_nearest(trail, substance, findings, shown[i], causes[i])
@@ -197,14 +203,24 @@ fn warning_about(trail: Trail, substance: Str) -> Warning? {
   warning
 }
 
+// Whether this is one of the dish's own ingredients, coming back to it through equipment. That's no
+// news, since the ingredient itself is a more serious risk.
+fn is_round_trip(trail: Trail, position: Size) -> Bool {
+  require position < trail.steps.size
+
+  trail.steps.key_at(position) is :contact(food) and trail.steps.has(:part(food))
+}
+
 spec fn is_real(trail: Trail, substance: Str, finding: Finding) -> Bool {
   finding.position < trail.steps.size
+    and not is_round_trip(trail, finding.position)
     and risk_at(trail.kitchen, trail.steps.key_at(finding.position), substance) == finding.risk
 }
 
 spec fn is_found(trail: Trail, substance: Str, position: Int, findings: [Finding]) -> Bool {
   risk = risk_at(trail.kitchen, trail.steps.key_at(position), substance) else return true
-  findings.any(finding => finding.risk == risk and finding.position == position)
+  is_round_trip(trail, position)
+    or findings.any(finding => finding.risk == risk and finding.position == position)
 }
 
 fn find_risks(trail: Trail, substance: Str) -> List<Finding> {
@@ -214,7 +230,7 @@ fn find_risks(trail: Trail, substance: Str) -> List<Finding> {
   var findings = List<Finding>()
   for position in 0..trail.steps.size {
     risk = risk_at(trail.kitchen, trail.steps.key_at(position), substance) else continue
-    findings.push(Finding { risk, position })
+    if not is_round_trip(trail, position) { findings.push(Finding { risk, position }) }
   }
 
   findings
@@ -245,6 +261,10 @@ fn worth_showing(findings: [Finding], worst: Risk) -> List<Finding> {
     every finding in findings {
       if is_always_named(finding.risk, worst) { result.has(finding) }
     }
+  }
+
+  claim if worst is not :contains and findings.any(each => each.risk.is_contact) {
+    result.any(each => each.risk.is_contact)
   }
 
   claim every kept in result {

@@ -70,6 +70,11 @@ test "a dish's own ingredient doesn't hide what another dish leaves in the fryer
     == [(:may_contain, served("oil")), (:contact, :contact(Food { name: "egg" }))]
 }
 
+test "an ingredient that only comes back to its own dish isn't a contact" {
+  kitchen = harbor_with(`["potato", "oil"]`, `["potato", "chili crisp"]`)
+  expect of(Menu(kitchen), "fries").causes("sesame") == [(:undeclared, served("chili crisp"))]
+}
+
 test "a recipe that's off the menu still gets into the fryer" {
   kitchen = harbor_with(`"fish and chips", "fries"`, `"fries"`)
   expect of(Menu(kitchen), "fries").causes("fish") == [(:contact, :contact(Food { name: "cod" }))]

@@ -44,3 +44,33 @@ proof fn shown_ingredients_are_named(
     }
   }
 }
+
+// A round trip isn't among the findings, but its ingredient is, with a more serious risk.
+proof fn no_risk_is_missed(trail: Trail, substance: Str, findings: [Finding]) {
+  require every position in 0..trail.steps.size { is_found(trail, substance, position, findings) }
+  claim every step: Step {
+    if reaches(trail.kitchen, trail.start, step)
+        and risk_at(trail.kitchen, step, substance) is some(risk) {
+      any finding in findings { Int(finding.risk) <= Int(risk) }
+    }
+  }
+
+  prove every food: Food {
+    if trail.steps.has(:part(food))
+        and risk_at(trail.kitchen, :contact(food), substance) is not none {
+      any finding in findings { not finding.risk.is_contact }
+    }
+  } by {
+    prove risk_at(trail.kitchen, :part(food), substance) is some(own) and not own.is_contact
+  }
+}
+
+proof fn foreign_contacts_are_found(trail: Trail, substance: Str, findings: [Finding]) {
+  require every position in 0..trail.steps.size { is_found(trail, substance, position, findings) }
+  claim every step: Step {
+    if is_foreign(trail.kitchen, trail.start, step)
+        and risk_at(trail.kitchen, step, substance) is not none {
+      any finding in findings { finding.risk.is_contact }
+    }
+  }
+}
