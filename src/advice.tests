@@ -138,3 +138,10 @@ test "a shared fryer doesn't hide what the dish itself contains" {
     and obstacles.map(obstacle => (obstacle.risk, obstacle.reason))
       == [(:contains, :in_batch("batter")), (:contact, :shared_equipment("fryer"))]
 }
+
+test "a shared fryer doesn't hide that nothing would be left" {
+  kitchen = harbor_with(`["potato", "oil"]`, `["croutons"], "optional": ["croutons"]`)
+  expect verdict(kitchen, "fries", avoiding("gluten")) is :unsuitable(obstacles)
+    and obstacles.map(obstacle => (obstacle.risk, obstacle.reason))
+      == [(:contains, :nothing_left("fries")), (:contact, :shared_equipment("fryer"))]
+}
