@@ -2,7 +2,7 @@
 // plate that could be ordered, and looks at what's on it. It calls none of the library's logic.
 import random
 import ./advice { Adviser, Change, Choice, Needs, Obstacle, Reason, Verdict }
-import ./kitchen { Diet, Food, Kitchen, Recipe }
+import ./kitchen { Declaration, Diet, Food, Ingredient, Kitchen, Recipe }
 import ./menu { Menu }
 import ./profile { Cause }
 import ./random_kitchens { random_kitchen, random_needs }
@@ -376,6 +376,44 @@ test "advice matches the model, and misses no plate that would suit" (seed: u64)
         :with_changes(changes) => check_changes(kitchen, dish, changes, needs)
         :unsuitable(obstacles) => check_obstacles(kitchen, dish, obstacles, needs)
       }
+    }
+  }
+}
+
+fn free_from_everything() -> Ingredient {
+  Ingredient {
+    supplier: "Well",
+    declarations: Map.of_pairs([("Well", Declaration { contains: [] })]),
+  }
+}
+
+// Does what a kitchen would have to do to get these obstacles out of the way.
+fn without_obstacles(take kitchen: Kitchen, obstacles: [Obstacle]) -> Kitchen {
+  kitchen.ingredients["water"] = free_from_everything()
+  for obstacle in obstacles {
+    match obstacle.reason {
+      :essential(name) => kitchen.ingredients[name] = free_from_everything()
+      :in_batch(name) => kitchen.recipes[name] = Recipe { made: :in_batch, parts: ["water"] }
+      :nothing_left(name) => kitchen.recipes[name].parts.push("water")
+      :shared_equipment(name) => for recipe in kitchen.recipes.keys() {
+        kitchen.recipes[recipe].equipment.retain(each => each != name)
+      }
+    }
+  }
+
+  kitchen
+}
+
+test "a dish can be served once every obstacle that's listed is dealt with" (seed: u64) {
+  var rng = random.new(seed)
+  for _ in 0..kitchens_per_seed {
+    kitchen = random_kitchen(edit rng)
+    menu = Menu(kitchen)
+    needs = random_needs(edit rng, kitchen)
+    adviser = Adviser(menu, needs)
+    for dish in kitchen.dishes {
+      :unsuitable(obstacles) = adviser.advise(dish).verdict else continue
+      expect can_meet(without_obstacles(kitchen, obstacles), Food { name: dish }, needs)
     }
   }
 }
