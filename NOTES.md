@@ -44,8 +44,9 @@
 - Only the parts that have to change are listed. Choices come in the kitchen's order, with the
   omission last.
 - A recipe isn't offered if every one of its parts would have to be left out.
-- An unsuitable dish lists each batch, piece of equipment or essential ingredient in the way once,
-  with the most serious risk that it brings.
+- An unsuitable dish lists each batch, piece of equipment, essential ingredient or emptied recipe in
+  the way once, with the most serious risk that it brings. What a change would deal with isn't
+  listed.
 - Names are compared exactly, including case, and substances don't imply each other. A product with
   wheat has to list gluten too.
 - A kitchen is refused, at its first mistake, for an unknown field or name, a name that's repeated

@@ -127,7 +127,8 @@ These are compared with a model that cooks every possible order in small random 
   is one.
 - That an offer changes only the parts that have to change, and lists every choice. The exception is
   one omission, where leaving out every part would empty a recipe (see NOTES.md).
-- That an unsuitable dish lists exactly the obstacles that are in the way, each by a real path.
+- That an unsuitable dish lists exactly the obstacles that are in the way, each by a real path, and
+  can be served once they're all dealt with.
 - That a warning has no causes but those it should.
 
 These are tested in other ways:

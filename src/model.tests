@@ -318,18 +318,23 @@ fn expected_reasons(kitchen: Kitchen, name: Text, needs: Needs) -> List<Reason> 
   recipe = kitchen.recipes.get(name) else return [:essential(name)]
   if recipe.made is :in_batch { return [:in_batch(name)] }
 
-  var reasons = List<Reason>()
+  var reasons = List<Reason>(), left_out = 0
   for part in recipe.parts {
-    if recipe.optional.has(part) { continue }
     if swaps(kitchen, recipe, part).any(food => can_meet(kitchen, food, needs)) { continue }
-    reasons.extend(expected_reasons(kitchen, part, needs))
+    if recipe.optional.has(part) {
+      left_out += 1
+    } else {
+      reasons.extend(expected_reasons(kitchen, part, needs))
+    }
   }
+
+  if left_out == recipe.parts.size { reasons.push(:nothing_left(name)) }
 
   for each in recipe.equipment {
     if not meets(kitchen, bare(each), needs) { reasons.push(:shared_equipment(each)) }
   }
 
-  if reasons.is_empty() { [:nothing_left(name)] } else { reasons }
+  reasons
 }
 
 // Returns a plate that has only touched this equipment.

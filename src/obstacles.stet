@@ -54,31 +54,37 @@ fn Adviser.obstacles(self, dish: Str) -> List<Obstacle> {
 
     if not seen.add(step) { continue }
 
-    if @reason_at(step) is some(reason) {
-      found.push(@obstacle_below(above, step, reason))
-    } else if step is :part(food) {
-      for next in @stuck_steps(@recipe(food.name)) { waiting.push_back((above + [step], next)) }
-    }
+    if @reason_at(step) is some(reason) { found.push(@obstacle_below(above, step, reason)) }
+    for next in @stuck_steps(step) { waiting.push_back((above + [step], next)) }
   }
 
   found
 }
 
-// Says why an unsuitable step has to stay as it is, or returns none if the reasons are further
-// down.
+// Says why an unsuitable step has to stay as it is, or returns none if all the reasons are
+// further down.
 fn Adviser.reason_at(self, step: Step) -> Reason? {
   match step {
     :equipment(name) => :shared_equipment(name)
     :part(food) => {
       recipe = @menu.kitchen.recipes.get(food.name) else return :essential(food.name)
       if recipe.made is :in_batch { return :in_batch(food.name) }
-      if @stuck_steps(recipe).is_empty() { :nothing_left(food.name) } else { none }
+      if @loses_every_part(recipe) { :nothing_left(food.name) } else { none }
     }
     :contact(_) => panic("the search for obstacles stops at equipment")
   }
 }
 
-fn Adviser.stuck_steps(self, recipe: Recipe) -> List<Step> {
+fn Adviser.loses_every_part(self, recipe: Recipe) -> Bool {
+  recipe.parts.all(part => recipe.optional.has(part) and @servings(recipe, part).is_empty())
+}
+
+// Returns the parts and equipment that are in the way, if this is a recipe that's made to order.
+fn Adviser.stuck_steps(self, step: Step) -> List<Step> {
+  :part(food) = step else return []
+  recipe = @menu.kitchen.recipes.get(food.name) else return []
+  if recipe.made is :in_batch { return [] }
+
   parts = recipe.parts.filter(part => @is_stuck(recipe, part))
   equipment = recipe.equipment.filter(name => not @clean_equipment.has(name))
   parts.map(served) + equipment.map(name => Step.equipment(name))
