@@ -5,11 +5,17 @@ import pathlib
 import subprocess
 
 HARBOR = pathlib.Path(__file__).parent / "../examples/harbor.json"
+COMMANDS = [
+    ["check", HARBOR],
+    ["labels", HARBOR],
+    ["advise", "--avoid", "gluten", "--json", HARBOR],
+    ["--help"],
+]
 
 
 def check_lost(stdout):
-    for command in (["check"], ["labels"], ["advise", "--avoid", "gluten", "--json"]):
-        arguments = [os.environ["PROGRAM"], *command, HARBOR]
+    for command in COMMANDS:
+        arguments = [os.environ["PROGRAM"], *command]
         result = subprocess.run(arguments, stdout=stdout, stderr=subprocess.PIPE, text=True)
         assert result.returncode == 3, result
         assert result.stderr.startswith("allergens: the output is incomplete: "), result
