@@ -65,8 +65,22 @@ fn report_error(exit_code: u8, message: Str) -> u8 {
   io.report(exit_code, "allergens: {system.unquoted_line(message)}")
 }
 
+// All standard output goes through here, so that losing it always gives the same exit code.
+fn print(output: Str) -> u8 {
+  io.write_stdout(output) catch e { return report_error(3, "the output is incomplete: {e}") }
+
+  0
+}
+
 fn main() -> u8 {
-  command = cli.read<Command>("allergens") catch e { return cli.report(e) }
+  command = cli.read<Command>("allergens", prints_help: false) catch e {
+    return if e.reason is :help {
+      print(e.help.map(line => "{line}\n").join(""))
+    } else {
+      cli.report(e)
+    }
+  }
+
   output = run(command) catch e {
     return match e {
       json.Error(reason) => report_error(1, "{reason}")
@@ -76,7 +90,5 @@ fn main() -> u8 {
     }
   }
 
-  io.write_stdout(output) catch e { return report_error(3, "the output is incomplete: {e}") }
-
-  0
+  print(output)
 }

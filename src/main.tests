@@ -30,6 +30,20 @@ test "check accepts a kitchen, or says what's wrong with it" with scenarios {
   })
 }
 
+test "help is printed for the command that's asked about" with scenarios {
+  expected = """
+    usage: allergens labels [options] KITCHEN
+    print each dish's labels and warnings
+      --dish NAME  only this dish (can be repeated)
+      --json       print JSON
+      -h, --help
+
+    """
+  with_tool(() => {
+    expect run_command("labels --help") == CommandResult { stdout: expected }
+  })
+}
+
 test "labels prints the path behind each warning" with scenarios {
   expected = """
     salad
