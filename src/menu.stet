@@ -9,6 +9,7 @@ pub type Menu {
   pub readonly kitchen: Kitchen,
   pub readonly recipe_order: List<Text>,  // Each recipe comes after its parts and substitutes.
 }
+  claim every allergen in @kitchen.allergens { not @kitchen.dietary.has(allergen) }
   claim every dish in @kitchen.dishes { @kitchen.recipes.has(dish) }
   claim every _, label in @kitchen.labels { are_tracked(@kitchen, label.free_from) }
   claim every _, ingredient in @kitchen.ingredients {
@@ -162,6 +163,10 @@ fn check_names(names: [Text], place: Str, expected: Str, is_known: pure fn(Str) 
 }
 
 fn check_distinct(names: [Text], place: Str) {
+  claim if succeeds {
+    every j in 0..names.size { not names[..j].has(names[j]) }
+  }
+
   var seen = Set<Text>()
   for name in names {
     if not seen.add(name) { fail Mistake.repeated(name, place) }

@@ -124,7 +124,10 @@ pub spec fn are_right(
 ) -> Bool {
   every substance in substances {
     misses_nothing(kitchen, dish, substance, warnings.get(substance))
-  } and every substance, warning in warnings { is_explained(kitchen, dish, substance, warning) }
+  }
+    and every substance, warning in warnings {
+      substances.has(substance) and is_explained(kitchen, dish, substance, warning)
+    }
 }
 
 pub spec fn earns(kitchen: Kitchen, dish: Step, label: Str) -> Bool {

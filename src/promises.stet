@@ -101,7 +101,7 @@ pub spec fn may_carry(kitchen: Kitchen, equipment: Str, food: Food, depth: Int) 
     })
 }
 
-// The allergens are a Map's keys, so none can be listed twice.
+// The allergens are a Map's keys, so one could only be listed again as a dietary substance.
 pub proof fn nested_allergen_appears(
   menu: Menu,
   dish: Text,
@@ -114,6 +114,7 @@ pub proof fn nested_allergen_appears(
   require is_declared_to_contain(menu.kitchen, Food { name: ingredient }, allergen)
   claim profile.of(menu, dish).allergens.get(allergen) is some(warning)
     and warning.risk is :contains
+  claim not profile.of(menu, dish).dietary.has(allergen)
 
   parts_are_reached(menu.kitchen, dish, ingredient, depth)
 }
