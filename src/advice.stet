@@ -146,7 +146,9 @@ pub spec fn is_altered(changes: [Change], name: Str) -> Bool {
 pub fn Adviser.new(menu: Menu, needs: Needs) -> Adviser {
   claim succeeds == are_known(menu.kitchen, needs)
   claim if succeeds {
-    identical(result.menu, menu) and covers(menu.kitchen, result.diets, needs)
+    identical(result.menu, menu)
+      and covers(menu.kitchen, result.diets, needs)
+      and asks_no_more(menu.kitchen, result.diets, needs)
   }
 
   kitchen = menu.kitchen
@@ -169,8 +171,19 @@ pub spec fn covers(kitchen: Kitchen, diets: [Diet], needs: Needs) -> Bool {
     and every name in needs.labels { kitchen.labels.get(name) is some(label) and diets.has(label) }
 }
 
+// Whether each of the diets is one of the diner's needs.
+pub spec fn asks_no_more(kitchen: Kitchen, diets: [Diet], needs: Needs) -> Bool {
+  every diet in diets {
+    diet == Diet { free_from: needs.avoid, allows_traces: false }
+      or any name in needs.labels { kitchen.labels.get(name) == diet }
+  }
+}
+
 fn diets_for(kitchen: Kitchen, needs: Needs) -> List<Diet> {
-  claim if succeeds { covers(kitchen, result, needs) }
+  claim if succeeds {
+    covers(kitchen, result, needs) and asks_no_more(kitchen, result, needs)
+  }
+
   claim succeeds == are_known(kitchen, needs)
 
   for name in needs.avoid {
@@ -295,6 +308,7 @@ pub spec fn is_sound(kitchen: Kitchen, diets: [Diet], dish: Str, changes: [Chang
 
 pub fn Adviser.advise(self, dish: Str) -> Advice {
   claim succeeds == @menu.kitchen.dishes.has(dish)
+  claim if succeeds { result.dish == dish }
   claim if succeeds and result.verdict is :as_served {
     is_safe(@menu.kitchen, @diets, served(dish))
   }
