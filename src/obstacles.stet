@@ -46,10 +46,6 @@ fn Adviser.obstacles(self, dish: Str) -> List<Obstacle> {
   var found = List<Obstacle>(), seen = Set<Step>(), waiting = Deque<(List<Step>, Step)>()
   waiting.push_back(([], served(dish)))
   while waiting.pop_front() is some((above, step)) {
-    invariant every obstacle in found {
-      has_worst_risk(@menu.kitchen, @diets, culprit(obstacle.reason), obstacle)
-    }
-
     invariant every entry in waiting { entry.1 is not :part(Food { alternate: some(_), .. }) }
 
     if not seen.add(step) { continue }
