@@ -1,16 +1,36 @@
 # Notes
 
 ## Open questions about the spec
+The first four can give a dish a label that it shouldn't have.
+
+- **Does a declaration cover an allergen that the kitchen began to track later?** It's taken to. Add
+  mustard and a label for it to the example, and the burger is mustard-free at once, though no
+  supplier was asked. The alternative is that each declaration lists what it answers for, which
+  changes every kitchen's file.
+- **May an alternate supplier turn up without being asked for?** It's taken not to, so a salad is
+  peanut-free even if its oil's alternate contains peanut. If kitchens switch whenever the usual
+  supplier runs out, a label should hold for every alternate, in batches too.
+- **What do a batch's substitutes mean?** Nothing, so a pesto is peanut-free even if peanuts are a
+  substitute for its seeds. They could be refused, or counted as possibly in the batch.
+- **Is a declaration from some other supplier a mistake?** It's kept and ignored, as a former
+  supplier's would be. So if a new one is filed under "Miller's", the old one under "Millers" stays
+  in force. Refusing it would mean deleting a declaration whenever its supplier is dropped.
 - **Does shared equipment cost a dish its labels?** The spec doesn't say, and kitchens differ. It
   does, unless that label's definition says `allows_traces`. What a diner asks to avoid is always
   avoided in traces too.
 - **Is equipment ever cleaned?** The spec gives no cleaning times, so it never is. Contact also
   passes on, from a fryer to a grill, by way of any recipe that uses both.
-- **Does a declaration cover an allergen that the kitchen began to track later?** It's taken to.
-  Whoever adds an allergen has to go through the declarations, and can list it under `unknown`.
 - **Which part stays, if every part of a recipe has to change and could be left out?** Each choice
   in an offer can be taken with any of the others, so one part has to lose its omission. It's the
   first that can be replaced. A plate that lacks that part and keeps another isn't offered.
+- **May a recipe inside a dish be emptied?** Not unless it's optional itself. A burger whose
+  "toppings" are all optional and all dairy is unsuitable for someone who avoids milk, though it
+  could be served with none.
+- **Is one contact enough?** Only the nearest is shown. So a neighbor that "may contain" peanut can
+  stand for a satay in the same fryer, and a second shared fryer isn't named. One contact for each
+  piece of equipment would say more, at greater length.
+- **Should other Stet projects be able to add the library?** Today a caller has to be saved in src/,
+  and `stet add` refuses the folder. Making it a package would move the modules and the command.
 
 ## Rules that must always hold
 1. An allergen in any nested ingredient always appears on the finished dish, listed once.
@@ -21,7 +41,8 @@
 5. If I take what the kitchen offers me, whichever choices I make, my plate meets my needs and
    isn't empty.
 6. Every warning comes with a path that really leads from my dish to the cause.
-7. A misspelled name is refused, and never makes a dish look safe.
+7. A misspelled name is refused, unless it's a supplier's or nothing refers to it. It never makes a
+   dish look safe, except for the misfiled declaration above.
 
 ## Other rules
 - Labels and warnings describe a dish as it's usually served, with its optional parts and its usual

@@ -53,6 +53,9 @@ When a supplier changes, change `supplier`. The ingredient is then undeclared un
 supplier's declaration is added. A recipe's equipment touches all of that recipe, so if only the
 patty is grilled, make the patty a recipe of its own.
 
+When you add an allergen or a dietary substance, every declaration on file counts as free from it.
+So list it under `unknown` in each one, until that supplier has answered.
+
 ## The library
 
 It's the modules in src/, apart from main.stet, and it reads and prints nothing. This can be saved
@@ -90,8 +93,8 @@ terms of the kitchen's own records.
 - A dish gets a label exactly when nothing that can reach it breaks that label's definition.
 - A warning has the most serious risk that applies. It names every ingredient of the dish that
   contains the substance, or if none does, every one that's in doubt.
-- Each of a warning's paths leads from the dish to an ingredient with that risk, and no path to that
-  ingredient is shorter.
+- Each of a warning's paths leads from the dish to an ingredient with the risk that's given for it.
+  It's a shortest path through the dish's own recipes, or for a contact, through equipment.
 - If equipment could bring the substance from an ingredient that isn't in the dish, the warning
   shows such a contact, unless the dish contains the substance anyway. It's the nearest that's
   declared, or else the nearest that isn't.
