@@ -142,6 +142,7 @@ These are tested in other ways:
 - Reading a kitchen's file, accepting a correct one, and refusing its other mistakes, such as a
   repeated name or a recipe that contains itself.
 - That a misspelling which is accepted, such as a supplier's, adds no label and removes no warning.
+  But a new declaration that's filed under a misspelled supplier leaves the old one in force.
 - The command's exit codes, including 3 for a full disk or a closed pipe.
 - That every call ends without a panic. The tests include a menu of 1,000 dishes, which takes a few
   seconds, and recipes nested 10,000 deep.
