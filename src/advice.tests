@@ -46,6 +46,11 @@ test "an undeclared garnish can be left off" {
     == :with_changes([Change { recipe: "tofu bowl", part: "chili crisp", choices: [:omit] }])
 }
 
+test "no dish suits a diner who avoids an allergen that no supplier was asked about" {
+  kitchen = harbor_with(`"allergens": [`, `"allergens": ["mustard", `)
+  expect verdict(kitchen, each(kitchen.dishes), avoiding("mustard")) is :unsuitable(_)
+}
+
 test "nothing is taken out of a batch, even if its recipe calls it optional" {
   kitchen = harbor_with(`["soy sauce", "oil"]`, `["soy sauce", "oil"], "optional": ["soy sauce"]`)
   expect verdict(kitchen, "tofu bowl", avoiding("gluten")).reasons() == [:in_batch("teriyaki")]

@@ -51,6 +51,13 @@ test "a gap in a declaration only costs the labels that depend on it" {
   expect of(Menu(kitchen), "salad").labels == ["nut-free"]
 }
 
+test "a newly tracked allergen is undeclared, and costs no other label" {
+  salad = of(Menu(harbor_with(`"allergens": [`, `"allergens": ["mustard", `)), "salad")
+  expect salad.causes("mustard")
+    == [(:undeclared, served("lettuce")), (:undeclared, served("croutons"))]
+  expect salad.labels == ["nut-free", "vegan"]
+}
+
 test "an undeclared ingredient in the fryer costs its neighbors their strict labels" {
   fries = of(Menu(harbor_with(`["flour", "egg"]`, `["chili crisp"]`)), "fries")
   expect fries.labels == ["vegan"]
