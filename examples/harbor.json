@@ -1,6 +1,7 @@
 {
   "allergens": ["gluten", "milk", "egg", "soy", "sesame", "fish", "tree nuts"],
   "dietary": ["meat"],
+  "asked": ["gluten", "milk", "egg", "soy", "sesame", "fish", "tree nuts", "meat"],
   "labels": {
     "gluten-free": {"free_from": ["gluten"]},
     "nut-free": {"free_from": ["tree nuts"]},

@@ -5,6 +5,7 @@ import json { Json }
 pub data Kitchen {
   allergens: List<Text>,
   dietary: List<Text> = [],  // Other substances that a label or a diner may rule out, such as meat.
+  asked: List<Text>,         // The substances that every declaration on file answers for.
   labels: Map<Text, Diet> = Map(),
   equipment: List<Text> = [],
   ingredients: Map<Text, Ingredient>,
@@ -33,6 +34,7 @@ pub data Declaration {
   contains: List<Text>,  // This has no default, since saying nothing isn't saying "none".
   may_contain: List<Text> = [],
   unknown: List<Text> = [],  // What the supplier hasn't answered for.
+  free_from: List<Text> = [],
 }
 
 // A dish, or a preparation that goes into one. Each part is an ingredient or another recipe.

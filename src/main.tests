@@ -4,7 +4,7 @@ import server/scenarios { CommandResult, run_command, write_file }
 import ./advice { Advice }
 import ./profile { Profile }
 import ./random_kitchens { random_kitchen, random_needs }
-import ./samples { harbor_json }
+import ./samples { asked_json, harbor_json }
 
 fn with_tool(scene: fn()) {
   scenarios.run(main, autostart: false, () => {
@@ -27,6 +27,9 @@ test "check accepts a kitchen, or says what's wrong with it" with scenarios {
 
     write_file("blank.json", "\{}")
     expect run_command("check blank.json") == refused(1, `"allergens": is needed`)
+
+    write_file("unasked.json", harbor_json.replace(asked_json, ""))
+    expect run_command("check unasked.json") == refused(1, `"asked": is needed`)
   })
 }
 

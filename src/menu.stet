@@ -10,6 +10,7 @@ pub type Menu {
   pub readonly recipe_order: List<Text>,  // Each recipe comes after its parts and substitutes.
 }
   claim every allergen in @kitchen.allergens { not @kitchen.dietary.has(allergen) }
+  claim are_tracked(@kitchen, @kitchen.asked)
   claim every dish in @kitchen.dishes { @kitchen.recipes.has(dish) }
   claim every _, label in @kitchen.labels { are_tracked(@kitchen, label.free_from) }
   claim every _, ingredient in @kitchen.ingredients {
@@ -27,6 +28,7 @@ pub spec fn declares_what_is_tracked(kitchen: Kitchen, ingredient: Ingredient) -
     are_tracked(kitchen, declaration.contains)
       and are_tracked(kitchen, declaration.may_contain)
       and are_tracked(kitchen, declaration.unknown)
+      and are_tracked(kitchen, declaration.free_from)
   }
 }
 
@@ -77,6 +79,7 @@ pub fn parse(source: [u8]) -> Menu { Menu.new(json.decode_strict<Kitchen>(source
 
 pub fn Menu.new(take kitchen: Kitchen) -> Menu {
   check_distinct(kitchen.substances(), "the allergens and dietary substances")
+  check_substances(kitchen.asked, `the list "asked"`, kitchen)
   check_distinct(kitchen.equipment, "the equipment")
   check_distinct(kitchen.ingredients.keys() + kitchen.recipes.keys(), "the ingredients and recipes")
   check_names(kitchen.dishes, "the dishes", "a recipe", name => kitchen.recipes.has(name))
@@ -103,7 +106,8 @@ fn check_ingredient(name: Str, ingredient: Ingredient, kitchen: Kitchen) {
 
   check_distinct([ingredient.supplier] + ingredient.alternates, "the suppliers of \"{name}\"")
   for supplier, declaration in ingredient.declarations {
-    listed = declaration.contains + declaration.may_contain + declaration.unknown
+    listed =
+      declaration.contains + declaration.may_contain + declaration.unknown + declaration.free_from
     check_substances(listed, "the declaration of \"{name}\" by \"{supplier}\"", kitchen)
   }
 }

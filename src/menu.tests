@@ -1,7 +1,7 @@
 import random
 import ./profile
 import ./random_kitchens { random_kitchen }
-import ./samples { harbor, harbor_json, harbor_with }
+import ./samples { asked_json, harbor, harbor_json, harbor_with }
 
 fn refusal(piece: Str, replacement: Str) -> Text {
   kitchen = harbor_with(piece, replacement)
@@ -34,9 +34,32 @@ test "a misspelled name is refused" {
 }
 
 test "a misspelled substance is refused in each list of a declaration" {
-  lists = each(`["cod"]`, `[], "may_contain": ["cod"]`, `[], "unknown": ["cod"]`)
+  lists = each(
+    `["cod"]`,
+    `[], "may_contain": ["cod"]`,
+    `[], "unknown": ["cod"]`,
+    `[], "free_from": ["cod"]`,
+  )
   expect refusal(`["fish"]`, lists)
     == `"cod", in the declaration of "cod" by "Quayside", isn't an allergen or a dietary substance`
+}
+
+test "a name can't be in two lists of one declaration, or twice in `free_from`" {
+  lists = each(
+    `["fish"], "free_from": ["fish"]`,
+    `[], "may_contain": ["fish"], "free_from": ["fish"]`,
+    `[], "unknown": ["fish"], "free_from": ["fish"]`,
+    `[], "free_from": ["fish", "fish"]`,
+  )
+  expect refusal(`["fish"]`, lists)
+    == `"fish" is listed twice in the declaration of "cod" by "Quayside"`
+}
+
+test "`asked` lists tracked substances once each, and may be empty" {
+  expect refusal(`"asked": [`, `"asked": ["mustard", `)
+    == `"mustard", in the list "asked", isn't an allergen or a dietary substance`
+  expect refusal(`"asked": [`, `"asked": ["egg", `) == `"egg" is listed twice in the list "asked"`
+  expect refusal(asked_json, `"asked": [],`) == "accepted"
 }
 
 test "a name with two meanings is refused" {
@@ -65,6 +88,7 @@ test "JSON that could hide something is refused" {
     (`"may_contain"`, `"may_contains"`),
     (`{"contains": ["fish"]}`, `{}`),
     (`{"contains": ["fish"]}`, `{"contains": null}`),
+    (asked_json, `"asked": null,`),
     (`"made": "in_batch", `, ""),
     (`"teriyaki": {`, `"batter": {`),
   )

@@ -75,6 +75,7 @@ pub fn random_kitchen(edit rng: random.Rng) -> Kitchen {
   Kitchen {
     allergens: ["egg", "soy"],
     dietary: ["meat"],
+    asked: substances,
     labels: Map.of_pairs([
       ("egg-free", Diet { free_from: ["egg"] }),
       ("vegan", Diet { free_from: ["egg", "meat"], allows_traces: true }),

@@ -4,6 +4,9 @@ import ./kitchen { Kitchen }
 
 pub const harbor_json: [u8] = embed "../examples/harbor.json"
 
+pub const asked_json =
+  `"asked": ["gluten", "milk", "egg", "soy", "sesame", "fish", "tree nuts", "meat"],`
+
 pub fn harbor() -> Kitchen { json.decode_strict<Kitchen>(harbor_json) }
 
 // Returns the example kitchen with a piece of its JSON replaced.

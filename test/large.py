@@ -14,7 +14,7 @@ def ingredient(contains):
 
 def ask(kitchen, command, *options):
     with open("kitchen.json", "w") as file:
-        json.dump({"allergens": ALLERGENS, **kitchen}, file)
+        json.dump({"allergens": ALLERGENS, "asked": ALLERGENS, **kitchen}, file)
     arguments = [os.environ["PROGRAM"], command, "kitchen.json", "--json", *options]
     return json.loads(subprocess.run(arguments, check=True, stdout=subprocess.PIPE).stdout)
 
