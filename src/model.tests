@@ -423,6 +423,23 @@ test "a dish can be served once every obstacle that's listed is dealt with" (see
   }
 }
 
+test "starting to track a substance makes no dish free from it" (seed: u64) {
+  var rng = random.new(seed)
+  var kitchen = random_kitchen(edit rng)
+  edit tracked = if rng.below(2) == 0 { kitchen.allergens } else { kitchen.dietary }
+  tracked.push("new")
+  kitchen.labels["new-free"] = Diet { free_from: ["new"], allows_traces: rng.below(2) == 0 }
+
+  menu = Menu(kitchen)
+  adviser = Adviser(menu, each(Needs { avoid: ["new"] }, Needs { labels: ["new-free"] }))
+  for dish in kitchen.dishes {
+    found = profile.of(menu, dish)
+    expect (found.allergens.get("new") else found.dietary.get("new"))?.risk == :undeclared
+    expect not found.labels.has("new-free")
+    expect adviser.advise(dish).verdict is :unsuitable(_)
+  }
+}
+
 // A case that the random kitchens have to reach, or the tests above would say nothing about it.
 type RareCase =
   | contact_with_a_recipe_off_the_menu

@@ -38,12 +38,21 @@ pub spec fn is_declared_to_contain(kitchen: Kitchen, food: Food, substance: Str)
     and declaration.contains.has(substance)
 }
 
+// Saying nothing is only an answer if the supplier was asked.
+pub spec fn answers_for(kitchen: Kitchen, declaration: Declaration, substance: Str) -> Bool {
+  not declaration.unknown.has(substance)
+    and (declaration.contains.has(substance)
+      or declaration.may_contain.has(substance)
+      or declaration.free_from.has(substance)
+      or kitchen.asked.has(substance))
+}
+
 // Whether its present supplier has declared nothing, or hasn't answered for this substance.
 pub spec fn is_undeclared(kitchen: Kitchen, name: Str, substance: Str) -> Bool {
   if kitchen.recipes.has(name) { return false }
   ingredient = kitchen.ingredients.get(name) else return true
   declaration = ingredient.declarations.get(ingredient.supplier) else return true
-  declaration.unknown.has(substance)
+  not answers_for(kitchen, declaration, substance)
 }
 
 pub spec fn filed_for(kitchen: Kitchen, food: Food) -> Declaration? {
@@ -55,7 +64,7 @@ pub spec fn filed_for(kitchen: Kitchen, food: Food) -> Declaration? {
 pub spec fn may_have(kitchen: Kitchen, food: Food, substance: Str) -> Bool {
   if kitchen.recipes.has(food.name) { return false }
   declaration = filed_for(kitchen, food) else return true
-  declaration.contains.has(substance) or declaration.unknown.has(substance)
+  declaration.contains.has(substance) or not answers_for(kitchen, declaration, substance)
 }
 
 // The same, if the supplier's "may contain" counts too.
@@ -354,6 +363,56 @@ pub proof fn suitable_plate_touches_nothing_ruled_out(
   }
 }
 
+// Whether the kitchen had never heard of the substance, and has heard nothing from its suppliers
+// since. Its substances, labels, recipes and menu may all have changed.
+pub spec fn is_new(before: Kitchen, after: Kitchen, substance: Str) -> Bool {
+  not before.allergens.has(substance)
+    and not before.dietary.has(substance)
+    and after.asked == before.asked
+    and identical(after.ingredients, before.ingredients)
+}
+
+pub proof fn no_dish_is_free_from_a_new_substance(
+  before: Menu,
+  after: Menu,
+  dish: Text,
+  ingredient: Text,
+  substance: Text,
+  depth: Int,
+) {
+  require is_new(before.kitchen, after.kitchen, substance), after.kitchen.dishes.has(dish)
+  require is_made_with(after.kitchen, dish, ingredient, depth)
+  require not after.kitchen.recipes.has(ingredient)
+  claim owns_up_to(after.kitchen, profile.of(after, dish), substance)
+  claim every label in profile.of(after, dish).labels {
+    not rules_out(after.kitchen, label, substance)
+  }
+
+  parts_are_reached(after.kitchen, dish, ingredient, depth)
+  doubtful_ingredient_is_warned_of(after, dish, ingredient, substance, depth)
+}
+
+// No ingredient at all is served to a diner who can't have the new substance.
+pub proof fn no_plate_is_free_from_a_new_substance(
+  before: Menu,
+  after: Menu,
+  needs: Needs,
+  dish: Text,
+  food: Food,
+  substance: Text,
+  depth: Int,
+) {
+  require is_new(before.kitchen, after.kitchen, substance)
+  require cannot_have(after.kitchen, needs, substance), not after.kitchen.recipes.has(food.name)
+  claim if Adviser.new(after, needs) returns adviser {
+    if adviser.advise(dish) returns advice {
+      not may_be_served(after.kitchen, advice.verdict, dish, food, depth)
+    }
+  }
+
+  suitable_plate_holds_nothing_ruled_out(after, needs, dish, food, substance, depth)
+}
+
 // Whether there's no ingredient in `whole` as it's usually served.
 pub spec fn is_hollow(kitchen: Kitchen, whole: Str, depth: Int) -> Bool {
   decreases max(depth, 0)
@@ -409,7 +468,8 @@ pub proof fn risks_follow_declarations(
   spec is_bought = not kitchen.recipes.has(food.name)
   spec filed = filed_for(kitchen, food)
   spec is_in = is_bought and filed is some(a) and a.contains.has(substance)
-  spec is_unknown = is_bought and (filed is none or (filed is some(b) and b.unknown.has(substance)))
+  spec is_unknown =
+    is_bought and (filed is none or (filed is some(b) and not answers_for(kitchen, b, substance)))
   spec is_trace = is_bought and filed is some(c) and c.may_contain.has(substance)
   spec is_possible = is_in or is_unknown or is_trace
   spec diet = Diet { free_from: [substance], allows_traces }
