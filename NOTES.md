@@ -1,12 +1,8 @@
 # Notes
 
 ## Open questions about the spec
-The first four can give a dish a label that it shouldn't have.
+The first three can give a dish a label that it shouldn't have.
 
-- **Does a declaration cover an allergen that the kitchen began to track later?** It's taken to. Add
-  mustard and a label for it to the example, and the burger is mustard-free at once, though no
-  supplier was asked. The alternative is that each declaration lists what it answers for, which
-  changes every kitchen's file.
 - **May an alternate supplier turn up without being asked for?** It's taken not to, so a salad is
   peanut-free even if its oil's alternate contains peanut. If kitchens switch whenever the usual
   supplier runs out, a label should hold for every alternate, in batches too.
@@ -43,6 +39,8 @@ The first four can give a dish a label that it shouldn't have.
 6. Every warning comes with a path that really leads from my dish to the cause.
 7. A misspelled name is refused, unless it's a supplier's or nothing refers to it. It never makes a
    dish look safe, except for the misfiled declaration above.
+8. Starting to track a substance, with no declaration and nothing in `asked` changed, never makes
+   any dish free from it.
 
 ## Other rules
 - Labels and warnings describe a dish as it's usually served, with its optional parts and its usual

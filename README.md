@@ -42,10 +42,11 @@ cover the whole menu if there's no `--dish`, and take `--json`. The exit code is
 | Field | What it holds |
 |-|-|
 | `allergens`, `dietary`? | The substances that the kitchen tracks, such as gluten, or meat. |
+| `asked` | The substances that every declaration on file answers for. It may be empty. |
 | `labels`? | For each label, what it's `free_from`, and whether it `allows_traces`?. Traces are a supplier's "may contain", and contact through equipment. |
 | `equipment`? | The names of the shared fryers, grills and so on. |
 | `ingredients` | For each, its `supplier`, the `alternates`? that can be used for one order, and the `declarations`? by supplier. |
-| a declaration | What the product `contains`, what it `may_contain`?, and what's `unknown`?. It's free from the rest. A product with no declaration is undeclared for everything. |
+| a declaration | What the product `contains`, what it `may_contain`?, what's `unknown`?, and what it's `free_from`?. Of the rest, it's free from those in `asked`, and undeclared for the others. A product with no declaration is undeclared for everything. |
 | `recipes` | For each, whether it's `made` `"in_batch"` or `"to_order"`, its `parts` (ingredients or recipes), which of them are `optional`?, the `substitutes`? for each, and its `equipment`?. |
 | `dishes` | The recipes that are on the menu. |
 
@@ -53,8 +54,9 @@ When a supplier changes, change `supplier`. The ingredient is then undeclared un
 supplier's declaration is added. A recipe's equipment touches all of that recipe, so if only the
 patty is grilled, make the patty a recipe of its own.
 
-When you add an allergen or a dietary substance, every declaration on file counts as free from it.
-So list it under `unknown` in each one, until that supplier has answered.
+When you add an allergen or a dietary substance, every product is undeclared for it. Put each
+supplier's answer in that declaration as it comes, and add the substance to `asked` only once they
+have all answered.
 
 ## The library
 
@@ -85,7 +87,11 @@ terms of the kitchen's own records.
 
 - An allergen in any nested ingredient appears on the dish, listed once.
 - An ingredient that's undeclared for a substance costs the dish every label that rules it out, and
-  the dish is warned of it.
+  the dish is warned of it. A product is free from a substance only if its declaration says so, or
+  the substance is in `asked` and the declaration doesn't mention it.
+- If a kitchen starts to track a substance, and changes no ingredient and nothing in `asked`, every
+  dish with an ingredient in it is warned of the substance and has no label that rules it out. No
+  ingredient is offered to a diner who can't have it.
 - Traces are warned of too, and cost the dish the labels that allow none. That covers a
   supplier's "may contain", and whatever may be in anything that shares equipment with the dish. It
   includes other orders' substitutes and alternate suppliers, recipes that are off the menu, and

@@ -51,6 +51,16 @@ test "no dish suits a diner who avoids an allergen that no supplier was asked ab
   expect verdict(kitchen, each(kitchen.dishes), avoiding("mustard")) is :unsuitable(_)
 }
 
+test "an allergen that wasn't asked about is answered for one declaration at a time" {
+  var kitchen = harbor_with(`"allergens": [`, `"allergens": ["mustard", `)
+  kitchen.ingredients["lettuce"].declarations["Greens"].free_from = ["mustard"]
+  expect verdict(kitchen, "salad", avoiding("mustard"))
+    == :with_changes([Change { recipe: "salad", part: "croutons", choices: [:omit] }])
+
+  kitchen.ingredients["croutons"].declarations["Millers"].free_from = ["mustard"]
+  expect verdict(kitchen, "salad", avoiding("mustard")) == :as_served
+}
+
 test "nothing is taken out of a batch, even if its recipe calls it optional" {
   kitchen = harbor_with(`["soy sauce", "oil"]`, `["soy sauce", "oil"], "optional": ["soy sauce"]`)
   expect verdict(kitchen, "tofu bowl", avoiding("gluten")).reasons() == [:in_batch("teriyaki")]

@@ -29,7 +29,8 @@ pub data Ingredient {
   declarations: Map<Text, Declaration> = Map(),
 }
 
-// What a supplier says of its product. The product is free from whatever isn't listed.
+// What a supplier says of its product. The product is free from a substance that isn't listed only
+// if the kitchen's `asked` has it, and is otherwise undeclared for it.
 pub data Declaration {
   contains: List<Text>,  // This has no default, since saying nothing isn't saying "none".
   may_contain: List<Text> = [],

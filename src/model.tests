@@ -82,7 +82,8 @@ fn declared(kitchen: Kitchen, product: (Text, Text), substance: Text) -> Risk? {
     some(each) if each.contains.has(substance) => :contains
     some(each) if each.unknown.has(substance) => :undeclared
     some(each) if each.may_contain.has(substance) => :may_contain
-    some(_) => none
+    some(each) if each.free_from.has(substance) => none
+    some(_) => if kitchen.asked.has(substance) { none } else { :undeclared }
   }
 }
 
@@ -385,19 +386,17 @@ test "advice matches the model, and misses no plate that would suit" (seed: u64)
   }
 }
 
-fn free_from_everything() -> Ingredient {
-  Ingredient {
-    supplier: "Well",
-    declarations: Map.of_pairs([("Well", Declaration { contains: [] })]),
-  }
+fn free_from_everything(kitchen: Kitchen) -> Ingredient {
+  declaration = Declaration { contains: [], free_from: kitchen.allergens + kitchen.dietary }
+  Ingredient { supplier: "Well", declarations: Map.of_pairs([("Well", declaration)]) }
 }
 
 // Does what a kitchen would have to do to get these obstacles out of the way.
 fn without_obstacles(take kitchen: Kitchen, obstacles: [Obstacle]) -> Kitchen {
-  kitchen.ingredients["water"] = free_from_everything()
+  kitchen.ingredients["water"] = free_from_everything(kitchen)
   for obstacle in obstacles {
     match obstacle.reason {
-      :essential(name) => kitchen.ingredients[name] = free_from_everything()
+      :essential(name) => kitchen.ingredients[name] = free_from_everything(kitchen)
       :in_batch(name) => kitchen.recipes[name] = Recipe { made: :in_batch, parts: ["water"] }
       :nothing_left(name) => kitchen.recipes[name].parts.push("water")
       :shared_equipment(name) => for recipe in kitchen.recipes.keys() {

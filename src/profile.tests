@@ -1,4 +1,4 @@
-import ./kitchen { Food }
+import ./kitchen { Declaration, Food }
 import ./menu { UnknownName }
 import ./samples { harbor, harbor_with }
 
@@ -56,6 +56,18 @@ test "a newly tracked allergen is undeclared, and costs no other label" {
   expect salad.causes("mustard")
     == [(:undeclared, served("lettuce")), (:undeclared, served("croutons"))]
   expect salad.labels == ["nut-free", "vegan"]
+}
+
+test "what a declaration lists counts, even if it wasn't asked about" {
+  var kitchen = harbor_with(`"allergens": [`, `"allergens": ["mustard", `)
+  kitchen.ingredients["lettuce"].declarations["Greens"].free_from = ["mustard"]
+  (declaration, risk) = each(
+    (Declaration { contains: ["gluten", "mustard"] }, Risk.contains),
+    (Declaration { contains: ["gluten"], may_contain: ["mustard"] }, Risk.may_contain),
+    (Declaration { contains: ["gluten"], unknown: ["mustard"] }, Risk.undeclared),
+  )
+  kitchen.ingredients["croutons"].declarations["Millers"] = declaration
+  expect of(Menu(kitchen), "salad").causes("mustard") == [(risk, served("croutons"))]
 }
 
 test "an undeclared ingredient in the fryer costs its neighbors their strict labels" {

@@ -377,6 +377,7 @@ pub proof fn no_dish_is_free_from_a_new_substance(
   after: Menu,
   dish: Text,
   ingredient: Text,
+  label: Text,
   substance: Text,
   depth: Int,
 ) {
@@ -384,12 +385,14 @@ pub proof fn no_dish_is_free_from_a_new_substance(
   require is_made_with(after.kitchen, dish, ingredient, depth)
   require not after.kitchen.recipes.has(ingredient)
   claim owns_up_to(after.kitchen, profile.of(after, dish), substance)
-  claim every label in profile.of(after, dish).labels {
-    not rules_out(after.kitchen, label, substance)
+  claim if rules_out(after.kitchen, label, substance) {
+    not profile.of(after, dish).labels.has(label)
   }
 
-  parts_are_reached(after.kitchen, dish, ingredient, depth)
   doubtful_ingredient_is_warned_of(after, dish, ingredient, substance, depth)
+  if rules_out(after.kitchen, label, substance) {
+    no_label_denies_an_ingredient(after, dish, ingredient, label, substance, depth)
+  }
 }
 
 // No ingredient at all is served to a diner who can't have the new substance.

@@ -26,7 +26,11 @@ fn random_ingredient(edit rng: random.Rng) -> Ingredient {
     may_contain = some_of(edit rng, substances, 8).filter(each => not contains.has(each))
     unknown =
       some_of(edit rng, substances, 15).filter(each => not (contains + may_contain).has(each))
-    declarations[supplier] = Declaration { contains, may_contain, unknown }
+    free_from = substances.filter(each => {
+      not (contains + may_contain + unknown).has(each) and rng.below(3) > 0
+    })
+
+    declarations[supplier] = Declaration { contains, may_contain, unknown, free_from }
   }
 
   alternates = some_of(edit rng, suppliers[1..], 5)
@@ -75,7 +79,7 @@ pub fn random_kitchen(edit rng: random.Rng) -> Kitchen {
   Kitchen {
     allergens: ["egg", "soy"],
     dietary: ["meat"],
-    asked: substances,
+    asked: substances.filter(_ => rng.below(4) > 0),
     labels: Map.of_pairs([
       ("egg-free", Diet { free_from: ["egg"] }),
       ("vegan", Diet { free_from: ["egg", "meat"], allows_traces: true }),

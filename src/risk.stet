@@ -27,7 +27,8 @@ fn risk_in_food(kitchen: Kitchen, food: Food, substance: Str) -> Risk? {
   if declaration.contains.has(substance) { return :contains }
   if declaration.unknown.has(substance) { return :undeclared }
   if declaration.may_contain.has(substance) { return :may_contain }
-  none
+  if declaration.free_from.has(substance) or kitchen.asked.has(substance) { return none }
+  :undeclared
 }
 
 // Returns none if this step itself adds none of the substance.
