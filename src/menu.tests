@@ -72,6 +72,12 @@ test "a name with two meanings is refused" {
   expect refusal(`["beef"]`, `["beef", "beef"]`) == `"beef" is listed twice in the parts of "patty"`
 }
 
+test "a declaration under a name that the ingredient doesn't list is refused" {
+  filed = `"Millers": {"contains": ["gluten"]}`
+  expect refusal(filed, filed + `, "Miller's": {"contains": ["gluten", "tree nuts"]}`)
+    == `"Miller's", in the declarations of "croutons", isn't its supplier, an alternate or listed under "former"`
+}
+
 test "a recipe or a label that says nothing is refused" {
   expect refusal(`["beef"]`, `[]`) == `nothing is listed in the parts of "patty"`
   expect refusal(`["tree nuts"]`, `[]`) == `nothing is listed in the label "nut-free"`
