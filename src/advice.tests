@@ -36,7 +36,7 @@ test "a substitute that trades one allergen for another isn't offered" {
 }
 
 test "an undeclared alternate isn't offered" {
-  kitchen = harbor_with(`["Free Bakery"]`, `["Corner Shop"]`)
+  kitchen = harbor_with(`["Free Bakery"]`, `["Corner Shop"], "former": ["Free Bakery"]`)
   expect verdict(kitchen, "burger", avoiding("gluten")) is :with_changes(changes)
     and changes[0].choices == [:serve(Food { name: "lettuce" })]
 }

@@ -104,7 +104,8 @@ pub fn Menu.check_dish(self, name: Str) {
 fn check_ingredient(name: Str, ingredient: Ingredient, kitchen: Kitchen) {
   claim if succeeds { declares_what_is_tracked(kitchen, ingredient) }
 
-  check_distinct([ingredient.supplier] + ingredient.alternates, "the suppliers of \"{name}\"")
+  suppliers = [ingredient.supplier] + ingredient.alternates + ingredient.former
+  check_distinct(suppliers, "the suppliers of \"{name}\"")
   for supplier, declaration in ingredient.declarations {
     listed =
       declaration.contains + declaration.may_contain + declaration.unknown + declaration.free_from

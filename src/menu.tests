@@ -3,11 +3,12 @@ import ./profile
 import ./random_kitchens { random_kitchen }
 import ./samples { asked_json, harbor, harbor_json, harbor_with }
 
-fn refusal(piece: Str, replacement: Str) -> Text {
-  kitchen = harbor_with(piece, replacement)
+fn refusal_of(kitchen: Kitchen) -> Text {
   _ = Menu.new(kitchen) catch mistake { return "{mistake}" }
   "accepted"
 }
+
+fn refusal(piece: Str, replacement: Str) -> Text { refusal_of(harbor_with(piece, replacement)) }
 
 test "a recipe is ordered after its parts and its substitutes" {
   order = Menu.new(harbor()).recipe_order
@@ -70,6 +71,14 @@ test "a name with two meanings is refused" {
   expect refusal(`["Kura"]`, `["Golden Wok"]`)
     == `"Golden Wok" is listed twice in the suppliers of "soy sauce"`
   expect refusal(`["beef"]`, `["beef", "beef"]`) == `"beef" is listed twice in the parts of "patty"`
+}
+
+test "a former supplier can't also be the present one or an alternate, or be listed twice" {
+  name = each("Crust", "Free Bakery", "Millers")
+  var kitchen = harbor()
+  kitchen.ingredients["bun"].supplier = "Crust"
+  kitchen.ingredients["bun"].former = ["Millers", name]
+  expect refusal_of(kitchen) == "\"{name}\" is listed twice in the suppliers of \"bun\""
 }
 
 test "a declaration under a name that the ingredient doesn't list is refused" {

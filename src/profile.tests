@@ -41,7 +41,10 @@ test "an undeclared ingredient supports no label, even one that allows traces" {
 }
 
 test "a new supplier doesn't inherit the old one's declaration" {
-  kitchen = harbor_with(`"lettuce": {"supplier": "Greens"`, `"lettuce": {"supplier": "Metro"`)
+  kitchen = harbor_with(
+    `"lettuce": {"supplier": "Greens"`,
+    `"lettuce": {"supplier": "Metro", "former": ["Greens"]`,
+  )
   expect of(Menu(harbor()), "salad").labels == ["nut-free", "vegan"]
   expect of(Menu(kitchen), "salad").labels == []
 }

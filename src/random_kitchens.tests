@@ -16,7 +16,7 @@ fn shuffled(edit rng: random.Rng, take names: List<Text>) -> List<Text> {
   names
 }
 
-// A supplier that's neither the usual one nor an alternate may still have a declaration on file.
+// Any supplier may have a declaration on file, including a former one.
 fn random_ingredient(edit rng: random.Rng) -> Ingredient {
   suppliers = shuffled(edit rng, ["North", "South", "East", "West"])
   var declarations = Map<Text, Declaration>()
@@ -34,7 +34,8 @@ fn random_ingredient(edit rng: random.Rng) -> Ingredient {
   }
 
   alternates = some_of(edit rng, suppliers[1..], 5)
-  Ingredient { supplier: suppliers[0], alternates, declarations }
+  former = suppliers[1..].filter(each => not alternates.has(each))
+  Ingredient { supplier: suppliers[0], alternates, former, declarations }
 }
 
 fn random_recipe(edit rng: random.Rng, foods: [Text], is_flat: Bool) -> Recipe {

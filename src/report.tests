@@ -3,7 +3,7 @@ import ./advice { Adviser, Choice, Needs, Reason }
 import ./menu { Menu }
 import ./profile { Cause }
 import ./random_kitchens { random_kitchen, random_needs }
-import ./samples { harbor_with }
+import ./samples { harbor, harbor_with }
 
 fn fries_text(kitchen: Kitchen) -> Text {
   profile_text(kitchen, profile.of(Menu(kitchen), "fries"))
@@ -49,6 +49,18 @@ test "a recipe with nothing left says so" {
         contains gluten: salad > croutons (Millers)
 
     """
+}
+
+test "a former supplier's declaration is kept, and isn't used" {
+  var kitchen = harbor()
+  kitchen.ingredients["bun"].supplier = "Crust"
+  kitchen.ingredients["bun"].former = ["Millers"]
+  expect profile_text(kitchen, profile.of(Menu(kitchen), "burger")).starts_with("""
+    burger
+      labels: none
+      undeclared for gluten
+        burger > bun (Crust)
+    """)
 }
 
 test "a name can't forge a line" {
