@@ -14,7 +14,7 @@ pub type Menu {
   claim every dish in @kitchen.dishes { @kitchen.recipes.has(dish) }
   claim every _, label in @kitchen.labels { are_tracked(@kitchen, label.free_from) }
   claim every _, ingredient in @kitchen.ingredients {
-    declares_what_is_tracked(@kitchen, ingredient)
+    declares_what_is_tracked(@kitchen, ingredient) and names_its_suppliers(ingredient)
   }
   claim every _, recipe in @kitchen.recipes { names_what_exists(@kitchen, recipe) }
   claim has_no_empty_recipe(@kitchen)
@@ -30,6 +30,16 @@ pub spec fn declares_what_is_tracked(kitchen: Kitchen, ingredient: Ingredient) -
       and are_tracked(kitchen, declaration.unknown)
       and are_tracked(kitchen, declaration.free_from)
   }
+}
+
+// Whether each declaration is from a supplier that's named, and no former one is still in use.
+pub spec fn names_its_suppliers(ingredient: Ingredient) -> Bool {
+  every name, _ in ingredient.declarations {
+    name == ingredient.supplier or ingredient.alternates.has(name) or ingredient.former.has(name)
+  }
+    and every name in ingredient.former {
+      name != ingredient.supplier and not ingredient.alternates.has(name)
+    }
 }
 
 pub spec fn are_foods(kitchen: Kitchen, names: [Text]) -> Bool {
@@ -102,7 +112,9 @@ pub fn Menu.check_dish(self, name: Str) {
 }
 
 fn check_ingredient(name: Str, ingredient: Ingredient, kitchen: Kitchen) {
-  claim if succeeds { declares_what_is_tracked(kitchen, ingredient) }
+  claim if succeeds {
+    declares_what_is_tracked(kitchen, ingredient) and names_its_suppliers(ingredient)
+  }
 
   suppliers = [ingredient.supplier] + ingredient.alternates + ingredient.former
   check_distinct(suppliers, "the suppliers of \"{name}\"")

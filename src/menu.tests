@@ -1,4 +1,5 @@
 import random
+import ./kitchen { Declaration }
 import ./profile
 import ./random_kitchens { random_kitchen }
 import ./samples { asked_json, harbor, harbor_json, harbor_with }
@@ -110,8 +111,8 @@ test "JSON that could hide something is refused" {
   expect parse(harbor_json.replace(piece, replacement)) fails json.Error { .. }
 }
 
-// Adds a letter to one name or field. That's accepted for a supplier, whose product is then
-// undeclared, and for a name that nothing else refers to.
+// Adds a letter to one name or field. That's accepted for a name that nothing else refers to, such
+// as a supplier with no declaration.
 test "no misspelling makes a dish look safer" (seed: u64) {
   var rng = random.new(seed)
   meant = Menu(random_kitchen(edit rng))
@@ -131,6 +132,21 @@ test "no misspelling makes a dish look safer" (seed: u64) {
         (name, _) => after.dietary.has(name) or after.dietary.has("{name}x")
       )
       expect after.labels.all(label => before.labels.has(label.trim_suffix("x")))
+    }
+  }
+}
+
+// The old declaration is still there, so this mistake would otherwise leave no trace.
+test "a new declaration under any supplier's misspelled name is refused" (seed: u64) {
+  var rng = random.new(seed)
+  meant = random_kitchen(edit rng)
+  for name, ingredient in meant.ingredients {
+    for supplier in [ingredient.supplier] + ingredient.alternates + ingredient.former {
+      for typed in ["{supplier}x", "{supplier} ", supplier.lower_ascii(), ""] {
+        var kitchen = copy meant
+        kitchen.ingredients[name].declarations[typed] = Declaration { contains: ["egg"] }
+        expect Menu.new(kitchen) fails :unknown(_, _, _)
+      }
     }
   }
 }

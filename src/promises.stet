@@ -128,6 +128,28 @@ pub proof fn nested_allergen_appears(
   parts_are_reached(menu.kitchen, dish, ingredient, depth)
 }
 
+// Whatever name a declaration is filed under, it counts unless the kitchen has set that name aside.
+pub proof fn no_declaration_is_overlooked(
+  menu: Menu,
+  dish: Text,
+  name: Text,
+  supplier: Text,
+  allergen: Text,
+  depth: Int,
+) {
+  require menu.kitchen.dishes.has(dish), menu.kitchen.allergens.has(allergen)
+  require is_made_with(menu.kitchen, dish, name, depth), not menu.kitchen.recipes.has(name)
+  require menu.kitchen.ingredients.get(name) is some(ingredient)
+    and not ingredient.alternates.has(supplier)
+    and not ingredient.former.has(supplier)
+    and ingredient.declarations.get(supplier) is some(declaration)
+    and declaration.contains.has(allergen)
+  claim profile.of(menu, dish).allergens.get(allergen) is some(warning)
+    and warning.risk is :contains
+
+  nested_allergen_appears(menu, dish, name, allergen, depth)
+}
+
 pub proof fn no_label_denies_an_ingredient(
   menu: Menu,
   dish: Text,
