@@ -1,16 +1,13 @@
 # Notes
 
 ## Open questions about the spec
-The first three can give a dish a label that it shouldn't have.
+The first two can give a dish a label that it shouldn't have.
 
 - **May an alternate supplier turn up without being asked for?** It's taken not to, so a salad is
   peanut-free even if its oil's alternate contains peanut. If kitchens switch whenever the usual
   supplier runs out, a label should hold for every alternate, in batches too.
 - **What do a batch's substitutes mean?** Nothing, so a pesto is peanut-free even if peanuts are a
   substitute for its seeds. They could be refused, or counted as possibly in the batch.
-- **Is a declaration from some other supplier a mistake?** It's kept and ignored, as a former
-  supplier's would be. So if a new one is filed under "Miller's", the old one under "Millers" stays
-  in force. Refusing it would mean deleting a declaration whenever its supplier is dropped.
 - **Does shared equipment cost a dish its labels?** The spec doesn't say, and kitchens differ. It
   does, unless that label's definition says `allows_traces`. What a diner asks to avoid is always
   avoided in traces too.
@@ -37,8 +34,8 @@ The first three can give a dish a label that it shouldn't have.
 5. If I take what the kitchen offers me, whichever choices I make, my plate meets my needs and
    isn't empty.
 6. Every warning comes with a path that really leads from my dish to the cause.
-7. A misspelled name is refused, unless it's a supplier's or nothing refers to it. It never makes a
-   dish look safe, except for the misfiled declaration above.
+7. Every declaration on file belongs to a supplier that its ingredient names. A misspelled name is
+   refused unless nothing refers to it, and never makes a dish look safe, even if it's a supplier's.
 8. Starting to track a substance, with no declaration and nothing in `asked` changed, never makes
    any dish free from it.
 
@@ -69,5 +66,6 @@ The first three can give a dish a label that it shouldn't have.
 - Names are compared exactly, including case, and substances don't imply each other. A product with
   wheat has to list gluten too.
 - A kitchen is refused, at its first mistake, for an unknown field or name, a name that's repeated
-  (even across one declaration's lists), an empty recipe or label, or a recipe that contains itself,
-  even as a substitute. A supplier with no declaration isn't a mistake.
+  (even across one declaration's lists, or one ingredient's suppliers), an empty recipe or label, or
+  a recipe that contains itself, even as a substitute. A supplier with no declaration isn't a
+  mistake.

@@ -45,14 +45,17 @@ cover the whole menu if there's no `--dish`, and take `--json`. The exit code is
 | `asked` | The substances that every declaration on file answers for. It may be empty. |
 | `labels`? | For each label, what it's `free_from`, and whether it `allows_traces`?. Traces are a supplier's "may contain", and contact through equipment. |
 | `equipment`? | The names of the shared fryers, grills and so on. |
-| `ingredients` | For each, its `supplier`, the `alternates`? that can be used for one order, and the `declarations`? by supplier. |
+| `ingredients` | For each, its `supplier`, the `alternates`? that can be used for one order, its `former`? suppliers, and the `declarations`? by supplier, each under one of those names. |
 | a declaration | What the product `contains`, what it `may_contain`?, what's `unknown`?, and what it's `free_from`?. Of the rest, it's free from those in `asked`, and undeclared for the others. A product with no declaration is undeclared for everything. |
 | `recipes` | For each, whether it's `made` `"in_batch"` or `"to_order"`, its `parts` (ingredients or recipes), which of them are `optional`?, the `substitutes`? for each, and its `equipment`?. |
 | `dishes` | The recipes that are on the menu. |
 
-When a supplier changes, change `supplier`. The ingredient is then undeclared until the new
-supplier's declaration is added. A recipe's equipment touches all of that recipe, so if only the
-patty is grilled, make the patty a recipe of its own.
+When a supplier changes, change `supplier`, and list the old one under `former`, where its
+declaration is kept and never used. The ingredient is undeclared until the new supplier's
+declaration is added.
+
+A recipe's equipment touches all of that recipe, so if only the patty is grilled, make the patty a
+recipe of its own.
 
 When you add an allergen or a dietary substance, every product is undeclared for it. Put each
 supplier's answer in that declaration as it comes, and add the substance to `asked` only once they
@@ -122,6 +125,8 @@ terms of the kitchen's own records.
 
 - No kitchen is accepted that has an empty recipe, or that refers to a dish, a part, a substitute, a
   substance or a piece of equipment that it lacks.
+- Every declaration belongs to its ingredient's supplier, an alternate or a former supplier. A
+  former supplier is never also one of the other two.
 - A question is refused exactly when it names a dish, a label or a substance that the kitchen lacks.
 
 The proofs begin at a `Kitchen` value and end at the library's answer, and they're about calls that
@@ -147,8 +152,8 @@ These are tested in other ways:
   names, and a name with a comma or a `>` in it can make the text ambiguous.
 - Reading a kitchen's file, accepting a correct one, and refusing its other mistakes, such as a
   repeated name or a recipe that contains itself.
-- That a misspelling which is accepted, such as a supplier's, adds no label and removes no warning.
-  But a new declaration that's filed under a misspelled supplier leaves the old one in force.
+- That a misspelling which is accepted, such as that of a supplier with no declaration, adds no
+  label and removes no warning.
 - The command's exit codes, including 3 for a full disk or a closed pipe.
 - That every call ends without a panic. The tests include a menu of 1,000 dishes, which takes a few
   seconds, and recipes nested 10,000 deep.

@@ -118,6 +118,13 @@ fn check_ingredient(name: Str, ingredient: Ingredient, kitchen: Kitchen) {
 
   suppliers = [ingredient.supplier] + ingredient.alternates + ingredient.former
   check_distinct(suppliers, "the suppliers of \"{name}\"")
+  check_names(
+    ingredient.declarations.keys(),
+    "the declarations of \"{name}\"",
+    `its supplier, an alternate or listed under "former"`,
+    each => suppliers.has(each),
+  )
+
   for supplier, declaration in ingredient.declarations {
     listed =
       declaration.contains + declaration.may_contain + declaration.unknown + declaration.free_from

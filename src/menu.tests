@@ -74,6 +74,16 @@ test "a name with two meanings is refused" {
   expect refusal(`["beef"]`, `["beef", "beef"]`) == `"beef" is listed twice in the parts of "patty"`
 }
 
+test "a supplier that's dropped has to be listed as former, if its declaration is kept" {
+  var kitchen = harbor()
+  kitchen.ingredients["bun"].supplier = "Crust"
+  expect refusal_of(kitchen)
+    == `"Millers", in the declarations of "bun", isn't its supplier, an alternate or listed under "former"`
+
+  kitchen.ingredients["bun"].former = ["Millers"]
+  expect refusal_of(kitchen) == "accepted"
+}
+
 test "a former supplier can't also be the present one or an alternate, or be listed twice" {
   name = each("Crust", "Free Bakery", "Millers")
   var kitchen = harbor()
