@@ -1,5 +1,5 @@
 import random
-import ./kitchen { Declaration }
+import ./kitchen { Declaration, Ingredient }
 import ./profile
 import ./random_kitchens { random_kitchen }
 import ./samples { asked_json, harbor, harbor_json, harbor_with }
@@ -96,6 +96,19 @@ test "a declaration under a name that the ingredient doesn't list is refused" {
   filed = `"Millers": {"contains": ["gluten"]}`
   expect refusal(filed, filed + `, "Miller's": {"contains": ["gluten", "tree nuts"]}`)
     == `"Miller's", in the declarations of "croutons", isn't its supplier, an alternate or listed under "former"`
+}
+
+test "a batch that lists a substitute is refused" {
+  var kitchen = harbor()
+  kitchen.ingredients["walnut oil"] = Ingredient {
+    supplier: "Metro",
+    declarations: Map.of_pairs([("Metro", Declaration { contains: ["tree nuts"] })]),
+  }
+
+  kitchen.recipes["mayonnaise"].substitutes["oil"] = ["walnut oil"]
+  expect refusal_of(kitchen)
+    == `"mayonnaise" is made in a batch, so it can't have substitutes: `
+      + "each version of a batch needs a recipe of its own"
 }
 
 test "a recipe or a label that says nothing is refused" {
