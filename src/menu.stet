@@ -2,7 +2,7 @@
 // hide an allergen or a shared fryer.
 import graph
 import json
-import ./kitchen { Ingredient, Kitchen, Recipe }
+import ./kitchen { Food, Ingredient, Kitchen, Recipe }
 
 // A kitchen whose names all refer to something, and whose recipes don't contain themselves.
 pub type Menu {
@@ -17,6 +17,7 @@ pub type Menu {
     declares_what_is_tracked(@kitchen, ingredient) and names_its_suppliers(ingredient)
   }
   claim every _, recipe in @kitchen.recipes { names_what_exists(@kitchen, recipe) }
+  claim every _, recipe in @kitchen.recipes { ignores_no_substitute(@kitchen, recipe) }
   claim has_no_empty_recipe(@kitchen)
 
 pub spec fn are_tracked(kitchen: Kitchen, names: [Text]) -> Bool {
@@ -53,6 +54,13 @@ pub spec fn names_what_exists(kitchen: Kitchen, recipe: Recipe) -> Bool {
       recipe.parts.has(part) and are_foods(kitchen, names)
     }
     and every name in recipe.equipment { kitchen.equipment.has(name) }
+}
+
+// Whether each substitute that's listed is one that the trails and the advice take into account.
+pub spec fn ignores_no_substitute(kitchen: Kitchen, recipe: Recipe) -> Bool {
+  every part, names in recipe.substitutes {
+    every name in names { kitchen.allows(recipe, part, Food { name }) }
+  }
 }
 
 pub spec fn has_no_empty_recipe(kitchen: Kitchen) -> Bool {
@@ -134,7 +142,9 @@ fn check_ingredient(name: Str, ingredient: Ingredient, kitchen: Kitchen) {
 
 fn check_recipe(name: Str, recipe: Recipe, kitchen: Kitchen) {
   claim if succeeds {
-    not recipe.parts.is_empty() and names_what_exists(kitchen, recipe)
+    not recipe.parts.is_empty()
+      and names_what_exists(kitchen, recipe)
+      and ignores_no_substitute(kitchen, recipe)
   }
 
   // A recipe with no parts would earn every label.
