@@ -1,13 +1,11 @@
 # Notes
 
 ## Open questions about the spec
-The first two can give a dish a label that it shouldn't have.
+The first can give a dish a label that it shouldn't have.
 
 - **May an alternate supplier turn up without being asked for?** It's taken not to, so a salad is
   peanut-free even if its oil's alternate contains peanut. If kitchens switch whenever the usual
   supplier runs out, a label should hold for every alternate, in batches too.
-- **What do a batch's substitutes mean?** Nothing, so a pesto is peanut-free even if peanuts are a
-  substitute for its seeds. They could be refused, or counted as possibly in the batch.
 - **Does shared equipment cost a dish its labels?** The spec doesn't say, and kitchens differ. It
   does, unless that label's definition says `allows_traces`. What a diner asks to avoid is always
   avoided in traces too.
@@ -51,8 +49,9 @@ The first two can give a dish a label that it shouldn't have.
 - Equipment carries every recipe that uses it, on the menu or not, with all that any order could
   substitute. That includes other orders of the same dish, so no change cleans it.
 - Parts that only share a plate don't pass anything to each other's equipment.
-- A batch's `optional` and `substitutes` are accepted and have no effect, and it's always made from
-  the usual suppliers. A whole batch can be left off or replaced by the recipe that serves it.
+- A batch that lists any substitute is refused, though an empty list isn't. Its `optional` is
+  accepted and has no effect, and it's always made from the usual suppliers. A whole batch can be
+  left off or replaced by the recipe that serves it.
 - A recipe that's made to order can't be changed where it's inside a batch. Its substitutes still
   count toward that batch's equipment, which errs on the safe side.
 - A substitute brings its own alternate suppliers, but not the substitutes that other recipes have

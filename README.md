@@ -55,7 +55,7 @@ declaration is kept and never used. The ingredient is undeclared until the new s
 declaration is added.
 
 A recipe's equipment touches all of that recipe, so if only the patty is grilled, make the patty a
-recipe of its own.
+recipe of its own. A batch can't have substitutes, so each version of one needs its own recipe too.
 
 When you add an allergen or a dietary substance, every product is undeclared for it. Put each
 supplier's answer in that declaration as it comes, and add the substance to `asked` only once they
@@ -121,10 +121,11 @@ terms of the kitchen's own records.
 - Each obstacle has the most serious risk that the batch, equipment, ingredient or recipe it names
   brings the diner.
 
-**Names**
+**Names and records**
 
 - No kitchen is accepted that has an empty recipe, or that refers to a dish, a part, a substitute, a
   substance or a piece of equipment that it lacks.
+- No kitchen is accepted in which a batch has a substitute for one of its parts.
 - Every declaration belongs to its ingredient's supplier, an alternate or a former supplier. A
   former supplier is never also one of the other two.
 - A question is refused exactly when it names a dish, a label or a substance that the kitchen lacks.

@@ -76,6 +76,11 @@ test "a whole batch can be left off" {
     and changes[0] == Change { recipe: "burger", part: "mayonnaise", choices: [:omit] }
 }
 
+test "a batch's optional part changes no advice" {
+  kitchen = harbor_with(`["egg", "oil"]`, `["egg", "oil"], "optional": ["egg"]`)
+  expect verdict(kitchen, "burger", avoiding("egg")) == verdict(harbor(), "burger", avoiding("egg"))
+}
+
 test "leaving a part out doesn't clean the fryer of other orders" {
   kitchen = harbor_with(`["cod", "batter"]`, `["cod", "batter"], "optional": ["batter"]`)
   expect verdict(kitchen, "fish and chips", avoiding("gluten")).reasons()

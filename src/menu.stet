@@ -73,6 +73,7 @@ pub type Mistake =
   | repeated(name: Text, place: Text)
   | empty(place: Text)
   | cycle(recipes: List<Text>)
+  | batch_with_substitutes(recipe: Text)
 
 pub Mistake is Shown {
   fn text(self) -> Text {
@@ -81,6 +82,8 @@ pub Mistake is Shown {
       :repeated(name, place) => "\"{name}\" is listed twice in {place}"
       :empty(place) => "nothing is listed in {place}"
       :cycle(recipes) => "a recipe contains itself: {recipes.join(" > ")}"
+      :batch_with_substitutes(recipe) => "\"{recipe}\" is made in a batch, so it can't have "
+        + "substitutes: each version of a batch needs a recipe of its own"
     }
   }
 }
@@ -149,6 +152,11 @@ fn check_recipe(name: Str, recipe: Recipe, kitchen: Kitchen) {
 
   // A recipe with no parts would earn every label.
   if recipe.parts.is_empty() { fail Mistake.empty("the parts of \"{name}\"") }
+
+  // Nothing would say which version of the batch a diner gets.
+  if recipe.made is :in_batch and recipe.substitutes.any((_, names) => not names.is_empty()) {
+    fail Mistake.batch_with_substitutes(name)
+  }
 
   check_foods(recipe.parts, "the parts of \"{name}\"", kitchen)
   check_parts(recipe.optional, "the optional parts of \"{name}\"", recipe)

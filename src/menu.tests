@@ -111,6 +111,10 @@ test "a batch that lists a substitute is refused" {
       + "each version of a batch needs a recipe of its own"
 }
 
+test "a batch may have an empty list of substitutes" {
+  expect refusal(`["egg", "oil"]`, `["egg", "oil"], "substitutes": {"oil": []}`) == "accepted"
+}
+
 test "a recipe or a label that says nothing is refused" {
   expect refusal(`["beef"]`, `[]`) == `nothing is listed in the parts of "patty"`
   expect refusal(`["tree nuts"]`, `[]`) == `nothing is listed in the label "nut-free"`

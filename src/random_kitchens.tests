@@ -1,7 +1,7 @@
 // Small random kitchens and diners, for the tests of every module.
 import random
 import ./advice { Needs }
-import ./kitchen { Declaration, Diet, Ingredient, Kitchen, Recipe }
+import ./kitchen { Declaration, Diet, Ingredient, Kitchen, Made, Recipe }
 
 const substances: List<Text> = ["egg", "soy", "meat"]
 const equipment: List<Text> = ["fryer", "grill", "wok"]
@@ -39,16 +39,17 @@ fn random_ingredient(edit rng: random.Rng) -> Ingredient {
 }
 
 fn random_recipe(edit rng: random.Rng, foods: [Text], is_flat: Bool) -> Recipe {
+  made: Made = if rng.below(4) == 0 { :in_batch } else { :to_order }
   var parts = shuffled(edit rng, foods)
   parts.truncate(if is_flat { 1 } else { 1 + rng.below(3) })
   var substitutes = Map<Text, List<Text>>()
   for part in parts {
     others = shuffled(edit rng, foods.filter(each => each != part))
-    substitutes[part] = some_of(edit rng, others, 8)
+    substitutes[part] = if made is :in_batch { [] } else { some_of(edit rng, others, 8) }
   }
 
   Recipe {
-    made: if rng.below(4) == 0 { :in_batch } else { :to_order },
+    made,
     parts,
     optional: some_of(edit rng, parts, 2),
     substitutes,
