@@ -165,3 +165,15 @@ test "a shared fryer doesn't hide that nothing would be left" {
     and obstacles.map(obstacle => (obstacle.risk, obstacle.reason))
       == [(:contains, :nothing_left("fries")), (:contact, :shared_equipment("fryer"))]
 }
+
+test "an obstacle's contact is chosen among all that the diner can't have in traces" {
+  kitchen = harbor_with(`["fish"]`, `["fish"], "may_contain": ["sesame"]`)
+  (needs, substance, source) = each(
+    (Needs { avoid: ["sesame", "gluten"] }, "gluten", "flour"),
+    (Needs { avoid: ["sesame"], labels: ["gluten-free"] }, "gluten", "flour"),
+    (Needs { avoid: ["sesame"], labels: ["vegan"] }, "sesame", "cod"),
+  )
+  expect verdict(kitchen, "fries", needs) is :unsuitable([obstacle])
+    and obstacle.substance == substance
+    and obstacle.path.last() == :contact(Food { name: source })
+}

@@ -122,6 +122,27 @@ test "advise prints each dish's changes, or its obstacles" with scenarios {
   })
 }
 
+test "a contact is the ingredient that contains it, or else one that may" with scenarios {
+  flour = `"flour": {"supplier": "Metro", "declarations": {"Metro": {"contains": ["gluten"]}}}`
+  (replacement, source) =
+    each((flour, "batter > flour (Metro)"), (`"flour": {"supplier": "Metro"}`, "cod (Quayside)"))
+  doubtful_cod = harbor_json.replace(`["fish"]`, `["fish"], "may_contain": ["gluten"]`)
+  path = "fries > [fryer] > fried cod > {source}"
+  with_tool(() => {
+    write_file("kitchen.json", doubtful_cod.replace(flour, replacement))
+    warnings =
+      run_command("labels kitchen.json --dish fries").stdout.lines().map(line => Text(line))
+    expect warnings[2].starts_with("  possible contact with gluten")
+    expect warnings[3] == "    {path}"
+    expect run_command("advise kitchen.json --avoid gluten --dish fries").stdout == """
+      fries: not suitable
+        the fryer is shared with other orders
+          possible contact with gluten: {path}
+
+      """
+  })
+}
+
 test "advise prints JSON" with scenarios {
   expected = `[{"dish":"salad","verdict":`
     + `{"with_changes":[{"recipe":"salad","part":"croutons","choices":["omit"]}]}}]`
