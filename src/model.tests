@@ -130,8 +130,8 @@ fn links(kitchen: Kitchen, from: Step) -> List<Step> {
 
 // Returns how long the shortest path to each step is. It goes down every path, depth first, for as
 // long as that's the shortest so far.
-fn shortest_sizes(kitchen: Kitchen, dish: Text) -> Map<Step, Int> {
-  var sizes = Map<Step, Int>(), waiting: List<(Step, Int)> = [(:part(Food { name: dish }), 1)]
+fn shortest_sizes(kitchen: Kitchen, start: Step) -> Map<Step, Int> {
+  var sizes = Map<Step, Int>(), waiting: List<(Step, Int)> = [(start, 1)]
   while waiting.pop() is some((step, size)) {
     if sizes.get(step) is some(best) and best <= size { continue }
     sizes[step] = size
@@ -156,8 +156,27 @@ fn risk_of_step(kitchen: Kitchen, step: Step, substance: Text) -> Risk? {
   if step is :part(_) { risk } else if risk is :undeclared { :undeclared_contact } else { :contact }
 }
 
+// Of these contacts, each with a substance, returns those that could be shown: the nearest that
+// contain it, or else the nearest that may, or else the nearest that are undeclared.
+fn best_contacts(
+  kitchen: Kitchen,
+  contacts: [(Step, Text)],
+  sizes: Map<Step, Int>,
+) -> List<(Step, Text)> {
+  for wanted in [Risk.contains, Risk.may_contain, Risk.undeclared] {
+    found = contacts.filter(((step, substance)) => {
+      step is :contact(food) and risk_of_step(kitchen, :part(food), substance) == wanted
+    })
+
+    nearest = found.map(each => sizes[each.0]).min() else continue
+    return found.filter(each => sizes[each.0] == nearest)
+  }
+
+  []
+}
+
 fn check_causes(kitchen: Kitchen, dish: Text, substance: Text, causes: [Cause]) {
-  sizes = shortest_sizes(kitchen, dish)
+  sizes = shortest_sizes(kitchen, :part(Food { name: dish }))
   for cause in causes {
     check_path(kitchen, dish, cause.path)
     expect risk_of_step(kitchen, end_of(cause.path), substance) == cause.risk
@@ -175,8 +194,8 @@ fn check_causes(kitchen: Kitchen, dish: Text, substance: Text, causes: [Cause]) 
 
     shown = causes.filter(cause => cause.risk == risk).map(cause => end_of(cause.path))
     if risk is :contact | :undeclared_contact {
-      expect sources.has(shown[0])
-      expect shown.map(step => sizes[step]) == [sources.map(step => sizes[step]).sorted()[0]]
+      best = best_contacts(kitchen, sources.map(step => (step, substance)), sizes)
+      expect shown is [contact] and best.has((contact, substance))
       expected_risks.push(risk)
       break
     }
@@ -357,6 +376,16 @@ fn check_obstacle(kitchen: Kitchen, dish: Text, obstacle: Obstacle, needs: Needs
   found = breaches(kitchen, plate, needs)
   expect found.has((obstacle.substance, obstacle.risk))
   expect obstacle.risk == by_seriousness.first_where(risk => found.any(each => each.1 == risk))
+
+  if obstacle.risk is :contact | :undeclared_contact {
+    sizes = shortest_sizes(kitchen, culprit)
+    substances = diets_of(kitchen, needs)
+      .filter(diet => not diet.allows_traces)
+      .flat_map(diet => diet.free_from)
+    contacts = sizes.keys().flat_map(step => substances.map(substance => (step, substance)))
+    expect best_contacts(kitchen, contacts, sizes).has((end_of(obstacle.path), obstacle.substance))
+    expect obstacle.path.find(culprit) == obstacle.path.size - sizes[end_of(obstacle.path)]
+  }
 }
 
 fn check_obstacles(kitchen: Kitchen, dish: Text, obstacles: [Obstacle], needs: Needs) {

@@ -15,7 +15,7 @@ pub spec fn is_forbidden(diets: [Diet], substance: Str, risk: Risk) -> Bool {
 }
 
 // Whether the obstacle's path ends at a risk that the diner can't take, and nothing that can get
-// into `start` brings them a more serious one.
+// into `start` brings them a more serious one, or is a contact that ranks before it.
 pub spec fn has_worst_risk(
   kitchen: Kitchen,
   diets: [Diet],
@@ -32,6 +32,9 @@ pub spec fn has_worst_risk(
             and risk_at(kitchen, step, substance) is some(risk)
             and is_forbidden(diets, substance, risk) {
           Int(obstacle.risk) <= Int(risk)
+            and (not obstacle.risk.is_contact
+              or contact_rank(kitchen, end, obstacle.substance)
+                <= contact_rank(kitchen, step, substance))
         }
       }
     }

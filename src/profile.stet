@@ -4,7 +4,7 @@ part proofs/profile
 import json { Json }
 import ./kitchen { Food, Kitchen }
 import ./menu { Menu }
-import ./risk { Risk, breaks, meets, risk_at }
+import ./risk { Risk, breaks, contact_rank, meets, risk_at }
 import ./trail { Step, Trail, follow, has_no_shorter_path, is_path, reaches, served }
 
 pub data Profile {
@@ -93,12 +93,15 @@ pub spec fn hides_no_contact(
   }
 }
 
-// Whether no foreign contact is more serious than the cause, or else as serious and nearer.
+// Whether no foreign contact ranks before the cause, or else ranks the same and is nearer.
 pub spec fn is_nearest_contact(kitchen: Kitchen, dish: Step, substance: Str, cause: Cause) -> Bool {
+  end = cause.path.last() else return false
+  rank = contact_rank(kitchen, end, substance)
   every step: Step {
-    if is_foreign(kitchen, dish, step) and risk_at(kitchen, step, substance) is some(risk) {
-      Int(cause.risk) < Int(risk)
-        or (cause.risk == risk and has_no_shorter_path(kitchen, dish, step, cause.path.size))
+    if is_foreign(kitchen, dish, step) and risk_at(kitchen, step, substance) is not none {
+      rank < contact_rank(kitchen, step, substance)
+        or (rank == contact_rank(kitchen, step, substance)
+          and has_no_shorter_path(kitchen, dish, step, cause.path.size))
     }
   }
 }
@@ -109,7 +112,8 @@ pub spec fn is_explained(kitchen: Kitchen, dish: Step, substance: Str, warning: 
     and hides_no_contact(kitchen, dish, substance, warning)
     and every cause in warning.causes {
       if cause.risk.is_contact {
-        cause.path.last() is some(end)
+        warning.risk is not :contains
+          and cause.path.last() is some(end)
           and is_foreign(kitchen, dish, end)
           and is_nearest_contact(kitchen, dish, substance, cause)
       }

@@ -43,6 +43,17 @@ pub fn risk_at(kitchen: Kitchen, step: Step, substance: Str) -> Risk? {
   }
 }
 
+// The contact that's shown is one with the lowest rank.
+pub spec fn contact_rank(kitchen: Kitchen, step: Step, substance: Str) -> Int {
+  :contact(food) = step else return 4
+  match risk_at(kitchen, :part(food), substance) {
+    some(:contains) => 1
+    some(:may_contain) => 2
+    some(:undeclared) => 3
+    else => 4
+  }
+}
+
 pub fn is_tolerated(risk: Risk, diet: Diet) -> Bool { diet.allows_traces and risk.is_trace }
 
 pub fn breaks(kitchen: Kitchen, step: Step, diet: Diet) -> Bool {

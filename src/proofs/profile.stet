@@ -9,7 +9,8 @@ proof fn first_contact_is_nearest(
   cause: Cause,
 ) {
   require every position in 0..trail.steps.size { is_found(trail, substance, position, findings) }
-  require is_first_contact(findings, first), cause.risk == first.risk
+  require is_first_contact(findings, first), is_real(trail, substance, first), first.risk.is_contact
+  require cause.path.last() == trail.steps.key_at(first.position)
   require every later in first.position..trail.steps.size {
     has_no_shorter_path(trail.kitchen, trail.start, trail.steps.key_at(later), cause.path.size)
   }
