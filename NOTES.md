@@ -17,9 +17,8 @@ The first can give a dish a label that it shouldn't have.
 - **May a recipe inside a dish be emptied?** Not unless it's optional itself. A burger whose
   "toppings" are all optional and all dairy is unsuitable for someone who avoids milk, though it
   could be served with none.
-- **Is one contact enough?** Only the nearest is shown. So a neighbor that "may contain" peanut can
-  stand for a satay in the same fryer, and a second shared fryer isn't named. One contact for each
-  piece of equipment would say more, at greater length.
+- **Is one contact enough?** Only one is shown, so a second shared fryer isn't named. One contact
+  for each piece of equipment would say more, at greater length.
 - **Should other Stet projects be able to add the library?** Today a caller has to be saved in src/,
   and `stet add` refuses the folder. Making it a package would move the modules and the command.
 
@@ -36,6 +35,8 @@ The first can give a dish a label that it shouldn't have.
    refused unless nothing refers to it, and never makes a dish look safe, even if it's a supplier's.
 8. Starting to track a substance, with no declaration and nothing in `asked` changed, never makes
    any dish free from it.
+9. When a warning shows a contact, and the equipment carries an outside ingredient that contains the
+   substance, the contact is such an ingredient.
 
 ## Other rules
 - Labels and warnings describe a dish as it's usually served, with its optional parts and its usual
@@ -44,8 +45,8 @@ The first can give a dish a label that it shouldn't have.
   `may_contain`, `contact` and `undeclared_contact`. The last three are traces.
 - If a dish contains a substance, the warning names each ingredient that does, and nothing less
   serious. Otherwise it names each doubtful ingredient of the dish, and one contact: the nearest
-  that's declared, or else the nearest that isn't. A product that's in the dish already doesn't
-  count as a contact. Each gets one shortest path.
+  ingredient that contains it, or else the nearest that may, or else the nearest that's undeclared.
+  A product that's in the dish already doesn't count as a contact. Each gets one shortest path.
 - Equipment carries every recipe that uses it, on the menu or not, with all that any order could
   substitute. That includes other orders of the same dish, so no change cleans it.
 - Parts that only share a plate don't pass anything to each other's equipment.
@@ -62,6 +63,9 @@ The first can give a dish a label that it shouldn't have.
 - An unsuitable dish lists each batch, piece of equipment, essential ingredient or emptied recipe in
   the way once, with the most serious risk that it brings. What a change would deal with isn't
   listed.
+- An obstacle's contact is chosen in the same order as a warning's, among the substances that the
+  diner can't have in traces. It may be one of the dish's own ingredients, since other orders leave
+  that in the equipment even if this one goes without.
 - Names are compared exactly, including case, and substances don't imply each other. A product with
   wheat has to list gluten too.
 - A kitchen is refused, at its first mistake, for an unknown field or name, a name that's repeated

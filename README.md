@@ -105,8 +105,8 @@ terms of the kitchen's own records.
 - Each of a warning's paths leads from the dish to an ingredient with the risk that's given for it.
   It's a shortest path through the dish's own recipes, or for a contact, through equipment.
 - If equipment could bring the substance from an ingredient that isn't in the dish, the warning
-  shows such a contact, unless the dish contains the substance anyway. It's the nearest that's
-  declared, or else the nearest that isn't.
+  shows such a contact, unless the dish contains the substance anyway. It's the nearest that
+  contains the substance, or else the nearest that may, or else the nearest that's undeclared.
 
 **Advice**
 
@@ -119,7 +119,8 @@ terms of the kitchen's own records.
 - Only recipes that are made to order are changed, and every batch on an offered plate is suitable
   just as it was mixed. So no omission removes anything from a batch.
 - Each obstacle has the most serious risk that the batch, equipment, ingredient or recipe it names
-  brings the diner.
+  brings the diner. If that's a contact, it's an ingredient that contains something they can't have
+  in traces, or else one that may, or else one that's undeclared.
 
 **Names and records**
 
@@ -144,6 +145,7 @@ These are compared with a model that cooks every possible order in small random 
   one omission, where leaving out every part would empty a recipe (see NOTES.md).
 - That an unsuitable dish lists exactly the obstacles that are in the way, each by a real path, and
   can be served once they're all dealt with.
+- That an obstacle's contact is the nearest of its kind.
 - That a warning has no causes but those it should.
 
 These are tested in other ways:

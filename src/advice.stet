@@ -7,7 +7,7 @@ part obstacles, proofs/advice
 import json { Json }
 import ./kitchen { Diet, Food, Kitchen, Recipe }
 import ./menu { Menu, UnknownName }
-import ./risk { Risk, breaks, contact_rank, is_tolerated, meets, risk_at }
+import ./risk { Risk, breaks, contact_rank, is_source, is_tolerated, meets, risk_at }
 import ./trail { Step, Trail, follow, leads_to, reaches, reaches_through_next, served }
 
 pub data Needs {

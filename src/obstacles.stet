@@ -89,32 +89,38 @@ fn Adviser.stuck_steps(self, step: Step) -> List<Step> {
   parts.map(served) + equipment.map(name => Step.equipment(name))
 }
 
-// Finishes a path with the most serious risk that `start` leads to.
+// Finishes a path with the most serious risk that `start` leads to. Among contacts, a source comes
+// before a doubt that's nearer.
 fn Adviser.obstacle_below(self, above: List<Step>, start: Step, reason: Reason) -> Obstacle {
   claim result.reason == reason and has_worst_risk(@menu.kitchen, @diets, start, result)
 
   trail = follow(@menu.kitchen, start)
   breaches = find_breaches(trail, @diets)
-  worst = breaches.min_by(breach => Int(breach.risk))
+  worst = breaches.min_by(breach => (Int(breach.risk), not breach.is_source))
     else panic("whatever is unsuitable leads to a step that breaks a diet")
+  proof first_breach_is_worst(trail, @diets, breaches, worst)
   path = above + trail.path_to(worst.position)
   Obstacle { substance: worst.substance, risk: worst.risk, path, reason }
 }
 
 // A risk that the diner can't take, at a position in a trail.
-data Breach { substance: Text, risk: Risk, position: Size }
+data Breach { substance: Text, risk: Risk, is_source: Bool, position: Size }
 
 spec fn is_real(trail: Trail, diets: [Diet], breach: Breach) -> Bool {
   breach.position < trail.steps.size
     and risk_at(trail.kitchen, trail.steps.key_at(breach.position), breach.substance) == breach.risk
+    and is_source(trail.kitchen, trail.steps.key_at(breach.position), breach.substance)
+      == breach.is_source
     and is_forbidden(diets, breach.substance, breach.risk)
 }
 
 spec fn is_found(trail: Trail, diet: Diet, position: Int, breaches: [Breach]) -> Bool {
+  step = trail.steps.key_at(position)
   every substance in diet.free_from {
-    if risk_at(trail.kitchen, trail.steps.key_at(position), substance) is some(risk)
-        and not is_tolerated(risk, diet) {
-      any breach in breaches { breach.risk == risk }
+    if risk_at(trail.kitchen, step, substance) is some(risk) and not is_tolerated(risk, diet) {
+      any breach in breaches {
+        breach.risk == risk and breach.is_source == is_source(trail.kitchen, step, substance)
+      }
     }
   }
 }
@@ -138,10 +144,18 @@ fn breaches_at(trail: Trail, diet: Diet, position: Size) -> List<Breach> {
   claim is_found(trail, diet, position, result)
   claim every breach in result { is_real(trail, [diet], breach) }
 
+  step = trail.steps.key_at(position)
   var breaches = List<Breach>()
   for substance in diet.free_from {
-    risk = risk_at(trail.kitchen, trail.steps.key_at(position), substance) else continue
-    if not is_tolerated(risk, diet) { breaches.push(Breach { substance, risk, position }) }
+    risk = risk_at(trail.kitchen, step, substance) else continue
+    if is_tolerated(risk, diet) { continue }
+
+    breaches.push(Breach {
+      substance,
+      risk,
+      is_source: is_source(trail.kitchen, step, substance),
+      position,
+    })
   }
 
   breaches

@@ -4,7 +4,7 @@ part proofs/profile
 import json { Json }
 import ./kitchen { Food, Kitchen }
 import ./menu { Menu }
-import ./risk { Risk, breaks, contact_rank, meets, risk_at }
+import ./risk { Risk, breaks, contact_rank, is_source, meets, risk_at }
 import ./trail { Step, Trail, follow, has_no_shorter_path, is_path, reaches, served }
 
 pub data Profile {
@@ -23,7 +23,7 @@ pub data Warning { risk: Risk, causes: List<Cause> }
 pub data Cause { risk: Risk, path: List<Step> }
 
 // A cause whose path hasn't been written out, since most contacts are never shown.
-data Finding { risk: Risk, position: Size }
+data Finding { risk: Risk, is_source: Bool, position: Size }
 
 // Whether there's a warning at least as serious as each risk of the substance.
 pub spec fn misses_nothing(
@@ -222,6 +222,8 @@ spec fn is_real(trail: Trail, substance: Str, finding: Finding) -> Bool {
   finding.position < trail.steps.size
     and not is_round_trip(trail, finding.position)
     and risk_at(trail.kitchen, trail.steps.key_at(finding.position), substance) == finding.risk
+    and is_source(trail.kitchen, trail.steps.key_at(finding.position), substance)
+      == finding.is_source
 }
 
 spec fn is_found(trail: Trail, substance: Str, position: Int, findings: [Finding]) -> Bool {
@@ -236,8 +238,11 @@ fn find_risks(trail: Trail, substance: Str) -> List<Finding> {
 
   var findings = List<Finding>()
   for position in 0..trail.steps.size {
-    risk = risk_at(trail.kitchen, trail.steps.key_at(position), substance) else continue
-    if not is_round_trip(trail, position) { findings.push(Finding { risk, position }) }
+    step = trail.steps.key_at(position)
+    risk = risk_at(trail.kitchen, step, substance) else continue
+    if is_round_trip(trail, position) { continue }
+
+    findings.push(Finding { risk, is_source: is_source(trail.kitchen, step, substance), position })
   }
 
   findings
@@ -250,7 +255,10 @@ spec fn is_first_contact(findings: [Finding], first: Finding) -> Bool {
   every other in findings {
     if other.risk.is_contact {
       Int(first.risk) < Int(other.risk)
-        or (first.risk == other.risk and first.position <= other.position)
+        or (first.risk == other.risk and first.is_source and not other.is_source)
+        or (first.risk == other.risk
+          and first.is_source == other.is_source
+          and first.position <= other.position)
     }
   }
 }
@@ -275,14 +283,15 @@ fn worth_showing(findings: [Finding], worst: Risk) -> List<Finding> {
   }
 
   claim every kept in result {
-    if kept.risk.is_contact { is_first_contact(findings, kept) }
+    if kept.risk.is_contact { worst is not :contains and is_first_contact(findings, kept) }
   }
 
   if worst is :contains { return findings.filter(finding => finding.risk is :contains) }
 
   var shown = findings.filter(finding => not finding.risk.is_contact).sorted_by(seriousness)
   contacts = findings.filter(finding => finding.risk.is_contact)
-  if contacts.min_by(each => (seriousness(each), each.position)) is some(nearest) {
+  if contacts.min_by(each => (seriousness(each), not each.is_source, each.position))
+      is some(nearest) {
     shown.push(nearest)
   }
 

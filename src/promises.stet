@@ -5,7 +5,7 @@ part proofs/promises
 import ./advice { Adviser, Change, Choice, Needs, Verdict, covers, is_altered, is_safe, is_sound }
 import ./kitchen { Diet, Declaration, Food, Kitchen }
 import ./menu { Menu, has_no_empty_recipe }
-import ./profile { Profile, Warning }
+import ./profile { Profile, Warning, is_explained, misses_nothing }
 import ./risk { Risk, breaks, risk_at }
 import ./trail { Step, reaches, reaches_itself, reaches_next, reaches_onward, served }
 
@@ -227,6 +227,15 @@ pub proof fn shared_equipment_is_warned_of(
   reached_trace_is_owned_up_to(menu, dish, :contact(food), food, substance)
 }
 
+// Whether any contact that the warning shows is declared to contain the substance.
+pub spec fn shows_only_sources(kitchen: Kitchen, substance: Str, warning: Warning) -> Bool {
+  every cause in warning.causes {
+    if cause.path.last() is some(:contact(shown)) {
+      is_declared_to_contain(kitchen, shown, substance)
+    }
+  }
+}
+
 // If the equipment carries something that contains the substance, no doubt is shown in its place.
 pub proof fn contact_shown_is_a_real_source(
   menu: Menu,
@@ -235,25 +244,24 @@ pub proof fn contact_shown_is_a_real_source(
   equipment: Text,
   food: Food,
   substance: Text,
-  warning: Warning,
   depth: Int,
 ) {
   require menu.kitchen.dishes.has(dish), is_made_with(menu.kitchen, dish, mine, depth)
   require is_cooked_in(menu.kitchen, mine, equipment)
   require may_carry(menu.kitchen, equipment, food, depth)
   require is_declared_to_contain(menu.kitchen, food, substance)
-  claim if profile.of(menu, dish).allergens.get(substance) == warning
-      or profile.of(menu, dish).dietary.get(substance) == warning {
-    every cause in warning.causes {
-      if cause.path.last() is some(:contact(shown)) {
-        is_declared_to_contain(menu.kitchen, shown, substance)
-      }
-    }
+  claim if profile.of(menu, dish).allergens.get(substance) is some(warning) {
+    shows_only_sources(menu.kitchen, substance, warning)
+  }
+
+  claim if profile.of(menu, dish).dietary.get(substance) is some(warning) {
+    shows_only_sources(menu.kitchen, substance, warning)
   }
 
   parts_are_reached(menu.kitchen, dish, mine, depth)
   reaches_next(menu.kitchen, served(dish), served(mine), :equipment(equipment))
   carried_food_is_reached(menu.kitchen, served(dish), equipment, food, depth)
+  reached_source_outranks_doubts(menu.kitchen, served(dish), food, substance)
 }
 
 // Whether a cook who follows the changes to `whole` may put this food on the plate, unaltered. A

@@ -43,6 +43,12 @@ pub fn risk_at(kitchen: Kitchen, step: Step, substance: Str) -> Risk? {
   }
 }
 
+// Whether this step's ingredient contains the substance. As a contact, one that only may contain it
+// has the same risk.
+pub fn is_source(kitchen: Kitchen, step: Step, substance: Str) -> Bool {
+  step is :part(food) | :contact(food) and risk_in_food(kitchen, food, substance) == :contains
+}
+
 // The contact that's shown is one with the lowest rank.
 pub spec fn contact_rank(kitchen: Kitchen, step: Step, substance: Str) -> Int {
   :contact(food) = step else return 4

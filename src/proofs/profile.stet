@@ -9,6 +9,7 @@ proof fn first_contact_is_nearest(
   cause: Cause,
 ) {
   require every position in 0..trail.steps.size { is_found(trail, substance, position, findings) }
+  require every finding in findings { is_real(trail, substance, finding) }
   require is_first_contact(findings, first), is_real(trail, substance, first), first.risk.is_contact
   require cause.path.last() == trail.steps.key_at(first.position)
   require every later in first.position..trail.steps.size {
@@ -16,6 +17,17 @@ proof fn first_contact_is_nearest(
   }
 
   claim is_nearest_contact(trail.kitchen, trail.start, substance, cause)
+
+  spec rank = contact_rank(trail.kitchen, trail.steps.key_at(first.position), substance)
+  prove every position in 0..trail.steps.size {
+    step = trail.steps.key_at(position)
+    if step is :contact(_)
+        and not is_round_trip(trail, position)
+        and risk_at(trail.kitchen, step, substance) is not none {
+      rank < contact_rank(trail.kitchen, step, substance)
+        or (rank == contact_rank(trail.kitchen, step, substance) and first.position <= position)
+    }
+  }
 }
 
 proof fn shown_ingredients_are_named(

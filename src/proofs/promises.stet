@@ -126,6 +126,20 @@ proof fn reached_trace_is_owned_up_to(
   trace_breaks_strict_diets(menu.kitchen, step, food, substance)
 }
 
+// If the food is in the dish too, the dish contains the substance and no contact is shown.
+proof fn reached_source_outranks_doubts(kitchen: Kitchen, dish: Step, food: Food, substance: Text) {
+  require reaches(kitchen, dish, :contact(food)), is_declared_to_contain(kitchen, food, substance)
+  claim every warning: Warning {
+    if misses_nothing(kitchen, dish, substance, warning)
+        and is_explained(kitchen, dish, substance, warning) {
+      shows_only_sources(kitchen, substance, warning)
+    }
+  }
+
+  prove risk_at(kitchen, :part(food), substance) == :contains
+  prove risk_at(kitchen, :contact(food), substance) == :contact
+}
+
 proof fn plated_food_is_safe(
   kitchen: Kitchen,
   diets: [Diet],
