@@ -1,26 +1,10 @@
 # Notes
 
 ## Open questions about the spec
-The first can give a dish a label that it shouldn't have.
-
-- **May an alternate supplier turn up without being asked for?** It's taken not to, so a salad is
-  peanut-free even if its oil's alternate contains peanut. If kitchens switch whenever the usual
-  supplier runs out, a label should hold for every alternate, in batches too.
-- **Does shared equipment cost a dish its labels?** The spec doesn't say, and kitchens differ. It
-  does, unless that label's definition says `allows_traces`. What a diner asks to avoid is always
-  avoided in traces too.
-- **Is equipment ever cleaned?** The spec gives no cleaning times, so it never is. Contact also
-  passes on, from a fryer to a grill, by way of any recipe that uses both.
-- **Which part stays, if every part of a recipe has to change and could be left out?** Each choice
-  in an offer can be taken with any of the others, so one part has to lose its omission. It's the
-  first that can be replaced. A plate that lacks that part and keeps another isn't offered.
-- **May a recipe inside a dish be emptied?** Not unless it's optional itself. A burger whose
-  "toppings" are all optional and all dairy is unsuitable for someone who avoids milk, though it
-  could be served with none.
-- **Is one contact enough?** Only one is shown, so a second shared fryer isn't named. One contact
-  for each piece of equipment would say more, at greater length.
-- **Should other Stet projects be able to add the library?** Today a caller has to be saved in src/,
-  and `stet add` refuses the folder. Making it a package would move the modules and the command.
+- **Is an ingredient that no recipe uses a mistake?** It's accepted, as stock that's off the menu
+  would be. So if a new declaration is filed as a whole new ingredient, "Croutons" beside
+  "croutons", the recipes keep using the old one. Rule 7 covers a name that's mistyped in place, and
+  any supplier's. Refusing this too would mean deleting an ingredient whenever it leaves the menu.
 
 ## Rules that must always hold
 1. An allergen in any nested ingredient always appears on the finished dish, listed once.
@@ -41,12 +25,19 @@ The first can give a dish a label that it shouldn't have.
 ## Other rules
 - Labels and warnings describe a dish as it's usually served, with its optional parts and its usual
   suppliers.
+- An alternate supplier is used only when an order asks for it. So a salad is peanut-free even if
+  its oil's alternate contains peanut, and a kitchen that switches has to change `supplier`.
+- Shared equipment costs a dish a label, unless that label `allows_traces`. What a diner asks to
+  avoid is always avoided in traces too.
+- Equipment is never taken to have been cleaned. Contact passes on, from a fryer to a grill, by way
+  of any recipe that uses both.
 - A warning's risk is the most serious that applies. In order, they're `contains`, `undeclared`,
   `may_contain`, `contact` and `undeclared_contact`. The last three are traces.
 - If a dish contains a substance, the warning names each ingredient that does, and nothing less
   serious. Otherwise it names each doubtful ingredient of the dish, and one contact: the nearest
   ingredient that contains it, or else the nearest that may, or else the nearest that's undeclared.
   A product that's in the dish already doesn't count as a contact. Each gets one shortest path.
+- A warning shows one contact, even if several pieces of equipment could bring the substance.
 - Equipment carries every recipe that uses it, on the menu or not, with all that any order could
   substitute. That includes other orders of the same dish, so no change cleans it.
 - Parts that only share a plate don't pass anything to each other's equipment.
@@ -59,7 +50,10 @@ The first can give a dish a label that it shouldn't have.
   for it.
 - Only the parts that have to change are listed. Choices come in the kitchen's order, with the
   omission last.
-- A recipe isn't offered if every one of its parts would have to be left out.
+- If every part of a recipe has to change and could be left out, the first that can be replaced
+  stays, since each choice in an offer can be taken with any of the others.
+- A recipe isn't offered if every one of its parts would have to be left out. So one that's inside a
+  dish is emptied only if it's optional itself, and then it's left out whole.
 - An unsuitable dish lists each batch, piece of equipment, essential ingredient or emptied recipe in
   the way once, with the most serious risk that it brings. What a change would deal with isn't
   listed.
@@ -72,3 +66,4 @@ The first can give a dish a label that it shouldn't have.
   (even across one declaration's lists, or one ingredient's suppliers), an empty recipe or label, or
   a recipe that contains itself, even as a substitute. A supplier with no declaration isn't a
   mistake.
+- The library stays in src/, and isn't a package that `stet add` takes. A caller is saved beside it.

@@ -54,6 +54,10 @@ When a supplier changes, change `supplier`, and list the old one under `former`,
 declaration is kept and never used. The ingredient is undeclared until the new supplier's
 declaration is added.
 
+An alternate supplier is used only when an order asks for it, so a dish's labels say nothing of that
+product. **A kitchen that switches to an alternate, even because stock ran out, has to change
+`supplier`.** A name can be only one of the three kinds, so take it out of `alternates` too.
+
 A recipe's equipment touches all of that recipe, so if only the patty is grilled, make the patty a
 recipe of its own. A batch can't have substitutes, so each version of one needs its own recipe too.
 
