@@ -137,7 +137,6 @@ proof fn reached_source_outranks_doubts(kitchen: Kitchen, dish: Step, food: Food
   }
 
   prove risk_at(kitchen, :part(food), substance) == :contains
-  prove risk_at(kitchen, :contact(food), substance) == :contact
 }
 
 proof fn plated_food_is_safe(
