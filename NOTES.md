@@ -1,10 +1,8 @@
 # Notes
 
 ## Open questions about the spec
-- **Is an ingredient that no recipe uses a mistake?** It's accepted, as stock that's off the menu
-  would be. So if a new declaration is filed as a whole new ingredient, "Croutons" beside
-  "croutons", the recipes keep using the old one. Rule 7 covers a name that's mistyped in place, and
-  any supplier's. Refusing this too would mean deleting an ingredient whenever it leaves the menu.
+- **Is a lost label "what's gone"?** `compare` takes it to be, so `lost:` follows the old file's
+  order, even for labels that the new file still defines. It only shows if the labels were reordered.
 
 ## Rules that must always hold
 1. An allergen in any nested ingredient always appears on the finished dish, listed once.
@@ -21,6 +19,12 @@
    any dish free from it.
 9. When a warning shows a contact, and the equipment carries an outside ingredient that contains the
    substance, the contact is such an ingredient.
+10. If I apply a comparison to the old menu's labels and risks, I get exactly the new menu's. A file
+    compared with itself has no changes.
+11. Losing information is never good news: a substance that became undeclared, or is no longer
+    tracked, is never called better.
+12. If a dish is on both menus, and its old offer for a need that's compared isn't listed as
+    changed, that offer still meets the need in the new kitchen, whichever choices are taken.
 
 ## Other rules
 - Labels and warnings describe a dish as it's usually served, with its optional parts and its usual
@@ -65,5 +69,15 @@
 - A kitchen is refused, at its first mistake, for an unknown field or name, a name that's repeated
   (even across one declaration's lists, or one ingredient's suppliers), an empty recipe or label, or
   a recipe that contains itself, even as a substitute. A supplier with no declaration isn't a
-  mistake.
+  mistake, and nor is an ingredient that no recipe uses.
+- `compare` matches substances by name, so moving one between `allergens` and `dietary` is no change.
+  Allergens come first, and the two kinds can share an entry.
+- A label that's new, or that asks less than it did, is gained by the dishes that now earn it. That
+  holds even if it asks less because a substance is no longer tracked.
+- An ingredient is new to `compare` even if the old file had a recipe of that name. An offer to use
+  that recipe has changed, since it now names a supplier.
+- Needs that a dish no longer suits share an entry only if their obstacles are the same too.
+- `compare --dish` keeps the menus' order, and lists a dish once however often it's named.
+- `compare` reports the first of these: a file that can't be read, a mistake in a file, an unknown
+  dish, an unknown need. The old file comes before the new.
 - The library stays in src/, and isn't a package that `stet add` takes. A caller is saved beside it.
