@@ -2,23 +2,54 @@
 // the new version's order, or the old one's for what's gone.
 import json { Json }
 import ./kitchen { Diet, Kitchen }
-import ./menu { Menu }
+import ./menu { Menu, UnknownName }
+import ./profile { Profile, Warning }
+import ./risk { Risk }
 
 pub data Comparison {
   now_tracked: List<Text> = [],
   no_longer_tracked: List<Text> = [],
   redefined: List<Text> = [],       // Labels that both versions have, with different meanings.
   new_but_unused: List<Text> = [],  // Ingredients, which may be misspellings of ones in use.
+  dishes: List<Entry> = [],         // Only those that changed. Those that were removed come last.
 }
 
 pub Comparison is Json
 
-pub fn of(before: Menu, after: Menu) -> Comparison {
+pub data Entry { dish: Text, outcome: Outcome }
+pub type Outcome = changed(Difference) | added(Profile) | removed
+
+pub data Difference {
+  lost: List<Text> = [],
+  gained: List<Text> = [],
+  risks: Map<Text, Move> = Map(),  // By substance, for those that the new version tracks.
+}
+
+// `from` is the old risk, and `to` is the new warning. Either is none if there's no warning.
+pub data Move { direction: Direction, from: Risk?, to: Warning? }
+
+pub type Direction = worse | better | in_doubt
+
+// What to compare. By default, it's everything.
+pub data Scope {
+  dishes: List<Text> = [],  // If there are any, only these. Either menu may have them.
+}
+
+fn Scope.includes(self, dish: Str) -> Bool { @dishes.is_empty() or @dishes.has(dish) }
+
+pub fn of(before: Menu, after: Menu, scope: Scope = Scope {}) -> Comparison {
+  for name in scope.dishes {
+    if not before.kitchen.dishes.has(name) and not after.kitchen.dishes.has(name) {
+      fail UnknownName { name, expected: "a dish on either menu" }
+    }
+  }
+
   Comparison {
     now_tracked: without(after.kitchen.substances(), before.kitchen.substances()),
     no_longer_tracked: without(before.kitchen.substances(), after.kitchen.substances()),
     redefined: redefined_labels(before.kitchen, after.kitchen),
     new_but_unused: new_but_unused(before.kitchen, after.kitchen),
+    dishes: changed_dishes(before, after, scope),
   }
 }
 
@@ -43,4 +74,54 @@ fn new_but_unused(before: Kitchen, after: Kitchen) -> List<Text> {
   }
 
   after.ingredients.keys().filter(name => not before.ingredients.has(name) and not used.has(name))
+}
+
+fn changed_dishes(before: Menu, after: Menu, scope: Scope) -> List<Entry> {
+  var entries = List<Entry>()
+  for dish in after.kitchen.dishes + without(before.kitchen.dishes, after.kitchen.dishes) {
+    if scope.includes(dish) and outcome_of(before, after, dish) is some(outcome) {
+      entries.push(Entry { dish, outcome })
+    }
+  }
+
+  entries
+}
+
+// Returns none if the dish hasn't changed.
+fn outcome_of(before: Menu, after: Menu, dish: Str) -> Outcome? {
+  if not after.kitchen.dishes.has(dish) { return :removed }
+  now = profile.of(after, dish)
+  if not before.kitchen.dishes.has(dish) { return :added(now) }
+
+  was = profile.of(before, dish)
+  difference = Difference {
+    lost: without(was.labels, now.labels),
+    gained: without(now.labels, was.labels),
+    risks: moves(was, now, after.kitchen.substances()),
+  }
+
+  if difference == Difference {} { none } else { :changed(difference) }
+}
+
+fn moves(was: Profile, now: Profile, substances: [Text]) -> Map<Text, Move> {
+  var found = Map<Text, Move>()
+  for substance in substances {
+    from = was.warning(substance)?.risk
+    to = now.warning(substance)
+    if from != to?.risk {
+      found[substance] = Move { direction: direction(from, to?.risk), from, to }
+    }
+  }
+
+  found
+}
+
+// An undeclared risk ranks below a certain one, but losing information is never good news.
+fn direction(from: Risk?, to: Risk?) -> Direction {
+  match (from, to) {
+    (_, some(:undeclared | :undeclared_contact)) => :in_doubt
+    (_, none) => :better
+    (none, _) => :worse
+    (some(was), some(now)) => if Int(now) < Int(was) { :worse } else { :better }
+  }
 }

@@ -50,3 +50,83 @@ test "a new ingredient is unused unless some recipe has it as a part or a substi
   kitchen.recipes["tofu bowl"].parts.retain(part => part != "rice")  // It's unused, but isn't new.
   expect since_harbor(kitchen).new_but_unused == ["Croutons", "Bun"]
 }
+
+fn Comparison.difference(self, dish: Str) -> Difference {
+  some(:changed(difference)) = @dishes.first_where(entry => entry.dish == dish)?.outcome
+    else panic("{dish} isn't listed as changed")
+  difference
+}
+
+// Leaves out the paths.
+fn Difference.moves(self) -> List<(Text, Direction, Risk?, Risk?)> {
+  @risks.map((substance, move) => (substance, move.direction, move.from, move.to?.risk))
+}
+
+fn nutty_flour() -> Kitchen {
+  var kitchen = harbor()
+  kitchen.ingredients["flour"].declarations["Metro"].may_contain = ["tree nuts"]
+  kitchen
+}
+
+test "a dish has the labels that it lost or gained, and each new warning" {
+  warning = profile.of(Menu(nutty_flour()), "fries").allergens["tree nuts"]
+  expect since_harbor(nutty_flour()).difference("fries") == Difference {
+    lost: ["nut-free"],
+    risks: Map.of_pairs([("tree nuts", Move { direction: :worse, from: none, to: warning })]),
+  }
+
+  expect of(Menu(nutty_flour()), Menu(harbor())).difference("fries") == Difference {
+    gained: ["nut-free"],
+    risks: Map.of_pairs([("tree nuts", Move { direction: :better, from: :contact, to: none })]),
+  }
+}
+
+test "a label that's deleted is lost, and one that's new is gained" {
+  expect since_harbor(harbor_with(`"vegan"`, `"plant-based"`)).difference("salad")
+    == Difference { lost: ["vegan"], gained: ["plant-based"] }
+}
+
+test "a different path alone is no change" {
+  expect since_harbor(harbor_with(`"Quayside"`, `"Dockside"`)) == Comparison {}
+}
+
+test "a newly tracked substance is in doubt, and one that's dropped isn't better" {
+  kitchen = harbor_with(`"allergens": [`, `"allergens": ["mustard", `)
+  expect since_harbor(kitchen).difference("salad").moves()
+    == [("mustard", :in_doubt, none, :undeclared)]
+  expect of(Menu(kitchen), Menu(harbor())) == Comparison { no_longer_tracked: ["mustard"] }
+}
+
+test "a move to an undeclared risk is in doubt, and any other goes by seriousness" {
+  certain: List<Risk?> = [:contains, :may_contain, :contact, none]
+  all: List<Risk?> = [:contains, :undeclared, :may_contain, :contact, :undeclared_contact, none]
+  from = each(all)
+  to = each(all.filter(risk => risk != from))
+  is_worse = all.first_where(risk => risk == from or risk == to) == some(to)
+  expect direction(from, to)
+    == if not certain.has(to) { :in_doubt } else if is_worse { :worse } else { :better }
+}
+
+test "dishes follow the new menu's order, and those that left come last, in the old one's" {
+  var kitchen = nutty_flour()
+  kitchen.dishes = ["fries", "patty", "tofu bowl", "fish and chips"]
+  found = since_harbor(kitchen).dishes
+  expect found.map(entry => entry.dish) == ["fries", "patty", "fish and chips", "burger", "salad"]
+  expect found[1].outcome == :added(profile.of(Menu(kitchen), "patty"))
+  expect found[3..].all(entry => entry.outcome is :removed)
+}
+
+test "naming dishes from either menu limits the dishes, and nothing else" {
+  var kitchen = nutty_flour()
+  kitchen.dishes = ["fries", "patty", "tofu bowl", "fish and chips"]
+  kitchen.labels["vegan"].allows_traces = false
+  scope = Scope { dishes: ["salad", "patty", "tofu bowl", "fries", "patty"] }
+  found = of(Menu(harbor()), Menu(kitchen), scope)
+  expect found.dishes.map(entry => entry.dish) == ["fries", "patty", "salad"]
+  expect found.redefined == ["vegan"]
+}
+
+test "a dish that's on neither menu is refused, even if it's a recipe" {
+  scope = Scope { dishes: ["salad", each("soup", "batter")] }
+  expect of(Menu(harbor()), Menu(harbor()), scope) fails UnknownName { .. }
+}

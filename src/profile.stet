@@ -16,6 +16,10 @@ pub data Profile {
 
 pub Profile is Json
 
+pub fn Profile.warning(self, substance: Str) -> read Warning? {
+  @allergens.get(substance) else @dietary.get(substance)
+}
+
 // `risk` is the most serious that was found.
 pub data Warning { risk: Risk, causes: List<Cause> }
 
