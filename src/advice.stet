@@ -15,6 +15,8 @@ pub data Needs {
   labels: List<Text> = [],  // Labels that the plate has to earn.
 }
 
+pub Needs is Json
+
 pub data Advice { dish: Text, verdict: Verdict }
 
 pub Advice is Json
@@ -144,6 +146,8 @@ pub spec fn is_altered(changes: [Change], name: Str) -> Bool {
 
 // Fails if the needs name something that the kitchen doesn't track, since every dish would pass.
 pub fn Adviser.new(menu: Menu, needs: Needs) -> Adviser {
+  from menu
+
   claim succeeds == are_known(menu.kitchen, needs)
   claim if succeeds {
     identical(result.menu, menu)
@@ -323,13 +327,16 @@ pub fn Adviser.advise(self, dish: Str) -> Advice {
     }
   }
 
-  @menu.check_dish(dish)
+  if @offer(dish) is some(changes) { return Advice { dish, verdict: :with_changes(changes) } }
   if @suitable.has(dish) { return Advice { dish, verdict: :as_served } }
-  if not @alterable.has(dish) {
-    return Advice { dish, verdict: :unsuitable(@obstacles(dish)) }
-  }
+  Advice { dish, verdict: :unsuitable(@obstacles(dish)) }
+}
 
-  Advice { dish, verdict: :with_changes(@all_changes(dish)) }
+// Returns none unless the dish is suitable with changes. This is much quicker than `advise` for a
+// dish that's unsuitable, since it doesn't look for the obstacles.
+pub fn Adviser.offer(self, dish: Str) -> List<Change>? {
+  @menu.check_dish(dish)
+  if @suitable.has(dish) or not @alterable.has(dish) { none } else { @all_changes(dish) }
 }
 
 // Returns the changes to the dish, and to each recipe that one of their choices alters.

@@ -1,8 +1,10 @@
 // Says what changed between two versions of a kitchen. Things are matched by name, and lists follow
 // the new version's order, or the old one's for what's gone.
 import json { Json }
+import ./advice { Needs }
 import ./kitchen { Diet, Kitchen }
 import ./menu { Menu, UnknownName }
+import ./offers { ChangedOffer, Comparer }
 import ./profile { Profile, Warning }
 import ./risk { Risk }
 
@@ -23,6 +25,7 @@ pub data Difference {
   lost: List<Text> = [],
   gained: List<Text> = [],
   risks: Map<Text, Move> = Map(),  // By substance, for those that the new version tracks.
+  offers: List<ChangedOffer> = [],
 }
 
 // `from` is the old risk, and `to` is the new warning. Either is none if there's no warning.
@@ -33,6 +36,7 @@ pub type Direction = worse | better | in_doubt
 // What to compare. By default, it's everything.
 pub data Scope {
   dishes: List<Text> = [],  // If there are any, only these. Either menu may have them.
+  diner: Needs? = none,     // If given, the only offers compared are for these needs together.
 }
 
 fn Scope.includes(self, dish: Str) -> Bool { @dishes.is_empty() or @dishes.has(dish) }
@@ -44,12 +48,14 @@ pub fn of(before: Menu, after: Menu, scope: Scope = Scope {}) -> Comparison {
     }
   }
 
+  comparers = offers.needs_to_compare(before.kitchen, after.kitchen, scope.diner)
+    .map(need => Comparer(before, after, need))
   Comparison {
     now_tracked: without(after.kitchen.substances(), before.kitchen.substances()),
     no_longer_tracked: without(before.kitchen.substances(), after.kitchen.substances()),
     redefined: redefined_labels(before.kitchen, after.kitchen),
     new_but_unused: new_but_unused(before.kitchen, after.kitchen),
-    dishes: changed_dishes(before, after, scope),
+    dishes: changed_dishes(before, after, scope, comparers),
   }
 }
 
@@ -76,10 +82,10 @@ fn new_but_unused(before: Kitchen, after: Kitchen) -> List<Text> {
   after.ingredients.keys().filter(name => not before.ingredients.has(name) and not used.has(name))
 }
 
-fn changed_dishes(before: Menu, after: Menu, scope: Scope) -> List<Entry> {
+fn changed_dishes(before: Menu, after: Menu, scope: Scope, comparers: [Comparer]) -> List<Entry> {
   var entries = List<Entry>()
   for dish in after.kitchen.dishes + without(before.kitchen.dishes, after.kitchen.dishes) {
-    if scope.includes(dish) and outcome_of(before, after, dish) is some(outcome) {
+    if scope.includes(dish) and outcome_of(before, after, dish, comparers) is some(outcome) {
       entries.push(Entry { dish, outcome })
     }
   }
@@ -88,7 +94,7 @@ fn changed_dishes(before: Menu, after: Menu, scope: Scope) -> List<Entry> {
 }
 
 // Returns none if the dish hasn't changed.
-fn outcome_of(before: Menu, after: Menu, dish: Str) -> Outcome? {
+fn outcome_of(before: Menu, after: Menu, dish: Str, comparers: [Comparer]) -> Outcome? {
   if not after.kitchen.dishes.has(dish) { return :removed }
   now = profile.of(after, dish)
   if not before.kitchen.dishes.has(dish) { return :added(now) }
@@ -98,6 +104,7 @@ fn outcome_of(before: Menu, after: Menu, dish: Str) -> Outcome? {
     lost: without(was.labels, now.labels),
     gained: without(now.labels, was.labels),
     risks: moves(was, now, after.kitchen.substances()),
+    offers: comparers.filter_map(comparer => comparer.changed_offer(dish)),
   }
 
   if difference == Difference {} { none } else { :changed(difference) }

@@ -130,3 +130,18 @@ test "a dish that's on neither menu is refused, even if it's a recipe" {
   scope = Scope { dishes: ["salad", each("soup", "batter")] }
   expect of(Menu(harbor()), Menu(harbor()), scope) fails UnknownName { .. }
 }
+
+test "a dish is listed even if only its offers changed" {
+  var kitchen = harbor()
+  kitchen.ingredients["bun"].declarations["Free Bakery"].may_contain = ["gluten"]
+  found = since_harbor(kitchen)
+  expect found.dishes.map(entry => entry.dish) == ["burger"]
+  expect found.difference("burger").offers.map(offer => offer.need)
+    == [:avoid("gluten"), :label("gluten-free")]
+}
+
+test "a diner's needs take the place of the single ones, and change nothing else" {
+  expected = since_harbor(nutty_flour())
+  expect of(Menu(harbor()), Menu(nutty_flour()), Scope { diner: Needs { avoid: ["soy"] } })
+    == expected
+}
