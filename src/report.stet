@@ -1,15 +1,20 @@
 // Writes the library's answers for people to read.
 import printf
 import ./advice { Advice, Change, Obstacle }
+import ./comparison { Comparison, Direction, Entry, Move }
 import ./kitchen { Food, Kitchen }
+import ./offers { ChangedOffer, Need }
 import ./profile { Profile, Warning }
 import ./risk { Risk }
 import ./trail { Step }
 
 pub fn profile_text(kitchen: Kitchen, profile: Profile) -> Text {
+  line(0, profile.dish) + labels_and_warnings_text(kitchen, profile)
+}
+
+fn labels_and_warnings_text(kitchen: Kitchen, profile: Profile) -> Text {
   labels = if profile.labels.is_empty() { "none" } else { profile.labels.join(", ") }
-  line(0, profile.dish)
-    + line(1, "labels: {labels}")
+  line(1, "labels: {labels}")
     + warnings_text(kitchen, profile.allergens)
     + warnings_text(kitchen, profile.dietary)
 }
@@ -19,10 +24,17 @@ fn warnings_text(kitchen: Kitchen, warnings: Map<Text, Warning>) -> Text {
   var text = ""
   for warning, entries in warnings.entry_list().group_by(entry => entry.value) {
     text += line(1, "{wording(warning.risk)} {entries.map(entry => entry.key).join(", ")}")
-    for cause in warning.causes {
-      aside = if cause.risk == warning.risk { "" } else { "also {wording(cause.risk)}: " }
-      text += line(2, aside + path_text(kitchen, cause.path))
-    }
+    text += causes_text(kitchen, warning)
+  }
+
+  text
+}
+
+fn causes_text(kitchen: Kitchen, warning: Warning) -> Text {
+  var text = ""
+  for cause in warning.causes {
+    aside = if cause.risk == warning.risk { "" } else { "also {wording(cause.risk)}: " }
+    text += line(2, aside + path_text(kitchen, cause.path))
   }
 
   text
@@ -58,6 +70,69 @@ fn obstacle_text(kitchen: Kitchen, obstacle: Obstacle) -> Text {
 
   line(1, reason)
     + line(2, "{wording(obstacle.risk)} {obstacle.substance}: {path_text(kitchen, obstacle.path)}")
+}
+
+// `kitchen` is the new version, which every path and choice belongs to.
+pub fn comparison_text(kitchen: Kitchen, comparison: Comparison) -> Text {
+  list_line(0, "now tracked", comparison.now_tracked)
+    + list_line(0, "no longer tracked", comparison.no_longer_tracked)
+    + list_line(0, "redefined", comparison.redefined)
+    + list_line(0, "new but unused", comparison.new_but_unused)
+    + comparison.dishes.map(entry => entry_text(kitchen, entry)).join("")
+    + line(0, "{comparison.dishes.size.with_noun("dish", "dishes")} changed")
+}
+
+fn entry_text(kitchen: Kitchen, entry: Entry) -> Text {
+  match entry.outcome {
+    :changed(difference) => line(0, entry.dish)
+      + list_line(1, "lost", difference.lost)
+      + list_line(1, "gained", difference.gained)
+      + moves_text(kitchen, difference.risks)
+      + offers_text(kitchen, difference.offers)
+    :added(profile) => line(0, "{entry.dish}: added") + labels_and_warnings_text(kitchen, profile)
+    :removed => line(0, "{entry.dish}: removed")
+  }
+}
+
+fn moves_text(kitchen: Kitchen, moves: Map<Text, Move>) -> Text {
+  var text = ""
+  for move, entries in moves.entry_list().group_by(entry => entry.value) {
+    substances = entries.map(entry => entry.key).join(", ")
+    risks = "{move.from?.name else "none"} -> {move.to?.risk.name else "none"}"
+    text += line(1, "{direction_wording(move.direction)} for {substances}: {risks}")
+    if move.to is some(warning) { text += causes_text(kitchen, warning) }
+  }
+
+  text
+}
+
+table direction_wording(direction: Direction) -> Str {
+  :worse    => "worse"
+  :better   => "better"
+  :in_doubt => "in doubt"
+}
+
+fn offers_text(kitchen: Kitchen, offers: [ChangedOffer]) -> Text {
+  var text = ""
+  for advice, sharing in offers.group_by(offer => offer.advice) {
+    text += line(1, "offer changed for {sharing.map(offer => need_text(offer.need)).join(", ")}")
+    for each in advice_text(kitchen, advice).lines() { text += line(2, each) }
+  }
+
+  text
+}
+
+fn need_text(need: Need) -> Text {
+  match need {
+    :avoid(substance) => substance
+    :label(label) => "label {label}"
+    :diner(_) => "this diner"
+  }
+}
+
+// Returns no line if there's nothing to list.
+fn list_line(depth: Size, heading: Str, names: [Text]) -> Text {
+  if names.is_empty() { "" } else { line(depth, "{heading}: {names.join(", ")}") }
 }
 
 table wording(risk: Risk) -> Str {

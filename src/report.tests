@@ -68,6 +68,66 @@ test "a name can't forge a line" {
   expect text.lines().count(each => each.starts_with("  labels:")) == 1
 }
 
+fn changes_text(before: Kitchen, after: Kitchen) -> Text {
+  comparison_text(after, comparison.of(Menu(before), Menu(after)))
+}
+
+test "the kitchen's lines come first, and only if they list something" {
+  expect changes_text(harbor(), harbor()) == "0 dishes changed\n"
+
+  found = Comparison {
+    now_tracked: ["a", "b"],
+    no_longer_tracked: ["c"],
+    redefined: ["d"],
+    new_but_unused: ["e"],
+    dishes: [Entry { dish: "f", outcome: :removed }],
+  }
+
+  expect comparison_text(harbor(), found) == """
+    now tracked: a, b
+    no longer tracked: c
+    redefined: d
+    new but unused: e
+    f: removed
+    1 dish changed
+
+    """
+}
+
+test "substances share an entry only if their moves and their paths are the same" {
+  var kitchen = harbor_with(`["potato", "oil"]`, `["potato", "oil", "chili crisp"]`)
+  kitchen.dishes = ["fries"]
+  expect changes_text(harbor(), kitchen).starts_with("""
+    fries
+      lost: nut-free, vegan
+      in doubt for gluten: contact -> undeclared
+        fries > chili crisp (Night Market)
+        also possible contact with: fries > [fryer] > fried cod > batter > flour (Metro)
+      in doubt for milk, soy, sesame, tree nuts, meat: none -> undeclared
+        fries > chili crisp (Night Market)
+      in doubt for egg: contact -> undeclared
+    """)
+}
+
+test "an offer that's withdrawn shows its obstacles" {
+  kitchen = harbor_with(`, "optional": ["croutons"]`, "")
+  expect changes_text(harbor(), kitchen).ends_with("""
+    salad
+      offer changed for gluten, label gluten-free
+        salad: not suitable
+          croutons can't be left out, and nothing suitable can replace it
+            contains gluten: salad > croutons (Millers)
+    2 dishes changed
+
+    """)
+}
+
+test "a name can't forge a line of a comparison" {
+  text = changes_text(harbor(), harbor_with(`"Greens"`, `"Greens\n0 dishes changed\r\n"`))
+  expect text.lines().count(each => each.trim().starts_with("0 dishes")) == 0
+  expect text.lines().last() == "1 dish changed"
+}
+
 // What follows reads the text as a waiter would, and uses none of the code that wrote it. It can
 // rely on the random kitchens' names, which have no punctuation that the text uses.
 
