@@ -2,7 +2,8 @@
 
 A library that derives allergen and dietary labels for a restaurant's dishes, and a small command
 that drives it. It follows ingredients through nested recipes and shared equipment, gives the path
-behind every warning, and finds the omissions and substitutions that would meet a diner's needs.
+behind every warning, and finds the omissions and substitutions that would meet a diner's needs. It
+also says what a change to the kitchen did to the menu.
 
 ## The command
 
@@ -34,6 +35,68 @@ Build it with `stet build`, which writes tmp/main.
 cover the whole menu if there's no `--dish`, and take `--json`. The exit code is 0 for any answer,
 1 for a mistake in the kitchen's file, 2 for a wrong command line or a file that can't be read, and
 3 if output was lost.
+
+## What a change did
+
+`compare OLD NEW` takes two versions of a kitchen's file. Here the Free Bakery bun may now contain
+gluten, and the flour may contain tree nuts.
+
+    $ tmp/main compare examples/harbor.json new.json --dish burger
+    burger
+      lost: nut-free
+      worse for tree nuts: none -> contact
+        burger > fries > [fryer] > fried cod > batter > flour (Metro)
+      offer changed for gluten, label gluten-free
+        burger: suitable with changes
+          bun in burger: use lettuce (Greens)
+          fries in burger: use salad with its changes, or leave it out
+          croutons in salad: leave it out
+    1 dish changed
+
+Things are matched by name. Lists follow the new file's order, or the old file's for what's gone,
+and a line with nothing to list is left out. The kitchen's own lines come first, and then the dishes.
+
+| Line | What it says |
+|-|-|
+| `now tracked:`, `no longer tracked:` | The substances that only one file has. |
+| `redefined:` | The labels whose substances or `allows_traces` differ. |
+| `new but unused:` | New ingredients that no recipe has as a part or a substitute. Check their spelling. |
+| `lost:`, `gained:` | A dish's labels. One that's deleted is lost. |
+| `worse for`, `better for`, `in doubt for` | A substance's old and new risk, and the new warning's paths. A move to `undeclared` or `undeclared_contact` is always in doubt. A newly tracked substance moves from `none`. A different path alone is no change. |
+| `offer changed for` | The dish was "suitable with changes" for this need, and here is its new advice. The order of changes and choices doesn't count, but a product's supplier does. |
+| `NAME: added`, `NAME: removed` | A dish that's new to the menu, with its labels and warnings, or one that left it. |
+
+Offers are compared for one need at a time: avoiding each substance that both files track, and then
+each label that both define. **An offer for several needs is checked only if you name them,** with
+`--avoid` and `--label`. If the Free Bakery bun gains soy, `compare` reports nothing, but with
+`--avoid gluten --avoid soy` it prints `offer changed for this diner`. That's then the only offer
+compared, and both files have to know each name.
+
+`--dish` limits the dishes and the count, and takes a dish from either menu. The exit codes are as
+above, and a message about either file names it. `--json` prints this, on one line:
+
+```json
+{"now_tracked": [], "no_longer_tracked": [], "redefined": [], "new_but_unused": [],
+ "dishes": [
+  {"dish": "salad", "outcome": {"changed": {
+    "lost": ["vegan"], "gained": ["gluten-free"],
+    "risks": {
+      "gluten": {"direction": "better", "from": "contains"},
+      "milk": {"direction": "worse", "to": {"risk": "contains", "causes": [
+        {"risk": "contains", "path": [{"part": {"name": "salad"}}, {"part": {"name": "croutons"}}]}]}}},
+    "offers": [
+      {"need": {"avoid": "gluten"}, "advice": {"dish": "salad", "verdict": "as_served"}},
+      {"need": {"label": "gluten-free"}, "advice": {"dish": "salad", "verdict": "as_served"}}]}}},
+  {"dish": "fries", "outcome": "removed"}]}
+```
+
+- Each substance and each need has its own entry, and the count is the length of `dishes`.
+- A `direction` is `worse`, `better` or `in_doubt`. `from` is the old risk and `to` is the new
+  warning, and either is left out for `none`.
+- A new dish's outcome is `{"added": …}`, with its entry from `labels --json`. An `advice` is an
+  entry from `advise --json`. As there, a product with no `alternate` is from its usual supplier,
+  which is the new file's.
+- With `--avoid` or `--label`, the need is `{"diner": {"avoid": ["gluten", "soy"], "labels": []}}`.
 
 ## A kitchen's file
 
@@ -73,6 +136,7 @@ beside them.
 ```stet
 import io
 import ./advice { Adviser, Needs }
+import ./comparison
 import ./menu
 import ./profile
 
@@ -82,6 +146,9 @@ fn main() {
 
   adviser = Adviser.new(harbor, Needs { avoid: ["sesame"], labels: ["vegan"] })
   Console.print("{adviser.advise("tofu bowl").verdict}")
+
+  changed = menu.parse(io.read("new.json"))
+  for entry in comparison.of(harbor, changed).dishes { Console.print(entry.dish) }
 }
 ```
 

@@ -4,7 +4,9 @@ import io
 import json
 import system
 import ./advice { Adviser, Needs }
+import ./comparison { Scope }
 import ./menu { Menu }
+import ./offers { UnknownNeed }
 import ./profile
 import ./report
 
@@ -13,6 +15,8 @@ type Command =
   | check(kitchen: cli.File)                  // look for mistakes in a kitchen's file
   | labels(kitchen: cli.File, LabelsOptions)  // print each dish's labels and warnings
   | advise(kitchen: cli.File, AdviseOptions)  // print what the kitchen could offer a diner
+  // print what a change did to the menu
+  | compare(old_file: cli.File, new_file: cli.File, CompareOptions)
 
 data LabelsOptions {
   dishes: List<Text>,  // only this dish
@@ -26,6 +30,13 @@ data AdviseOptions {
   json: Bool,          // print JSON
 } where not (avoid.is_empty() and labels.is_empty()), "give at least one --avoid or --label"
 
+data CompareOptions {
+  avoid: List<Text>,   // compare only the offers for a diner who can't have this
+  labels: List<Text>,  // compare only the offers for a diner who needs this label
+  dishes: List<Text>,  // only this dish
+  json: Bool,          // print JSON
+}
+
 Command is cli.Cli
 
 AdviseOptions is cli.Cli {
@@ -33,6 +44,13 @@ AdviseOptions is cli.Cli {
 }
 
 LabelsOptions is cli.Cli { dishes as "--dish NAME" }
+
+CompareOptions is cli.Cli {
+  avoid as "--avoid NAME", labels as "--label NAME", dishes as "--dish NAME"
+}
+
+// A command that reads two files has to say which one it's refusing.
+data Refusal { exit_code: u8, file: Text, reason: Text }
 
 fn read_menu(file: cli.File) -> Menu { menu.parse(io.read(file.path())) }
 
@@ -53,11 +71,35 @@ fn advise(menu: Menu, options: AdviseOptions) -> Text {
   answers.map(each => report.advice_text(menu.kitchen, each)).join("")
 }
 
+fn parse_version(file: cli.File, source: [u8]) -> Menu {
+  menu.parse(source) catch e {
+    fail Refusal { exit_code: 1, file: file.text(), reason: "{e}" }
+  }
+}
+
+fn compare(old_file: cli.File, new_file: cli.File, options: CompareOptions) -> Text {
+  old_source = io.read(old_file.path())
+  new_source = io.read(new_file.path())
+  before = parse_version(old_file, old_source)
+  after = parse_version(new_file, new_source)
+
+  needs = Needs { avoid: options.avoid, labels: options.labels }
+  scope = Scope { dishes: options.dishes, diner: if needs == Needs {} { none } else { needs } }
+  found = comparison.of(before, after, scope) catch UnknownNeed(unknown) {
+    file = if unknown.version is :before { old_file } else { new_file }
+    fail Refusal { exit_code: 2, file: file.text(), reason: "{unknown.name}" }
+  }
+
+  if options.json { return json.encode(found) + "\n" }
+  report.comparison_text(after.kitchen, found)
+}
+
 fn run(command: Command) -> Text {
   match command {
     :check(file) => "ok: {read_menu(file).kitchen.dishes.size.with_noun("dish", "dishes")}\n"
     :labels(file, options) => labels(read_menu(file), options)
     :advise(file, options) => advise(read_menu(file), options)
+    :compare(old_file, new_file, options) => compare(old_file, new_file, options)
   }
 }
 
@@ -87,6 +129,7 @@ fn main() -> u8 {
       menu.Mistake(mistake) => report_error(1, "{mistake}")
       menu.UnknownName(unknown) => report_error(2, "{unknown}")
       io.Error(reason) => report_error(2, "{reason}")
+      Refusal(each) => report_error(each.exit_code, "\"{each.file}\": {each.reason}")
     }
   }
 

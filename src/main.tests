@@ -2,9 +2,10 @@
 import random
 import server/scenarios { CommandResult, run_command, write_file }
 import ./advice { Advice }
+import ./kitchen { Declaration, Ingredient, Kitchen }
 import ./profile { Profile }
 import ./random_kitchens { random_kitchen, random_needs }
-import ./samples { asked_json, harbor_json }
+import ./samples { asked_json, harbor, harbor_json }
 
 fn with_tool(scene: fn()) {
   scenarios.run(main, autostart: false, () => {
@@ -183,6 +184,200 @@ test "the command prints the library's answer for every dish" (seed: u64) with s
       expect run_command(advise_line).stdout
         == answers.map(each => report.advice_text(kitchen, each)).join("")
     }
+  })
+}
+
+// Compares the example kitchen with a new version, and expects an answer.
+fn compared(kitchen: Kitchen, flags: Str = "") -> Text {
+  write_file("new.json", json.encode(kitchen))
+  result = run_command("compare harbor.json new.json {flags}".trim())
+  expect result.exit_code == 0 and result.stderr == ""
+  result.stdout
+}
+
+test "compare finds no change in a file that's only reordered" with scenarios {
+  var kitchen = harbor()
+  kitchen.allergens.reverse()
+  kitchen.dishes.reverse()
+  kitchen.recipes["burger"].parts.reverse()
+  kitchen.labels["vegan"].free_from.reverse()
+  with_tool(() => { expect compared(kitchen) == "0 dishes changed\n" })
+}
+
+test "compare follows a new trace to each dish that it reaches" with scenarios {
+  var kitchen = harbor()
+  kitchen.ingredients["flour"].declarations["Metro"].may_contain = ["tree nuts"]
+  with_tool(() => {
+    expect compared(kitchen, "--dish salad") == "0 dishes changed\n"
+    expect compared(kitchen) == """
+      burger
+        lost: nut-free
+        worse for tree nuts: none -> contact
+          burger > fries > [fryer] > fried cod > batter > flour (Metro)
+      fish and chips
+        lost: nut-free
+        worse for tree nuts: none -> may_contain
+          fish and chips > fried cod > batter > flour (Metro)
+      fries
+        lost: nut-free
+        worse for tree nuts: none -> contact
+          fries > [fryer] > fried cod > batter > flour (Metro)
+      3 dishes changed
+
+      """
+  })
+}
+
+fn without_the_other_bun(needs: Str) -> Text {
+  """
+    burger
+      offer changed for {needs}
+        burger: suitable with changes
+          bun in burger: use lettuce (Greens)
+          fries in burger: use salad with its changes, or leave it out
+          croutons in salad: leave it out
+    1 dish changed
+
+    """
+}
+
+test "compare finds an offer that changed, though no label did" with scenarios {
+  var kitchen = harbor()
+  kitchen.ingredients["bun"].declarations["Free Bakery"].may_contain = ["gluten"]
+  with_tool(() => {
+    expect compared(kitchen) == without_the_other_bun("gluten, label gluten-free")
+  })
+}
+
+test "compare checks an offer for several needs only if it's asked to" with scenarios {
+  var kitchen = harbor()
+  kitchen.ingredients["bun"].declarations["Free Bakery"].contains.push("soy")
+  with_tool(() => {
+    expect compared(kitchen) == "0 dishes changed\n"
+    expect compared(kitchen, "--avoid gluten --avoid soy") == without_the_other_bun("this diner")
+    expect compared(kitchen, "--label gluten-free --avoid soy")
+      == without_the_other_bun("this diner")
+  })
+}
+
+test "compare calls nothing better when a supplier has no declaration" with scenarios {
+  var kitchen = harbor()
+  kitchen.ingredients["croutons"].supplier = "Crust"
+  kitchen.ingredients["croutons"].former = ["Millers"]
+  with_tool(() => {
+    expect compared(kitchen) == """
+      burger
+        offer changed for egg
+          burger: suitable with changes
+            mayonnaise in burger: leave it out
+            fries in burger: use salad with its changes, or leave it out
+            croutons in salad: leave it out
+        offer changed for fish
+          burger: suitable with changes
+            fries in burger: use salad with its changes, or leave it out
+            croutons in salad: leave it out
+      salad
+        lost: nut-free, vegan
+        in doubt for gluten: contains -> undeclared
+          salad > croutons (Crust)
+        in doubt for milk, egg, soy, sesame, fish, tree nuts, meat: none -> undeclared
+          salad > croutons (Crust)
+      2 dishes changed
+
+      """
+  })
+}
+
+test "compare shows what a first declaration settles" with scenarios {
+  var kitchen = harbor()
+  kitchen.ingredients["chili crisp"].declarations["Night Market"] = Declaration {
+    contains: ["sesame"],
+  }
+
+  with_tool(() => {
+    expect compared(kitchen) == """
+      tofu bowl
+        gained: nut-free, vegan
+        better for milk, egg, fish, tree nuts, meat: undeclared -> none
+        worse for sesame: undeclared -> contains
+          tofu bowl > chili crisp (Night Market)
+        offer changed for milk, egg, fish, tree nuts, meat, label nut-free, label vegan
+          tofu bowl: suitable as served
+      1 dish changed
+
+      """
+  })
+}
+
+test "compare shows changes to the kitchen and its menu" with scenarios {
+  var kitchen = harbor()
+  kitchen.allergens.retain(name => name != "sesame")
+  kitchen.asked.retain(name => name != "sesame")
+  kitchen.ingredients["bun"].declarations["Millers"].may_contain = []
+  kitchen.labels["vegan"].allows_traces = false
+  kitchen.dishes = ["burger", "fish and chips", "fries", "tofu bowl", "fried cod"]
+  kitchen.ingredients["Croutons"] = Ingredient { supplier: "Millers" }
+  with_tool(() => {
+    expect compared(kitchen) == """
+      no longer tracked: sesame
+      redefined: vegan
+      new but unused: Croutons
+      fries
+        lost: vegan
+      fried cod: added
+        labels: nut-free
+        contains gluten
+          fried cod > batter > flour (Metro)
+        contains egg
+          fried cod > batter > egg (Hill Farm)
+        contains fish
+          fried cod > cod (Quayside)
+      salad: removed
+      3 dishes changed
+
+      """
+
+    untracked = refused(2, `"new.json": "sesame" isn't a substance that this kitchen tracks`)
+    expect run_command("compare harbor.json new.json --avoid sesame") == untracked
+    expect run_command("compare new.json harbor.json --avoid sesame") == untracked
+  })
+}
+
+test "compare prints JSON" with scenarios {
+  var kitchen = harbor()
+  kitchen.ingredients["croutons"].declarations["Millers"].contains = ["milk"]
+  kitchen.dishes = ["salad"]
+  expected = `{"now_tracked":[],"no_longer_tracked":[],"redefined":[],"new_but_unused":[],`
+    + `"dishes":[{"dish":"salad","outcome":{"changed":{"lost":["vegan"],"gained":["gluten-free"],`
+    + `"risks":{"gluten":{"direction":"better","from":"contains"},`
+    + `"milk":{"direction":"worse","to":{"risk":"contains","causes":[{"risk":"contains",`
+    + `"path":[{"part":{"name":"salad"}},{"part":{"name":"croutons"}}]}]}}},`
+    + `"offers":[{"need":{"avoid":"gluten"},"advice":{"dish":"salad","verdict":"as_served"}},`
+    + `{"need":{"label":"gluten-free"},"advice":{"dish":"salad","verdict":"as_served"}}]}}},`
+    + `{"dish":"fries","outcome":"removed"}]}`
+  with_tool(() => {
+    expect compared(kitchen, "--json --dish fries --dish salad") == "{expected}\n"
+  })
+}
+
+test "compare names the file that it refuses" with scenarios {
+  files = each("harbor.json new.json", "new.json harbor.json")
+  with_tool(() => {
+    expect run_command("compare {files}") == refused(2, `"new.json": no such file or folder`)
+
+    write_file("new.json", harbor_json.replace(asked_json, ""))
+    expect run_command("compare {files}") == refused(1, `"new.json": "asked": is needed`)
+    expect run_command("compare new.json x") == refused(2, `"x": no such file or folder`)
+
+    write_file("new.json", harbor_json.replace(`["beef"]`, `["patty"]`))
+    expect run_command("compare {files}")
+      == refused(1, `"new.json": a recipe contains itself: patty > patty`)
+
+    write_file("new.json", harbor_json.replace("vegan", "plant-based"))
+    expect run_command("compare {files} --label vegan")
+      == refused(2, `"new.json": "vegan" isn't a defined label`)
+    expect run_command("compare {files} --dish soup")
+      == refused(2, `"soup" isn't a dish on either menu`)
   })
 }
 

@@ -9,6 +9,7 @@ COMMANDS = [
     ["check", HARBOR],
     ["labels", HARBOR],
     ["advise", "--avoid", "gluten", "--json", HARBOR],
+    ["compare", HARBOR, HARBOR],
     ["--help"],
 ]
 
