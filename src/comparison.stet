@@ -1,6 +1,7 @@
 // Says what changed between two versions of a kitchen. Things are matched by name, and lists follow
 // the new version's order, or the old one's for what's gone.
 import json { Json }
+import parallel
 import ./advice { Needs }
 import ./kitchen { Diet, Kitchen }
 import ./menu { Menu, UnknownName }
@@ -48,8 +49,8 @@ pub fn of(before: Menu, after: Menu, scope: Scope = Scope {}) -> Comparison {
     }
   }
 
-  comparers = offers.needs_to_compare(before.kitchen, after.kitchen, scope.diner)
-    .map(need => Comparer(before, after, need))
+  needs = offers.needs_to_compare(before.kitchen, after.kitchen, scope.diner)
+  comparers = parallel.map(needs, need => Comparer(before, after, need))
   Comparison {
     now_tracked: without(after.kitchen.substances(), before.kitchen.substances()),
     no_longer_tracked: without(before.kitchen.substances(), after.kitchen.substances()),
@@ -83,11 +84,15 @@ fn new_but_unused(before: Kitchen, after: Kitchen) -> List<Text> {
 }
 
 fn changed_dishes(before: Menu, after: Menu, scope: Scope, comparers: [Comparer]) -> List<Entry> {
+  removed = without(before.kitchen.dishes, after.kitchen.dishes)
+  dishes = (after.kitchen.dishes + removed).filter(dish => scope.includes(dish))
+
+  // Each obstacle to a withdrawn offer may take a search of the whole kitchen.
+  outcomes = parallel.map(dishes, dish => outcome_of(before, after, dish, comparers))
+
   var entries = List<Entry>()
-  for dish in after.kitchen.dishes + without(before.kitchen.dishes, after.kitchen.dishes) {
-    if scope.includes(dish) and outcome_of(before, after, dish, comparers) is some(outcome) {
-      entries.push(Entry { dish, outcome })
-    }
+  for at, dish in dishes {
+    if outcomes[at] is some(outcome) { entries.push(Entry { dish, outcome }) }
   }
 
   entries

@@ -4,6 +4,7 @@ import json
 import os
 import random
 import subprocess
+import time
 
 ALLERGENS = [f"allergen {n}" for n in range(14)]
 
@@ -12,11 +13,28 @@ def ingredient(contains):
     return {"supplier": "Metro", "declarations": {"Metro": {"contains": contains}}}
 
 
-def ask(kitchen, command, *options):
-    with open("kitchen.json", "w") as file:
+def save(name, kitchen):
+    with open(name, "w") as file:
         json.dump({"allergens": ALLERGENS, "asked": ALLERGENS, **kitchen}, file)
-    arguments = [os.environ["PROGRAM"], command, "kitchen.json", "--json", *options]
+    return name
+
+
+def run(*words):
+    arguments = [os.environ["PROGRAM"], *words, "--json"]
     return json.loads(subprocess.run(arguments, check=True, stdout=subprocess.PIPE).stdout)
+
+
+def ask(kitchen, command, *options):
+    return run(command, save("kitchen.json", kitchen), *options)
+
+
+def compare(old, new):
+    """Returns how each dish changed, if that takes under five seconds."""
+    files = save("old.json", old), save("new.json", new)
+    start = time.monotonic()
+    dishes = run("compare", *files)["dishes"]
+    assert time.monotonic() - start < 5
+    return [entry["outcome"]["changed"] for entry in dishes]
 
 
 def wide_kitchen(dish_count):
@@ -46,6 +64,19 @@ def wide_kitchen(dish_count):
     )
 
 
+def garnished_kitchen(dish_count):
+    """Only a garnish has any allergens, so each dish has an offer for every need."""
+    kitchen = wide_kitchen(dish_count)
+    kitchen["ingredients"] = {name: ingredient([]) for name in kitchen["ingredients"]}
+    kitchen["ingredients"]["garnish"] = ingredient(ALLERGENS)
+    for name in kitchen["dishes"]:
+        cooked = kitchen["recipes"][name]
+        kitchen["recipes"][f"cooked {name}"] = {**cooked, "equipment": cooked["equipment"][:1]}
+        parts = [f"cooked {name}", "garnish"]
+        kitchen["recipes"][name] = {"made": "to_order", "parts": parts, "optional": ["garnish"]}
+    return kitchen
+
+
 def deep_kitchen(depth):
     """Both recipes of each level use both of the level below, so there are 2^depth paths."""
     recipes, below = {}, ["rice", "peanut"]
@@ -66,6 +97,14 @@ assert len(profiles) == len(answers) == 1000
 for profile, answer in zip(profiles, answers):
     assert (answer["verdict"] == "as_served") == (ALLERGENS[0] not in profile["allergens"])
 
+usual = wide_kitchen(200)
+assert compare(usual, usual) == []
+assert len(compare(usual, {**usual, "asked": []})) == 200
+
+garnished = garnished_kitchen(200)
+withdrawn = compare(garnished, {**garnished, "asked": []})
+assert [len(each["offers"]) for each in withdrawn] == [28] * 200
+
 depth = 10_000
 deep = deep_kitchen(depth)
 [profile] = ask(deep, "labels")
@@ -73,6 +112,7 @@ deep = deep_kitchen(depth)
 assert len(cause["path"]) == depth + 1
 [answer] = ask(deep, "advise", "--avoid", ALLERGENS[0])
 assert len(answer["verdict"]["with_changes"]) == 4 * depth - 4
+assert run("compare", "kitchen.json", "kitchen.json")["dishes"] == []
 
 deep["recipes"]["left 0"]["made"] = "in_batch"
 [answer] = ask(deep, "advise", "--avoid", ALLERGENS[0])
