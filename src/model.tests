@@ -2,10 +2,12 @@
 // plate that could be ordered, and looks at what's on it. It calls none of the library's logic.
 import random
 import ./advice { Adviser, Change, Choice, Needs, Obstacle, Reason, Verdict }
+import ./comparison { Comparison, Difference, Direction, Outcome, Scope }
 import ./kitchen { Declaration, Diet, Food, Ingredient, Kitchen, Recipe }
 import ./menu { Menu }
+import ./offers { ChangedOffer, Need }
 import ./profile { Cause }
-import ./random_kitchens { random_kitchen, random_needs }
+import ./random_kitchens { random_kitchen, random_needs, random_versions }
 import ./risk { Risk }
 import ./trail { Step }
 
@@ -468,6 +470,158 @@ test "starting to track a substance makes no dish free from it" (seed: u64) {
   }
 }
 
+// What a printed menu says of a dish.
+data Card { labels: Set<Text>, risks: Map<Text, Risk> }
+
+fn cards(kitchen: Kitchen) -> Map<Text, Card> {
+  Map.of(kitchen.dishes, dish => {
+    plate = cook(kitchen, Food { name: dish })
+    labels = kitchen.labels.keys().filter(label => earns(kitchen, plate, label))
+    risks = (kitchen.allergens + kitchen.dietary).filter_map(
+      substance => (substance, try worst_risk(kitchen, plate, substance))
+    )
+    (dish, Card { labels: Set.of(labels), risks: Map.of_pairs(risks) })
+  })
+}
+
+fn expected_direction(from: Risk?, to: Risk?) -> Direction {
+  if to is some(:undeclared | :undeclared_contact) { return :in_doubt }
+  if by_seriousness.first_where(risk => risk == from or risk == to) == to {
+    :worse
+  } else {
+    :better
+  }
+}
+
+// Each line has to change something, from what the card really says.
+fn correct(edit card: Card, difference: Difference) {
+  expect difference != Difference {}
+  for label in difference.lost { expect card.labels.swap_remove(label) }
+  for label in difference.gained { expect card.labels.add(label) }
+  for substance, move in difference.risks {
+    expect card.risks.swap_remove(substance) == move.from and move.from != move.to?.risk
+    expect move.direction == expected_direction(move.from, move.to?.risk)
+    if move.to is some(warning) { card.risks[substance] = warning.risk }
+  }
+}
+
+fn corrected(take printed: Map<Text, Card>, found: Comparison) -> Map<Text, Card> {
+  for dish in printed.keys() {
+    printed[dish].risks.retain((substance, _) => not found.no_longer_tracked.has(substance))
+  }
+
+  for entry in found.dishes {
+    match entry.outcome {
+      :changed(difference) => correct(edit printed[entry.dish], difference)
+      :removed => expect printed.swap_remove(entry.dish) is not none
+      :added(given) => {
+        expect not printed.has(entry.dish)
+        warnings = given.allergens.entry_list() + given.dietary.entry_list()
+        risks = Map.of(warnings, each => (each.key, each.value.risk))
+        printed[entry.dish] = Card { labels: Set.of(given.labels), risks }
+      }
+    }
+  }
+
+  printed
+}
+
+test "a comparison turns the old menu's labels and risks into the new one's" (seed: u64) {
+  var rng = random.new(seed)
+  for _ in 0..kitchens_per_seed {
+    (before, after) = random_versions(edit rng)
+    expect corrected(cards(before), comparison.of(Menu(before), Menu(after))) == cards(after)
+    expect comparison.of(Menu(after), Menu(after)) == Comparison {}
+  }
+}
+
+test "losing a declaration makes nothing better, and gains no label" (seed: u64) {
+  var rng = random.new(seed)
+  before = random_kitchen(edit rng)
+  var after = copy before
+  if rng.below(2) == 0 { _ = after.asked.pop() }
+  for name in after.ingredients.keys() {
+    after.ingredients[name].declarations.retain((_, _) => rng.below(4) > 0)
+  }
+
+  for entry in comparison.of(Menu(before), Menu(after)).dishes {
+    expect entry.outcome is :changed(difference)
+      and difference.gained.is_empty()
+      and difference.risks.all((_, move) => move.direction is :in_doubt)
+  }
+}
+
+// Returns each need that's compared, and what it asks.
+fn compared_needs(before: Kitchen, after: Kitchen, diner: Needs?) -> List<(Need, Needs)> {
+  if diner is some(needs) { return [(:diner(needs), needs)] }
+
+  var found = List<(Need, Needs)>()
+  for name in after.allergens + after.dietary {
+    if (before.allergens + before.dietary).has(name) {
+      found.push((:avoid(name), Needs { avoid: [name] }))
+    }
+  }
+
+  for name, _ in after.labels {
+    if before.labels.has(name) { found.push((:label(name), Needs { labels: [name] })) }
+  }
+
+  found
+}
+
+// Rewrites the choices so that a cook in the new kitchen reaches for the very same products.
+fn in_new_terms(before: Kitchen, after: Kitchen, changes: [Change]) -> List<Change> {
+  changes.map(change => Change {
+    ..change,
+    choices: change.choices.map(choice => {
+      :serve(food) = choice else return choice
+      if before.recipes.has(food.name) { return choice }
+
+      (name, supplier) = product_of(before, food)
+      is_usual = after.ingredients.get(name)?.supplier == supplier
+      :serve(if is_usual { Food { name } } else { Food { name, alternate: supplier } })
+    }),
+  })
+}
+
+fn unordered(changes: [Change]) -> Map<(Text, Text), Set<Choice>> {
+  Map.of(changes, change => ((change.recipe, change.part), Set.of(change.choices)))
+}
+
+fn listed_offers(found: Comparison, dish: Text) -> List<ChangedOffer> {
+  outcome = found.dishes.first_where(entry => entry.dish == dish)?.outcome
+  if outcome is some(:changed(difference)) { difference.offers } else { [] }
+}
+
+test "an offer is listed if it differs, and otherwise still meets its need" (seed: u64) {
+  var rng = random.new(seed)
+  for _ in 0..kitchens_per_seed {
+    (before, after) = random_versions(edit rng)
+    old_menu = Menu(before)
+    new_menu = Menu(after)
+    var asked = random_needs(edit rng, before)
+    asked.labels.retain(label => after.labels.has(label))
+    diner: Needs? = if rng.below(3) == 0 { asked } else { none }
+    found = comparison.of(old_menu, new_menu, Scope { diner })
+
+    for dish in before.dishes.filter(each => after.dishes.has(each)) {
+      var expected = List<ChangedOffer>()
+      for (need, needs) in compared_needs(before, after, diner) {
+        :with_changes(was) = Adviser(old_menu, needs).advise(dish).verdict else continue
+        followed = in_new_terms(before, after, was)
+        advice = Adviser(new_menu, needs).advise(dish)
+        if advice.verdict is :with_changes(now) and unordered(now) == unordered(followed) {
+          expect offered_plates(after, dish, followed).all(plate => meets(after, plate, needs))
+        } else {
+          expected.push(ChangedOffer { need, advice })
+        }
+      }
+
+      expect listed_offers(found, dish) == expected
+    }
+  }
+}
+
 // A case that the random kitchens have to reach, or the tests above would say nothing about it.
 type RareCase =
   | contact_with_a_recipe_off_the_menu
@@ -529,4 +683,33 @@ test "the random kitchens reach each rare case" {
   }
 
   expect missing == []
+}
+
+test "the random versions reach each kind of change" {
+  var rng = random.new(1)
+  var directions = Set<Direction>()
+  var verdicts = Set<Int>()
+  var outcomes = Set<Int>()
+  for _ in 0..20 * kitchens_per_seed {
+    (before, after) = random_versions(edit rng)
+    for entry in comparison.of(Menu(before), Menu(after)).dishes {
+      outcomes.add(match entry.outcome {
+        :changed(_) => 0
+        :added(_) => 1
+        :removed => 2
+      })
+
+      :changed(difference) = entry.outcome else continue
+      directions.extend(difference.risks.map((_, move) => move.direction))
+      for offer in difference.offers {
+        verdicts.add(match offer.advice.verdict {
+          :as_served => 0
+          :with_changes(_) => 1
+          :unsuitable(_) => 2
+        })
+      }
+    }
+  }
+
+  expect (outcomes.size, directions.size, verdicts.size) == (3, 3, 3)
 }

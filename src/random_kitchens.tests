@@ -100,3 +100,50 @@ pub fn random_needs(edit rng: random.Rng, kitchen: Kitchen) -> Needs {
     labels: some_of(edit rng, kitchen.labels.keys(), 3),
   }
 }
+
+type Revision = product | supplier | recipe | order | label | substance | menu | stock
+
+fn revise(edit rng: random.Rng, edit kitchen: Kitchen, revision: Revision) {
+  bought = shuffled(edit rng, kitchen.ingredients.keys())[0]
+  cooked = shuffled(edit rng, kitchen.recipes.keys())[0]
+  match revision {
+    :product => kitchen.ingredients[bought] = random_ingredient(edit rng)
+    :supplier => {
+      edit ingredient = kitchen.ingredients[bought]
+      edit others = if ingredient.alternates.is_empty() {
+        ingredient.former
+      } else {
+        ingredient.alternates
+      }
+
+      if not others.is_empty() { swap(edit ingredient.supplier, edit others[0]) }
+    }
+
+    // A recipe only uses those before it in the alphabet, so there's no cycle.
+    :recipe => {
+      foods = kitchen.ingredients.keys() + kitchen.recipes.keys().filter(name => name < cooked)
+      kitchen.recipes[cooked] = random_recipe(edit rng, foods, false)
+    }
+    :order => {
+      kitchen.allergens.reverse()
+      kitchen.labels = Map.of_pairs(kitchen.labels.map((name, diet) => (name, diet)).reversed())
+      for name in kitchen.recipes.keys() { kitchen.recipes[name].parts.reverse() }
+    }
+    :label =>
+      kitchen.labels[if rng.below(2) == 0 { "house" } else { "new" }] = random_label(edit rng)
+    :substance => kitchen.dietary.push_unique("lard")
+    :menu => kitchen.dishes = some_of(edit rng, shuffled(edit rng, kitchen.recipes.keys()), 2)
+    :stock => kitchen.ingredients["e"] = random_ingredient(edit rng)
+  }
+}
+
+// Returns an old and a new version of a kitchen, a few revisions apart.
+pub fn random_versions(edit rng: random.Rng) -> (Kitchen, Kitchen) {
+  first = random_kitchen(edit rng)
+  var second = copy first
+  for _ in 0..=rng.below(3) {
+    revise(edit rng, edit second, Revision.all[rng.below(Revision.all.size)])
+  }
+
+  if rng.below(2) == 0 { (first, second) } else { (second, first) }
+}
