@@ -2,9 +2,10 @@
 import random
 import server/scenarios { CommandResult, run_command, write_file }
 import ./advice { Advice }
+import ./comparison { Comparison }
 import ./kitchen { Declaration, Ingredient, Kitchen }
 import ./profile { Profile }
-import ./random_kitchens { random_kitchen, random_needs }
+import ./random_kitchens { random_kitchen, random_needs, random_versions }
 import ./samples { asked_json, harbor, harbor_json }
 
 fn with_tool(scene: fn()) {
@@ -381,6 +382,18 @@ test "compare names the file that it refuses" with scenarios {
   })
 }
 
+test "the command prints the library's comparison" (seed: u64) with scenarios {
+  var rng = random.new(seed)
+  (before, after) = random_versions(edit rng)
+  found = comparison.of(Menu(before), Menu(after))
+  with_tool(() => {
+    write_file("old.json", json.encode(before))
+    write_file("new.json", json.encode(after))
+    expect json.decode<Comparison>(run_command("compare old.json new.json --json").stdout) == found
+    expect run_command("compare old.json new.json").stdout == report.comparison_text(after, found)
+  })
+}
+
 // Changes one byte of the example kitchen, or cuts it off there.
 test "a damaged kitchen is answered or refused, and never panics" (position: u16, new_byte: u8?) {
   var source = copy harbor_json
@@ -391,4 +404,5 @@ test "a damaged kitchen is answered or refused, and never panics" (position: u16
   _ = labels(damaged, LabelsOptions { dishes: [], json: false })
   avoid = damaged.kitchen.allergens
   _ = advise(damaged, AdviseOptions { avoid, labels: [], dishes: [], json: false })
+  _ = report.comparison_text(damaged.kitchen, comparison.of(Menu(harbor()), damaged))
 }

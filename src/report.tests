@@ -1,8 +1,9 @@
 import random
 import ./advice { Adviser, Choice, Needs, Reason }
+import ./comparison { Difference }
 import ./menu { Menu }
 import ./profile { Cause }
-import ./random_kitchens { random_kitchen, random_needs }
+import ./random_kitchens { random_kitchen, random_needs, random_versions }
 import ./samples { harbor, harbor_with }
 
 fn fries_text(kitchen: Kitchen) -> Text {
@@ -280,5 +281,118 @@ test "every label, warning, choice and obstacle can be read back from the text" 
       advice = adviser.advise(dish)
       expect read_advice(kitchen, advice_text(kitchen, advice)) == advice
     }
+  }
+}
+
+data Block { heading: Text, below: List<Text> = [] }
+
+// Puts each indented line under the heading above it, with one indent less.
+fn blocks(lines: [Text]) -> List<Block> {
+  var found = List<Block>()
+  for each in lines {
+    if each.strip_prefix("  ") is some(inner) {
+      found[found.size - 1].below.push(inner)
+    } else {
+      found.push(Block { heading: each })
+    }
+  }
+
+  found
+}
+
+fn read_names(text: Str) -> List<Text> { text.split_text(", ").map(name => Text(name)) }
+
+fn read_move(kitchen: Kitchen, direction: Str, risks: Str, paths: [Text]) -> Move {
+  (from, to) = split_at(risks, " -> ")
+  expect [from, to].all(name => name == "none" or Risk.from_name(name) is not none)
+  expect paths.is_empty() == (to == "none")
+  Move {
+    direction: Direction.from_name(direction.replace(" ", "_")) else panic("not a direction"),
+    from: Risk.from_name(from),
+    to: Risk.from_name(to).map(risk => {
+      Warning { risk, causes: paths.map(path => read_cause(kitchen, path, risk)) }
+    }),
+  }
+}
+
+fn read_difference(kitchen: Kitchen, lines: [Text]) -> Difference {
+  var found = Difference {}
+  for block in blocks(lines) {
+    if block.heading.strip_prefix("offer changed for ") is some(needs) {
+      advice = read_advice(kitchen, block.below.join("\n"))
+      expect not found.offers.any(offer => offer.advice == advice)
+      for name in read_names(needs) {
+        need: Need = if name.strip_prefix("label ") is some(label) {
+          :label(label)
+        } else {
+          :avoid(name)
+        }
+
+        found.offers.push(ChangedOffer { need, advice })
+      }
+
+      continue
+    }
+
+    match split_at(block.heading, ": ") {
+      ("lost", names) => found.lost = read_names(names)
+      ("gained", names) => found.gained = read_names(names)
+      (subject, risks) => {
+        (direction, substances) = split_at(subject, " for ")
+        move = read_move(kitchen, direction, risks, block.below)
+        expect not found.risks.values().has(move)
+        for substance in read_names(substances) { found.risks[substance] = move }
+      }
+    }
+  }
+
+  found
+}
+
+fn read_comparison(kitchen: Kitchen, text: Str) -> Comparison {
+  var found = Comparison {}, sections = blocks(text.lines().map(each => Text(each)))
+  count = sections.pop()?.heading
+  for block in sections {
+    (name, rest) = block.heading.cut_text(": ")
+    match (name, rest) {
+      ("now tracked", some(names)) => found.now_tracked = read_names(names)
+      ("no longer tracked", some(names)) => found.no_longer_tracked = read_names(names)
+      ("redefined", some(names)) => found.redefined = read_names(names)
+      ("new but unused", some(names)) => found.new_but_unused = read_names(names)
+      (dish, some("removed")) => found.dishes.push(Entry { dish, outcome: :removed })
+      (dish, some("added")) => {
+        given = read_profile(kitchen, ([Text(dish)] + block.below).join("\n  "))
+        found.dishes.push(Entry { dish, outcome: :added(given) })
+      }
+      else => {
+        difference = read_difference(kitchen, block.below)
+        found.dishes.push(Entry { dish: block.heading, outcome: :changed(difference) })
+      }
+    }
+  }
+
+  expect count
+    == if found.dishes.size == 1 { "1 dish changed" } else { "{found.dishes.size} dishes changed" }
+  found
+}
+
+// The text brings together the needs that have the same advice, which loses their order.
+fn with_sorted_offers(take found: Comparison) -> Comparison {
+  for edit entry in found.dishes {
+    if edit entry.outcome is :changed(difference) {
+      difference.offers.sort_by(offer => "{offer.need}")
+    }
+  }
+
+  found
+}
+
+test "every part of a comparison can be read back from the text" (seed: u64) {
+  var rng = random.new(seed)
+  for _ in 0..5 {
+    (old_kitchen, kitchen) = random_versions(edit rng)
+    found = comparison.of(Menu(old_kitchen), Menu(kitchen))
+    expect with_sorted_offers(read_comparison(kitchen, comparison_text(kitchen, found)))
+      == with_sorted_offers(found)
   }
 }
