@@ -40,9 +40,78 @@ pub data Scope {
   diner: Needs? = none,     // If given, the only offers compared are for these needs together.
 }
 
-fn Scope.includes(self, dish: Str) -> Bool { @dishes.is_empty() or @dishes.has(dish) }
+pub fn Scope.includes(self, dish: Str) -> Bool { @dishes.is_empty() or @dishes.has(dish) }
+
+pub spec fn is_move(from: Risk?, to: Warning?, move: Move?) -> Bool {
+  given = move else return from == to?.risk
+  from != to?.risk and given == Move { direction: direction(from, to?.risk), from, to }
+}
+
+pub spec fn are_moves(
+  was: Profile,
+  now: Profile,
+  substances: [Text],
+  moves: Map<Text, Move>,
+) -> Bool {
+  every substance in substances {
+    is_move(was.warning(substance)?.risk, now.warning(substance), moves.get(substance))
+  } and every substance, _ in moves { substances.has(substance) }
+}
+
+pub spec fn is_without(rest: [Text], names: [Text], others: [Text]) -> Bool {
+  every name: Text { rest.has(name) == (names.has(name) and not others.has(name)) }
+}
+
+pub spec fn is_difference(before: Menu, after: Menu, dish: Str, difference: Difference) -> Bool {
+  before.kitchen.dishes.has(dish)
+    and after.kitchen.dishes.has(dish)
+    and if profile.of(before, dish) returns was and profile.of(after, dish) returns now {
+      is_without(difference.lost, was.labels, now.labels)
+        and is_without(difference.gained, now.labels, was.labels)
+        and are_moves(was, now, after.kitchen.allergens + after.kitchen.dietary, difference.risks)
+    }
+}
+
+// `outcome` is none for a dish that isn't listed.
+pub spec fn is_outcome(before: Menu, after: Menu, dish: Str, outcome: Outcome?) -> Bool {
+  opaque
+
+  match outcome {
+    none => is_difference(before, after, dish, Difference {})
+    some(:changed(difference)) =>
+      difference != Difference {} and is_difference(before, after, dish, difference)
+    some(:added(given)) => not before.kitchen.dishes.has(dish)
+      and after.kitchen.dishes.has(dish)
+      and if profile.of(after, dish) returns now { identical(given, now) }
+    some(:removed) => before.kitchen.dishes.has(dish) and not after.kitchen.dishes.has(dish)
+  }
+}
+
+// Whether each entry is right, and only dishes that are unchanged or out of scope have none.
+pub spec fn are_entries(before: Menu, after: Menu, scope: Scope, entries: [Entry]) -> Bool {
+  every entry in entries {
+    scope.includes(entry.dish) and is_outcome(before, after, entry.dish, entry.outcome)
+  }
+    and every dish in before.kitchen.dishes + after.kitchen.dishes {
+      not scope.includes(dish)
+        or entries.any(entry => entry.dish == dish)
+        or is_outcome(before, after, dish, none)
+    }
+}
 
 pub fn of(before: Menu, after: Menu, scope: Scope = Scope {}) -> Comparison {
+  spec tracked_before = before.kitchen.allergens + before.kitchen.dietary
+  spec tracked_after = after.kitchen.allergens + after.kitchen.dietary
+  claim if succeeds {
+    is_without(result.now_tracked, tracked_after, tracked_before)
+      and is_without(result.no_longer_tracked, tracked_before, tracked_after)
+      and are_entries(before, after, scope, result.dishes)
+  }
+
+  claim if succeeds and identical(before, after) {
+    result.redefined.is_empty() and result.new_but_unused.is_empty()
+  }
+
   for name in scope.dishes {
     if not before.kitchen.dishes.has(name) and not after.kitchen.dishes.has(name) {
       fail UnknownName { name, expected: "a dish on either menu" }
@@ -61,6 +130,8 @@ pub fn of(before: Menu, after: Menu, scope: Scope = Scope {}) -> Comparison {
 }
 
 fn without(names: [Text], others: [Text]) -> List<Text> {
+  claim is_without(result, names, others)
+
   names.filter(name => not others.has(name))
 }
 
@@ -84,14 +155,25 @@ fn new_but_unused(before: Kitchen, after: Kitchen) -> List<Text> {
 }
 
 fn changed_dishes(before: Menu, after: Menu, scope: Scope, comparers: [Comparer]) -> List<Entry> {
+  claim if succeeds { are_entries(before, after, scope, result) }
+
   removed = without(before.kitchen.dishes, after.kitchen.dishes)
   dishes = (after.kitchen.dishes + removed).filter(dish => scope.includes(dish))
 
   // Each obstacle to a withdrawn offer may take a search of the whole kitchen.
   outcomes = parallel.map(dishes, dish => outcome_of(before, after, dish, comparers))
+  prove every at in 0..dishes.size { is_outcome(before, after, dishes[at], outcomes[at]) }
 
   var entries = List<Entry>()
   for at, dish in dishes {
+    invariant every entry in entries {
+      scope.includes(entry.dish) and is_outcome(before, after, entry.dish, entry.outcome)
+    }
+
+    invariant every done in dishes[..at] {
+      entries.any(entry => entry.dish == done) or is_outcome(before, after, done, none)
+    }
+
     if outcomes[at] is some(outcome) { entries.push(Entry { dish, outcome }) }
   }
 
@@ -100,6 +182,9 @@ fn changed_dishes(before: Menu, after: Menu, scope: Scope, comparers: [Comparer]
 
 // Returns none if the dish hasn't changed.
 fn outcome_of(before: Menu, after: Menu, dish: Str, comparers: [Comparer]) -> Outcome? {
+  proved require before.kitchen.dishes.has(dish) or after.kitchen.dishes.has(dish)
+  claim if succeeds { is_outcome(before, after, dish, result) }
+
   if not after.kitchen.dishes.has(dish) { return :removed }
   now = profile.of(after, dish)
   if not before.kitchen.dishes.has(dish) { return :added(now) }
@@ -116,6 +201,8 @@ fn outcome_of(before: Menu, after: Menu, dish: Str, comparers: [Comparer]) -> Ou
 }
 
 fn moves(was: Profile, now: Profile, substances: [Text]) -> Map<Text, Move> {
+  claim are_moves(was, now, substances, result)
+
   var found = Map<Text, Move>()
   for substance in substances {
     from = was.warning(substance)?.risk
@@ -129,7 +216,7 @@ fn moves(was: Profile, now: Profile, substances: [Text]) -> Map<Text, Move> {
 }
 
 // An undeclared risk ranks below a certain one, but losing information is never good news.
-fn direction(from: Risk?, to: Risk?) -> Direction {
+pub fn direction(from: Risk?, to: Risk?) -> Direction {
   match (from, to) {
     (_, some(:undeclared | :undeclared_contact)) => :in_doubt
     (_, none) => :better
