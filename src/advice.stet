@@ -313,6 +313,11 @@ pub spec fn is_sound(kitchen: Kitchen, diets: [Diet], dish: Str, changes: [Chang
 pub fn Adviser.advise(self, dish: Str) -> Advice {
   claim succeeds == @menu.kitchen.dishes.has(dish)
   claim if succeeds { result.dish == dish }
+  claim if succeeds {
+    @offer(dish) returns offer
+      and offer == if result.verdict is :with_changes(changes) { changes } else { none }
+  }
+
   claim if succeeds and result.verdict is :as_served {
     is_safe(@menu.kitchen, @diets, served(dish))
   }

@@ -1,11 +1,13 @@
 // Says what changed between two versions of a kitchen. Things are matched by name, and lists follow
 // the new version's order, or the old one's for what's gone.
+part proofs/comparison
+
 import json { Json }
 import parallel
 import ./advice { Needs }
 import ./kitchen { Diet, Kitchen }
 import ./menu { Menu, UnknownName }
-import ./offers { ChangedOffer, Comparer }
+import ./offers { ChangedOffer, Comparer, Need, is_compared }
 import ./profile { Profile, Warning }
 import ./risk { Risk }
 
@@ -62,9 +64,67 @@ pub spec fn is_without(rest: [Text], names: [Text], others: [Text]) -> Bool {
   every name: Text { rest.has(name) == (names.has(name) and not others.has(name)) }
 }
 
-pub spec fn is_difference(before: Menu, after: Menu, dish: Str, difference: Difference) -> Bool {
+// Whether these are just the changed offers that there are for the needs that are compared.
+pub spec fn are_offers(
+  before: Menu,
+  after: Menu,
+  scope: Scope,
+  dish: Str,
+  listed: [ChangedOffer],
+) -> Bool {
+  every offer in listed {
+    is_compared(before.kitchen, after.kitchen, scope.diner, offer.need)
+      and is_offer_news(before, after, offer.need, dish, offer)
+  }
+    and every need: Need {
+      if is_compared(before.kitchen, after.kitchen, scope.diner, need) {
+        listed.any(offer => offer.need == need) or is_offer_news(before, after, need, dish, none)
+      }
+    }
+}
+
+pub spec fn is_offer_news(
+  before: Menu,
+  after: Menu,
+  need: Need,
+  dish: Str,
+  news: ChangedOffer?,
+) -> Bool {
+  opaque
+
+  Comparer.new(before, after, need) returns comparer
+    and comparer.changed_offer(dish) returns found
+    and found == news
+}
+
+spec fn is_made_from(before: Menu, after: Menu, comparer: Comparer) -> Bool {
+  opaque
+
+  Comparer.new(before, after, comparer.need) returns made and identical(comparer, made)
+}
+
+spec fn are_comparers(before: Menu, after: Menu, scope: Scope, comparers: [Comparer]) -> Bool {
+  every comparer in comparers {
+    is_compared(before.kitchen, after.kitchen, scope.diner, comparer.need)
+      and is_made_from(before, after, comparer)
+  }
+    and every need: Need {
+      if is_compared(before.kitchen, after.kitchen, scope.diner, need) {
+        comparers.any(comparer => comparer.need == need)
+      }
+    }
+}
+
+pub spec fn is_difference(
+  before: Menu,
+  after: Menu,
+  scope: Scope,
+  dish: Str,
+  difference: Difference,
+) -> Bool {
   before.kitchen.dishes.has(dish)
     and after.kitchen.dishes.has(dish)
+    and are_offers(before, after, scope, dish, difference.offers)
     and if profile.of(before, dish) returns was and profile.of(after, dish) returns now {
       is_without(difference.lost, was.labels, now.labels)
         and is_without(difference.gained, now.labels, was.labels)
@@ -73,13 +133,20 @@ pub spec fn is_difference(before: Menu, after: Menu, dish: Str, difference: Diff
 }
 
 // `outcome` is none for a dish that isn't listed.
-pub spec fn is_outcome(before: Menu, after: Menu, dish: Str, outcome: Outcome?) -> Bool {
+pub spec fn is_outcome(
+  before: Menu,
+  after: Menu,
+  scope: Scope,
+  dish: Str,
+  outcome: Outcome?,
+) -> Bool {
   opaque
 
+  if not scope.includes(dish) { return outcome is none }
   match outcome {
-    none => is_difference(before, after, dish, Difference {})
+    none => is_difference(before, after, scope, dish, Difference {})
     some(:changed(difference)) =>
-      difference != Difference {} and is_difference(before, after, dish, difference)
+      difference != Difference {} and is_difference(before, after, scope, dish, difference)
     some(:added(given)) => not before.kitchen.dishes.has(dish)
       and after.kitchen.dishes.has(dish)
       and if profile.of(after, dish) returns now { identical(given, now) }
@@ -87,15 +154,11 @@ pub spec fn is_outcome(before: Menu, after: Menu, dish: Str, outcome: Outcome?) 
   }
 }
 
-// Whether each entry is right, and only dishes that are unchanged or out of scope have none.
+// Whether each entry is right, and none is missing.
 pub spec fn are_entries(before: Menu, after: Menu, scope: Scope, entries: [Entry]) -> Bool {
-  every entry in entries {
-    scope.includes(entry.dish) and is_outcome(before, after, entry.dish, entry.outcome)
-  }
+  every entry in entries { is_outcome(before, after, scope, entry.dish, entry.outcome) }
     and every dish in before.kitchen.dishes + after.kitchen.dishes {
-      not scope.includes(dish)
-        or entries.any(entry => entry.dish == dish)
-        or is_outcome(before, after, dish, none)
+      entries.any(entry => entry.dish == dish) or is_outcome(before, after, scope, dish, none)
     }
 }
 
@@ -155,23 +218,22 @@ fn new_but_unused(before: Kitchen, after: Kitchen) -> List<Text> {
 }
 
 fn changed_dishes(before: Menu, after: Menu, scope: Scope, comparers: [Comparer]) -> List<Entry> {
+  proved require are_comparers(before, after, scope, comparers)
   claim if succeeds { are_entries(before, after, scope, result) }
 
   removed = without(before.kitchen.dishes, after.kitchen.dishes)
-  dishes = (after.kitchen.dishes + removed).filter(dish => scope.includes(dish))
+  dishes = after.kitchen.dishes + removed
 
   // Each obstacle to a withdrawn offer may take a search of the whole kitchen.
-  outcomes = parallel.map(dishes, dish => outcome_of(before, after, dish, comparers))
-  prove every at in 0..dishes.size { is_outcome(before, after, dishes[at], outcomes[at]) }
+  outcomes = parallel.map(dishes, dish => outcome_of(before, after, scope, dish, comparers))
+  prove every at in 0..dishes.size { is_outcome(before, after, scope, dishes[at], outcomes[at]) }
 
   var entries = List<Entry>()
   for at, dish in dishes {
-    invariant every entry in entries {
-      scope.includes(entry.dish) and is_outcome(before, after, entry.dish, entry.outcome)
-    }
+    invariant every entry in entries { is_outcome(before, after, scope, entry.dish, entry.outcome) }
 
     invariant every done in dishes[..at] {
-      entries.any(entry => entry.dish == done) or is_outcome(before, after, done, none)
+      entries.any(entry => entry.dish == done) or is_outcome(before, after, scope, done, none)
     }
 
     if outcomes[at] is some(outcome) { entries.push(Entry { dish, outcome }) }
@@ -180,11 +242,19 @@ fn changed_dishes(before: Menu, after: Menu, scope: Scope, comparers: [Comparer]
   entries
 }
 
-// Returns none if the dish hasn't changed.
-fn outcome_of(before: Menu, after: Menu, dish: Str, comparers: [Comparer]) -> Outcome? {
+// Returns none if the dish hasn't changed, or isn't asked about.
+fn outcome_of(
+  before: Menu,
+  after: Menu,
+  scope: Scope,
+  dish: Str,
+  comparers: [Comparer],
+) -> Outcome? {
+  proved require are_comparers(before, after, scope, comparers)
   proved require before.kitchen.dishes.has(dish) or after.kitchen.dishes.has(dish)
-  claim if succeeds { is_outcome(before, after, dish, result) }
+  claim if succeeds { is_outcome(before, after, scope, dish, result) }
 
+  if not scope.includes(dish) { return none }
   if not after.kitchen.dishes.has(dish) { return :removed }
   now = profile.of(after, dish)
   if not before.kitchen.dishes.has(dish) { return :added(now) }
@@ -194,10 +264,30 @@ fn outcome_of(before: Menu, after: Menu, dish: Str, comparers: [Comparer]) -> Ou
     lost: without(was.labels, now.labels),
     gained: without(now.labels, was.labels),
     risks: moves(was, now, after.kitchen.substances()),
-    offers: comparers.filter_map(comparer => comparer.changed_offer(dish)),
+    offers: changed_offers(comparers, dish),
   }
 
+  proof offers_are_right(before, after, scope, dish, comparers, difference.offers)
+
   if difference == Difference {} { none } else { :changed(difference) }
+}
+
+spec fn are_found_by(comparers: [Comparer], dish: Str, listed: [ChangedOffer]) -> Bool {
+  every comparer in comparers {
+    comparer.changed_offer(dish) returns _
+      and if comparer.changed_offer(dish) returns some(offer) { listed.has(offer) }
+  }
+    and every offer in listed {
+      any comparer in comparers {
+        comparer.changed_offer(dish) returns _ and comparer.changed_offer(dish) == offer
+      }
+    }
+}
+
+fn changed_offers(comparers: [Comparer], dish: Str) -> List<ChangedOffer> {
+  claim if succeeds { are_found_by(comparers, dish, result) }
+
+  comparers.filter_map(comparer => comparer.changed_offer(dish))
 }
 
 fn moves(was: Profile, now: Profile, substances: [Text]) -> Map<Text, Move> {

@@ -77,9 +77,10 @@ pub proof fn comparison_corrects_the_old_menu(
     printed_dish_is_profiled(before, dish, substance)
     printed_dish_is_profiled(after, dish, substance)
     match outcome_in(found, dish) {
-      some(:changed(difference)) => risk_is_reported(before, after, dish, difference, substance)
+      some(:changed(difference)) =>
+        risk_is_reported(before, after, scope, dish, difference, substance)
       none => if after.kitchen.dishes.has(dish) {
-        risk_is_reported(before, after, dish, Difference {}, substance)
+        risk_is_reported(before, after, scope, dish, Difference {}, substance)
       }
       else => {}
     }
@@ -130,7 +131,7 @@ pub proof fn lost_information_is_never_better(
       }
     } by {
       if entry.outcome is :changed(difference) {
-        risk_is_reported(before, after, entry.dish, difference, substance)
+        risk_is_reported(before, after, scope, entry.dish, difference, substance)
       }
     }
   }

@@ -33,11 +33,12 @@ pub spec fn declares_what_is_tracked(kitchen: Kitchen, ingredient: Ingredient) -
   }
 }
 
-// Whether each declaration is from a supplier that's named, and no former one is still in use.
+// Whether each declaration is from a supplier that's named, and no supplier is of two kinds.
 pub spec fn names_its_suppliers(ingredient: Ingredient) -> Bool {
   every name, _ in ingredient.declarations {
     name == ingredient.supplier or ingredient.alternates.has(name) or ingredient.former.has(name)
   }
+    and not ingredient.alternates.has(ingredient.supplier)
     and every name in ingredient.former {
       name != ingredient.supplier and not ingredient.alternates.has(name)
     }

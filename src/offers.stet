@@ -1,7 +1,9 @@
 // Finds the offers that a new version of a kitchen no longer makes in the same way. An offer is the
 // advice that a dish is suitable with changes.
+part proofs/offers
+
 import json { Json }
-import ./advice { Advice, Adviser, Change, Choice, Needs }
+import ./advice { Advice, Adviser, Change, Choice, Needs, Verdict, are_known }
 import ./kitchen { Food, Kitchen }
 import ./menu { Menu, UnknownName }
 
@@ -25,8 +27,20 @@ pub fn Need.needs(self) -> Needs {
   }
 }
 
+pub spec fn is_compared(before: Kitchen, after: Kitchen, diner: Needs?, need: Need) -> Bool {
+  match need {
+    :avoid(name) => diner is none
+      and (before.allergens.has(name) or before.dietary.has(name))
+      and (after.allergens.has(name) or after.dietary.has(name))
+    :label(name) => diner is none and before.labels.has(name) and after.labels.has(name)
+    :diner(needs) => diner == needs
+  }
+}
+
 // With no diner, returns each substance and then each label that both versions have.
 pub fn needs_to_compare(before: Kitchen, after: Kitchen, diner: Needs?) -> List<Need> {
+  claim every need: Need { result.has(need) == is_compared(before, after, diner, need) }
+
   if diner is some(needs) { return [:diner(needs)] }
 
   tracked = before.substances()
@@ -35,9 +49,23 @@ pub fn needs_to_compare(before: Kitchen, after: Kitchen, diner: Needs?) -> List<
 }
 
 // What each version can do for one need, by its own definition of a label.
-pub type Comparer { need: Need, before: Adviser, after: Adviser }
+pub type Comparer {
+  pub readonly need: Need,
+  pub readonly before: Adviser,
+  pub readonly after: Adviser,
+}
 
 pub fn Comparer.new(before: Menu, after: Menu, need: Need) -> Comparer {
+  claim succeeds
+    == (are_known(before.kitchen, need.needs()) and are_known(after.kitchen, need.needs()))
+  claim if succeeds {
+    result.need == need
+      and Adviser.new(before, need.needs()) returns old_adviser
+      and Adviser.new(after, need.needs()) returns new_adviser
+      and identical(result.before, old_adviser)
+      and identical(result.after, new_adviser)
+  }
+
   Comparer {
     need,
     before: adviser_for(before, :before, need),
@@ -49,22 +77,81 @@ fn adviser_for(menu: Menu, version: Version, need: Need) -> Adviser {
   Adviser(menu, need.needs()) catch name { fail UnknownNeed { version, name } }
 }
 
+// Returns none for a recipe.
+pub spec fn supplier_of(kitchen: Kitchen, food: Food) -> Text? {
+  food.alternate else kitchen.ingredients.get(food.name)?.supplier
+}
+
+pub spec fn is_same_choice(ours: Kitchen, a: Choice, theirs: Kitchen, b: Choice) -> Bool {
+  match (a, b) {
+    (:serve(x), :serve(y)) => x.name == y.name and supplier_of(ours, x) == supplier_of(theirs, y)
+    else => a == b
+  }
+}
+
+// Whether the other kitchen's changes have each of these choices, for the same part.
+pub spec fn is_within(ours: Kitchen, changes: [Change], theirs: Kitchen, others: [Change]) -> Bool {
+  every change in changes {
+    every choice in change.choices {
+      any other in others {
+        other.recipe == change.recipe
+          and other.part == change.part
+          and any each in other.choices { is_same_choice(ours, choice, theirs, each) }
+      }
+    }
+  }
+}
+
+pub spec fn is_same_offer(before: Kitchen, was: [Change], after: Kitchen, now: Verdict) -> Bool {
+  now is :with_changes(changes)
+    and is_within(before, was, after, changes)
+    and is_within(after, changes, before, was)
+}
+
 // The dish has to be on both menus. Returns none if it had no offer, or if that offer stands.
 pub fn Comparer.changed_offer(self, dish: Str) -> ChangedOffer? {
-  was = try @before.offer(dish)
-  advice = @after.advise(dish)
-  if advice.verdict is :with_changes(now)
-      and picks(@before.menu.kitchen, was) == picks(@after.menu.kitchen, now) {
-    return none
+  claim if succeeds {
+    @before.offer(dish) returns offer and match offer {
+      none => result is none
+      some(was) => @after.advise(dish) returns advice
+        and result
+          == if is_same_offer(@before.menu.kitchen, was, @after.menu.kitchen, advice.verdict) {
+            none
+          } else {
+            ChangedOffer { need: @need, advice }
+          }
+    }
   }
 
+  was = try @before.offer(dish)
+  advice = @after.advise(dish)
+  if is_unchanged(@before.menu.kitchen, was, @after.menu.kitchen, advice.verdict) { return none }
   ChangedOffer { need: @need, advice }
+}
+
+fn is_unchanged(before: Kitchen, was: [Change], after: Kitchen, now: Verdict) -> Bool {
+  claim result == is_same_offer(before, was, after, now)
+
+  :with_changes(changes) = now else return false
+  proof picks_are_choices(before, was, after, changes)
+  proof picks_are_choices(after, changes, before, was)
+  picks(before, was) == picks(after, changes)
 }
 
 // One choice for one part, in a form that means the same in any version of the kitchen.
 data Pick { recipe: Text, part: Text, choice: Choice }
 
+spec fn has_pick(kitchen: Kitchen, changes: [Change], pick: Pick) -> Bool {
+  any change in changes {
+    change.recipe == pick.recipe
+      and change.part == pick.part
+      and any choice in change.choices { with_supplier(kitchen, choice) == pick.choice }
+  }
+}
+
 fn picks(kitchen: Kitchen, changes: [Change]) -> Set<Pick> {
+  claim every pick: Pick { result.has(pick) == has_pick(kitchen, changes, pick) }
+
   var found = Set<Pick>()
   for change in changes {
     for choice in change.choices {

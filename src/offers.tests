@@ -1,4 +1,3 @@
-import ./advice { Verdict }
 import ./kitchen { Declaration, Diet, Recipe }
 import ./samples { harbor, harbor_with }
 

@@ -4,7 +4,7 @@ part of comparison_promises
 proof fn outcome_is_right(before: Menu, after: Menu, scope: Scope, found: Comparison, dish: Text) {
   require are_entries(before, after, scope, found.dishes), scope.includes(dish)
   claim if before.kitchen.dishes.has(dish) or after.kitchen.dishes.has(dish) {
-    is_outcome(before, after, dish, outcome_in(found, dish))
+    is_outcome(before, after, scope, dish, outcome_in(found, dish))
   } else {
     outcome_in(found, dish) is none
   }
@@ -27,11 +27,12 @@ proof fn printed_dish_is_profiled(menu: Menu, dish: Text, substance: Text) {
 proof fn risk_is_reported(
   before: Menu,
   after: Menu,
+  scope: Scope,
   dish: Text,
   difference: Difference,
   substance: Text,
 ) {
-  require is_difference(before, after, dish, difference)
+  require is_difference(before, after, scope, dish, difference)
   claim reports_risk(before, after, dish, difference, substance)
 
   if profile.of(before, dish) returns was and profile.of(after, dish) returns now {

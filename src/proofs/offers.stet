@@ -1,0 +1,24 @@
+// Why comparing the picks of two offers compares their choices.
+part of offers
+
+proof fn picks_are_choices(ours: Kitchen, changes: [Change], theirs: Kitchen, others: [Change]) {
+  claim is_within(ours, changes, theirs, others) == every pick: Pick {
+    if has_pick(ours, changes, pick) { has_pick(theirs, others, pick) }
+  }
+
+  prove every a: Choice {
+    every b: Choice {
+      is_same_choice(ours, a, theirs, b) == (with_supplier(ours, a) == with_supplier(theirs, b))
+    }
+  }
+
+  prove every change in changes {
+    every choice in change.choices {
+      has_pick(ours, changes, Pick {
+        recipe: change.recipe,
+        part: change.part,
+        choice: with_supplier(ours, choice),
+      })
+    }
+  }
+}
