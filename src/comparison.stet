@@ -92,7 +92,9 @@ pub spec fn is_offer_news(
 ) -> Bool {
   opaque
 
-  Comparer.new(before, after, need) returns comparer
+  Comparer.new(before, after, need) returns _
+    and Comparer.new(before, after, need) returns comparer
+    and comparer.changed_offer(dish) returns _
     and comparer.changed_offer(dish) returns found
     and found == news
 }
@@ -100,7 +102,9 @@ pub spec fn is_offer_news(
 spec fn is_made_from(before: Menu, after: Menu, comparer: Comparer) -> Bool {
   opaque
 
-  Comparer.new(before, after, comparer.need) returns made and identical(comparer, made)
+  Comparer.new(before, after, comparer.need) returns _
+    and Comparer.new(before, after, comparer.need) returns made
+    and identical(comparer, made)
 }
 
 spec fn are_comparers(before: Menu, after: Menu, scope: Scope, comparers: [Comparer]) -> Bool {
@@ -125,6 +129,8 @@ pub spec fn is_difference(
   before.kitchen.dishes.has(dish)
     and after.kitchen.dishes.has(dish)
     and are_offers(before, after, scope, dish, difference.offers)
+    and profile.of(before, dish) returns _
+    and profile.of(after, dish) returns _
     and if profile.of(before, dish) returns was and profile.of(after, dish) returns now {
       is_without(difference.lost, was.labels, now.labels)
         and is_without(difference.gained, now.labels, was.labels)

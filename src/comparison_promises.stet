@@ -1,14 +1,6 @@
 // What the reader of a comparison is promised, in terms of what `labels` and `advise` say of each
 // version of the kitchen.
-part proofs/comparison_promises
-
-import ./comparison {
-  Comparison, Difference, Direction, Outcome, Scope, Move, are_entries, are_moves, is_difference,
-  is_outcome,
-}
-import ./menu { Menu }
-import ./profile { Profile }
-import ./risk { Risk }
+part of promises
 
 pub spec fn outcome_in(found: Comparison, dish: Str) -> Outcome? {
   found.dishes.first_where(entry => entry.dish == dish)?.outcome
@@ -155,5 +147,124 @@ pub spec fn is_direction(from: Risk?, to: Risk?, direction: Direction) -> Bool {
     :in_doubt => is_undeclared and to != from
     :worse => not is_undeclared and seriousness(to) > seriousness(from)
     :better => not is_undeclared and seriousness(to) < seriousness(from)
+  }
+}
+
+pub proof fn nothing_changes_by_itself(menu: Menu, scope: Scope) {
+  claim if comparison.of(menu, menu, scope) returns found { found == Comparison {} }
+
+  if comparison.of(menu, menu, scope) returns found and found.dishes.first() is some(entry) {
+    outcome_needs_a_change(menu, scope, entry.dish, entry.outcome)
+  }
+}
+
+pub spec fn lists_offer(found: Comparison, dish: Str, need: Need) -> Bool {
+  outcome_in(found, dish) is some(:changed(difference))
+    and difference.offers.any(offer => offer.need == need)
+}
+
+// Returns what a cook in the new kitchen takes for a choice in an old offer. That's the product
+// from the supplier that the old offer showed, whether or not it's still the usual one.
+pub spec fn as_taken(before: Kitchen, after: Kitchen, choice: Choice) -> Choice {
+  :serve(food) = choice else return choice
+  supplier = food.alternate else before.ingredients.get(food.name)?.supplier
+  is_usual = supplier == after.ingredients.get(food.name)?.supplier
+  :serve(Food { name: food.name, alternate: if is_usual { none } else { supplier } })
+}
+
+// Whether `taken` is the old offer, line for line, as that cook reads it.
+pub spec fn is_read_as(before: Kitchen, after: Kitchen, offer: [Change], taken: [Change]) -> Bool {
+  taken.size == offer.size and every i in 0..offer.size {
+    taken[i].recipe == offer[i].recipe
+      and taken[i].part == offer[i].part
+      and taken[i].choices.size == offer[i].choices.size
+      and every j in 0..offer[i].choices.size {
+        taken[i].choices[j] == as_taken(before, after, offer[i].choices[j])
+      }
+  }
+}
+
+// Whether following these changes never serves the food or its traces to a diner who can't have
+// them, and never leaves the plate empty.
+pub spec fn does_no_harm(
+  kitchen: Kitchen,
+  needs: Needs,
+  dish: Str,
+  verdict: Verdict,
+  food: Food,
+  equipment: Str,
+  substance: Str,
+  depth: Int,
+) -> Bool {
+  is_trace_ruled_out =
+    cannot_have_traces(kitchen, needs, substance) and may_have_traces(kitchen, food, substance)
+  is_ruled_out = is_trace_ruled_out
+    or (cannot_have(kitchen, needs, substance) and may_have(kitchen, food, substance))
+  verdict is :with_changes(changes)
+    and not may_be_empty(kitchen, changes, dish, depth)
+    and not (is_ruled_out and may_be_served(kitchen, verdict, dish, food, depth))
+    and not (is_trace_ruled_out
+      and may_touch(kitchen, verdict, dish, equipment, depth)
+      and may_carry(kitchen, equipment, food, depth))
+}
+
+pub proof fn unlisted_offer_still_meets_its_need(
+  before: Menu,
+  after: Menu,
+  scope: Scope,
+  need: Need,
+  dish: Text,
+  taken: List<Change>,
+  food: Food,
+  equipment: Text,
+  substance: Text,
+  depth: Int,
+) {
+  require before.kitchen.dishes.has(dish), after.kitchen.dishes.has(dish)
+  require scope.dishes.is_empty() or scope.dishes.has(dish)
+  require is_compared(before.kitchen, after.kitchen, scope.diner, need)
+  claim if comparison.of(before, after, scope) returns found
+      and not lists_offer(found, dish, need)
+      and Adviser.new(before, need.needs()) returns adviser
+      and adviser.advise(dish) returns advice
+      and advice.verdict is :with_changes(offer)
+      and is_read_as(before.kitchen, after.kitchen, offer, taken) {
+    does_no_harm(
+      after.kitchen,
+      need.needs(),
+      dish,
+      :with_changes(taken),
+      food,
+      equipment,
+      substance,
+      depth,
+    )
+  }
+
+  if comparison.of(before, after, scope) returns found
+      and not lists_offer(found, dish, need)
+      and Adviser.new(before, need.needs()) returns adviser
+      and adviser.advise(dish) returns advice
+      and advice.verdict is :with_changes(offer)
+      and is_read_as(before.kitchen, after.kitchen, offer, taken) {
+    outcome_is_right(before, after, scope, found, dish)
+    prove is_offer_news(before, after, need, dish, none)
+    if Comparer.new(before, after, need) returns comparer
+        and comparer.after.advise(dish) returns now
+        and now.verdict is :with_changes(changes) {
+      prove is_same_offer(before.kitchen, offer, after.kitchen, now.verdict)
+      same_offer_is_sound(before.kitchen, after, comparer.after.diets, dish, offer, changes, taken)
+      sound_changes_do_no_harm(
+        after,
+        comparer.after.diets,
+        need.needs(),
+        dish,
+        taken,
+        food,
+        equipment,
+        substance,
+        depth,
+      )
+    }
   }
 }

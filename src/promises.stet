@@ -1,10 +1,16 @@
 // What a diner is promised. The claims elsewhere speak of steps and risks,
 // and would share a mistake in those. These speak only of what the kitchen wrote.
-part proofs/promises
+part comparison_promises, proofs/promises, proofs/comparison_promises
 
 import ./advice { Adviser, Change, Choice, Needs, Verdict, covers, is_altered, is_safe, is_sound }
+import ./advice { can_be_made, is_dealt_with, keeps_a_part }
+import ./comparison { Comparison, Difference, Direction, Move, Outcome, Scope }
+import ./comparison { are_entries, are_moves, is_difference, is_offer_news, is_outcome }
 import ./kitchen { Diet, Declaration, Food, Kitchen }
 import ./menu { Menu, has_no_empty_recipe }
+import ./offers {
+  ChangedOffer, Comparer, Need, is_compared, is_same_choice, is_same_offer, is_within,
+}
 import ./profile { Profile, Warning, is_explained, misses_nothing }
 import ./risk { Risk, breaks, risk_at }
 import ./trail { Step, reaches, reaches_itself, reaches_next, reaches_onward, served }

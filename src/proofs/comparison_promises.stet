@@ -1,5 +1,5 @@
 // Why what holds of a comparison's entries holds of the dish that a reader looks up.
-part of comparison_promises
+part of promises
 
 proof fn outcome_is_right(before: Menu, after: Menu, scope: Scope, found: Comparison, dish: Text) {
   require are_entries(before, after, scope, found.dishes), scope.includes(dish)
@@ -67,4 +67,146 @@ proof fn move_is_right(
 
   prove from == was.warning(substance)?.risk and to == now.warning(substance)?.risk
   prove if from != to { is_direction(from, to, comparison.direction(from, to)) }
+}
+
+proof fn outcome_needs_a_change(menu: Menu, scope: Scope, dish: Text, outcome: Outcome) {
+  claim not is_outcome(menu, menu, scope, dish, outcome)
+
+  if outcome is :changed(difference) and is_difference(menu, menu, scope, dish, difference) {
+    if difference.offers.first() is some(offer) { offer_is_no_news(menu, offer, dish) }
+    prove difference.offers.is_empty()
+    prove difference.lost.first() is none and difference.gained.first() is none
+    prove difference.risks.is_empty()
+  }
+}
+
+proof fn offer_is_no_news(menu: Menu, offer: ChangedOffer, dish: Text) {
+  claim not is_offer_news(menu, menu, offer.need, dish, offer)
+
+  if Comparer.new(menu, menu, offer.need) returns comparer
+      and comparer.after.advise(dish) returns advice
+      and advice.verdict is :with_changes(changes) {
+    prove is_within(menu.kitchen, changes, menu.kitchen, changes)
+  }
+}
+
+// Whether the second changes have each choice of the first, for the same part.
+spec fn has_choices_of(changes: [Change], others: [Change]) -> Bool {
+  every change in changes {
+    every choice in change.choices {
+      any other in others {
+        other.recipe == change.recipe and other.part == change.part and other.choices.has(choice)
+      }
+    }
+  }
+}
+
+proof fn same_offer_is_sound(
+  before: Kitchen,
+  after: Menu,
+  diets: [Diet],
+  dish: Text,
+  offer: [Change],
+  changes: [Change],
+  taken: [Change],
+) {
+  require is_sound(after.kitchen, diets, dish, changes),
+    is_read_as(before, after.kitchen, offer, taken)
+  require is_within(before, offer, after.kitchen, changes),
+    is_within(after.kitchen, changes, before, offer)
+  require every change in offer { not change.choices.is_empty() }
+  claim is_sound(after.kitchen, diets, dish, taken)
+
+  prove every change in changes {
+    every choice in change.choices {
+      every listed: Choice {
+        if is_same_choice(before, listed, after.kitchen, choice)
+            or is_same_choice(after.kitchen, choice, before, listed) {
+          as_taken(before, after.kitchen, listed) == choice
+        }
+      }
+    }
+  }
+
+  prove has_choices_of(taken, changes)
+  prove has_choices_of(changes, taken)
+
+  same_choices_are_sound(after.kitchen, diets, dish, changes, taken)
+}
+
+proof fn same_choices_are_sound(
+  kitchen: Kitchen,
+  diets: [Diet],
+  dish: Text,
+  changes: [Change],
+  taken: [Change],
+) {
+  require is_sound(kitchen, diets, dish, changes),
+    has_choices_of(taken, changes),
+    has_choices_of(changes, taken)
+  require every change in taken { not change.choices.is_empty() }
+  claim is_sound(kitchen, diets, dish, taken)
+
+  prove every name: Text { is_altered(taken, name) == is_altered(changes, name) }
+  prove every change in changes {
+    any other in taken { other.recipe == change.recipe and other.part == change.part }
+  } by {
+    prove change.choices.has(change.choices[0])
+  }
+
+  prove every change in taken {
+    any other in changes { other.recipe == change.recipe and other.part == change.part }
+  } by {
+    prove change.choices.has(change.choices[0])
+  }
+
+  prove every change in taken { can_be_made(kitchen, diets, change) }
+  prove every name: Text {
+    if is_dealt_with(kitchen, diets, changes, name) { is_dealt_with(kitchen, diets, taken, name) }
+  }
+
+  prove every name: Text {
+    if keeps_a_part(kitchen, changes, name) { keeps_a_part(kitchen, taken, name) }
+  }
+}
+
+proof fn sound_changes_do_no_harm(
+  menu: Menu,
+  diets: [Diet],
+  needs: Needs,
+  dish: Text,
+  changes: List<Change>,
+  food: Food,
+  equipment: Text,
+  substance: Text,
+  depth: Int,
+) {
+  require is_sound(menu.kitchen, diets, dish, changes), covers(menu.kitchen, diets, needs)
+
+  spec kitchen = menu.kitchen
+  spec verdict = Verdict.with_changes(changes)
+  claim does_no_harm(kitchen, needs, dish, verdict, food, equipment, substance, depth)
+
+  something_is_plated(kitchen, diets, changes, dish, dish, depth)
+  if may_be_served(kitchen, verdict, dish, food, depth) {
+    served_food_is_safe(kitchen, diets, verdict, dish, food, depth)
+    reaches_itself(kitchen, :part(food))
+    reached_food_is_allowed(kitchen, diets, needs, :part(food), :part(food), food, substance)
+  }
+
+  if may_touch(kitchen, verdict, dish, equipment, depth)
+      and may_carry(kitchen, equipment, food, depth) {
+    touched_equipment_is_safe(kitchen, diets, verdict, dish, equipment, depth)
+    reaches_itself(kitchen, :equipment(equipment))
+    carried_food_is_reached(kitchen, :equipment(equipment), equipment, food, depth)
+    reached_food_is_allowed(
+      kitchen,
+      diets,
+      needs,
+      :equipment(equipment),
+      :contact(food),
+      food,
+      substance,
+    )
+  }
 }
