@@ -4,7 +4,7 @@ part proofs/comparison
 
 import json { Json }
 import parallel
-import ./advice { Needs }
+import ./advice { Needs, are_known }
 import ./kitchen { Diet, Kitchen }
 import ./menu { Menu, UnknownName }
 import ./offers { ChangedOffer, Comparer, Need, is_compared }
@@ -168,9 +168,15 @@ pub spec fn are_entries(before: Menu, after: Menu, scope: Scope, entries: [Entry
     }
 }
 
+pub spec fn is_known(before: Kitchen, after: Kitchen, scope: Scope) -> Bool {
+  every dish in scope.dishes { before.dishes.has(dish) or after.dishes.has(dish) }
+    and if scope.diner is some(needs) { are_known(before, needs) and are_known(after, needs) }
+}
+
 pub fn of(before: Menu, after: Menu, scope: Scope = Scope {}) -> Comparison {
   spec tracked_before = before.kitchen.allergens + before.kitchen.dietary
   spec tracked_after = after.kitchen.allergens + after.kitchen.dietary
+  claim if succeeds { is_known(before.kitchen, after.kitchen, scope) }
   claim if succeeds {
     is_without(result.now_tracked, tracked_after, tracked_before)
       and is_without(result.no_longer_tracked, tracked_before, tracked_after)
@@ -181,20 +187,26 @@ pub fn of(before: Menu, after: Menu, scope: Scope = Scope {}) -> Comparison {
     result.redefined.is_empty() and result.new_but_unused.is_empty()
   }
 
-  for name in scope.dishes {
-    if not before.kitchen.dishes.has(name) and not after.kitchen.dishes.has(name) {
-      fail UnknownName { name, expected: "a dish on either menu" }
-    }
-  }
-
+  check_dishes(before.kitchen, after.kitchen, scope.dishes)
   needs = offers.needs_to_compare(before.kitchen, after.kitchen, scope.diner)
   comparers = parallel.map(needs, need => Comparer(before, after, need))
+  proof diner_is_known(before, after, scope, comparers)
   Comparison {
     now_tracked: without(after.kitchen.substances(), before.kitchen.substances()),
     no_longer_tracked: without(before.kitchen.substances(), after.kitchen.substances()),
     redefined: redefined_labels(before.kitchen, after.kitchen),
     new_but_unused: new_but_unused(before.kitchen, after.kitchen),
     dishes: changed_dishes(before, after, scope, comparers),
+  }
+}
+
+fn check_dishes(before: Kitchen, after: Kitchen, names: [Text]) {
+  claim succeeds == every name in names { before.dishes.has(name) or after.dishes.has(name) }
+
+  for name in names {
+    if not before.dishes.has(name) and not after.dishes.has(name) {
+      fail UnknownName { name, expected: "a dish on either menu" }
+    }
   }
 }
 
@@ -205,6 +217,8 @@ fn without(names: [Text], others: [Text]) -> List<Text> {
 }
 
 fn redefined_labels(before: Kitchen, after: Kitchen) -> List<Text> {
+  claim if identical(before, after) { result.is_empty() }
+
   after.labels.filter_map((name, now) => {
     if is_same_diet(try before.labels.get(name), now) { none } else { name }
   })
@@ -215,6 +229,8 @@ fn is_same_diet(a: Diet, b: Diet) -> Bool {
 }
 
 fn new_but_unused(before: Kitchen, after: Kitchen) -> List<Text> {
+  claim if identical(before, after) { result.is_empty() }
+
   var used = Set<Text>()
   for _, recipe in after.recipes {
     for part in recipe.parts { used.extend(recipe.candidates(part)) }

@@ -29,3 +29,15 @@ proof fn comparer_has_news(before: Menu, after: Menu, comparer: Comparer, dish: 
       and (found is none or found?.need == comparer.need)
   }
 }
+
+proof fn diner_is_known(before: Menu, after: Menu, scope: Scope, comparers: [Comparer]) {
+  require are_comparers(before, after, scope, comparers)
+  claim if scope.diner is some(needs) {
+    are_known(before.kitchen, needs) and are_known(after.kitchen, needs)
+  }
+
+  if scope.diner is some(needs) {
+    prove is_compared(before.kitchen, after.kitchen, scope.diner, :diner(needs))
+    prove Comparer.new(before, after, :diner(needs)) returns _
+  }
+}
