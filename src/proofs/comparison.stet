@@ -1,5 +1,147 @@
-// Why the comparers that are made once stand for every need that's compared.
+// The terms of a comparison's claims, and why the comparers stand for every need that's compared.
+// comparison_promises.stet says what they come to for a reader.
 part of comparison
+
+pub spec fn is_move(from: Risk?, to: Warning?, move: Move?) -> Bool {
+  given = move else return from == to?.risk
+  from != to?.risk and given == Move { direction: direction(from, to?.risk), from, to }
+}
+
+pub spec fn are_moves(
+  was: Profile,
+  now: Profile,
+  substances: [Text],
+  moves: Map<Text, Move>,
+) -> Bool {
+  every substance in substances {
+    is_move(was.warning(substance)?.risk, now.warning(substance), moves.get(substance))
+  } and every substance, _ in moves { substances.has(substance) }
+}
+
+pub spec fn is_without(rest: [Text], names: [Text], others: [Text]) -> Bool {
+  every name: Text { rest.has(name) == (names.has(name) and not others.has(name)) }
+}
+
+// Whether these are just the changed offers that there are for the needs that are compared.
+pub spec fn are_offers(
+  before: Menu,
+  after: Menu,
+  scope: Scope,
+  dish: Str,
+  listed: [ChangedOffer],
+) -> Bool {
+  every offer in listed {
+    is_compared(before.kitchen, after.kitchen, scope.diner, offer.need)
+      and is_offer_news(before, after, offer.need, dish, offer)
+  }
+    and every need: Need {
+      if is_compared(before.kitchen, after.kitchen, scope.diner, need) {
+        listed.any(offer => offer.need == need) or is_offer_news(before, after, need, dish, none)
+      }
+    }
+}
+
+pub spec fn is_offer_news(
+  before: Menu,
+  after: Menu,
+  need: Need,
+  dish: Str,
+  news: ChangedOffer?,
+) -> Bool {
+  opaque
+
+  Comparer.new(before, after, need) returns _
+    and Comparer.new(before, after, need) returns comparer
+    and comparer.changed_offer(dish) returns _
+    and comparer.changed_offer(dish) returns found
+    and found == news
+}
+
+spec fn is_made_from(before: Menu, after: Menu, comparer: Comparer) -> Bool {
+  opaque
+
+  Comparer.new(before, after, comparer.need) returns _
+    and Comparer.new(before, after, comparer.need) returns made
+    and identical(comparer, made)
+}
+
+spec fn are_comparers(before: Menu, after: Menu, scope: Scope, comparers: [Comparer]) -> Bool {
+  every comparer in comparers {
+    is_compared(before.kitchen, after.kitchen, scope.diner, comparer.need)
+      and is_made_from(before, after, comparer)
+  }
+    and every need: Need {
+      if is_compared(before.kitchen, after.kitchen, scope.diner, need) {
+        comparers.any(comparer => comparer.need == need)
+      }
+    }
+}
+
+pub spec fn is_difference(
+  before: Menu,
+  after: Menu,
+  scope: Scope,
+  dish: Str,
+  difference: Difference,
+) -> Bool {
+  before.kitchen.dishes.has(dish)
+    and after.kitchen.dishes.has(dish)
+    and are_offers(before, after, scope, dish, difference.offers)
+    and profile.of(before, dish) returns _
+    and profile.of(after, dish) returns _
+    and if profile.of(before, dish) returns was and profile.of(after, dish) returns now {
+      is_without(difference.lost, was.labels, now.labels)
+        and is_without(difference.gained, now.labels, was.labels)
+        and are_moves(was, now, after.kitchen.allergens + after.kitchen.dietary, difference.risks)
+    }
+}
+
+// `outcome` is none for a dish that isn't listed.
+pub spec fn is_outcome(
+  before: Menu,
+  after: Menu,
+  scope: Scope,
+  dish: Str,
+  outcome: Outcome?,
+) -> Bool {
+  opaque
+
+  if not scope.includes(dish) { return outcome is none }
+  match outcome {
+    none => is_difference(before, after, scope, dish, Difference {})
+    some(:changed(difference)) =>
+      difference != Difference {} and is_difference(before, after, scope, dish, difference)
+    some(:added(given)) => not before.kitchen.dishes.has(dish)
+      and after.kitchen.dishes.has(dish)
+      and if profile.of(after, dish) returns now { identical(given, now) }
+    some(:removed) => before.kitchen.dishes.has(dish) and not after.kitchen.dishes.has(dish)
+  }
+}
+
+// Whether each entry is right, and none is missing.
+pub spec fn are_entries(before: Menu, after: Menu, scope: Scope, entries: [Entry]) -> Bool {
+  every entry in entries { is_outcome(before, after, scope, entry.dish, entry.outcome) }
+    and every dish in before.kitchen.dishes + after.kitchen.dishes {
+      entries.any(entry => entry.dish == dish) or is_outcome(before, after, scope, dish, none)
+    }
+}
+
+pub spec fn is_known(before: Kitchen, after: Kitchen, scope: Scope) -> Bool {
+  every dish in scope.dishes { before.dishes.has(dish) or after.dishes.has(dish) }
+    and if scope.diner is some(needs) { are_known(before, needs) and are_known(after, needs) }
+}
+
+spec fn are_found_by(comparers: [Comparer], dish: Str, listed: [ChangedOffer]) -> Bool {
+  every comparer in comparers {
+    comparer.changed_offer(dish) returns _
+      and if comparer.changed_offer(dish) returns some(offer) { listed.has(offer) }
+  }
+    and every offer in listed {
+      any comparer in comparers {
+        comparer.changed_offer(dish) returns _ and comparer.changed_offer(dish) == offer
+      }
+    }
+}
 
 proof fn offers_are_right(
   before: Menu,

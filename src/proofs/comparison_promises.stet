@@ -1,4 +1,5 @@
-// Why what holds of a comparison's entries holds of the dish that a reader looks up.
+// Why what holds of a comparison's entries holds of the dish that a reader looks up, and why an
+// offer with the same choices as a sound one is sound.
 part of promises
 
 proof fn outcome_is_right(before: Menu, after: Menu, scope: Scope, found: Comparison, dish: Text) {
