@@ -155,7 +155,7 @@ fn main() {
 ## What's proved
 
 These hold of the library's answers for every kitchen. src/promises.stet states the main ones in
-terms of the kitchen's own records.
+terms of the kitchen's own records, and src/comparison_promises.stet those about a comparison.
 
 **Labels and warnings**
 
@@ -193,18 +193,32 @@ terms of the kitchen's own records.
   brings the diner. If that's a contact, it's an ingredient that contains something they can't have
   in traces, or else one that may, or else one that's undeclared.
 
+**Comparisons**
+
+- Applying a comparison to the old menu's labels and risks gives exactly the new menu's, for each
+  dish that's asked about. A kitchen compared with itself has no changes.
+- A move to an undeclared risk is always in doubt, and any other is worse or better by seriousness.
+  A substance that's no longer tracked has no move, so it's never called better.
+- An old offer for a need that's compared is listed exactly when the new advice differs, in a
+  change, a choice or a product's supplier.
+- If that offer isn't listed, it still meets the need in the new kitchen, whichever choices are
+  taken, and never leaves the plate empty. That's with each product from the supplier that the old
+  offer showed, and by the new definition of a label.
+
 **Names and records**
 
 - No kitchen is accepted that has an empty recipe, or that refers to a dish, a part, a substitute, a
   substance or a piece of equipment that it lacks.
 - No kitchen is accepted in which a batch has a substitute for one of its parts.
 - Every declaration belongs to its ingredient's supplier, an alternate or a former supplier. A
-  former supplier is never also one of the other two.
-- A question is refused exactly when it names a dish, a label or a substance that the kitchen lacks.
+  supplier is never of two of those kinds.
+- A question about one kitchen is refused exactly when it names a dish, a label or a substance that
+  the kitchen lacks. A comparison is refused if it names a dish that neither menu has, or a need that
+  either kitchen lacks.
 
 The proofs begin at a `Kitchen` value and end at the library's answer, and they're about calls that
-return. They'd still hold if every kitchen were refused, or if a dish that could be served were
-called unsuitable. Only the tests rule those out.
+return. They'd still hold if every kitchen or comparison were refused, or if a dish that could be
+served were called unsuitable. Only the tests rule those out.
 
 ## What's only tested
 
@@ -218,12 +232,18 @@ These are compared with a model that cooks every possible order in small random 
   can be served once they're all dealt with.
 - That an obstacle's contact is the nearest of its kind.
 - That a warning has no causes but those it should.
+- That a comparison lists a dish only once.
 
 These are tested in other ways:
 
-- That the text shows every label, warning, path, choice and obstacle. The text and the JSON for
-  random kitchens are read back, and compared with the library's answers. Those kitchens have plain
-  names, and a name with a comma or a `>` in it can make the text ambiguous.
+- That the text shows every label, warning, path, choice and obstacle, and all of a comparison. The
+  text and the JSON for random kitchens are read back, and compared with the library's answers. Those
+  kitchens have plain names, and a name with a comma or a `>` in it can make the text ambiguous.
+- Which labels are `redefined`, which ingredients are `new but unused`, and the order of a
+  comparison's lists.
+- That two versions of a 200-dish menu, with 14 allergens and 14 labels, are compared in under five
+  seconds. It usually takes under one. The slowest found, where all 5,600 offers are withdrawn with
+  four obstacles each, takes over four seconds on four cores, and 16 on one.
 - Reading a kitchen's file, accepting a correct one, and refusing its other mistakes, such as a
   repeated name or a recipe that contains itself.
 - That a misspelling which is accepted, such as that of a supplier with no declaration, adds no
