@@ -159,16 +159,6 @@ proof fn offers_are_right(
       is_offer_news(before, after, comparer.need, dish, found)
         and (found is none or found?.need == comparer.need)
     }
-  } by {
-    comparer_has_news(before, after, comparer, dish)
-  }
-}
-
-proof fn comparer_has_news(before: Menu, after: Menu, comparer: Comparer, dish: Str) {
-  require is_made_from(before, after, comparer)
-  claim if comparer.changed_offer(dish) returns found {
-    is_offer_news(before, after, comparer.need, dish, found)
-      and (found is none or found?.need == comparer.need)
   }
 }
 
@@ -180,6 +170,5 @@ proof fn diner_is_known(before: Menu, after: Menu, scope: Scope, comparers: [Com
 
   if scope.diner is some(needs) {
     prove is_compared(before.kitchen, after.kitchen, scope.diner, :diner(needs))
-    prove Comparer.new(before, after, :diner(needs)) returns _
   }
 }

@@ -66,7 +66,6 @@ proof fn move_is_right(
       and is_direction(from, to, move.direction)
   }
 
-  prove from == was.warning(substance)?.risk and to == now.warning(substance)?.risk
   prove if from != to { is_direction(from, to, comparison.direction(from, to)) }
 }
 
@@ -83,12 +82,6 @@ proof fn outcome_needs_a_change(menu: Menu, scope: Scope, dish: Text, outcome: O
 
 proof fn offer_is_no_news(menu: Menu, offer: ChangedOffer, dish: Text) {
   claim not is_offer_news(menu, menu, offer.need, dish, offer)
-
-  if Comparer.new(menu, menu, offer.need) returns comparer
-      and comparer.after.advise(dish) returns advice
-      and advice.verdict is :with_changes(changes) {
-    prove is_within(menu.kitchen, changes, menu.kitchen, changes)
-  }
 }
 
 // Whether the second changes have each choice of the first, for the same part.
@@ -148,7 +141,6 @@ proof fn same_choices_are_sound(
   require every change in taken { not change.choices.is_empty() }
   claim is_sound(kitchen, diets, dish, taken)
 
-  prove every name: Text { is_altered(taken, name) == is_altered(changes, name) }
   prove every change in changes {
     any other in taken { other.recipe == change.recipe and other.part == change.part }
   } by {
@@ -159,15 +151,6 @@ proof fn same_choices_are_sound(
     any other in changes { other.recipe == change.recipe and other.part == change.part }
   } by {
     prove change.choices.has(change.choices[0])
-  }
-
-  prove every change in taken { can_be_made(kitchen, diets, change) }
-  prove every name: Text {
-    if is_dealt_with(kitchen, diets, changes, name) { is_dealt_with(kitchen, diets, taken, name) }
-  }
-
-  prove every name: Text {
-    if keeps_a_part(kitchen, changes, name) { keeps_a_part(kitchen, taken, name) }
   }
 }
 
@@ -198,7 +181,6 @@ proof fn sound_changes_do_no_harm(
   if may_touch(kitchen, verdict, dish, equipment, depth)
       and may_carry(kitchen, equipment, food, depth) {
     touched_equipment_is_safe(kitchen, diets, verdict, dish, equipment, depth)
-    reaches_itself(kitchen, :equipment(equipment))
     carried_food_is_reached(kitchen, :equipment(equipment), equipment, food, depth)
     reached_food_is_allowed(
       kitchen,

@@ -6,6 +6,7 @@ proof fn picks_are_choices(ours: Kitchen, changes: [Change], theirs: Kitchen, ot
     if has_pick(ours, changes, pick) { has_pick(theirs, others, pick) }
   }
 
+  // Two choices are the same just if they're equal once their suppliers are named.
   prove every a: Choice {
     every b: Choice {
       is_same_choice(ours, a, theirs, b) == (with_supplier(ours, a) == with_supplier(theirs, b))
