@@ -242,8 +242,8 @@ These are tested in other ways:
 - Which labels are `redefined`, which ingredients are `new but unused`, and the order of a
   comparison's lists.
 - That two versions of a 200-dish menu, with 14 allergens and 14 labels, are compared in under five
-  seconds. It usually takes under one. The slowest found, where all 5,600 offers are withdrawn with
-  four obstacles each, takes over four seconds on four cores, and 16 on one.
+  seconds. It usually takes under one. The slowest that was tried by hand, where all 5,600 offers
+  are withdrawn with up to four obstacles each, took 4.4 seconds on four cores, and 16 on one.
 - Reading a kitchen's file, accepting a correct one, and refusing its other mistakes, such as a
   repeated name or a recipe that contains itself.
 - That a misspelling which is accepted, such as that of a supplier with no declaration, adds no

@@ -506,6 +506,7 @@ fn correct(edit card: Card, difference: Difference) {
 }
 
 fn corrected(take printed: Map<Text, Card>, found: Comparison) -> Map<Text, Card> {
+  expect Set.of(found.dishes.map(entry => entry.dish)).size == found.dishes.size
   for dish in printed.keys() {
     printed[dish].risks.retain((substance, _) => not found.no_longer_tracked.has(substance))
   }
