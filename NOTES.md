@@ -2,7 +2,7 @@
 
 ## Open questions about the spec
 - **Is a lost label "what's gone"?** `compare` takes it to be, so `lost:` follows the old file's
-  order, even for labels that the new file still defines. It only shows if the labels were reordered.
+  order, even for labels that the new file still defines. It only shows if they were reordered.
 
 ## Rules that must always hold
 1. An allergen in any nested ingredient always appears on the finished dish, listed once.
@@ -70,8 +70,8 @@
   (even across one declaration's lists, or one ingredient's suppliers), an empty recipe or label, or
   a recipe that contains itself, even as a substitute. A supplier with no declaration isn't a
   mistake, and nor is an ingredient that no recipe uses.
-- `compare` matches substances by name, so moving one between `allergens` and `dietary` is no change.
-  Allergens come first, and the two kinds can share an entry.
+- `compare` matches substances by name, so moving one between `allergens` and `dietary` is no
+  change. Allergens come first, and the two kinds can share an entry.
 - A label that's new, or that asks less than it did, is gained by the dishes that now earn it. That
   holds even if it asks less because a substance is no longer tracked.
 - An ingredient is new to `compare` even if the old file had a recipe of that name. An offer to use

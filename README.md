@@ -54,7 +54,8 @@ gluten, and the flour may contain tree nuts.
     1 dish changed
 
 Things are matched by name. Lists follow the new file's order, or the old file's for what's gone,
-and a line with nothing to list is left out. The kitchen's own lines come first, and then the dishes.
+and a line with nothing to list is left out. The kitchen's own lines come first, and then the
+dishes.
 
 | Line | What it says |
 |-|-|
@@ -83,7 +84,8 @@ above, and a message about either file names it. `--json` prints this, on one li
     "risks": {
       "gluten": {"direction": "better", "from": "contains"},
       "milk": {"direction": "worse", "to": {"risk": "contains", "causes": [
-        {"risk": "contains", "path": [{"part": {"name": "salad"}}, {"part": {"name": "croutons"}}]}]}}},
+        {"risk": "contains",
+         "path": [{"part": {"name": "salad"}}, {"part": {"name": "croutons"}}]}]}}},
     "offers": [
       {"need": {"avoid": "gluten"}, "advice": {"dish": "salad", "verdict": "as_served"}},
       {"need": {"label": "gluten-free"}, "advice": {"dish": "salad", "verdict": "as_served"}}]}}},
@@ -213,8 +215,8 @@ terms of the kitchen's own records, and src/comparison_promises.stet those about
 - Every declaration belongs to its ingredient's supplier, an alternate or a former supplier. A
   supplier is never of two of those kinds.
 - A question about one kitchen is refused exactly when it names a dish, a label or a substance that
-  the kitchen lacks. A comparison is refused if it names a dish that neither menu has, or a need that
-  either kitchen lacks.
+  the kitchen lacks. A comparison is refused if it names a dish that neither menu has, or a need
+  that either kitchen lacks.
 
 The proofs begin at a `Kitchen` value and end at the library's answer, and they're about calls that
 return. They'd still hold if every kitchen or comparison were refused, or if a dish that could be
@@ -237,8 +239,9 @@ These are compared with a model that cooks every possible order in small random 
 These are tested in other ways:
 
 - That the text shows every label, warning, path, choice and obstacle, and all of a comparison. The
-  text and the JSON for random kitchens are read back, and compared with the library's answers. Those
-  kitchens have plain names, and a name with a comma or a `>` in it can make the text ambiguous.
+  text and the JSON for random kitchens are read back, and compared with the library's answers.
+  Those kitchens have plain names, and a name with a comma or a `>` in it can make the text
+  ambiguous.
 - Which labels are `redefined`, which ingredients are `new but unused`, and the order of a
   comparison's lists.
 - That two versions of a 200-dish menu, with 14 allergens and 14 labels, are compared in under five
