@@ -1,8 +1,11 @@
 # Notes
 
 ## Open questions about the spec
-- **Is a lost label "what's gone"?** `compare` takes it to be, so `lost:` follows the old file's
-  order, even for labels that the new file still defines. It only shows if they were reordered.
+- **Should `--clean` help a batch?** The ticket says that cleaned equipment stands in no part's way,
+  "at any depth". But a batch was cooked before the order came in, so that would break rule 5:
+  onions that were fried this morning beside the cod would be offered as gluten-free. So cleaning
+  does nothing for a batch, or for anything inside one. If a kitchen would cook it afresh, it can
+  list a recipe that's made to order as its substitute.
 
 ## Rules that must always hold
 1. An allergen in any nested ingredient always appears on the finished dish, listed once.
@@ -25,6 +28,10 @@
     tracked, is never called better.
 12. If a dish is on both menus, and its old offer for a need that's compared isn't listed as
     changed, that offer still meets the need in the new kitchen, whichever choices are taken.
+13. Cleaning more never makes a verdict worse. A dish that's suitable as served stays so, and one
+    that's suitable with changes stays suitable.
+14. Nothing is taken to have been cleaned unless `advise` is told so. Without `--clean`, every
+    command answers as it did before there was such an option.
 
 ## Other rules
 - Labels and warnings describe a dish as it's usually served, with its optional parts and its usual
@@ -33,8 +40,10 @@
   its oil's alternate contains peanut, and a kitchen that switches has to change `supplier`.
 - Shared equipment costs a dish a label, unless that label `allows_traces`. What a diner asks to
   avoid is always avoided in traces too.
-- Equipment is never taken to have been cleaned. Contact passes on, from a fryer to a grill, by way
-  of any recipe that uses both.
+- Contact passes on, from a fryer to a grill, by way of any recipe that uses both. Cleaning the
+  fryer for an order doesn't take back what the grill already has from it.
+- An obstacle's path goes through cleaned equipment only by way of a batch, or of other equipment
+  that isn't cleaned.
 - A warning's risk is the most serious that applies. In order, they're `contains`, `undeclared`,
   `may_contain`, `contact` and `undeclared_contact`. The last three are traces.
 - If a dish contains a substance, the warning names each ingredient that does, and nothing less
@@ -70,6 +79,7 @@
   (even across one declaration's lists, or one ingredient's suppliers), an empty recipe or label, or
   a recipe that contains itself, even as a substitute. A supplier with no declaration isn't a
   mistake, and nor is an ingredient that no recipe uses.
+- `lost:` follows the old file's order, even for labels that the new file still defines.
 - `compare` matches substances by name, so moving one between `allergens` and `dietary` is no
   change. Allergens come first, and the two kinds can share an entry.
 - A label that's new, or that asks less than it did, is gained by the dishes that now earn it. That
