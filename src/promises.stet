@@ -372,7 +372,7 @@ pub proof fn suitable_plate_holds_nothing_ruled_out(
     if adviser.advise(dish) returns advice {
       if may_be_served(kitchen, advice.verdict, dish, food, depth) {
         served_food_is_safe(kitchen, adviser.diets, advice.verdict, dish, food, depth)
-        reaches_itself(kitchen, :part(food))
+        reaches_itself(kitchen, Step.part(food))
         reached_food_is_allowed(
           kitchen,
           adviser.diets,
@@ -412,7 +412,7 @@ pub proof fn suitable_plate_touches_nothing_ruled_out(
     if adviser.advise(dish) returns advice {
       if may_touch(kitchen, advice.verdict, dish, equipment, depth) {
         touched_equipment_is_safe(kitchen, adviser.diets, advice.verdict, dish, equipment, depth)
-        reaches_itself(kitchen, :equipment(equipment))
+        reaches_itself(kitchen, Step.equipment(equipment))
         carried_food_is_reached(kitchen, :equipment(equipment), equipment, food, depth)
         reached_food_is_allowed(
           kitchen,

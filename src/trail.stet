@@ -9,6 +9,20 @@ pub type Step = part(Food) | equipment(Text) | contact(Food)
 
 pub Step is Json
 
+// What a trail is made of.
+pub trait Link: Key + Copy + Owned {
+  // Whether what's in `next` can get straight into this one.
+  spec leads_to(self, kitchen: Kitchen, next: Self) -> Bool
+
+  pure nexts(self, kitchen: Kitchen) -> List<Self>
+    claim every next: Self { result.has(next) == @leads_to(kitchen, next) }
+}
+
+pub Step is Link {
+  spec fn leads_to(self, kitchen: Kitchen, next: Step) -> Bool { leads_to(kitchen, self, next) }
+  fn nexts(self, kitchen: Kitchen) -> List<Step> { next_steps(kitchen, self) }
+}
+
 // Whether what's in `next` can get straight into `step`.
 pub spec fn leads_to(kitchen: Kitchen, step: Step, next: Step) -> Bool {
   match (step, next) {
@@ -28,52 +42,52 @@ pub spec fn goes_in(kitchen: Kitchen, name: Str, equipment: Str) -> Bool {
   kitchen.recipes.get(name) is some(recipe) and recipe.equipment.has(equipment)
 }
 
-pub spec fn is_path(kitchen: Kitchen, path: [Step], start: Step, end: Step) -> Bool {
+pub spec fn is_path<S: Link>(kitchen: Kitchen, path: [S], start: S, end: S) -> Bool {
   path.size > 0
     and path[0] == start
     and path[path.size - 1] == end
-    and every i in 1..path.size { leads_to(kitchen, path[i - 1], path[i]) }
+    and every i in 1..path.size { path[i - 1].leads_to(kitchen, path[i]) }
 }
 
 // A path in a proof, where it can have any length.
-spec data Route { path: List<Step> }
+spec data Route<S> { path: List<S> }
 
-pub spec fn reaches(kitchen: Kitchen, start: Step, end: Step) -> Bool {
-  any route: Route { is_path(kitchen, route.path, start, end) }
+pub spec fn reaches<S: Link>(kitchen: Kitchen, start: S, end: S) -> Bool {
+  any route: Route<S> { is_path(kitchen, route.path, start, end) }
 }
 
-pub spec fn has_no_shorter_path(kitchen: Kitchen, start: Step, end: Step, size: Int) -> Bool {
-  every route: Route {
+pub spec fn has_no_shorter_path<S: Link>(kitchen: Kitchen, start: S, end: S, size: Int) -> Bool {
+  every route: Route<S> {
     if is_path(kitchen, route.path, start, end) { size <= route.path.size }
   }
 }
 
 // Every step that can be reached from the first one, nearest first.
-pub type Trail {
+pub type Trail<S: Link = Step> {
   pub readonly kitchen: read Kitchen,
-  pub readonly start: Step,
-  pub readonly steps: Set<Step>,
+  pub readonly start: S,
+  pub readonly steps: Set<S>,
   parents: List<Size>,  // For each step, the position of the one that it was reached from.
 }
   claim is_tree(@kitchen, @start, @steps, @parents)
   claim is_breadth_first(@kitchen, @steps, @parents)
-  claim every step: Step { @steps.has(step) == reaches(@kitchen, @start, step) }
+  claim every step: S { @steps.has(step) == reaches(@kitchen, @start, step) }
 
-spec fn is_tree(kitchen: Kitchen, start: Step, steps: Set<Step>, parents: [Size]) -> Bool {
+spec fn is_tree<S: Link>(kitchen: Kitchen, start: S, steps: Set<S>, parents: [Size]) -> Bool {
   parents.size == steps.size
     and steps.size > 0
     and steps.key_at(0) == start
     and every i in 1..steps.size {
-      parents[i] < i and leads_to(kitchen, steps.key_at(parents[i]), steps.key_at(i))
+      parents[i] < i and steps.key_at(parents[i]).leads_to(kitchen, steps.key_at(i))
     }
 }
 
 // Whether the steps are in their parents' order, and each parent is the first that leads there.
-spec fn is_breadth_first(kitchen: Kitchen, steps: Set<Step>, parents: [Size]) -> Bool {
+spec fn is_breadth_first<S: Link>(kitchen: Kitchen, steps: Set<S>, parents: [Size]) -> Bool {
   parents.size == steps.size and every i in 0..steps.size {
     every j in 0..steps.size {
       (i > j or parents[i] <= parents[j])
-        and (parents[j] <= i or not leads_to(kitchen, steps.key_at(i), steps.key_at(j)))
+        and (parents[j] <= i or not steps.key_at(i).leads_to(kitchen, steps.key_at(j)))
     }
   }
 }
@@ -90,10 +104,10 @@ spec fn distance(parents: [Size], position: Int) -> Int {
   }
 }
 
-spec fn is_followed(kitchen: Kitchen, steps: Set<Step>, count: Int) -> Bool {
+spec fn is_followed<S: Link>(kitchen: Kitchen, steps: Set<S>, count: Int) -> Bool {
   count <= steps.size and every i in 0..count {
-    every next: Step {
-      if leads_to(kitchen, steps.key_at(i), next) { steps.has(next) }
+    every next: S {
+      if steps.key_at(i).leads_to(kitchen, next) { steps.has(next) }
     }
   }
 }
@@ -126,7 +140,7 @@ fn next_steps(kitchen: Kitchen, step: Step) -> List<Step> {
 }
 
 // Searches breadth first, so that each step is reached by a shortest path.
-pub fn follow(kitchen: Kitchen, start: Step) -> Trail {
+pub fn follow<S: Link>(kitchen: Kitchen, start: S) -> Trail<S> {
   claim identical(result.kitchen, kitchen) and result.start == start
 
   var steps = Set.of([start]), parents: List<Size> = [0], at = 0
@@ -134,7 +148,7 @@ pub fn follow(kitchen: Kitchen, start: Step) -> Trail {
     invariant is_tree(kitchen, start, steps, parents), is_followed(kitchen, steps, at)
     invariant is_breadth_first(kitchen, steps, parents), every parent in parents { parent <= at }
 
-    nexts = next_steps(kitchen, steps.key_at(at))
+    nexts = steps.key_at(at).nexts(kitchen)
     spec current = steps.key_at(at)
     for done, next in nexts {
       invariant is_tree(kitchen, start, steps, parents), is_followed(kitchen, steps, at)
@@ -153,7 +167,7 @@ pub fn follow(kitchen: Kitchen, start: Step) -> Trail {
 }
 
 // Returns the steps from the trail's first to the one at `position`.
-pub fn Trail.path_to(self, position: Size) -> List<Step> {
+pub fn Trail.path_to(self, position: Size) -> List<S> {
   require position < @steps.size
   claim is_path(@kitchen, result, @start, @steps.key_at(position))
 
@@ -162,13 +176,13 @@ pub fn Trail.path_to(self, position: Size) -> List<Step> {
     has_no_shorter_path(@kitchen, @start, @steps.key_at(later), result.size)
   }
 
-  var path: List<Step> = [@steps.key_at(position)], at = position
+  var path: List<S> = [@steps.key_at(position)], at = position
   while at > 0 {
     invariant path[0] == @steps.key_at(position) and path[path.size - 1] == @steps.key_at(at)
     invariant path.size + distance(@parents, at) == 1 + distance(@parents, position)
 
     // The path is built backward.
-    invariant every i in 1..path.size { leads_to(@kitchen, path[i], path[i - 1]) }
+    invariant every i in 1..path.size { path[i].leads_to(@kitchen, path[i - 1]) }
 
     at = @parents[at]
     path.push(@steps.key_at(at))

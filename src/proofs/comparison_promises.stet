@@ -174,7 +174,7 @@ proof fn sound_changes_do_no_harm(
   something_is_plated(kitchen, diets, changes, dish, dish, depth)
   if may_be_served(kitchen, verdict, dish, food, depth) {
     served_food_is_safe(kitchen, diets, verdict, dish, food, depth)
-    reaches_itself(kitchen, :part(food))
+    reaches_itself(kitchen, Step.part(food))
     reached_food_is_allowed(kitchen, diets, needs, :part(food), :part(food), food, substance)
   }
 

@@ -240,8 +240,8 @@ proof fn touched_equipment_is_safe(
     }
   } by {
     served_food_is_safe(kitchen, diets, verdict, dish, mine, depth)
-    reaches_itself(kitchen, :part(mine))
-    reaches_next(kitchen, :part(mine), :part(mine), :equipment(equipment))
+    reaches_itself(kitchen, Step.part(mine))
+    reaches_next(kitchen, Step.part(mine), :part(mine), :equipment(equipment))
     reached_step_is_safe(kitchen, diets, :part(mine), :equipment(equipment))
   }
 }

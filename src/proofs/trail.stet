@@ -1,9 +1,14 @@
 // Why a finished search holds exactly the steps that some path leads to.
 part of trail
 
-proof fn holds_what_is_reached(kitchen: Kitchen, start: Step, steps: Set<Step>, parents: [Size]) {
+proof fn holds_what_is_reached<S: Link>(
+  kitchen: Kitchen,
+  start: S,
+  steps: Set<S>,
+  parents: [Size],
+) {
   require is_tree(kitchen, start, steps, parents), is_followed(kitchen, steps, steps.size)
-  claim every step: Step { steps.has(step) == reaches(kitchen, start, step) }
+  claim every step: S { steps.has(step) == reaches(kitchen, start, step) }
 
   // Nothing is made up: each step was found from an earlier one.
   prove every i in 0..steps.size { reaches(kitchen, start, steps.key_at(i)) } by {
@@ -11,8 +16,8 @@ proof fn holds_what_is_reached(kitchen: Kitchen, start: Step, steps: Set<Step>, 
   }
 
   // Nothing is missed: every step has been followed, so no path can leave the set.
-  prove every end: Step {
-    every route: Route {
+  prove every end: S {
+    every route: Route<S> {
       if is_path(kitchen, route.path, start, end) { steps.has(end) }
     }
   } by {
@@ -23,7 +28,13 @@ proof fn holds_what_is_reached(kitchen: Kitchen, start: Step, steps: Set<Step>, 
   }
 }
 
-proof fn tree_is_reached(kitchen: Kitchen, start: Step, steps: Set<Step>, parents: [Size], i: Int) {
+proof fn tree_is_reached<S: Link>(
+  kitchen: Kitchen,
+  start: S,
+  steps: Set<S>,
+  parents: [Size],
+  i: Int,
+) {
   require is_tree(kitchen, start, steps, parents), 0 <= i < steps.size
   claim reaches(kitchen, start, steps.key_at(i))
   decreases i
@@ -36,12 +47,12 @@ proof fn tree_is_reached(kitchen: Kitchen, start: Step, steps: Set<Step>, parent
   }
 }
 
-proof fn path_stays_inside(
+proof fn path_stays_inside<S: Link>(
   kitchen: Kitchen,
-  steps: Set<Step>,
-  path: [Step],
-  start: Step,
-  end: Step,
+  steps: Set<S>,
+  path: [S],
+  start: S,
+  end: S,
   i: Int,
 ) {
   require is_followed(kitchen, steps, steps.size), steps.has(start)
@@ -52,62 +63,55 @@ proof fn path_stays_inside(
   if i > 0 { path_stays_inside(kitchen, steps, path, start, end, i - 1) }
 }
 
-proof fn route_reaches(kitchen: Kitchen, route: Route, start: Step, end: Step) {
+proof fn route_reaches<S: Link>(kitchen: Kitchen, route: Route<S>, start: S, end: S) {
   require is_path(kitchen, route.path, start, end)
   claim reaches(kitchen, start, end)
 }
 
-pub proof fn reaches_itself(kitchen: Kitchen, step: Step) {
+pub proof fn reaches_itself<S: Link>(kitchen: Kitchen, step: S) {
   claim reaches(kitchen, step, step)
 
   route_reaches(kitchen, Route { path: [step] }, step, step)
 }
 
-pub proof fn reaches_next(kitchen: Kitchen, start: Step, step: Step, next: Step) {
-  require reaches(kitchen, start, step), leads_to(kitchen, step, next)
+pub proof fn reaches_next<S: Link>(kitchen: Kitchen, start: S, step: S, next: S) {
+  require reaches(kitchen, start, step), step.leads_to(kitchen, next)
   claim reaches(kitchen, start, next)
 
-  prove every route: Route {
+  prove every route: Route<S> {
     if is_path(kitchen, route.path, start, step) { reaches(kitchen, start, next) }
   } by {
     route_reaches(kitchen, Route { path: route.path + [next] }, start, next)
   }
 }
 
-pub proof fn reaches_through_next(kitchen: Kitchen, start: Step, end: Step) {
+pub proof fn reaches_through_next<S: Link>(kitchen: Kitchen, start: S, end: S) {
   require reaches(kitchen, start, end), end != start
-  claim any next: Step {
-    leads_to(kitchen, start, next) and reaches(kitchen, next, end)
+  claim any next: S {
+    start.leads_to(kitchen, next) and reaches(kitchen, next, end)
   }
 
-  prove every route: Route {
+  prove every route: Route<S> {
     if is_path(kitchen, route.path, start, end) {
-      leads_to(kitchen, start, route.path[1]) and reaches(kitchen, route.path[1], end)
+      start.leads_to(kitchen, route.path[1]) and reaches(kitchen, route.path[1], end)
     }
   } by {
     route_reaches(kitchen, Route { path: route.path[1..] }, route.path[1], end)
   }
 }
 
-pub proof fn reaches_onward(kitchen: Kitchen, start: Step, step: Step, end: Step) {
+pub proof fn reaches_onward<S: Link>(kitchen: Kitchen, start: S, step: S, end: S) {
   require reaches(kitchen, start, step), reaches(kitchen, step, end)
   claim reaches(kitchen, start, end)
 
-  prove every route: Route {
+  prove every route: Route<S> {
     if is_path(kitchen, route.path, step, end) { reaches(kitchen, start, end) }
   } by {
     path_is_reached(kitchen, start, route.path, step, end, route.path.size - 1)
   }
 }
 
-proof fn path_is_reached(
-  kitchen: Kitchen,
-  start: Step,
-  path: [Step],
-  step: Step,
-  end: Step,
-  i: Int,
-) {
+proof fn path_is_reached<S: Link>(kitchen: Kitchen, start: S, path: [S], step: S, end: S, i: Int) {
   require reaches(kitchen, start, step), is_path(kitchen, path, step, end), 0 <= i < path.size
   claim reaches(kitchen, start, path[i])
   decreases i
@@ -118,7 +122,7 @@ proof fn path_is_reached(
   }
 }
 
-proof fn later_steps_are_no_nearer(trail: Trail, position: Int) {
+proof fn later_steps_are_no_nearer<S: Link>(trail: Trail<S>, position: Int) {
   require 0 <= position < trail.steps.size
 
   spec size = 1 + distance(trail.parents, position)
@@ -127,7 +131,7 @@ proof fn later_steps_are_no_nearer(trail: Trail, position: Int) {
   }
 
   prove every later in position..trail.steps.size {
-    every route: Route {
+    every route: Route<S> {
       if is_path(trail.kitchen, route.path, trail.start, trail.steps.key_at(later)) {
         size <= route.path.size
       }
@@ -138,7 +142,7 @@ proof fn later_steps_are_no_nearer(trail: Trail, position: Int) {
   }
 }
 
-proof fn distances_rise(trail: Trail, i: Int, j: Int) {
+proof fn distances_rise<S: Link>(trail: Trail<S>, i: Int, j: Int) {
   require 0 <= i <= j < trail.steps.size
   claim distance(trail.parents, i) <= distance(trail.parents, j)
   decreases j
@@ -147,7 +151,7 @@ proof fn distances_rise(trail: Trail, i: Int, j: Int) {
 }
 
 // Along any path, the distance grows by one at most with each step.
-proof fn path_is_no_shorter(trail: Trail, path: [Step], end: Step, i: Int, position: Int) {
+proof fn path_is_no_shorter<S: Link>(trail: Trail<S>, path: [S], end: S, i: Int, position: Int) {
   require is_path(trail.kitchen, path, trail.start, end), 0 <= i < path.size
   require 0 <= position < trail.steps.size, trail.steps.key_at(position) == path[i]
   claim distance(trail.parents, position) <= i
