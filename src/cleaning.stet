@@ -1,0 +1,28 @@
+// What can still get into an order if the cook cleans some equipment when it comes in.
+import ./kitchen { Kitchen }
+import ./trail { Link, Step }
+
+// A step of one order, with the equipment that has been cleaned by the time that it's cooked.
+pub data OrderStep { step: Step, cleaned: List<Text> = [] }
+
+pub OrderStep is Link {
+  spec fn leads_to(self, kitchen: Kitchen, next: OrderStep) -> Bool {
+    not (@step is :equipment(name) and @cleaned.has(name))
+      and @step.leads_to(kitchen, next.step)
+      and next.cleaned == if is_made_to_order(kitchen, @step) { @cleaned } else { [] }
+  }
+
+  fn nexts(self, kitchen: Kitchen) -> List<OrderStep> {
+    if @step is :equipment(name) and @cleaned.has(name) { return [] }
+
+    // A batch, and whatever other orders left in the equipment, were cooked before the cleaning.
+    cleaned = if is_made_to_order(kitchen, @step) { @cleaned[..] } else { [] }
+    @step.nexts(kitchen).map(step => OrderStep { step, cleaned })
+  }
+}
+
+pub fn is_made_to_order(kitchen: Kitchen, step: Step) -> Bool {
+  step is :part(food)
+    and kitchen.recipes.get(food.name) is some(recipe)
+    and recipe.made is :to_order
+}
