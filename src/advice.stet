@@ -1,10 +1,11 @@
 // Finds the omissions and substitutions that would make a dish meet a diner's needs.
 //
-// One order can't clean the equipment, so a change to one part never makes another unsafe. Each
-// part is therefore judged by itself, and no combinations have to be tried.
+// No change to an order alters what the equipment carries, so a change to one part never makes
+// another unsafe. Each part is therefore judged by itself, and no combinations have to be tried.
 part obstacles, proofs/advice
 
 import json { Json }
+import ./cleaning { OrderStep, is_made_to_order }
 import ./kitchen { Diet, Food, Kitchen, Recipe }
 import ./menu { Menu, UnknownName }
 import ./risk { Risk, breaks, contact_rank, is_source, is_tolerated, meets, risk_at }
@@ -44,17 +45,27 @@ pub type Reason =
 pub type Adviser {
   pub readonly menu: read Menu,
   pub readonly diets: List<Diet>,
-  clean_equipment: Set<Text>,
-  suitable: Set<Text>,  // The recipes that are fine as they're usually served.
+  pub readonly cleaned: List<Text>,  // What the cook has to clean first, in the kitchen's order.
+
+  // The equipment and the recipes that are fine even if nothing is cleaned, as a batch has to be.
+  safe_equipment: Set<Text>,
+  safe_recipes: Set<Text>,
+
+  suitable: Set<Text>,  // The recipes that are fine as they're usually served, after the cleaning.
 
   // The other recipes that changes would make fine, each with a part that's never left out.
   alterable: Map<Text, Text>,
 }
-  claim every name in @clean_equipment { is_safe(@menu.kitchen, @diets, :equipment(name)) }
+  claim every name in @safe_equipment { is_safe(@menu.kitchen, @diets, :equipment(name)) }
   claim every food: Food {
-    if @suitable.has(food.name) { is_safe(@menu.kitchen, @diets, :part(food)) }
+    if @safe_recipes.has(food.name) { is_safe(@menu.kitchen, @diets, :part(food)) }
   }
-  claim every name, _ in @alterable { may_be_altered(@menu.kitchen, @diets, name) }
+  claim every food: Food {
+    if @suitable.has(food.name) {
+      is_safe_to_order(@menu.kitchen, @diets, @cleaned, :part(food))
+    }
+  }
+  claim every name, _ in @alterable { may_be_altered(@menu.kitchen, @diets, @cleaned, name) }
   claim every name, kept in @alterable {
     @menu.kitchen.recipes.get(name) is some(recipe)
       and recipe.parts.has(kept)
@@ -89,18 +100,40 @@ pub spec fn is_safe(kitchen: Kitchen, diets: [Diet], start: Step) -> Bool {
   every diet in diets { meets(kitchen, start, diet) }
 }
 
-pub spec fn may_be_altered(kitchen: Kitchen, diets: [Diet], name: Str) -> Bool {
+// The same, for an order that starts on clean equipment.
+pub spec fn is_safe_to_order(
+  kitchen: Kitchen,
+  diets: [Diet],
+  cleaned: [Text],
+  start: Step,
+) -> Bool {
+  every end: OrderStep {
+    if reaches(kitchen, OrderStep { step: start, cleaned }, end) {
+      every diet in diets { not breaks(kitchen, end.step, diet) }
+    }
+  }
+}
+
+pub spec fn may_be_altered(kitchen: Kitchen, diets: [Diet], cleaned: [Text], name: Str) -> Bool {
   kitchen.recipes.get(name) is some(recipe)
     and recipe.made is :to_order
-    and every each in recipe.equipment { is_safe(kitchen, diets, :equipment(each)) }
+    and every each in recipe.equipment {
+      cleaned.has(each) or is_safe(kitchen, diets, :equipment(each))
+    }
 }
 
 // Whether the changes deal with every part of this recipe that isn't safe as it is.
-pub spec fn is_dealt_with(kitchen: Kitchen, diets: [Diet], changes: [Change], name: Str) -> Bool {
-  may_be_altered(kitchen, diets, name)
+pub spec fn is_dealt_with(
+  kitchen: Kitchen,
+  diets: [Diet],
+  cleaned: [Text],
+  changes: [Change],
+  name: Str,
+) -> Bool {
+  may_be_altered(kitchen, diets, cleaned, name)
     and kitchen.recipes.get(name) is some(recipe)
     and every part in recipe.parts {
-      is_safe(kitchen, diets, served(part))
+      is_safe_to_order(kitchen, diets, cleaned, served(part))
         or any change in changes { change.recipe == name and change.part == part }
     }
 }
@@ -109,24 +142,28 @@ pub spec fn is_dealt_with(kitchen: Kitchen, diets: [Diet], changes: [Change], na
 pub spec fn is_fair(
   kitchen: Kitchen,
   diets: [Diet],
+  cleaned: [Text],
   recipe: Recipe,
   part: Str,
   choice: Choice,
 ) -> Bool {
   match choice {
-    :serve(food) => kitchen.allows(recipe, part, food) and is_safe(kitchen, diets, :part(food))
+    :serve(food) =>
+      kitchen.allows(recipe, part, food) and is_safe_to_order(kitchen, diets, cleaned, :part(food))
     :alter(name) => any food: Food { food.name == name and kitchen.allows(recipe, part, food) }
-      and may_be_altered(kitchen, diets, name)
+      and may_be_altered(kitchen, diets, cleaned, name)
     :omit => recipe.optional.has(part)
   }
 }
 
-pub spec fn can_be_made(kitchen: Kitchen, diets: [Diet], change: Change) -> Bool {
+pub spec fn can_be_made(kitchen: Kitchen, diets: [Diet], cleaned: [Text], change: Change) -> Bool {
   kitchen.recipes.get(change.recipe) is some(recipe)
     and recipe.made is :to_order
     and recipe.parts.has(change.part)
     and not change.choices.is_empty()
-    and every choice in change.choices { is_fair(kitchen, diets, recipe, change.part, choice) }
+    and every choice in change.choices {
+      is_fair(kitchen, diets, cleaned, recipe, change.part, choice)
+    }
 }
 
 pub spec fn may_be_left_out(changes: [Change], recipe: Str, part: Str) -> Bool {
@@ -145,21 +182,33 @@ pub spec fn is_altered(changes: [Change], name: Str) -> Bool {
 }
 
 // Fails if the needs name something that the kitchen doesn't track, since every dish would pass.
-pub fn Adviser.new(menu: Menu, needs: Needs) -> Adviser {
+// `clean` is the equipment that the cook will clean, or take afresh, when the order comes in.
+pub fn Adviser.new(menu: Menu, needs: Needs, clean: [Text] = []) -> Adviser {
   from menu
 
-  claim succeeds == are_known(menu.kitchen, needs)
+  claim succeeds
+    == (are_known(menu.kitchen, needs) and clean.all(name => menu.kitchen.equipment.has(name)))
   claim if succeeds {
     identical(result.menu, menu)
       and covers(menu.kitchen, result.diets, needs)
       and asks_no_more(menu.kitchen, result.diets, needs)
+      and every name: Text { result.cleaned.has(name) == clean.has(name) }
   }
 
   kitchen = menu.kitchen
   diets = diets_for(kitchen, needs)
-  clean_equipment = Set.of(kitchen.equipment.filter(name => is_clean(kitchen, diets, name)))
+  for name in clean { menu.check_equipment(name) }
 
-  var adviser = Adviser { menu, diets, clean_equipment, suitable: Set(), alterable: Map() }
+  var adviser = Adviser {
+    menu,
+    diets,
+    cleaned: kitchen.equipment.filter(name => clean.has(name)),
+    safe_equipment: Set.of(kitchen.equipment.filter(name => is_harmless(kitchen, diets, name))),
+    safe_recipes: Set(),
+    suitable: Set(),
+    alterable: Map(),
+  }
+
   for name in menu.recipe_order { adviser.judge(name) }
   adviser
 }
@@ -209,7 +258,7 @@ fn breaks_any(kitchen: Kitchen, step: Step, diets: [Diet]) -> Bool {
   diets.any(diet => breaks(kitchen, step, diet))
 }
 
-fn is_clean(kitchen: Kitchen, diets: [Diet], equipment: Str) -> Bool {
+fn is_harmless(kitchen: Kitchen, diets: [Diet], equipment: Str) -> Bool {
   claim result == is_safe(kitchen, diets, :equipment(equipment))
 
   not follow(kitchen, :equipment(equipment)).steps.any(step => breaks_any(kitchen, step, diets))
@@ -217,18 +266,15 @@ fn is_clean(kitchen: Kitchen, diets: [Diet], equipment: Str) -> Bool {
 
 // The recipe's parts and substitutes have to be judged first.
 fn Adviser.judge(edit self, name: Str) {
-  claim identical(@menu, old @menu) and @diets == old @diets
+  claim identical(@menu, old @menu) and @diets == old @diets and @cleaned == old @cleaned
 
   recipe = @recipe(name)
-  if not recipe.equipment.all(each => @clean_equipment.has(each)) { return }
+  if not recipe.equipment.all(each => @can_use(each)) { return }
 
-  if recipe.parts.all(part => @suits(Food { name: part })) {
-    prove every food: Food {
-      if food.name == name { is_safe(@menu.kitchen, @diets, :part(food)) }
-    } by {
-      safe_if_next_steps_are(@menu.kitchen, @diets, :part(food))
-    }
-
+  if @needs_no_cleaning(recipe) {
+    @safe_recipes.add(name)
+    @suitable.add(name)
+  } else if recipe.made is :to_order and recipe.parts.all(part => @suits(Food { name: part })) {
     @suitable.add(name)
   } else if @can_alter(recipe) and @part_to_keep(recipe) is some(part) {
     @alterable[name] = part
@@ -239,11 +285,30 @@ fn Adviser.recipe(self, name: Str) -> read Recipe {
   @menu.kitchen.recipes.get(name) else panic("only a recipe is judged or altered")
 }
 
+// Whether a recipe that's made to order can go in this equipment.
+fn Adviser.can_use(self, equipment: Str) -> Bool {
+  @safe_equipment.has(equipment) or @cleaned.has(equipment)
+}
+
+fn Adviser.needs_no_cleaning(self, recipe: Recipe) -> Bool {
+  recipe.equipment.all(each => @safe_equipment.has(each))
+    and recipe.parts.all(part => @is_fine(Food { name: part }, @safe_recipes))
+}
+
 fn Adviser.suits(self, food: Food) -> Bool {
-  claim if result { is_safe(@menu.kitchen, @diets, :part(food)) }
+  claim if result {
+    is_safe_to_order(@menu.kitchen, @diets, @cleaned, :part(food))
+  }
+
   claim result == is_judged_fine(@menu.kitchen, @diets, @suitable, food)
 
-  if @menu.kitchen.recipes.has(food.name) { return @suitable.has(food.name) }
+  @is_fine(food, @suitable)
+}
+
+fn Adviser.is_fine(self, food: Food, fine_recipes: Set<Text>) -> Bool {
+  claim result == is_judged_fine(@menu.kitchen, @diets, fine_recipes, food)
+
+  if @menu.kitchen.recipes.has(food.name) { return fine_recipes.has(food.name) }
   not breaks_any(@menu.kitchen, :part(food), @diets)
 }
 
@@ -270,7 +335,10 @@ fn Adviser.part_to_keep(self, recipe: Recipe) -> Text? {
 
 // Returns each way to put this part on the plate, beginning with the closest to the usual dish.
 fn Adviser.servings(self, recipe: Recipe, part: Str) -> List<Choice> {
-  claim every choice in result { is_fair(@menu.kitchen, @diets, recipe, part, choice) }
+  claim every choice in result {
+    is_fair(@menu.kitchen, @diets, @cleaned, recipe, part, choice)
+  }
+
   claim not result.has(:omit) and every name: Text {
     if result.has(:alter(name)) { @alterable.has(name) }
   }
@@ -296,14 +364,20 @@ fn Adviser.servings(self, recipe: Recipe, part: Str) -> List<Choice> {
 
 // Whether changes can be made as they're written, and leave nothing unsafe on the plate. They only
 // reach a recipe by way of others that are made to order, so they never reach into a batch.
-pub spec fn is_sound(kitchen: Kitchen, diets: [Diet], dish: Str, changes: [Change]) -> Bool {
-  is_dealt_with(kitchen, diets, changes, dish)
+pub spec fn is_sound(
+  kitchen: Kitchen,
+  diets: [Diet],
+  cleaned: [Text],
+  dish: Str,
+  changes: [Change],
+) -> Bool {
+  is_dealt_with(kitchen, diets, cleaned, changes, dish)
     and every change in changes {
-      can_be_made(kitchen, diets, change)
+      can_be_made(kitchen, diets, cleaned, change)
         and (change.recipe == dish or is_altered(changes, change.recipe))
     }
     and every name: Text {
-      if is_altered(changes, name) { is_dealt_with(kitchen, diets, changes, name) }
+      if is_altered(changes, name) { is_dealt_with(kitchen, diets, cleaned, changes, name) }
     }
     and every name: Text {
       if name == dish or is_altered(changes, name) { keeps_a_part(kitchen, changes, name) }
@@ -319,16 +393,16 @@ pub fn Adviser.advise(self, dish: Str) -> Advice {
   }
 
   claim if succeeds and result.verdict is :as_served {
-    is_safe(@menu.kitchen, @diets, served(dish))
+    is_safe_to_order(@menu.kitchen, @diets, @cleaned, served(dish))
   }
 
   claim if succeeds and result.verdict is :with_changes(changes) {
-    is_sound(@menu.kitchen, @diets, dish, changes)
+    is_sound(@menu.kitchen, @diets, @cleaned, dish, changes)
   }
 
   claim if succeeds and result.verdict is :unsuitable(obstacles) {
     every obstacle in obstacles {
-      has_worst_risk(@menu.kitchen, @diets, culprit(obstacle.reason), obstacle)
+      has_worst_risk(@menu.kitchen, @diets, @cleaned, culprit(obstacle.reason), obstacle)
     }
   }
 
@@ -347,7 +421,7 @@ pub fn Adviser.offer(self, dish: Str) -> List<Change>? {
 // Returns the changes to the dish, and to each recipe that one of their choices alters.
 fn Adviser.all_changes(self, dish: Str) -> List<Change> {
   proved require @alterable.has(dish)
-  claim is_sound(@menu.kitchen, @diets, dish, result)
+  claim is_sound(@menu.kitchen, @diets, @cleaned, dish, result)
 
   var recipes = Set<Text>(), changes = List<Change>(), at = 0
   recipes.add(dish)
@@ -360,15 +434,15 @@ fn Adviser.all_changes(self, dish: Str) -> List<Change> {
     invariant every name in recipes { @alterable.has(name) }
     invariant every change in changes { @spares_kept_part(change) }
     invariant every i in 0..at {
-      is_dealt_with(@menu.kitchen, @diets, changes, recipes.key_at(i))
+      is_dealt_with(@menu.kitchen, @diets, @cleaned, changes, recipes.key_at(i))
     }
 
     invariant every change in changes {
-      can_be_made(@menu.kitchen, @diets, change) and recipes.has(change.recipe)
+      can_be_made(@menu.kitchen, @diets, @cleaned, change) and recipes.has(change.recipe)
     }
 
     more = @changes_to(recipes.key_at(at))
-    proof more_changes_keep(@menu.kitchen, @diets, changes, more)
+    proof more_changes_keep(@menu.kitchen, @diets, @cleaned, changes, more)
     recipes.extend(altered_by(more))
     changes.extend(more)
     at += 1
@@ -387,10 +461,10 @@ spec fn Adviser.spares_kept_part(self, change: Change) -> Bool {
 
 fn Adviser.changes_to(self, name: Str) -> List<Change> {
   proved require @alterable.has(name)
-  claim is_dealt_with(@menu.kitchen, @diets, result, name)
+  claim is_dealt_with(@menu.kitchen, @diets, @cleaned, result, name)
   claim every change in result {
     change.recipe == name
-      and can_be_made(@menu.kitchen, @diets, change)
+      and can_be_made(@menu.kitchen, @diets, @cleaned, change)
       and @spares_kept_part(change)
   }
 

@@ -1,8 +1,8 @@
 import ./samples { harbor, harbor_with }
 
-fn verdict(kitchen: Kitchen, dish: Str, needs: Needs) -> Verdict {
+fn verdict(kitchen: Kitchen, dish: Str, needs: Needs, clean: [Text] = []) -> Verdict {
   menu = Menu(kitchen)
-  Adviser(menu, needs).advise(dish).verdict
+  Adviser(menu, needs, clean).advise(dish).verdict
 }
 
 fn Verdict.reasons(self) -> List<Reason> {
@@ -176,4 +176,64 @@ test "an obstacle's contact is chosen among all that the diner can't have in tra
   expect verdict(kitchen, "fries", needs) is :unsuitable([obstacle])
     and obstacle.substance == substance
     and obstacle.path.last() == :contact(Food { name: source })
+}
+
+test "cleaned equipment is out of the way of a dish, a part and a substitute" {
+  expect verdict(harbor(), "fries", avoiding("fish"), ["fryer"]) == :as_served
+  expect verdict(harbor(), "burger", avoiding("fish"), ["fryer"]) == :as_served
+
+  var kitchen = harbor()
+  kitchen.recipes["salad"].substitutes["croutons"] = ["fries"]
+  expect verdict(kitchen, "salad", avoiding("gluten"), ["fryer"]).choices()
+    == [[:serve(Food { name: "fries" }), :omit]]
+}
+
+test "cleaning doesn't help a batch, or a recipe inside one" {
+  var kitchen = harbor()
+  kitchen.recipes["hash"] = each(
+    Recipe { made: :in_batch, parts: ["potato"], equipment: ["fryer"] },
+    Recipe { made: :in_batch, parts: ["fries"] },
+  )
+  kitchen.dishes.push("hash")
+  kitchen.recipes["salad"] = Recipe {
+    made: :to_order,
+    parts: ["lettuce", "hash"],
+    substitutes: Map.of_pairs([("hash", ["fries"])]),
+  }
+
+  expect verdict(kitchen, "hash", avoiding("fish"), ["fryer"]) is :unsuitable([obstacle])
+    and obstacle.reason == :in_batch("hash")
+    and obstacle.path.has(:equipment("fryer"))
+  expect verdict(kitchen, "salad", avoiding("fish"), ["fryer"]).choices()
+    == [[:serve(Food { name: "fries" })]]
+}
+
+test "cleaning the fryer doesn't take back what the grill has from it" {
+  var kitchen = harbor()
+  kitchen.recipes["fries"].equipment.push("grill")
+  expect verdict(kitchen, "fries", avoiding("fish"), ["fryer"]).reasons()
+    == [:shared_equipment("grill")]
+  expect verdict(kitchen, "fries", avoiding("fish"), ["fryer", "grill"]) == :as_served
+}
+
+test "cleaned equipment isn't blamed if nothing would be left" {
+  var kitchen = harbor()
+  kitchen.recipes["skewer"] = Recipe { made: :to_order, parts: ["cod"], equipment: ["grill"] }
+  kitchen.recipes["wedges"] = Recipe { made: :to_order, parts: ["potato"], equipment: ["grill"] }
+  kitchen.recipes["fries"].parts = ["wedges"]
+  kitchen.recipes["fries"].optional = ["wedges"]
+  expect verdict(kitchen, "fries", avoiding("fish")) is :unsuitable([first, _])
+    and first.reason == :nothing_left("fries")
+    and first.path[1] == :equipment("fryer")
+
+  // The fryer is nearer to the cod, but it's the grill that spoils the wedges.
+  expect verdict(kitchen, "fries", avoiding("fish"), ["fryer"]) is :unsuitable([obstacle])
+    and obstacle.reason == :nothing_left("fries")
+    and obstacle.path[..3] == [served("fries"), served("wedges"), :equipment("grill")]
+}
+
+test "the equipment to clean is listed once, in the kitchen's order, and has to be known" {
+  menu = Menu(harbor())
+  expect Adviser(menu, Needs {}, ["grill", "fryer", "grill"]).cleaned == ["fryer", "grill"]
+  expect Adviser(menu, Needs {}, ["fryer", "wok"]) fails UnknownName { name: "wok", .. }
 }

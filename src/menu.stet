@@ -89,7 +89,7 @@ pub Mistake is Shown {
   }
 }
 
-// A question named a dish, a label or a substance that this kitchen doesn't have.
+// A question named a dish, a label, a substance or equipment that this kitchen doesn't have.
 pub data UnknownName { name: Text, expected: Text }
 
 pub UnknownName is Shown {
@@ -121,6 +121,12 @@ pub fn Menu.new(take kitchen: Kitchen) -> Menu {
 
 pub fn Menu.check_dish(self, name: Str) {
   if not @kitchen.dishes.has(name) { fail UnknownName { name, expected: "a dish on the menu" } }
+}
+
+pub fn Menu.check_equipment(self, name: Str) {
+  if not @kitchen.equipment.has(name) {
+    fail UnknownName { name, expected: "a piece of this kitchen's equipment" }
+  }
 }
 
 fn check_ingredient(name: Str, ingredient: Ingredient, kitchen: Kitchen) {

@@ -7,7 +7,9 @@ import ./kitchen { Declaration, Diet, Food, Ingredient, Kitchen, Recipe }
 import ./menu { Menu }
 import ./offers { ChangedOffer, Need }
 import ./profile { Cause }
-import ./random_kitchens { random_kitchen, random_needs, random_versions }
+import ./random_kitchens {
+  random_cleaning, random_crowded_kitchen, random_kitchen, random_needs, random_versions,
+}
 import ./risk { Risk }
 import ./trail { Step }
 
@@ -22,10 +24,26 @@ const by_seriousness: List<Risk> = [
 ]
 
 // A product is an ingredient and its supplier.
-data Plate { products: Set<(Text, Text)> = Set(), equipment: Set<Text> = Set() }
+data Plate {
+  products: Set<(Text, Text)> = Set(),
+  equipment: Set<Text> = Set(),
+  used_earlier: Set<Text> = Set(),  // The equipment that it touched before the order came in.
+}
+
+data Order { needs: Needs, cleaned: List<Text> = [] }
 
 fn mix(a: Plate, b: Plate) -> Plate {
-  Plate { products: a.products.union(b.products), equipment: a.equipment.union(b.equipment) }
+  Plate {
+    products: a.products.union(b.products),
+    equipment: a.equipment.union(b.equipment),
+    used_earlier: a.used_earlier.union(b.used_earlier),
+  }
+}
+
+// Forgets the equipment that was clean whenever the plate touched it.
+fn after_cleaning(take plate: Plate, cleaned: [Text]) -> Plate {
+  plate.equipment.retain(name => not cleaned.has(name) or plate.used_earlier.has(name))
+  plate
 }
 
 fn product_of(kitchen: Kitchen, food: Food) -> (Text, Text) {
@@ -37,6 +55,7 @@ fn cook(kitchen: Kitchen, food: Food) -> Plate {
     else return Plate { products: Set.of([product_of(kitchen, food)]) }
   var plate = Plate { equipment: Set.of(recipe.equipment) }
   for part in recipe.parts { plate = mix(plate, cook(kitchen, Food { name: part })) }
+  if recipe.made is :in_batch { plate.used_earlier = plate.equipment }
   plate
 }
 
@@ -132,15 +151,29 @@ fn links(kitchen: Kitchen, from: Step) -> List<Step> {
 
 // Returns how long the shortest path to each step is. It goes down every path, depth first, for as
 // long as that's the shortest so far.
-fn shortest_sizes(kitchen: Kitchen, start: Step) -> Map<Step, Int> {
-  var sizes = Map<Step, Int>(), waiting: List<(Step, Int)> = [(start, 1)]
-  while waiting.pop() is some((step, size)) {
-    if sizes.get(step) is some(best) and best <= size { continue }
-    sizes[step] = size
-    for next in links(kitchen, step) { waiting.push((next, size + 1)) }
+fn shortest_sizes(kitchen: Kitchen, start: Step, cleaned: [Text] = []) -> Map<Step, Int> {
+  var sizes = Map<Step, Int>(), tried = Map<(Step, Bool), Int>(), waiting = [[start].list()].list()
+  while waiting.pop() is some(path) {
+    step = end_of(path)
+    key = (step, is_all_made_to_order(kitchen, path))
+    if is_cleaned_away(kitchen, path, cleaned) { continue }
+    if tried.get(key) is some(best) and best <= path.size { continue }
+    tried[key] = path.size
+    sizes[step] = min(path.size, sizes.get(step) else path.size)
+    for next in links(kitchen, step) { waiting.push(path + [next]) }
   }
 
   sizes
+}
+
+fn is_all_made_to_order(kitchen: Kitchen, path: [Step]) -> Bool {
+  path.all(step => step is :part(food) and kitchen.recipes.get(food.name)?.made == :to_order)
+}
+
+// Whether the path's first piece of equipment is cleaned before the food on the path goes in it.
+fn is_cleaned_away(kitchen: Kitchen, path: [Step], cleaned: [Text]) -> Bool {
+  at = path.find_where(step => step is :equipment(_)) else return false
+  cleaned.any(name => path[at] == :equipment(name)) and is_all_made_to_order(kitchen, path[..at])
 }
 
 fn end_of(path: [Step]) -> Step { path[path.size - 1] }
@@ -232,9 +265,10 @@ test "labels and warnings match the model" (seed: u64) {
   }
 }
 
-fn meets(kitchen: Kitchen, plate: Plate, needs: Needs) -> Bool {
-  needs.avoid.all(substance => worst_risk(kitchen, plate, substance) is none)
-    and needs.labels.all(label => earns(kitchen, plate, label))
+fn meets(kitchen: Kitchen, plate: Plate, order: Order) -> Bool {
+  served = after_cleaning(plate, order.cleaned)
+  order.needs.avoid.all(substance => worst_risk(kitchen, served, substance) is none)
+    and order.needs.labels.all(label => earns(kitchen, served, label))
 }
 
 // Returns the plates that come from adding one of `additions` to one of `plates`.
@@ -282,21 +316,21 @@ fn offered_plates(kitchen: Kitchen, name: Text, changes: [Change]) -> List<Plate
   plates
 }
 
-fn can_meet(kitchen: Kitchen, food: Food, needs: Needs) -> Bool {
-  orderable_plates(kitchen, food).any(plate => meets(kitchen, plate, needs))
+fn can_meet(kitchen: Kitchen, food: Food, order: Order) -> Bool {
+  orderable_plates(kitchen, food).any(plate => meets(kitchen, plate, order))
 }
 
-fn expected_choices(kitchen: Kitchen, change: Change, needs: Needs) -> List<Choice> {
+fn expected_choices(kitchen: Kitchen, change: Change, order: Order) -> List<Choice> {
   recipe = kitchen.recipes.get(change.recipe) else panic("only a recipe is altered")
   var choices = swaps(kitchen, recipe, change.part)
-    .filter(food => can_meet(kitchen, food, needs))
-    .map(food => if meets(kitchen, cook(kitchen, food), needs) {
+    .filter(food => can_meet(kitchen, food, order))
+    .map(food => if meets(kitchen, cook(kitchen, food), order) {
       Choice.serve(food)
     } else {
       Choice.alter(food.name)
     })
 
-  if recipe.optional.has(change.part) and not has_to_stay(kitchen, recipe, change.part, needs) {
+  if recipe.optional.has(change.part) and not has_to_stay(kitchen, recipe, change.part, order) {
     choices.push(:omit)
   }
 
@@ -304,56 +338,56 @@ fn expected_choices(kitchen: Kitchen, change: Change, needs: Needs) -> List<Choi
 }
 
 // If every part is unsuitable and optional, the first that can be replaced has to stay.
-fn has_to_stay(kitchen: Kitchen, recipe: Recipe, part: Text, needs: Needs) -> Bool {
+fn has_to_stay(kitchen: Kitchen, recipe: Recipe, part: Text, order: Order) -> Bool {
   recipe.parts.all(each => {
-    recipe.optional.has(each) and not meets(kitchen, cook(kitchen, Food { name: each }), needs)
+    recipe.optional.has(each) and not meets(kitchen, cook(kitchen, Food { name: each }), order)
   })
     and part == recipe.parts.first_where(each => {
-      swaps(kitchen, recipe, each).any(food => can_meet(kitchen, food, needs))
+      swaps(kitchen, recipe, each).any(food => can_meet(kitchen, food, order))
     })
 }
 
-fn check_changes(kitchen: Kitchen, dish: Text, changes: [Change], needs: Needs) {
-  expect offered_plates(kitchen, dish, changes).all(plate => meets(kitchen, plate, needs))
+fn check_changes(kitchen: Kitchen, dish: Text, changes: [Change], order: Order) {
+  expect offered_plates(kitchen, dish, changes).all(plate => meets(kitchen, plate, order))
   for change in changes {
-    expect not meets(kitchen, cook(kitchen, Food { name: change.part }), needs)
-    expect change.choices == expected_choices(kitchen, change, needs)
+    expect not meets(kitchen, cook(kitchen, Food { name: change.part }), order)
+    expect change.choices == expected_choices(kitchen, change, order)
     expect changes.count(each => each == change) == 1
     expect change.recipe == dish or changes.any(each => each.choices.has(:alter(change.recipe)))
   }
 }
 
-fn diets_of(kitchen: Kitchen, needs: Needs) -> List<Diet> {
-  [Diet { free_from: needs.avoid }] + needs.labels.map(label => kitchen.labels[label])
+fn diets_of(kitchen: Kitchen, order: Order) -> List<Diet> {
+  [Diet { free_from: order.needs.avoid }] + order.needs.labels.map(label => kitchen.labels[label])
 }
 
 // Returns each substance on the plate that the diner can't have, with its risk.
-fn breaches(kitchen: Kitchen, plate: Plate, needs: Needs) -> List<(Text, Risk)> {
-  diets_of(kitchen, needs).flat_map(diet => diet.free_from.filter_map(substance => {
-    risk = try worst_risk(kitchen, plate, substance)
+fn breaches(kitchen: Kitchen, plate: Plate, order: Order) -> List<(Text, Risk)> {
+  diets_of(kitchen, order).flat_map(diet => diet.free_from.filter_map(substance => {
+    risk = try worst_risk(kitchen, after_cleaning(plate, order.cleaned), substance)
     if is_too_much(risk, diet) { (substance, risk) } else { none }
   }))
 }
 
 // Returns what's in the way of a food that no order could make suitable. There may be repeats.
-fn expected_reasons(kitchen: Kitchen, name: Text, needs: Needs) -> List<Reason> {
+fn expected_reasons(kitchen: Kitchen, name: Text, order: Order) -> List<Reason> {
   recipe = kitchen.recipes.get(name) else return [:essential(name)]
   if recipe.made is :in_batch { return [:in_batch(name)] }
 
   var reasons = List<Reason>(), left_out = 0
   for part in recipe.parts {
-    if swaps(kitchen, recipe, part).any(food => can_meet(kitchen, food, needs)) { continue }
+    if swaps(kitchen, recipe, part).any(food => can_meet(kitchen, food, order)) { continue }
     if recipe.optional.has(part) {
       left_out += 1
     } else {
-      reasons.extend(expected_reasons(kitchen, part, needs))
+      reasons.extend(expected_reasons(kitchen, part, order))
     }
   }
 
   if left_out == recipe.parts.size { reasons.push(:nothing_left(name)) }
 
   for each in recipe.equipment {
-    if not meets(kitchen, bare(each), needs) { reasons.push(:shared_equipment(each)) }
+    if not meets(kitchen, bare(each), order) { reasons.push(:shared_equipment(each)) }
   }
 
   reasons
@@ -362,26 +396,26 @@ fn expected_reasons(kitchen: Kitchen, name: Text, needs: Needs) -> List<Reason> 
 // Returns a plate that has only touched this equipment.
 fn bare(equipment: Text) -> Plate { Plate { equipment: Set.of([equipment]) } }
 
-fn check_obstacle(kitchen: Kitchen, dish: Text, obstacle: Obstacle, needs: Needs) {
+fn check_obstacle(kitchen: Kitchen, dish: Text, obstacle: Obstacle, order: Order) {
   (culprit, plate) = match obstacle.reason {
     :shared_equipment(name) => (Step.equipment(name), bare(name))
     :essential(name) | :in_batch(name) | :nothing_left(name) => {
-      expect not can_meet(kitchen, Food { name }, needs)
+      expect not can_meet(kitchen, Food { name }, order)
       (Step.part(Food { name }), cook(kitchen, Food { name }))
     }
   }
 
   check_path(kitchen, dish, obstacle.path)
-  expect obstacle.path.has(culprit)
+  expect obstacle.path.has(culprit) and not is_cleaned_away(kitchen, obstacle.path, order.cleaned)
   expect risk_of_step(kitchen, end_of(obstacle.path), obstacle.substance) == obstacle.risk
 
-  found = breaches(kitchen, plate, needs)
+  found = breaches(kitchen, plate, order)
   expect found.has((obstacle.substance, obstacle.risk))
   expect obstacle.risk == by_seriousness.first_where(risk => found.any(each => each.1 == risk))
 
   if obstacle.risk is :contact | :undeclared_contact {
-    sizes = shortest_sizes(kitchen, culprit)
-    substances = diets_of(kitchen, needs)
+    sizes = shortest_sizes(kitchen, culprit, order.cleaned)
+    substances = diets_of(kitchen, order)
       .filter(diet => not diet.allows_traces)
       .flat_map(diet => diet.free_from)
     contacts = sizes.keys().flat_map(step => substances.map(substance => (step, substance)))
@@ -390,28 +424,52 @@ fn check_obstacle(kitchen: Kitchen, dish: Text, obstacle: Obstacle, needs: Needs
   }
 }
 
-fn check_obstacles(kitchen: Kitchen, dish: Text, obstacles: [Obstacle], needs: Needs) {
+fn check_obstacles(kitchen: Kitchen, dish: Text, obstacles: [Obstacle], order: Order) {
   reasons = obstacles.map(obstacle => obstacle.reason)
-  expected = Set.of(expected_reasons(kitchen, dish, needs))
+  expected = Set.of(expected_reasons(kitchen, dish, order))
   expect Set.of(reasons) == expected and reasons.size == expected.size
-  for obstacle in obstacles { check_obstacle(kitchen, dish, obstacle, needs) }
+  for obstacle in obstacles { check_obstacle(kitchen, dish, obstacle, order) }
 }
 
 test "advice matches the model, and misses no plate that would suit" (seed: u64) {
   var rng = random.new(seed)
+  is_cleaning = each(false, true)
   for _ in 0..kitchens_per_seed {
-    kitchen = random_kitchen(edit rng)
+    (kitchen, order) = random_order(edit rng, is_cleaning)
     menu = Menu(kitchen)
-    needs = random_needs(edit rng, kitchen)
-    adviser = Adviser(menu, needs)
+    adviser = Adviser(menu, order.needs, order.cleaned)
     for dish in kitchen.dishes {
       verdict = adviser.advise(dish).verdict
-      expect (verdict is :as_served) == meets(kitchen, cook(kitchen, Food { name: dish }), needs)
-      expect (verdict is :unsuitable(_)) == not can_meet(kitchen, Food { name: dish }, needs)
+      expect (verdict is :as_served) == meets(kitchen, cook(kitchen, Food { name: dish }), order)
+      expect (verdict is :unsuitable(_)) == not can_meet(kitchen, Food { name: dish }, order)
       match verdict {
         :as_served => {}
-        :with_changes(changes) => check_changes(kitchen, dish, changes, needs)
-        :unsuitable(obstacles) => check_obstacles(kitchen, dish, obstacles, needs)
+        :with_changes(changes) => check_changes(kitchen, dish, changes, order)
+        :unsuitable(obstacles) => check_obstacles(kitchen, dish, obstacles, order)
+      }
+    }
+  }
+}
+
+fn random_order(edit rng: random.Rng, is_cleaning: Bool) -> (Kitchen, Order) {
+  is_crowded = is_cleaning and rng.below(2) == 0
+  kitchen = if is_crowded { random_crowded_kitchen(edit rng) } else { random_kitchen(edit rng) }
+  needs = random_needs(edit rng, kitchen)
+  (kitchen, Order { needs, cleaned: if is_cleaning { random_cleaning(edit rng) } else { [] } })
+}
+
+test "cleaning more never makes a verdict worse" (seed: u64) {
+  var rng = random.new(seed)
+  for _ in 0..kitchens_per_seed {
+    (kitchen, order) = random_order(edit rng, true)
+    menu = Menu(kitchen)
+    less = Adviser(menu, order.needs, order.cleaned)
+    more = Adviser(menu, order.needs, random_cleaning(edit rng) + order.cleaned)
+    for dish in kitchen.dishes {
+      match less.advise(dish).verdict {
+        :as_served => expect more.advise(dish).verdict is :as_served
+        :with_changes(_) => expect more.advise(dish).verdict is not :unsuitable(_)
+        :unsuitable(_) => {}
       }
     }
   }
@@ -441,14 +499,14 @@ fn without_obstacles(take kitchen: Kitchen, obstacles: [Obstacle]) -> Kitchen {
 
 test "a dish can be served once every obstacle that's listed is dealt with" (seed: u64) {
   var rng = random.new(seed)
+  is_cleaning = each(false, true)
   for _ in 0..kitchens_per_seed {
-    kitchen = random_kitchen(edit rng)
+    (kitchen, order) = random_order(edit rng, is_cleaning)
     menu = Menu(kitchen)
-    needs = random_needs(edit rng, kitchen)
-    adviser = Adviser(menu, needs)
+    adviser = Adviser(menu, order.needs, order.cleaned)
     for dish in kitchen.dishes {
       :unsuitable(obstacles) = adviser.advise(dish).verdict else continue
-      expect can_meet(without_obstacles(kitchen, obstacles), Food { name: dish }, needs)
+      expect can_meet(without_obstacles(kitchen, obstacles), Food { name: dish }, order)
     }
   }
 }
@@ -612,7 +670,8 @@ test "an offer is listed if it differs, and otherwise still meets its need" (see
         followed = in_new_terms(before, after, was)
         advice = Adviser(new_menu, needs).advise(dish)
         if advice.verdict is :with_changes(now) and unordered(now) == unordered(followed) {
-          expect offered_plates(after, dish, followed).all(plate => meets(after, plate, needs))
+          expect offered_plates(after, dish, followed)
+            .all(plate => meets(after, plate, Order { needs }))
         } else {
           expected.push(ChangedOffer { need, advice })
         }
@@ -684,6 +743,39 @@ test "the random kitchens reach each rare case" {
   }
 
   expect missing == []
+}
+
+// The same, for an obstacle that cleaning leaves.
+type RareObstacle =
+  | batch_from_cleaned_equipment
+  | contact_passed_on_from_cleaned_equipment
+  | nothing_left_with_another_path
+
+test "the random orders reach each rare obstacle" {
+  var rng = random.new(1), reached = Set<RareObstacle>()
+  for _ in 0..50 * kitchens_per_seed {
+    (kitchen, order) = random_order(edit rng, true)
+    menu = Menu(kitchen)
+    usual = Adviser(menu, order.needs)
+    adviser = Adviser(menu, order.needs, order.cleaned)
+    for dish in kitchen.dishes {
+      :unsuitable(obstacles) = adviser.advise(dish).verdict else continue
+      :unsuitable(earlier) = usual.advise(dish).verdict else panic("cleaning made it worse")
+      for obstacle in obstacles {
+        is_by_cleaned = order.cleaned.any(name => obstacle.path.has(:equipment(name)))
+        has_moved = earlier.any(each => each.reason == obstacle.reason and each != obstacle)
+        match obstacle.reason {
+          :in_batch(_) if is_by_cleaned => reached.add(:batch_from_cleaned_equipment)
+          :shared_equipment(_) if is_by_cleaned =>
+            reached.add(:contact_passed_on_from_cleaned_equipment)
+          :nothing_left(_) if has_moved => reached.add(:nothing_left_with_another_path)
+          else => {}
+        }
+      }
+    }
+  }
+
+  expect reached == Set.of(RareObstacle.all)
 }
 
 test "the random versions reach each kind of change" {

@@ -15,26 +15,28 @@ pub spec fn is_forbidden(diets: [Diet], substance: Str, risk: Risk) -> Bool {
 }
 
 // Whether the obstacle's path ends at a risk that the diner can't take, and nothing that can get
-// into `start` brings them a more serious one, or is a contact that ranks before it.
+// into an order of `start` brings them a more serious one, or is a contact that ranks before it.
 pub spec fn has_worst_risk(
   kitchen: Kitchen,
   diets: [Diet],
+  cleaned: [Text],
   start: Step,
   obstacle: Obstacle,
 ) -> Bool {
+  order = OrderStep { step: start, cleaned }
   obstacle.path.last() is some(end)
-    and reaches(kitchen, start, end)
+    and any reached: OrderStep { reached.step == end and reaches(kitchen, order, reached) }
     and risk_at(kitchen, end, obstacle.substance) == obstacle.risk
     and is_forbidden(diets, obstacle.substance, obstacle.risk)
-    and every step: Step {
+    and every other: OrderStep {
       every substance: Text {
-        if reaches(kitchen, start, step)
-            and risk_at(kitchen, step, substance) is some(risk)
+        if reaches(kitchen, order, other)
+            and risk_at(kitchen, other.step, substance) is some(risk)
             and is_forbidden(diets, substance, risk) {
           Int(obstacle.risk) <= Int(risk)
             and (not obstacle.risk.is_contact
               or contact_rank(kitchen, end, obstacle.substance)
-                <= contact_rank(kitchen, step, substance))
+                <= contact_rank(kitchen, other.step, substance))
         }
       }
     }
@@ -43,7 +45,7 @@ pub spec fn has_worst_risk(
 // Only goes down through parts that have no choices, since a change would deal with the others.
 fn Adviser.obstacles(self, dish: Str) -> List<Obstacle> {
   claim every obstacle in result {
-    has_worst_risk(@menu.kitchen, @diets, culprit(obstacle.reason), obstacle)
+    has_worst_risk(@menu.kitchen, @diets, @cleaned, culprit(obstacle.reason), obstacle)
   }
 
   var found = List<Obstacle>(), seen = Set<Step>(), waiting = Deque<(List<Step>, Step)>()
@@ -85,37 +87,38 @@ fn Adviser.stuck_steps(self, step: Step) -> List<Step> {
   if recipe.made is :in_batch { return [] }
 
   parts = recipe.parts.filter(part => @is_stuck(recipe, part))
-  equipment = recipe.equipment.filter(name => not @clean_equipment.has(name))
+  equipment = recipe.equipment.filter(name => not @can_use(name))
   parts.map(served) + equipment.map(name => Step.equipment(name))
 }
 
 // Finishes a path with the most serious risk that `start` leads to. Among contacts, a source comes
 // before a doubt that's nearer.
 fn Adviser.obstacle_below(self, above: List<Step>, start: Step, reason: Reason) -> Obstacle {
-  claim result.reason == reason and has_worst_risk(@menu.kitchen, @diets, start, result)
+  claim result.reason == reason and has_worst_risk(@menu.kitchen, @diets, @cleaned, start, result)
 
-  trail = follow(@menu.kitchen, start)
+  trail = follow(@menu.kitchen, OrderStep { step: start, cleaned: @cleaned })
   breaches = find_breaches(trail, @diets)
   worst = breaches.min_by(breach => (Int(breach.risk), not breach.is_source))
     else panic("whatever is unsuitable leads to a step that breaks a diet")
   proof first_breach_is_worst(trail, @diets, breaches, worst)
-  path = above + trail.path_to(worst.position)
+  path = above + trail.path_to(worst.position).map(each => each.step)
   Obstacle { substance: worst.substance, risk: worst.risk, path, reason }
 }
 
 // A risk that the diner can't take, at a position in a trail.
 data Breach { substance: Text, risk: Risk, is_source: Bool, position: Size }
 
-spec fn is_real(trail: Trail, diets: [Diet], breach: Breach) -> Bool {
+spec fn is_real(trail: Trail<OrderStep>, diets: [Diet], breach: Breach) -> Bool {
   breach.position < trail.steps.size
-    and risk_at(trail.kitchen, trail.steps.key_at(breach.position), breach.substance) == breach.risk
-    and is_source(trail.kitchen, trail.steps.key_at(breach.position), breach.substance)
+    and risk_at(trail.kitchen, trail.steps.key_at(breach.position).step, breach.substance)
+      == breach.risk
+    and is_source(trail.kitchen, trail.steps.key_at(breach.position).step, breach.substance)
       == breach.is_source
     and is_forbidden(diets, breach.substance, breach.risk)
 }
 
-spec fn is_found(trail: Trail, diet: Diet, position: Int, breaches: [Breach]) -> Bool {
-  step = trail.steps.key_at(position)
+spec fn is_found(trail: Trail<OrderStep>, diet: Diet, position: Int, breaches: [Breach]) -> Bool {
+  step = trail.steps.key_at(position).step
   every substance in diet.free_from {
     if risk_at(trail.kitchen, step, substance) is some(risk) and not is_tolerated(risk, diet) {
       any breach in breaches {
@@ -125,7 +128,7 @@ spec fn is_found(trail: Trail, diet: Diet, position: Int, breaches: [Breach]) ->
   }
 }
 
-fn find_breaches(trail: Trail, diets: [Diet]) -> List<Breach> {
+fn find_breaches(trail: Trail<OrderStep>, diets: [Diet]) -> List<Breach> {
   claim every breach in result { is_real(trail, diets, breach) }
   claim every position in 0..trail.steps.size {
     every diet in diets { is_found(trail, diet, position, result) }
@@ -139,12 +142,12 @@ fn find_breaches(trail: Trail, diets: [Diet]) -> List<Breach> {
   breaches
 }
 
-fn breaches_at(trail: Trail, diet: Diet, position: Size) -> List<Breach> {
+fn breaches_at(trail: Trail<OrderStep>, diet: Diet, position: Size) -> List<Breach> {
   require position < trail.steps.size
   claim is_found(trail, diet, position, result)
   claim every breach in result { is_real(trail, [diet], breach) }
 
-  step = trail.steps.key_at(position)
+  step = trail.steps.key_at(position).step
   var breaches = List<Breach>()
   for substance in diet.free_from {
     risk = risk_at(trail.kitchen, step, substance) else continue

@@ -94,11 +94,36 @@ pub fn random_kitchen(edit rng: random.Rng) -> Kitchen {
   }
 }
 
+// A kitchen where it's mostly the equipment that's in the way, so that cleaning has much to decide.
+pub fn random_crowded_kitchen(edit rng: random.Rng) -> Kitchen {
+  var kitchen = random_kitchen(edit rng)
+  edit plain = kitchen.ingredients["a"]
+  plain.declarations[plain.supplier] = Declaration { contains: [], free_from: substances }
+
+  var foods: List<Text> = ["a"]
+  for name in ["P", "Q", "R", "S"] {
+    kitchen.recipes[name] = random_recipe(edit rng, foods, true)
+    if rng.below(2) == 0 { foods.clear() }
+    foods.push(name)
+  }
+
+  for name in ["T", "U"] {
+    kitchen.recipes[name] = random_recipe(edit rng, kitchen.ingredients.keys(), true)
+  }
+
+  kitchen
+}
+
 pub fn random_needs(edit rng: random.Rng, kitchen: Kitchen) -> Needs {
   Needs {
     avoid: some_of(edit rng, substances, 4),
     labels: some_of(edit rng, kitchen.labels.keys(), 3),
   }
+}
+
+// The names come in any order, and may be repeated.
+pub fn random_cleaning(edit rng: random.Rng) -> List<Text> {
+  some_of(edit rng, shuffled(edit rng, equipment + equipment), 3)
 }
 
 type Revision = product | supplier | recipe | order | label | substance | menu | stock

@@ -19,19 +19,31 @@ proof fn safe_if_next_steps_are(kitchen: Kitchen, diets: [Diet], start: Step) {
   }
 }
 
-proof fn more_changes_keep(kitchen: Kitchen, diets: [Diet], changes: [Change], more: [Change]) {
+proof fn more_changes_keep(
+  kitchen: Kitchen,
+  diets: [Diet],
+  cleaned: [Text],
+  changes: [Change],
+  more: [Change],
+) {
   claim every name: Text {
     is_altered(changes + more, name) == (is_altered(changes, name) or is_altered(more, name))
   }
 
   claim every name: Text {
-    if is_dealt_with(kitchen, diets, changes, name) or is_dealt_with(kitchen, diets, more, name) {
-      is_dealt_with(kitchen, diets, changes + more, name)
+    if is_dealt_with(kitchen, diets, cleaned, changes, name)
+        or is_dealt_with(kitchen, diets, cleaned, more, name) {
+      is_dealt_with(kitchen, diets, cleaned, changes + more, name)
     }
   }
 }
 
-proof fn first_breach_is_worst(trail: Trail, diets: [Diet], breaches: [Breach], first: Breach) {
+proof fn first_breach_is_worst(
+  trail: Trail<OrderStep>,
+  diets: [Diet],
+  breaches: [Breach],
+  first: Breach,
+) {
   require every position in 0..trail.steps.size {
     every diet in diets { is_found(trail, diet, position, breaches) }
   }
@@ -42,14 +54,15 @@ proof fn first_breach_is_worst(trail: Trail, diets: [Diet], breaches: [Breach], 
         or (first.risk == other.risk and (first.is_source or not other.is_source))
     }
 
-  spec rank = contact_rank(trail.kitchen, trail.steps.key_at(first.position), first.substance)
-  claim every step: Step {
+  spec rank = contact_rank(trail.kitchen, trail.steps.key_at(first.position).step, first.substance)
+  claim every other: OrderStep {
     every substance: Text {
-      if reaches(trail.kitchen, trail.start, step)
-          and risk_at(trail.kitchen, step, substance) is some(risk)
+      if reaches(trail.kitchen, trail.start, other)
+          and risk_at(trail.kitchen, other.step, substance) is some(risk)
           and is_forbidden(diets, substance, risk) {
         Int(first.risk) <= Int(risk)
-          and (not first.risk.is_contact or rank <= contact_rank(trail.kitchen, step, substance))
+          and (not first.risk.is_contact
+            or rank <= contact_rank(trail.kitchen, other.step, substance))
       }
     }
   }
@@ -57,7 +70,7 @@ proof fn first_breach_is_worst(trail: Trail, diets: [Diet], breaches: [Breach], 
   prove every position in 0..trail.steps.size {
     every diet in diets {
       every substance in diet.free_from {
-        step = trail.steps.key_at(position)
+        step = trail.steps.key_at(position).step
         if risk_at(trail.kitchen, step, substance) is some(risk) and not is_tolerated(risk, diet) {
           Int(first.risk) <= Int(risk)
             and (not first.risk.is_contact or rank <= contact_rank(trail.kitchen, step, substance))

@@ -104,12 +104,12 @@ proof fn same_offer_is_sound(
   changes: [Change],
   taken: [Change],
 ) {
-  require is_sound(after.kitchen, diets, dish, changes),
+  require is_sound(after.kitchen, diets, [], dish, changes),
     is_read_as(before, after.kitchen, offer, taken)
   require is_within(before, offer, after.kitchen, changes),
     is_within(after.kitchen, changes, before, offer)
   require every change in offer { not change.choices.is_empty() }
-  claim is_sound(after.kitchen, diets, dish, taken)
+  claim is_sound(after.kitchen, diets, [], dish, taken)
 
   prove every change in changes {
     every choice in change.choices {
@@ -135,11 +135,11 @@ proof fn same_choices_are_sound(
   changes: [Change],
   taken: [Change],
 ) {
-  require is_sound(kitchen, diets, dish, changes),
+  require is_sound(kitchen, diets, [], dish, changes),
     has_choices_of(taken, changes),
     has_choices_of(changes, taken)
   require every change in taken { not change.choices.is_empty() }
-  claim is_sound(kitchen, diets, dish, taken)
+  claim is_sound(kitchen, diets, [], dish, taken)
 
   prove every change in changes {
     any other in taken { other.recipe == change.recipe and other.part == change.part }
@@ -165,7 +165,7 @@ proof fn sound_changes_do_no_harm(
   substance: Text,
   depth: Int,
 ) {
-  require is_sound(menu.kitchen, diets, dish, changes), covers(menu.kitchen, diets, needs)
+  require is_sound(menu.kitchen, diets, [], dish, changes), covers(menu.kitchen, diets, needs)
 
   spec kitchen = menu.kitchen
   spec verdict = Verdict.with_changes(changes)

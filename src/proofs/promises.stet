@@ -148,7 +148,7 @@ proof fn plated_food_is_safe(
   food: Food,
   depth: Int,
 ) {
-  require is_sound(kitchen, diets, dish, changes), whole == dish or is_altered(changes, whole)
+  require is_sound(kitchen, diets, [], dish, changes), whole == dish or is_altered(changes, whole)
   require may_be_plated(kitchen, changes, whole, food, depth)
   claim is_safe(kitchen, diets, :part(food))
   decreases max(depth, 0)
@@ -168,7 +168,7 @@ proof fn plated_food_is_safe(
 spec fn is_safe_advice(kitchen: Kitchen, diets: [Diet], verdict: Verdict, dish: Str) -> Bool {
   match verdict {
     :as_served => is_safe(kitchen, diets, served(dish))
-    :with_changes(changes) => is_sound(kitchen, diets, dish, changes)
+    :with_changes(changes) => is_sound(kitchen, diets, [], dish, changes)
     :unsuitable(_) => true
   }
 }
@@ -290,7 +290,7 @@ proof fn something_is_plated(
   whole: Text,
   depth: Int,
 ) {
-  require is_sound(kitchen, diets, dish, changes), whole == dish or is_altered(changes, whole)
+  require is_sound(kitchen, diets, [], dish, changes), whole == dish or is_altered(changes, whole)
   require has_no_empty_recipe(kitchen)
   claim not may_be_empty(kitchen, changes, whole, depth)
   decreases max(depth, 0)
