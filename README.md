@@ -36,6 +36,26 @@ cover the whole menu if there's no `--dish`, and take `--json`. The exit code is
 1 for a mistake in the kitchen's file, 2 for a wrong command line or a file that can't be read, and
 3 if output was lost.
 
+## Starting on clean equipment
+
+`advise --clean EQUIPMENT` says that the cook will clean that equipment, or take a fresh one, when
+this order comes in. It can be repeated. The equipment then carries nothing from other orders into a
+dish, a part or a substitute that's made to order.
+
+    $ tmp/main advise examples/harbor.json --avoid gluten --clean fryer --dish fries --dish burger
+    clean first: fryer
+    fries: suitable as served
+    burger: suitable with changes
+      bun in burger: use bun (Free Bakery), or use lettuce (Greens)
+
+The first line lists what has to be cleaned, in the order of the file's `equipment`. `--json` has no
+such line, so its reader has to pass that on to the cook. `labels` and `compare` don't take the
+option, since a printed menu can't count on cleaning.
+
+**Cleaning doesn't undo what was cooked before the order came in.** A batch that went in the shared
+fryer, or has anything in it that did, is still in the way. So is a grill that isn't cleaned, with
+whatever it has picked up from the fryer.
+
 ## What a change did
 
 `compare OLD NEW` takes two versions of a kitchen's file. Here the Free Bakery bun may now contain
@@ -148,6 +168,9 @@ fn main() {
 
   adviser = Adviser.new(harbor, Needs { avoid: ["sesame"], labels: ["vegan"] })
   Console.print("{adviser.advise("tofu bowl").verdict}")
+
+  scrubbed = Adviser.new(harbor, Needs { avoid: ["gluten"] }, clean: ["fryer"])
+  Console.print("after cleaning {scrubbed.cleaned}: {scrubbed.advise("fries").verdict}")
 
   changed = menu.parse(io.read("new.json"))
   for entry in comparison.of(harbor, changed).dishes { Console.print(entry.dish) }

@@ -26,6 +26,7 @@ data LabelsOptions {
 data AdviseOptions {
   avoid: List<Text>,   // the diner can't have this, even as traces
   labels: List<Text>,  // the plate has to earn this label
+  clean: List<Text>,   // the cook will clean this first, or take a fresh one
   dishes: List<Text>,  // only this dish
   json: Bool,          // print JSON
 } where not (avoid.is_empty() and labels.is_empty()), "give at least one --avoid or --label"
@@ -40,7 +41,10 @@ data CompareOptions {
 Command is cli.Cli
 
 AdviseOptions is cli.Cli {
-  avoid as "--avoid NAME", labels as "--label NAME", dishes as "--dish NAME"
+  avoid as "--avoid NAME",
+  labels as "--label NAME",
+  clean as "--clean EQUIPMENT",
+  dishes as "--dish NAME"
 }
 
 LabelsOptions is cli.Cli { dishes as "--dish NAME" }
@@ -65,10 +69,11 @@ fn labels(menu: Menu, options: LabelsOptions) -> Text {
 }
 
 fn advise(menu: Menu, options: AdviseOptions) -> Text {
-  adviser = Adviser(menu, Needs { avoid: options.avoid, labels: options.labels })
+  adviser = Adviser(menu, Needs { avoid: options.avoid, labels: options.labels }, options.clean)
   answers = chosen_dishes(menu, options.dishes).map(dish => adviser.advise(dish))
   if options.json { return json.encode(answers) + "\n" }
-  answers.map(each => report.advice_text(menu.kitchen, each)).join("")
+  report.cleaning_text(adviser.cleaned)
+    + answers.map(each => report.advice_text(menu.kitchen, each)).join("")
 }
 
 fn parse_version(file: cli.File, source: [u8]) -> Menu {

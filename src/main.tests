@@ -3,9 +3,9 @@ import random
 import server/scenarios { CommandResult, run_command, write_file }
 import ./advice { Advice }
 import ./comparison { Comparison }
-import ./kitchen { Declaration, Ingredient, Kitchen }
+import ./kitchen { Declaration, Ingredient, Kitchen, Recipe }
 import ./profile { Profile }
-import ./random_kitchens { random_kitchen, random_needs, random_versions }
+import ./random_kitchens { random_cleaning, random_kitchen, random_needs, random_versions }
 import ./samples { asked_json, harbor, harbor_json }
 
 fn with_tool(scene: fn()) {
@@ -160,6 +160,132 @@ test "advise refuses needs that are missing or unknown" with scenarios {
       == refused(2, "give at least one --avoid or --label (see --help)")
     expect run_command("advise harbor.json --avoid peanut")
       == refused(2, `"peanut" isn't a substance that this kitchen tracks`)
+  })
+}
+
+// Asks for advice on this kitchen, and expects an answer.
+fn advised(kitchen: Kitchen, flags: Str) -> Text {
+  write_file("kitchen.json", json.encode(kitchen))
+  result = run_command("advise kitchen.json {flags}")
+  expect result.exit_code == 0 and result.stderr == ""
+  result.stdout
+}
+
+test "a clean fryer is out of the way" with scenarios {
+  with_tool(() => {
+    expect advised(harbor(), "--avoid gluten --clean fryer --dish fries --dish burger") == """
+      clean first: fryer
+      fries: suitable as served
+      burger: suitable with changes
+        bun in burger: use bun (Free Bakery), or use lettuce (Greens)
+
+      """
+    expect advised(harbor(), "--label gluten-free --clean fryer --dish fries --json")
+      == `[{"dish":"fries","verdict":"as_served"}]` + "\n"
+  })
+}
+
+test "cleaning leaves the other obstacles" with scenarios {
+  with_tool(() => {
+    expect advised(harbor(), "--avoid gluten --clean grill --dish fries") == """
+      clean first: grill
+      fries: not suitable
+        the fryer is shared with other orders
+          possible contact with gluten: fries > [fryer] > fried cod > batter > flour (Metro)
+
+      """
+    expect advised(harbor(), "--avoid fish --clean fryer --dish 'fish and chips'") == """
+      clean first: fryer
+      fish and chips: not suitable
+        cod can't be left out, and nothing suitable can replace it
+          contains fish: fish and chips > fried cod > cod (Quayside)
+
+      """
+  })
+}
+
+test "a fresh pan lets an omelette go without its cheddar" with scenarios {
+  var kitchen = harbor()
+  kitchen.equipment.push("pan")
+  kitchen.dishes.push("omelette")
+  kitchen.recipes["omelette"] = Recipe {
+    made: :to_order,
+    parts: ["egg", "cheddar"],
+    optional: ["cheddar"],
+    equipment: ["pan"],
+  }
+
+  with_tool(() => {
+    expect advised(kitchen, "--avoid milk --dish omelette") == """
+      omelette: not suitable
+        the pan is shared with other orders
+          possible contact with milk: omelette > [pan] > omelette > cheddar (Hill Farm)
+
+      """
+    expect advised(kitchen, "--avoid milk --dish omelette --clean pan") == """
+      clean first: pan
+      omelette: suitable with changes
+        cheddar in omelette: leave it out
+
+      """
+  })
+}
+
+test "a clean grill lets a substitute be offered, and each name is listed once" with scenarios {
+  var kitchen = harbor()
+  kitchen.recipes["grilled tofu"] = Recipe {
+    made: :to_order,
+    parts: ["tofu"],
+    equipment: ["grill"],
+  }
+
+  kitchen.recipes["burger"].substitutes["patty"] = ["grilled tofu"]
+  flags = "--avoid meat --avoid fish --clean grill --clean fryer --clean grill --dish burger"
+  with_tool(() => {
+    expect advised(kitchen, flags) == """
+      clean first: fryer, grill
+      burger: suitable with changes
+        patty in burger: use grilled tofu
+
+      """
+  })
+}
+
+test "unknown equipment is reported after an unknown need, and before a dish" with scenarios {
+  with_tool(() => {
+    expect run_command("advise harbor.json --avoid gluten --clean Fryer --dish soup")
+      == refused(2, `"Fryer" isn't a piece of this kitchen's equipment`)
+    expect run_command("advise harbor.json --clean Fryer --label halal --dish soup")
+      == refused(2, `"halal" isn't a defined label`)
+    expect run_command("advise harbor.json --avoid gluten --clean fryer --dish soup")
+      == refused(2, `"soup" isn't a dish on the menu`)
+    expect run_command("advise harbor.json --clean fryer")
+      == refused(2, "give at least one --avoid or --label (see --help)")
+  })
+}
+
+test "a printed menu can't count on cleaning" with scenarios {
+  command = each("labels harbor.json", "compare harbor.json harbor.json")
+  with_tool(() => {
+    result = run_command("{command} --clean fryer")
+    expect result.exit_code == 2 and result.stdout == "" and result.stderr.contains("--clean")
+  })
+}
+
+test "the command prints the library's advice after any cleaning" (seed: u64) with scenarios {
+  var rng = random.new(seed)
+  kitchen = random_kitchen(edit rng)
+  clean = random_cleaning(edit rng) + ["grill"]
+  flags = "--avoid egg" + clean.map(name => " --clean {name}").join("")
+  heading = "clean first: {kitchen.equipment.filter(name => clean.has(name)).join(", ")}\n"
+
+  checked = Menu(kitchen)
+  adviser = Adviser(checked, Needs { avoid: ["egg"] }, clean)
+  answers = kitchen.dishes.map(dish => adviser.advise(dish))
+  with_tool(() => {
+    expect json.decode<List<Advice>>(advised(kitchen, "{flags} --json")) == answers
+    expect advised(kitchen, flags)
+      == heading + answers.map(each => report.advice_text(kitchen, each)).join("")
   })
 }
 
@@ -403,6 +529,8 @@ test "a damaged kitchen is answered or refused, and never panics" (position: u16
 
   _ = labels(damaged, LabelsOptions { dishes: [], json: false })
   avoid = damaged.kitchen.allergens
-  _ = advise(damaged, AdviseOptions { avoid, labels: [], dishes: [], json: false })
+  _ = advise(damaged, AdviseOptions { avoid, labels: [], clean: [], dishes: [], json: false })
+  clean = damaged.kitchen.equipment
+  _ = advise(damaged, AdviseOptions { avoid, labels: [], clean, dishes: [], json: false })
   _ = report.comparison_text(damaged.kitchen, comparison.of(Menu(harbor()), damaged))
 }

@@ -40,6 +40,9 @@ fn causes_text(kitchen: Kitchen, warning: Warning) -> Text {
   text
 }
 
+// This goes before advice that depends on the cleaning. It's empty if there's nothing to clean.
+pub fn cleaning_text(cleaned: [Text]) -> Text { list_line(0, "clean first", cleaned) }
+
 pub fn advice_text(kitchen: Kitchen, advice: Advice) -> Text {
   match advice.verdict {
     :as_served => line(0, "{advice.dish}: suitable as served")

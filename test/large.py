@@ -97,6 +97,14 @@ assert len(profiles) == len(answers) == 1000
 for profile, answer in zip(profiles, answers):
     assert (answer["verdict"] == "as_served") == (ALLERGENS[0] not in profile["allergens"])
 
+# No batch here uses equipment, so cleaning all of it leaves just what a dish contains.
+cleaning = [word for name in wide["equipment"] for word in ("--clean", name)]
+answers = ask(wide, "advise", "--avoid", ALLERGENS[0], *cleaning)
+assert len(answers) == 1000
+for profile, answer in zip(profiles, answers):
+    risk = profile["allergens"].get(ALLERGENS[0], {}).get("risk")
+    assert (answer["verdict"] == "as_served") == (risk != "contains")
+
 usual = wide_kitchen(200)
 assert compare(usual, usual) == []
 assert len(compare(usual, {**usual, "asked": []})) == 200
@@ -118,3 +126,17 @@ deep["recipes"]["left 0"]["made"] = "in_batch"
 [answer] = ask(deep, "advise", "--avoid", ALLERGENS[0])
 [obstacle] = answer["verdict"]["unsuitable"]
 assert obstacle["reason"] == {"in_batch": "left 0"} and len(obstacle["path"]) == depth + 1
+
+# The fryer is clean at every level, but not for the batch at the bottom.
+deep["equipment"] = ["fryer"]
+for recipe in deep["recipes"].values():
+    recipe["equipment"] = ["fryer"]
+for name in ["left 0", "right 0"]:
+    deep["recipes"][name].update(parts=["rice"], optional=[])
+deep["recipes"]["satay"] = {"made": "to_order", "parts": ["peanut"], "equipment": ["fryer"]}
+top = deep["recipes"][deep["dishes"][0]]
+top["optional"] = top["parts"]
+[answer] = ask(deep, "advise", "--avoid", ALLERGENS[0], "--clean", "fryer")
+[obstacle] = answer["verdict"]["unsuitable"]
+assert obstacle["reason"] == {"nothing_left": deep["dishes"][0]}
+assert obstacle["path"].index({"equipment": "fryer"}) == depth
