@@ -9,7 +9,7 @@ import ./cleaning { OrderStep, is_made_to_order }
 import ./kitchen { Diet, Food, Kitchen, Recipe }
 import ./menu { Menu, UnknownName }
 import ./risk { Risk, breaks, contact_rank, is_source, is_tolerated, meets, risk_at }
-import ./trail { Step, Trail, follow, leads_to, reaches, reaches_through_next, served }
+import ./trail { Link, Step, Trail, follow, leads_to, reaches, reaches_through_next, served }
 
 pub data Needs {
   avoid: List<Text> = [],   // Substances that the diner can't have, even as traces.
@@ -402,7 +402,7 @@ pub fn Adviser.advise(self, dish: Str) -> Advice {
 
   claim if succeeds and result.verdict is :unsuitable(obstacles) {
     every obstacle in obstacles {
-      has_worst_risk(@menu.kitchen, @diets, @cleaned, culprit(obstacle.reason), obstacle)
+      is_worst_left(@menu.kitchen, @diets, @cleaned, culprit(obstacle.reason), obstacle)
     }
   }
 

@@ -6,6 +6,8 @@ import ./trail { Link, Step }
 pub data OrderStep { step: Step, cleaned: List<Text> = [] }
 
 pub OrderStep is Link {
+  fn as_step(self) -> read Step { @step }
+
   spec fn leads_to(self, kitchen: Kitchen, next: OrderStep) -> Bool {
     not (@step is :equipment(name) and @cleaned.has(name))
       and @step.leads_to(kitchen, next.step)

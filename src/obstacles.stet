@@ -15,37 +15,52 @@ pub spec fn is_forbidden(diets: [Diet], substance: Str, risk: Risk) -> Bool {
 }
 
 // Whether the obstacle's path ends at a risk that the diner can't take, and nothing that can get
-// into an order of `start` brings them a more serious one, or is a contact that ranks before it.
-pub spec fn has_worst_risk(
+// into `start` brings them a more serious one, or is a contact that ranks before it.
+pub spec fn has_worst_risk<S: Link>(
+  kitchen: Kitchen,
+  diets: [Diet],
+  start: S,
+  obstacle: Obstacle,
+) -> Bool {
+  obstacle.path.last() is some(end)
+    and any reached: S {
+      reached.as_step() == end and reaches(kitchen, start, reached)
+    }
+    and risk_at(kitchen, end, obstacle.substance) == obstacle.risk
+    and is_forbidden(diets, obstacle.substance, obstacle.risk)
+    and every other: S {
+      every substance: Text {
+        if reaches(kitchen, start, other)
+            and risk_at(kitchen, other.as_step(), substance) is some(risk)
+            and is_forbidden(diets, substance, risk) {
+          Int(obstacle.risk) <= Int(risk)
+            and (not obstacle.risk.is_contact
+              or contact_rank(kitchen, end, obstacle.substance)
+                <= contact_rank(kitchen, other.as_step(), substance))
+        }
+      }
+    }
+}
+
+// The same, of what the cleaning leaves. It only bears on a recipe that's made to order.
+pub spec fn is_worst_left(
   kitchen: Kitchen,
   diets: [Diet],
   cleaned: [Text],
   start: Step,
   obstacle: Obstacle,
 ) -> Bool {
-  order = OrderStep { step: start, cleaned }
-  obstacle.path.last() is some(end)
-    and any reached: OrderStep { reached.step == end and reaches(kitchen, order, reached) }
-    and risk_at(kitchen, end, obstacle.substance) == obstacle.risk
-    and is_forbidden(diets, obstacle.substance, obstacle.risk)
-    and every other: OrderStep {
-      every substance: Text {
-        if reaches(kitchen, order, other)
-            and risk_at(kitchen, other.step, substance) is some(risk)
-            and is_forbidden(diets, substance, risk) {
-          Int(obstacle.risk) <= Int(risk)
-            and (not obstacle.risk.is_contact
-              or contact_rank(kitchen, end, obstacle.substance)
-                <= contact_rank(kitchen, other.step, substance))
-        }
-      }
-    }
+  if cleaned.is_empty() or not is_made_to_order(kitchen, start) {
+    has_worst_risk(kitchen, diets, start, obstacle)
+  } else {
+    has_worst_risk(kitchen, diets, OrderStep { step: start, cleaned }, obstacle)
+  }
 }
 
 // Only goes down through parts that have no choices, since a change would deal with the others.
 fn Adviser.obstacles(self, dish: Str) -> List<Obstacle> {
   claim every obstacle in result {
-    has_worst_risk(@menu.kitchen, @diets, @cleaned, culprit(obstacle.reason), obstacle)
+    is_worst_left(@menu.kitchen, @diets, @cleaned, culprit(obstacle.reason), obstacle)
   }
 
   var found = List<Obstacle>(), seen = Set<Step>(), waiting = Deque<(List<Step>, Step)>()
@@ -91,34 +106,50 @@ fn Adviser.stuck_steps(self, step: Step) -> List<Step> {
   parts.map(served) + equipment.map(name => Step.equipment(name))
 }
 
-// Finishes a path with the most serious risk that `start` leads to. Among contacts, a source comes
-// before a doubt that's nearer.
 fn Adviser.obstacle_below(self, above: List<Step>, start: Step, reason: Reason) -> Obstacle {
-  claim result.reason == reason and has_worst_risk(@menu.kitchen, @diets, @cleaned, start, result)
+  claim result.reason == reason and is_worst_left(@menu.kitchen, @diets, @cleaned, start, result)
 
-  trail = follow(@menu.kitchen, OrderStep { step: start, cleaned: @cleaned })
-  breaches = find_breaches(trail, @diets)
+  // Plain steps are quicker to follow, where they lead to the same things.
+  if @cleaned.is_empty() or not is_made_to_order(@menu.kitchen, start) {
+    return worst_obstacle(follow(@menu.kitchen, start), @diets, above, reason)
+  }
+
+  order = OrderStep { step: start, cleaned: @cleaned }
+  worst_obstacle(follow(@menu.kitchen, order), @diets, above, reason)
+}
+
+// Finishes a path with the most serious risk on the trail. Among contacts, a source comes before a
+// doubt that's nearer.
+fn worst_obstacle<S: Link>(
+  trail: Trail<S>,
+  diets: [Diet],
+  above: List<Step>,
+  reason: Reason,
+) -> Obstacle {
+  claim result.reason == reason and has_worst_risk(trail.kitchen, diets, trail.start, result)
+
+  breaches = find_breaches(trail, diets)
   worst = breaches.min_by(breach => (Int(breach.risk), not breach.is_source))
     else panic("whatever is unsuitable leads to a step that breaks a diet")
-  proof first_breach_is_worst(trail, @diets, breaches, worst)
-  path = above + trail.path_to(worst.position).map(each => each.step)
+  proof first_breach_is_worst(trail, diets, breaches, worst)
+  path = above + trail.path_to(worst.position).map(each => copy each.as_step())
   Obstacle { substance: worst.substance, risk: worst.risk, path, reason }
 }
 
 // A risk that the diner can't take, at a position in a trail.
 data Breach { substance: Text, risk: Risk, is_source: Bool, position: Size }
 
-spec fn is_real(trail: Trail<OrderStep>, diets: [Diet], breach: Breach) -> Bool {
+spec fn is_real<S: Link>(trail: Trail<S>, diets: [Diet], breach: Breach) -> Bool {
   breach.position < trail.steps.size
-    and risk_at(trail.kitchen, trail.steps.key_at(breach.position).step, breach.substance)
+    and risk_at(trail.kitchen, trail.steps.key_at(breach.position).as_step(), breach.substance)
       == breach.risk
-    and is_source(trail.kitchen, trail.steps.key_at(breach.position).step, breach.substance)
+    and is_source(trail.kitchen, trail.steps.key_at(breach.position).as_step(), breach.substance)
       == breach.is_source
     and is_forbidden(diets, breach.substance, breach.risk)
 }
 
-spec fn is_found(trail: Trail<OrderStep>, diet: Diet, position: Int, breaches: [Breach]) -> Bool {
-  step = trail.steps.key_at(position).step
+spec fn is_found<S: Link>(trail: Trail<S>, diet: Diet, position: Int, breaches: [Breach]) -> Bool {
+  step = trail.steps.key_at(position).as_step()
   every substance in diet.free_from {
     if risk_at(trail.kitchen, step, substance) is some(risk) and not is_tolerated(risk, diet) {
       any breach in breaches {
@@ -128,7 +159,7 @@ spec fn is_found(trail: Trail<OrderStep>, diet: Diet, position: Int, breaches: [
   }
 }
 
-fn find_breaches(trail: Trail<OrderStep>, diets: [Diet]) -> List<Breach> {
+fn find_breaches<S: Link>(trail: Trail<S>, diets: [Diet]) -> List<Breach> {
   claim every breach in result { is_real(trail, diets, breach) }
   claim every position in 0..trail.steps.size {
     every diet in diets { is_found(trail, diet, position, result) }
@@ -142,12 +173,12 @@ fn find_breaches(trail: Trail<OrderStep>, diets: [Diet]) -> List<Breach> {
   breaches
 }
 
-fn breaches_at(trail: Trail<OrderStep>, diet: Diet, position: Size) -> List<Breach> {
+fn breaches_at<S: Link>(trail: Trail<S>, diet: Diet, position: Size) -> List<Breach> {
   require position < trail.steps.size
   claim is_found(trail, diet, position, result)
   claim every breach in result { is_real(trail, [diet], breach) }
 
-  step = trail.steps.key_at(position).step
+  step = trail.steps.key_at(position).as_step()
   var breaches = List<Breach>()
   for substance in diet.free_from {
     risk = risk_at(trail.kitchen, step, substance) else continue

@@ -11,6 +11,8 @@ pub Step is Json
 
 // What a trail is made of.
 pub trait Link: Key + Copy + Owned {
+  pure as_step(self) -> read Step
+
   // Whether what's in `next` can get straight into this one.
   spec leads_to(self, kitchen: Kitchen, next: Self) -> Bool
 
@@ -19,6 +21,7 @@ pub trait Link: Key + Copy + Owned {
 }
 
 pub Step is Link {
+  fn as_step(self) -> read Step { self }
   spec fn leads_to(self, kitchen: Kitchen, next: Step) -> Bool { leads_to(kitchen, self, next) }
   fn nexts(self, kitchen: Kitchen) -> List<Step> { next_steps(kitchen, self) }
 }

@@ -38,8 +38,8 @@ proof fn more_changes_keep(
   }
 }
 
-proof fn first_breach_is_worst(
-  trail: Trail<OrderStep>,
+proof fn first_breach_is_worst<S: Link>(
+  trail: Trail<S>,
   diets: [Diet],
   breaches: [Breach],
   first: Breach,
@@ -54,15 +54,16 @@ proof fn first_breach_is_worst(
         or (first.risk == other.risk and (first.is_source or not other.is_source))
     }
 
-  spec rank = contact_rank(trail.kitchen, trail.steps.key_at(first.position).step, first.substance)
-  claim every other: OrderStep {
+  spec rank =
+    contact_rank(trail.kitchen, trail.steps.key_at(first.position).as_step(), first.substance)
+  claim every other: S {
     every substance: Text {
       if reaches(trail.kitchen, trail.start, other)
-          and risk_at(trail.kitchen, other.step, substance) is some(risk)
+          and risk_at(trail.kitchen, other.as_step(), substance) is some(risk)
           and is_forbidden(diets, substance, risk) {
         Int(first.risk) <= Int(risk)
           and (not first.risk.is_contact
-            or rank <= contact_rank(trail.kitchen, other.step, substance))
+            or rank <= contact_rank(trail.kitchen, other.as_step(), substance))
       }
     }
   }
@@ -70,7 +71,7 @@ proof fn first_breach_is_worst(
   prove every position in 0..trail.steps.size {
     every diet in diets {
       every substance in diet.free_from {
-        step = trail.steps.key_at(position).step
+        step = trail.steps.key_at(position).as_step()
         if risk_at(trail.kitchen, step, substance) is some(risk) and not is_tolerated(risk, diet) {
           Int(first.risk) <= Int(risk)
             and (not first.risk.is_contact or rank <= contact_rank(trail.kitchen, step, substance))
