@@ -5,7 +5,7 @@
 part obstacles, proofs/advice
 
 import json { Json }
-import ./cleaning { OrderStep, is_made_to_order }
+import ./cleaning { OrderStep, is_made_to_order, order_reaches_no_more }
 import ./kitchen { Diet, Food, Kitchen, Recipe }
 import ./menu { Menu, UnknownName }
 import ./risk { Risk, breaks, contact_rank, is_source, is_tolerated, meets, risk_at }
@@ -104,7 +104,7 @@ pub spec fn is_safe(kitchen: Kitchen, diets: [Diet], start: Step) -> Bool {
 pub spec fn is_safe_to_order(
   kitchen: Kitchen,
   diets: [Diet],
-  cleaned: [Text],
+  cleaned: List<Text>,
   start: Step,
 ) -> Bool {
   every end: OrderStep {
@@ -114,7 +114,12 @@ pub spec fn is_safe_to_order(
   }
 }
 
-pub spec fn may_be_altered(kitchen: Kitchen, diets: [Diet], cleaned: [Text], name: Str) -> Bool {
+pub spec fn may_be_altered(
+  kitchen: Kitchen,
+  diets: [Diet],
+  cleaned: List<Text>,
+  name: Str,
+) -> Bool {
   kitchen.recipes.get(name) is some(recipe)
     and recipe.made is :to_order
     and every each in recipe.equipment {
@@ -126,7 +131,7 @@ pub spec fn may_be_altered(kitchen: Kitchen, diets: [Diet], cleaned: [Text], nam
 pub spec fn is_dealt_with(
   kitchen: Kitchen,
   diets: [Diet],
-  cleaned: [Text],
+  cleaned: List<Text>,
   changes: [Change],
   name: Str,
 ) -> Bool {
@@ -142,7 +147,7 @@ pub spec fn is_dealt_with(
 pub spec fn is_fair(
   kitchen: Kitchen,
   diets: [Diet],
-  cleaned: [Text],
+  cleaned: List<Text>,
   recipe: Recipe,
   part: Str,
   choice: Choice,
@@ -156,7 +161,12 @@ pub spec fn is_fair(
   }
 }
 
-pub spec fn can_be_made(kitchen: Kitchen, diets: [Diet], cleaned: [Text], change: Change) -> Bool {
+pub spec fn can_be_made(
+  kitchen: Kitchen,
+  diets: [Diet],
+  cleaned: List<Text>,
+  change: Change,
+) -> Bool {
   kitchen.recipes.get(change.recipe) is some(recipe)
     and recipe.made is :to_order
     and recipe.parts.has(change.part)
@@ -193,6 +203,7 @@ pub fn Adviser.new(menu: Menu, needs: Needs, clean: [Text] = []) -> Adviser {
       and covers(menu.kitchen, result.diets, needs)
       and asks_no_more(menu.kitchen, result.diets, needs)
       and every name: Text { result.cleaned.has(name) == clean.has(name) }
+      and result.cleaned.is_empty() == clean.is_empty()
   }
 
   kitchen = menu.kitchen
@@ -272,9 +283,31 @@ fn Adviser.judge(edit self, name: Str) {
   if not recipe.equipment.all(each => @can_use(each)) { return }
 
   if @needs_no_cleaning(recipe) {
+    prove every food: Food {
+      if food.name == name {
+        is_safe(@menu.kitchen, @diets, :part(food))
+          and is_safe_to_order(@menu.kitchen, @diets, @cleaned, :part(food))
+      }
+    } by {
+      prove every next: Step {
+        if leads_to(@menu.kitchen, :part(food), next) { is_safe(@menu.kitchen, @diets, next) }
+      }
+
+      safe_if_next_steps_are(@menu.kitchen, @diets, :part(food))
+      cleaning_does_no_harm(@menu.kitchen, @diets, @cleaned, :part(food))
+    }
+
     @safe_recipes.add(name)
     @suitable.add(name)
   } else if recipe.made is :to_order and recipe.parts.all(part => @suits(Food { name: part })) {
+    prove every food: Food {
+      if food.name == name {
+        is_safe_to_order(@menu.kitchen, @diets, @cleaned, :part(food))
+      }
+    } by {
+      safe_to_order_if_parts_are(@menu.kitchen, @diets, @cleaned, food, recipe)
+    }
+
     @suitable.add(name)
   } else if @can_alter(recipe) and @part_to_keep(recipe) is some(part) {
     @alterable[name] = part
@@ -291,6 +324,11 @@ fn Adviser.can_use(self, equipment: Str) -> Bool {
 }
 
 fn Adviser.needs_no_cleaning(self, recipe: Recipe) -> Bool {
+  claim if result {
+    every each in recipe.equipment { is_safe(@menu.kitchen, @diets, :equipment(each)) }
+      and every part in recipe.parts { is_safe(@menu.kitchen, @diets, served(part)) }
+  }
+
   recipe.equipment.all(each => @safe_equipment.has(each))
     and recipe.parts.all(part => @is_fine(Food { name: part }, @safe_recipes))
 }
@@ -302,11 +340,15 @@ fn Adviser.suits(self, food: Food) -> Bool {
 
   claim result == is_judged_fine(@menu.kitchen, @diets, @suitable, food)
 
+  proof cleaning_does_no_harm(@menu.kitchen, @diets, @cleaned, :part(food))
   @is_fine(food, @suitable)
 }
 
 fn Adviser.is_fine(self, food: Food, fine_recipes: Set<Text>) -> Bool {
   claim result == is_judged_fine(@menu.kitchen, @diets, fine_recipes, food)
+  claim if result and not @menu.kitchen.recipes.has(food.name) {
+    is_safe(@menu.kitchen, @diets, :part(food))
+  }
 
   if @menu.kitchen.recipes.has(food.name) { return fine_recipes.has(food.name) }
   not breaks_any(@menu.kitchen, :part(food), @diets)
@@ -367,7 +409,7 @@ fn Adviser.servings(self, recipe: Recipe, part: Str) -> List<Choice> {
 pub spec fn is_sound(
   kitchen: Kitchen,
   diets: [Diet],
-  cleaned: [Text],
+  cleaned: List<Text>,
   dish: Str,
   changes: [Change],
 ) -> Bool {

@@ -1,6 +1,8 @@
 // What can still get into an order if the cook cleans some equipment when it comes in.
+part proofs/cleaning
+
 import ./kitchen { Kitchen }
-import ./trail { Link, Step }
+import ./trail { Link, Route, Step, is_path, reaches, reaches_itself, reaches_next }
 
 // A step of one order, with the equipment that has been cleaned by the time that it's cooked.
 pub data OrderStep { step: Step, cleaned: List<Text> = [] }

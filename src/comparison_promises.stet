@@ -253,6 +253,7 @@ pub proof fn unlisted_offer_still_meets_its_need(
         and comparer.after.advise(dish) returns now
         and now.verdict is :with_changes(changes) {
       prove is_same_offer(before.kitchen, offer, after.kitchen, now.verdict)
+      prove comparer.after.cleaned == []
       same_offer_is_sound(before.kitchen, after, comparer.after.diets, dish, offer, changes, taken)
       sound_changes_do_no_harm(
         after,

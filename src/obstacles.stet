@@ -46,7 +46,7 @@ pub spec fn has_worst_risk<S: Link>(
 pub spec fn is_worst_left(
   kitchen: Kitchen,
   diets: [Diet],
-  cleaned: [Text],
+  cleaned: List<Text>,
   start: Step,
   obstacle: Obstacle,
 ) -> Bool {

@@ -3,7 +3,10 @@
 part comparison_promises, proofs/promises, proofs/comparison_promises
 
 import ./advice { Adviser, Change, Choice, Needs, Verdict, covers, is_altered, is_safe, is_sound }
-import ./advice { can_be_made, is_dealt_with, keeps_a_part }
+import ./advice {
+  can_be_made, cleaning_does_no_harm, is_dealt_with, is_safe_to_order, keeps_a_part,
+}
+import ./cleaning { OrderStep, is_past_cleaning, order_reaches_as_much }
 import ./comparison { Comparison, Difference, Direction, Move, Outcome, Scope }
 import ./comparison { are_entries, are_moves, is_difference, is_offer_news, is_outcome }
 import ./kitchen { Diet, Declaration, Food, Kitchen }
@@ -13,7 +16,7 @@ import ./offers {
 }
 import ./profile { Profile, Warning, is_explained, misses_nothing }
 import ./risk { Risk, breaks, risk_at }
-import ./trail { Step, reaches, reaches_itself, reaches_next, reaches_onward, served }
+import ./trail { Step, leads_to, reaches, reaches_itself, reaches_next, reaches_onward, served }
 
 // Whether `inner` is `whole`, or is nested in it at most `depth` recipes down.
 pub spec fn is_made_with(kitchen: Kitchen, whole: Str, inner: Str, depth: Int) -> Bool {
@@ -340,6 +343,26 @@ pub spec fn may_touch(
   }
 }
 
+// Whether it may have a batch on it that went in the equipment, whole or in part, before the order
+// came in.
+pub spec fn was_touched_earlier(
+  kitchen: Kitchen,
+  verdict: Verdict,
+  dish: Str,
+  equipment: Str,
+  depth: Int,
+) -> Bool {
+  any batch: Food {
+    any inner: Food {
+      kitchen.recipes.get(batch.name) is some(recipe)
+        and recipe.made is :in_batch
+        and may_be_served(kitchen, verdict, dish, batch, depth)
+        and is_in(kitchen, batch, inner, depth)
+        and is_cooked_in(kitchen, inner.name, equipment)
+    }
+  }
+}
+
 pub spec fn cannot_have(kitchen: Kitchen, needs: Needs, substance: Str) -> Bool {
   needs.avoid.has(substance) or any label in needs.labels { rules_out(kitchen, label, substance) }
 }
@@ -352,6 +375,7 @@ pub spec fn cannot_have_traces(kitchen: Kitchen, needs: Needs, substance: Str) -
 pub proof fn suitable_plate_holds_nothing_ruled_out(
   menu: Menu,
   needs: Needs,
+  clean: List<Text>,
   dish: Text,
   food: Food,
   substance: Text,
@@ -362,34 +386,29 @@ pub proof fn suitable_plate_holds_nothing_ruled_out(
       and may_have(kitchen, food, substance))
     or (cannot_have_traces(kitchen, needs, substance) and may_have_traces(kitchen, food, substance))
 
-  claim if Adviser.new(menu, needs) returns adviser {
+  claim if Adviser.new(menu, needs, clean) returns adviser {
     if adviser.advise(dish) returns advice {
       if may_be_served(kitchen, advice.verdict, dish, food, depth) { not is_ruled_out }
     }
   }
 
-  if Adviser.new(menu, needs) returns adviser {
+  if Adviser.new(menu, needs, clean) returns adviser {
     if adviser.advise(dish) returns advice {
       if may_be_served(kitchen, advice.verdict, dish, food, depth) {
-        served_food_is_safe(kitchen, adviser.diets, advice.verdict, dish, food, depth)
-        reaches_itself(kitchen, Step.part(food))
-        reached_food_is_allowed(
-          kitchen,
-          adviser.diets,
-          needs,
-          :part(food),
-          :part(food),
-          food,
-          substance,
+        served_food_is_safe(
+          kitchen, adviser.diets, adviser.cleaned, advice.verdict, dish, food, depth,
         )
+        safe_food_is_allowed(kitchen, adviser.diets, adviser.cleaned, needs, food, substance)
       }
     }
   }
 }
 
+// The equipment has to be cleaned before the plate goes near it, which is too late for a batch.
 pub proof fn suitable_plate_touches_nothing_ruled_out(
   menu: Menu,
   needs: Needs,
+  clean: List<Text>,
   dish: Text,
   equipment: Text,
   food: Food,
@@ -402,16 +421,20 @@ pub proof fn suitable_plate_touches_nothing_ruled_out(
     may_have_traces(menu.kitchen, food, substance)
   require may_carry(menu.kitchen, equipment, food, depth)
 
-  claim if Adviser.new(menu, needs) returns adviser {
+  claim if Adviser.new(menu, needs, clean) returns adviser {
     if adviser.advise(dish) returns advice {
-      not may_touch(kitchen, advice.verdict, dish, equipment, depth)
+      (clean.has(equipment) or not may_touch(kitchen, advice.verdict, dish, equipment, depth))
+        and not was_touched_earlier(kitchen, advice.verdict, dish, equipment, depth)
     }
   }
 
-  if Adviser.new(menu, needs) returns adviser {
+  if Adviser.new(menu, needs, clean) returns adviser {
     if adviser.advise(dish) returns advice {
-      if may_touch(kitchen, advice.verdict, dish, equipment, depth) {
-        touched_equipment_is_safe(kitchen, adviser.diets, advice.verdict, dish, equipment, depth)
+      if (may_touch(kitchen, advice.verdict, dish, equipment, depth) and not clean.has(equipment))
+          or was_touched_earlier(kitchen, advice.verdict, dish, equipment, depth) {
+        touched_equipment_is_safe(
+          kitchen, adviser.diets, adviser.cleaned, advice.verdict, dish, equipment, depth,
+        )
         reaches_itself(kitchen, Step.equipment(equipment))
         carried_food_is_reached(kitchen, :equipment(equipment), equipment, food, depth)
         reached_food_is_allowed(
@@ -465,6 +488,7 @@ pub proof fn no_plate_is_free_from_a_new_substance(
   before: Menu,
   after: Menu,
   needs: Needs,
+  clean: List<Text>,
   dish: Text,
   food: Food,
   substance: Text,
@@ -472,13 +496,13 @@ pub proof fn no_plate_is_free_from_a_new_substance(
 ) {
   require is_new(before.kitchen, after.kitchen, substance)
   require cannot_have(after.kitchen, needs, substance), not after.kitchen.recipes.has(food.name)
-  claim if Adviser.new(after, needs) returns adviser {
+  claim if Adviser.new(after, needs, clean) returns adviser {
     if adviser.advise(dish) returns advice {
       not may_be_served(after.kitchen, advice.verdict, dish, food, depth)
     }
   }
 
-  suitable_plate_holds_nothing_ruled_out(after, needs, dish, food, substance, depth)
+  suitable_plate_holds_nothing_ruled_out(after, needs, clean, dish, food, substance, depth)
 }
 
 // Whether there's no ingredient in `whole` as it's usually served.
@@ -507,8 +531,14 @@ pub spec fn may_be_empty(kitchen: Kitchen, changes: [Change], whole: Str, depth:
   }
 }
 
-pub proof fn offer_is_never_empty(menu: Menu, needs: Needs, dish: Text, depth: Int) {
-  claim if Adviser.new(menu, needs) returns adviser {
+pub proof fn offer_is_never_empty(
+  menu: Menu,
+  needs: Needs,
+  clean: List<Text>,
+  dish: Text,
+  depth: Int,
+) {
+  claim if Adviser.new(menu, needs, clean) returns adviser {
     if adviser.advise(dish) returns advice {
       if advice.verdict is :with_changes(changes) {
         not may_be_empty(menu.kitchen, changes, dish, depth)
@@ -517,10 +547,12 @@ pub proof fn offer_is_never_empty(menu: Menu, needs: Needs, dish: Text, depth: I
     }
   }
 
-  if Adviser.new(menu, needs) returns adviser {
+  if Adviser.new(menu, needs, clean) returns adviser {
     if adviser.advise(dish) returns advice {
       if advice.verdict is :with_changes(changes) {
-        something_is_plated(menu.kitchen, adviser.diets, changes, dish, dish, depth)
+        something_is_plated(
+          menu.kitchen, adviser.diets, adviser.cleaned, changes, dish, dish, depth,
+        )
       }
     }
   }

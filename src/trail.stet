@@ -53,7 +53,7 @@ pub spec fn is_path<S: Link>(kitchen: Kitchen, path: [S], start: S, end: S) -> B
 }
 
 // A path in a proof, where it can have any length.
-spec data Route<S> { path: List<S> }
+pub spec data Route<S> { path: List<S> }
 
 pub spec fn reaches<S: Link>(kitchen: Kitchen, start: S, end: S) -> Bool {
   any route: Route<S> { is_path(kitchen, route.path, start, end) }

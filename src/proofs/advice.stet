@@ -19,10 +19,65 @@ proof fn safe_if_next_steps_are(kitchen: Kitchen, diets: [Diet], start: Step) {
   }
 }
 
+pub proof fn cleaning_does_no_harm(
+  kitchen: Kitchen,
+  diets: [Diet],
+  cleaned: List<Text>,
+  start: Step,
+) {
+  claim if is_safe(kitchen, diets, start) { is_safe_to_order(kitchen, diets, cleaned, start) }
+
+  spec order = OrderStep { step: start, cleaned }
+  prove every end: OrderStep {
+    if reaches(kitchen, order, end) { reaches(kitchen, start, end.step) }
+  } by {
+    order_reaches_no_more(kitchen, order, end)
+  }
+}
+
+proof fn safe_to_order_if_parts_are(
+  kitchen: Kitchen,
+  diets: [Diet],
+  cleaned: List<Text>,
+  food: Food,
+  recipe: Recipe,
+) {
+  require kitchen.recipes.get(food.name) is some(listed) and identical(listed, recipe)
+  require may_be_altered(kitchen, diets, cleaned, food.name)
+  require every part in recipe.parts { is_safe_to_order(kitchen, diets, cleaned, served(part)) }
+  claim is_safe_to_order(kitchen, diets, cleaned, :part(food))
+
+  spec order = OrderStep { step: :part(food), cleaned }
+  prove every next: OrderStep {
+    if order.leads_to(kitchen, next) { is_safe_to_order(kitchen, diets, cleaned, next.step) }
+  } by {
+    cleaning_does_no_harm(kitchen, diets, cleaned, next.step)
+
+    // Cleaned equipment leads nowhere.
+    prove every end: OrderStep {
+      if next.step is :equipment(name) and cleaned.has(name) and reaches(kitchen, next, end) {
+        end == next
+      }
+    } by {
+      if end != next { reaches_through_next(kitchen, next, end) }
+    }
+  }
+
+  prove every end: OrderStep {
+    if reaches(kitchen, order, end) and end != order {
+      any next: OrderStep {
+        order.leads_to(kitchen, next) and reaches(kitchen, next, end)
+      }
+    }
+  } by {
+    reaches_through_next(kitchen, order, end)
+  }
+}
+
 proof fn more_changes_keep(
   kitchen: Kitchen,
   diets: [Diet],
-  cleaned: [Text],
+  cleaned: List<Text>,
   changes: [Change],
   more: [Change],
 ) {

@@ -171,16 +171,15 @@ proof fn sound_changes_do_no_harm(
   spec verdict = Verdict.with_changes(changes)
   claim does_no_harm(kitchen, needs, dish, verdict, food, equipment, substance, depth)
 
-  something_is_plated(kitchen, diets, changes, dish, dish, depth)
+  something_is_plated(kitchen, diets, [], changes, dish, dish, depth)
   if may_be_served(kitchen, verdict, dish, food, depth) {
-    served_food_is_safe(kitchen, diets, verdict, dish, food, depth)
-    reaches_itself(kitchen, Step.part(food))
-    reached_food_is_allowed(kitchen, diets, needs, :part(food), :part(food), food, substance)
+    served_food_is_safe(kitchen, diets, [], verdict, dish, food, depth)
+    safe_food_is_allowed(kitchen, diets, [], needs, food, substance)
   }
 
   if may_touch(kitchen, verdict, dish, equipment, depth)
       and may_carry(kitchen, equipment, food, depth) {
-    touched_equipment_is_safe(kitchen, diets, verdict, dish, equipment, depth)
+    touched_equipment_is_safe(kitchen, diets, [], verdict, dish, equipment, depth)
     carried_food_is_reached(kitchen, :equipment(equipment), equipment, food, depth)
     reached_food_is_allowed(
       kitchen,

@@ -142,33 +142,41 @@ proof fn reached_source_outranks_doubts(kitchen: Kitchen, dish: Step, food: Food
 proof fn plated_food_is_safe(
   kitchen: Kitchen,
   diets: [Diet],
+  cleaned: List<Text>,
   changes: [Change],
   dish: Text,
   whole: Text,
   food: Food,
   depth: Int,
 ) {
-  require is_sound(kitchen, diets, [], dish, changes), whole == dish or is_altered(changes, whole)
+  require is_sound(kitchen, diets, cleaned, dish, changes),
+    whole == dish or is_altered(changes, whole)
   require may_be_plated(kitchen, changes, whole, food, depth)
-  claim is_safe(kitchen, diets, :part(food))
+  claim is_safe_to_order(kitchen, diets, cleaned, :part(food))
   decreases max(depth, 0)
 
   prove every inner: Text {
     if depth > 0
         and is_chosen(changes, whole, :alter(inner))
         and may_be_plated(kitchen, changes, inner, food, depth - 1) {
-      is_safe(kitchen, diets, :part(food))
+      is_safe_to_order(kitchen, diets, cleaned, :part(food))
     }
   } by {
-    plated_food_is_safe(kitchen, diets, changes, dish, inner, food, depth - 1)
+    plated_food_is_safe(kitchen, diets, cleaned, changes, dish, inner, food, depth - 1)
   }
 }
 
 // What `Adviser.advise` claims of its verdict.
-spec fn is_safe_advice(kitchen: Kitchen, diets: [Diet], verdict: Verdict, dish: Str) -> Bool {
+spec fn is_safe_advice(
+  kitchen: Kitchen,
+  diets: [Diet],
+  cleaned: List<Text>,
+  verdict: Verdict,
+  dish: Str,
+) -> Bool {
   match verdict {
-    :as_served => is_safe(kitchen, diets, served(dish))
-    :with_changes(changes) => is_sound(kitchen, diets, [], dish, changes)
+    :as_served => is_safe_to_order(kitchen, diets, cleaned, served(dish))
+    :with_changes(changes) => is_sound(kitchen, diets, cleaned, dish, changes)
     :unsuitable(_) => true
   }
 }
@@ -194,55 +202,146 @@ proof fn nested_food_is_safe(kitchen: Kitchen, diets: [Diet], food: Food, inner:
   }
 }
 
+proof fn safe_without_cleaning(kitchen: Kitchen, diets: [Diet], cleaned: List<Text>, start: Step) {
+  require is_safe_to_order(kitchen, diets, cleaned, start)
+  require is_past_cleaning(kitchen, OrderStep { step: start, cleaned })
+  claim is_safe(kitchen, diets, start)
+
+  prove every end: Step {
+    if reaches(kitchen, start, end) {
+      every diet in diets { not breaks(kitchen, end, diet) }
+    }
+  } by {
+    order_reaches_as_much(kitchen, OrderStep { step: start, cleaned }, end)
+  }
+}
+
+proof fn next_step_is_safe_to_order(
+  kitchen: Kitchen,
+  diets: [Diet],
+  cleaned: List<Text>,
+  food: Food,
+  next: Step,
+) {
+  require is_safe_to_order(kitchen, diets, cleaned, :part(food))
+  require leads_to(kitchen, :part(food), next)
+  claim is_safe_to_order(kitchen, diets, cleaned, next)
+
+  spec whole = OrderStep { step: :part(food), cleaned }
+  spec inner = OrderStep { step: next, cleaned }
+  if is_past_cleaning(kitchen, whole) {
+    safe_without_cleaning(kitchen, diets, cleaned, whole.step)
+    reaches_itself(kitchen, whole.step)
+    reaches_next(kitchen, whole.step, whole.step, next)
+    reached_step_is_safe(kitchen, diets, whole.step, next)
+    cleaning_does_no_harm(kitchen, diets, cleaned, next)
+  } else {
+    reaches_itself(kitchen, whole)
+    reaches_next(kitchen, whole, whole, inner)
+    prove every end: OrderStep {
+      if reaches(kitchen, inner, end) { reaches(kitchen, whole, end) }
+    } by {
+      reaches_onward(kitchen, whole, inner, end)
+    }
+  }
+}
+
+proof fn nested_food_is_safe_to_order(
+  kitchen: Kitchen,
+  diets: [Diet],
+  cleaned: List<Text>,
+  food: Food,
+  inner: Food,
+  depth: Int,
+) {
+  require is_safe_to_order(kitchen, diets, cleaned, :part(food)), is_in(kitchen, food, inner, depth)
+  claim is_safe_to_order(kitchen, diets, cleaned, :part(inner))
+  decreases max(depth, 0)
+
+  if inner != food and kitchen.recipes.get(food.name) is some(recipe) {
+    prove every part in recipe.parts {
+      if is_made_with(kitchen, part, inner.name, depth - 1) {
+        is_safe_to_order(kitchen, diets, cleaned, :part(inner))
+      }
+    } by {
+      next_step_is_safe_to_order(kitchen, diets, cleaned, food, served(part))
+      nested_food_is_safe_to_order(kitchen, diets, cleaned, Food { name: part }, inner, depth - 1)
+    }
+  }
+}
+
 proof fn served_food_is_safe(
   kitchen: Kitchen,
   diets: [Diet],
+  cleaned: List<Text>,
   verdict: Verdict,
   dish: Text,
   inner: Food,
   depth: Int,
 ) {
-  require is_safe_advice(kitchen, diets, verdict, dish)
+  require is_safe_advice(kitchen, diets, cleaned, verdict, dish)
   require may_be_served(kitchen, verdict, dish, inner, depth)
-  claim is_safe(kitchen, diets, :part(inner))
+  claim is_safe_to_order(kitchen, diets, cleaned, :part(inner))
 
   if verdict is :with_changes(changes) {
     prove every food: Food {
       if may_be_plated(kitchen, changes, dish, food, depth) and is_in(kitchen, food, inner, depth) {
-        is_safe(kitchen, diets, :part(inner))
+        is_safe_to_order(kitchen, diets, cleaned, :part(inner))
       }
     } by {
-      plated_food_is_safe(kitchen, diets, changes, dish, dish, food, depth)
-      nested_food_is_safe(kitchen, diets, food, inner, depth)
+      plated_food_is_safe(kitchen, diets, cleaned, changes, dish, dish, food, depth)
+      nested_food_is_safe_to_order(kitchen, diets, cleaned, food, inner, depth)
     }
   } else {
     // As it's served, the dish itself is the one food on the plate.
-    nested_food_is_safe(kitchen, diets, Food { name: dish }, inner, depth)
+    nested_food_is_safe_to_order(kitchen, diets, cleaned, Food { name: dish }, inner, depth)
   }
 }
 
 proof fn touched_equipment_is_safe(
   kitchen: Kitchen,
   diets: [Diet],
+  cleaned: List<Text>,
   verdict: Verdict,
   dish: Text,
   equipment: Text,
   depth: Int,
 ) {
-  require is_safe_advice(kitchen, diets, verdict, dish)
-  require may_touch(kitchen, verdict, dish, equipment, depth)
+  require is_safe_advice(kitchen, diets, cleaned, verdict, dish)
+  require (may_touch(kitchen, verdict, dish, equipment, depth) and not cleaned.has(equipment))
+    or was_touched_earlier(kitchen, verdict, dish, equipment, depth)
   claim is_safe(kitchen, diets, :equipment(equipment))
 
   prove every mine: Food {
     if is_cooked_in(kitchen, mine.name, equipment)
+        and not cleaned.has(equipment)
         and may_be_served(kitchen, verdict, dish, mine, depth) {
       is_safe(kitchen, diets, :equipment(equipment))
     }
   } by {
-    served_food_is_safe(kitchen, diets, verdict, dish, mine, depth)
-    reaches_itself(kitchen, Step.part(mine))
-    reaches_next(kitchen, Step.part(mine), :part(mine), :equipment(equipment))
-    reached_step_is_safe(kitchen, diets, :part(mine), :equipment(equipment))
+    served_food_is_safe(kitchen, diets, cleaned, verdict, dish, mine, depth)
+    next_step_is_safe_to_order(kitchen, diets, cleaned, mine, :equipment(equipment))
+    safe_without_cleaning(kitchen, diets, cleaned, :equipment(equipment))
+  }
+
+  // A batch is safe without any cleaning, and so is everything that it leads to.
+  prove every batch: Food {
+    every inner: Food {
+      if kitchen.recipes.get(batch.name) is some(recipe)
+          and recipe.made is :in_batch
+          and may_be_served(kitchen, verdict, dish, batch, depth)
+          and is_in(kitchen, batch, inner, depth)
+          and is_cooked_in(kitchen, inner.name, equipment) {
+        is_safe(kitchen, diets, :equipment(equipment))
+      }
+    }
+  } by {
+    served_food_is_safe(kitchen, diets, cleaned, verdict, dish, batch, depth)
+    safe_without_cleaning(kitchen, diets, cleaned, :part(batch))
+    nested_food_is_safe(kitchen, diets, batch, inner, depth)
+    reaches_itself(kitchen, Step.part(inner))
+    reaches_next(kitchen, Step.part(inner), :part(inner), :equipment(equipment))
+    reached_step_is_safe(kitchen, diets, :part(inner), :equipment(equipment))
   }
 }
 
@@ -272,6 +371,28 @@ proof fn reached_food_is_allowed(
   }
 }
 
+proof fn safe_food_is_allowed(
+  kitchen: Kitchen,
+  diets: [Diet],
+  cleaned: List<Text>,
+  needs: Needs,
+  food: Food,
+  substance: Text,
+) {
+  require covers(kitchen, diets, needs), is_safe_to_order(kitchen, diets, cleaned, :part(food))
+  claim if cannot_have_traces(kitchen, needs, substance) {
+    not may_have_traces(kitchen, food, substance)
+  }
+
+  claim if cannot_have(kitchen, needs, substance) { not may_have(kitchen, food, substance) }
+
+  if not kitchen.recipes.has(food.name) {
+    safe_without_cleaning(kitchen, diets, cleaned, :part(food))
+    reaches_itself(kitchen, Step.part(food))
+    reached_food_is_allowed(kitchen, diets, needs, :part(food), :part(food), food, substance)
+  }
+}
+
 proof fn nothing_is_hollow(kitchen: Kitchen, whole: Text, depth: Int) {
   require has_no_empty_recipe(kitchen)
   claim not is_hollow(kitchen, whole, depth)
@@ -285,12 +406,14 @@ proof fn nothing_is_hollow(kitchen: Kitchen, whole: Text, depth: Int) {
 proof fn something_is_plated(
   kitchen: Kitchen,
   diets: [Diet],
+  cleaned: List<Text>,
   changes: [Change],
   dish: Text,
   whole: Text,
   depth: Int,
 ) {
-  require is_sound(kitchen, diets, [], dish, changes), whole == dish or is_altered(changes, whole)
+  require is_sound(kitchen, diets, cleaned, dish, changes),
+    whole == dish or is_altered(changes, whole)
   require has_no_empty_recipe(kitchen)
   claim not may_be_empty(kitchen, changes, whole, depth)
   decreases max(depth, 0)
@@ -304,6 +427,6 @@ proof fn something_is_plated(
       not may_be_empty(kitchen, changes, inner, depth - 1)
     }
   } by {
-    something_is_plated(kitchen, diets, changes, dish, inner, depth - 1)
+    something_is_plated(kitchen, diets, cleaned, changes, dish, inner, depth - 1)
   }
 }
