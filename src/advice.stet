@@ -2,7 +2,7 @@
 //
 // No change to an order alters what the equipment carries, so a change to one part never makes
 // another unsafe. Each part is therefore judged by itself, and no combinations have to be tried.
-part obstacles, proofs/advice
+part grades, obstacles, proofs/advice, proofs/grades
 
 import json { Json }
 import ./cleaning { OrderStep, is_made_to_order, order_reaches_no_more }
@@ -56,7 +56,10 @@ pub type Adviser {
   // The other recipes that changes would make fine, each with a part that's never left out.
   alterable: Map<Text, Text>,
 }
-  claim every name in @safe_equipment { is_safe(@menu.kitchen, @diets, :equipment(name)) }
+  claim every name: Text {
+    @safe_equipment.has(name)
+      == (@menu.kitchen.equipment.has(name) and is_safe(@menu.kitchen, @diets, :equipment(name)))
+  }
   claim every food: Food {
     if @safe_recipes.has(food.name) { is_safe(@menu.kitchen, @diets, :part(food)) }
   }
@@ -203,7 +206,11 @@ pub fn Adviser.new(menu: Menu, needs: Needs, clean: [Text] = []) -> Adviser {
       and covers(menu.kitchen, result.diets, needs)
       and asks_no_more(menu.kitchen, result.diets, needs)
       and every name: Text { result.cleaned.has(name) == clean.has(name) }
-      and result.cleaned.is_empty() == clean.is_empty()
+      and if clean.is_empty() { result.cleaned.is_empty() }
+  }
+
+  claim if succeeds {
+    result.diets == diets_for(menu.kitchen, needs) and result.has_judged(menu.recipe_order.size)
   }
 
   kitchen = menu.kitchen
@@ -220,7 +227,7 @@ pub fn Adviser.new(menu: Menu, needs: Needs, clean: [Text] = []) -> Adviser {
     alterable: Map(),
   }
 
-  for name in menu.recipe_order { adviser.judge(name) }
+  for position in 0..menu.recipe_order.size { adviser.judge(position) }
   adviser
 }
 
@@ -276,10 +283,14 @@ fn is_harmless(kitchen: Kitchen, diets: [Diet], equipment: Str) -> Bool {
 }
 
 // The recipe's parts and substitutes have to be judged first.
-fn Adviser.judge(edit self, name: Str) {
+fn Adviser.judge(edit self, position: Size) {
+  proved require position < @menu.recipe_order.size and @has_judged(position)
+  claim @has_judged(position + 1)
   claim identical(@menu, old @menu) and @diets == old @diets and @cleaned == old @cleaned
 
+  name = @menu.recipe_order[position]
   recipe = @recipe(name)
+  proof next_grade(self, position, recipe)
   if not recipe.equipment.all(each => @can_use(each)) { return }
 
   if @needs_no_cleaning(recipe) {
@@ -310,6 +321,7 @@ fn Adviser.judge(edit self, name: Str) {
 
     @suitable.add(name)
   } else if @can_alter(recipe) and @part_to_keep(recipe) is some(part) {
+    prove @earned(recipe) == 1
     @alterable[name] = part
   }
 }
@@ -355,6 +367,10 @@ fn Adviser.is_fine(self, food: Food, fine_recipes: Set<Text>) -> Bool {
 }
 
 fn Adviser.can_alter(self, recipe: Recipe) -> Bool {
+  claim result
+    == (recipe.made is :to_order
+      and every part in recipe.parts { recipe.optional.has(part) or @can_serve(recipe, part) })
+
   recipe.made is :to_order and not recipe.parts.any(part => @is_stuck(recipe, part))
 }
 
@@ -365,6 +381,10 @@ fn Adviser.is_stuck(self, recipe: Recipe, part: Str) -> Bool {
 // An empty plate would meet any need, and a diner chooses for each part separately, so one part has
 // to stay. If none would stay anyway, it's the first that can be replaced.
 fn Adviser.part_to_keep(self, recipe: Recipe) -> Text? {
+  claim if result is none {
+    every part in recipe.parts { not @can_serve(recipe, part) }
+  }
+
   claim if result is some(part) {
     recipe.parts.has(part)
       and has_serving(@menu.kitchen, @diets, @suitable, @alterable, recipe, part)
@@ -429,6 +449,11 @@ pub spec fn is_sound(
 pub fn Adviser.advise(self, dish: Str) -> Advice {
   claim succeeds == @menu.kitchen.dishes.has(dish)
   claim if succeeds { result.dish == dish }
+  claim if succeeds {
+    (result.verdict is :as_served) == @suitable.has(dish)
+      and (result.verdict is :unsuitable(_)) == not (@suitable.has(dish) or @alterable.has(dish))
+  }
+
   claim if succeeds {
     @offer(dish) returns offer
       and offer == if result.verdict is :with_changes(changes) { changes } else { none }

@@ -1,0 +1,119 @@
+// Why cleaning more never makes a verdict worse. A grade says exactly how the adviser judges a
+// food, in a form that lets a proof compare two advisers.
+part of advice
+
+pub proof fn cleaning_more_is_never_worse(
+  menu: Menu,
+  needs: Needs,
+  less: List<Text>,
+  more: List<Text>,
+  dish: Text,
+) {
+  require every name in less { more.has(name) }
+  claim if Adviser.new(menu, needs, less) returns first
+      and Adviser.new(menu, needs, more) returns second
+      and first.advise(dish) returns was
+      and second.advise(dish) returns now {
+    match was.verdict {
+      :as_served => now.verdict is :as_served
+      :with_changes(_) => now.verdict is :as_served | :with_changes(_)
+      :unsuitable(_) => true
+    }
+  }
+
+  if Adviser.new(menu, needs, less) returns first
+      and Adviser.new(menu, needs, more) returns second {
+    grades_rise(
+      menu,
+      first.diets,
+      first.cleaned,
+      second.cleaned,
+      Food { name: dish },
+      menu.recipe_order.size,
+    )
+  }
+}
+
+// Returns what's known of the food once `count` recipes are judged. That's 3 if it's fine with no
+// cleaning, 2 if it's fine after the cleaning, 1 if changes would make it fine, and otherwise 0.
+spec fn grade(menu: Menu, diets: [Diet], cleaned: List<Text>, food: Food, count: Int) -> Int {
+  claim 0 <= result <= 3
+  decreases max(count, 0)
+
+  kitchen = menu.kitchen
+  recipe = kitchen.recipes.get(food.name)
+    else return if every diet in diets { not breaks(kitchen, :part(food), diet) } { 3 } else { 0 }
+  if count <= 0 or count > menu.recipe_order.size { return 0 }
+
+  earlier = grade(menu, diets, cleaned, food, count - 1)
+  if menu.recipe_order[count - 1] != food.name { return earlier }
+
+  needs_no_cleaning = every each in recipe.equipment { is_safe(kitchen, diets, :equipment(each)) }
+    and every part in recipe.parts {
+      grade(menu, diets, cleaned, Food { name: part }, count - 1) >= 3
+    }
+
+  if needs_no_cleaning { return 3 }
+  if not may_be_altered(kitchen, diets, cleaned, food.name) { return earlier }
+
+  if every part in recipe.parts {
+    grade(menu, diets, cleaned, Food { name: part }, count - 1) >= 2
+  } {
+    return max(earlier, 2)
+  }
+
+  has_no_stuck_part = every part in recipe.parts {
+    recipe.optional.has(part) or any each: Food {
+      kitchen.allows(recipe, part, each) and grade(menu, diets, cleaned, each, count - 1) >= 1
+    }
+  }
+
+  has_part_to_keep = any part in recipe.parts {
+    any each: Food {
+      kitchen.allows(recipe, part, each) and grade(menu, diets, cleaned, each, count - 1) >= 1
+    }
+  }
+
+  if has_no_stuck_part and has_part_to_keep { max(earlier, 1) } else { earlier }
+}
+
+spec fn Adviser.agrees_with(self, food: Food, given: Int) -> Bool {
+  kitchen = @menu.kitchen
+  is_suitable = is_judged_fine(kitchen, @diets, @suitable, food)
+  is_judged_fine(kitchen, @diets, @safe_recipes, food) == (given >= 3)
+    and is_suitable == (given >= 2)
+    and (is_suitable or @alterable.has(food.name)) == (given >= 1)
+}
+
+spec fn Adviser.has_judged(self, count: Int) -> Bool {
+  every food: Food {
+    @agrees_with(food, grade(@menu, @diets, @cleaned, food, count))
+  }
+}
+
+spec fn Adviser.can_serve(self, recipe: Recipe, part: Str) -> Bool {
+  has_serving(@menu.kitchen, @diets, @suitable, @alterable, recipe, part)
+}
+
+spec fn Adviser.has_fine_parts(self, recipe: Recipe, fine_recipes: Set<Text>) -> Bool {
+  every part in recipe.parts {
+    is_judged_fine(@menu.kitchen, @diets, fine_recipes, Food { name: part })
+  }
+}
+
+// Returns the grade that the recipe would get if it were judged next.
+spec fn Adviser.earned(self, recipe: Recipe) -> Int {
+  if recipe.equipment.all(each => @safe_equipment.has(each))
+      and @has_fine_parts(recipe, @safe_recipes) {
+    return 3
+  }
+
+  if recipe.made is :in_batch or not recipe.equipment.all(each => @can_use(each)) { return 0 }
+  if @has_fine_parts(recipe, @suitable) { return 2 }
+
+  is_alterable = every part in recipe.parts {
+    recipe.optional.has(part) or @can_serve(recipe, part)
+  } and any part in recipe.parts { @can_serve(recipe, part) }
+
+  if is_alterable { 1 } else { 0 }
+}
