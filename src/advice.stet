@@ -352,7 +352,6 @@ fn Adviser.suits(self, food: Food) -> Bool {
 
   claim result == is_judged_fine(@menu.kitchen, @diets, @suitable, food)
 
-  proof cleaning_does_no_harm(@menu.kitchen, @diets, @cleaned, :part(food))
   @is_fine(food, @suitable)
 }
 

@@ -58,8 +58,6 @@ proof fn safe_to_order_if_parts_are(
       if next.step is :equipment(name) and cleaned.has(name) and reaches(kitchen, next, end) {
         end == next
       }
-    } by {
-      if end != next { reaches_through_next(kitchen, next, end) }
     }
   }
 

@@ -65,7 +65,6 @@ proof fn path_is_reached_by_order(
 
   if i == 1 {
     reaches_itself(kitchen, start)
-    reaches_next(kitchen, start, start, OrderStep { step: path[i] })
   } else {
     path_is_reached_by_order(kitchen, path, start, end, i - 1)
     reaches_next(kitchen, start, OrderStep { step: path[i - 1] }, OrderStep { step: path[i] })

@@ -337,6 +337,8 @@ proof fn touched_equipment_is_safe(
     }
   } by {
     served_food_is_safe(kitchen, diets, cleaned, verdict, dish, batch, depth)
+
+    // The cleaning takes no path away from a batch.
     safe_without_cleaning(kitchen, diets, cleaned, :part(batch))
     nested_food_is_safe(kitchen, diets, batch, inner, depth)
     reaches_itself(kitchen, Step.part(inner))
