@@ -181,6 +181,7 @@ fn main() {
 
 These hold of the library's answers for every kitchen. src/promises.stet states the main ones in
 terms of the kitchen's own records, and src/comparison_promises.stet those about a comparison.
+src/grades.stet has the one about cleaning more.
 
 **Labels and warnings**
 
@@ -209,14 +210,17 @@ terms of the kitchen's own records, and src/comparison_promises.stet those about
 - A dish that's called suitable meets the diner's needs, as served or with any of the choices that
   are offered. Nothing on the plate contains, or is undeclared for, what the diner avoids or what
   one of their labels rules out. Unless only labels that allow traces rule it out, nothing on the
-  plate may contain it, or goes in equipment that could carry it.
+  plate may contain it, or goes in equipment that could carry it and isn't cleaned for the order.
+  No batch on the plate, and nothing inside one, has been in such equipment even if it's cleaned.
+- Cleaning more never makes a verdict worse. A dish that's suitable as served stays so, and one
+  that's suitable with changes stays suitable.
 - Every change has a choice, the kitchen allows each choice, and no way of choosing leaves the plate
   empty.
 - Only recipes that are made to order are changed, and every batch on an offered plate is suitable
   just as it was mixed. So no omission removes anything from a batch.
 - Each obstacle has the most serious risk that the batch, equipment, ingredient or recipe it names
-  brings the diner. If that's a contact, it's an ingredient that contains something they can't have
-  in traces, or else one that may, or else one that's undeclared.
+  brings the diner after any cleaning. If that's a contact, it's an ingredient that contains
+  something they can't have in traces, or else one that may, or else one that's undeclared.
 
 **Comparisons**
 
@@ -237,9 +241,9 @@ terms of the kitchen's own records, and src/comparison_promises.stet those about
 - No kitchen is accepted in which a batch has a substitute for one of its parts.
 - Every declaration belongs to its ingredient's supplier, an alternate or a former supplier. A
   supplier is never of two of those kinds.
-- A question about one kitchen is refused exactly when it names a dish, a label or a substance that
-  the kitchen lacks. A comparison is refused if it names a dish that neither menu has, or a need
-  that either kitchen lacks.
+- A question about one kitchen is refused exactly when it names a dish, a label, a substance or a
+  piece of equipment that the kitchen lacks. A comparison is refused if it names a dish that neither
+  menu has, or a need that either kitchen lacks.
 
 The proofs begin at a `Kitchen` value and end at the library's answer, and they're about calls that
 return. They'd still hold if every kitchen or comparison were refused, or if a dish that could be
@@ -247,10 +251,11 @@ served were called unsuitable. Only the tests rule those out.
 
 ## What's only tested
 
-These are compared with a model that cooks every possible order in small random kitchens:
+These are compared with a model that cooks every possible order in small random kitchens. Advice is
+compared both with cleaning and without.
 
 - That a dish is called suitable as served whenever it is, and that an offer is found whenever there
-  is one.
+  is one. So it's only tested that cleaning gets equipment out of the way.
 - That an offer changes only the parts that have to change, and lists every choice. The exception is
   one omission, where leaving out every part would empty a recipe (see NOTES.md).
 - That an unsuitable dish lists exactly the obstacles that are in the way, each by a real path, and
@@ -265,6 +270,8 @@ These are tested in other ways:
   text and the JSON for random kitchens are read back, and compared with the library's answers.
   Those kitchens have plain names, and a name with a comma or a `>` in it can make the text
   ambiguous.
+- That `clean first:` lists each name once, in the file's order, and which unknown name is reported
+  first.
 - Which labels are `redefined`, which ingredients are `new but unused`, and the order of a
   comparison's lists.
 - That two versions of a 200-dish menu, with 14 allergens and 14 labels, are compared in under five
