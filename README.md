@@ -185,13 +185,16 @@ src/grades.stet has the one about cleaning more.
 
 **Labels and warnings**
 
+These describe a dish as it's usually served, with its optional parts and its usual suppliers. They
+don't cover a substitute or an alternate supplier in the dish itself.
+
 - An allergen in any nested ingredient appears on the dish, listed once.
 - An ingredient that's undeclared for a substance costs the dish every label that rules it out, and
   the dish is warned of it. A product is free from a substance only if its declaration says so, or
   the substance is in `asked` and the declaration doesn't mention it.
 - If a kitchen starts to track a substance, and changes no ingredient and nothing in `asked`, every
-  dish with an ingredient in it is warned of the substance and has no label that rules it out. No
-  ingredient is offered to a diner who can't have it.
+  dish with an ingredient in it is warned of the substance and has no label that rules it out. A
+  diner who can't have that substance is offered no ingredient at all.
 - Traces are warned of too, and cost the dish the labels that allow none. That covers a
   supplier's "may contain", and whatever may be in anything that shares equipment with the dish. It
   includes other orders' substitutes and alternate suppliers, recipes that are off the menu, and
@@ -208,26 +211,36 @@ src/grades.stet has the one about cleaning more.
 **Advice**
 
 - A dish that's called suitable meets the diner's needs, as served or with any of the choices that
-  are offered. Nothing on the plate contains, or is undeclared for, what the diner avoids or what
-  one of their labels rules out. Unless only labels that allow traces rule it out, nothing on the
-  plate may contain it, or goes in equipment that could carry it and isn't cleaned for the order.
-  No batch on the plate, and nothing inside one, has been in such equipment even if it's cleaned.
+  are offered. Nothing on the plate contains, or is undeclared for, a substance that the diner
+  avoids or that one of their labels rules out.
+- The plate has no traces of that substance either, unless only labels that allow traces rule it
+  out. Nothing on it has a supplier's "may contain", and any equipment that it goes in either can't
+  carry the substance or is cleaned for the order. Cleaning doesn't count for a batch, or for
+  anything inside one.
 - Cleaning more never makes a verdict worse. A dish that's suitable as served stays so, and one
   that's suitable with changes stays suitable.
 - Every change has a choice, the kitchen allows each choice, and no way of choosing leaves the plate
   empty.
 - Only recipes that are made to order are changed, and every batch on an offered plate is suitable
   just as it was mixed. So no omission removes anything from a batch.
-- Each obstacle has the most serious risk that the batch, equipment, ingredient or recipe it names
-  brings the diner after any cleaning. If that's a contact, it's an ingredient that contains
-  something they can't have in traces, or else one that may, or else one that's undeclared.
+- An obstacle names a batch, a piece of equipment, an ingredient or a recipe, and gives the most
+  serious risk that it holds for the diner. A contact that's shown is an ingredient that contains
+  something they can't have in traces, or else one that may, or else one that's undeclared. That the
+  right obstacles are listed, and that equipment which was cleaned isn't one of them, is only
+  tested.
 
 **Comparisons**
+
+An offer here is advice that a dish is "suitable with changes", given without `--clean`, for a dish
+that's on both menus and is asked about. **Advice that depends on cleaning is never compared.** It
+can stop being safe while `compare` says `0 dishes changed`, so run `advise --clean` again after any
+change to the kitchen.
 
 - Applying a comparison to the old menu's labels and risks gives exactly the new menu's, for each
   dish that's asked about. A kitchen compared with itself has no changes.
 - A move to an undeclared risk is always in doubt, and any other is worse or better by seriousness.
-  A substance that's no longer tracked has no move, so it's never called better.
+  A substance that's no longer tracked has no move, so it's never called better. A dish can still
+  gain a label that used to rule that substance out.
 - An old offer for a need that's compared is listed exactly when the new advice differs, in a
   change, a choice or a product's supplier.
 - If that offer isn't listed, it still meets the need in the new kitchen, whichever choices are
@@ -275,8 +288,7 @@ These are tested in other ways:
 - Which labels are `redefined`, which ingredients are `new but unused`, and the order of a
   comparison's lists.
 - That two versions of a 200-dish menu, with 14 allergens and 14 labels, are compared in under five
-  seconds. It usually takes under one. The slowest that was tried by hand, where all 5,600 offers
-  are withdrawn with up to four obstacles each, took 4.4 seconds on four cores, and 16 on one.
+  seconds. The tests' menus take about one, but REVIEWS.md has one that takes 15 on four cores.
 - Reading a kitchen's file, accepting a correct one, and refusing its other mistakes, such as a
   repeated name or a recipe that contains itself.
 - That a misspelling which is accepted, such as that of a supplier with no declaration, adds no
