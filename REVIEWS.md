@@ -80,3 +80,63 @@ from examples/harbor.json.
 5. **Two spellings in `equipment` are two pieces of equipment.** List both "fryer" and "Fryer", and
    give the fries the second. The file is accepted, and the fries are gluten-free. Should names that
    differ only in case be refused?
+
+## 2027-01-09, a second review, of 1ae3489
+
+No new bug was found. The bug above is still there, and a release doesn't help: `gen.py 200` took
+18.6 seconds as built by `stet build`, and 20.0 as built by `stet release`.
+
+### What was tried
+
+This review looked at what the first one left out.
+
+- 5,000 random kitchens and revisions against a new model, half of them on a release. It checked
+  each warning's causes and shortest paths, the obstacles with and without `--clean`, and every line
+  of the text of `advise` and `compare`. Names were awkward ones, such as "", "none" and "omit", and
+  were shared between substances, labels, equipment, suppliers and foods. All agreed.
+- The same kitchens with every list and object shuffled. No label or risk changed. For offers, see
+  item 10.
+- A file that was rewritten or replaced during 2,000 runs. Each run answered for one whole version,
+  or refused an empty file. Also a pipe named twice, the program piped into itself, and closed
+  standard streams.
+- Keys repeated by way of escapes, half a surrogate pair, lists nested 200,000 deep, a cycle through
+  a substitute, names that begin with a dash, and a file name that isn't UTF-8. Each was read
+  rightly or refused. A direction mark in a Hebrew name is printed as U+FFFD, and kept in `--json`.
+- The library's example in README.md, which compiles and gives the right answers.
+- 200-dish menus with alternates, substitutes, scattered allergens and 6 to 150 pieces of equipment.
+  No command took over 1.5 seconds or 25 MB.
+
+### For the owner to decide
+
+These follow the first review's five, which are still open. Each keeps to the rules as they're
+written, and was seen starting from examples/harbor.json.
+
+6. **Going back to a former supplier revives its old declaration, even for an allergen that it was
+   never asked about.** The lettuce moves from Greens to Leaf. Mustard is then tracked, Leaf's
+   lettuce contains it, and mustard goes into `asked`. Now make Greens the `supplier` again.
+   `compare` prints `better for mustard: contains -> none` for the salad, and `--avoid mustard`
+   calls it suitable as served. Strictly, `asked` speaks for former suppliers too. But README.md
+   says that their declarations are "never used", so nobody would think to ask them. Should a former
+   declaration have to be confirmed before it counts again?
+7. **A new version of a recipe, filed under a misspelled name, goes unreported.** Add walnut oil,
+   which contains tree nuts, and a recipe "Mayonnaise" of egg and walnut oil. `compare` prints just
+   `0 dishes changed`, and the burger stays nut-free. `new but unused:` covers only ingredients, and
+   the stray recipe makes the walnut oil count as used. Should it list new recipes that nothing uses
+   and that aren't on the menu?
+8. **A substitute one level down in a batch is accepted and ignored.** A mayonnaise that lists
+   walnut oil as a substitute is refused. But make it of egg and "oil blend", a recipe made to order
+   of oil with walnut oil as its substitute, and the file is accepted. The burger stays nut-free,
+   and `compare` prints `0 dishes changed`. NOTES.md says that such a recipe can't be changed inside
+   a batch, but whoever mixes the batch may not know that. Should it be refused too?
+9. **"Nothing would be left" can blame the wrong thing.** Add "loaded fries", of fries and optional
+   croutons, and a dish "sharing plate", of optional loaded fries and optional fried cod. Both are
+   made to order. `--avoid gluten` turns the plate down with only `contains gluten: sharing plate >
+   loaded fries > croutons (Millers)`. The croutons can be left out. What's in the way is the fryer,
+   which isn't mentioned, and with `--clean fryer` the plate is suitable with changes. That's the
+   recipe's "most serious risk", as NOTES.md asks, but it also says "What a change would deal with
+   isn't listed". Should the path lead to what no change gets rid of?
+10. **Reordering a recipe's `parts` can change an offer.** Add a dish "sides", made to order of
+    croutons and fries, both optional, with rice and lettuce as their substitutes. Reverse its
+    parts, and `compare` prints `offer changed for gluten, label gluten-free`, since the other part
+    is now the one that stays. Both offers are safe. No other reordering changed anything, in 2,000
+    kitchens.
