@@ -314,13 +314,16 @@ test "the command prints the library's answer for every dish" (seed: u64) with s
   })
 }
 
-// Compares the example kitchen with a new version, and expects an answer.
-fn compared(kitchen: Kitchen, flags: Str = "") -> Text {
-  write_file("new.json", json.encode(kitchen))
-  result = run_command("compare harbor.json new.json {flags}".trim())
+// Compares two versions of a kitchen, and expects an answer.
+fn compared_with(before: Kitchen, after: Kitchen, flags: Str = "") -> Text {
+  write_file("old.json", json.encode(before))
+  write_file("new.json", json.encode(after))
+  result = run_command("compare old.json new.json {flags}".trim())
   expect result.exit_code == 0 and result.stderr == ""
   result.stdout
 }
+
+fn compared(kitchen: Kitchen, flags: Str = "") -> Text { compared_with(harbor(), kitchen, flags) }
 
 test "compare finds no change in a file that's only reordered" with scenarios {
   var kitchen = harbor()
@@ -467,6 +470,113 @@ test "compare shows changes to the kitchen and its menu" with scenarios {
     untracked = refused(2, `"new.json": "sesame" isn't a substance that this kitchen tracks`)
     expect run_command("compare harbor.json new.json --avoid sesame") == untracked
     expect run_command("compare new.json harbor.json --avoid sesame") == untracked
+  })
+}
+
+fn bought_from(supplier: Str, contains: List<Text>) -> Ingredient {
+  Ingredient { supplier, declarations: Map.of_pairs([(Text(supplier), Declaration { contains })]) }
+}
+
+fn with_omelette(fat: Str) -> Kitchen {
+  var kitchen = harbor()
+  kitchen.equipment.push("pan")
+  kitchen.dishes.push("omelette")
+  kitchen.recipes["omelette"] = Recipe {
+    made: :to_order,
+    parts: ["egg", fat, "cheddar"],
+    optional: ["cheddar"],
+    equipment: ["pan"],
+  }
+
+  kitchen
+}
+
+test "compare finds an offer that only a clean pan allowed" with scenarios {
+  var buttered = with_omelette("butter")
+  buttered.ingredients["butter"] = bought_from("Hill Farm", ["milk"])
+  with_tool(() => {
+    expect compared_with(with_omelette("oil"), buttered) == "0 dishes changed\n"
+    expect compared_with(with_omelette("oil"), buttered, "--clean pan") == """
+      clean first: pan
+      omelette
+        offer changed for milk
+          omelette: not suitable
+            butter can't be left out, and nothing suitable can replace it
+              contains milk: omelette > butter (Hill Farm)
+      1 dish changed
+
+      """
+  })
+}
+
+test "after cleaning, compare counts a dish that was suitable as served" with scenarios {
+  var kitchen = harbor()
+  kitchen.recipes["fries"].parts = ["blanched potato", "oil"]
+  kitchen.recipes["blanched potato"] = Recipe {
+    made: :in_batch,
+    parts: ["potato"],
+    equipment: ["fryer"],
+  }
+
+  path = "fries > blanched potato > [fryer] > fried cod > batter > flour (Metro)"
+  with_tool(() => {
+    expect compared(kitchen, "--avoid gluten --clean fryer") == """
+      clean first: fryer
+      burger
+        offer changed for this diner
+          burger: suitable with changes
+            bun in burger: use bun (Free Bakery), or use lettuce (Greens)
+            fries in burger: use salad with its changes, or leave it out
+            croutons in salad: leave it out
+      fries
+        offer changed for this diner
+          fries: not suitable
+            blanched potato is already mixed in a batch
+              possible contact with gluten: {path}
+      2 dishes changed
+
+      """
+  })
+}
+
+test "the labels and risks that compare shows ignore cleaning" with scenarios {
+  var kitchen = harbor()
+  kitchen.ingredients["flour"].declarations["Metro"].may_contain = ["tree nuts"]
+  flags = "--clean grill --clean fryer --dish fries"
+  with_tool(() => {
+    expect compared(kitchen, flags) == """
+      clean first: fryer, grill
+      fries
+        lost: nut-free
+        worse for tree nuts: none -> contact
+          fries > [fryer] > fried cod > batter > flour (Metro)
+      1 dish changed
+
+      """
+    expect compared(kitchen, "{flags} --json") == compared(kitchen, "--dish fries --json")
+  })
+}
+
+test "compare lists what to clean once, in the new file's order, and first" with scenarios {
+  var kitchen = harbor()
+  kitchen.equipment.reverse()
+  kitchen.labels["vegan"].free_from.push("soy")
+  with_tool(() => {
+    expect compared(kitchen, "--clean fryer --clean grill --clean fryer --dish salad")
+      == "clean first: grill, fryer\nredefined: vegan\n0 dishes changed\n"
+  })
+}
+
+test "compare reports unknown equipment after an unknown dish or need" with scenarios {
+  files = each("harbor.json new.json", "new.json harbor.json")
+  with_tool(() => {
+    write_file("new.json", json.encode(with_omelette("oil")).replace("vegan", "plant-based"))
+    expect run_command("compare {files} --clean pan")
+      == refused(2, `"harbor.json": "pan" isn't a piece of this kitchen's equipment`)
+    expect run_command("compare {files} --clean pan --label vegan")
+      == refused(2, `"new.json": "vegan" isn't a defined label`)
+    expect run_command("compare {files} --clean pan --label vegan --dish soup")
+      == refused(2, `"soup" isn't a dish on either menu`)
   })
 }
 
