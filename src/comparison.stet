@@ -40,6 +40,7 @@ pub type Direction = worse | better | in_doubt
 pub data Scope {
   dishes: List<Text> = [],  // If there are any, only these. Either menu may have them.
   diner: Needs? = none,     // If given, the only offers compared are for these needs together.
+  clean: List<Text> = [],  // The offers are for an order that starts with this equipment clean.
 }
 
 pub fn Scope.includes(self, dish: Str) -> Bool { @dishes.is_empty() or @dishes.has(dish) }

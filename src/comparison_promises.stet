@@ -184,11 +184,28 @@ pub spec fn is_read_as(before: Kitchen, after: Kitchen, offer: [Change], taken: 
   }
 }
 
-// Whether following these changes never serves the food or its traces to a diner who can't have
-// them, and never leaves the plate empty.
+// The same, for any advice that counts as an offer. After cleaning, "suitable as served" does too.
+pub spec fn is_offer_read_as(
+  before: Kitchen,
+  after: Kitchen,
+  clean: [Text],
+  offer: Verdict,
+  taken: Verdict,
+) -> Bool {
+  match (offer, taken) {
+    (:as_served, :as_served) => not clean.is_empty()
+    (:with_changes(written), :with_changes(followed)) =>
+      is_read_as(before, after, written, followed)
+    else => false
+  }
+}
+
+// Whether following this advice, after that cleaning, never serves the food or its traces to a
+// diner who can't have them, and never leaves the plate empty.
 pub spec fn does_no_harm(
   kitchen: Kitchen,
   needs: Needs,
+  clean: [Text],
   dish: Str,
   verdict: Verdict,
   food: Food,
@@ -200,12 +217,17 @@ pub spec fn does_no_harm(
     cannot_have_traces(kitchen, needs, substance) and may_have_traces(kitchen, food, substance)
   is_ruled_out = is_trace_ruled_out
     or (cannot_have(kitchen, needs, substance) and may_have(kitchen, food, substance))
-  verdict is :with_changes(changes)
-    and not may_be_empty(kitchen, changes, dish, depth)
+  is_touched = (may_touch(kitchen, verdict, dish, equipment, depth) and not clean.has(equipment))
+    or was_touched_earlier(kitchen, verdict, dish, equipment, depth)
+  has_food = match verdict {
+    :as_served => not is_hollow(kitchen, dish, depth)
+    :with_changes(changes) => not may_be_empty(kitchen, changes, dish, depth)
+    :unsuitable(_) => false
+  }
+
+  has_food
     and not (is_ruled_out and may_be_served(kitchen, verdict, dish, food, depth))
-    and not (is_trace_ruled_out
-      and may_touch(kitchen, verdict, dish, equipment, depth)
-      and may_carry(kitchen, equipment, food, depth))
+    and not (is_trace_ruled_out and is_touched and may_carry(kitchen, equipment, food, depth))
 }
 
 pub proof fn unlisted_offer_still_meets_its_need(
@@ -214,7 +236,7 @@ pub proof fn unlisted_offer_still_meets_its_need(
   scope: Scope,
   need: Need,
   dish: Text,
-  taken: List<Change>,
+  taken: Verdict,
   food: Food,
   equipment: Text,
   substance: Text,
@@ -225,46 +247,33 @@ pub proof fn unlisted_offer_still_meets_its_need(
   require is_compared(before.kitchen, after.kitchen, scope.diner, need)
   claim if comparison.of(before, after, scope) returns found
       and not lists_offer(found, dish, need)
-      and Adviser.new(before, need.needs()) returns adviser
+      and Adviser.new(before, need.needs(), scope.clean) returns adviser
       and adviser.advise(dish) returns advice
-      and advice.verdict is :with_changes(offer)
-      and is_read_as(before.kitchen, after.kitchen, offer, taken) {
+      and is_offer_read_as(before.kitchen, after.kitchen, scope.clean, advice.verdict, taken) {
     does_no_harm(
-      after.kitchen,
-      need.needs(),
-      dish,
-      :with_changes(taken),
-      food,
-      equipment,
-      substance,
-      depth,
+      after.kitchen, need.needs(), scope.clean, dish, taken, food, equipment, substance, depth,
     )
   }
 
   if comparison.of(before, after, scope) returns found
       and not lists_offer(found, dish, need)
-      and Adviser.new(before, need.needs()) returns adviser
+      and Adviser.new(before, need.needs(), scope.clean) returns adviser
       and adviser.advise(dish) returns advice
-      and advice.verdict is :with_changes(offer)
-      and is_read_as(before.kitchen, after.kitchen, offer, taken) {
+      and is_offer_read_as(before.kitchen, after.kitchen, scope.clean, advice.verdict, taken) {
     outcome_is_right(before, after, scope, found, dish)
     prove is_offer_news(before, after, need, dish, none)
     if Comparer.new(before, after, need) returns comparer
-        and comparer.after.advise(dish) returns now
-        and now.verdict is :with_changes(changes) {
-      prove is_same_offer(before.kitchen, offer, after.kitchen, now.verdict)
-      prove comparer.after.cleaned == []
-      same_offer_is_sound(before.kitchen, after, comparer.after.diets, dish, offer, changes, taken)
-      sound_changes_do_no_harm(
-        after,
-        comparer.after.diets,
-        need.needs(),
-        dish,
-        taken,
-        food,
-        equipment,
-        substance,
-        depth,
+        and comparer.after.advise(dish) returns now {
+      spec diets = comparer.after.diets
+      spec cleaned = comparer.after.cleaned
+      if advice.verdict is :with_changes(offer)
+          and now.verdict is :with_changes(changes)
+          and taken is :with_changes(followed) {
+        same_offer_is_sound(before.kitchen, after, diets, cleaned, dish, offer, changes, followed)
+      }
+
+      safe_advice_does_no_harm(
+        after, diets, need.needs(), cleaned, dish, taken, food, equipment, substance, depth,
       )
     }
   }

@@ -587,10 +587,12 @@ fn corrected(take printed: Map<Text, Card>, found: Comparison) -> Map<Text, Card
 
 test "a comparison turns the old menu's labels and risks into the new one's" (seed: u64) {
   var rng = random.new(seed)
+  is_cleaning = each(false, true)
   for _ in 0..kitchens_per_seed {
     (before, after) = random_versions(edit rng)
-    expect corrected(cards(before), comparison.of(Menu(before), Menu(after))) == cards(after)
-    expect comparison.of(Menu(after), Menu(after)) == Comparison {}
+    scope = Scope { clean: if is_cleaning { random_cleaning(edit rng) } else { [] } }
+    expect corrected(cards(before), comparison.of(Menu(before), Menu(after), scope)) == cards(after)
+    expect comparison.of(Menu(after), Menu(after), scope) == Comparison {}
   }
 }
 
@@ -654,26 +656,39 @@ fn listed_offers(found: Comparison, dish: Text) -> List<ChangedOffer> {
 
 test "an offer is listed if it differs, and otherwise still meets its need" (seed: u64) {
   var rng = random.new(seed)
+  is_cleaning = each(false, true)
   for _ in 0..kitchens_per_seed {
-    (before, after) = random_versions(edit rng)
+    (before, after) = random_versions(edit rng, is_crowded: is_cleaning and rng.below(2) == 0)
+    cleaned = if is_cleaning { random_cleaning(edit rng) } else { [] }
     old_menu = Menu(before)
     new_menu = Menu(after)
     var asked = random_needs(edit rng, before)
     asked.labels.retain(label => after.labels.has(label))
     diner: Needs? = if rng.below(3) == 0 { asked } else { none }
-    found = comparison.of(old_menu, new_menu, Scope { diner })
+    found = comparison.of(old_menu, new_menu, Scope { diner, clean: cleaned })
 
     for dish in before.dishes.filter(each => after.dishes.has(each)) {
       var expected = List<ChangedOffer>()
       for (need, needs) in compared_needs(before, after, diner) {
-        :with_changes(was) = Adviser(old_menu, needs).advise(dish).verdict else continue
-        followed = in_new_terms(before, after, was)
-        advice = Adviser(new_menu, needs).advise(dish)
-        if advice.verdict is :with_changes(now) and unordered(now) == unordered(followed) {
-          expect offered_plates(after, dish, followed)
-            .all(plate => meets(after, plate, Order { needs }))
-        } else {
-          expected.push(ChangedOffer { need, advice })
+        order = Order { needs, cleaned }
+        advice = Adviser(new_menu, needs, cleaned).advise(dish)
+        match Adviser(old_menu, needs, cleaned).advise(dish).verdict {
+          :with_changes(was) => {
+            followed = in_new_terms(before, after, was)
+            if advice.verdict is :with_changes(now) and unordered(now) == unordered(followed) {
+              expect offered_plates(after, dish, followed).all(plate => meets(after, plate, order))
+            } else {
+              expected.push(ChangedOffer { need, advice })
+            }
+          }
+          :as_served if not cleaned.is_empty() => if not meets(
+            after,
+            cook(after, Food { name: dish }),
+            order,
+          ) {
+            expected.push(ChangedOffer { need, advice })
+          }
+          else => {}
         }
       }
 

@@ -163,8 +163,8 @@ fn revise(edit rng: random.Rng, edit kitchen: Kitchen, revision: Revision) {
 }
 
 // Returns an old and a new version of a kitchen, a few revisions apart.
-pub fn random_versions(edit rng: random.Rng) -> (Kitchen, Kitchen) {
-  first = random_kitchen(edit rng)
+pub fn random_versions(edit rng: random.Rng, is_crowded: Bool = false) -> (Kitchen, Kitchen) {
+  first = if is_crowded { random_crowded_kitchen(edit rng) } else { random_kitchen(edit rng) }
   var second = copy first
   for _ in 0..=rng.below(3) {
     revise(edit rng, edit second, Revision.all[rng.below(Revision.all.size)])

@@ -99,17 +99,18 @@ proof fn same_offer_is_sound(
   before: Kitchen,
   after: Menu,
   diets: [Diet],
+  cleaned: List<Text>,
   dish: Text,
   offer: [Change],
   changes: [Change],
   taken: [Change],
 ) {
-  require is_sound(after.kitchen, diets, [], dish, changes),
+  require is_sound(after.kitchen, diets, cleaned, dish, changes),
     is_read_as(before, after.kitchen, offer, taken)
   require is_within(before, offer, after.kitchen, changes),
     is_within(after.kitchen, changes, before, offer)
   require every change in offer { not change.choices.is_empty() }
-  claim is_sound(after.kitchen, diets, [], dish, taken)
+  claim is_sound(after.kitchen, diets, cleaned, dish, taken)
 
   prove every change in changes {
     every choice in change.choices {
@@ -125,21 +126,22 @@ proof fn same_offer_is_sound(
   prove has_choices_of(taken, changes)
   prove has_choices_of(changes, taken)
 
-  same_choices_are_sound(after.kitchen, diets, dish, changes, taken)
+  same_choices_are_sound(after.kitchen, diets, cleaned, dish, changes, taken)
 }
 
 proof fn same_choices_are_sound(
   kitchen: Kitchen,
   diets: [Diet],
+  cleaned: List<Text>,
   dish: Text,
   changes: [Change],
   taken: [Change],
 ) {
-  require is_sound(kitchen, diets, [], dish, changes),
+  require is_sound(kitchen, diets, cleaned, dish, changes),
     has_choices_of(taken, changes),
     has_choices_of(changes, taken)
   require every change in taken { not change.choices.is_empty() }
-  claim is_sound(kitchen, diets, [], dish, taken)
+  claim is_sound(kitchen, diets, cleaned, dish, taken)
 
   prove every change in changes {
     any other in taken { other.recipe == change.recipe and other.part == change.part }
@@ -154,32 +156,38 @@ proof fn same_choices_are_sound(
   }
 }
 
-proof fn sound_changes_do_no_harm(
+proof fn safe_advice_does_no_harm(
   menu: Menu,
   diets: [Diet],
   needs: Needs,
+  cleaned: List<Text>,
   dish: Text,
-  changes: List<Change>,
+  verdict: Verdict,
   food: Food,
   equipment: Text,
   substance: Text,
   depth: Int,
 ) {
-  require is_sound(menu.kitchen, diets, [], dish, changes), covers(menu.kitchen, diets, needs)
+  require is_safe_advice(menu.kitchen, diets, cleaned, verdict, dish), verdict is not :unsuitable(_)
+  require covers(menu.kitchen, diets, needs)
 
   spec kitchen = menu.kitchen
-  spec verdict = Verdict.with_changes(changes)
-  claim does_no_harm(kitchen, needs, dish, verdict, food, equipment, substance, depth)
+  claim does_no_harm(kitchen, needs, cleaned, dish, verdict, food, equipment, substance, depth)
 
-  something_is_plated(kitchen, diets, [], changes, dish, dish, depth)
-  if may_be_served(kitchen, verdict, dish, food, depth) {
-    served_food_is_safe(kitchen, diets, [], verdict, dish, food, depth)
-    safe_food_is_allowed(kitchen, diets, [], needs, food, substance)
+  nothing_is_hollow(kitchen, dish, depth)
+  if verdict is :with_changes(changes) {
+    something_is_plated(kitchen, diets, cleaned, changes, dish, dish, depth)
   }
 
-  if may_touch(kitchen, verdict, dish, equipment, depth)
+  if may_be_served(kitchen, verdict, dish, food, depth) {
+    served_food_is_safe(kitchen, diets, cleaned, verdict, dish, food, depth)
+    safe_food_is_allowed(kitchen, diets, cleaned, needs, food, substance)
+  }
+
+  if ((may_touch(kitchen, verdict, dish, equipment, depth) and not cleaned.has(equipment))
+      or was_touched_earlier(kitchen, verdict, dish, equipment, depth))
       and may_carry(kitchen, equipment, food, depth) {
-    touched_equipment_is_safe(kitchen, diets, [], verdict, dish, equipment, depth)
+    touched_equipment_is_safe(kitchen, diets, cleaned, verdict, dish, equipment, depth)
     carried_food_is_reached(kitchen, :equipment(equipment), equipment, food, depth)
     reached_food_is_allowed(
       kitchen,
