@@ -27,11 +27,12 @@
 11. Losing information is never good news: a substance that became undeclared, or is no longer
     tracked, is never called better.
 12. If a dish is on both menus, and its old offer for a need that's compared isn't listed as
-    changed, that offer still meets the need in the new kitchen, whichever choices are taken.
+    changed, that offer still meets the need in the new kitchen, whichever choices are taken. With
+    `--clean`, that's after the same cleaning, and "suitable as served" is an offer too.
 13. Cleaning more never makes a verdict worse. A dish that's suitable as served stays so, and one
     that's suitable with changes stays suitable.
-14. Nothing is taken to have been cleaned unless `advise` is told so. Without `--clean`, every
-    command answers as it did before there was such an option.
+14. Nothing is taken to have been cleaned unless `advise` or `compare` is told so, and labels and
+    risks never count on it.
 
 ## Other rules
 - Labels and warnings describe a dish as it's usually served, with its optional parts and its usual
@@ -89,5 +90,5 @@
 - Needs that a dish no longer suits share an entry only if their obstacles are the same too.
 - `compare --dish` keeps the menus' order, and lists a dish once however often it's named.
 - `compare` reports the first of these: a file that can't be read, a mistake in a file, an unknown
-  dish, an unknown need. The old file comes before the new.
+  dish, an unknown need, unknown equipment. The old file comes before the new.
 - The library stays in src/, and isn't a package that `stet add` takes. A caller is saved beside it.

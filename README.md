@@ -49,8 +49,8 @@ dish, a part or a substitute that's made to order.
       bun in burger: use bun (Free Bakery), or use lettuce (Greens)
 
 The first line lists what has to be cleaned, in the order of the file's `equipment`. `--json` has no
-such line, so its reader has to pass that on to the cook. `labels` and `compare` don't take the
-option, since a printed menu can't count on cleaning.
+such line, so its reader has to pass that on to the cook. `labels` doesn't take the option, since
+a printed menu can't count on cleaning.
 
 **Cleaning doesn't undo what was cooked before the order came in.** A batch that went in the shared
 fryer, or has anything in it that did, is still in the way. So is a grill that isn't cleaned, with
@@ -84,7 +84,7 @@ dishes.
 | `new but unused:` | New ingredients that no recipe has as a part or a substitute. Check their spelling. |
 | `lost:`, `gained:` | A dish's labels. One that's deleted is lost. |
 | `worse for`, `better for`, `in doubt for` | A substance's old and new risk, and the new warning's paths. A move to `undeclared` or `undeclared_contact` is always in doubt. A newly tracked substance moves from `none`. A different path alone is no change. |
-| `offer changed for` | The dish was "suitable with changes" for this need, and here is its new advice. The order of changes and choices doesn't count, but a product's supplier does. |
+| `offer changed for` | The dish was "suitable with changes" for this need, or with `--clean` was suitable at all, and here is its new advice. The order of changes and choices doesn't count, but a product's supplier does. |
 | `NAME: added`, `NAME: removed` | A dish that's new to the menu, with its labels and warnings, or one that left it. |
 
 Offers are compared for one need at a time: avoiding each substance that both files track, and then
@@ -92,6 +92,12 @@ each label that both define. **An offer for several needs is checked only if you
 `--avoid` and `--label`. If the Free Bakery bun gains soy, `compare` reports nothing, but with
 `--avoid gluten --avoid soy` it prints `offer changed for this diner`. That's then the only offer
 compared, and both files have to know each name.
+
+**Advice that depends on cleaning is checked only if you name that cleaning,** with `--clean`. It
+can be repeated, and given with or without a need. The old and the new advice are then both for that
+cleaning, and an old "suitable as served" counts as an offer too. Labels and risks ignore it. The
+text begins with `clean first:`, in the new file's order, and `--json` has no such line. Both files
+have to know each name. Run `compare` once for each cleaning that the staff rely on.
 
 `--dish` limits the dishes and the count, and takes a dish from either menu. The exit codes are as
 above, and a message about either file names it. `--json` prints this, on one line:
@@ -231,21 +237,20 @@ don't cover a substitute or an alternate supplier in the dish itself.
 
 **Comparisons**
 
-An offer here is advice that a dish is "suitable with changes", given without `--clean`, for a dish
-that's on both menus and is asked about. **Advice that depends on cleaning is never compared.** It
-can stop being safe while `compare` says `0 dishes changed`, so run `advise --clean` again after any
-change to the kitchen.
+An offer here is advice that a dish is "suitable with changes", for a dish that's on both menus and
+is asked about. It's the advice for just the cleaning that the comparison is given, and if there's
+any, "suitable as served" is an offer too.
 
 - Applying a comparison to the old menu's labels and risks gives exactly the new menu's, for each
   dish that's asked about. A kitchen compared with itself has no changes.
 - A move to an undeclared risk is always in doubt, and any other is worse or better by seriousness.
   A substance that's no longer tracked has no move, so it's never called better. A dish can still
   gain a label that used to rule that substance out.
-- An old offer for a need that's compared is listed exactly when the new advice differs, in a
-  change, a choice or a product's supplier.
+- An old offer for a need that's compared is listed exactly when the new advice differs, in its
+  verdict, a change, a choice or a product's supplier.
 - If that offer isn't listed, it still meets the need in the new kitchen, whichever choices are
-  taken, and never leaves the plate empty. That's with each product from the supplier that the old
-  offer showed, and by the new definition of a label.
+  taken, and never leaves the plate empty. That's after the same cleaning, with each product from
+  the supplier that the old offer showed, and by the new definition of a label.
 
 **Names and records**
 
@@ -256,7 +261,7 @@ change to the kitchen.
   supplier is never of two of those kinds.
 - A question about one kitchen is refused exactly when it names a dish, a label, a substance or a
   piece of equipment that the kitchen lacks. A comparison is refused if it names a dish that neither
-  menu has, or a need that either kitchen lacks.
+  menu has, or a need or a piece of equipment that either kitchen lacks.
 
 The proofs begin at a `Kitchen` value and end at the library's answer, and they're about calls that
 return. They'd still hold if every kitchen or comparison were refused, or if a dish that could be
@@ -264,8 +269,8 @@ served were called unsuitable. Only the tests rule those out.
 
 ## What's only tested
 
-These are compared with a model that cooks every possible order in small random kitchens. Advice is
-compared both with cleaning and without.
+These are compared with a model that cooks every possible order in small random kitchens. Advice and
+offers are compared both with cleaning and without.
 
 - That a dish is called suitable as served whenever it is, and that an offer is found whenever there
   is one. So it's only tested that cleaning gets equipment out of the way.

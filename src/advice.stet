@@ -199,8 +199,7 @@ pub spec fn is_altered(changes: [Change], name: Str) -> Bool {
 pub fn Adviser.new(menu: Menu, needs: Needs, clean: [Text] = []) -> Adviser {
   from menu
 
-  claim succeeds
-    == (are_known(menu.kitchen, needs) and clean.all(name => menu.kitchen.equipment.has(name)))
+  claim succeeds == (are_known(menu.kitchen, needs) and are_equipment(menu.kitchen, clean))
   claim if succeeds {
     identical(result.menu, menu)
       and covers(menu.kitchen, result.diets, needs)
@@ -220,7 +219,7 @@ pub fn Adviser.new(menu: Menu, needs: Needs, clean: [Text] = []) -> Adviser {
   var adviser = Adviser {
     menu,
     diets,
-    cleaned: kitchen.equipment.filter(name => clean.has(name)),
+    cleaned: kitchen.equipment_among(clean),
     safe_equipment: Set.of(kitchen.equipment.filter(name => is_harmless(kitchen, diets, name))),
     safe_recipes: Set(),
     suitable: Set(),
@@ -234,6 +233,10 @@ pub fn Adviser.new(menu: Menu, needs: Needs, clean: [Text] = []) -> Adviser {
 pub spec fn are_known(kitchen: Kitchen, needs: Needs) -> Bool {
   needs.avoid.all(name => kitchen.allergens.has(name) or kitchen.dietary.has(name))
     and needs.labels.all(name => kitchen.labels.has(name))
+}
+
+pub spec fn are_equipment(kitchen: Kitchen, names: [Text]) -> Bool {
+  names.all(name => kitchen.equipment.has(name))
 }
 
 // Whether the diets hold each of the diner's needs.
@@ -250,7 +253,8 @@ pub spec fn asks_no_more(kitchen: Kitchen, diets: [Diet], needs: Needs) -> Bool 
   }
 }
 
-fn diets_for(kitchen: Kitchen, needs: Needs) -> List<Diet> {
+// Fails if the needs name something that the kitchen lacks.
+pub fn diets_for(kitchen: Kitchen, needs: Needs) -> List<Diet> {
   claim if succeeds {
     covers(kitchen, result, needs) and asks_no_more(kitchen, result, needs)
   }
@@ -455,7 +459,7 @@ pub fn Adviser.advise(self, dish: Str) -> Advice {
 
   claim if succeeds {
     @offer(dish) returns offer
-      and offer == if result.verdict is :with_changes(changes) { changes } else { none }
+      and offer == if result.verdict is :unsuitable(_) { none } else { result.verdict }
   }
 
   claim if succeeds and result.verdict is :as_served {
@@ -472,16 +476,15 @@ pub fn Adviser.advise(self, dish: Str) -> Advice {
     }
   }
 
-  if @offer(dish) is some(changes) { return Advice { dish, verdict: :with_changes(changes) } }
-  if @suitable.has(dish) { return Advice { dish, verdict: :as_served } }
-  Advice { dish, verdict: :unsuitable(@obstacles(dish)) }
+  Advice { dish, verdict: @offer(dish) else :unsuitable(@obstacles(dish)) }
 }
 
-// Returns none unless the dish is suitable with changes. This is much quicker than `advise` for a
-// dish that's unsuitable, since it doesn't look for the obstacles.
-pub fn Adviser.offer(self, dish: Str) -> List<Change>? {
+// Returns the verdict, or none if the dish is unsuitable. That's quicker than `advise`, since it
+// doesn't look for the obstacles.
+pub fn Adviser.offer(self, dish: Str) -> Verdict? {
   @menu.check_dish(dish)
-  if @suitable.has(dish) or not @alterable.has(dish) { none } else { @all_changes(dish) }
+  if @suitable.has(dish) { return :as_served }
+  if @alterable.has(dish) { :with_changes(@all_changes(dish)) } else { none }
 }
 
 // Returns the changes to the dish, and to each recipe that one of their choices alters.

@@ -4,7 +4,7 @@ part proofs/comparison
 
 import json { Json }
 import parallel
-import ./advice { Needs, are_known }
+import ./advice { Needs, are_equipment, are_known, diets_for }
 import ./kitchen { Diet, Kitchen }
 import ./menu { Menu, UnknownName }
 import ./offers { ChangedOffer, Comparer, Need, is_compared }
@@ -40,10 +40,15 @@ pub type Direction = worse | better | in_doubt
 pub data Scope {
   dishes: List<Text> = [],  // If there are any, only these. Either menu may have them.
   diner: Needs? = none,     // If given, the only offers compared are for these needs together.
-  clean: List<Text> = [],  // The offers are for an order that starts with this equipment clean.
+  clean: List<Text> = [],   // The offers are for an order that starts with this equipment clean.
 }
 
 pub fn Scope.includes(self, dish: Str) -> Bool { @dishes.is_empty() or @dishes.has(dish) }
+
+pub type Version = before | after
+
+// One of the versions doesn't know a name in the diner's needs, or in what's to be cleaned.
+pub data UnknownToVersion { version: Version, name: UnknownName }
 
 pub fn of(before: Menu, after: Menu, scope: Scope = Scope {}) -> Comparison {
   spec tracked_before = before.kitchen.allergens + before.kitchen.dietary
@@ -59,10 +64,9 @@ pub fn of(before: Menu, after: Menu, scope: Scope = Scope {}) -> Comparison {
     result.redefined.is_empty() and result.new_but_unused.is_empty()
   }
 
-  check_dishes(before.kitchen, after.kitchen, scope.dishes)
+  check_scope(before, after, scope)
   needs = offers.needs_to_compare(before.kitchen, after.kitchen, scope.diner)
-  comparers = parallel.map(needs, need => Comparer(before, after, need))
-  proof diner_is_known(before, after, scope, comparers)
+  comparers = parallel.map(needs, need => Comparer(before, after, need, scope.clean))
   Comparison {
     now_tracked: without(after.kitchen.substances(), before.kitchen.substances()),
     no_longer_tracked: without(before.kitchen.substances(), after.kitchen.substances()),
@@ -72,13 +76,31 @@ pub fn of(before: Menu, after: Menu, scope: Scope = Scope {}) -> Comparison {
   }
 }
 
-fn check_dishes(before: Kitchen, after: Kitchen, names: [Text]) {
-  claim succeeds == every name in names { before.dishes.has(name) or after.dishes.has(name) }
+fn check_scope(before: Menu, after: Menu, scope: Scope) {
+  claim succeeds == is_known(before.kitchen, after.kitchen, scope)
 
-  for name in names {
-    if not before.dishes.has(name) and not after.dishes.has(name) {
+  for name in scope.dishes {
+    if not before.kitchen.dishes.has(name) and not after.kitchen.dishes.has(name) {
       fail UnknownName { name, expected: "a dish on either menu" }
     }
+  }
+
+  if scope.diner is some(needs) {
+    check_needs(before, :before, needs)
+    check_needs(after, :after, needs)
+  }
+
+  check_cleaning(before, :before, scope.clean)
+  check_cleaning(after, :after, scope.clean)
+}
+
+fn check_needs(menu: Menu, version: Version, needs: Needs) {
+  _ = diets_for(menu.kitchen, needs) catch name { fail UnknownToVersion { version, name } }
+}
+
+fn check_cleaning(menu: Menu, version: Version, clean: [Text]) {
+  for equipment in clean {
+    menu.check_equipment(equipment) catch name { fail UnknownToVersion { version, name } }
   }
 }
 

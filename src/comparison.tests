@@ -145,3 +145,17 @@ test "a diner's needs take the place of the single ones, and change nothing else
   expect of(Menu(harbor()), Menu(nutty_flour()), Scope { diner: Needs { avoid: ["soy"] } })
     == expected
 }
+
+test "a need or equipment that either version doesn't know is refused, with that version" {
+  (kitchen, scope) = each(
+    (harbor_with(`"vegan"`, `"plant-based"`), Scope { diner: Needs { labels: ["vegan"] } }),
+    (harbor_with(`"grill"`, `"griddle"`), Scope { clean: ["grill"] }),
+  )
+  expect of(Menu(harbor()), Menu(kitchen), scope) fails UnknownToVersion { version: :after, .. }
+  expect of(Menu(kitchen), Menu(harbor()), scope) fails UnknownToVersion { version: :before, .. }
+}
+
+test "unknown equipment is refused even if there's no need to compare" {
+  bare = Menu(Kitchen { allergens: [], asked: [], ingredients: Map(), recipes: Map(), dishes: [] })
+  expect of(bare, bare, Scope { clean: ["pan"] }) fails UnknownToVersion { version: :before, .. }
+}

@@ -251,7 +251,15 @@ pub proof fn unlisted_offer_still_meets_its_need(
       and adviser.advise(dish) returns advice
       and is_offer_read_as(before.kitchen, after.kitchen, scope.clean, advice.verdict, taken) {
     does_no_harm(
-      after.kitchen, need.needs(), scope.clean, dish, taken, food, equipment, substance, depth,
+      after.kitchen,
+      need.needs(),
+      scope.clean,
+      dish,
+      taken,
+      food,
+      equipment,
+      substance,
+      depth,
     )
   }
 
@@ -261,11 +269,13 @@ pub proof fn unlisted_offer_still_meets_its_need(
       and adviser.advise(dish) returns advice
       and is_offer_read_as(before.kitchen, after.kitchen, scope.clean, advice.verdict, taken) {
     outcome_is_right(before, after, scope, found, dish)
-    prove is_offer_news(before, after, need, dish, none)
-    if Comparer.new(before, after, need) returns comparer
+    prove is_offer_news(before, after, need, scope.clean, dish, none)
+    prove if scope.clean.first() is some(name) { adviser.cleaned.has(name) }
+    if Comparer.new(before, after, need, scope.clean) returns comparer
         and comparer.after.advise(dish) returns now {
       spec diets = comparer.after.diets
       spec cleaned = comparer.after.cleaned
+      prove is_same_offer(before.kitchen, advice.verdict, after.kitchen, now.verdict)
       if advice.verdict is :with_changes(offer)
           and now.verdict is :with_changes(changes)
           and taken is :with_changes(followed) {
@@ -273,7 +283,16 @@ pub proof fn unlisted_offer_still_meets_its_need(
       }
 
       safe_advice_does_no_harm(
-        after, diets, need.needs(), cleaned, dish, taken, food, equipment, substance, depth,
+        after,
+        diets,
+        need.needs(),
+        cleaned,
+        dish,
+        taken,
+        food,
+        equipment,
+        substance,
+        depth,
       )
     }
   }

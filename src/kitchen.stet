@@ -59,6 +59,11 @@ pub Food is Json
 // Returns everything that a declaration, a label or a diner can name.
 pub fn Kitchen.substances(self) -> List<Text> { @allergens + @dietary }
 
+// Returns the equipment that's among these names, once each and in the kitchen's order.
+pub fn Kitchen.equipment_among(self, names: [Text]) -> List<Text> {
+  @equipment.filter(name => names.has(name))
+}
+
 spec fn Recipe.accepts(self, part: Str, name: Str) -> Bool {
   name == part or (@substitutes.get(part) is some(names) and names.has(name))
 }

@@ -4,9 +4,8 @@ import io
 import json
 import system
 import ./advice { Adviser, Needs }
-import ./comparison { Scope }
+import ./comparison { Scope, UnknownToVersion }
 import ./menu { Menu }
-import ./offers { UnknownNeed }
 import ./profile
 import ./report
 
@@ -34,6 +33,7 @@ data AdviseOptions {
 data CompareOptions {
   avoid: List<Text>,   // compare only the offers for a diner who can't have this
   labels: List<Text>,  // compare only the offers for a diner who needs this label
+  clean: List<Text>,   // compare the offers that are made after cleaning this
   dishes: List<Text>,  // only this dish
   json: Bool,          // print JSON
 }
@@ -50,7 +50,10 @@ AdviseOptions is cli.Cli {
 LabelsOptions is cli.Cli { dishes as "--dish NAME" }
 
 CompareOptions is cli.Cli {
-  avoid as "--avoid NAME", labels as "--label NAME", dishes as "--dish NAME"
+  avoid as "--avoid NAME",
+  labels as "--label NAME",
+  clean as "--clean EQUIPMENT",
+  dishes as "--dish NAME"
 }
 
 // A command that reads two files has to say which one it's refusing.
@@ -89,14 +92,16 @@ fn compare(old_file: cli.File, new_file: cli.File, options: CompareOptions) -> T
   after = parse_version(new_file, new_source)
 
   needs = Needs { avoid: options.avoid, labels: options.labels }
-  scope = Scope { dishes: options.dishes, diner: if needs == Needs {} { none } else { needs } }
-  found = comparison.of(before, after, scope) catch UnknownNeed(unknown) {
+  diner: Needs? = if needs == Needs {} { none } else { needs }
+  scope = Scope { dishes: options.dishes, diner, clean: options.clean }
+  found = comparison.of(before, after, scope) catch UnknownToVersion(unknown) {
     file = if unknown.version is :before { old_file } else { new_file }
     fail Refusal { exit_code: 2, file: file.text(), reason: "{unknown.name}" }
   }
 
   if options.json { return json.encode(found) + "\n" }
-  report.comparison_text(after.kitchen, found)
+  report.cleaning_text(after.kitchen.equipment_among(options.clean))
+    + report.comparison_text(after.kitchen, found)
 }
 
 fn run(command: Command) -> Text {

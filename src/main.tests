@@ -265,9 +265,8 @@ test "unknown equipment is reported after an unknown need, and before a dish" wi
 }
 
 test "a printed menu can't count on cleaning" with scenarios {
-  command = each("labels harbor.json", "compare harbor.json harbor.json")
   with_tool(() => {
-    result = run_command("{command} --clean fryer")
+    result = run_command("labels harbor.json --clean fryer")
     expect result.exit_code == 2 and result.stdout == "" and result.stderr.contains("--clean")
   })
 }

@@ -1,11 +1,11 @@
 // Finds the offers that a new version of a kitchen no longer makes in the same way. An offer is the
-// advice that a dish is suitable with changes.
+// advice that a dish is suitable with changes, or after any cleaning, that it's suitable at all.
 part proofs/offers
 
 import json { Json }
-import ./advice { Advice, Adviser, Change, Choice, Needs, Verdict, are_known }
+import ./advice { Advice, Adviser, Change, Choice, Needs, Verdict, are_equipment, are_known }
 import ./kitchen { Food, Kitchen }
-import ./menu { Menu, UnknownName }
+import ./menu { Menu }
 
 pub type Need = avoid(Text) | label(Text) | diner(Needs)
 
@@ -13,11 +13,6 @@ pub type Need = avoid(Text) | label(Text) | diner(Needs)
 pub data ChangedOffer { need: Need, advice: Advice }
 
 pub ChangedOffer is Json
-
-pub type Version = before | after
-
-// One of the versions doesn't know a name in the diner's needs.
-pub data UnknownNeed { version: Version, name: UnknownName }
 
 pub fn Need.needs(self) -> Needs {
   match self {
@@ -48,33 +43,32 @@ pub fn needs_to_compare(before: Kitchen, after: Kitchen, diner: Needs?) -> List<
     + after.labels.keys().filter(name => before.labels.has(name)).map(name => Need.label(name))
 }
 
-// What each version can do for one need, by its own definition of a label.
+// What each version can do for one need after the same cleaning, by its own definition of a label.
 pub type Comparer {
   pub readonly need: Need,
   pub readonly before: Adviser,
   pub readonly after: Adviser,
 }
 
-pub fn Comparer.new(before: Menu, after: Menu, need: Need) -> Comparer {
+pub fn Comparer.new(before: Menu, after: Menu, need: Need, clean: [Text]) -> Comparer {
   claim succeeds
-    == (are_known(before.kitchen, need.needs()) and are_known(after.kitchen, need.needs()))
+    == (are_known(before.kitchen, need.needs())
+      and are_known(after.kitchen, need.needs())
+      and are_equipment(before.kitchen, clean)
+      and are_equipment(after.kitchen, clean))
   claim if succeeds {
     result.need == need
-      and Adviser.new(before, need.needs()) returns old_adviser
-      and Adviser.new(after, need.needs()) returns new_adviser
+      and Adviser.new(before, need.needs(), clean) returns old_adviser
+      and Adviser.new(after, need.needs(), clean) returns new_adviser
       and identical(result.before, old_adviser)
       and identical(result.after, new_adviser)
   }
 
   Comparer {
     need,
-    before: adviser_for(before, :before, need),
-    after: adviser_for(after, :after, need),
+    before: Adviser(before, need.needs(), clean),
+    after: Adviser(after, need.needs(), clean),
   }
-}
-
-fn adviser_for(menu: Menu, version: Version, need: Need) -> Adviser {
-  Adviser(menu, need.needs()) catch name { fail UnknownNeed { version, name } }
 }
 
 // Returns none for a recipe.
@@ -102,10 +96,13 @@ pub spec fn is_within(ours: Kitchen, changes: [Change], theirs: Kitchen, others:
   }
 }
 
-pub spec fn is_same_offer(before: Kitchen, was: [Change], after: Kitchen, now: Verdict) -> Bool {
-  now is :with_changes(changes)
-    and is_within(before, was, after, changes)
-    and is_within(after, changes, before, was)
+pub spec fn is_same_offer(before: Kitchen, was: Verdict, after: Kitchen, now: Verdict) -> Bool {
+  match (was, now) {
+    (:as_served, :as_served) => true
+    (:with_changes(offered), :with_changes(changes)) =>
+      is_within(before, offered, after, changes) and is_within(after, changes, before, offered)
+    else => false
+  }
 }
 
 // The dish has to be on both menus. Returns none if it had no offer, or if that offer stands.
@@ -113,6 +110,7 @@ pub fn Comparer.changed_offer(self, dish: Str) -> ChangedOffer? {
   claim if succeeds {
     @before.offer(dish) returns offer and match offer {
       none => result is none
+      some(:as_served) if @before.cleaned.is_empty() => result is none
       some(was) => @after.advise(dish) returns advice
         and result
           == if is_same_offer(@before.menu.kitchen, was, @after.menu.kitchen, advice.verdict) {
@@ -124,18 +122,23 @@ pub fn Comparer.changed_offer(self, dish: Str) -> ChangedOffer? {
   }
 
   was = try @before.offer(dish)
+
+  // With nothing cleaned, the dish's labels and risks already say whether it still suits.
+  if was is :as_served and @before.cleaned.is_empty() { return none }
+
   advice = @after.advise(dish)
   if is_unchanged(@before.menu.kitchen, was, @after.menu.kitchen, advice.verdict) { return none }
   ChangedOffer { need: @need, advice }
 }
 
-fn is_unchanged(before: Kitchen, was: [Change], after: Kitchen, now: Verdict) -> Bool {
+fn is_unchanged(before: Kitchen, was: Verdict, after: Kitchen, now: Verdict) -> Bool {
   claim result == is_same_offer(before, was, after, now)
 
+  :with_changes(offered) = was else return was is :as_served and now is :as_served
   :with_changes(changes) = now else return false
-  proof picks_are_choices(before, was, after, changes)
-  proof picks_are_choices(after, changes, before, was)
-  picks(before, was) == picks(after, changes)
+  proof picks_are_choices(before, offered, after, changes)
+  proof picks_are_choices(after, changes, before, offered)
+  picks(before, offered) == picks(after, changes)
 }
 
 // One choice for one part, in a form that means the same in any version of the kitchen.

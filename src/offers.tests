@@ -5,7 +5,7 @@ import ./samples { harbor, harbor_with }
 fn new_verdict(before: Kitchen, after: Kitchen, need: Need = :avoid("gluten")) -> Verdict? {
   old_menu = Menu(before)
   new_menu = Menu(after)
-  Comparer(old_menu, new_menu, need).changed_offer("burger")?.advice.verdict
+  Comparer(old_menu, new_menu, need, []).changed_offer("burger")?.advice.verdict
 }
 
 fn bun_choices(verdict: Verdict?) -> List<Choice> {
@@ -79,10 +79,4 @@ test "the needs are the substances and then the labels that both have, in the ne
 
   needs = Needs { avoid: ["gluten", "soy"] }
   expect needs_to_compare(harbor(), kitchen, needs) == [:diner(needs)]
-}
-
-test "a need that either version doesn't know is refused, with that version" {
-  kitchen = harbor_with(`"vegan"`, `"plant-based"`)
-  expect new_verdict(harbor(), kitchen, :label("vegan")) fails UnknownNeed { version: :after, .. }
-  expect new_verdict(kitchen, harbor(), :label("vegan")) fails UnknownNeed { version: :before, .. }
 }

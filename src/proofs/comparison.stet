@@ -32,11 +32,12 @@ pub spec fn are_offers(
 ) -> Bool {
   every offer in listed {
     is_compared(before.kitchen, after.kitchen, scope.diner, offer.need)
-      and is_offer_news(before, after, offer.need, dish, offer)
+      and is_offer_news(before, after, offer.need, scope.clean, dish, offer)
   }
     and every need: Need {
       if is_compared(before.kitchen, after.kitchen, scope.diner, need) {
-        listed.any(offer => offer.need == need) or is_offer_news(before, after, need, dish, none)
+        listed.any(offer => offer.need == need)
+          or is_offer_news(before, after, need, scope.clean, dish, none)
       }
     }
 }
@@ -45,30 +46,31 @@ pub spec fn is_offer_news(
   before: Menu,
   after: Menu,
   need: Need,
+  clean: [Text],
   dish: Str,
   news: ChangedOffer?,
 ) -> Bool {
   opaque
 
-  Comparer.new(before, after, need) returns _
-    and Comparer.new(before, after, need) returns comparer
+  Comparer.new(before, after, need, clean) returns _
+    and Comparer.new(before, after, need, clean) returns comparer
     and comparer.changed_offer(dish) returns _
     and comparer.changed_offer(dish) returns found
     and found == news
 }
 
-spec fn is_made_from(before: Menu, after: Menu, comparer: Comparer) -> Bool {
+spec fn is_made_from(before: Menu, after: Menu, clean: [Text], comparer: Comparer) -> Bool {
   opaque
 
-  Comparer.new(before, after, comparer.need) returns _
-    and Comparer.new(before, after, comparer.need) returns made
+  Comparer.new(before, after, comparer.need, clean) returns _
+    and Comparer.new(before, after, comparer.need, clean) returns made
     and identical(comparer, made)
 }
 
 spec fn are_comparers(before: Menu, after: Menu, scope: Scope, comparers: [Comparer]) -> Bool {
   every comparer in comparers {
     is_compared(before.kitchen, after.kitchen, scope.diner, comparer.need)
-      and is_made_from(before, after, comparer)
+      and is_made_from(before, after, scope.clean, comparer)
   }
     and every need: Need {
       if is_compared(before.kitchen, after.kitchen, scope.diner, need) {
@@ -129,6 +131,8 @@ pub spec fn are_entries(before: Menu, after: Menu, scope: Scope, entries: [Entry
 pub spec fn is_known(before: Kitchen, after: Kitchen, scope: Scope) -> Bool {
   every dish in scope.dishes { before.dishes.has(dish) or after.dishes.has(dish) }
     and if scope.diner is some(needs) { are_known(before, needs) and are_known(after, needs) }
+    and are_equipment(before, scope.clean)
+    and are_equipment(after, scope.clean)
 }
 
 spec fn are_found_by(comparers: [Comparer], dish: Str, listed: [ChangedOffer]) -> Bool {
@@ -156,19 +160,8 @@ proof fn offers_are_right(
 
   prove every comparer in comparers {
     if comparer.changed_offer(dish) returns found {
-      is_offer_news(before, after, comparer.need, dish, found)
+      is_offer_news(before, after, comparer.need, scope.clean, dish, found)
         and (found is none or found?.need == comparer.need)
     }
-  }
-}
-
-proof fn diner_is_known(before: Menu, after: Menu, scope: Scope, comparers: [Comparer]) {
-  require are_comparers(before, after, scope, comparers)
-  claim if scope.diner is some(needs) {
-    are_known(before.kitchen, needs) and are_known(after.kitchen, needs)
-  }
-
-  if scope.diner is some(needs) {
-    prove is_compared(before.kitchen, after.kitchen, scope.diner, :diner(needs))
   }
 }

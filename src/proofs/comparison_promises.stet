@@ -73,15 +73,15 @@ proof fn outcome_needs_a_change(menu: Menu, scope: Scope, dish: Text, outcome: O
   claim not is_outcome(menu, menu, scope, dish, outcome)
 
   if outcome is :changed(difference) and is_difference(menu, menu, scope, dish, difference) {
-    if difference.offers.first() is some(offer) { offer_is_no_news(menu, offer, dish) }
+    if difference.offers.first() is some(offer) { offer_is_no_news(menu, scope.clean, offer, dish) }
     prove difference.offers.is_empty()
     prove difference.lost.first() is none and difference.gained.first() is none
     prove difference.risks.is_empty()
   }
 }
 
-proof fn offer_is_no_news(menu: Menu, offer: ChangedOffer, dish: Text) {
-  claim not is_offer_news(menu, menu, offer.need, dish, offer)
+proof fn offer_is_no_news(menu: Menu, clean: [Text], offer: ChangedOffer, dish: Text) {
+  claim not is_offer_news(menu, menu, offer.need, clean, dish, offer)
 }
 
 // Whether the second changes have each choice of the first, for the same part.
@@ -185,7 +185,7 @@ proof fn safe_advice_does_no_harm(
   }
 
   if ((may_touch(kitchen, verdict, dish, equipment, depth) and not cleaned.has(equipment))
-      or was_touched_earlier(kitchen, verdict, dish, equipment, depth))
+        or was_touched_earlier(kitchen, verdict, dish, equipment, depth))
       and may_carry(kitchen, equipment, food, depth) {
     touched_equipment_is_safe(kitchen, diets, cleaned, verdict, dish, equipment, depth)
     carried_food_is_reached(kitchen, :equipment(equipment), equipment, food, depth)
