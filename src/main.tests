@@ -579,11 +579,51 @@ test "compare reports unknown equipment after an unknown dish or need" with scen
   })
 }
 
+// Leaf's lettuce contains mustard, and Greens were never asked about it.
+fn with_lettuce_from(supplier: Str, former: List<Text>, alternates: List<Text> = []) -> Kitchen {
+  var kitchen = harbor()
+  kitchen.allergens.push("mustard")
+  kitchen.asked.push("mustard")
+  var declarations = copy kitchen.ingredients["lettuce"].declarations
+  declarations["Leaf"] = Declaration { contains: ["mustard"] }
+  kitchen.ingredients["lettuce"] = Ingredient { supplier, alternates, former, declarations }
+  kitchen
+}
+
+test "compare says that a former supplier's declaration is back in use" with scenarios {
+  before = with_lettuce_from("Leaf", former: ["Greens"])
+  after = with_lettuce_from("Greens", former: ["Leaf"])
+  with_tool(() => {
+    expect compared_with(before, after, "--dish salad") == """
+      back in use: lettuce (Greens)
+      salad
+        better for mustard: contains -> none
+      1 dish changed
+
+      """
+    expect compared_with(before, after, "--dish fries --json")
+      .ends_with(`"back_in_use":[{"ingredient":"lettuce","supplier":"Greens"}],"dishes":[]}` + "\n")
+  })
+}
+
+test "an alternate is back in use too, but only if it has a declaration" with scenarios {
+  before = with_lettuce_from("Leaf", former: ["Greens"])
+  with_tool(() => {
+    var after = with_lettuce_from("Leaf", former: [], alternates: ["Greens"])
+    expect compared_with(before, after, "--dish fries")
+      == "back in use: lettuce (Greens)\n0 dishes changed\n"
+
+    _ = after.ingredients["lettuce"].declarations.swap_remove("Greens")
+    expect compared_with(before, after, "--dish fries") == "0 dishes changed\n"
+  })
+}
+
 test "compare prints JSON" with scenarios {
   var kitchen = harbor()
   kitchen.ingredients["croutons"].declarations["Millers"].contains = ["milk"]
   kitchen.dishes = ["salad"]
   expected = `{"now_tracked":[],"no_longer_tracked":[],"redefined":[],"new_but_unused":[],`
+    + `"back_in_use":[],`
     + `"dishes":[{"dish":"salad","outcome":{"changed":{"lost":["vegan"],"gained":["gluten-free"],`
     + `"risks":{"gluten":{"direction":"better","from":"contains"},`
     + `"milk":{"direction":"worse","to":{"risk":"contains","causes":[{"risk":"contains",`
