@@ -16,11 +16,13 @@ pub data Comparison {
   no_longer_tracked: List<Text> = [],
   redefined: List<Text> = [],       // Labels that both versions have, with different meanings.
   new_but_unused: List<Text> = [],  // Ingredients, which may be misspellings of ones in use.
+  back_in_use: List<Product> = [],  // From former suppliers, whose declarations count again.
   dishes: List<Entry> = [],         // Only those that changed. Those that were removed come last.
 }
 
 pub Comparison is Json
 
+pub data Product { ingredient: Text, supplier: Text }
 pub data Entry { dish: Text, outcome: Outcome }
 pub type Outcome = changed(Difference) | added(Profile) | removed
 

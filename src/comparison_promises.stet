@@ -158,6 +158,23 @@ pub proof fn nothing_changes_by_itself(menu: Menu, scope: Scope) {
   }
 }
 
+// `food` is anything that the new kitchen may serve or put in its equipment, and `filed_for` is the
+// declaration that all its labels, warnings and advice go by.
+pub proof fn no_former_declaration_returns_unseen(
+  before: Menu,
+  after: Menu,
+  scope: Scope,
+  food: Food,
+  supplier: Text,
+) {
+  require after.kitchen.stocks(food), supplier_of(after.kitchen, food) == supplier
+  require filed_for(after.kitchen, food) is not none
+  claim if comparison.of(before, after, scope) returns found {
+    found.back_in_use.has(Product { ingredient: food.name, supplier })
+      == (before.kitchen.ingredients.get(food.name) is some(was) and was.former.has(supplier))
+  }
+}
+
 pub spec fn lists_offer(found: Comparison, dish: Str, need: Need) -> Bool {
   outcome_in(found, dish) is some(:changed(difference))
     and difference.offers.any(offer => offer.need == need)

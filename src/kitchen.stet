@@ -68,7 +68,7 @@ spec fn Recipe.accepts(self, part: Str, name: Str) -> Bool {
   name == part or (@substitutes.get(part) is some(names) and names.has(name))
 }
 
-spec fn Kitchen.stocks(self, food: Food) -> Bool {
+pub spec fn Kitchen.stocks(self, food: Food) -> Bool {
   supplier = food.alternate else return true
   @ingredients.get(food.name) is some(ingredient) and ingredient.alternates.has(supplier)
 }

@@ -7,12 +7,12 @@ import ./advice {
   can_be_made, cleaning_does_no_harm, is_dealt_with, is_safe_to_order, keeps_a_part,
 }
 import ./cleaning { OrderStep, is_past_cleaning, order_reaches_as_much }
-import ./comparison { Comparison, Difference, Direction, Move, Outcome, Scope }
+import ./comparison { Comparison, Difference, Direction, Move, Outcome, Product, Scope }
 import ./comparison { are_entries, are_moves, is_difference, is_offer_news, is_outcome }
 import ./kitchen { Diet, Declaration, Food, Kitchen }
 import ./menu { Menu, has_no_empty_recipe }
 import ./offers {
-  ChangedOffer, Comparer, Need, is_compared, is_same_choice, is_same_offer, is_within,
+  ChangedOffer, Comparer, Need, is_compared, is_same_choice, is_same_offer, is_within, supplier_of,
 }
 import ./profile { Profile, Warning, is_explained, misses_nothing }
 import ./risk { Risk, breaks, risk_at }
