@@ -33,6 +33,7 @@
     that's suitable with changes stays suitable.
 14. Nothing is taken to have been cleaned unless `advise` or `compare` is told so, and labels and
     risks never count on it.
+15. A former supplier's declaration never comes back into use without `compare` saying so.
 
 ## Other rules
 - Labels and warnings describe a dish as it's usually served, with its optional parts and its usual
@@ -87,6 +88,8 @@
   holds even if it asks less because a substance is no longer tracked.
 - An ingredient is new to `compare` even if the old file had a recipe of that name. An offer to use
   that recipe has changed, since it now names a supplier.
+- `back in use:` goes by the new file's declaration, even if it was rewritten or is the first from
+  that supplier, and even if no recipe uses the ingredient.
 - Needs that a dish no longer suits share an entry only if their obstacles are the same too.
 - `compare --dish` keeps the menus' order, and lists a dish once however often it's named.
 - `compare` reports the first of these: a file that can't be read, a mistake in a file, an unknown

@@ -82,6 +82,7 @@ dishes.
 | `now tracked:`, `no longer tracked:` | The substances that only one file has. |
 | `redefined:` | The labels whose substances or `allows_traces` differ. |
 | `new but unused:` | New ingredients that no recipe has as a part or a substitute. Check their spelling. |
+| `back in use:` | Products, such as `lettuce (Greens)`, whose supplier was `former` and is now the usual one or an alternate, with a declaration. Confirm or delete each. |
 | `lost:`, `gained:` | A dish's labels. One that's deleted is lost. |
 | `worse for`, `better for`, `in doubt for` | A substance's old and new risk, and the new warning's paths. A move to `undeclared` or `undeclared_contact` is always in doubt. A newly tracked substance moves from `none`. A different path alone is no change. |
 | `offer changed for` | The dish was "suitable with changes" for this need, or with `--clean` was suitable at all, and here is its new advice. The order of changes and choices doesn't count, but a product's supplier does. |
@@ -104,6 +105,7 @@ above, and a message about either file names it. `--json` prints this, on one li
 
 ```json
 {"now_tracked": [], "no_longer_tracked": [], "redefined": [], "new_but_unused": [],
+ "back_in_use": [{"ingredient": "lettuce", "supplier": "Greens"}],
  "dishes": [
   {"dish": "salad", "outcome": {"changed": {
     "lost": ["vegan"], "gained": ["gluten-free"],
@@ -142,8 +144,13 @@ above, and a message about either file names it. `--json` prints this, on one li
 | `dishes` | The recipes that are on the menu. |
 
 When a supplier changes, change `supplier`, and list the old one under `former`, where its
-declaration is kept and never used. The ingredient is undeclared until the new supplier's
+declaration is kept but isn't used. The ingredient is undeclared until the new supplier's
 declaration is added.
+
+**If you go back to a former supplier, even as an alternate, confirm its old declaration or delete
+it.** The file can't tell how old a declaration is, so it counts in full, for everything in `asked`.
+That includes substances that the supplier was never asked about. `compare` lists it under
+`back in use:`, as long as the ingredient keeps its name.
 
 An alternate supplier is used only when an order asks for it, so a dish's labels say nothing of that
 product. **A kitchen that switches to an alternate, even because stock ran out, has to change
@@ -251,6 +258,8 @@ any, "suitable as served" is an offer too.
 - If that offer isn't listed, it still meets the need in the new kitchen, whichever choices are
   taken, and never leaves the plate empty. That's after the same cleaning, with each product from
   the supplier that the old offer showed, and by the new definition of a label.
+- A product is listed as back in use exactly when its supplier was a former one for that ingredient,
+  and is now the usual one or an alternate, with a declaration.
 
 **Names and records**
 

@@ -5,7 +5,7 @@ part proofs/comparison
 import json { Json }
 import parallel
 import ./advice { Needs, are_equipment, are_known, diets_for }
-import ./kitchen { Diet, Kitchen }
+import ./kitchen { Diet, Ingredient, Kitchen }
 import ./menu { Menu, UnknownName }
 import ./offers { ChangedOffer, Comparer, Need, is_compared }
 import ./profile { Profile, Warning }
@@ -59,6 +59,7 @@ pub fn of(before: Menu, after: Menu, scope: Scope = Scope {}) -> Comparison {
   claim if succeeds {
     is_without(result.now_tracked, tracked_after, tracked_before)
       and is_without(result.no_longer_tracked, tracked_before, tracked_after)
+      and are_back(before.kitchen, after.kitchen, result.back_in_use)
       and are_entries(before, after, scope, result.dishes)
   }
 
@@ -74,6 +75,7 @@ pub fn of(before: Menu, after: Menu, scope: Scope = Scope {}) -> Comparison {
     no_longer_tracked: without(before.kitchen.substances(), after.kitchen.substances()),
     redefined: redefined_labels(before.kitchen, after.kitchen),
     new_but_unused: new_but_unused(before.kitchen, after.kitchen),
+    back_in_use: back_in_use(before.kitchen, after.kitchen),
     dishes: changed_dishes(before, after, scope, comparers),
   }
 }
@@ -133,6 +135,24 @@ fn new_but_unused(before: Kitchen, after: Kitchen) -> List<Text> {
   }
 
   after.ingredients.keys().filter(name => not before.ingredients.has(name) and not used.has(name))
+}
+
+// A file can't tell how old a declaration is, so someone has to confirm each of these.
+fn back_in_use(before: Kitchen, after: Kitchen) -> List<Product> {
+  claim are_back(before, after, result)
+
+  after.ingredients.keys().flat_map(name => products_back(before, name, after.ingredients[name]))
+}
+
+fn products_back(before: Kitchen, name: Str, now: Ingredient) -> List<Product> {
+  claim every product: Product {
+    result.has(product) == (product.ingredient == name and is_back(before, product, now))
+  }
+
+  was = before.ingredients.get(name) else return []
+  ([now.supplier] + now.alternates)
+    .filter(supplier => was.former.has(supplier) and now.declarations.has(supplier))
+    .map(supplier => Product { ingredient: name, supplier })
 }
 
 fn changed_dishes(before: Menu, after: Menu, scope: Scope, comparers: [Comparer]) -> List<Entry> {

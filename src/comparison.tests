@@ -1,4 +1,4 @@
-import ./kitchen { Ingredient, Recipe }
+import ./kitchen { Declaration, Ingredient, Recipe }
 import ./samples { harbor, harbor_with }
 
 fn since_harbor(kitchen: Kitchen) -> Comparison { of(Menu(harbor()), Menu(kitchen)) }
@@ -49,6 +49,24 @@ test "a new ingredient is unused unless some recipe has it as a part or a substi
   kitchen.recipes["off the menu"] = Recipe { made: :in_batch, parts: ["salt"] }
   kitchen.recipes["tofu bowl"].parts.retain(part => part != "rice")  // It's unused, but isn't new.
   expect since_harbor(kitchen).new_but_unused == ["Croutons", "Bun"]
+}
+
+test "products that are back follow the new file's order, with the usual supplier first" {
+  declarations = Map.of(["A", "B", "C", "D"], name => (Text(name), Declaration { contains: [] }))
+  var before = harbor(), after = harbor()
+  for name in ["kale", "salt"] {
+    before.ingredients[name] = Ingredient { supplier: "D", former: ["A", "B", "C"], declarations }
+  }
+
+  after.ingredients["salt"] = Ingredient {
+    supplier: "B",
+    alternates: ["C", "D", "A"],
+    declarations,
+  }
+
+  after.ingredients["kale"] = Ingredient { supplier: "A", former: ["B", "C", "D"], declarations }
+  expect of(Menu(before), Menu(after)).back_in_use.map(each => (each.ingredient, each.supplier))
+    == [("salt", "B"), ("salt", "C"), ("salt", "A"), ("kale", "A")]
 }
 
 fn Comparison.difference(self, dish: Str) -> Difference {

@@ -26,7 +26,7 @@ pub data Diet {
 pub data Ingredient {
   supplier: Text,
   alternates: List<Text> = [],  // Other suppliers whose product can be used for a single order.
-  former: List<Text> = [],      // Past suppliers, whose declarations are kept and never used.
+  former: List<Text> = [],      // Past suppliers, whose declarations are kept but not used.
   declarations: Map<Text, Declaration> = Map(),
 }
 

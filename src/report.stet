@@ -77,10 +77,12 @@ fn obstacle_text(kitchen: Kitchen, obstacle: Obstacle) -> Text {
 
 // `kitchen` is the new version, which every path and choice belongs to.
 pub fn comparison_text(kitchen: Kitchen, comparison: Comparison) -> Text {
+  products = comparison.back_in_use.map(each => "{each.ingredient} ({each.supplier})")
   list_line(0, "now tracked", comparison.now_tracked)
     + list_line(0, "no longer tracked", comparison.no_longer_tracked)
     + list_line(0, "redefined", comparison.redefined)
     + list_line(0, "new but unused", comparison.new_but_unused)
+    + list_line(0, "back in use", products)
     + comparison.dishes.map(entry => entry_text(kitchen, entry)).join("")
     + line(0, "{comparison.dishes.size.with_noun("dish", "dishes")} changed")
 }

@@ -1,6 +1,6 @@
 import random
 import ./advice { Adviser, Choice, Needs, Reason }
-import ./comparison { Difference }
+import ./comparison { Difference, Product }
 import ./menu { Menu }
 import ./profile { Cause }
 import ./random_kitchens { random_kitchen, random_needs, random_versions }
@@ -81,6 +81,7 @@ test "the kitchen's lines come first, and only if they list something" {
     no_longer_tracked: ["c"],
     redefined: ["d"],
     new_but_unused: ["e"],
+    back_in_use: [Product { ingredient: "g", supplier: "H" }],
     dishes: [Entry { dish: "f", outcome: :removed }],
   }
 
@@ -89,6 +90,7 @@ test "the kitchen's lines come first, and only if they list something" {
     no longer tracked: c
     redefined: d
     new but unused: e
+    back in use: g (H)
     f: removed
     1 dish changed
 
@@ -302,6 +304,11 @@ fn blocks(lines: [Text]) -> List<Block> {
 
 fn read_names(text: Str) -> List<Text> { text.split_text(", ").map(name => Text(name)) }
 
+fn read_product(text: Str) -> Product {
+  (ingredient, supplier) = split_at(text.trim_suffix(")"), " (")
+  Product { ingredient, supplier }
+}
+
 fn read_move(kitchen: Kitchen, direction: Str, risks: Str, paths: [Text]) -> Move {
   (from, to) = split_at(risks, " -> ")
   expect [from, to].all(name => name == "none" or Risk.from_name(name) is not none)
@@ -359,6 +366,7 @@ fn read_comparison(kitchen: Kitchen, text: Str) -> Comparison {
       ("no longer tracked", some(names)) => found.no_longer_tracked = read_names(names)
       ("redefined", some(names)) => found.redefined = read_names(names)
       ("new but unused", some(names)) => found.new_but_unused = read_names(names)
+      ("back in use", some(names)) => found.back_in_use = read_names(names).map(read_product)
       (dish, some("removed")) => found.dishes.push(Entry { dish, outcome: :removed })
       (dish, some("added")) => {
         given = read_profile(kitchen, ([Text(dish)] + block.below).join("\n  "))

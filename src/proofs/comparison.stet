@@ -22,6 +22,21 @@ pub spec fn is_without(rest: [Text], names: [Text], others: [Text]) -> Bool {
   every name: Text { rest.has(name) == (names.has(name) and not others.has(name)) }
 }
 
+// `now` is the product's ingredient in the new version.
+pub spec fn is_back(before: Kitchen, product: Product, now: Ingredient) -> Bool {
+  before.ingredients.get(product.ingredient) is some(was)
+    and was.former.has(product.supplier)
+    and (now.supplier == product.supplier or now.alternates.has(product.supplier))
+    and now.declarations.has(product.supplier)
+}
+
+pub spec fn are_back(before: Kitchen, after: Kitchen, products: [Product]) -> Bool {
+  every product: Product {
+    products.has(product)
+      == (after.ingredients.get(product.ingredient) is some(now) and is_back(before, product, now))
+  }
+}
+
 // Whether these are just the changed offers that there are for the needs that are compared.
 pub spec fn are_offers(
   before: Menu,
