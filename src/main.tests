@@ -35,6 +35,30 @@ test "check accepts a kitchen, or says what's wrong with it" with scenarios {
   })
 }
 
+test "check refuses a second spelling of equipment or a substance, and gives both" with scenarios {
+  substances = "the allergens and dietary substances"
+  (list, added, names, place) = each(
+    (`"grill"],`, `"grill", "Fryer"],`, `"fryer" and "Fryer"`, "the equipment"),
+    (`"grill"],`, `"grill", "fryer "],`, `"fryer" and "fryer "`, "the equipment"),
+    (`"dietary": [`, `"dietary": ["Gluten", `, `"gluten" and "Gluten"`, substances),
+    (`"allergens": [`, `"allergens": ["céleri", "CÉLERI", `, `"céleri" and "CÉLERI"`, substances),
+  )
+  with_tool(() => {
+    write_file("kitchen.json", harbor_json.replace(list, added))
+    expect run_command("check kitchen.json")
+      == refused(1, "{names}, in {place}, differ only in case or in spaces at either end")
+  })
+}
+
+test "check accepts equipment that's only named like something else" with scenarios {
+  var kitchen = harbor()
+  kitchen.equipment.push(each("fryer 2", "Fish"))
+  with_tool(() => {
+    write_file("kitchen.json", json.encode(kitchen))
+    expect run_command("check kitchen.json") == CommandResult { stdout: "ok: 5 dishes\n" }
+  })
+}
+
 test "help is printed for the command that's asked about" with scenarios {
   expected = """
     usage: allergens labels [options] KITCHEN
