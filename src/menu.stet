@@ -2,6 +2,7 @@
 // hide an allergen or a shared fryer.
 import graph
 import json
+import unicode
 import ./kitchen { Food, Ingredient, Kitchen, Recipe }
 
 // A kitchen whose names all refer to something, and whose recipes don't contain themselves.
@@ -10,6 +11,8 @@ pub type Menu {
   pub readonly recipe_order: List<Text>,  // Each recipe comes after its parts and substitutes.
 }
   claim every allergen in @kitchen.allergens { not @kitchen.dietary.has(allergen) }
+  claim are_spelled_apart(@kitchen.allergens + @kitchen.dietary)
+  claim are_spelled_apart(@kitchen.equipment)
   claim are_tracked(@kitchen, @kitchen.asked)
   claim every dish in @kitchen.dishes { @kitchen.recipes.has(dish) }
   claim every _, label in @kitchen.labels { are_tracked(@kitchen, label.free_from) }
@@ -19,6 +22,19 @@ pub type Menu {
   claim every _, recipe in @kitchen.recipes { names_what_exists(@kitchen, recipe) }
   claim every _, recipe in @kitchen.recipes { ignores_no_substitute(@kitchen, recipe) }
   claim has_no_empty_recipe(@kitchen)
+
+// Whether no two names differ only in case, or in spaces at either end.
+pub spec fn are_spelled_apart(names: [Text]) -> Bool {
+  opaque
+
+  every a in names {
+    every b in names {
+      if unicode.name_key(a) returns key and unicode.name_key(b) returns other {
+        a == b or key != other
+      }
+    }
+  }
+}
 
 pub spec fn are_tracked(kitchen: Kitchen, names: [Text]) -> Bool {
   every name in names { kitchen.allergens.has(name) or kitchen.dietary.has(name) }

@@ -177,3 +177,67 @@ test "a new declaration under any supplier's misspelled name is refused" (seed: 
     }
   }
 }
+
+// Each row has ways to type one letter. The last two of é have the accent as its own character.
+const letters: List<List<Text>> = [
+  ["a", "A"],
+  ["e", "E"],
+  ["é", "É", "e\u{301}", "E\u{301}"],
+  ["ñ", "Ñ"],
+  ["ß", "SS"],
+  ["ж", "Ж"],
+  ["σ", "ς", "Σ"],
+  ["2"],
+]
+
+const margins: List<Text> = ["", "", " ", "  ", "\t", "\u{a0}"]
+
+fn any_of(edit rng: random.Rng, texts: [Text]) -> Text { texts[rng.below(texts.size)] }
+
+// A word is a list of rows in `letters`.
+fn random_spelling(edit rng: random.Rng, word: [Int]) -> Text {
+  spelled = word.map(row => any_of(edit rng, letters[row])).join("")
+  any_of(edit rng, margins) + spelled + any_of(edit rng, margins)
+}
+
+type Listing = equipment | allergens | dietary | ingredients
+
+fn add_name(edit rng: random.Rng, edit kitchen: Kitchen, listing: Listing, name: Str) {
+  edit names = match listing {
+    :equipment => kitchen.equipment
+    :allergens => kitchen.allergens
+    :dietary => kitchen.dietary
+    :ingredients => {
+      kitchen.ingredients[name] = Ingredient { supplier: "Metro" }
+      return
+    }
+  }
+
+  names.insert(rng.below(names.size + 1), name)
+}
+
+test "two names are refused just if they spell the same equipment or substance" (seed: u64) {
+  var rng = random.new(seed)
+  word = List.filled_by(1 + rng.below(3), _ => rng.below(letters.size))
+  var other = copy word
+  if rng.below(2) == 0 { other[rng.below(other.size)] = rng.below(letters.size) }
+  first = random_spelling(edit rng, word)
+  second = random_spelling(edit rng, other)
+
+  for one in Listing.all {
+    for another in Listing.all {
+      var kitchen = harbor()
+      add_name(edit rng, edit kitchen, one, first)
+      add_name(edit rng, edit kitchen, another, second)
+
+      are_alike =
+        (one, another) is (:equipment, :equipment) | (:allergens | :dietary, :allergens | :dietary)
+      answer = refusal_of(kitchen)
+      if are_alike and word == other {
+        expect answer.contains("\"{first}\"") and answer.contains("\"{second}\"")
+      } else {
+        expect answer == "accepted"
+      }
+    }
+  }
+}
