@@ -34,6 +34,8 @@
 14. Nothing is taken to have been cleaned unless `advise` or `compare` is told so, and labels and
     risks never count on it.
 15. A former supplier's declaration never comes back into use without `compare` saying so.
+16. No two pieces of equipment, and no two substances, have names that differ only in case or in
+    spaces at either end.
 
 ## Other rules
 - Labels and warnings describe a dish as it's usually served, with its optional parts and its usual
@@ -75,8 +77,11 @@
 - An obstacle's contact is chosen in the same order as a warning's, among the substances that the
   diner can't have in traces. It may be one of the dish's own ingredients, since other orders leave
   that in the equipment even if this one goes without.
-- Names are compared exactly, including case, and substances don't imply each other. A product with
-  wheat has to list gluten too.
+- A reference has to match its name exactly, including case, and substances don't imply each other.
+  A product with wheat has to list gluten too.
+- Two spellings of equipment or a substance are matched by Unicode's default rules. So "ß" is "SS",
+  a tab or a no-break space is a space, and "é" is the same typed as one character or two. Accents
+  still count, and Turkish "İ" and "ı" don't match "i" and "I".
 - A kitchen is refused, at its first mistake, for an unknown field or name, a name that's repeated
   (even across one declaration's lists, or one ingredient's suppliers), an empty recipe or label, or
   a recipe that contains itself, even as a substitute. A supplier with no declaration isn't a

@@ -156,6 +156,10 @@ An alternate supplier is used only when an order asks for it, so a dish's labels
 product. **A kitchen that switches to an alternate, even because stock ran out, has to change
 `supplier`.** A name can be only one of the three kinds, so take it out of `alternates` too.
 
+A kitchen is refused if two pieces of equipment, or two substances, have names that differ only in
+case or in spaces at either end. **Any other misspelling in these lists can't be caught.** If both
+"fryer" and "frier" are listed, they're two fryers, and nothing passes between them.
+
 A recipe's equipment touches all of that recipe, so if only the patty is grilled, make the patty a
 recipe of its own. A batch can't have substitutes, so each version of one needs its own recipe too.
 
@@ -265,6 +269,9 @@ any, "suitable as served" is an offer too.
 
 - No kitchen is accepted that has an empty recipe, or that refers to a dish, a part, a substitute, a
   substance or a piece of equipment that it lacks.
+- No kitchen is accepted in which two pieces of equipment, or two substances, have the same
+  `unicode.name_key`. That this ignores just case, spaces at either end and how an accent was typed
+  is only tested.
 - No kitchen is accepted in which a batch has a substitute for one of its parts.
 - Every declaration belongs to its ingredient's supplier, an alternate or a former supplier. A
   supplier is never of two of those kinds.

@@ -88,6 +88,7 @@ pub spec fn has_no_empty_recipe(kitchen: Kitchen) -> Bool {
 pub type Mistake =
   | unknown(name: Text, place: Text, expected: Text)
   | repeated(name: Text, place: Text)
+  | spelled_alike(first: Text, second: Text, place: Text)
   | empty(place: Text)
   | cycle(recipes: List<Text>)
   | batch_with_substitutes(recipe: Text)
@@ -97,6 +98,8 @@ pub Mistake is Shown {
     match self {
       :unknown(name, place, expected) => "\"{name}\", in {place}, isn't {expected}"
       :repeated(name, place) => "\"{name}\" is listed twice in {place}"
+      :spelled_alike(first, second, place) => "\"{first}\" and \"{second}\", in {place}, "
+        + "differ only in case or in spaces at either end"
       :empty(place) => "nothing is listed in {place}"
       :cycle(recipes) => "a recipe contains itself: {recipes.join(" > ")}"
       :batch_with_substitutes(recipe) => "\"{recipe}\" is made in a batch, so it can't have "
@@ -116,9 +119,9 @@ pub UnknownName is Shown {
 pub fn parse(source: [u8]) -> Menu { Menu.new(json.decode_strict<Kitchen>(source)) }
 
 pub fn Menu.new(take kitchen: Kitchen) -> Menu {
-  check_distinct(kitchen.substances(), "the allergens and dietary substances")
+  check_spelled_apart(kitchen.substances(), "the allergens and dietary substances")
   check_substances(kitchen.asked, `the list "asked"`, kitchen)
-  check_distinct(kitchen.equipment, "the equipment")
+  check_spelled_apart(kitchen.equipment, "the equipment")
   check_distinct(kitchen.ingredients.keys() + kitchen.recipes.keys(), "the ingredients and recipes")
   check_names(kitchen.dishes, "the dishes", "a recipe", name => kitchen.recipes.has(name))
 
@@ -235,6 +238,21 @@ fn check_distinct(names: [Text], place: Str) {
   var seen = Set<Text>()
   for name in names {
     if not seen.add(name) { fail Mistake.repeated(name, place) }
+  }
+}
+
+// A second spelling would be taken for a second fryer or allergen, which hides the first.
+fn check_spelled_apart(names: [Text], place: Str) {
+  claim if succeeds {
+    are_spelled_apart(names) and every j in 0..names.size { not names[..j].has(names[j]) }
+  }
+
+  check_distinct(names, place)
+  var seen = Map<Text, Text>()
+  for name in names {
+    key = unicode.name_key(name)
+    if seen.get(key) is some(first) { fail Mistake.spelled_alike(first, name, place) }
+    seen[key] = name
   }
 }
 
