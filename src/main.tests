@@ -642,6 +642,30 @@ test "an alternate is back in use too, but only if it has a declaration" with sc
   })
 }
 
+test "compare names a new version of a recipe that's filed under the wrong name" with scenarios {
+  var kitchen = harbor()
+  kitchen.recipes["Mayonnaise"] = Recipe { made: :in_batch, parts: ["egg", "walnut oil"] }
+  kitchen.ingredients["walnut oil"] = bought_from("Metro", ["tree nuts"])
+  kitchen.ingredients["Croutons"] = Ingredient { supplier: "Millers" }
+  var on_the_menu = copy kitchen
+  on_the_menu.dishes.push("Mayonnaise")
+  with_tool(() => {
+    expect compared(kitchen) == "new but unused: Croutons, Mayonnaise\n0 dishes changed\n"
+    expect compared(kitchen, "--json").contains(`"new_but_unused":["Croutons","Mayonnaise"]`)
+    expect compared(on_the_menu) == """
+      new but unused: Croutons
+      Mayonnaise: added
+        labels: gluten-free
+        contains egg
+          Mayonnaise > egg (Hill Farm)
+        contains tree nuts
+          Mayonnaise > walnut oil (Metro)
+      1 dish changed
+
+      """
+  })
+}
+
 test "compare prints JSON" with scenarios {
   var kitchen = harbor()
   kitchen.ingredients["croutons"].declarations["Millers"].contains = ["milk"]
