@@ -59,6 +59,7 @@ pub fn of(before: Menu, after: Menu, scope: Scope = Scope {}) -> Comparison {
   claim if succeeds {
     is_without(result.now_tracked, tracked_after, tracked_before)
       and is_without(result.no_longer_tracked, tracked_before, tracked_after)
+      and are_strays(before.kitchen, after.kitchen, result.new_but_unused)
       and are_back(before.kitchen, after.kitchen, result.back_in_use)
       and are_entries(before, after, scope, result.dishes)
   }
@@ -127,7 +128,7 @@ fn is_same_diet(a: Diet, b: Diet) -> Bool {
 }
 
 fn new_but_unused(before: Kitchen, after: Kitchen) -> List<Text> {
-  claim if identical(before, after) { result.is_empty() }
+  claim are_strays(before, after, result)
 
   var used = Set<Text>()
   for _, recipe in after.recipes {

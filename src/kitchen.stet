@@ -64,7 +64,7 @@ pub fn Kitchen.equipment_among(self, names: [Text]) -> List<Text> {
   @equipment.filter(name => names.has(name))
 }
 
-spec fn Recipe.accepts(self, part: Str, name: Str) -> Bool {
+pub spec fn Recipe.accepts(self, part: Str, name: Str) -> Bool {
   name == part or (@substitutes.get(part) is some(names) and names.has(name))
 }
 

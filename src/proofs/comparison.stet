@@ -22,6 +22,24 @@ pub spec fn is_without(rest: [Text], names: [Text], others: [Text]) -> Bool {
   every name: Text { rest.has(name) == (names.has(name) and not others.has(name)) }
 }
 
+// Whether some recipe has this food as a part or a substitute.
+pub spec fn is_called_for(kitchen: Kitchen, name: Str) -> Bool {
+  any _, recipe in kitchen.recipes {
+    any part in recipe.parts { recipe.accepts(part, name) }
+  }
+}
+
+// Whether these are just the new foods, of either kind, that nothing else in the file refers to.
+pub spec fn are_strays(before: Kitchen, after: Kitchen, names: [Text]) -> Bool {
+  every name: Text {
+    is_new_ingredient = after.ingredients.has(name) and not before.ingredients.has(name)
+    is_new_recipe = after.recipes.has(name) and not before.recipes.has(name)
+    names.has(name)
+      == ((is_new_ingredient or (is_new_recipe and not after.dishes.has(name)))
+        and not is_called_for(after, name))
+  }
+}
+
 // `now` is the product's ingredient in the new version.
 pub spec fn is_back(before: Kitchen, product: Product, now: Ingredient) -> Bool {
   before.ingredients.get(product.ingredient) is some(was)
