@@ -91,8 +91,9 @@
   change. Allergens come first, and the two kinds can share an entry.
 - A label that's new, or that asks less than it did, is gained by the dishes that now earn it. That
   holds even if it asks less because a substance is no longer tracked.
-- An ingredient is new to `compare` even if the old file had a recipe of that name. An offer to use
-  that recipe has changed, since it now names a supplier.
+- An ingredient is new to `compare` even if the old file had a recipe of that name, and the other
+  way round. An offer to use it has changed, since only one of the two names a supplier.
+- What only a `new but unused` recipe calls for isn't listed with it.
 - `back in use:` goes by the new file's declaration, even if it was rewritten or is the first from
   that supplier, and even if no recipe uses the ingredient.
 - Needs that a dish no longer suits share an entry only if their obstacles are the same too.

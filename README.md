@@ -81,7 +81,7 @@ dishes.
 |-|-|
 | `now tracked:`, `no longer tracked:` | The substances that only one file has. |
 | `redefined:` | The labels whose substances or `allows_traces` differ. |
-| `new but unused:` | New ingredients that no recipe has as a part or a substitute. Check their spelling. |
+| `new but unused:` | New ingredients, and then new recipes that aren't on the menu, that no recipe has as a part or a substitute. Check their spelling. |
 | `back in use:` | Products, such as `lettuce (Greens)`, whose supplier was `former` and is now the usual one or an alternate, with a declaration. Confirm or delete each. |
 | `lost:`, `gained:` | A dish's labels. One that's deleted is lost. |
 | `worse for`, `better for`, `in doubt for` | A substance's old and new risk, and the new warning's paths. A move to `undeclared` or `undeclared_contact` is always in doubt. A newly tracked substance moves from `none`. A different path alone is no change. |
@@ -262,6 +262,8 @@ any, "suitable as served" is an offer too.
 - If that offer isn't listed, it still meets the need in the new kitchen, whichever choices are
   taken, and never leaves the plate empty. That's after the same cleaning, with each product from
   the supplier that the old offer showed, and by the new definition of a label.
+- A name is listed as new but unused exactly when it's a new ingredient, or a new recipe that's off
+  the menu, and is no recipe's part or substitute.
 - A product is listed as back in use exactly when its supplier was a former one for that ingredient,
   and is now the usual one or an alternate, with a declaration.
 
@@ -306,8 +308,7 @@ These are tested in other ways:
   ambiguous.
 - That `clean first:` lists each name once, in the file's order, and which unknown name is reported
   first.
-- Which labels are `redefined`, which ingredients are `new but unused`, and the order of a
-  comparison's lists.
+- Which labels are `redefined`, and the order of a comparison's lists.
 - That two versions of a 200-dish menu, with 14 allergens and 14 labels, are compared in under five
   seconds. The tests' menus take about one, but REVIEWS.md has one that takes 15 on four cores.
 - Reading a kitchen's file, accepting a correct one, and refusing its other mistakes, such as a

@@ -15,7 +15,7 @@ pub data Comparison {
   now_tracked: List<Text> = [],
   no_longer_tracked: List<Text> = [],
   redefined: List<Text> = [],       // Labels that both versions have, with different meanings.
-  new_but_unused: List<Text> = [],  // Ingredients, which may be misspellings of ones in use.
+  new_but_unused: List<Text> = [],  // Ingredients and then recipes, which may be misspelled.
   back_in_use: List<Product> = [],  // From former suppliers, whose declarations count again.
   dishes: List<Entry> = [],         // Only those that changed. Those that were removed come last.
 }
@@ -129,13 +129,24 @@ fn is_same_diet(a: Diet, b: Diet) -> Bool {
 
 fn new_but_unused(before: Kitchen, after: Kitchen) -> List<Text> {
   claim are_strays(before, after, result)
+  claim if identical(before, after) { result.is_empty() }
+
+  used = called_for(after)
+  after.ingredients.keys().filter(name => not before.ingredients.has(name) and not used.has(name))
+    + after.recipes.keys().filter(name => {
+      not before.recipes.has(name) and not after.dishes.has(name) and not used.has(name)
+    })
+}
+
+fn called_for(kitchen: Kitchen) -> Set<Text> {
+  claim every name: Text { result.has(name) == is_called_for(kitchen, name) }
 
   var used = Set<Text>()
-  for _, recipe in after.recipes {
-    for part in recipe.parts { used.extend(recipe.candidates(part)) }
+  for _, recipe in kitchen.recipes {
+    used.extend(recipe.parts.flat_map(part => recipe.candidates(part)))
   }
 
-  after.ingredients.keys().filter(name => not before.ingredients.has(name) and not used.has(name))
+  used
 }
 
 // A file can't tell how old a declaration is, so someone has to confirm each of these.

@@ -48,7 +48,21 @@ test "a new ingredient is unused unless some recipe has it as a part or a substi
   kitchen.recipes["salad"].substitutes["lettuce"] = ["kale"]
   kitchen.recipes["off the menu"] = Recipe { made: :in_batch, parts: ["salt"] }
   kitchen.recipes["tofu bowl"].parts.retain(part => part != "rice")  // It's unused, but isn't new.
-  expect since_harbor(kitchen).new_but_unused == ["Croutons", "Bun"]
+  expect since_harbor(kitchen).new_but_unused == ["Croutons", "Bun", "off the menu"]
+}
+
+test "a new recipe is unused unless it's a dish, a part or a substitute" {
+  var kitchen = harbor()
+  _ = kitchen.ingredients.swap_remove("tofu")  // It was there before, but not as a recipe.
+  kitchen.recipes["tofu bowl"].parts = ["rice", "chili crisp"]  // Its teriyaki isn't new.
+  for name in ["tofu", "slaw", "dressing", "soup", "Batter"] {
+    kitchen.recipes[name] = Recipe { made: :in_batch, parts: ["oil"] }
+  }
+
+  kitchen.recipes["burger"].substitutes["fries"] = ["slaw"]
+  kitchen.recipes["Batter"].parts.push("dressing")
+  kitchen.dishes.push("soup")
+  expect since_harbor(kitchen).new_but_unused == ["tofu", "Batter"]
 }
 
 test "products that are back follow the new file's order, with the usual supplier first" {

@@ -24,6 +24,8 @@ pub spec fn is_without(rest: [Text], names: [Text], others: [Text]) -> Bool {
 
 // Whether some recipe has this food as a part or a substitute.
 pub spec fn is_called_for(kitchen: Kitchen, name: Str) -> Bool {
+  opaque
+
   any _, recipe in kitchen.recipes {
     any part in recipe.parts { recipe.accepts(part, name) }
   }
