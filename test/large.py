@@ -1,16 +1,18 @@
 #!/usr/bin/env python3
 """Runs the built program, $PROGRAM, on kitchens far wider and deeper than a restaurant's."""
+import copy
+import hashlib
 import json
 import os
 import random
 import subprocess
 import time
 
-ALLERGENS = [f"allergen {n}" for n in range(14)]
+ALLERGENS = [f"a{n}" for n in range(14)]
 
 
 def ingredient(contains):
-    return {"supplier": "Metro", "declarations": {"Metro": {"contains": contains}}}
+    return {"supplier": "X", "declarations": {"X": {"contains": contains}}}
 
 
 def save(name, kitchen):
@@ -28,12 +30,19 @@ def ask(kitchen, command, *options):
     return run(command, save("kitchen.json", kitchen), *options)
 
 
-def compare(old, new):
-    """Returns how each dish changed, if that takes under five seconds."""
-    files = save("old.json", old), save("new.json", new)
+def report(old, new, *options):
+    """Returns what `compare` prints, if that takes under five seconds."""
+    arguments = [os.environ["PROGRAM"], "compare", save("old.json", old), save("new.json", new)]
     start = time.monotonic()
-    dishes = run("compare", *files)["dishes"]
-    assert time.monotonic() - start < 5
+    output = subprocess.run([*arguments, *options], check=True, stdout=subprocess.PIPE).stdout
+    seconds = time.monotonic() - start
+    assert seconds < 5, f"compare took {seconds:.1f} seconds"
+    return output
+
+
+def compare(old, new):
+    """Returns how each dish changed."""
+    dishes = json.loads(report(old, new, "--json"))["dishes"]
     return [entry["outcome"]["changed"] for entry in dishes]
 
 
@@ -77,6 +86,37 @@ def garnished_kitchen(dish_count):
     return kitchen
 
 
+def busy_kitchen():
+    """Even the batches use equipment, so one ingredient can spoil every part of every dish."""
+    rng = random.Random(1)
+    equipment = [f"e{n}" for n in range(8)]
+    ingredients = {f"i{n}": ingredient([]) for n in range(600)}
+    bought, recipes = list(ingredients), {}
+    for n in range(200):
+        parts = rng.sample(bought, 8)
+        recipes[f"s{n}"] = dict(made="in_batch", parts=parts, equipment=rng.sample(equipment, 1))
+    for n in range(200):
+        parts = rng.sample(bought, 5) + [f"s{each}" for each in rng.sample(range(200), 3)]
+        recipes[f"c{n}"] = dict(made="to_order", parts=parts, equipment=rng.sample(equipment, 2))
+    for n in range(200):
+        parts = [f"c{each}" for each in rng.sample(range(200), 3)] + ["garnish"]
+        recipes[f"d{n}"] = dict(made="to_order", parts=parts, optional=["garnish"])
+    ingredients["garnish"] = {"supplier": "X"}
+    labels = {f"no {name}": {"free_from": [name]} for name in ALLERGENS}
+    dishes = [f"d{n}" for n in range(200)]
+    return dict(
+        labels=labels, equipment=equipment, ingredients=ingredients, recipes=recipes, dishes=dishes
+    )
+
+
+def with_new_supplier(kitchen):
+    """One ingredient of the first batch is now undeclared."""
+    changed = copy.deepcopy(kitchen)
+    name = changed["recipes"]["s0"]["parts"][0]
+    changed["ingredients"][name].update(supplier="New", former=["X"])
+    return changed
+
+
 def deep_kitchen(depth):
     """Both recipes of each level use both of the level below, so there are 2^depth paths."""
     recipes, below = {}, ["rice", "peanut"]
@@ -112,6 +152,12 @@ assert len(compare(usual, {**usual, "asked": []})) == 200
 garnished = garnished_kitchen(200)
 withdrawn = compare(garnished, {**garnished, "asked": []})
 assert [len(each["offers"]) for each in withdrawn] == [28] * 200
+
+# This is the menu in REVIEWS.md. The hash is of the report that a search for each obstacle gave.
+busy = busy_kitchen()
+text = report(busy, with_new_supplier(busy))
+assert text.count(b"\n") == 81_597 and text.endswith(b"\n200 dishes changed\n")
+assert hashlib.sha256(text).hexdigest().startswith("bdd3481a7deb3a30")
 
 depth = 10_000
 deep = deep_kitchen(depth)
