@@ -86,17 +86,17 @@ def garnished_kitchen(dish_count):
     return kitchen
 
 
-def busy_kitchen():
+def busy_kitchen(batch_count=200, equipment_count=8):
     """Even the batches use equipment, so one ingredient can spoil every part of every dish."""
     rng = random.Random(1)
-    equipment = [f"e{n}" for n in range(8)]
+    equipment = [f"e{n}" for n in range(equipment_count)]
     ingredients = {f"i{n}": ingredient([]) for n in range(600)}
     bought, recipes = list(ingredients), {}
-    for n in range(200):
+    for n in range(batch_count):
         parts = rng.sample(bought, 8)
         recipes[f"s{n}"] = dict(made="in_batch", parts=parts, equipment=rng.sample(equipment, 1))
     for n in range(200):
-        parts = rng.sample(bought, 5) + [f"s{each}" for each in rng.sample(range(200), 3)]
+        parts = rng.sample(bought, 5) + [f"s{each}" for each in rng.sample(range(batch_count), 3)]
         recipes[f"c{n}"] = dict(made="to_order", parts=parts, equipment=rng.sample(equipment, 2))
     for n in range(200):
         parts = [f"c{each}" for each in rng.sample(range(200), 3)] + ["garnish"]
@@ -109,11 +109,13 @@ def busy_kitchen():
     )
 
 
-def with_new_supplier(kitchen):
-    """One ingredient of the first batch is now undeclared."""
+def with_new_supplier(kitchen, declaration=None):
+    """One ingredient of the first batch is now undeclared, or has this declaration."""
     changed = copy.deepcopy(kitchen)
     name = changed["recipes"]["s0"]["parts"][0]
     changed["ingredients"][name].update(supplier="New", former=["X"])
+    if declaration:
+        changed["ingredients"][name]["declarations"]["New"] = declaration
     return changed
 
 
@@ -158,6 +160,24 @@ busy = busy_kitchen()
 text = report(busy, with_new_supplier(busy))
 assert text.count(b"\n") == 81_597 and text.endswith(b"\n200 dishes changed\n")
 assert hashlib.sha256(text).hexdigest().startswith("bdd3481a7deb3a30")
+
+# It's as quick whatever the obstacles are, however few of them the dishes share, and whatever is
+# cleaned. Every dish loses its offer for every need, so there are many thousands to explain.
+draw = random.Random(1)
+for batch_count, equipment_count in [(20, 30), (200, 2), (600, 8)]:
+    for is_optional in [False, True]:
+        busy = busy_kitchen(batch_count, equipment_count)
+        if is_optional:  # So nothing would be left of a cooked part.
+            for n in range(200):
+                cooked = busy["recipes"][f"c{n}"]
+                cooked.update(parts=cooked["parts"][5:], optional=cooked["parts"][5:])
+        declaration = draw.choice(
+            [None, {"contains": ALLERGENS}, {"contains": [], "may_contain": ALLERGENS}]
+        )
+        cleaned = draw.sample(busy["equipment"], draw.choice([0, 1, equipment_count]))
+        options = [word for name in cleaned for word in ("--clean", name)]
+        text = report(busy, with_new_supplier(busy, declaration), *options)
+        assert text.count(b": not suitable\n") == 200 * len(ALLERGENS)
 
 depth = 10_000
 deep = deep_kitchen(depth)
