@@ -1,3 +1,5 @@
+import random
+import ./random_kitchens { random_cleaning, random_crowded_kitchen, random_kitchen, random_needs }
 import ./samples { harbor, harbor_with }
 
 fn verdict(kitchen: Kitchen, dish: Str, needs: Needs, clean: [Text] = []) -> Verdict {
@@ -236,4 +238,58 @@ test "the equipment to clean is listed once, in the kitchen's order, and has to 
   menu = Menu(harbor())
   expect Adviser(menu, Needs {}, ["grill", "fryer", "grill"]).cleaned == ["fryer", "grill"]
   expect Adviser(menu, Needs {}, ["fryer", "wok"]) fails UnknownName { name: "wok", .. }
+}
+
+test "of two contacts that are as near, the one by way of a part comes first" {
+  var kitchen = harbor()
+  kitchen.recipes["skewer"] = Recipe { made: :to_order, parts: ["flour"], equipment: ["grill"] }
+  kitchen.recipes["wedges"] = Recipe { made: :in_batch, parts: ["potato"], equipment: ["grill"] }
+  kitchen.recipes["fries"] = Recipe { made: :in_batch, parts: ["wedges"], equipment: ["fryer"] }
+
+  // The path by way of the fryer, fried cod and batter is just as long.
+  expect verdict(kitchen, "fries", avoiding("gluten")) is :unsuitable([obstacle])
+    and obstacle.path[2..]
+      == [:equipment("grill"), :contact(Food { name: "skewer" }), :contact(Food { name: "flour" })]
+}
+
+// Goes through all that can get into `start`, nearest first, and keeps the first of the worst.
+fn searched(kitchen: Kitchen, diets: [Diet], start: OrderStep) -> (Text, List<Step>)? {
+  trail = follow(kitchen, start)
+  var found = List<(Int, Bool, Text, Size)>()
+  for position, order in trail.steps.keys() {
+    for diet in diets {
+      for substance in diet.free_from {
+        risk = risk_at(kitchen, order.step, substance) else continue
+        if is_tolerated(risk, diet) { continue }
+        found.push((Int(risk), not is_source(kitchen, order.step, substance), substance, position))
+      }
+    }
+  }
+
+  (_, _, substance, position) = try found.min_by(each => (each.0, each.1))
+  (substance, trail.path_to(position).map(order => order.step))
+}
+
+// The model allows any of the shortest paths. This says which, so that a report doesn't drift.
+test "an obstacle is the one that a search of the whole kitchen comes to first" (seed: u64) {
+  var rng = random.new(seed)
+  is_crowded = each(false, true)
+  for _ in 0..10 {
+    kitchen = if is_crowded { random_crowded_kitchen(edit rng) } else { random_kitchen(edit rng) }
+    menu = Menu(kitchen)
+    adviser = Adviser(menu, random_needs(edit rng, kitchen), random_cleaning(edit rng))
+    for dish in kitchen.dishes {
+      :unsuitable(obstacles) = adviser.advise(dish).verdict else continue
+      for obstacle in obstacles {
+        step = match obstacle.reason {
+          :essential(name) | :in_batch(name) | :nothing_left(name) => served(name)
+          :shared_equipment(name) => :equipment(name)
+        }
+
+        at = obstacle.path.find(step) else panic("the path goes through what's in the way")
+        expect searched(kitchen, adviser.diets, OrderStep { step, cleaned: adviser.cleaned })
+          == (obstacle.substance, copy obstacle.path[at..])
+      }
+    }
+  }
 }
