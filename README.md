@@ -310,7 +310,7 @@ These are tested in other ways:
   first.
 - Which labels are `redefined`, and the order of a comparison's lists.
 - That two versions of a 200-dish menu, with 14 allergens and 14 labels, are compared in under five
-  seconds. The tests' menus take about one, but REVIEWS.md has one that takes 15 on four cores.
+  seconds. The tests' menus, which include the one in REVIEWS.md, take under one on four cores.
 - Reading a kitchen's file, accepting a correct one, and refusing its other mistakes, such as a
   repeated name or a recipe that contains itself.
 - That a misspelling which is accepted, such as that of a supplier with no declaration, adds no

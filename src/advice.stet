@@ -2,14 +2,16 @@
 //
 // No change to an order alters what the equipment carries, so a change to one part never makes
 // another unsafe. Each part is therefore judged by itself, and no combinations have to be tried.
-part grades, obstacles, proofs/advice, proofs/grades
+part grades, obstacles, proofs/advice, proofs/grades, proofs/obstacles
 
 import json { Json }
-import ./cleaning { OrderStep, is_made_to_order, order_reaches_no_more }
+import ./cleaning { OrderStep, OwnStep, is_carried_to, order_reaches_as_much }
+import ./cleaning { order_reaches_no_more, own_step_is_reached, step_is_own_or_carried }
 import ./kitchen { Diet, Food, Kitchen, Recipe }
 import ./menu { Menu, UnknownName }
 import ./risk { Risk, breaks, contact_rank, is_source, is_tolerated, meets, risk_at }
-import ./trail { Link, Step, Trail, follow, leads_to, reaches, reaches_through_next, served }
+import ./trail { Link, Step, Trail, follow, leads_to, reaches, served }
+import ./trail { reaches_onward, reaches_through_next }
 
 pub data Needs {
   avoid: List<Text> = [],   // Substances that the diner can't have, even as traces.
@@ -47,18 +49,21 @@ pub type Adviser {
   pub readonly diets: List<Diet>,
   pub readonly cleaned: List<Text>,  // What the cook has to clean first, in the kitchen's order.
 
-  // The equipment and the recipes that are fine even if nothing is cleaned, as a batch has to be.
-  safe_equipment: Set<Text>,
-  safe_recipes: Set<Text>,
+  // The worst that each piece of equipment carries, if it isn't fine. Equipment leads to much of
+  // the kitchen, so it's searched just once, and not for each obstacle.
+  carried: Map<Text, Threat>,
 
-  suitable: Set<Text>,  // The recipes that are fine as they're usually served, after the cleaning.
+  safe_recipes: Set<Text>,  // Those that are fine even if nothing is cleaned, as a batch has to be.
+  suitable: Set<Text>,      // Those that are fine as they're usually served, after the cleaning.
 
   // The other recipes that changes would make fine, each with a part that's never left out.
   alterable: Map<Text, Text>,
 }
-  claim every name: Text {
-    @safe_equipment.has(name)
-      == (@menu.kitchen.equipment.has(name) and is_safe(@menu.kitchen, @diets, :equipment(name)))
+  claim every name in @menu.kitchen.equipment {
+    @carried.has(name) != is_safe(@menu.kitchen, @diets, :equipment(name))
+  }
+  claim every name, threat in @carried {
+    is_worst(@menu.kitchen, @diets, Step.equipment(name), threat)
   }
   claim every food: Food {
     if @safe_recipes.has(food.name) { is_safe(@menu.kitchen, @diets, :part(food)) }
@@ -220,7 +225,7 @@ pub fn Adviser.new(menu: Menu, needs: Needs, clean: [Text] = []) -> Adviser {
     menu,
     diets,
     cleaned: kitchen.equipment_among(clean),
-    safe_equipment: Set.of(kitchen.equipment.filter(name => is_harmless(kitchen, diets, name))),
+    carried: threats_by_equipment(kitchen, diets),
     safe_recipes: Set(),
     suitable: Set(),
     alterable: Map(),
@@ -280,10 +285,20 @@ fn breaks_any(kitchen: Kitchen, step: Step, diets: [Diet]) -> Bool {
   diets.any(diet => breaks(kitchen, step, diet))
 }
 
-fn is_harmless(kitchen: Kitchen, diets: [Diet], equipment: Str) -> Bool {
-  claim result == is_safe(kitchen, diets, :equipment(equipment))
+fn threats_by_equipment(kitchen: Kitchen, diets: [Diet]) -> Map<Text, Threat> {
+  claim every name in kitchen.equipment {
+    result.has(name) != is_safe(kitchen, diets, :equipment(name))
+  }
 
-  not follow(kitchen, :equipment(equipment)).steps.any(step => breaks_any(kitchen, step, diets))
+  claim every name, threat in result { is_worst(kitchen, diets, Step.equipment(name), threat) }
+
+  var carried = Map<Text, Threat>()
+  for name in kitchen.equipment {
+    trail = follow(kitchen, Step.equipment(name))
+    if worst_threat(trail, diets) is some(threat) { carried[name] = threat }
+  }
+
+  carried
 }
 
 // The recipe's parts and substitutes have to be judged first.
@@ -336,7 +351,7 @@ fn Adviser.recipe(self, name: Str) -> read Recipe {
 
 // Whether a recipe that's made to order can go in this equipment.
 fn Adviser.can_use(self, equipment: Str) -> Bool {
-  @safe_equipment.has(equipment) or @cleaned.has(equipment)
+  not @carried.has(equipment) or @cleaned.has(equipment)
 }
 
 fn Adviser.needs_no_cleaning(self, recipe: Recipe) -> Bool {
@@ -345,7 +360,7 @@ fn Adviser.needs_no_cleaning(self, recipe: Recipe) -> Bool {
       and every part in recipe.parts { is_safe(@menu.kitchen, @diets, served(part)) }
   }
 
-  recipe.equipment.all(each => @safe_equipment.has(each))
+  recipe.equipment.all(each => not @carried.has(each))
     and recipe.parts.all(part => @is_fine(Food { name: part }, @safe_recipes))
 }
 
@@ -472,7 +487,7 @@ pub fn Adviser.advise(self, dish: Str) -> Advice {
 
   claim if succeeds and result.verdict is :unsuitable(obstacles) {
     every obstacle in obstacles {
-      is_worst_left(@menu.kitchen, @diets, @cleaned, culprit(obstacle.reason), obstacle)
+      has_worst_risk(@menu.kitchen, @diets, culprit(obstacle.reason, @cleaned), obstacle)
     }
   }
 

@@ -25,6 +25,27 @@ pub OrderStep is Link {
   }
 }
 
+// A step of an order that's only followed as far as its equipment.
+pub data OwnStep { order: OrderStep }
+
+pub OwnStep is Link {
+  fn as_step(self) -> read Step { @order.step }
+
+  spec fn leads_to(self, kitchen: Kitchen, next: OwnStep) -> Bool {
+    @order.step is not :equipment(_) and @order.leads_to(kitchen, next.order)
+  }
+
+  fn nexts(self, kitchen: Kitchen) -> List<OwnStep> {
+    if @order.step is :equipment(_) { return [] }
+    @order.nexts(kitchen).map(order => OwnStep { order })
+  }
+}
+
+// Returns the equipment that the order goes in at this step, unless it has been cleaned.
+pub fn OrderStep.unclean_equipment(self) -> Str? {
+  if @step is :equipment(name) and not @cleaned.has(name) { name } else { none }
+}
+
 pub fn is_made_to_order(kitchen: Kitchen, step: Step) -> Bool {
   step is :part(food)
     and kitchen.recipes.get(food.name) is some(recipe)

@@ -103,7 +103,7 @@ spec fn Adviser.has_fine_parts(self, recipe: Recipe, fine_recipes: Set<Text>) ->
 
 // Returns the grade that the recipe would get if it were judged next.
 spec fn Adviser.earned(self, recipe: Recipe) -> Int {
-  if recipe.equipment.all(each => @safe_equipment.has(each))
+  if recipe.equipment.all(each => not @carried.has(each))
       and @has_fine_parts(recipe, @safe_recipes) {
     return 3
   }

@@ -1,11 +1,13 @@
 // Explains why no change would make a dish suitable.
 part of advice
 
-pub spec fn culprit(reason: Reason) -> Step {
-  match reason {
+pub spec fn culprit(reason: Reason, cleaned: List<Text>) -> OrderStep {
+  step: Step = match reason {
     :essential(name) | :in_batch(name) | :nothing_left(name) => :part(Food { name })
     :shared_equipment(name) => :equipment(name)
   }
+
+  OrderStep { step, cleaned }
 }
 
 pub spec fn is_forbidden(diets: [Diet], substance: Str, risk: Risk) -> Bool {
@@ -42,25 +44,10 @@ pub spec fn has_worst_risk<S: Link>(
     }
 }
 
-// The same, of what the cleaning leaves. It only bears on a recipe that's made to order.
-pub spec fn is_worst_left(
-  kitchen: Kitchen,
-  diets: [Diet],
-  cleaned: List<Text>,
-  start: Step,
-  obstacle: Obstacle,
-) -> Bool {
-  if cleaned.is_empty() or not is_made_to_order(kitchen, start) {
-    has_worst_risk(kitchen, diets, start, obstacle)
-  } else {
-    has_worst_risk(kitchen, diets, OrderStep { step: start, cleaned }, obstacle)
-  }
-}
-
 // Only goes down through parts that have no choices, since a change would deal with the others.
 fn Adviser.obstacles(self, dish: Str) -> List<Obstacle> {
   claim every obstacle in result {
-    is_worst_left(@menu.kitchen, @diets, @cleaned, culprit(obstacle.reason), obstacle)
+    has_worst_risk(@menu.kitchen, @diets, culprit(obstacle.reason, @cleaned), obstacle)
   }
 
   var found = List<Obstacle>(), seen = Set<Step>(), waiting = Deque<(List<Step>, Step)>()
@@ -106,34 +93,82 @@ fn Adviser.stuck_steps(self, step: Step) -> List<Step> {
   parts.map(served) + equipment.map(name => Step.equipment(name))
 }
 
-fn Adviser.obstacle_below(self, above: List<Step>, start: Step, reason: Reason) -> Obstacle {
-  claim result.reason == reason and is_worst_left(@menu.kitchen, @diets, @cleaned, start, result)
+// Only the order's own recipes are searched, since it's known what their equipment carries.
+fn Adviser.obstacle_below(self, above: List<Step>, step: Step, reason: Reason) -> Obstacle {
+  spec start = OrderStep { step, cleaned: @cleaned }
+  proved require step is not :contact(_)
+  claim result.reason == reason and has_worst_risk(@menu.kitchen, @diets, start, result)
 
-  // Plain steps are quicker to follow, where they lead to the same things.
-  if @cleaned.is_empty() or not is_made_to_order(@menu.kitchen, start) {
-    return worst_obstacle(follow(@menu.kitchen, start), @diets, above, reason)
-  }
+  trail = follow(@menu.kitchen, OwnStep { order: OrderStep { step, cleaned: @cleaned } })
 
-  order = OrderStep { step: start, cleaned: @cleaned }
-  worst_obstacle(follow(@menu.kitchen, order), @diets, above, reason)
+  // Any risk in an ingredient of its own is more serious than a contact.
+  worst = worst_threat(trail, @diets)
+    else @worst_contact(trail)
+    else panic("whatever is unsuitable leads to a step that breaks a diet")
+  proof own_or_carried_is_worst(self, trail, worst)
+  proof worst_threat_has_worst_risk(@menu.kitchen, @diets, start, worst)
+  Obstacle { substance: worst.substance, risk: worst.risk, path: above + worst.path, reason }
 }
 
-// Finishes a path with the most serious risk on the trail. Among contacts, a source comes before a
-// doubt that's nearer.
-fn worst_obstacle<S: Link>(
-  trail: Trail<S>,
-  diets: [Diet],
-  above: List<Step>,
-  reason: Reason,
-) -> Obstacle {
-  claim result.reason == reason and has_worst_risk(trail.kitchen, diets, trail.start, result)
+// The most serious risk that something brings the diner, with the path from there.
+data Threat { substance: Text, risk: Risk, is_source: Bool, path: List<Step> }
+
+// The most serious has the lowest rank. Among contacts, a source comes before a doubt.
+fn rank(risk: Risk, is_source: Bool) -> Int {
+  2 * Int(risk) + if is_source { 0 } else { 1 }
+}
+
+// Returns the nearest of the most serious, or none if nothing on the trail breaks a diet.
+fn worst_threat<S: Link>(trail: Trail<S>, diets: [Diet]) -> Threat? {
+  claim (result is none) == is_harmless(trail.kitchen, diets, trail.start)
+  claim if result is some(threat) { is_worst(trail.kitchen, diets, trail.start, threat) }
 
   breaches = find_breaches(trail, diets)
-  worst = breaches.min_by(breach => (Int(breach.risk), not breach.is_source))
-    else panic("whatever is unsuitable leads to a step that breaks a diet")
+  proof breaches_are_harm(trail, diets, breaches)
+  worst = try breaches.min_by(breach => rank(breach.risk, breach.is_source))
   proof first_breach_is_worst(trail, diets, breaches, worst)
-  path = above + trail.path_to(worst.position).map(each => copy each.as_step())
-  Obstacle { substance: worst.substance, risk: worst.risk, path, reason }
+  path = trail.path_to(worst.position).map(each => copy each.as_step())
+  Threat { substance: worst.substance, risk: worst.risk, is_source: worst.is_source, path }
+}
+
+// What one piece of equipment brings an order. `way` is the trail's positions that lead to it.
+data Contact { threat: Threat, way: List<Size> }
+
+// Returns the nearest of the most serious. If there are several, it goes by the recipes' order.
+fn Adviser.worst_contact(self, trail: Trail<OwnStep>) -> Threat? {
+  claim if result is some(threat) { is_worst_carried(trail, @carried, threat) }
+
+  var contacts = List<Contact>()
+  for position in 0..trail.steps.size {
+    invariant every contact in contacts { is_carried(trail, @carried, contact.threat) }
+    invariant every done in 0..position {
+      if carried_at(@carried, trail.steps.key_at(done)) is some(given) {
+        any contact in contacts { is_same_threat(contact.threat, given) }
+      }
+    }
+
+    if @contact_at(trail, position) is some(contact) { contacts.push(contact) }
+  }
+
+  contacts.min_by(each => {
+    (rank(each.threat.risk, each.threat.is_source), each.threat.path.size, each.way[..])
+  })?.threat
+}
+
+fn Adviser.contact_at(self, trail: Trail<OwnStep>, position: Size) -> Contact? {
+  require position < trail.steps.size
+  claim match carried_at(@carried, trail.steps.key_at(position)) {
+    none => result is none
+    some(given) => result is some(contact) and is_same_threat(contact.threat, given)
+  }
+
+  carried = try @carried.get(try trail.steps.key_at(position).order.unclean_equipment())
+  steps = trail.path_to(position)
+  path = steps[..steps.size - 1].map(each => each.order.step) + carried.path
+  Contact {
+    threat: Threat { ..carried, path },
+    way: steps.filter_map(each => trail.steps.position(each)),
+  }
 }
 
 // A risk that the diner can't take, at a position in a trail.

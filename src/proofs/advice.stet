@@ -90,46 +90,3 @@ proof fn more_changes_keep(
     }
   }
 }
-
-proof fn first_breach_is_worst<S: Link>(
-  trail: Trail<S>,
-  diets: [Diet],
-  breaches: [Breach],
-  first: Breach,
-) {
-  require every position in 0..trail.steps.size {
-    every diet in diets { is_found(trail, diet, position, breaches) }
-  }
-
-  require is_real(trail, diets, first),
-    every other in breaches {
-      Int(first.risk) < Int(other.risk)
-        or (first.risk == other.risk and (first.is_source or not other.is_source))
-    }
-
-  spec rank =
-    contact_rank(trail.kitchen, trail.steps.key_at(first.position).as_step(), first.substance)
-  claim every other: S {
-    every substance: Text {
-      if reaches(trail.kitchen, trail.start, other)
-          and risk_at(trail.kitchen, other.as_step(), substance) is some(risk)
-          and is_forbidden(diets, substance, risk) {
-        Int(first.risk) <= Int(risk)
-          and (not first.risk.is_contact
-            or rank <= contact_rank(trail.kitchen, other.as_step(), substance))
-      }
-    }
-  }
-
-  prove every position in 0..trail.steps.size {
-    every diet in diets {
-      every substance in diet.free_from {
-        step = trail.steps.key_at(position).as_step()
-        if risk_at(trail.kitchen, step, substance) is some(risk) and not is_tolerated(risk, diet) {
-          Int(first.risk) <= Int(risk)
-            and (not first.risk.is_contact or rank <= contact_rank(trail.kitchen, step, substance))
-        }
-      }
-    }
-  }
-}

@@ -34,7 +34,7 @@ proof fn next_grade(adviser: Adviser, position: Int, recipe: Recipe) {
   }
 
   prove every each in recipe.equipment {
-    adviser.safe_equipment.has(each) == is_safe(menu.kitchen, diets, :equipment(each))
+    adviser.carried.has(each) != is_safe(menu.kitchen, diets, :equipment(each))
   }
 }
 
