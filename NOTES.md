@@ -1,11 +1,7 @@
 # Notes
 
 ## Open questions about the spec
-- **Should `--clean` help a batch?** The ticket says that cleaned equipment stands in no part's way,
-  "at any depth". But a batch was cooked before the order came in, so that would break rule 5:
-  onions that were fried this morning beside the cod would be offered as gluten-free. So cleaning
-  does nothing for a batch, or for anything inside one. If a kitchen would cook it afresh, it can
-  list a recipe that's made to order as its substitute.
+None.
 
 ## Rules that must always hold
 1. An allergen in any nested ingredient always appears on the finished dish, listed once.
@@ -46,6 +42,8 @@
   avoid is always avoided in traces too.
 - Contact passes on, from a fryer to a grill, by way of any recipe that uses both. Cleaning the
   fryer for an order doesn't take back what the grill already has from it.
+- Cleaning does nothing for a batch, or for anything inside one. A kitchen that would cook it afresh
+  can list a recipe that's made to order as its substitute.
 - An obstacle's path goes through cleaned equipment only by way of a batch, or of other equipment
   that isn't cleaned.
 - A warning's risk is the most serious that applies. In order, they're `contains`, `undeclared`,
