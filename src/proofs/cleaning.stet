@@ -155,8 +155,8 @@ proof fn path_is_own_or_carried(
         reaches_next(kitchen, gate.order.step, last.order.step, path[i].step)
       }
     } else if last.order.step is :equipment(_) {
+      // The path leaves the order's own steps here, so this equipment is the gate.
       reaches_itself(kitchen, last.order.step)
-      reaches_next(kitchen, last.order.step, last.order.step, path[i].step)
       prove is_carried_to(kitchen, start, last, path[i].step)
     } else {
       reaches_next(kitchen, first, last, OwnStep { order: path[i] })

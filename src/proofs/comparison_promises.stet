@@ -65,8 +65,6 @@ proof fn move_is_right(
       and move.to?.risk == to
       and is_direction(from, to, move.direction)
   }
-
-  prove if from != to { is_direction(from, to, comparison.direction(from, to)) }
 }
 
 proof fn outcome_needs_a_change(menu: Menu, scope: Scope, dish: Text, outcome: Outcome) {

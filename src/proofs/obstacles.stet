@@ -52,9 +52,6 @@ proof fn breaches_are_harm<S: Link>(trail: Trail<S>, diets: [Diet], breaches: [B
 
   if breaches.first() is some(breach) {
     prove reaches(trail.kitchen, trail.start, trail.steps.key_at(breach.position))
-    prove any diet in diets {
-      breaks(trail.kitchen, trail.steps.key_at(breach.position).as_step(), diet)
-    }
   } else {
     prove every position in 0..trail.steps.size {
       every diet in diets {
