@@ -272,8 +272,8 @@ any, "suitable as served" is an offer too.
 - No kitchen is accepted that has an empty recipe, or that refers to a dish, a part, a substitute, a
   substance or a piece of equipment that it lacks.
 - No kitchen is accepted in which two pieces of equipment, or two substances, have the same
-  `unicode.name_key`. That this ignores just case, spaces at either end and how an accent was typed
-  is only tested.
+  `unicode.name_key`. It's only tested that this catches a difference of case or of spaces at either
+  end, and that other names are accepted.
 - No kitchen is accepted in which a batch has a substitute for one of its parts.
 - Every declaration belongs to its ingredient's supplier, an alternate or a former supplier. A
   supplier is never of two of those kinds.
@@ -296,7 +296,8 @@ offers are compared both with cleaning and without.
   one omission, where leaving out every part would empty a recipe (see NOTES.md).
 - That an unsuitable dish lists exactly the obstacles that are in the way, each by a real path, and
   can be served once they're all dealt with.
-- That an obstacle's contact is the nearest of its kind.
+- That an obstacle's contact is the nearest of its kind. Which of several equally near ones is shown
+  is compared with a search of the whole kitchen.
 - That a warning has no causes but those it should.
 - That a comparison lists a dish only once.
 
