@@ -29,7 +29,8 @@ None.
     that's suitable with changes stays suitable.
 14. Nothing is taken to have been cleaned unless `advise` or `compare` is told so, and labels and
     risks never count on it.
-15. A former supplier's declaration never comes back into use without `compare` saying so.
+15. As long as an ingredient keeps its name, a former supplier's declaration for it never comes back
+    into use without `compare` saying so.
 16. No two pieces of equipment, and no two substances, have names that differ only in case or in
     spaces at either end.
 
@@ -71,7 +72,10 @@ None.
   dish is emptied only if it's optional itself, and then it's left out whole.
 - An unsuitable dish lists each batch, piece of equipment, essential ingredient or emptied recipe in
   the way once, with the most serious risk that it brings. What a change would deal with isn't
-  listed.
+  listed as an obstacle.
+- The path under "nothing would be left" leads to the most serious risk in that recipe as it's
+  usually served. That may be a part which could be left out, while what's really in the way, such
+  as a shared fryer further down, isn't shown.
 - An obstacle's contact is chosen in the same order as a warning's, among the substances that the
   diner can't have in traces. It may be one of the dish's own ingredients, since other orders leave
   that in the equipment even if this one goes without.
