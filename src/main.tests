@@ -187,13 +187,15 @@ test "advise refuses needs that are missing or unknown" with scenarios {
   })
 }
 
-// Asks for advice on this kitchen, and expects an answer.
-fn advised(kitchen: Kitchen, flags: Str) -> Text {
+// Runs a command on this kitchen, and expects an answer.
+fn answer(command: Str, kitchen: Kitchen, flags: Str = "") -> Text {
   write_file("kitchen.json", json.encode(kitchen))
-  result = run_command("advise kitchen.json {flags}")
+  result = run_command("{command} kitchen.json {flags}".trim())
   expect result.exit_code == 0 and result.stderr == ""
   result.stdout
 }
+
+fn advised(kitchen: Kitchen, flags: Str) -> Text { answer("advise", kitchen, flags) }
 
 test "a clean fryer is out of the way" with scenarios {
   with_tool(() => {
@@ -714,6 +716,169 @@ test "the command prints the library's comparison" (seed: u64) with scenarios {
     write_file("new.json", json.encode(after))
     expect json.decode<Comparison>(run_command("compare old.json new.json --json").stdout) == found
     expect run_command("compare old.json new.json").stdout == report.comparison_text(after, found)
+  })
+}
+
+test "if nothing would be left, the path may end at what could be left out" with scenarios {
+  var kitchen = harbor()
+  kitchen.dishes.push("sharing plate")
+  kitchen.recipes["loaded fries"] = Recipe {
+    made: :to_order,
+    parts: ["fries", "croutons"],
+    optional: ["croutons"],
+  }
+
+  parts: List<Text> = ["loaded fries", "fried cod"]
+  kitchen.recipes["sharing plate"] = Recipe { made: :to_order, parts, optional: parts }
+  with_tool(() => {
+    expect advised(kitchen, "--avoid gluten --dish 'sharing plate'") == """
+      sharing plate: not suitable
+        nothing would be left of sharing plate
+          contains gluten: sharing plate > loaded fries > croutons (Millers)
+
+      """
+    expect advised(kitchen, "--avoid gluten --dish 'sharing plate' --clean fryer") == """
+      clean first: fryer
+      sharing plate: suitable with changes
+        loaded fries in sharing plate: use loaded fries with its changes
+        fried cod in sharing plate: leave it out
+        croutons in loaded fries: leave it out
+
+      """
+  })
+}
+
+test "of two contacts that are as near, the recipe's first equipment is shown" with scenarios {
+  (equipment, path) = each(
+    (["wok", "grill"], "fries > [wok] > toastie > croutons (Millers)"),
+    (["grill", "wok"], "fries > [grill] > skewer > flour (Metro)"),
+  )
+  var kitchen = harbor()
+  kitchen.equipment.push("wok")
+  kitchen.recipes["skewer"] = Recipe { made: :to_order, parts: ["flour"], equipment: ["grill"] }
+  kitchen.recipes["toastie"] = Recipe { made: :to_order, parts: ["croutons"], equipment: ["wok"] }
+  kitchen.recipes["fries"].made = :in_batch
+  kitchen.recipes["fries"].equipment = equipment.map(name => Text(name))
+  with_tool(() => {
+    expect advised(kitchen, "--avoid gluten --dish fries") == """
+      fries: not suitable
+        fries is already mixed in a batch
+          possible contact with gluten: {path}
+
+      """
+    expect answer("labels", kitchen, "--dish fries")
+      .contains("  possible contact with gluten\n    {path}\n")
+  })
+}
+
+test "a menu may be empty" with scenarios {
+  kitchen = Kitchen { ..harbor(), dishes: [] }
+  with_tool(() => {
+    expect answer("check", kitchen) == "ok: 0 dishes\n"
+    expect answer("labels", kitchen) == ""
+    expect answer("labels", kitchen, "--json") == "[]\n"
+    expect advised(kitchen, "--avoid gluten --clean fryer") == "clean first: fryer\n"
+  })
+}
+
+test "a dish can gain a label because a substance is no longer tracked" with scenarios {
+  var before = harbor()
+  before.dishes.push("patty")
+  var after = copy before
+  after.dietary = []
+  after.asked.retain(name => name != "meat")
+  after.labels["vegan"].free_from.retain(name => name != "meat")
+  after.ingredients["beef"].declarations["Hill Farm"].contains = []
+  with_tool(() => {
+    expect compared_with(before, after, "--dish patty") == """
+      no longer tracked: meat
+      redefined: vegan
+      patty
+        gained: vegan
+      1 dish changed
+
+      """
+  })
+}
+
+test "a substitute further down in a batch only counts toward its equipment" with scenarios {
+  var kitchen = harbor()
+  kitchen.ingredients["walnut oil"] = bought_from("Metro", ["tree nuts"])
+  kitchen.recipes["oil blend"] = Recipe { made: :to_order, parts: ["oil"] }
+  kitchen.recipes["oil blend"].substitutes["oil"] = ["walnut oil"]
+  kitchen.recipes["mayonnaise"].parts = ["egg", "oil blend"]
+  var grilled = copy kitchen
+  grilled.recipes["mayonnaise"].equipment = ["grill"]
+  with_tool(() => {
+    expect compared(kitchen) == "0 dishes changed\n"
+    expect compared(grilled) == """
+      burger
+        lost: nut-free
+        worse for tree nuts: none -> contact
+          burger > patty > [grill] > mayonnaise > oil blend > walnut oil (Metro)
+        offer changed for egg
+          burger: not suitable
+            the grill is shared with other orders
+              possible contact with egg: burger > patty > [grill] > mayonnaise > egg (Hill Farm)
+      1 dish changed
+
+      """
+  })
+}
+
+test "reordering a recipe's parts can change which of them has to stay" with scenarios {
+  parts: List<Text> = ["croutons", "fries"]
+  var before = harbor()
+  before.dishes.push("sides")
+  before.recipes["sides"] = Recipe { made: :to_order, parts, optional: parts }
+  before.recipes["sides"].substitutes["croutons"] = ["rice"]
+  before.recipes["sides"].substitutes["fries"] = ["lettuce"]
+  var after = copy before
+  after.recipes["sides"].parts.reverse()
+  with_tool(() => {
+    expect compared_with(before, after) == """
+      sides
+        offer changed for gluten, label gluten-free
+          sides: suitable with changes
+            fries in sides: use lettuce (Greens)
+            croutons in sides: use rice (Metro), or leave it out
+      1 dish changed
+
+      """
+  })
+}
+
+test "lost labels follow the old file's order, and gained ones the new file's" with scenarios {
+  var kitchen = harbor()
+  kitchen.labels = Map.of_pairs(kitchen.labels.map((name, diet) => (name, diet)).reversed())
+  kitchen.ingredients["lettuce"] = bought_from("Greens", ["milk", "tree nuts"])
+  with_tool(() => {
+    expect compared(kitchen, "--dish salad") == """
+      salad
+        lost: nut-free, vegan
+        worse for milk, tree nuts: none -> contains
+          salad > lettuce (Greens)
+      1 dish changed
+
+      """
+    expect compared_with(kitchen, harbor(), "--dish salad") == """
+      salad
+        gained: nut-free, vegan
+        better for milk, tree nuts: contains -> none
+      1 dish changed
+
+      """
+  })
+}
+
+test "a product is only back in use if its ingredient keeps its name" with scenarios {
+  (name, line) =
+    each(("kale", "back in use: kale (Greens)"), ("curly kale", "new but unused: curly kale"))
+  var before = harbor(), after = harbor()
+  before.ingredients["kale"] = Ingredient { supplier: "Leaf", former: ["Greens"] }
+  after.ingredients[name] = bought_from("Greens", [])
+  with_tool(() => {
+    expect compared_with(before, after) == "{line}\n0 dishes changed\n"
   })
 }
 
