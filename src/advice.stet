@@ -7,9 +7,10 @@ part grades, obstacles, proofs/advice, proofs/grades, proofs/obstacles
 import json { Json }
 import ./cleaning { OrderStep, OwnStep, is_carried_to, order_reaches_as_much }
 import ./cleaning { order_reaches_no_more, own_step_is_reached, step_is_own_or_carried }
+import ./findings { Finding, Rank, find_risks, first_to_show, is_found, is_real, rank }
 import ./kitchen { Diet, Food, Kitchen, Recipe }
 import ./menu { Menu, UnknownName }
-import ./risk { Risk, breaks, contact_rank, is_source, is_tolerated, meets, risk_at }
+import ./risk { Risk, breaks, contact_rank, is_tolerated, meets, risk_at }
 import ./trail { Link, Step, Trail, follow, leads_to, reaches, served }
 import ./trail { reaches_onward, reaches_through_next }
 

@@ -1,5 +1,6 @@
 import random
 import ./random_kitchens { random_cleaning, random_crowded_kitchen, random_kitchen, random_needs }
+import ./risk { is_source }
 import ./samples { harbor, harbor_with }
 
 fn verdict(kitchen: Kitchen, dish: Str, needs: Needs, clean: [Text] = []) -> Verdict {

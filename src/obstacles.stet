@@ -111,12 +111,7 @@ fn Adviser.obstacle_below(self, above: List<Step>, step: Step, reason: Reason) -
 }
 
 // The most serious risk that something brings the diner, with the path from there.
-data Threat { substance: Text, risk: Risk, is_source: Bool, path: List<Step> }
-
-// The most serious has the lowest rank. Among contacts, a source comes before a doubt.
-fn rank(risk: Risk, is_source: Bool) -> Int {
-  2 * Int(risk) + if is_source { 0 } else { 1 }
-}
+data Threat { substance: Text, risk: Risk, rank: Rank, path: List<Step> }
 
 // Returns the nearest of the most serious, or none if nothing on the trail breaks a diet.
 fn worst_threat<S: Link>(trail: Trail<S>, diets: [Diet]) -> Threat? {
@@ -125,10 +120,10 @@ fn worst_threat<S: Link>(trail: Trail<S>, diets: [Diet]) -> Threat? {
 
   breaches = find_breaches(trail, diets)
   proof breaches_are_harm(trail, diets, breaches)
-  worst = try breaches.min_by(breach => rank(breach.risk, breach.is_source))
+  worst = try first_to_show(breaches)
   proof first_breach_is_worst(trail, diets, breaches, worst)
   path = trail.path_to(worst.position).map(each => copy each.as_step())
-  Threat { substance: worst.substance, risk: worst.risk, is_source: worst.is_source, path }
+  Threat { substance: worst.substance, risk: worst.risk, rank: worst.rank, path }
 }
 
 // What one piece of equipment brings an order. `way` is the trail's positions that lead to it.
@@ -150,9 +145,7 @@ fn Adviser.worst_contact(self, trail: Trail<OwnStep>) -> Threat? {
     if @contact_at(trail, position) is some(contact) { contacts.push(contact) }
   }
 
-  contacts.min_by(each => {
-    (rank(each.threat.risk, each.threat.is_source), each.threat.path.size, each.way[..])
-  })?.threat
+  contacts.min_by(each => { (each.threat.rank, each.threat.path.size, each.way[..]) })?.threat
 }
 
 fn Adviser.contact_at(self, trail: Trail<OwnStep>, position: Size) -> Contact? {
@@ -171,60 +164,42 @@ fn Adviser.contact_at(self, trail: Trail<OwnStep>, position: Size) -> Contact? {
   }
 }
 
-// A risk that the diner can't take, at a position in a trail.
-data Breach { substance: Text, risk: Risk, is_source: Bool, position: Size }
-
-spec fn is_real<S: Link>(trail: Trail<S>, diets: [Diet], breach: Breach) -> Bool {
-  breach.position < trail.steps.size
-    and risk_at(trail.kitchen, trail.steps.key_at(breach.position).as_step(), breach.substance)
-      == breach.risk
-    and is_source(trail.kitchen, trail.steps.key_at(breach.position).as_step(), breach.substance)
-      == breach.is_source
-    and is_forbidden(diets, breach.substance, breach.risk)
+// Whether these are just the risks on the trail that the diner can't take.
+spec fn are_breaches<S: Link>(trail: Trail<S>, diets: [Diet], findings: [Finding]) -> Bool {
+  every finding in findings {
+    is_real(trail, finding) and is_forbidden(diets, finding.substance, finding.risk)
+  }
+    and every position in 0..trail.steps.size {
+      every diet in diets { has_breaches_at(trail, diet, position, findings) }
+    }
 }
 
-spec fn is_found<S: Link>(trail: Trail<S>, diet: Diet, position: Int, breaches: [Breach]) -> Bool {
+spec fn has_breaches_at<S: Link>(
+  trail: Trail<S>,
+  diet: Diet,
+  position: Int,
+  findings: [Finding],
+) -> Bool {
   step = trail.steps.key_at(position).as_step()
   every substance in diet.free_from {
     if risk_at(trail.kitchen, step, substance) is some(risk) and not is_tolerated(risk, diet) {
-      any breach in breaches {
-        breach.risk == risk and breach.is_source == is_source(trail.kitchen, step, substance)
-      }
+      is_found(trail, substance, position, findings)
     }
   }
 }
 
-fn find_breaches<S: Link>(trail: Trail<S>, diets: [Diet]) -> List<Breach> {
-  claim every breach in result { is_real(trail, diets, breach) }
-  claim every position in 0..trail.steps.size {
-    every diet in diets { is_found(trail, diet, position, result) }
-  }
+fn find_breaches<S: Link>(trail: Trail<S>, diets: [Diet]) -> List<Finding> {
+  from diets
 
-  var breaches = List<Breach>()
-  for position in 0..trail.steps.size {
-    breaches.extend(diets.flat_map(diet => breaches_at(trail, diet, position)))
-  }
+  claim are_breaches(trail, diets, result)
 
-  breaches
-}
-
-fn breaches_at<S: Link>(trail: Trail<S>, diet: Diet, position: Size) -> List<Breach> {
-  require position < trail.steps.size
-  claim is_found(trail, diet, position, result)
-  claim every breach in result { is_real(trail, [diet], breach) }
-
-  step = trail.steps.key_at(position).as_step()
-  var breaches = List<Breach>()
-  for substance in diet.free_from {
-    risk = risk_at(trail.kitchen, step, substance) else continue
-    if is_tolerated(risk, diet) { continue }
-
-    breaches.push(Breach {
-      substance,
-      risk,
-      is_source: is_source(trail.kitchen, step, substance),
-      position,
-    })
+  var breaches = List<Finding>()
+  for diet in diets {
+    for substance in diet.free_from {
+      breaches.extend(
+        find_risks(trail, substance).filter(each => not is_tolerated(each.risk, diet))
+      )
+    }
   }
 
   breaches

@@ -2,9 +2,10 @@
 part proofs/profile
 
 import json { Json }
+import ./findings { Finding, find_risks, first_to_show, is_found, is_no_later, is_real }
 import ./kitchen { Food, Kitchen }
 import ./menu { Menu }
-import ./risk { Risk, breaks, contact_rank, is_source, meets, risk_at }
+import ./risk { Risk, breaks, contact_rank, meets, risk_at }
 import ./trail { Step, Trail, follow, has_no_shorter_path, is_path, reaches, served }
 
 pub data Profile {
@@ -25,9 +26,6 @@ pub data Warning { risk: Risk, causes: List<Cause> }
 
 // The path leads from the dish to an ingredient.
 pub data Cause { risk: Risk, path: List<Step> }
-
-// A cause whose path hasn't been written out, since most contacts are never shown.
-data Finding { risk: Risk, is_source: Bool, position: Size }
 
 // Whether there's a warning at least as serious as each risk of the substance.
 pub spec fn misses_nothing(
@@ -192,10 +190,10 @@ fn warning_about(trail: Trail, substance: Str) -> Warning? {
   claim misses_nothing(trail.kitchen, trail.start, substance, result)
   claim if result is some(given) { is_explained(trail.kitchen, trail.start, substance, given) }
 
-  findings = find_risks(trail, substance)
+  findings = find_news(trail, substance)
   proof no_risk_is_missed(trail, substance, findings)
   proof foreign_contacts_are_found(trail, substance, findings)
-  worst = try findings.min_by(seriousness)
+  worst = try first_to_show(findings)
   shown = worth_showing(findings, worst.risk)
   causes = shown.map(finding => Cause { risk: finding.risk, path: trail.path_to(finding.position) })
 
@@ -222,48 +220,31 @@ fn is_round_trip(trail: Trail, position: Size) -> Bool {
   trail.steps.key_at(position) is :contact(food) and trail.steps.has(:part(food))
 }
 
-spec fn is_real(trail: Trail, substance: Str, finding: Finding) -> Bool {
-  finding.position < trail.steps.size
-    and not is_round_trip(trail, finding.position)
-    and risk_at(trail.kitchen, trail.steps.key_at(finding.position), substance) == finding.risk
-    and is_source(trail.kitchen, trail.steps.key_at(finding.position), substance)
-      == finding.is_source
-}
-
-spec fn is_found(trail: Trail, substance: Str, position: Int, findings: [Finding]) -> Bool {
-  risk = risk_at(trail.kitchen, trail.steps.key_at(position), substance) else return true
-  is_round_trip(trail, position)
-    or findings.any(finding => finding.risk == risk and finding.position == position)
-}
-
-fn find_risks(trail: Trail, substance: Str) -> List<Finding> {
-  claim every finding in result { is_real(trail, substance, finding) }
-  claim every position in 0..trail.steps.size { is_found(trail, substance, position, result) }
-
-  var findings = List<Finding>()
-  for position in 0..trail.steps.size {
-    step = trail.steps.key_at(position)
-    risk = risk_at(trail.kitchen, step, substance) else continue
-    if is_round_trip(trail, position) { continue }
-
-    findings.push(Finding { risk, is_source: is_source(trail.kitchen, step, substance), position })
+// Whether these are just the risks of the substance that aren't round trips.
+spec fn are_news(trail: Trail, substance: Str, findings: [Finding]) -> Bool {
+  every finding in findings {
+    finding.substance == substance
+      and is_real(trail, finding)
+      and not is_round_trip(trail, finding.position)
   }
+    and every position in 0..trail.steps.size {
+      is_round_trip(trail, position) or is_found(trail, substance, position, findings)
+    }
+}
 
+fn find_news(trail: Trail, substance: Str) -> List<Finding> {
+  from substance
+
+  claim are_news(trail, substance, result)
+
+  var findings = find_risks(trail, substance)
+  findings.retain(finding => not is_round_trip(trail, finding.position))
   findings
 }
 
-// The most serious has the lowest number.
-fn seriousness(finding: Finding) -> Int { Int(finding.risk) }
-
 spec fn is_first_contact(findings: [Finding], first: Finding) -> Bool {
   every other in findings {
-    if other.risk.is_contact {
-      Int(first.risk) < Int(other.risk)
-        or (first.risk == other.risk and first.is_source and not other.is_source)
-        or (first.risk == other.risk
-          and first.is_source == other.is_source
-          and first.position <= other.position)
-    }
+    if other.risk.is_contact { is_no_later(first, other) }
   }
 }
 
@@ -292,12 +273,9 @@ fn worth_showing(findings: [Finding], worst: Risk) -> List<Finding> {
 
   if worst is :contains { return findings.filter(finding => finding.risk is :contains) }
 
-  var shown = findings.filter(finding => not finding.risk.is_contact).sorted_by(seriousness)
+  var shown = findings.filter(finding => not finding.risk.is_contact).sorted_by(each => each.rank)
   contacts = findings.filter(finding => finding.risk.is_contact)
-  if contacts.min_by(each => (seriousness(each), not each.is_source, each.position))
-      is some(nearest) {
-    shown.push(nearest)
-  }
+  if first_to_show(contacts) is some(first) { shown.push(first) }
 
   shown
 }

@@ -5,15 +5,15 @@ part of advice
 spec fn ends_at(kitchen: Kitchen, diets: [Diet], threat: Threat, end: Step) -> Bool {
   threat.path.last() == end
     and risk_at(kitchen, end, threat.substance) == threat.risk
-    and is_source(kitchen, end, threat.substance) == threat.is_source
+    and rank(kitchen, end, threat.substance, threat.risk) == threat.rank
     and is_forbidden(diets, threat.substance, threat.risk)
 }
 
 // Whether nothing that this step brings the diner ranks before `least`.
-spec fn is_no_worse(kitchen: Kitchen, diets: [Diet], step: Step, least: Int) -> Bool {
+spec fn is_no_worse(kitchen: Kitchen, diets: [Diet], step: Step, least: Rank) -> Bool {
   every substance: Text {
     if risk_at(kitchen, step, substance) is some(risk) and is_forbidden(diets, substance, risk) {
-      least <= rank(risk, is_source(kitchen, step, substance))
+      least <= rank(kitchen, step, substance, risk)
     }
   }
 }
@@ -28,9 +28,7 @@ spec fn is_worst<S: Link>(kitchen: Kitchen, diets: [Diet], start: S, threat: Thr
   opaque
 
   is_brought(kitchen, diets, start, threat) and every other: S {
-    if reaches(kitchen, start, other) {
-      is_no_worse(kitchen, diets, other.as_step(), rank(threat.risk, threat.is_source))
-    }
+    if reaches(kitchen, start, other) { is_no_worse(kitchen, diets, other.as_step(), threat.rank) }
   }
 }
 
@@ -42,12 +40,8 @@ spec fn is_harmless<S: Link>(kitchen: Kitchen, diets: [Diet], start: S) -> Bool 
   }
 }
 
-proof fn breaches_are_harm<S: Link>(trail: Trail<S>, diets: [Diet], breaches: [Breach]) {
-  require every breach in breaches { is_real(trail, diets, breach) }
-  require every position in 0..trail.steps.size {
-    every diet in diets { is_found(trail, diet, position, breaches) }
-  }
-
+proof fn breaches_are_harm<S: Link>(trail: Trail<S>, diets: [Diet], breaches: [Finding]) {
+  require are_breaches(trail, diets, breaches)
   claim breaches.is_empty() == is_harmless(trail.kitchen, diets, trail.start)
 
   if breaches.first() is some(breach) {
@@ -64,16 +58,13 @@ proof fn breaches_are_harm<S: Link>(trail: Trail<S>, diets: [Diet], breaches: [B
 proof fn first_breach_is_worst<S: Link>(
   trail: Trail<S>,
   diets: [Diet],
-  breaches: [Breach],
-  first: Breach,
+  breaches: [Finding],
+  first: Finding,
 ) {
-  spec least = rank(first.risk, first.is_source)
+  spec least = first.rank
 
-  require every position in 0..trail.steps.size {
-    every diet in diets { is_found(trail, diet, position, breaches) }
-  }
-
-  require every other in breaches { least <= rank(other.risk, other.is_source) }
+  require are_breaches(trail, diets, breaches)
+  require every other in breaches { least <= other.rank }
 
   claim every other: S {
     if reaches(trail.kitchen, trail.start, other) {
@@ -95,7 +86,7 @@ spec fn carried_at(carried: Map<Text, Threat>, gate: OwnStep) -> Threat? {
 spec fn is_same_threat(a: Threat, b: Threat) -> Bool {
   a.substance == b.substance
     and a.risk == b.risk
-    and a.is_source == b.is_source
+    and a.rank == b.rank
     and (b.path.is_empty() or a.path.last() == b.path.last())
 }
 
@@ -112,9 +103,7 @@ spec fn is_worst_carried(
   threat: Threat,
 ) -> Bool {
   is_carried(trail, carried, threat) and every at in 0..trail.steps.size {
-    if carried_at(carried, trail.steps.key_at(at)) is some(other) {
-      rank(threat.risk, threat.is_source) <= rank(other.risk, other.is_source)
-    }
+    if carried_at(carried, trail.steps.key_at(at)) is some(other) { threat.rank <= other.rank }
   }
 }
 
@@ -153,9 +142,7 @@ proof fn own_threat_is_worst(kitchen: Kitchen, diets: [Diet], start: OrderStep, 
   // Whatever else gets into the order is only a contact.
   prove not threat.risk.is_contact
   prove every other: OrderStep {
-    if reaches(kitchen, start, other) {
-      is_no_worse(kitchen, diets, other.step, rank(threat.risk, threat.is_source))
-    }
+    if reaches(kitchen, start, other) { is_no_worse(kitchen, diets, other.step, threat.rank) }
   } by {
     step_is_own_or_carried(kitchen, start, other)
   }
@@ -212,7 +199,7 @@ proof fn nothing_is_worse_than_carried(adviser: Adviser, trail: Trail<OwnStep>, 
   spec kitchen = adviser.menu.kitchen
   spec diets = adviser.diets
   spec start = trail.start.order
-  spec least = rank(threat.risk, threat.is_source)
+  spec least = threat.rank
 
   require identical(trail.kitchen, kitchen), is_harmless(kitchen, diets, trail.start)
   require is_worst_carried(trail, adviser.carried, threat)
@@ -239,11 +226,11 @@ proof fn nothing_is_worse_than_carried(adviser: Adviser, trail: Trail<OwnStep>, 
   }
 }
 
-proof fn carried_step_is_no_worse(adviser: Adviser, name: Text, end: Step, least: Int) {
+proof fn carried_step_is_no_worse(adviser: Adviser, name: Text, end: Step, least: Rank) {
   spec kitchen = adviser.menu.kitchen
 
   require reaches(kitchen, Step.equipment(name), end)
-  require if adviser.carried.get(name) is some(worst) { least <= rank(worst.risk, worst.is_source) }
+  require if adviser.carried.get(name) is some(worst) { least <= worst.rank }
 
   claim is_no_worse(kitchen, adviser.diets, end, least)
 

@@ -8,9 +8,8 @@ proof fn first_contact_is_nearest(
   first: Finding,
   cause: Cause,
 ) {
-  require every position in 0..trail.steps.size { is_found(trail, substance, position, findings) }
-  require every finding in findings { is_real(trail, substance, finding) }
-  require is_first_contact(findings, first), is_real(trail, substance, first), first.risk.is_contact
+  require are_news(trail, substance, findings)
+  require is_first_contact(findings, first), findings.has(first), first.risk.is_contact
   require cause.path.last() == trail.steps.key_at(first.position)
   require every later in first.position..trail.steps.size {
     has_no_shorter_path(trail.kitchen, trail.start, trail.steps.key_at(later), cause.path.size)
@@ -37,7 +36,7 @@ proof fn shown_ingredients_are_named(
   shown: [Finding],
   warning: Warning,
 ) {
-  require every position in 0..trail.steps.size { is_found(trail, substance, position, findings) }
+  require are_news(trail, substance, findings)
   require every finding in findings {
     if is_always_named(finding.risk, warning.risk) { shown.has(finding) }
   }
@@ -60,7 +59,7 @@ proof fn shown_ingredients_are_named(
 
 // A round trip isn't among the findings, but its ingredient is, with a more serious risk.
 proof fn no_risk_is_missed(trail: Trail, substance: Str, findings: [Finding]) {
-  require every position in 0..trail.steps.size { is_found(trail, substance, position, findings) }
+  require are_news(trail, substance, findings)
   claim every step: Step {
     if reaches(trail.kitchen, trail.start, step)
         and risk_at(trail.kitchen, step, substance) is some(risk) {
@@ -79,7 +78,7 @@ proof fn no_risk_is_missed(trail: Trail, substance: Str, findings: [Finding]) {
 }
 
 proof fn foreign_contacts_are_found(trail: Trail, substance: Str, findings: [Finding]) {
-  require every position in 0..trail.steps.size { is_found(trail, substance, position, findings) }
+  require are_news(trail, substance, findings)
   claim every step: Step {
     if is_foreign(trail.kitchen, trail.start, step)
         and risk_at(trail.kitchen, step, substance) is not none {
