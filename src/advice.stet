@@ -52,7 +52,7 @@ pub type Adviser {
 
   // The worst that each piece of equipment carries, if it isn't fine. Equipment leads to much of
   // the kitchen, so it's searched just once, and not for each obstacle.
-  carried: Map<Text, Threat>,
+  carried: Map<Text, Obstacle>,
 
   safe_recipes: Set<Text>,  // Those that are fine even if nothing is cleaned, as a batch has to be.
   suitable: Set<Text>,      // Those that are fine as they're usually served, after the cleaning.
@@ -63,8 +63,8 @@ pub type Adviser {
   claim every name in @menu.kitchen.equipment {
     @carried.has(name) != is_safe(@menu.kitchen, @diets, :equipment(name))
   }
-  claim every name, threat in @carried {
-    is_worst(@menu.kitchen, @diets, Step.equipment(name), threat)
+  claim every name, obstacle in @carried {
+    is_worst(@menu.kitchen, @diets, Step.equipment(name), obstacle)
   }
   claim every food: Food {
     if @safe_recipes.has(food.name) { is_safe(@menu.kitchen, @diets, :part(food)) }
@@ -226,7 +226,7 @@ pub fn Adviser.new(menu: Menu, needs: Needs, clean: [Text] = []) -> Adviser {
     menu,
     diets,
     cleaned: kitchen.equipment_among(clean),
-    carried: threats_by_equipment(kitchen, diets),
+    carried: obstacles_by_equipment(kitchen, diets),
     safe_recipes: Set(),
     suitable: Set(),
     alterable: Map(),
@@ -284,22 +284,6 @@ pub fn diets_for(kitchen: Kitchen, needs: Needs) -> List<Diet> {
 
 fn breaks_any(kitchen: Kitchen, step: Step, diets: [Diet]) -> Bool {
   diets.any(diet => breaks(kitchen, step, diet))
-}
-
-fn threats_by_equipment(kitchen: Kitchen, diets: [Diet]) -> Map<Text, Threat> {
-  claim every name in kitchen.equipment {
-    result.has(name) != is_safe(kitchen, diets, :equipment(name))
-  }
-
-  claim every name, threat in result { is_worst(kitchen, diets, Step.equipment(name), threat) }
-
-  var carried = Map<Text, Threat>()
-  for name in kitchen.equipment {
-    trail = follow(kitchen, Step.equipment(name))
-    if worst_threat(trail, diets) is some(threat) { carried[name] = threat }
-  }
-
-  carried
 }
 
 // The recipe's parts and substitutes have to be judged first.

@@ -6,6 +6,7 @@ import ./trail { Link, Step, Trail }
 
 // A risk at a position in a trail. Its path isn't written out, since most are never shown.
 pub data Finding { substance: Str, risk: Risk, rank: Rank, position: Size }
+  where rank.0 == Int(risk)
 
 pub type Rank = (Int, Bool)
 

@@ -102,66 +102,95 @@ fn Adviser.obstacle_below(self, above: List<Step>, step: Step, reason: Reason) -
   trail = follow(@menu.kitchen, OwnStep { order: OrderStep { step, cleaned: @cleaned } })
 
   // Any risk in an ingredient of its own is more serious than a contact.
-  worst = worst_threat(trail, @diets)
-    else @worst_contact(trail)
+  worst = worst_obstacle(trail, @diets, reason)
+    else @worst_contact(trail, reason)
     else panic("whatever is unsuitable leads to a step that breaks a diet")
   proof own_or_carried_is_worst(self, trail, worst)
-  proof worst_threat_has_worst_risk(@menu.kitchen, @diets, start, worst)
-  Obstacle { substance: worst.substance, risk: worst.risk, path: above + worst.path, reason }
+  proof worst_has_worst_risk(@menu.kitchen, @diets, start, worst)
+  Obstacle { ..worst, path: above + worst.path }
 }
 
-// The most serious risk that something brings the diner, with the path from there.
-data Threat { substance: Text, risk: Risk, rank: Rank, path: List<Step> }
+// Returns the worst that each piece of equipment carries, with the path from that equipment.
+fn obstacles_by_equipment(kitchen: Kitchen, diets: [Diet]) -> Map<Text, Obstacle> {
+  claim every name in kitchen.equipment {
+    result.has(name) != is_safe(kitchen, diets, :equipment(name))
+  }
+
+  claim every name, obstacle in result { is_worst(kitchen, diets, Step.equipment(name), obstacle) }
+
+  var carried = Map<Text, Obstacle>()
+  for name in kitchen.equipment {
+    trail = follow(kitchen, Step.equipment(name))
+    if worst_obstacle(trail, diets, :shared_equipment(name)) is some(worst) {
+      carried[name] = worst
+    }
+  }
+
+  carried
+}
 
 // Returns the nearest of the most serious, or none if nothing on the trail breaks a diet.
-fn worst_threat<S: Link>(trail: Trail<S>, diets: [Diet]) -> Threat? {
+fn worst_obstacle<S: Link>(trail: Trail<S>, diets: [Diet], reason: Reason) -> Obstacle? {
   claim (result is none) == is_harmless(trail.kitchen, diets, trail.start)
-  claim if result is some(threat) { is_worst(trail.kitchen, diets, trail.start, threat) }
+  claim if result is some(obstacle) {
+    obstacle.reason == reason and is_worst(trail.kitchen, diets, trail.start, obstacle)
+  }
 
   breaches = find_breaches(trail, diets)
   proof breaches_are_harm(trail, diets, breaches)
   worst = try first_to_show(breaches)
   proof first_breach_is_worst(trail, diets, breaches, worst)
   path = trail.path_to(worst.position).map(each => copy each.as_step())
-  Threat { substance: worst.substance, risk: worst.risk, rank: worst.rank, path }
+  Obstacle { substance: worst.substance, risk: worst.risk, path, reason }
 }
 
-// What one piece of equipment brings an order. `way` is the trail's positions that lead to it.
-data Contact { threat: Threat, way: List<Size> }
-
-// Returns the nearest of the most serious. If there are several, it goes by the recipes' order.
-fn Adviser.worst_contact(self, trail: Trail<OwnStep>) -> Threat? {
-  claim if result is some(threat) { is_worst_carried(trail, @carried, threat) }
-
-  var contacts = List<Contact>()
-  for position in 0..trail.steps.size {
-    invariant every contact in contacts { is_carried(trail, @carried, contact.threat) }
-    invariant every done in 0..position {
-      if carried_at(@carried, trail.steps.key_at(done)) is some(given) {
-        any contact in contacts { is_same_threat(contact.threat, given) }
-      }
-    }
-
-    if @contact_at(trail, position) is some(contact) { contacts.push(contact) }
+// Returns the worst that any equipment on the trail carries, or none if it's all fine or cleaned.
+fn Adviser.worst_contact(self, trail: Trail<OwnStep>, reason: Reason) -> Obstacle? {
+  claim if result is some(obstacle) {
+    obstacle.reason == reason and is_worst_carried(trail, @carried, obstacle)
   }
 
-  contacts.min_by(each => { (each.threat.rank, each.threat.path.size, each.way[..]) })?.threat
+  gates = @gates(trail)
+  orders = gates.map(((at, each)) => (each.rank(trail.kitchen), search_order(trail, at, each)))
+  (gate, carried) = gates[try orders.find_min_by(order => order)]
+  own = trail.path_to(gate)
+  path = own[..own.size - 1].map(each => each.order.step) + carried.path
+  Obstacle { substance: carried.substance, risk: carried.risk, path, reason }
 }
 
-fn Adviser.contact_at(self, trail: Trail<OwnStep>, position: Size) -> Contact? {
-  require position < trail.steps.size
-  claim match carried_at(@carried, trail.steps.key_at(position)) {
-    none => result is none
-    some(given) => result is some(contact) and is_same_threat(contact.threat, given)
+// Returns each position where the order goes in equipment that's in the way, and what that carries.
+fn Adviser.gates(self, trail: Trail<OwnStep>) -> List<(Size, read Obstacle)> {
+  from self
+
+  claim every gate in result {
+    gate.0 < trail.steps.size and carried_at(@carried, trail.steps.key_at(gate.0)) == gate.1
   }
 
-  carried = try @carried.get(try trail.steps.key_at(position).order.unclean_equipment())
-  steps = trail.path_to(position)
-  path = steps[..steps.size - 1].map(each => each.order.step) + carried.path
-  Contact {
-    threat: Threat { ..carried, path },
-    way: steps.filter_map(each => trail.steps.position(each)),
+  claim every at in 0..trail.steps.size {
+    carried_at(@carried, trail.steps.key_at(at)) is none or any gate in result { gate.0 == at }
   }
+
+  var gates = List<(Size, read Obstacle)>()
+  for at in 0..trail.steps.size {
+    equipment = trail.steps.key_at(at).order.unclean_equipment() else continue
+    if @carried.get(equipment) is some(carried) { gates.push((at, carried)) }
+  }
+
+  gates
+}
+
+// Reproduces the order of one breadth-first search of the whole kitchen, which is how a warning
+// settles a tie too. That search comes to the nearer contact first. Of two that are as near, it's
+// the one that takes the earlier step where their paths part, which the trail's positions tell.
+fn search_order(trail: Trail<OwnStep>, gate: Size, carried: Obstacle) -> (Int, List<Int>) {
+  require gate < trail.steps.size
+
+  positions = trail.path_to(gate).filter_map(each => trail.steps.position(each))
+  (positions.size + carried.path.size, positions)
+}
+
+fn Obstacle.rank(self, kitchen: Kitchen) -> Rank {
+  rank(kitchen, @path[@path.size - 1], @substance, @risk)
 }
 
 // Whether these are just the risks on the trail that the diner can't take.

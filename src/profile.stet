@@ -237,9 +237,7 @@ fn find_news(trail: Trail, substance: Str) -> List<Finding> {
 
   claim are_news(trail, substance, result)
 
-  var findings = find_risks(trail, substance)
-  findings.retain(finding => not is_round_trip(trail, finding.position))
-  findings
+  find_risks(trail, substance).filter(finding => not is_round_trip(trail, finding.position))
 }
 
 spec fn is_first_contact(findings: [Finding], first: Finding) -> Bool {

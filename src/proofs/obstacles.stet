@@ -1,12 +1,11 @@
 // Why an order's own ingredients, and the worst that its equipment carries, are all that matter.
 part of advice
 
-// Whether the threat's path ends at this step, which has that risk, and the diner can't take it.
-spec fn ends_at(kitchen: Kitchen, diets: [Diet], threat: Threat, end: Step) -> Bool {
-  threat.path.last() == end
-    and risk_at(kitchen, end, threat.substance) == threat.risk
-    and rank(kitchen, end, threat.substance, threat.risk) == threat.rank
-    and is_forbidden(diets, threat.substance, threat.risk)
+// Whether the obstacle's path ends at this step, which has that risk, and the diner can't take it.
+spec fn ends_at(kitchen: Kitchen, diets: [Diet], obstacle: Obstacle, end: Step) -> Bool {
+  obstacle.path.last() == end
+    and risk_at(kitchen, end, obstacle.substance) == obstacle.risk
+    and is_forbidden(diets, obstacle.substance, obstacle.risk)
 }
 
 // Whether nothing that this step brings the diner ranks before `least`.
@@ -18,17 +17,19 @@ spec fn is_no_worse(kitchen: Kitchen, diets: [Diet], step: Step, least: Rank) ->
   }
 }
 
-spec fn is_brought<S: Link>(kitchen: Kitchen, diets: [Diet], start: S, threat: Threat) -> Bool {
+spec fn is_brought<S: Link>(kitchen: Kitchen, diets: [Diet], start: S, obstacle: Obstacle) -> Bool {
   any end: S {
-    reaches(kitchen, start, end) and ends_at(kitchen, diets, threat, end.as_step())
+    reaches(kitchen, start, end) and ends_at(kitchen, diets, obstacle, end.as_step())
   }
 }
 
-spec fn is_worst<S: Link>(kitchen: Kitchen, diets: [Diet], start: S, threat: Threat) -> Bool {
+spec fn is_worst<S: Link>(kitchen: Kitchen, diets: [Diet], start: S, obstacle: Obstacle) -> Bool {
   opaque
 
-  is_brought(kitchen, diets, start, threat) and every other: S {
-    if reaches(kitchen, start, other) { is_no_worse(kitchen, diets, other.as_step(), threat.rank) }
+  is_brought(kitchen, diets, start, obstacle) and every other: S {
+    if reaches(kitchen, start, other) {
+      is_no_worse(kitchen, diets, other.as_step(), obstacle.rank(kitchen))
+    }
   }
 }
 
@@ -77,59 +78,70 @@ proof fn first_breach_is_worst<S: Link>(
   }
 }
 
-spec fn carried_at(carried: Map<Text, Threat>, gate: OwnStep) -> Threat? {
+spec fn carried_at(carried: Map<Text, Obstacle>, gate: OwnStep) -> Obstacle? {
   :equipment(name) = gate.order.step else return none
   if gate.order.cleaned.has(name) { none } else { carried.get(name) }
 }
 
-// Whether they differ at most in the way to their last step.
-spec fn is_same_threat(a: Threat, b: Threat) -> Bool {
+// Whether they have the same risk from the same last step, whatever the way to it.
+spec fn has_same_cause(a: Obstacle, b: Obstacle) -> Bool {
   a.substance == b.substance
     and a.risk == b.risk
-    and a.rank == b.rank
     and (b.path.is_empty() or a.path.last() == b.path.last())
 }
 
-spec fn is_carried(trail: Trail<OwnStep>, carried: Map<Text, Threat>, threat: Threat) -> Bool {
+spec fn is_carried(
+  trail: Trail<OwnStep>,
+  carried: Map<Text, Obstacle>,
+  obstacle: Obstacle,
+) -> Bool {
   any at in 0..trail.steps.size {
-    carried_at(carried, trail.steps.key_at(at)) is some(given) and is_same_threat(threat, given)
+    carried_at(carried, trail.steps.key_at(at)) is some(given) and has_same_cause(obstacle, given)
   }
 }
 
-// Whether equipment on the trail carries this threat, and none carries one that ranks before it.
+// Whether equipment on the trail carries this obstacle, and none carries one that ranks before it.
 spec fn is_worst_carried(
   trail: Trail<OwnStep>,
-  carried: Map<Text, Threat>,
-  threat: Threat,
+  carried: Map<Text, Obstacle>,
+  obstacle: Obstacle,
 ) -> Bool {
-  is_carried(trail, carried, threat) and every at in 0..trail.steps.size {
-    if carried_at(carried, trail.steps.key_at(at)) is some(other) { threat.rank <= other.rank }
+  is_carried(trail, carried, obstacle) and every at in 0..trail.steps.size {
+    if carried_at(carried, trail.steps.key_at(at)) is some(other) {
+      obstacle.rank(trail.kitchen) <= other.rank(trail.kitchen)
+    }
   }
 }
 
-proof fn own_or_carried_is_worst(adviser: Adviser, trail: Trail<OwnStep>, threat: Threat) {
+proof fn own_or_carried_is_worst(adviser: Adviser, trail: Trail<OwnStep>, obstacle: Obstacle) {
   spec kitchen = adviser.menu.kitchen
   spec diets = adviser.diets
   spec start = trail.start.order
 
   require identical(trail.kitchen, kitchen), start.step is not :contact(_)
-  require is_worst(kitchen, diets, trail.start, threat)
+  require is_worst(kitchen, diets, trail.start, obstacle)
     or (is_harmless(kitchen, diets, trail.start)
-      and is_worst_carried(trail, adviser.carried, threat))
+      and is_worst_carried(trail, adviser.carried, obstacle))
 
-  claim is_worst(kitchen, diets, start, threat)
+  claim is_worst(kitchen, diets, start, obstacle)
 
-  if is_worst(kitchen, diets, trail.start, threat) {
-    own_threat_is_worst(kitchen, diets, start, threat)
+  if is_worst(kitchen, diets, trail.start, obstacle) {
+    own_obstacle_is_worst(kitchen, diets, start, obstacle)
   } else {
-    carried_threat_is_real(adviser, trail, threat)
-    nothing_is_worse_than_carried(adviser, trail, threat)
+    carried_obstacle_is_real(adviser, trail, obstacle)
+    nothing_is_worse_than_carried(adviser, trail, obstacle)
   }
 }
 
-proof fn own_threat_is_worst(kitchen: Kitchen, diets: [Diet], start: OrderStep, threat: Threat) {
-  require start.step is not :contact(_), is_worst(kitchen, diets, OwnStep { order: start }, threat)
-  claim is_worst(kitchen, diets, start, threat)
+proof fn own_obstacle_is_worst(
+  kitchen: Kitchen,
+  diets: [Diet],
+  start: OrderStep,
+  obstacle: Obstacle,
+) {
+  require start.step is not :contact(_),
+    is_worst(kitchen, diets, OwnStep { order: start }, obstacle)
+  claim is_worst(kitchen, diets, start, obstacle)
 
   prove every end: OwnStep {
     if reaches(kitchen, OwnStep { order: start }, end) {
@@ -140,54 +152,56 @@ proof fn own_threat_is_worst(kitchen: Kitchen, diets: [Diet], start: OrderStep, 
   }
 
   // Whatever else gets into the order is only a contact.
-  prove not threat.risk.is_contact
+  prove not obstacle.risk.is_contact
   prove every other: OrderStep {
-    if reaches(kitchen, start, other) { is_no_worse(kitchen, diets, other.step, threat.rank) }
+    if reaches(kitchen, start, other) {
+      is_no_worse(kitchen, diets, other.step, obstacle.rank(kitchen))
+    }
   } by {
     step_is_own_or_carried(kitchen, start, other)
   }
 }
 
-proof fn carried_threat_is_real(adviser: Adviser, trail: Trail<OwnStep>, threat: Threat) {
+proof fn carried_obstacle_is_real(adviser: Adviser, trail: Trail<OwnStep>, obstacle: Obstacle) {
   spec kitchen = adviser.menu.kitchen
   spec start = trail.start.order
 
   require identical(trail.kitchen, kitchen), start.step is not :contact(_)
-  require is_worst_carried(trail, adviser.carried, threat)
+  require is_worst_carried(trail, adviser.carried, obstacle)
 
-  claim is_brought(kitchen, adviser.diets, start, threat)
+  claim is_brought(kitchen, adviser.diets, start, obstacle)
 
   prove every at in 0..trail.steps.size {
     gate = trail.steps.key_at(at)
-    if carried_at(adviser.carried, gate) is some(given) and is_same_threat(threat, given) {
-      is_brought(kitchen, adviser.diets, start, threat)
+    if carried_at(adviser.carried, gate) is some(given) and has_same_cause(obstacle, given) {
+      is_brought(kitchen, adviser.diets, start, obstacle)
     }
   } by {
     spec own = trail.steps.key_at(at)
-    if carried_at(adviser.carried, own) is some(given) and is_same_threat(threat, given) {
+    if carried_at(adviser.carried, own) is some(given) and has_same_cause(obstacle, given) {
       own_step_is_reached(kitchen, start, own)
       prove is_worst(kitchen, adviser.diets, own.order.step, given)
-      threat_is_passed_on(kitchen, adviser.diets, start, own.order, given, threat)
+      obstacle_is_passed_on(kitchen, adviser.diets, start, own.order, given, obstacle)
     }
   }
 }
 
-proof fn threat_is_passed_on(
+proof fn obstacle_is_passed_on(
   kitchen: Kitchen,
   diets: [Diet],
   start: OrderStep,
   gate: OrderStep,
-  given: Threat,
-  threat: Threat,
+  given: Obstacle,
+  obstacle: Obstacle,
 ) {
   require reaches(kitchen, start, gate),
     gate.step is :equipment(name) and not gate.cleaned.has(name)
-  require is_worst(kitchen, diets, gate.step, given), is_same_threat(threat, given)
-  claim is_brought(kitchen, diets, start, threat)
+  require is_worst(kitchen, diets, gate.step, given), has_same_cause(obstacle, given)
+  claim is_brought(kitchen, diets, start, obstacle)
 
   prove every end: Step {
     if reaches(kitchen, gate.step, end) and ends_at(kitchen, diets, given, end) {
-      reaches(kitchen, start, OrderStep { step: end }) and ends_at(kitchen, diets, threat, end)
+      reaches(kitchen, start, OrderStep { step: end }) and ends_at(kitchen, diets, obstacle, end)
     }
   } by {
     order_reaches_as_much(kitchen, gate, end)
@@ -195,14 +209,18 @@ proof fn threat_is_passed_on(
   }
 }
 
-proof fn nothing_is_worse_than_carried(adviser: Adviser, trail: Trail<OwnStep>, threat: Threat) {
+proof fn nothing_is_worse_than_carried(
+  adviser: Adviser,
+  trail: Trail<OwnStep>,
+  obstacle: Obstacle,
+) {
   spec kitchen = adviser.menu.kitchen
   spec diets = adviser.diets
   spec start = trail.start.order
-  spec least = threat.rank
+  spec least = obstacle.rank(kitchen)
 
   require identical(trail.kitchen, kitchen), is_harmless(kitchen, diets, trail.start)
-  require is_worst_carried(trail, adviser.carried, threat)
+  require is_worst_carried(trail, adviser.carried, obstacle)
 
   claim every other: OrderStep {
     if reaches(kitchen, start, other) { is_no_worse(kitchen, diets, other.step, least) }
@@ -230,7 +248,7 @@ proof fn carried_step_is_no_worse(adviser: Adviser, name: Text, end: Step, least
   spec kitchen = adviser.menu.kitchen
 
   require reaches(kitchen, Step.equipment(name), end)
-  require if adviser.carried.get(name) is some(worst) { least <= worst.rank }
+  require if adviser.carried.get(name) is some(worst) { least <= worst.rank(kitchen) }
 
   claim is_no_worse(kitchen, adviser.diets, end, least)
 
@@ -240,18 +258,9 @@ proof fn carried_step_is_no_worse(adviser: Adviser, name: Text, end: Step, least
   }
 }
 
-proof fn worst_threat_has_worst_risk(
-  kitchen: Kitchen,
-  diets: [Diet],
-  start: OrderStep,
-  threat: Threat,
-) {
-  require is_worst(kitchen, diets, start, threat)
-  claim not threat.path.is_empty() and every obstacle: Obstacle {
-    if obstacle.substance == threat.substance
-        and obstacle.risk == threat.risk
-        and obstacle.path.last() == threat.path.last() {
-      has_worst_risk(kitchen, diets, start, obstacle)
-    }
+proof fn worst_has_worst_risk(kitchen: Kitchen, diets: [Diet], start: OrderStep, worst: Obstacle) {
+  require is_worst(kitchen, diets, start, worst)
+  claim not worst.path.is_empty() and every other: Obstacle {
+    if has_same_cause(other, worst) { has_worst_risk(kitchen, diets, start, other) }
   }
 }
