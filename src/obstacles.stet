@@ -1,49 +1,6 @@
 // Explains why no change would make a dish suitable.
 part of advice
 
-pub spec fn culprit(reason: Reason, cleaned: List<Text>) -> OrderStep {
-  step: Step = match reason {
-    :essential(name) | :in_batch(name) | :nothing_left(name) => :part(Food { name })
-    :shared_equipment(name) => :equipment(name)
-  }
-
-  OrderStep { step, cleaned }
-}
-
-pub spec fn is_forbidden(diets: [Diet], substance: Str, risk: Risk) -> Bool {
-  any diet in diets {
-    diet.free_from.has(substance) and not is_tolerated(risk, diet)
-  }
-}
-
-// Whether the obstacle's path ends at a risk that the diner can't take, and nothing that can get
-// into `start` brings them a more serious one, or is a contact that ranks before it.
-pub spec fn has_worst_risk<S: Link>(
-  kitchen: Kitchen,
-  diets: [Diet],
-  start: S,
-  obstacle: Obstacle,
-) -> Bool {
-  obstacle.path.last() is some(end)
-    and any reached: S {
-      reached.as_step() == end and reaches(kitchen, start, reached)
-    }
-    and risk_at(kitchen, end, obstacle.substance) == obstacle.risk
-    and is_forbidden(diets, obstacle.substance, obstacle.risk)
-    and every other: S {
-      every substance: Text {
-        if reaches(kitchen, start, other)
-            and risk_at(kitchen, other.as_step(), substance) is some(risk)
-            and is_forbidden(diets, substance, risk) {
-          Int(obstacle.risk) <= Int(risk)
-            and (not obstacle.risk.is_contact
-              or contact_rank(kitchen, end, obstacle.substance)
-                <= contact_rank(kitchen, other.as_step(), substance))
-        }
-      }
-    }
-}
-
 // Only goes down through parts that have no choices, since a change would deal with the others.
 fn Adviser.obstacles(self, dish: Str) -> List<Obstacle> {
   claim every obstacle in result {
