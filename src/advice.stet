@@ -56,8 +56,12 @@ pub type Adviser {
   // the kitchen, so it's searched just once, and not for each obstacle.
   carried: Map<Text, Obstacle>,
 
-  safe_recipes: Set<Text>,  // Those that are fine even if nothing is cleaned, as a batch has to be.
-  suitable: Set<Text>,      // Those that are fine as they're usually served, after the cleaning.
+  // The recipes that are fine as they're usually served, even if nothing is cleaned. Whatever goes
+  // into a batch has to be.
+  fine_without_cleaning: Set<Text>,
+
+  // Those, and the recipes that are fine as they're usually served once the cleaning is done.
+  fine_after_cleaning: Set<Text>,
 
   // The other recipes that changes would make fine, each with a part that's never left out.
   alterable: Map<Text, Text>,
@@ -69,10 +73,10 @@ pub type Adviser {
     is_worst(@menu.kitchen, @diets, Step.equipment(name), obstacle)
   }
   claim every food: Food {
-    if @safe_recipes.has(food.name) { is_safe(@menu.kitchen, @diets, :part(food)) }
+    if @fine_without_cleaning.has(food.name) { is_safe(@menu.kitchen, @diets, :part(food)) }
   }
   claim every food: Food {
-    if @suitable.has(food.name) {
+    if @fine_after_cleaning.has(food.name) {
       is_safe_to_order(@menu.kitchen, @diets, @cleaned, :part(food))
     }
   }
@@ -82,7 +86,7 @@ pub type Adviser {
       and recipe.parts.has(kept)
       and every part in recipe.parts {
         (recipe.optional.has(part) and part != kept)
-          or has_serving(@menu.kitchen, @diets, @suitable, @alterable, recipe, part)
+          or has_serving(@menu.kitchen, @diets, @fine_after_cleaning, @alterable, recipe, part)
       }
   }
 
@@ -113,8 +117,8 @@ pub fn Adviser.new(menu: Menu, needs: Needs, clean: [Text] = []) -> Adviser {
     diets,
     cleaned: kitchen.equipment_among(clean),
     carried: obstacles_by_equipment(kitchen, diets),
-    safe_recipes: Set(),
-    suitable: Set(),
+    fine_without_cleaning: Set(),
+    fine_after_cleaning: Set(),
     alterable: Map(),
   }
 
@@ -126,13 +130,14 @@ pub fn Adviser.advise(self, dish: Str) -> Advice {
   claim succeeds == @menu.kitchen.dishes.has(dish)
   claim if succeeds { result.dish == dish }
   claim if succeeds {
-    (result.verdict is :as_served) == @suitable.has(dish)
-      and (result.verdict is :unsuitable(_)) == not (@suitable.has(dish) or @alterable.has(dish))
+    (result.verdict is :as_served) == @fine_after_cleaning.has(dish)
+      and (result.verdict is :unsuitable(_))
+        == not (@fine_after_cleaning.has(dish) or @alterable.has(dish))
   }
 
   claim if succeeds {
-    @offer(dish) returns offer
-      and offer == if result.verdict is :unsuitable(_) { none } else { result.verdict }
+    @verdict_if_suitable(dish) returns verdict
+      and verdict == if result.verdict is :unsuitable(_) { none } else { result.verdict }
   }
 
   claim if succeeds and result.verdict is :as_served {
@@ -149,13 +154,13 @@ pub fn Adviser.advise(self, dish: Str) -> Advice {
     }
   }
 
-  Advice { dish, verdict: @offer(dish) else :unsuitable(@obstacles(dish)) }
+  Advice { dish, verdict: @verdict_if_suitable(dish) else :unsuitable(@obstacles(dish)) }
 }
 
 // Returns the verdict, or none if the dish is unsuitable. That's quicker than `advise`, since it
 // doesn't look for the obstacles.
-pub fn Adviser.offer(self, dish: Str) -> Verdict? {
+pub fn Adviser.verdict_if_suitable(self, dish: Str) -> Verdict? {
   @menu.check_dish(dish)
-  if @suitable.has(dish) { return :as_served }
+  if @fine_after_cleaning.has(dish) { return :as_served }
   if @alterable.has(dish) { :with_changes(@all_changes(dish)) } else { none }
 }

@@ -58,7 +58,7 @@ fn Adviser.changes_to(self, name: Str) -> List<Change> {
   recipe = @recipe(name)
   var changes = List<Change>()
   for part in recipe.parts {
-    if @suits(Food { name: part }) { continue }
+    if @is_fine_after_cleaning(Food { name: part }) { continue }
 
     var choices = @servings(recipe, part)
     if recipe.optional.has(part) and @alterable.get(name) != part { choices.push(:omit) }

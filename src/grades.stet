@@ -79,8 +79,8 @@ spec fn grade(menu: Menu, diets: [Diet], cleaned: List<Text>, food: Food, count:
 
 spec fn Adviser.agrees_with(self, food: Food, given: Int) -> Bool {
   kitchen = @menu.kitchen
-  is_suitable = is_judged_fine(kitchen, @diets, @suitable, food)
-  is_judged_fine(kitchen, @diets, @safe_recipes, food) == (given >= 3)
+  is_suitable = is_judged_fine(kitchen, @diets, @fine_after_cleaning, food)
+  is_judged_fine(kitchen, @diets, @fine_without_cleaning, food) == (given >= 3)
     and is_suitable == (given >= 2)
     and (is_suitable or @alterable.has(food.name)) == (given >= 1)
 }
@@ -92,7 +92,7 @@ spec fn Adviser.has_judged(self, count: Int) -> Bool {
 }
 
 spec fn Adviser.can_serve(self, recipe: Recipe, part: Str) -> Bool {
-  has_serving(@menu.kitchen, @diets, @suitable, @alterable, recipe, part)
+  has_serving(@menu.kitchen, @diets, @fine_after_cleaning, @alterable, recipe, part)
 }
 
 spec fn Adviser.has_fine_parts(self, recipe: Recipe, fine_recipes: Set<Text>) -> Bool {
@@ -104,12 +104,12 @@ spec fn Adviser.has_fine_parts(self, recipe: Recipe, fine_recipes: Set<Text>) ->
 // Returns the grade that the recipe would get if it were judged next.
 spec fn Adviser.earned(self, recipe: Recipe) -> Int {
   if recipe.equipment.all(each => not @carried.has(each))
-      and @has_fine_parts(recipe, @safe_recipes) {
+      and @has_fine_parts(recipe, @fine_without_cleaning) {
     return 3
   }
 
   if recipe.made is :in_batch or not recipe.equipment.all(each => @can_use(each)) { return 0 }
-  if @has_fine_parts(recipe, @suitable) { return 2 }
+  if @has_fine_parts(recipe, @fine_after_cleaning) { return 2 }
 
   is_alterable = every part in recipe.parts {
     recipe.optional.has(part) or @can_serve(recipe, part)

@@ -15,34 +15,14 @@ fn Adviser.judge(edit self, position: Size) {
   proof next_grade(self, position, recipe)
   if not recipe.equipment.all(each => @can_use(each)) { return }
 
-  if @needs_no_cleaning(recipe) {
-    prove every food: Food {
-      if food.name == name {
-        is_safe(@menu.kitchen, @diets, :part(food))
-          and is_safe_to_order(@menu.kitchen, @diets, @cleaned, :part(food))
-      }
-    } by {
-      prove every next: Step {
-        if leads_to(@menu.kitchen, :part(food), next) { is_safe(@menu.kitchen, @diets, next) }
-      }
-
-      safe_if_next_steps_are(@menu.kitchen, @diets, :part(food))
-      cleaning_does_no_harm(@menu.kitchen, @diets, @cleaned, :part(food))
-    }
-
-    @safe_recipes.add(name)
-    @suitable.add(name)
-  } else if recipe.made is :to_order and recipe.parts.all(part => @suits(Food { name: part })) {
-    prove every food: Food {
-      if food.name == name {
-        is_safe_to_order(@menu.kitchen, @diets, @cleaned, :part(food))
-      }
-    } by {
-      safe_to_order_if_parts_are(@menu.kitchen, @diets, @cleaned, food, recipe)
-    }
-
-    @suitable.add(name)
-  } else if @can_alter(recipe) and @part_to_keep(recipe) is some(part) {
+  if @can_make_without_cleaning(recipe) {
+    proof safe_if_parts_are(@menu.kitchen, @diets, @cleaned, name, recipe)
+    @fine_without_cleaning.add(name)
+    @fine_after_cleaning.add(name)
+  } else if @can_make_after_cleaning(recipe) {
+    proof safe_to_order_if_parts_are(@menu.kitchen, @diets, @cleaned, name, recipe)
+    @fine_after_cleaning.add(name)
+  } else if @can_make_with_changes(recipe) and @part_to_keep(recipe) is some(part) {
     prove @earned(recipe) == 1
     @alterable[name] = part
   }
@@ -57,42 +37,57 @@ fn Adviser.can_use(self, equipment: Str) -> Bool {
   not @carried.has(equipment) or @cleaned.has(equipment)
 }
 
-fn Adviser.needs_no_cleaning(self, recipe: Recipe) -> Bool {
+// The next three say how a recipe could be made for the diner, best first, if its equipment can be
+// used.
+fn Adviser.can_make_without_cleaning(self, recipe: Recipe) -> Bool {
   claim if result {
     every each in recipe.equipment { is_safe(@menu.kitchen, @diets, :equipment(each)) }
       and every part in recipe.parts { is_safe(@menu.kitchen, @diets, served(part)) }
   }
 
   recipe.equipment.all(each => not @carried.has(each))
-    and recipe.parts.all(part => @is_fine(Food { name: part }, @safe_recipes))
+    and recipe.parts.all(part => @is_fine_without_cleaning(Food { name: part }))
 }
 
-fn Adviser.suits(self, food: Food) -> Bool {
-  claim if result {
-    is_safe_to_order(@menu.kitchen, @diets, @cleaned, :part(food))
-  }
-
-  claim result == is_judged_fine(@menu.kitchen, @diets, @suitable, food)
-
-  @is_fine(food, @suitable)
+fn Adviser.can_make_after_cleaning(self, recipe: Recipe) -> Bool {
+  recipe.made is :to_order
+    and recipe.parts.all(part => @is_fine_after_cleaning(Food { name: part }))
 }
 
-fn Adviser.is_fine(self, food: Food, fine_recipes: Set<Text>) -> Bool {
-  claim result == is_judged_fine(@menu.kitchen, @diets, fine_recipes, food)
-  claim if result and not @menu.kitchen.recipes.has(food.name) {
-    is_safe(@menu.kitchen, @diets, :part(food))
-  }
-
-  if @menu.kitchen.recipes.has(food.name) { return fine_recipes.has(food.name) }
-  not @diets.any(diet => breaks(@menu.kitchen, :part(food), diet))
-}
-
-fn Adviser.can_alter(self, recipe: Recipe) -> Bool {
+fn Adviser.can_make_with_changes(self, recipe: Recipe) -> Bool {
   claim result
     == (recipe.made is :to_order
       and every part in recipe.parts { recipe.optional.has(part) or @can_serve(recipe, part) })
 
   recipe.made is :to_order and not recipe.parts.any(part => @is_stuck(recipe, part))
+}
+
+// The next two say whether an ingredient, or a recipe that's already judged, is fine unchanged.
+fn Adviser.is_fine_without_cleaning(self, food: Food) -> Bool {
+  claim result == is_judged_fine(@menu.kitchen, @diets, @fine_without_cleaning, food)
+  claim if result { is_safe(@menu.kitchen, @diets, :part(food)) }
+
+  if @menu.kitchen.recipes.has(food.name) { return @fine_without_cleaning.has(food.name) }
+  @is_fine_ingredient(food)
+}
+
+fn Adviser.is_fine_after_cleaning(self, food: Food) -> Bool {
+  claim result == is_judged_fine(@menu.kitchen, @diets, @fine_after_cleaning, food)
+  claim if result {
+    is_safe_to_order(@menu.kitchen, @diets, @cleaned, :part(food))
+  }
+
+  if @menu.kitchen.recipes.has(food.name) { return @fine_after_cleaning.has(food.name) }
+  @is_fine_ingredient(food)
+}
+
+// An ingredient goes in no equipment by itself, so cleaning makes no difference to it.
+fn Adviser.is_fine_ingredient(self, food: Food) -> Bool {
+  claim if result and not @menu.kitchen.recipes.has(food.name) {
+    is_safe(@menu.kitchen, @diets, :part(food))
+  }
+
+  not @diets.any(diet => breaks(@menu.kitchen, :part(food), diet))
 }
 
 fn Adviser.is_stuck(self, recipe: Recipe, part: Str) -> Bool {
@@ -108,12 +103,13 @@ fn Adviser.part_to_keep(self, recipe: Recipe) -> Text? {
 
   claim if result is some(part) {
     recipe.parts.has(part)
-      and has_serving(@menu.kitchen, @diets, @suitable, @alterable, recipe, part)
+      and has_serving(@menu.kitchen, @diets, @fine_after_cleaning, @alterable, recipe, part)
   }
 
   servable = recipe.parts.filter(part => not @servings(recipe, part).is_empty())
-  servable.first_where(part => not recipe.optional.has(part) or @suits(Food { name: part }))
-    else servable.first()
+  servable.first_where(
+    part => not recipe.optional.has(part) or @is_fine_after_cleaning(Food { name: part })
+  ) else servable.first()
 }
 
 // Returns each way to put this part on the plate, beginning with the closest to the usual dish.
@@ -126,16 +122,18 @@ fn Adviser.servings(self, recipe: Recipe, part: Str) -> List<Choice> {
     if result.has(:alter(name)) { @alterable.has(name) }
   }
 
-  claim result.is_empty() != has_serving(@menu.kitchen, @diets, @suitable, @alterable, recipe, part)
+  claim result.is_empty()
+    != has_serving(@menu.kitchen, @diets, @fine_after_cleaning, @alterable, recipe, part)
 
   var choices = List<Choice>()
   foods = @menu.kitchen.options(recipe, part)
   for done, food in foods {
     invariant choices.is_empty() == every each in foods[..done] {
-      not @alterable.has(each.name) and not is_judged_fine(@menu.kitchen, @diets, @suitable, each)
+      not @alterable.has(each.name)
+        and not is_judged_fine(@menu.kitchen, @diets, @fine_after_cleaning, each)
     }
 
-    if @suits(food) {
+    if @is_fine_after_cleaning(food) {
       choices.push(:serve(food))
     } else if @alterable.has(food.name) {
       choices.push(:alter(food.name))
@@ -149,18 +147,23 @@ fn Adviser.servings(self, recipe: Recipe, part: Str) -> List<Choice> {
 spec fn has_serving(
   kitchen: Kitchen,
   diets: [Diet],
-  suitable: Set<Text>,
+  fine_recipes: Set<Text>,
   alterable: Map<Text, Text>,
   recipe: Recipe,
   part: Str,
 ) -> Bool {
   any food: Food {
     kitchen.allows(recipe, part, food)
-      and (alterable.has(food.name) or is_judged_fine(kitchen, diets, suitable, food))
+      and (alterable.has(food.name) or is_judged_fine(kitchen, diets, fine_recipes, food))
   }
 }
 
-spec fn is_judged_fine(kitchen: Kitchen, diets: [Diet], suitable: Set<Text>, food: Food) -> Bool {
-  if kitchen.recipes.has(food.name) { return suitable.has(food.name) }
+spec fn is_judged_fine(
+  kitchen: Kitchen,
+  diets: [Diet],
+  fine_recipes: Set<Text>,
+  food: Food,
+) -> Bool {
+  if kitchen.recipes.has(food.name) { return fine_recipes.has(food.name) }
   every diet in diets { not breaks(kitchen, :part(food), diet) }
 }

@@ -108,7 +108,7 @@ pub spec fn is_same_offer(before: Kitchen, was: Verdict, after: Kitchen, now: Ve
 // The dish has to be on both menus. Returns none if it had no offer, or if that offer stands.
 pub fn Comparer.changed_offer(self, dish: Str) -> ChangedOffer? {
   claim if succeeds {
-    @before.offer(dish) returns offer and match offer {
+    @before.verdict_if_suitable(dish) returns verdict and match verdict {
       none => result is none
       some(:as_served) if @before.cleaned.is_empty() => result is none
       some(was) => @after.advise(dish) returns advice
@@ -121,14 +121,17 @@ pub fn Comparer.changed_offer(self, dish: Str) -> ChangedOffer? {
     }
   }
 
-  was = try @before.offer(dish)
-
-  // With nothing cleaned, the dish's labels and risks already say whether it still suits.
-  if was is :as_served and @before.cleaned.is_empty() { return none }
-
+  was = try @old_offer(dish)
   advice = @after.advise(dish)
   if is_unchanged(@before.menu.kitchen, was, @after.menu.kitchen, advice.verdict) { return none }
   ChangedOffer { need: @need, advice }
+}
+
+// With nothing cleaned, "suitable as served" isn't an offer, since the dish's labels and risks
+// already say whether it still suits.
+fn Comparer.old_offer(self, dish: Str) -> Verdict? {
+  verdict = try @before.verdict_if_suitable(dish)
+  if verdict is :as_served and @before.cleaned.is_empty() { none } else { verdict }
 }
 
 fn is_unchanged(before: Kitchen, was: Verdict, after: Kitchen, now: Verdict) -> Bool {

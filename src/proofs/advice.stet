@@ -35,7 +35,49 @@ pub proof fn cleaning_does_no_harm(
   }
 }
 
+proof fn safe_if_parts_are(
+  kitchen: Kitchen,
+  diets: [Diet],
+  cleaned: List<Text>,
+  name: Text,
+  recipe: Recipe,
+) {
+  require kitchen.recipes.get(name) is some(listed) and identical(listed, recipe)
+  require every each in recipe.equipment { is_safe(kitchen, diets, :equipment(each)) }
+  require every part in recipe.parts { is_safe(kitchen, diets, served(part)) }
+  claim every food: Food {
+    if food.name == name {
+      is_safe(kitchen, diets, :part(food))
+        and is_safe_to_order(kitchen, diets, cleaned, :part(food))
+    }
+  } by {
+    prove every next: Step {
+      if leads_to(kitchen, :part(food), next) { is_safe(kitchen, diets, next) }
+    }
+
+    safe_if_next_steps_are(kitchen, diets, :part(food))
+    cleaning_does_no_harm(kitchen, diets, cleaned, :part(food))
+  }
+}
+
 proof fn safe_to_order_if_parts_are(
+  kitchen: Kitchen,
+  diets: [Diet],
+  cleaned: List<Text>,
+  name: Text,
+  recipe: Recipe,
+) {
+  require kitchen.recipes.get(name) is some(listed) and identical(listed, recipe)
+  require may_be_altered(kitchen, diets, cleaned, name)
+  require every part in recipe.parts { is_safe_to_order(kitchen, diets, cleaned, served(part)) }
+  claim every food: Food {
+    if food.name == name { is_safe_to_order(kitchen, diets, cleaned, :part(food)) }
+  } by {
+    food_is_safe_to_order(kitchen, diets, cleaned, food, recipe)
+  }
+}
+
+proof fn food_is_safe_to_order(
   kitchen: Kitchen,
   diets: [Diet],
   cleaned: List<Text>,
