@@ -34,55 +34,69 @@ pub proof fn cleaning_more_is_never_worse(
   }
 }
 
-// Returns what's known of the food once `count` recipes are judged. That's 3 if it's fine with no
-// cleaning, 2 if it's fine after the cleaning, 1 if changes would make it fine, and otherwise 0.
-spec fn grade(menu: Menu, diets: [Diet], cleaned: List<Text>, food: Food, count: Int) -> Int {
-  claim 0 <= result <= 3
+// The worst comes first.
+spec type Grade = unsuitable | alterable | fine_after_cleaning | fine_without_cleaning
+
+spec fn Grade.is_at_least(self, other: Grade) -> Bool { Int(self) >= Int(other) }
+
+spec fn better(a: Grade, b: Grade) -> Grade {
+  if a.is_at_least(b) { a } else { b }
+}
+
+// Returns what's known of the food once `count` recipes are judged.
+spec fn grade(menu: Menu, diets: [Diet], cleaned: List<Text>, food: Food, count: Int) -> Grade {
   decreases max(count, 0)
 
   kitchen = menu.kitchen
-  recipe = kitchen.recipes.get(food.name)
-    else return if every diet in diets { not breaks(kitchen, :part(food), diet) } { 3 } else { 0 }
-  if count <= 0 or count > menu.recipe_order.size { return 0 }
+  recipe = kitchen.recipes.get(food.name) else {
+    is_fine = every diet in diets { not breaks(kitchen, :part(food), diet) }
+    return if is_fine { :fine_without_cleaning } else { :unsuitable }
+  }
+
+  if count <= 0 or count > menu.recipe_order.size { return :unsuitable }
 
   earlier = grade(menu, diets, cleaned, food, count - 1)
   if menu.recipe_order[count - 1] != food.name { return earlier }
 
-  needs_no_cleaning = every each in recipe.equipment { is_safe(kitchen, diets, :equipment(each)) }
+  can_skip_cleaning = every each in recipe.equipment { is_safe(kitchen, diets, :equipment(each)) }
     and every part in recipe.parts {
-      grade(menu, diets, cleaned, Food { name: part }, count - 1) >= 3
+      grade(menu, diets, cleaned, Food { name: part }, count - 1)
+        .is_at_least(:fine_without_cleaning)
     }
 
-  if needs_no_cleaning { return 3 }
+  if can_skip_cleaning { return :fine_without_cleaning }
   if not may_be_altered(kitchen, diets, cleaned, food.name) { return earlier }
 
   if every part in recipe.parts {
-    grade(menu, diets, cleaned, Food { name: part }, count - 1) >= 2
+    grade(menu, diets, cleaned, Food { name: part }, count - 1).is_at_least(:fine_after_cleaning)
   } {
-    return max(earlier, 2)
+    return better(earlier, :fine_after_cleaning)
   }
 
   has_no_stuck_part = every part in recipe.parts {
     recipe.optional.has(part) or any each: Food {
-      kitchen.allows(recipe, part, each) and grade(menu, diets, cleaned, each, count - 1) >= 1
+      kitchen.allows(recipe, part, each)
+        and grade(menu, diets, cleaned, each, count - 1).is_at_least(:alterable)
     }
   }
 
   has_part_to_keep = any part in recipe.parts {
     any each: Food {
-      kitchen.allows(recipe, part, each) and grade(menu, diets, cleaned, each, count - 1) >= 1
+      kitchen.allows(recipe, part, each)
+        and grade(menu, diets, cleaned, each, count - 1).is_at_least(:alterable)
     }
   }
 
-  if has_no_stuck_part and has_part_to_keep { max(earlier, 1) } else { earlier }
+  if has_no_stuck_part and has_part_to_keep { better(earlier, :alterable) } else { earlier }
 }
 
-spec fn Adviser.agrees_with(self, food: Food, given: Int) -> Bool {
+spec fn Adviser.agrees_with(self, food: Food, given: Grade) -> Bool {
   kitchen = @menu.kitchen
   is_suitable = is_judged_fine(kitchen, @diets, @fine_after_cleaning, food)
-  is_judged_fine(kitchen, @diets, @fine_without_cleaning, food) == (given >= 3)
-    and is_suitable == (given >= 2)
-    and (is_suitable or @alterable.has(food.name)) == (given >= 1)
+  is_judged_fine(kitchen, @diets, @fine_without_cleaning, food)
+      == given.is_at_least(:fine_without_cleaning)
+    and is_suitable == given.is_at_least(:fine_after_cleaning)
+    and (is_suitable or @alterable.has(food.name)) == given.is_at_least(:alterable)
 }
 
 spec fn Adviser.has_judged(self, count: Int) -> Bool {
@@ -102,18 +116,21 @@ spec fn Adviser.has_fine_parts(self, recipe: Recipe, fine_recipes: Set<Text>) ->
 }
 
 // Returns the grade that the recipe would get if it were judged next.
-spec fn Adviser.earned(self, recipe: Recipe) -> Int {
+spec fn Adviser.earned(self, recipe: Recipe) -> Grade {
   if recipe.equipment.all(each => not @carried.has(each))
       and @has_fine_parts(recipe, @fine_without_cleaning) {
-    return 3
+    return :fine_without_cleaning
   }
 
-  if recipe.made is :in_batch or not recipe.equipment.all(each => @can_use(each)) { return 0 }
-  if @has_fine_parts(recipe, @fine_after_cleaning) { return 2 }
+  if recipe.made is :in_batch or not recipe.equipment.all(each => @can_use(each)) {
+    return :unsuitable
+  }
+
+  if @has_fine_parts(recipe, @fine_after_cleaning) { return :fine_after_cleaning }
 
   is_alterable = every part in recipe.parts {
     recipe.optional.has(part) or @can_serve(recipe, part)
   } and any part in recipe.parts { @can_serve(recipe, part) }
 
-  if is_alterable { 1 } else { 0 }
+  if is_alterable { :alterable } else { :unsuitable }
 }

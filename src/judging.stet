@@ -23,7 +23,7 @@ fn Adviser.judge(edit self, position: Size) {
     proof safe_to_order_if_parts_are(@menu.kitchen, @diets, @cleaned, name, recipe)
     @fine_after_cleaning.add(name)
   } else if @can_make_with_changes(recipe) and @part_to_keep(recipe) is some(part) {
-    prove @earned(recipe) == 1
+    prove @earned(recipe) == :alterable
     @alterable[name] = part
   }
 }

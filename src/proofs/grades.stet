@@ -14,7 +14,7 @@ proof fn next_grade(adviser: Adviser, position: Int, recipe: Recipe) {
     earlier = grade(menu, diets, cleaned, food, position)
     grade(menu, diets, cleaned, food, position + 1)
       == if food.name == menu.recipe_order[position] {
-        max(earlier, adviser.earned(recipe))
+        better(earlier, adviser.earned(recipe))
       } else {
         earlier
       }
@@ -22,7 +22,8 @@ proof fn next_grade(adviser: Adviser, position: Int, recipe: Recipe) {
 
   prove every part in recipe.parts {
     adviser.can_serve(recipe, part) == any each: Food {
-      menu.kitchen.allows(recipe, part, each) and grade(menu, diets, cleaned, each, position) >= 1
+      menu.kitchen.allows(recipe, part, each)
+        and grade(menu, diets, cleaned, each, position).is_at_least(:alterable)
     }
   }
 
@@ -47,12 +48,13 @@ proof fn grades_rise(
   count: Int,
 ) {
   require every name in less { more.has(name) }
-  claim grade(menu, diets, less, food, count) <= grade(menu, diets, more, food, count)
+  claim grade(menu, diets, more, food, count).is_at_least(grade(menu, diets, less, food, count))
   decreases max(count, 0)
 
   if count > 0 {
     prove every each: Food {
-      grade(menu, diets, less, each, count - 1) <= grade(menu, diets, more, each, count - 1)
+      grade(menu, diets, more, each, count - 1)
+        .is_at_least(grade(menu, diets, less, each, count - 1))
     } by {
       grades_rise(menu, diets, less, more, each, count - 1)
     }
