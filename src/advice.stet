@@ -11,7 +11,7 @@ import ./cleaning { OrderStep, OwnStep, is_carried_to, order_reaches_as_much }
 import ./cleaning { order_reaches_no_more, own_step_is_reached, step_is_own_or_carried }
 import ./findings { Finding, Rank, find_risks, first_to_show, is_found, is_real, rank }
 import ./kitchen { Diet, Food, Kitchen, Recipe }
-import ./menu { Menu, UnknownName }
+import ./menu { Menu }
 import ./risk { Risk, breaks, contact_rank, is_tolerated, meets, risk_at }
 import ./trail { Link, Step, Trail, follow, leads_to, reaches, served }
 import ./trail { reaches_onward, reaches_through_next }
@@ -90,8 +90,8 @@ pub type Adviser {
       }
   }
 
-// Fails if the needs name something that the kitchen doesn't track, since every dish would pass.
-// `clean` is the equipment that the cook will clean, or take afresh, when the order comes in.
+// `clean` is the equipment that the cook will clean, or take afresh, when the order comes in. Fails
+// if that or the needs name something that the kitchen lacks.
 pub fn Adviser.new(menu: Menu, needs: Needs, clean: [Text] = []) -> Adviser {
   from menu
 
@@ -108,10 +108,11 @@ pub fn Adviser.new(menu: Menu, needs: Needs, clean: [Text] = []) -> Adviser {
     result.diets == diets_for(menu.kitchen, needs) and result.has_judged(menu.recipe_order.size)
   }
 
-  kitchen = menu.kitchen
-  diets = diets_for(kitchen, needs)
+  needs.check(menu)
   for name in clean { menu.check_equipment(name) }
 
+  kitchen = menu.kitchen
+  diets = diets_for(kitchen, needs)
   var adviser = Adviser {
     menu,
     diets,

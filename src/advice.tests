@@ -1,4 +1,5 @@
 import random
+import ./menu { UnknownName }
 import ./random_kitchens { random_cleaning, random_crowded_kitchen, random_kitchen, random_needs }
 import ./risk { is_source }
 import ./samples { harbor, harbor_with }

@@ -4,7 +4,7 @@ part proofs/comparison
 
 import json { Json }
 import parallel
-import ./advice { Needs, are_equipment, are_known, diets_for }
+import ./advice { Needs, are_equipment, are_known }
 import ./kitchen { Diet, Ingredient, Kitchen }
 import ./menu { Menu, UnknownName }
 import ./offers { ChangedOffer, Comparer, Need, is_compared }
@@ -100,7 +100,7 @@ fn check_scope(before: Menu, after: Menu, scope: Scope) {
 }
 
 fn check_needs(menu: Menu, version: Version, needs: Needs) {
-  _ = diets_for(menu.kitchen, needs) catch name { fail UnknownToVersion { version, name } }
+  needs.check(menu) catch name { fail UnknownToVersion { version, name } }
 }
 
 fn check_cleaning(menu: Menu, version: Version, clean: [Text]) {

@@ -142,6 +142,16 @@ pub fn Menu.check_dish(self, name: Str) {
   if not @kitchen.dishes.has(name) { fail UnknownName { name, expected: "a dish on the menu" } }
 }
 
+pub fn Menu.check_substance(self, name: Str) {
+  if not @kitchen.substances().has(name) {
+    fail UnknownName { name, expected: "a substance that this kitchen tracks" }
+  }
+}
+
+pub fn Menu.check_label(self, name: Str) {
+  if not @kitchen.labels.has(name) { fail UnknownName { name, expected: "a defined label" } }
+}
+
 pub fn Menu.check_equipment(self, name: Str) {
   if not @kitchen.equipment.has(name) {
     fail UnknownName { name, expected: "a piece of this kitchen's equipment" }

@@ -1,27 +1,19 @@
 // Checks a diner's needs, and turns them into the diets that a plate has to meet.
 part of advice
 
-// Fails if the needs name something that the kitchen lacks.
-pub fn diets_for(kitchen: Kitchen, needs: Needs) -> List<Diet> {
-  claim if succeeds {
-    covers(kitchen, result, needs) and asks_no_more(kitchen, result, needs)
-  }
+// Fails if the needs name something that the kitchen lacks, since every dish would pass.
+pub fn Needs.check(self, menu: Menu) {
+  claim succeeds == are_known(menu.kitchen, self)
 
-  claim succeeds == are_known(kitchen, needs)
+  for name in @avoid { menu.check_substance(name) }
+  for name in @labels { menu.check_label(name) }
+}
 
-  for name in needs.avoid {
-    if not kitchen.substances().has(name) {
-      fail UnknownName { name, expected: "a substance that this kitchen tracks" }
-    }
-  }
+fn diets_for(kitchen: Kitchen, needs: Needs) -> List<Diet> {
+  proved require are_known(kitchen, needs)
+  claim covers(kitchen, result, needs) and asks_no_more(kitchen, result, needs)
 
-  var diets: List<Diet> = [Diet { free_from: needs.avoid }]
-  for name in needs.labels {
-    label = kitchen.labels.get(name) else fail UnknownName { name, expected: "a defined label" }
-    diets.push(label)
-  }
-
-  diets
+  [Diet { free_from: needs.avoid }] + needs.labels.map(name => kitchen.labels[name])
 }
 
 pub spec fn are_known(kitchen: Kitchen, needs: Needs) -> Bool {
