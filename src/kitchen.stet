@@ -64,6 +64,21 @@ pub fn Kitchen.equipment_among(self, names: [Text]) -> List<Text> {
   @equipment.filter(name => names.has(name))
 }
 
+// Returns who supplies this very product, or none for a recipe.
+pub fn Kitchen.supplier_of(self, food: Food) -> Str? { food.supplier(@ingredients.get(food.name)) }
+
+// Returns what that supplier has declared.
+pub fn Kitchen.declaration_of(self, food: Food) -> read Declaration? {
+  ingredient = try @ingredients.get(food.name)
+  ingredient.declarations.get(try food.supplier(ingredient))
+}
+
+// This is given the ingredient so that `declaration_of`, which every search calls at every step,
+// only has to look it up once.
+fn Food.supplier(self, ingredient: read Ingredient?) -> Str? {
+  @alternate else ingredient?.supplier
+}
+
 pub spec fn Recipe.accepts(self, part: Str, name: Str) -> Bool {
   name == part or (@substitutes.get(part) is some(names) and names.has(name))
 }

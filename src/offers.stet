@@ -145,13 +145,16 @@ fn is_unchanged(before: Kitchen, was: Verdict, after: Kitchen, now: Verdict) -> 
 }
 
 // One choice for one part, in a form that means the same in any version of the kitchen.
-data Pick { recipe: Text, part: Text, choice: Choice }
+data Pick { recipe: Text, part: Text, portion: Portion }
+
+// A choice that names even the usual supplier, who may not be the same in the other version.
+type Portion = serve(name: Text, supplier: Text?) | alter(Text) | omit
 
 spec fn has_pick(kitchen: Kitchen, changes: [Change], pick: Pick) -> Bool {
   any change in changes {
     change.recipe == pick.recipe
       and change.part == pick.part
-      and any choice in change.choices { with_supplier(kitchen, choice) == pick.choice }
+      and any choice in change.choices { portion(kitchen, choice) == pick.portion }
   }
 }
 
@@ -164,7 +167,7 @@ fn picks(kitchen: Kitchen, changes: [Change]) -> Set<Pick> {
       found.add(Pick {
         recipe: change.recipe,
         part: change.part,
-        choice: with_supplier(kitchen, choice),
+        portion: portion(kitchen, choice),
       })
     }
   }
@@ -172,9 +175,10 @@ fn picks(kitchen: Kitchen, changes: [Change]) -> Set<Pick> {
   found
 }
 
-// Names even the usual supplier, who may not be the same in the other version.
-fn with_supplier(kitchen: Kitchen, choice: Choice) -> Choice {
-  :serve(food) = choice else return choice
-  ingredient = kitchen.ingredients.get(food.name) else return choice
-  :serve(Food { name: food.name, alternate: food.alternate else ingredient.supplier })
+fn portion(kitchen: Kitchen, choice: Choice) -> Portion {
+  match choice {
+    :serve(food) => :serve(food.name, kitchen.supplier_of(food))
+    :alter(recipe) => :alter(recipe)
+    :omit => :omit
+  }
 }

@@ -158,8 +158,8 @@ fn path_text(kitchen: Kitchen, path: [Step]) -> Text {
 }
 
 fn food_text(kitchen: Kitchen, food: Food) -> Text {
-  ingredient = kitchen.ingredients.get(food.name) else return food.name
-  "{food.name} ({food.alternate else ingredient.supplier})"
+  supplier = kitchen.supplier_of(food) else return food.name
+  "{food.name} ({supplier})"
 }
 
 // A name with a line break in it could otherwise pass for a line of labels.

@@ -1,6 +1,6 @@
 // What one step of a trail means for a diner.
 import json { Json }
-import ./kitchen { Declaration, Diet, Food, Kitchen }
+import ./kitchen { Diet, Food, Kitchen }
 import ./trail { Step, reaches }
 
 // The most serious comes first.
@@ -14,16 +14,10 @@ pub table Risk       | is_trace: Bool | is_contact: Bool {
 
 pub Risk is Json
 
-// Returns what the supplier of this very product has declared.
-fn declaration_of(kitchen: Kitchen, food: Food) -> read Declaration? {
-  ingredient = try kitchen.ingredients.get(food.name)
-  ingredient.declarations.get(food.alternate else ingredient.supplier)
-}
-
 fn risk_in_food(kitchen: Kitchen, food: Food, substance: Str) -> Risk? {
   if kitchen.recipes.has(food.name) { return none }  // Its parts are steps of their own.
 
-  declaration = declaration_of(kitchen, food) else return :undeclared
+  declaration = kitchen.declaration_of(food) else return :undeclared
   if declaration.contains.has(substance) { return :contains }
   if declaration.unknown.has(substance) { return :undeclared }
   if declaration.may_contain.has(substance) { return :may_contain }

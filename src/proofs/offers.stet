@@ -9,7 +9,7 @@ proof fn picks_are_choices(ours: Kitchen, changes: [Change], theirs: Kitchen, ot
   // Two choices are the same just if they're equal once their suppliers are named.
   prove every a: Choice {
     every b: Choice {
-      is_same_choice(ours, a, theirs, b) == (with_supplier(ours, a) == with_supplier(theirs, b))
+      is_same_choice(ours, a, theirs, b) == (portion(ours, a) == portion(theirs, b))
     }
   }
 
@@ -18,7 +18,7 @@ proof fn picks_are_choices(ours: Kitchen, changes: [Change], theirs: Kitchen, ot
       has_pick(ours, changes, Pick {
         recipe: change.recipe,
         part: change.part,
-        choice: with_supplier(ours, choice),
+        portion: portion(ours, choice),
       })
     }
   }
