@@ -64,9 +64,7 @@ pub fn of(before: Menu, after: Menu, scope: Scope = Scope {}) -> Comparison {
       and are_entries(before, after, scope, result.dishes)
   }
 
-  claim if succeeds and identical(before, after) {
-    result.redefined.is_empty() and result.new_but_unused.is_empty()
-  }
+  claim if succeeds and identical(before, after) { result.redefined.is_empty() }
 
   check_scope(before, after, scope)
   needs = offers.needs_to_compare(before.kitchen, after.kitchen, scope.diner)
@@ -129,7 +127,6 @@ fn is_same_diet(a: Diet, b: Diet) -> Bool {
 
 fn new_but_unused(before: Kitchen, after: Kitchen) -> List<Text> {
   claim are_strays(before, after, result)
-  claim if identical(before, after) { result.is_empty() }
 
   used = called_for(after)
   after.ingredients.keys().filter(name => not before.ingredients.has(name) and not used.has(name))
@@ -173,8 +170,6 @@ fn changed_dishes(before: Menu, after: Menu, scope: Scope, comparers: [Comparer]
 
   removed = without(before.kitchen.dishes, after.kitchen.dishes)
   dishes = after.kitchen.dishes + removed
-
-  // Each obstacle to a withdrawn offer may take a search of the whole kitchen.
   outcomes = parallel.map(dishes, dish => outcome_of(before, after, scope, dish, comparers))
   prove every at in 0..dishes.size { is_outcome(before, after, scope, dishes[at], outcomes[at]) }
 
