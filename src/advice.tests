@@ -2,7 +2,7 @@ import random
 import ./menu { UnknownName }
 import ./random_kitchens { random_cleaning, random_crowded_kitchen, random_kitchen, random_needs }
 import ./risk { is_source }
-import ./samples { harbor, harbor_with }
+import ./samples { contact, harbor, harbor_with, tracking_mustard }
 
 fn verdict(kitchen: Kitchen, dish: Str, needs: Needs, clean: [Text] = []) -> Verdict {
   menu = Menu(kitchen)
@@ -51,12 +51,12 @@ test "an undeclared garnish can be left off" {
 }
 
 test "no dish suits a diner who avoids an allergen that no supplier was asked about" {
-  kitchen = harbor_with(`"allergens": [`, `"allergens": ["mustard", `)
+  kitchen = tracking_mustard()
   expect verdict(kitchen, each(kitchen.dishes), avoiding("mustard")) is :unsuitable(_)
 }
 
 test "an allergen that wasn't asked about is answered for one declaration at a time" {
-  var kitchen = harbor_with(`"allergens": [`, `"allergens": ["mustard", `)
+  var kitchen = tracking_mustard()
   kitchen.ingredients["lettuce"].declarations["Greens"].free_from = ["mustard"]
   expect verdict(kitchen, "salad", avoiding("mustard"))
     == :with_changes([Change { recipe: "salad", part: "croutons", choices: [:omit] }])
@@ -179,7 +179,7 @@ test "an obstacle's contact is chosen among all that the diner can't have in tra
   )
   expect verdict(kitchen, "fries", needs) is :unsuitable([obstacle])
     and obstacle.substance == substance
-    and obstacle.path.last() == :contact(Food { name: source })
+    and obstacle.path.last() == contact(source)
 }
 
 test "cleaned equipment is out of the way of a dish, a part and a substitute" {
@@ -250,8 +250,7 @@ test "of two contacts that are as near, the one by way of a part comes first" {
 
   // The path by way of the fryer, fried cod and batter is just as long.
   expect verdict(kitchen, "fries", avoiding("gluten")) is :unsuitable([obstacle])
-    and obstacle.path[2..]
-      == [:equipment("grill"), :contact(Food { name: "skewer" }), :contact(Food { name: "flour" })]
+    and obstacle.path[2..] == [:equipment("grill"), contact("skewer"), contact("flour")]
 }
 
 // Goes through all that can get into `start`, nearest first, and keeps the first of the worst.

@@ -1,5 +1,5 @@
 import ./kitchen { Food, Recipe }
-import ./samples { harbor }
+import ./samples { contact, harbor }
 import ./trail { follow, served }
 
 // Returns the path by which the cod gets into an order of the dish.
@@ -8,8 +8,6 @@ fn path_to_cod(kitchen: Kitchen, dish: Str, cleaned: [Text]) -> List<Step>? {
   position = try trail.steps.keys().find_where(each => each.step == contact("cod"))
   trail.path_to(position).map(each => each.step)
 }
-
-fn contact(name: Str) -> Step { :contact(Food { name }) }
 
 fn from_the_fryer() -> List<Step> { [:equipment("fryer"), contact("fried cod"), contact("cod")] }
 

@@ -1,5 +1,5 @@
 import ./kitchen { Declaration, Ingredient, Recipe }
-import ./samples { harbor, harbor_with }
+import ./samples { doubtful_bun, harbor, harbor_with, nutty_flour, tracking_mustard }
 
 fn since_harbor(kitchen: Kitchen) -> Comparison { of(Menu(harbor()), Menu(kitchen)) }
 
@@ -94,12 +94,6 @@ fn Difference.moves(self) -> List<(Text, Direction, Risk?, Risk?)> {
   @risks.map((substance, move) => (substance, move.direction, move.from, move.to?.risk))
 }
 
-fn nutty_flour() -> Kitchen {
-  var kitchen = harbor()
-  kitchen.ingredients["flour"].declarations["Metro"].may_contain = ["tree nuts"]
-  kitchen
-}
-
 test "a dish has the labels that it lost or gained, and each new warning" {
   warning = profile.of(Menu(nutty_flour()), "fries").allergens["tree nuts"]
   expect since_harbor(nutty_flour()).difference("fries") == Difference {
@@ -123,7 +117,7 @@ test "a different path alone is no change" {
 }
 
 test "a newly tracked substance is in doubt, and one that's dropped isn't better" {
-  kitchen = harbor_with(`"allergens": [`, `"allergens": ["mustard", `)
+  kitchen = tracking_mustard()
   expect since_harbor(kitchen).difference("salad").moves()
     == [("mustard", :in_doubt, none, :undeclared)]
   expect of(Menu(kitchen), Menu(harbor())) == Comparison { no_longer_tracked: ["mustard"] }
@@ -164,8 +158,7 @@ test "a dish that's on neither menu is refused, even if it's a recipe" {
 }
 
 test "a dish is listed even if only its offers changed" {
-  var kitchen = harbor()
-  kitchen.ingredients["bun"].declarations["Free Bakery"].may_contain = ["gluten"]
+  kitchen = doubtful_bun()
   found = since_harbor(kitchen)
   expect found.dishes.map(entry => entry.dish) == ["burger"]
   expect found.difference("burger").offers.map(offer => offer.need)

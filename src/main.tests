@@ -6,7 +6,9 @@ import ./comparison { Comparison }
 import ./kitchen { Declaration, Ingredient, Kitchen, Recipe }
 import ./profile { Profile }
 import ./random_kitchens { random_cleaning, random_kitchen, random_needs, random_versions }
-import ./samples { asked_json, harbor, harbor_json }
+import ./samples {
+  asked_json, bought_from, doubtful_bun, harbor, harbor_json, nutty_flour, with_omelette,
+}
 
 fn with_tool(scene: fn()) {
   scenarios.run(main, autostart: false, () => {
@@ -231,16 +233,7 @@ test "cleaning leaves the other obstacles" with scenarios {
 }
 
 test "a fresh pan lets an omelette go without its cheddar" with scenarios {
-  var kitchen = harbor()
-  kitchen.equipment.push("pan")
-  kitchen.dishes.push("omelette")
-  kitchen.recipes["omelette"] = Recipe {
-    made: :to_order,
-    parts: ["egg", "cheddar"],
-    optional: ["cheddar"],
-    equipment: ["pan"],
-  }
-
+  kitchen = with_omelette(["egg"])
   with_tool(() => {
     expect advised(kitchen, "--avoid milk --dish omelette") == """
       omelette: not suitable
@@ -360,8 +353,7 @@ test "compare finds no change in a file that's only reordered" with scenarios {
 }
 
 test "compare follows a new trace to each dish that it reaches" with scenarios {
-  var kitchen = harbor()
-  kitchen.ingredients["flour"].declarations["Metro"].may_contain = ["tree nuts"]
+  kitchen = nutty_flour()
   with_tool(() => {
     expect compared(kitchen, "--dish salad") == "0 dishes changed\n"
     expect compared(kitchen) == """
@@ -397,8 +389,7 @@ fn without_the_other_bun(needs: Str) -> Text {
 }
 
 test "compare finds an offer that changed, though no label did" with scenarios {
-  var kitchen = harbor()
-  kitchen.ingredients["bun"].declarations["Free Bakery"].may_contain = ["gluten"]
+  kitchen = doubtful_bun()
   with_tool(() => {
     expect compared(kitchen) == without_the_other_bun("gluten, label gluten-free")
   })
@@ -498,30 +489,13 @@ test "compare shows changes to the kitchen and its menu" with scenarios {
   })
 }
 
-fn bought_from(supplier: Str, contains: List<Text>) -> Ingredient {
-  Ingredient { supplier, declarations: Map.of_pairs([(Text(supplier), Declaration { contains })]) }
-}
-
-fn with_omelette(fat: Str) -> Kitchen {
-  var kitchen = harbor()
-  kitchen.equipment.push("pan")
-  kitchen.dishes.push("omelette")
-  kitchen.recipes["omelette"] = Recipe {
-    made: :to_order,
-    parts: ["egg", fat, "cheddar"],
-    optional: ["cheddar"],
-    equipment: ["pan"],
-  }
-
-  kitchen
-}
-
 test "compare finds an offer that only a clean pan allowed" with scenarios {
-  var buttered = with_omelette("butter")
+  oiled = with_omelette(["egg", "oil"])
+  var buttered = with_omelette(["egg", "butter"])
   buttered.ingredients["butter"] = bought_from("Hill Farm", ["milk"])
   with_tool(() => {
-    expect compared_with(with_omelette("oil"), buttered) == "0 dishes changed\n"
-    expect compared_with(with_omelette("oil"), buttered, "--clean pan") == """
+    expect compared_with(oiled, buttered) == "0 dishes changed\n"
+    expect compared_with(oiled, buttered, "--clean pan") == """
       clean first: pan
       omelette
         offer changed for milk
@@ -565,8 +539,7 @@ test "after cleaning, compare counts a dish that was suitable as served" with sc
 }
 
 test "the labels and risks that compare shows ignore cleaning" with scenarios {
-  var kitchen = harbor()
-  kitchen.ingredients["flour"].declarations["Metro"].may_contain = ["tree nuts"]
+  kitchen = nutty_flour()
   flags = "--clean grill --clean fryer --dish fries"
   with_tool(() => {
     expect compared(kitchen, flags) == """
@@ -595,7 +568,10 @@ test "compare lists what to clean once, in the new file's order, and first" with
 test "compare reports unknown equipment after an unknown dish or need" with scenarios {
   files = each("harbor.json new.json", "new.json harbor.json")
   with_tool(() => {
-    write_file("new.json", json.encode(with_omelette("oil")).replace("vegan", "plant-based"))
+    write_file(
+      "new.json",
+      json.encode(with_omelette(["egg", "oil"])).replace("vegan", "plant-based"),
+    )
     expect run_command("compare {files} --clean pan")
       == refused(2, `"harbor.json": "pan" isn't a piece of this kitchen's equipment`)
     expect run_command("compare {files} --clean pan --label vegan")

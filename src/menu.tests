@@ -2,7 +2,7 @@ import random
 import ./kitchen { Declaration, Ingredient }
 import ./profile
 import ./random_kitchens { random_kitchen }
-import ./samples { asked_json, harbor, harbor_json, harbor_with }
+import ./samples { asked_json, bought_from, harbor, harbor_json, harbor_with }
 
 fn refusal_of(kitchen: Kitchen) -> Text {
   _ = Menu.new(kitchen) catch mistake { return "{mistake}" }
@@ -100,11 +100,7 @@ test "a declaration under a name that the ingredient doesn't list is refused" {
 
 test "a batch that lists a substitute is refused" {
   var kitchen = harbor()
-  kitchen.ingredients["walnut oil"] = Ingredient {
-    supplier: "Metro",
-    declarations: Map.of_pairs([("Metro", Declaration { contains: ["tree nuts"] })]),
-  }
-
+  kitchen.ingredients["walnut oil"] = bought_from("Metro", ["tree nuts"])
   kitchen.recipes["mayonnaise"].substitutes["oil"] = ["walnut oil"]
   expect refusal_of(kitchen)
     == `"mayonnaise" is made in a batch, so it can't have substitutes: `

@@ -1,5 +1,5 @@
 import ./kitchen { Declaration, Diet, Recipe }
-import ./samples { harbor, harbor_with }
+import ./samples { doubtful_bun, harbor, harbor_with }
 
 // Returns the new verdict on the burger, if its offer changed.
 fn new_verdict(before: Kitchen, after: Kitchen, need: Need = :avoid("gluten")) -> Verdict? {
@@ -17,8 +17,7 @@ const lettuce = Choice.serve(Food { name: "lettuce" })
 const other_bun = Choice.serve(Food { name: "bun", alternate: "Free Bakery" })
 
 test "an offer changes if it loses a choice, or gains one" {
-  var kitchen = harbor()
-  kitchen.ingredients["bun"].declarations["Free Bakery"].may_contain = ["gluten"]
+  kitchen = doubtful_bun()
   expect bun_choices(new_verdict(harbor(), kitchen)) == [lettuce]
   expect bun_choices(new_verdict(kitchen, harbor())) == [other_bun, lettuce]
 }

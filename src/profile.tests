@@ -1,6 +1,6 @@
 import ./kitchen { Declaration, Food }
 import ./menu { UnknownName }
-import ./samples { harbor, harbor_with }
+import ./samples { contact, harbor, harbor_with, tracking_mustard }
 
 fn Profile.risks(self) -> List<(Text, Risk)> { @allergens.map((name, each) => (name, each.risk)) }
 
@@ -55,14 +55,14 @@ test "a gap in a declaration only costs the labels that depend on it" {
 }
 
 test "a newly tracked allergen is undeclared, and costs no other label" {
-  salad = of(Menu(harbor_with(`"allergens": [`, `"allergens": ["mustard", `)), "salad")
+  salad = of(Menu(tracking_mustard()), "salad")
   expect salad.causes("mustard")
     == [(:undeclared, served("lettuce")), (:undeclared, served("croutons"))]
   expect salad.labels == ["nut-free", "vegan"]
 }
 
 test "what a declaration lists counts, even if it wasn't asked about" {
-  var kitchen = harbor_with(`"allergens": [`, `"allergens": ["mustard", `)
+  var kitchen = tracking_mustard()
   kitchen.ingredients["lettuce"].declarations["Greens"].free_from = ["mustard"]
   (declaration, risk) = each(
     (Declaration { contains: ["gluten", "mustard"] }, Risk.contains),
@@ -89,7 +89,7 @@ test "a dish's own ingredient doesn't hide what another dish leaves in the fryer
   var kitchen = harbor()
   kitchen.ingredients["oil"].declarations["Metro"].may_contain = ["egg"]
   expect of(Menu(kitchen), "fries").causes("egg")
-    == [(:may_contain, served("oil")), (:contact, :contact(Food { name: "egg" }))]
+    == [(:may_contain, served("oil")), (:contact, contact("egg"))]
 }
 
 test "an ingredient that only comes back to its own dish isn't a contact" {
@@ -99,7 +99,7 @@ test "an ingredient that only comes back to its own dish isn't a contact" {
 
 test "a recipe that's off the menu still gets into the fryer" {
   kitchen = harbor_with(`"fish and chips", "fries"`, `"fries"`)
-  expect of(Menu(kitchen), "fries").causes("fish") == [(:contact, :contact(Food { name: "cod" }))]
+  expect of(Menu(kitchen), "fries").causes("fish") == [(:contact, contact("cod"))]
 }
 
 test "a dish has to be on the menu" {

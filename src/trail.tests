@@ -1,6 +1,4 @@
-import ./samples { harbor, harbor_with }
-
-fn contact(name: Str) -> Step { :contact(Food { name }) }
+import ./samples { contact, harbor, harbor_with }
 
 fn path(kitchen: Kitchen, dish: Str, goal: Step) -> List<Step>? {
   trail = follow(kitchen, served(dish))
