@@ -290,15 +290,21 @@ test "a printed menu can't count on cleaning" with scenarios {
   })
 }
 
-test "the command prints the library's advice after any cleaning" (seed: u64) with scenarios {
+test "advise prints the library's advice, with cleaning or without" (seed: u64) with scenarios {
   var rng = random.new(seed)
   kitchen = random_kitchen(edit rng)
-  clean = random_cleaning(edit rng) + ["grill"]
-  flags = "--avoid egg" + clean.map(name => " --clean {name}").join("")
-  heading = "clean first: {kitchen.equipment.filter(name => clean.has(name)).join(", ")}\n"
+  var needs = random_needs(edit rng, kitchen)
+  if needs == Needs {} { needs.avoid = ["egg"] }  // The command asks for at least one.
+  clean = if each(false, true) { random_cleaning(edit rng) + ["grill"] } else { [] }
+  options = needs.avoid.map(name => "--avoid {name}")
+    + needs.labels.map(name => "--label {name}")
+    + clean.map(name => "--clean {name}")
+  flags = options.join(" ")
+  listed = kitchen.equipment.filter(name => clean.has(name)).join(", ")
+  heading = if clean.is_empty() { "" } else { "clean first: {listed}\n" }
 
   checked = Menu(kitchen)
-  adviser = Adviser(checked, Needs { avoid: ["egg"] }, clean)
+  adviser = Adviser(checked, needs, clean)
   answers = kitchen.dishes.map(dish => adviser.advise(dish))
   with_tool(() => {
     expect json.decode<List<Advice>>(advised(kitchen, "{flags} --json")) == answers
@@ -307,28 +313,15 @@ test "the command prints the library's advice after any cleaning" (seed: u64) wi
   })
 }
 
-test "the command prints the library's answer for every dish" (seed: u64) with scenarios {
+test "labels prints the library's profile of every dish" (seed: u64) with scenarios {
   var rng = random.new(seed)
   kitchen = random_kitchen(edit rng)
-  needs = random_needs(edit rng, kitchen)
-  flags = needs.avoid.map(name => " --avoid {name}") + needs.labels.map(name => " --label {name}")
-  advise_line = "advise kitchen.json{flags.join("")}"
-
   checked = Menu(kitchen)
-  adviser = Adviser(checked, needs)
   profiles = kitchen.dishes.map(dish => profile.of(checked, dish))
-  answers = kitchen.dishes.map(dish => adviser.advise(dish))
   with_tool(() => {
-    write_file("kitchen.json", json.encode(kitchen))
-    expect json.decode<List<Profile>>(run_command("labels kitchen.json --json").stdout) == profiles
-    expect run_command("labels kitchen.json").stdout
+    expect json.decode<List<Profile>>(answer("labels", kitchen, "--json")) == profiles
+    expect answer("labels", kitchen)
       == profiles.map(each => report.profile_text(kitchen, each)).join("\n")
-
-    if not flags.is_empty() {
-      expect json.decode<List<Advice>>(run_command("{advise_line} --json").stdout) == answers
-      expect run_command(advise_line).stdout
-        == answers.map(each => report.advice_text(kitchen, each)).join("")
-    }
   })
 }
 
