@@ -2,6 +2,9 @@
 import random
 import ./advice { Needs }
 import ./kitchen { Declaration, Diet, Ingredient, Kitchen, Made, Recipe }
+import ./model { Order }
+
+pub const kitchens_per_seed = 10
 
 const substances: List<Text> = ["egg", "soy", "meat"]
 const equipment: List<Text> = ["fryer", "grill", "wok"]
@@ -124,6 +127,13 @@ pub fn random_needs(edit rng: random.Rng, kitchen: Kitchen) -> Needs {
 // The names come in any order, and may be repeated.
 pub fn random_cleaning(edit rng: random.Rng) -> List<Text> {
   some_of(edit rng, shuffled(edit rng, equipment + equipment), 3)
+}
+
+pub fn random_order(edit rng: random.Rng, is_cleaning: Bool) -> (Kitchen, Order) {
+  is_crowded = is_cleaning and rng.below(2) == 0
+  kitchen = if is_crowded { random_crowded_kitchen(edit rng) } else { random_kitchen(edit rng) }
+  needs = random_needs(edit rng, kitchen)
+  (kitchen, Order { needs, cleaned: if is_cleaning { random_cleaning(edit rng) } else { [] } })
 }
 
 type Revision = product | supplier | recipe | order | label | substance | menu | stock
