@@ -1,147 +1,99 @@
 # Menu Allergen Labels
 
-A library that derives allergen and dietary labels for a restaurant's dishes, and a small command
-that drives it. It follows ingredients through nested recipes and shared equipment, gives the path
-behind every warning, and finds the omissions and substitutions that would meet a diner's needs. It
-also says what a change to the kitchen did to the menu.
+This program works out the allergen warnings and dietary labels for a restaurant's dishes. It's for
+whoever keeps a menu up to date while its sauces and suppliers change. You describe the kitchen in
+one file, and the program follows each ingredient through nested recipes and shared equipment. It
+shows the path behind every warning, finds the omissions and substitutions that would meet a diner's
+needs, and says what a change to the kitchen did to the menu.
 
-## The command
+It's a library, with a small command that drives it. Its main promises are [proved](#whats-proved),
+and the rest is [tested](#whats-only-tested). Nothing can check that a kitchen's records are true.
 
-Build it with `stet build`, which writes tmp/main.
+## A first kitchen
 
-    $ tmp/main check examples/harbor.json
-    ok: 5 dishes
-
-    $ tmp/main labels examples/harbor.json --dish fries
-    fries
-      labels: nut-free, vegan
-      possible contact with gluten
-        fries > [fryer] > fried cod > batter > flour (Metro)
-      possible contact with egg
-        fries > [fryer] > fried cod > batter > egg (Hill Farm)
-      possible contact with fish
-        fries > [fryer] > fried cod > cod (Quayside)
-
-    $ tmp/main advise examples/harbor.json --avoid gluten --dish burger --dish 'tofu bowl'
-    burger: suitable with changes
-      bun in burger: use bun (Free Bakery), or use lettuce (Greens)
-      fries in burger: use salad with its changes, or leave it out
-      croutons in salad: leave it out
-    tofu bowl: not suitable
-      teriyaki is already mixed in a batch
-        contains gluten: tofu bowl > teriyaki > soy sauce (Golden Wok)
-
-`advise` takes any number of `--avoid SUBSTANCE` and `--label LABEL`. Both `labels` and `advise`
-cover the whole menu if there's no `--dish`, and take `--json`. The exit code is 0 for any answer,
-1 for a mistake in the kitchen's file, 2 for a wrong command line or a file that can't be read, and
-3 if output was lost.
-
-## Starting on clean equipment
-
-`advise --clean EQUIPMENT` says that the cook will clean that equipment, or take a fresh one, when
-this order comes in. It can be repeated. The equipment then carries nothing from other orders into a
-dish, a part or a substitute that's made to order.
-
-    $ tmp/main advise examples/harbor.json --avoid gluten --clean fryer --dish fries --dish burger
-    clean first: fryer
-    fries: suitable as served
-    burger: suitable with changes
-      bun in burger: use bun (Free Bakery), or use lettuce (Greens)
-
-The first line lists what has to be cleaned, in the order of the file's `equipment`. `--json` has no
-such line, so its reader has to pass that on to the cook. `labels` doesn't take the option, since
-a printed menu can't count on cleaning.
-
-**Cleaning doesn't undo what was cooked before the order came in.** A batch that went in the shared
-fryer, or has anything in it that did, is still in the way. So is a grill that isn't cleaned, with
-whatever it has picked up from the fryer.
-
-## What a change did
-
-`compare OLD NEW` takes two versions of a kitchen's file. Here the Free Bakery bun may now contain
-gluten, and the flour may contain tree nuts.
-
-    $ tmp/main compare examples/harbor.json new.json --dish burger
-    burger
-      lost: nut-free
-      worse for tree nuts: none -> contact
-        burger > fries > [fryer] > fried cod > batter > flour (Metro)
-      offer changed for gluten, label gluten-free
-        burger: suitable with changes
-          bun in burger: use lettuce (Greens)
-          fries in burger: use salad with its changes, or leave it out
-          croutons in salad: leave it out
-    1 dish changed
-
-Things are matched by name. Lists follow the new file's order, or the old file's for what's gone,
-and a line with nothing to list is left out. The kitchen's own lines come first, and then the
-dishes.
-
-| Line | What it says |
-|-|-|
-| `now tracked:`, `no longer tracked:` | The substances that only one file has. |
-| `redefined:` | The labels whose substances or `allows_traces` differ. |
-| `new but unused:` | New ingredients, and then new recipes that aren't on the menu, that no recipe has as a part or a substitute. Check their spelling. |
-| `back in use:` | Products, such as `lettuce (Greens)`, whose supplier was `former` and is now the usual one or an alternate, with a declaration. Confirm or delete each. |
-| `lost:`, `gained:` | A dish's labels. One that's deleted is lost. |
-| `worse for`, `better for`, `in doubt for` | A substance's old and new risk, and the new warning's paths. A move to `undeclared` or `undeclared_contact` is always in doubt. A newly tracked substance moves from `none`. A different path alone is no change. |
-| `offer changed for` | The dish was "suitable with changes" for this need, or with `--clean` was suitable at all, and here is its new advice. The order of changes and choices doesn't count, but a product's supplier does. |
-| `NAME: added`, `NAME: removed` | A dish that's new to the menu, with its labels and warnings, or one that left it. |
-
-Offers are compared for one need at a time: avoiding each substance that both files track, and then
-each label that both define. **An offer for several needs is checked only if you name them,** with
-`--avoid` and `--label`. If the Free Bakery bun gains soy, `compare` reports nothing, but with
-`--avoid gluten --avoid soy` it prints `offer changed for this diner`. That's then the only offer
-compared, and both files have to know each name.
-
-**Advice that depends on cleaning is checked only if you name that cleaning,** with `--clean`. It
-can be repeated, and given with or without a need. The old and the new advice are then both for that
-cleaning, and an old "suitable as served" counts as an offer too. Labels and risks ignore it. The
-text begins with `clean first:`, in the new file's order, and `--json` has no such line. Both files
-have to know each name. Run `compare` once for each cleaning that the staff rely on.
-
-`--dish` limits the dishes and the count, and takes a dish from either menu. The exit codes are as
-above, and a message about either file names it. `--json` prints this, on one line:
+Run `stet build` in this folder, which writes the command to tmp/main. This small kitchen is in
+[examples/cafe.json](examples/cafe.json). Its fries share a fryer with its fried cod.
 
 ```json
-{"now_tracked": [], "no_longer_tracked": [], "redefined": [], "new_but_unused": [],
- "back_in_use": [{"ingredient": "lettuce", "supplier": "Greens"}],
- "dishes": [
-  {"dish": "salad", "outcome": {"changed": {
-    "lost": ["vegan"], "gained": ["gluten-free"],
-    "risks": {
-      "gluten": {"direction": "better", "from": "contains"},
-      "milk": {"direction": "worse", "to": {"risk": "contains", "causes": [
-        {"risk": "contains",
-         "path": [{"part": {"name": "salad"}}, {"part": {"name": "croutons"}}]}]}}},
-    "offers": [
-      {"need": {"avoid": "gluten"}, "advice": {"dish": "salad", "verdict": "as_served"}},
-      {"need": {"label": "gluten-free"}, "advice": {"dish": "salad", "verdict": "as_served"}}]}}},
-  {"dish": "fries", "outcome": "removed"}]}
+{
+  "allergens": ["gluten", "fish"],
+  "asked": ["gluten", "fish"],
+  "labels": {"gluten-free": {"free_from": ["gluten"]}},
+  "equipment": ["fryer"],
+  "ingredients": {
+    "cod": {"supplier": "Quayside", "declarations": {"Quayside": {"contains": ["fish"]}}},
+    "flour": {"supplier": "Metro", "declarations": {"Metro": {"contains": ["gluten"]}}},
+    "potato": {"supplier": "Greens", "declarations": {"Greens": {"contains": []}}},
+    "lettuce": {"supplier": "Greens", "declarations": {"Greens": {"contains": []}}}
+  },
+  "recipes": {
+    "fried cod": {"made": "to_order", "parts": ["cod", "flour"], "equipment": ["fryer"]},
+    "fries": {"made": "to_order", "parts": ["potato"], "equipment": ["fryer"]},
+    "salad": {"made": "to_order", "parts": ["lettuce", "fries"], "optional": ["fries"]}
+  },
+  "dishes": ["fried cod", "salad"]
+}
 ```
 
-- Each substance and each need has its own entry, and the count is the length of `dishes`.
-- A `direction` is `worse`, `better` or `in_doubt`. `from` is the old risk and `to` is the new
-  warning, and either is left out for `none`.
-- A new dish's outcome is `{"added": …}`, with its entry from `labels --json`. An `advice` is an
-  entry from `advise --json`. As there, a product with no `alternate` is from its usual supplier,
-  which is the new file's.
-- With `--avoid` or `--label`, the need is `{"diner": {"avoid": ["gluten", "soy"], "labels": []}}`.
+`check` looks for mistakes in the file, and `labels` prints each dish's labels and warnings. The
+salad isn't gluten-free, because of the fryer.
+
+    $ tmp/main check examples/cafe.json
+    ok: 2 dishes
+
+    $ tmp/main labels examples/cafe.json --dish salad
+    salad
+      labels: none
+      possible contact with gluten
+        salad > fries > [fryer] > fried cod > flour (Metro)
+      possible contact with fish
+        salad > fries > [fryer] > fried cod > cod (Quayside)
+
+`advise` says what the kitchen could offer a diner.
+
+    $ tmp/main advise examples/cafe.json --avoid gluten --dish salad
+    salad: suitable with changes
+      fries in salad: leave it out
+
+`--dish` can be repeated, and without it a command covers the whole menu. `labels`, `advise` and
+`compare` print JSON if you add `--json`.
+
+The exit code is 0 for any answer, 1 for a mistake in the kitchen's file, 2 for a wrong command line
+or a file that can't be read, and 3 if output was lost.
 
 ## A kitchen's file
 
-[examples/harbor.json](examples/harbor.json) is a whole one. A field marked `?` can be left out.
+[examples/harbor.json](examples/harbor.json) is a larger kitchen, which the examples below use. A
+field that's marked `?` can be left out.
 
 | Field | What it holds |
 |-|-|
-| `allergens`, `dietary`? | The substances that the kitchen tracks, such as gluten, or meat. |
-| `asked` | The substances that every declaration on file answers for. It may be empty. |
-| `labels`? | For each label, what it's `free_from`, and whether it `allows_traces`?. Traces are a supplier's "may contain", and contact through equipment. |
-| `equipment`? | The names of the shared fryers, grills and so on. |
-| `ingredients` | For each, its `supplier`, the `alternates`? that can be used for one order, its `former`? suppliers, and the `declarations`? by supplier, each under one of those names. |
-| a declaration | What the product `contains`, what it `may_contain`?, what's `unknown`?, and what it's `free_from`?. Of the rest, it's free from those in `asked`, and undeclared for the others. A product with no declaration is undeclared for everything. |
-| `recipes` | For each, whether it's `made` `"in_batch"` or `"to_order"`, its `parts` (ingredients or recipes), which of them are `optional`?, the `substitutes`? for each, and its `equipment`?. |
-| `dishes` | The recipes that are on the menu. |
+| `allergens`, `dietary`? | These are the substances that the kitchen tracks, such as gluten, or meat. |
+| `asked` | These are the substances that every declaration on file answers for. The list may be empty. |
+| `labels`? | Each label says what it's `free_from`, and whether it `allows_traces`?. Traces are a supplier's "may contain", and contact through equipment. |
+| `equipment`? | These are the names of the shared fryers, grills and so on. |
+| `ingredients` | Each has its `supplier`, the `alternates`? that can be used for one order, its `former`? suppliers, and its `declarations`?, each under one of those suppliers' names. |
+| a declaration | It says what the product `contains`, what it `may_contain`?, what's `unknown`?, and what it's `free_from`?. Of the rest, it's free from those in `asked`, and undeclared for the others. A product with no declaration is undeclared for everything. |
+| `recipes` | Each is `made` `"in_batch"` or `"to_order"`. It lists its `parts`, which are ingredients or recipes, those that are `optional`?, the `substitutes`? for each, and its `equipment`?. |
+| `dishes` | These are the recipes that are on the menu. |
+
+### Recipes and equipment
+
+A recipe's equipment touches all of that recipe, so if only the patty is grilled, make the patty a
+recipe of its own.
+
+A batch is mixed before anyone orders, so nothing inside it can be changed for a diner. A batch that
+lists a substitute is refused, and each version of one needs a recipe of its own. **A substitute
+further down in a batch is accepted, but isn't counted as being in that batch.** Say that the
+mayonnaise has an oil blend in it, which is made to order and lists walnut oil as a substitute. The
+burger stays nut-free, so whoever mixes the batch mustn't use the walnut oil. To err on the safe
+side, any equipment that the mayonnaise or the blend goes in is still taken to carry it.
+
+A kitchen is refused if two pieces of equipment, or two substances, have names that differ only in
+case or in spaces at either end. **Any other misspelling in these lists can't be caught.** If both
+"fryer" and "frier" are listed, they're two fryers, and nothing passes between them.
+
+### Suppliers
 
 When a supplier changes, change `supplier`, and list the old one under `former`, where its
 declaration is kept but isn't used. The ingredient is undeclared until the new supplier's
@@ -156,21 +108,144 @@ An alternate supplier is used only when an order asks for it, so a dish's labels
 product. **A kitchen that switches to an alternate, even because stock ran out, has to change
 `supplier`.** A name can be only one of the three kinds, so take it out of `alternates` too.
 
-A kitchen is refused if two pieces of equipment, or two substances, have names that differ only in
-case or in spaces at either end. **Any other misspelling in these lists can't be caught.** If both
-"fryer" and "frier" are listed, they're two fryers, and nothing passes between them.
-
-A recipe's equipment touches all of that recipe, so if only the patty is grilled, make the patty a
-recipe of its own. A batch can't have substitutes, so each version of one needs its own recipe too.
-
 When you add an allergen or a dietary substance, every product is undeclared for it. Put each
 supplier's answer in that declaration as it comes, and add the substance to `asked` only once they
 have all answered.
 
+## Labels and warnings
+
+`labels` describes a dish as it's usually served, with its optional parts and its usual suppliers.
+These are the risks, from the most serious to the least. A warning has the first that applies.
+
+| Risk | What it means |
+|-|-|
+| `contains` | An ingredient of the dish contains the substance. |
+| `undeclared` | An ingredient's supplier hasn't answered for it. |
+| `may_contain` | An ingredient's supplier says that it may contain it. |
+| `contact` | Shared equipment could bring it, from an ingredient that contains it or may. |
+| `undeclared_contact` | Shared equipment could bring an ingredient that's undeclared for it. |
+
+Any of these costs the dish each label that rules the substance out. The last three are traces, so
+they don't cost it a label that `allows_traces`.
+
+## Advice for a diner
+
+`advise` takes any number of `--avoid SUBSTANCE` and `--label LABEL`, and needs at least one. What a
+diner avoids is always avoided in traces too. A dish is suitable as served, suitable with changes,
+or not suitable. Where a change has several choices, any one of them will do.
+
+    $ tmp/main advise examples/harbor.json --avoid gluten --dish burger --dish 'tofu bowl'
+    burger: suitable with changes
+      bun in burger: use bun (Free Bakery), or use lettuce (Greens)
+      fries in burger: use salad with its changes, or leave it out
+      croutons in salad: leave it out
+    tofu bowl: not suitable
+      teriyaki is already mixed in a batch
+        contains gluten: tofu bowl > teriyaki > soy sauce (Golden Wok)
+
+### Starting on clean equipment
+
+`--clean EQUIPMENT` says that the cook will clean that equipment, or take a fresh one, when this
+order comes in. It can be repeated. The equipment then carries nothing from other orders into a
+dish, a part or a substitute that's made to order. `labels` doesn't take the option, since a printed
+menu can't count on cleaning.
+
+    $ tmp/main advise examples/harbor.json --avoid gluten --clean fryer --dish fries --dish burger
+    clean first: fryer
+    fries: suitable as served
+    burger: suitable with changes
+      bun in burger: use bun (Free Bakery), or use lettuce (Greens)
+
+The first line lists what has to be cleaned, in the order of the file's `equipment`. **The JSON of
+`advise` and of `compare` doesn't say what has to be cleaned,** so its reader has to pass that on to
+the cook.
+
+**Cleaning doesn't undo what was cooked before the order came in.** A batch that went in the shared
+fryer, or has anything in it that did, is still in the way. So is a grill that isn't cleaned, with
+whatever it has picked up from the fryer by way of a recipe that uses both. Those are the only two
+ways in which an obstacle's path goes through cleaned equipment. A kitchen that would cook a batch
+afresh can list a recipe that's made to order as its substitute.
+
+## What a change did
+
+`compare OLD NEW` takes two versions of a kitchen's file. In
+[examples/harbor-revised.json](examples/harbor-revised.json), the Free Bakery bun may now contain
+gluten, and the flour may contain tree nuts.
+
+    $ tmp/main compare examples/harbor.json examples/harbor-revised.json --dish burger
+    burger
+      lost: nut-free
+      worse for tree nuts: none -> contact
+        burger > fries > [fryer] > fried cod > batter > flour (Metro)
+      offer changed for gluten, label gluten-free
+        burger: suitable with changes
+          bun in burger: use lettuce (Greens)
+          fries in burger: use salad with its changes, or leave it out
+          croutons in salad: leave it out
+    1 dish changed
+
+Things are matched by name. Lists follow the new file's order, or the old file's for what's gone,
+and a line with nothing to list is left out. The kitchen's own lines come first, and then the
+dishes. `--dish` limits the dishes and the count, and takes a dish from either menu. A message about
+either file names that file.
+
+| Line | What it says |
+|-|-|
+| `now tracked:`, `no longer tracked:` | Only one of the files has these substances. |
+| `redefined:` | These labels differ in their substances, or in `allows_traces`. |
+| `new but unused:` | No recipe has these as a part or a substitute, so check their spelling. They're new ingredients, and then new recipes that aren't on the menu. |
+| `back in use:` | Each of these products, such as `lettuce (Greens)`, has a declaration from a supplier that was `former`, and is now the usual one or an alternate. Confirm or delete each. |
+| `lost:`, `gained:` | The dish lost or gained these labels. One that's deleted is lost, and one that's new or asks less is gained if the dish earns it. |
+| `worse for`, `better for`, `in doubt for` | A substance's risk moved, and the new warning's paths follow. A move to `undeclared` or `undeclared_contact` is always in doubt. A newly tracked substance moves from `none`. A different path alone is no change. |
+| `offer changed for` | The dish was "suitable with changes" for this need, or with `--clean` was suitable at all, and here is its new advice. The order of changes and choices doesn't count, but a product's supplier does. |
+| `NAME: added`, `NAME: removed` | The dish is new to the menu, and its labels and warnings follow, or else it has left the menu. |
+
+**A dish can gain a label just because a substance is no longer tracked.** If meat is taken out of
+the whole file, a beef patty gains `vegan`. The report then begins with `no longer tracked: meat`
+and `redefined: vegan`.
+
+Offers are compared for one need at a time: avoiding each substance that both files track, and then
+each label that both define. **An offer for several needs is checked only if you name them,** with
+`--avoid` and `--label`. If the Free Bakery bun gains soy, `compare` reports nothing, but with
+`--avoid gluten --avoid soy` it prints `offer changed for this diner`. That's then the only offer
+compared, and both files have to know each name.
+
+**Advice that depends on cleaning is checked only if you name that cleaning,** with `--clean`. It
+can be repeated, and given with or without a need. The old and the new advice are then both for that
+cleaning, and an old "suitable as served" counts as an offer too. Labels and risks ignore it. The
+text begins with `clean first:`, in the new file's order, and both files have to know each name. Run
+`compare` once for each cleaning that the staff rely on.
+
+### A comparison as JSON
+
+The JSON is printed on one line, which is wrapped here.
+
+    $ tmp/main compare examples/harbor.json examples/harbor-revised.json --dish fries --json
+    {"now_tracked":[],"no_longer_tracked":[],"redefined":[],"new_but_unused":[],"back_in_use":[],
+     "dishes":[{"dish":"fries","outcome":{"changed":{
+       "lost":["nut-free"],"gained":[],
+       "risks":{"tree nuts":{"direction":"worse","to":{"risk":"contact","causes":[
+         {"risk":"contact","path":[{"part":{"name":"fries"}},{"equipment":"fryer"},
+           {"contact":{"name":"fried cod"}},{"contact":{"name":"batter"}},
+           {"contact":{"name":"flour"}}]}]}}},
+       "offers":[]}}}]}
+
+- Each substance and each need has its own entry, and the count is the length of `dishes`.
+- An entry in `back_in_use` looks like `{"ingredient": "lettuce", "supplier": "Greens"}`.
+- A dish that left the menu has the outcome `"removed"`. A new one has `{"added": …}`, with its
+  entry from `labels --json`.
+- A `direction` is `worse`, `better` or `in_doubt`. `from` is the old risk and `to` is the new
+  warning, and either is left out for `none`.
+- An entry in `offers` has a `need`, such as `{"avoid": "gluten"}` or `{"label": "gluten-free"}`.
+  With `--avoid` or `--label`, it's like `{"diner": {"avoid": ["gluten", "soy"], "labels": []}}`.
+- Its `advice` is an entry from `advise --json`. As there, a product with no `alternate` is from its
+  usual supplier, which is the new file's.
+
 ## The library
 
-It's the modules in src/, apart from main.stet, and it reads and prints nothing. This can be saved
-beside them.
+The library is the modules in src/, apart from main.stet, and it reads and prints nothing. It isn't
+a package, so a caller is saved beside it. Save this as src/example.stet, and run it from this
+folder with `stet run src/example.stet`.
 
 ```stet
 import io
@@ -189,8 +264,8 @@ fn main() {
   scrubbed = Adviser.new(harbor, Needs { avoid: ["gluten"] }, clean: ["fryer"])
   Console.print("after cleaning {scrubbed.cleaned}: {scrubbed.advise("fries").verdict}")
 
-  changed = menu.parse(io.read("new.json"))
-  for entry in comparison.of(harbor, changed).dishes { Console.print(entry.dish) }
+  revised = menu.parse(io.read("examples/harbor-revised.json"))
+  for entry in comparison.of(harbor, revised).dishes { Console.print(entry.dish) }
 }
 ```
 
@@ -202,8 +277,8 @@ src/grades.stet has the one about cleaning more.
 
 **Labels and warnings**
 
-These describe a dish as it's usually served, with its optional parts and its usual suppliers. They
-don't cover a substitute or an alternate supplier in the dish itself.
+These are about a dish as it's usually served. They don't cover a substitute or an alternate
+supplier in the dish itself.
 
 - An allergen in any nested ingredient appears on the dish, listed once.
 - An ingredient that's undeclared for a substance costs the dish every label that rules it out, and
@@ -255,8 +330,7 @@ any, "suitable as served" is an offer too.
 - Applying a comparison to the old menu's labels and risks gives exactly the new menu's, for each
   dish that's asked about. A kitchen compared with itself has no changes.
 - A move to an undeclared risk is always in doubt, and any other is worse or better by seriousness.
-  A substance that's no longer tracked has no move, so it's never called better. A dish can still
-  gain a label that used to rule that substance out.
+  A substance that's no longer tracked has no move, so it's never called better.
 - An old offer for a need that's compared is listed exactly when the new advice differs, in its
   verdict, a change, a choice or a product's supplier.
 - If that offer isn't listed, it still meets the need in the new kitchen, whichever choices are
@@ -287,37 +361,50 @@ served were called unsuitable. Only the tests rule those out.
 
 ## What's only tested
 
-These are compared with a model that cooks every possible order in small random kitchens. Advice and
-offers are compared both with cleaning and without.
+The tests compare the library with a model that cooks every possible order in small random kitchens.
+They compare advice and offers both with cleaning and without. These rules rest on that alone.
 
-- That a dish is called suitable as served whenever it is, and that an offer is found whenever there
-  is one. So it's only tested that cleaning gets equipment out of the way.
-- That an offer changes only the parts that have to change, and lists every choice. The exception is
-  one omission, where leaving out every part would empty a recipe (see NOTES.md).
-- That an unsuitable dish lists exactly the obstacles that are in the way, each by a real path, and
-  can be served once they're all dealt with.
-- That an obstacle's contact is the nearest of its kind. Which of several equally near ones is shown
-  is compared with a search of the whole kitchen.
-- That a warning has no causes but those it should.
-- That a comparison lists a dish only once.
+- A dish is called suitable as served whenever it is, and an offer is found whenever there is one.
+  So it's only tested that cleaning gets equipment out of the way.
+- An offer changes only the parts that have to change, and lists every choice. The exception is one
+  omission, where leaving out every part would empty a recipe (see NOTES.md).
+- An unsuitable dish lists exactly the obstacles that are in the way, each by a real path, and can
+  be served once they're all dealt with.
+- An obstacle's contact is the nearest of its kind. Which of several equally near ones is shown is
+  compared with a search of the whole kitchen.
+- A warning has no causes but those it should.
+- A comparison lists a dish only once.
 
-These are tested in other ways:
+The rest is tested in other ways.
 
-- That the text shows every label, warning, path, choice and obstacle, and all of a comparison. The
-  text and the JSON for random kitchens are read back, and compared with the library's answers.
-  Those kitchens have plain names, and a name with a comma or a `>` in it can make the text
-  ambiguous.
-- That `clean first:` lists each name once, in the file's order, and which unknown name is reported
-  first.
-- Which labels are `redefined`, and the order of a comparison's lists.
-- That two versions of a 200-dish menu, with 14 allergens and 14 labels, are compared in under five
-  seconds. The tests' menus, which include the one in REVIEWS.md, take under one on four cores.
-- Reading a kitchen's file, accepting a correct one, and refusing its other mistakes, such as a
-  repeated name or a recipe that contains itself.
-- That a misspelling which is accepted, such as that of a supplier with no declaration, adds no
-  label and removes no warning.
-- The command's exit codes, including 3 for a full disk or a closed pipe.
-- That every call ends without a panic. The tests include a menu of 1,000 dishes, which takes a few
+- The text shows every label, warning, path, choice and obstacle, and all of a comparison. The text
+  and the JSON for random kitchens are read back, and compared with the library's answers. Those
+  kitchens have plain names, and a name with a comma or a `>` in it can make the text ambiguous.
+- `clean first:` lists each name once, in the file's order.
+- A question with several unknown names is refused for the right one.
+- The right labels are `redefined`, and a comparison's lists are in the right order.
+- Two versions of a 200-dish menu, with 14 allergens and 14 labels, are compared in under five
+  seconds. The menus in test/large.py take about one second or less, on four cores.
+- A correct kitchen's file is read and accepted. Its other mistakes are refused, such as a repeated
+  name or a recipe that contains itself.
+- A misspelling that's accepted, such as that of a supplier with no declaration, adds no label and
+  removes no warning.
+- The command gives the right exit codes, including 3 for a full disk or a closed pipe.
+- Every call ends without a panic. The tests include a menu of 1,000 dishes, which takes a few
   seconds, and recipes nested 10,000 deep.
 
-Nothing can check that a kitchen's records are true.
+## Working on it
+
+A change has to pass `stet prove --thorough`, and then `stet test --thorough --scripts`.
+[SPEC.md](SPEC.md) is the owner's brief. [NOTES.md](NOTES.md) has the rules that must always hold,
+and the finer rules that this page leaves out.
+
+- kitchen.stet is the file's format, and menu.stet checks it.
+- trail.stet and cleaning.stet follow a dish to all that can get into it. risk.stet says what one
+  step of that trail means for a diner, and findings.stet gathers and ranks those risks.
+- profile.stet makes the labels and warnings, and advice.stet and its parts make the advice.
+  comparison.stet and offers.stet compare two kitchens.
+- report.stet writes the text, and main.stet is the command.
+- The promises, the spec functions and the model in model.tests stay separate from the code that
+  they check, even where they look like copies. The lemmas are in src/proofs/.
+- The scripts in test/ run the built command, and one of them runs the commands on this page.
