@@ -140,6 +140,8 @@ fn is_unchanged(before: Kitchen, was: Verdict, after: Kitchen, now: Verdict) -> 
   :with_changes(offered) = was else return was is :as_served and now is :as_served
   :with_changes(changes) = now else return false
   proof picks_are_choices(before, offered, after, changes)
+
+  // The same holds the other way round.
   proof picks_are_choices(after, changes, before, offered)
   picks(before, offered) == picks(after, changes)
 }

@@ -51,10 +51,6 @@ proof fn safe_if_parts_are(
         and is_safe_to_order(kitchen, diets, cleaned, :part(food))
     }
   } by {
-    prove every next: Step {
-      if leads_to(kitchen, :part(food), next) { is_safe(kitchen, diets, next) }
-    }
-
     safe_if_next_steps_are(kitchen, diets, :part(food))
     cleaning_does_no_harm(kitchen, diets, cleaned, :part(food))
   }

@@ -157,7 +157,6 @@ proof fn path_is_own_or_carried(
     } else if last.order.step is :equipment(_) {
       // The path leaves the order's own steps here, so this equipment is the gate.
       reaches_itself(kitchen, last.order.step)
-      prove is_carried_to(kitchen, start, last, path[i].step)
     } else {
       reaches_next(kitchen, first, last, OwnStep { order: path[i] })
     }
