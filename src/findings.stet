@@ -11,7 +11,7 @@ pub data Finding { substance: Str, risk: Risk, rank: Rank, position: Size }
 pub type Rank = (Int, Bool)
 
 // The lowest rank is shown first. That's the most serious risk, and among contacts, a source comes
-// before a doubt.
+// before a doubt. The claims about contacts state that order for themselves, as `contact_rank`.
 pub fn rank(kitchen: Kitchen, step: Step, substance: Str, risk: Risk) -> Rank {
   is_doubt = risk is :contact and not is_source(kitchen, step, substance)
   (Int(risk), is_doubt)
